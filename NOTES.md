@@ -1,0 +1,39 @@
+# Notes
+
+## Open questions
+
+The brief is silent on these. Each says what the app does until the owner decides otherwise.
+
+- **Is an orphaned folder finished?** No. The help desk can put its question to a new lead, and it's then waiting again. That may be someone who is already on the trail, since the help desk's question isn't a referral.
+- **What if the person being asked never answers?** The folder waits for ever, unless the help desk asks someone else. Silence doesn't make it an orphan either.
+- **Can an answer be taken back?** "Keep it" and "It can go" can, by whoever said so, until the folder is deleted. They're then being asked again. A referral can't, since the question is now someone else's.
+- **What if someone knows of nobody to ask?** They name themselves. They're on the trail, so the folder is orphaned. There's no fourth answer.
+- **When are two people the same?** When their email addresses are, apart from capitals. Someone who has two addresses counts as two people, so a referral to their other one doesn't orphan the folder.
+
+## Rules that always hold
+
+### Who may see and do what
+
+- **A visitor** sees nothing about any folder. Anyone can create an account, with a code that's mailed to their address.
+- **A member** sees only the folders whose trail they're on, with the whole trail and its notes. They answer the questions that are put to their address, even those from before they had an account.
+- **Staff** are the help desk. They see every folder and the totals. They list folders, correct their details, ask someone new, send reminders, and record that a released folder has been deleted. They answer only their own questions, like anyone else.
+- **An admin** is staff, and also gives out roles.
+
+### The survey
+
+1. Only the person who is being asked can answer.
+2. A referral to someone who is already on the trail orphans the folder. Any other referral passes the question to that colleague.
+3. Silence never releases a folder. It's released only when the person being asked says that it can go.
+4. Each folder's size is counted under exactly one status: waiting, claimed, released or orphaned.
+5. No space is listed twice. A folder can't be listed if it's already there, is inside one that is, or contains one.
+6. A trail is never rewritten. Each step is added at its end, in the name of whoever took it.
+7. A claimed folder stays claimed until its keeper takes that back.
+8. Only a released folder can be recorded as deleted, and its trail ends there.
+9. Nobody on the help desk can redirect a question to themselves.
+10. A folder's path never changes, and once anyone has answered, the folder can't be taken off the list.
+
+## Other rules
+
+- The app never touches a disk. "Deleted" is the help desk's record of what they did, and a deleted folder still counts as released.
+- The help desk can ask someone new about a folder that's waiting, orphaned, or released but not yet deleted.
+- An answer is refused if the folder's details or its trail have changed since the person saw them.
