@@ -1,0 +1,33 @@
+// Where a folder is. Each folder has only one spelling, so that it can't be listed twice.
+import unicode
+
+// It starts with a slash and doesn't end with one, as in "/projects/ocean".
+pub type FolderPath { pub readonly spelling: Text }
+
+pub FolderPath is Shown {
+  fn text(self) -> Text { "{@spelling}" }
+}
+
+pub FolderPath is FromText {
+  misfit = "must be a full path, such as /projects/ocean"
+
+  fn read(text: Str) -> FolderPath? { FolderPath { spelling: try tidy(text) } }
+}
+
+const max_bytes = 1_000
+
+// Drops the slashes and dots that change nothing. A ".." is refused, since only the file system
+// knows where it leads.
+fn tidy(text: Str) -> Text? {
+  typed = unicode.trim(text)
+  if not typed.starts_with("/") or typed.size > max_bytes { return none }
+  if typed.bytes.any(byte => byte < ' ') { return none }
+
+  var spelling = ""
+  for part in typed.split('/') {
+    if part == ".." { return none }
+    if part != "" and part != "." { spelling.add("/{part}") }
+  }
+
+  if spelling.is_empty() or unicode.trim(spelling) != spelling { none } else { spelling }
+}

@@ -1,0 +1,25 @@
+// Staff list one folder.
+import widgets/toasts
+import ../../src/listing
+import ./layout { Field, Shell }
+
+view NewFolderScreen() at "/new-folder" in Shell {
+  <title>"List a folder"</title>
+  <h1>"List a folder"</h1>
+  <form
+    class="card short-form"
+    on.submit={
+      _ = await Server.listing.add(form)
+      form.reset()
+      toasts.show("The folder is listed.", kind: :success)
+    }
+  >
+    <Field label="Path" name="path" placeholder="/projects/ocean" required autofocus/>
+    <div class="field-pair">
+      <Field label="Size" name="details.size" placeholder="820 GB" required/>
+      <Field label="Last used (optional)" name="details.last_used" type="date"/>
+    </div>
+    <Field label="What's in it (optional)" name="details.description"/>
+    <footer><button class="primary">"List it and ask"</button></footer>
+  </form>
+}

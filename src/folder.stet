@@ -1,0 +1,13 @@
+// A folder, as it's saved.
+import time
+import ../share/folder_path { FolderPath }
+import ../share/space { Megabytes }
+
+pub type Description = Text where it.char_count() <= 300, "Keep the description to 300 characters."
+
+pub data Folder {
+  path: FolderPath,
+  megabytes: Megabytes,
+  description: Description = "",
+  last_used: time.Date? = none,
+}

@@ -1,0 +1,39 @@
+import test_tabs
+import server/scenarios
+import ./account { joined, signed_in }
+import ./main { play }
+
+with scenarios
+
+pub fn new_folder(path: Str, size: Str = "1 TB") -> NewFolder {
+  NewFolder {
+    path: FolderPath.read(path) else panic("not a path"),
+    details: Details { size: Space.read(size) else panic("not a size") },
+  }
+}
+
+test "only staff can list a folder" {
+  play(() => {
+    adding = Server.listing.add(new_folder("/projects/ocean"))
+    expect joined("ann").send(adding) fails e and e.kind is :forbidden
+    _ = signed_in("admin").send(adding)
+  })
+}
+
+test "the form explains a bad path, a bad size and a folder that's already listed" with test_tabs {
+  play(() => {
+    desk = signed_in("admin")
+    _ = desk.send(Server.listing.add(new_folder("/projects/ocean")))
+    tab = desk.open_tab("/new-folder")
+    tab.type("Path", "ocean")
+    tab.type("Size", "820")
+    tab.click("List it and ask")
+    expect tab.screen().contains("be a full path, such as /projects/ocean")
+    expect tab.screen().contains("be a size with its unit")
+
+    tab.type("Path", "/projects/ocean/")
+    tab.type("Size", "820 GB")
+    tab.click("List it and ask")
+    expect tab.is_visible("/projects/ocean is already listed.")
+  })
+}
