@@ -2,6 +2,7 @@
 import time
 import ../share/folder_path { FolderPath }
 import ../share/space { Megabytes }
+import ./trail { Trail }
 
 pub type Description = Text where it.char_count() <= 300, "Keep the description to 300 characters."
 
@@ -10,4 +11,5 @@ pub data Folder {
   megabytes: Megabytes,
   description: Description = "",
   last_used: time.Date? = none,
+  trail: Trail,
 }

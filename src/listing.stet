@@ -3,23 +3,28 @@ import calls
 import time
 import server/backend { Staff, Tx }
 import ../share/folder_path { FolderPath }
+import ../share/person { Person }
 import ../share/space { Space }
 import ./folder { Description, Folder }
 import ./state { State }
+import ./trail { Step, Trail }
 
 // What helps someone to recognize a folder, apart from its path.
 pub data Details { size: Space, description: Description = "", last_used: time.Date? = none }
 
-pub data NewFolder { path: FolderPath, details: Details }
+pub data NewFolder { path: FolderPath, details: Details, last_user: Person }
 
-// Returns the folder's id.
-export mutation add(_: Staff, edit db: State, edit tx: Tx, new: NewFolder) -> Text {
-  NewFolder { path, details: Details { size, description, last_used } } = new
+// Lists a folder and asks its last known user about it. Returns the folder's id.
+export mutation add(staff: Staff, edit db: State, edit tx: Tx, new: NewFolder) -> Text {
+  NewFolder { path, details: Details { size, description, last_used }, last_user } = new
   if db.folders.find(it => it.path, path.spelling) is not none {
     fail calls.invalid("{path} is already listed.", field: "path")
   }
 
+  account = db.accounts.get(staff.id) else panic("every account is registered")
+  by = Person { name: account.name, email: account.email }
+  trail = Trail { steps: [Step { by, at: tx.now, move: :ask(last_user) }] }
   id = tx.new_id()
-  db.save_folder(id, Folder { path, megabytes: size.megabytes, description, last_used })
+  db.save_folder(id, Folder { path, megabytes: size.megabytes, description, last_used, trail })
   id
 }

@@ -2,13 +2,15 @@ import test_tabs
 import server/scenarios
 import ./account { joined, signed_in }
 import ./main { play }
+import ./trail { person }
 
 with scenarios
 
-pub fn new_folder(path: Str, size: Str = "1 TB") -> NewFolder {
+pub fn new_folder(path: Str, last_user: Str = "ann", size: Str = "1 TB") -> NewFolder {
   NewFolder {
     path: FolderPath.read(path) else panic("not a path"),
     details: Details { size: Space.read(size) else panic("not a size") },
+    last_user: person(last_user),
   }
 }
 
@@ -27,6 +29,8 @@ test "the form explains a bad path, a bad size and a folder that's already liste
     tab = desk.open_tab("/new-folder")
     tab.type("Path", "ocean")
     tab.type("Size", "820")
+    tab.type("Their name", "Ann")
+    tab.type("Their email", "ann@example.com")
     tab.click("List it and ask")
     expect tab.screen().contains("be a full path, such as /projects/ocean")
     expect tab.screen().contains("be a size with its unit")

@@ -1,15 +1,16 @@
 // What the server saves, and the rules that it follows. Rows are held in memory, and each change is
 // synced to a log on disk before the reply is sent.
+import email { Email }
 import server/members
 import server/private_rows { Private }
 import server/saved_state
 import server/store
+import ../share/person { Name }
 import ./folder { Folder }
 import ./roles { Role }
 
-// A form shows the message that follows each `where`.
-pub type UserName = Text
-  where not it.is_blank() and it.char_count() <= 100, "Enter a name of up to 100 characters."
+// The address ties an account to the trails that it's on.
+pub data Account { name: Name, email: Email }
 
 pub data FolderIndexes { path: store.Index<Text> }
 
@@ -20,8 +21,7 @@ pub FolderIndexes is store.Indexes<Text, Private<Folder>> {
 }
 
 pub type State {
-  // By user id. Show these to others, and not email addresses.
-  pub names: store.Table<Text, UserName> = store.Table(),
+  pub accounts: store.Table<Text, Account> = store.Table(),  // by user id
 
   // By id. Only access.stet can look inside one.
   pub folders: store.Table<Text, Private<Folder>, store.InMemory, FolderIndexes> = store.Table(),
@@ -55,16 +55,24 @@ pub State is saved_state.Stored {
   staff_role = Role.staff.rank()  // The lowest rank for an export that takes `Staff`.
 
   // This runs after every change, whichever mutation, job or sign-up made it. If a rule is broken,
-  // nothing is saved. To add a rule, copy one of these, and test it in state.tests.
+  // nothing is saved.
   fn rules(before: State, after: State, edit tx: saved_state.Tx) {
     // A new table won't compile until it's listed here. Give it a rule, or write `name: _`.
-    State { names, folders } = after
+    State { accounts, folders } = after
 
-    only_own_name = names.all_changes(before.names, (member_id, _, _) => member_id == tx.user_id)
+    only_own_name =
+      accounts.all_changes(before.accounts, (member_id, _, _) => member_id == tx.user_id)
     tx.guard_rule(
       "only staff can set someone else's name",
       only_own_name or tx.role >= Role.staff.rank(),
     )
+
+    // Otherwise someone could take on another's address, and answer their questions.
+    has_own_address = accounts.all_changes(before.accounts, (id, _, account) => {
+      account is none or Email.read(tx.members.get(id)?.name else "") == account?.email
+    })
+
+    tx.guard_rule("an account's address is the one that it signs in with", has_own_address)
 
     only_staff_list = folders.all_changes(before.folders, (_, _, _) => tx.role >= Role.staff.rank())
     tx.guard_rule("only staff can list a folder", only_staff_list)

@@ -1,24 +1,32 @@
 // These tests break each rule in `State.rules` on purpose. The mutations never do, so nothing else
-// would notice if a rule were weakened or removed. The same works for a rule that you add.
+// would notice if a rule were weakened or removed.
 import ../share/folder_path { FolderPath }
+import ./trail { passed_along, person }
 
-// Returns whether the rules let `user_id` make this edit, starting from an empty State.
-fn is_allowed(user_id: Str, role: Int = 0, make_edit: fn(edit State)) -> Bool {
+fn account_of(name: Str) -> Account { Account { name, email: person(name).email } }
+
+// Returns the rule that stops `user_id` from making this edit to an empty State.
+fn broken_rule(user_id: Str, role: Role = :member, make_edit: fn(edit State)) -> Text? {
   before = State {}
-  var after = copy before, tx = saved_state.fake_tx(user_id, Moment.epoch(), role)
+  var after = copy before, tx = saved_state.fake_tx(user_id, Moment.epoch(), role.rank())
   make_edit(edit after)
   saved_state.run_rules(before, after, edit tx)
-  tx.broken_rule is none  // It's an Error, whose text() is the rule's message, or else its name.
+  tx.broken_rule.map(rule => Text(rule.text()))
 }
 
 test "only staff can set someone else's name" {
-  expect is_allowed("ann", current => current.names.put("ann", "Ann"))
-  expect not is_allowed("bo", current => current.names.put("ann", "Ann"))
-  expect is_allowed("bo", Role.staff.rank(), current => current.names.put("ann", "Ann"))
+  expect broken_rule("bo", db => db.accounts.put("ann", account_of("ann")))
+    == "only staff can set someone else's name"
+}
+
+test "nobody can take on another address" {
+  expect broken_rule("bo", db => db.accounts.put("bo", account_of("ann")))
+    == "an account's address is the one that it signs in with"
 }
 
 test "only staff can list a folder" {
-  folder = Folder { path: FolderPath.read("/ocean") else never, megabytes: 5 }
-  expect is_allowed("bo", Role.staff.rank(), current => current.save_folder("1", folder))
-  expect not is_allowed("bo", current => current.save_folder("1", folder))
+  path = FolderPath.read("/ocean") else never
+  folder = Folder { path, megabytes: 5, trail: passed_along(["ann"]) }
+  expect broken_rule("bo", :staff, db => db.save_folder("1", folder)) is none
+  expect broken_rule("bo", db => db.save_folder("1", folder)) == "only staff can list a folder"
 }

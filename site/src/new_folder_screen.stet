@@ -20,6 +20,11 @@ view NewFolderScreen() at "/new-folder" in Shell {
       <Field label="Last used (optional)" name="details.last_used" type="date"/>
     </div>
     <Field label="What's in it (optional)" name="details.description"/>
+    <h2>"Its last known user"</h2>
+    <div class="field-pair">
+      <Field label="Their name" name="last_user.name" required autocomplete="off"/>
+      <Field label="Their email" name="last_user.email" type="email" required autocomplete="off"/>
+    </div>
     <footer><button class="primary">"List it and ask"</button></footer>
   </form>
 }

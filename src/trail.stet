@@ -1,0 +1,88 @@
+// A folder's trail: who has been asked about it, and what they said. Where the folder stands is
+// worked out from the steps and never saved, so the two can't disagree. Nothing here looks at the
+// time, so no amount of silence changes it.
+import email { Email }
+import ../share/person { Person }
+import ../share/status { Status }
+
+pub type Note = Text where it.char_count() <= 500, "Keep the note to 500 characters."
+
+pub type Move =
+  | ask(Person)  // The help desk puts the question to someone.
+  | keep
+  | release
+  | refer(Person)
+
+pub data Step { by: Person, at: Moment, move: Move, note: Note = "" }
+
+pub data Trail { steps: List<Step> } where not steps.is_empty()
+
+pub type Standing = waiting(on: Person) | claimed(by: Person) | released(by: Person) | orphaned
+
+// The person whom a step puts on the trail. Asking doesn't put the help desk there.
+pub fn Step.subject(self) -> Person? {
+  match @move {
+    :ask(person) | :refer(person) => person
+    :keep | :release => @by
+  }
+}
+
+pub fn is_on(steps: [Step], address: Email) -> Bool {
+  steps.any(step => step.subject()?.email == address)
+}
+
+pub fn Trail.has(self, address: Email) -> Bool { is_on(@steps, address) }
+
+pub fn Trail.latest(self) -> read Step { @steps[@steps.size - 1] }
+
+pub fn Trail.standing(self) -> Standing { standing_after(@steps[..@steps.size - 1], @latest()) }
+
+// Where a step leaves the folder, given the steps that came before it.
+pub fn standing_after(earlier: [Step], step: Step) -> Standing {
+  match step.move {
+    :ask(person) => :waiting(person)
+    :keep => :claimed(step.by)
+    :release => :released(step.by)
+    :refer(colleague) if is_on(earlier, colleague.email) => :orphaned
+    :refer(colleague) => :waiting(colleague)
+  }
+}
+
+pub fn Trail.status(self) -> Status { @standing().status() }
+
+pub table Standing.status(self) -> Status {
+  :waiting(_)  => :waiting
+  :claimed(_)  => :claimed
+  :released(_) => :released
+  :orphaned    => :orphaned
+}
+
+// The address of the person who is being asked, if anyone is.
+pub fn Trail.asked(self) -> Email? {
+  if @standing() is :waiting(person) { person.email } else { none }
+}
+
+// Returns the trail with one more step. access.stet says who may take it.
+pub fn Trail.then(self, step: Step) -> Trail {
+  claim result.steps == @steps + [step]
+
+  // A referral orphans the folder just when it leads back to someone on the trail.
+  claim if step.move is :refer(colleague) {
+    result.standing()
+      == (if @has(colleague.email) { Standing.orphaned } else { Standing.waiting(colleague) })
+  }
+
+  // The question can't go round in a circle, since it's never referred to anyone who has had it.
+  claim if step.move is :refer(_) and result.asked() is some(next) {
+    every earlier in @steps {
+      if earlier.move is :ask(person) | :refer(person) { person.email != next }
+    }
+  }
+
+  claim (result.status() == :released) == (step.move is :release)
+  claim (result.status() == :claimed) == (step.move is :keep)
+
+  var steps = copy @steps
+  steps.push(step)
+  Trail { steps }
+}
