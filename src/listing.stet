@@ -1,16 +1,13 @@
 // The help desk puts folders on the list.
 import calls
-import time
 import server/backend { Staff, Tx }
 import ../share/folder_path { FolderPath }
 import ../share/person { Person }
-import ../share/space { Space }
-import ./folder { Description, Folder }
+import ./access
+import ./folder { Folder }
+import ./shown { Details }
 import ./state { State }
 import ./trail { Step, Trail }
-
-// What helps someone to recognize a folder, apart from its path.
-pub data Details { size: Space, description: Description = "", last_used: time.Date? = none }
 
 pub data NewFolder { path: FolderPath, details: Details, last_user: Person }
 
@@ -21,8 +18,7 @@ export mutation add(staff: Staff, edit db: State, edit tx: Tx, new: NewFolder) -
     fail calls.invalid("{path} is already listed.", field: "path")
   }
 
-  account = db.accounts.get(staff.id) else panic("every account is registered")
-  by = Person { name: account.name, email: account.email }
+  by = access.staff_viewer(db, staff).person
   trail = Trail { steps: [Step { by, at: tx.now, move: :ask(last_user) }] }
   id = tx.new_id()
   db.save_folder(id, Folder { path, megabytes: size.megabytes, description, last_used, trail })

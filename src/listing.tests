@@ -1,5 +1,6 @@
 import test_tabs
 import server/scenarios
+import ../share/space { Space }
 import ./account { joined, signed_in }
 import ./main { play }
 import ./trail { person }

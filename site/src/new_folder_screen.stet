@@ -1,5 +1,5 @@
 // Staff list one folder.
-import widgets/toasts
+import router
 import ../../src/listing
 import ./layout { Field, Shell }
 
@@ -9,9 +9,8 @@ view NewFolderScreen() at "/new-folder" in Shell {
   <form
     class="card short-form"
     on.submit={
-      _ = await Server.listing.add(form)
-      form.reset()
-      toasts.show("The folder is listed.", kind: :success)
+      id = await Server.listing.add(form)
+      router.push("/folders/{id}")
     }
   >
     <Field label="Path" name="path" placeholder="/projects/ocean" required autofocus/>

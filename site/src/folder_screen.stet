@@ -1,0 +1,50 @@
+// One folder: where it stands, and its trail.
+import locale
+import ../../share/space
+import ../../src/folders
+import ../../src/shown { ShownFolder }
+import ./layout { Shell }
+import ./parts { PathText }
+import ./timeline { Timeline }
+
+view FolderScreen(id: Text) at "/folders/{id}" in Shell {
+  live folder = await Server.folders.one(id)
+  live version = @folder.version
+
+  <title>{@version.path}</title>
+  <header>
+    <hgroup>
+      <h1><PathText path={@version.path}/></h1>
+      if not @version.details.description.is_blank() { <p>{@version.details.description}</p> }
+    </hgroup>
+  </header>
+  <Facts folder={@folder}/>
+  <section>
+    <h2>"The trail"</h2>
+    <Timeline steps={@folder.steps}/>
+  </section>
+}
+
+view Facts(folder: ShownFolder) {
+  live details = folder.version.details
+
+  <dl class="stats">
+    <div>
+      <dt>"Status"</dt>
+      match folder.standing {
+        :waiting(person) => <dd class="toned is-waiting">"Waiting"</dd> <dd>"on {person.name}"</dd>
+        :claimed(person) => <dd class="toned is-claimed">"Claimed"</dd> <dd>"by {person.name}"</dd>
+        :released(person) => <dd class="toned is-released">"Released"</dd> <dd>
+          "by {person.name}"
+        </dd>
+        :orphaned => <dd class="toned is-orphaned">"Orphaned"</dd> <dd>
+          "with nobody left to ask"
+        </dd>
+      }
+    </div>
+    <div><dt>"Size"</dt><dd>{space.rounded(@details.size.megabytes)}</dd></div>
+    if @details.last_used is some(day) {
+      <div><dt>"Last used"</dt><dd>{locale.date(day)}</dd></div>
+    }
+  </dl>
+}

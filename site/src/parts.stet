@@ -1,0 +1,17 @@
+// Small pieces that several screens draw.
+import ../../share/status { Status }
+
+// The class gives it the status's color, which is the same on every screen.
+pub view StatusBadge(status: Status) {
+  <span class="badge status-badge is-{status.name}">{status.label}</span>
+}
+
+// A long path breaks after a slash if it can.
+pub view PathText(path: Str) {
+  <span class="path">
+    for i, part in path.split('/').list() key i {
+      if i > 0 { "/" <wbr/> }
+      {part}
+    }
+  </span>
+}

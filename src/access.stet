@@ -1,0 +1,46 @@
+// Who may see and do what. Queries and mutations get their folders from these functions, and don't
+// test the user themselves.
+import calls
+import server/backend { Staff, User }
+import server/private_rows { Private }
+import ../share/person { Person }
+import ./folder { Folder }
+import ./roles { Role }
+import ./state { State }
+
+// Who is asking. Only this module can make one, so a query can't ask as someone else.
+pub check Viewer { pub readonly person: Person, pub readonly is_staff: Bool }
+
+pub fn viewer_for(db: State, user: User) -> Viewer {
+  claim result.person.email == db.accounts.get(user.id)?.email
+  claim result.is_staff == (user.role >= Role.staff.rank())
+
+  Viewer { person: owner_of(db, user.id), is_staff: user.role >= Role.staff.rank() }
+}
+
+pub fn staff_viewer(db: State, staff: Staff) -> Viewer {
+  Viewer { person: owner_of(db, staff.id), is_staff: true }
+}
+
+fn owner_of(db: State, user_id: Str) -> Person {
+  account = db.accounts.get(user_id) else panic("every account is registered as it's made")
+  Person { name: account.name, email: account.email }
+}
+
+// ## Seeing
+
+// Staff see every folder, and anyone else only those whose trail they're on.
+pub fn open(viewer: Viewer, stored: Private<Folder>) -> read Folder? {
+  from stored
+
+  claim if result is some(seen) { viewer.is_staff or seen.trail.has(viewer.person.email) }
+
+  inside = try stored.read(private_rows.read_as(stored.owner))
+  if viewer.is_staff or inside.trail.has(viewer.person.email) { inside } else { none }
+}
+
+// A stranger gets the same refusal whether or not the folder exists.
+pub fn find(db: State, viewer: Viewer, id: Str) -> Folder {
+  if db.folders.get(id) is some(stored) and open(viewer, stored) is some(found) { return found }
+  fail calls.not_found("That folder isn't on the list, or you haven't been asked about it.")
+}

@@ -1,0 +1,35 @@
+import test_tabs { css }
+import server/scenarios { anonymous }
+import ./account { joined, signed_in }
+import ./listing { new_folder }
+import ./main { play }
+
+with scenarios
+
+test "a folder is seen by staff and by whoever is asked, even if they join later" {
+  play(() => {
+    desk = signed_in("admin")
+    opening = Server.folders.one(desk.send(Server.listing.add(new_folder("/ocean", "ann"))))
+    expect desk.send(opening).version.path == "/ocean"
+    expect joined("Ann").send(opening).version.path == "/ocean"
+    expect joined("mal").send(opening) fails e and e.kind is :not_found
+    expect anonymous().send(opening) fails e and e.kind is :signed_out
+  })
+}
+
+test "listing a folder leads to its page, which shows what was entered" with test_tabs {
+  play(() => {
+    tab = signed_in("admin").open_tab("/new-folder")
+    tab.type("Path", "/projects/ocean/")
+    tab.type("Size", "1.5T")
+    tab.type("Last used (optional)", "2021-06-30")
+    tab.type("What's in it (optional)", "Tide models")
+    tab.type("Their name", "Ann Lee")
+    tab.type("Their email", "Ann@example.com")
+    tab.click("List it and ask")
+    expect tab.texts(css("h1")) == ["/projects/ocean"] and tab.is_visible("Tide models")
+    expect tab.texts(css(".stats dd")) == ["Waiting", "on Ann Lee", "1.65 TB", "Jun 30, 2021"]
+    expect tab.texts(css(".timeline p")) == ["The help desk (Admin) asked Ann Lee"]
+    expect tab.is_visible("ann@example.com")
+  })
+}

@@ -1,0 +1,56 @@
+// A folder as the page gets it.
+import time
+import ../share/space { Space }
+import ./folder { Description, Folder }
+import ./trail { Move, Note, Standing, Step, standing_after }
+
+// What helps someone to recognize a folder, apart from its path.
+pub data Details { size: Space, description: Description = "", last_used: time.Date? = none }
+
+// All that a decision about a folder depends on. The page passes this back in place of an id, and
+// is refused if any of it has changed. A trail only grows, so its length stands for it.
+pub data Version { id: Text, path: Text, details: Details, step_count: Int }
+
+pub data ShownStep {
+  by: Text,  // This is only a name, since people on a trail needn't learn the addresses of staff.
+  at: Moment,
+  move: Move,
+  note: Note,
+  is_dead_end: Bool,
+  is_about_self: Bool,
+}
+
+pub data ShownFolder { version: Version, standing: Standing, steps: List<ShownStep> }
+
+pub fn Details.new(saved: Folder) -> Details {
+  Details {
+    size: Space { megabytes: saved.megabytes },
+    description: saved.description,
+    last_used: saved.last_used,
+  }
+}
+
+pub fn Version.new(id: Str, saved: Folder) -> Version {
+  Version { id, path: "{saved.path}", details: Details(saved), step_count: saved.trail.steps.size }
+}
+
+pub fn ShownStep.new(earlier: [Step], step: Step) -> ShownStep {
+  Step { by, at, move, note } = step
+  ShownStep {
+    by: by.name,
+    at,
+    move,
+    note,
+    is_dead_end: standing_after(earlier, step) is :orphaned,
+    is_about_self: step.subject()?.email == by.email,
+  }
+}
+
+pub fn ShownFolder.new(id: Str, saved: Folder) -> ShownFolder {
+  steps = saved.trail.steps
+  ShownFolder {
+    version: Version(id, saved),
+    standing: saved.trail.standing(),
+    steps: List.filled_by(steps.size, i => ShownStep(steps[..i], steps[i])),
+  }
+}
