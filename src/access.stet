@@ -1,12 +1,13 @@
 // Who may see and do what. Queries and mutations get their folders from these functions, and don't
 // test the user themselves.
 import calls
-import server/backend { Staff, User }
+import server/backend { Tx, User }
 import server/private_rows { Private }
 import ../share/person { Person }
 import ./folder { Folder }
 import ./roles { Role }
 import ./state { State }
+import ./trail { Standing, Trail }
 
 // Who is asking. Only this module can make one, so a query can't ask as someone else.
 pub check Viewer { pub readonly person: Person, pub readonly is_staff: Bool }
@@ -18,8 +19,12 @@ pub fn viewer_for(db: State, user: User) -> Viewer {
   Viewer { person: owner_of(db, user.id), is_staff: user.role >= Role.staff.rank() }
 }
 
-pub fn staff_viewer(db: State, staff: Staff) -> Viewer {
-  Viewer { person: owner_of(db, staff.id), is_staff: true }
+// Whoever is making a change, as `State.rules` will see them.
+pub fn author(db: State, tx: Tx) -> Viewer {
+  claim result.person.email == db.accounts.get(tx.user_id)?.email
+  claim result.is_staff == (tx.role >= Role.staff.rank())
+
+  Viewer { person: owner_of(db, tx.user_id), is_staff: tx.role >= Role.staff.rank() }
 }
 
 fn owner_of(db: State, user_id: Str) -> Person {
@@ -43,4 +48,31 @@ pub fn open(viewer: Viewer, stored: Private<Folder>) -> read Folder? {
 pub fn find(db: State, viewer: Viewer, id: Str) -> Folder {
   if db.folders.get(id) is some(stored) and open(viewer, stored) is some(found) { return found }
   fail calls.not_found("That folder isn't on the list, or you haven't been asked about it.")
+}
+
+// ## Doing
+
+pub type Action = answer
+
+// Returns why the viewer may not do this, or none if they may. The page asks too, so that it offers
+// only what the server would allow.
+pub fn refusal(viewer: Viewer, trail: Trail, action: Action) -> Text? {
+  // The rules would all hold if every answer were refused, so this says exactly who may answer.
+  claim if action is :answer { (result is none) == (trail.asked() == viewer.person.email) }
+
+  match action {
+    :answer => answer_refusal(viewer, trail.standing())
+  }
+}
+
+pub fn permit(viewer: Viewer, trail: Trail, action: Action) {
+  if refusal(viewer, trail, action) is some(reason) { fail calls.forbidden(reason) }
+}
+
+fn answer_refusal(viewer: Viewer, standing: Standing) -> Text? {
+  match standing {
+    :waiting(asked) if asked.email == viewer.person.email => none
+    :waiting(asked) => "Only {asked.name} can answer now."
+    else => "Nobody is being asked about this folder now."
+  }
 }

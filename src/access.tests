@@ -2,7 +2,7 @@ import server/access_test { Customer }
 import server/scenarios { anonymous }
 import server/two_worlds
 import ./account { joined, signed_in }
-import ./listing { new_folder }
+import ./listing { listed }
 import ./main { play }
 import ./people { invited }
 
@@ -45,7 +45,7 @@ fn set_up_users(name: Str) -> Customer {
   expect signed_out.post("/_calls/sign_out", "").status() == 204
   ((clerk, _), (leaver, leaver_id)) =
     (invited("clerk-{name}", :staff), invited("left-{name}", :staff))
-  _ = clerk.send(Server.listing.add(new_folder("/projects/{name}", last_user: name)))
+  _ = listed(clerk, "/projects/{name}", last_user: name)
   Customer {
     people: [user],
     staff: [copy admin, copy clerk],  // They may see every user's data.

@@ -1,7 +1,7 @@
 import test_tabs { css }
 import server/scenarios { anonymous }
 import ./account { joined, signed_in }
-import ./listing { new_folder }
+import ./listing { listed }
 import ./main { play }
 
 with scenarios
@@ -9,7 +9,7 @@ with scenarios
 test "a folder is seen by staff and by whoever is asked, even if they join later" {
   play(() => {
     desk = signed_in("admin")
-    opening = Server.folders.one(desk.send(Server.listing.add(new_folder("/ocean", "ann"))))
+    opening = Server.folders.one(listed(desk, "/ocean", "ann"))
     expect desk.send(opening).version.path == "/ocean"
     expect joined("Ann").send(opening).version.path == "/ocean"
     expect joined("mal").send(opening) fails e and e.kind is :not_found

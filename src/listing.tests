@@ -1,5 +1,5 @@
 import test_tabs
-import server/scenarios
+import server/scenarios { TestClient }
 import ../share/space { Space }
 import ./account { joined, signed_in }
 import ./main { play }
@@ -15,6 +15,11 @@ pub fn new_folder(path: Str, last_user: Str = "ann", size: Str = "1 TB") -> NewF
   }
 }
 
+// Lists a folder, and returns its id.
+pub fn listed(desk: TestClient, path: Str, last_user: Str = "ann", size: Str = "1 TB") -> Text {
+  desk.send(Server.listing.add(new_folder(path, last_user, size)))
+}
+
 test "only staff can list a folder" {
   play(() => {
     adding = Server.listing.add(new_folder("/projects/ocean"))
@@ -26,7 +31,7 @@ test "only staff can list a folder" {
 test "the form explains a bad path, a bad size and a folder that's already listed" with test_tabs {
   play(() => {
     desk = signed_in("admin")
-    _ = desk.send(Server.listing.add(new_folder("/projects/ocean")))
+    _ = listed(desk, "/projects/ocean")
     tab = desk.open_tab("/new-folder")
     tab.type("Path", "ocean")
     tab.type("Size", "820")

@@ -8,6 +8,7 @@ import server/store
 import ../share/person { Name }
 import ./folder { Folder }
 import ./roles { Role }
+import ./rules { Actor, Change }
 
 // The address ties an account to the trails that it's on.
 pub data Account { name: Name, email: Email }
@@ -31,6 +32,10 @@ pub State is store.Tables
 
 // The help desk owns every folder's row, whoever turns out to own the folder.
 pub const help_desk = "help desk"
+
+pub fn State.add_folder(edit self, id: Str, take folder: Folder) {
+  @folders.insert(id, Private(help_desk, folder))
+}
 
 pub fn State.save_folder(edit self, id: Str, take folder: Folder) {
   @folders.put(id, Private(help_desk, folder))
@@ -58,7 +63,7 @@ pub State is saved_state.Stored {
   // nothing is saved.
   fn rules(before: State, after: State, edit tx: saved_state.Tx) {
     // A new table won't compile until it's listed here. Give it a rule, or write `name: _`.
-    State { accounts, folders } = after
+    State { accounts, folders: _ } = after
 
     only_own_name =
       accounts.all_changes(before.accounts, (member_id, _, _) => member_id == tx.user_id)
@@ -74,7 +79,38 @@ pub State is saved_state.Stored {
 
     tx.guard_rule("an account's address is the one that it signs in with", has_own_address)
 
-    only_staff_list = folders.all_changes(before.folders, (_, _, _) => tx.role >= Role.staff.rank())
-    tx.guard_rule("only staff can list a folder", only_staff_list)
+    caller = Actor {
+      email: before.accounts.get(tx.user_id)?.email,
+      is_staff: tx.role >= Role.staff.rank(),
+    }
+
+    only_grows = after.all_folders(before, caller, it => it.only_extends_trail())
+    kept_trails = tx.keeps_rule("a trail only grows, by a step in the caller's name", only_grows)
+    proved require kept_trails
+
+    on_request = after.all_folders(before, caller, it => it.is_released_only_on_request())
+    kept_releases =
+      tx.keeps_rule("a folder is released only when the person being asked says so", on_request)
+    proved require kept_releases
+
+    by_asked = after.all_folders(before, caller, it => it.is_answered_only_by_asked())
+    kept_answers = tx.keeps_rule("only the person being asked can answer", by_asked)
+    proved require kept_answers
+
+    by_staff = after.all_folders(before, caller, it => it.leaves_desk_work_to_staff())
+    kept_desk_work = tx.keeps_rule("only staff can do the help desk's work", by_staff)
+    proved require kept_desk_work
   }
+}
+
+// Whether each folder that has changed since `before` follows the rule.
+fn State.all_folders(self, before: State, caller: Actor, rule: fn(Change) -> Bool) -> Bool {
+  @folders.all_changes(before.folders, (_, old_row, new_row) => {
+    rule(Change { was: inside(old_row), now: inside(new_row), caller })
+  })
+}
+
+fn inside(stored: Private<Folder>?) -> Folder? {
+  row = try stored
+  row.read(private_rows.read_as(row.owner))
 }

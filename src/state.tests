@@ -1,32 +1,77 @@
 // These tests break each rule in `State.rules` on purpose. The mutations never do, so nothing else
 // would notice if a rule were weakened or removed.
 import ../share/folder_path { FolderPath }
-import ./trail { passed_along, person }
+import ./trail { Move, Trail, passed_along, person, step_by }
 
 fn account_of(name: Str) -> Account { Account { name, email: person(name).email } }
 
-// Returns the rule that stops `user_id` from making this edit to an empty State.
-fn broken_rule(user_id: Str, role: Role = :member, make_edit: fn(edit State)) -> Text? {
-  before = State {}
+fn ocean(trail: Trail) -> Folder {
+  Folder { path: FolderPath.read("/ocean") else never, megabytes: 5, trail }
+}
+
+// Returns the rule that stops this edit, to a State whose one folder has this trail. Only "desk" is
+// staff, and "" is a job.
+fn broken_rule(trail: Trail, user_id: Str, make_edit: fn(edit State)) -> Text? {
+  var before = State {}
+  for name in ["ann", "bo", "desk"] { before.accounts.put(name, account_of(name)) }
+  before.save_folder("1", ocean(trail))
+
+  role: Role = if user_id == "desk" { :staff } else { :member }
   var after = copy before, tx = saved_state.fake_tx(user_id, Moment.epoch(), role.rank())
   make_edit(edit after)
   saved_state.run_rules(before, after, edit tx)
   tx.broken_rule.map(rule => Text(rule.text()))
 }
 
+fn broken_by_step(trail: Trail, user_id: Str, move: Move) -> Text? {
+  broken_rule(trail, user_id, db => db.save_folder("1", ocean(trail.then(step_by(user_id, move)))))
+}
+
+fn asking_bo() -> Trail { passed_along(["ann", "bo"]) }
+
 test "only staff can set someone else's name" {
-  expect broken_rule("bo", db => db.accounts.put("ann", account_of("ann")))
+  expect broken_rule(asking_bo(), "bo", db => db.accounts.put("cy", account_of("cy")))
     == "only staff can set someone else's name"
 }
 
 test "nobody can take on another address" {
-  expect broken_rule("bo", db => db.accounts.put("bo", account_of("ann")))
+  expect broken_rule(asking_bo(), "ann", db => db.accounts.put("ann", account_of("bo")))
     == "an account's address is the one that it signs in with"
 }
 
-test "only staff can list a folder" {
-  path = FolderPath.read("/ocean") else never
-  folder = Folder { path, megabytes: 5, trail: passed_along(["ann"]) }
-  expect broken_rule("bo", :staff, db => db.save_folder("1", folder)) is none
-  expect broken_rule("bo", db => db.save_folder("1", folder)) == "only staff can list a folder"
+test "a trail isn't cut short, rewritten or added to in another's name" {
+  forged = each(
+    passed_along(["ann"]),
+    passed_along(["ann", "cy"]),
+    passed_along(["cy", "bo"]).then(step_by("desk", :ask(person("di")))),
+    asking_bo().then(step_by("bo", :release)),
+  )
+  expect broken_rule(asking_bo(), each("desk", ""), db => db.save_folder("1", ocean(forged)))
+    == "a trail only grows, by a step in the caller's name"
+}
+
+test "only the person being asked can answer" {
+  move: Move = each(:keep, :refer(person("cy")))
+  expect broken_by_step(asking_bo(), "bo", move) is none
+  expect broken_by_step(asking_bo(), each("ann", "desk"), move)
+    == "only the person being asked can answer"
+  expect broken_by_step(passed_along(["ann", "bo", "ann"]), "ann", move)
+    == "only the person being asked can answer"
+}
+
+test "a folder is released only by the person being asked" {
+  expect broken_by_step(asking_bo(), "bo", :release) is none
+  expect broken_by_step(asking_bo(), each("ann", "desk"), :release)
+    == "a folder is released only when the person being asked says so"
+}
+
+test "only staff can ask, correct or remove" {
+  rule = "only staff can do the help desk's work"
+  expect broken_by_step(asking_bo(), "desk", :ask(person("cy"))) is none
+  expect broken_by_step(asking_bo(), "bo", :ask(person("cy"))) == rule
+  expect broken_rule(passed_along(["bo"]), "bo", db => db.folders.remove("1")) == rule
+
+  shrunk = Folder { ..ocean(asking_bo()), megabytes: 1 }
+  expect broken_rule(asking_bo(), "desk", db => db.save_folder("1", shrunk)) is none
+  expect broken_rule(asking_bo(), "bo", db => db.save_folder("1", shrunk)) == rule
 }

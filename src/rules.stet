@@ -1,0 +1,48 @@
+// What no change to a folder may do. `State.rules` holds every mutation and job to these. They're
+// worded apart from access.stet, which decides what to allow, so that one slip can't fool both.
+import email { Email }
+import ./folder { Folder }
+import ./trail { Step }
+
+// Whoever makes a change. A job has no address.
+pub data Actor { email: Email?, is_staff: Bool }
+
+// One folder's part in a change. `was` is none if it's being listed, and `now` if it's being
+// removed.
+pub data Change { was: Folder?, now: Folder?, caller: Actor }
+
+fn Change.is_by(self, address: Email?) -> Bool { address is not none and @caller.email == address }
+
+// The step that the change adds to the trail, if there is one.
+fn Change.new_step(self) -> Step? {
+  trail = (try @now).trail
+  if trail.steps.size > (@was?.trail.steps.size else 0) { trail.latest() } else { none }
+}
+
+// A trail stays as it was, or gains one step that's in the caller's name.
+pub fn Change.only_extends_trail(self) -> Bool {
+  steps = (@now else return true).trail.steps
+  earlier = @was?.trail.steps else []
+  if @new_step() is some(step) {
+    steps[..steps.size - 1] == earlier and @is_by(step.by.email)
+  } else {
+    steps == earlier
+  }
+}
+
+pub fn Change.is_answered_only_by_asked(self) -> Bool {
+  is_answer = @new_step()?.move is some(:keep | :release | :refer(_))
+  not is_answer or @is_by(@was?.trail.asked())
+}
+
+pub fn Change.is_released_only_on_request(self) -> Bool {
+  is_newly_released = @now?.trail.status() == :released and @was?.trail.status() != :released
+  not is_newly_released or (@is_by(@was?.trail.asked()) and @new_step()?.move == :release)
+}
+
+// All that anyone else can do is add an answer.
+pub fn Change.leaves_desk_work_to_staff(self) -> Bool {
+  if @caller.is_staff { return true }
+  (some(was), some(now)) = (@was, @now) else return false
+  Folder { ..now, trail: was.trail } == was and @new_step()?.move is not some(:ask(_))
+}
