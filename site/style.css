@@ -23,3 +23,7 @@ fieldset[name=code] { display: contents }
 .is-orphaned { --tone: #d9486b; --tone-text: light-dark(#b01f45, #ff9db4) }
 .toned, .status-badge { color: var(--tone-text) }
 .status-badge { background: color-mix(in oklab, var(--tone) 16%, transparent) }
+.answers svg { color: var(--tone-text) }
+
+.form-dialog { width: 34rem }
+.form-dialog hgroup { margin-bottom: 1rem }

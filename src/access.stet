@@ -50,6 +50,16 @@ pub fn find(db: State, viewer: Viewer, id: Str) -> Folder {
   fail calls.not_found("That folder isn't on the list, or you haven't been asked about it.")
 }
 
+// The folders whose trail the viewer is on, with their ids.
+pub fn own_folders(db: State, viewer: Viewer) -> List<(Text, Folder)> {
+  var found = List<(Text, Folder)>()
+  for row in db.folders.all_with_key(it => it.trail, "{viewer.person.email}") {
+    if open(viewer, row.value()) is some(inside) { found.push((row.key(), inside)) }
+  }
+
+  found
+}
+
 // ## Doing
 
 pub type Action = answer
@@ -63,6 +73,10 @@ pub fn refusal(viewer: Viewer, trail: Trail, action: Action) -> Text? {
   match action {
     :answer => answer_refusal(viewer, trail.standing())
   }
+}
+
+pub fn allowed(viewer: Viewer, trail: Trail) -> List<Action> {
+  Action.all.filter(action => refusal(viewer, trail, action) is none)
 }
 
 pub fn permit(viewer: Viewer, trail: Trail, action: Action) {

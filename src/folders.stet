@@ -5,5 +5,15 @@ import ./shown { ShownFolder }
 import ./state { State }
 
 export query one(user: User, db: State, id: Text) -> ShownFolder {
-  ShownFolder(id, access.find(db, access.viewer_for(db, user), id))
+  viewer = access.viewer_for(db, user)
+  ShownFolder(viewer, id, access.find(db, viewer, id))
+}
+
+// The folders that the user is being asked about, largest first.
+export query my_questions(user: User, db: State) -> List<ShownFolder> {
+  viewer = access.viewer_for(db, user)
+  access.own_folders(db, viewer)
+    .filter(((_, saved)) => saved.trail.asked() == viewer.person.email)
+    .sorted_by(((_, saved)) => -saved.megabytes)
+    .map(((id, saved)) => ShownFolder(viewer, id, saved))
 }

@@ -1,6 +1,8 @@
 // A folder as the page gets it.
 import time
 import ../share/space { Space }
+import ./access
+import ./access { Action, Viewer }
 import ./folder { Description, Folder }
 import ./trail { Move, Note, Standing, Step, standing_after }
 
@@ -20,7 +22,12 @@ pub data ShownStep {
   is_about_self: Bool,
 }
 
-pub data ShownFolder { version: Version, standing: Standing, steps: List<ShownStep> }
+pub data ShownFolder {
+  version: Version,
+  standing: Standing,
+  steps: List<ShownStep>,
+  allowed: List<Action>,
+}
 
 pub fn Details.new(saved: Folder) -> Details {
   Details {
@@ -46,11 +53,12 @@ pub fn ShownStep.new(earlier: [Step], step: Step) -> ShownStep {
   }
 }
 
-pub fn ShownFolder.new(id: Str, saved: Folder) -> ShownFolder {
+pub fn ShownFolder.new(viewer: Viewer, id: Str, saved: Folder) -> ShownFolder {
   steps = saved.trail.steps
   ShownFolder {
     version: Version(id, saved),
     standing: saved.trail.standing(),
     steps: List.filled_by(steps.size, i => ShownStep(steps[..i], steps[i])),
+    allowed: access.allowed(viewer, saved.trail),
   }
 }

@@ -13,11 +13,15 @@ import ./rules { Actor, Change }
 // The address ties an account to the trails that it's on.
 pub data Account { name: Name, email: Email }
 
-pub data FolderIndexes { path: store.Index<Text> }
+// `trail` has the address of everyone who is on it.
+pub data FolderIndexes { path: store.Index<Text>, trail: store.Index<Text> }
 
 pub FolderIndexes is store.Indexes<Text, Private<Folder>> {
   fn add_keys(edit self, _id: Text, stored: Private<Folder>) {
     @path.add_unique(stored.read_for_index(@path).path.spelling)
+    for step in stored.read_for_index(@trail).trail.steps {
+      if step.subject() is some(person) { @trail.add("{person.email}") }
+    }
   }
 }
 

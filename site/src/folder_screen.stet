@@ -3,6 +3,7 @@ import locale
 import ../../share/space
 import ../../src/folders
 import ../../src/shown { ShownFolder }
+import ./answer_buttons { AnswerButtons }
 import ./layout { Shell }
 import ./parts { PathText }
 import ./timeline { Timeline }
@@ -19,6 +20,12 @@ view FolderScreen(id: Text) at "/folders/{id}" in Shell {
     </hgroup>
   </header>
   <Facts folder={@folder}/>
+  if @folder.allowed.has(:answer) {
+    <div class="card stack">
+      <h2>"We're asking you. Is this folder still needed?"</h2>
+      <AnswerButtons folder={@folder}/>
+    </div>
+  }
   <section>
     <h2>"The trail"</h2>
     <Timeline steps={@folder.steps}/>

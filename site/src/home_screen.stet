@@ -1,4 +1,9 @@
-// The first screen.
+// The first address leads to the screen where this person's work is.
+import router
 import ./layout { Shell }
 
-view HomeScreen() at "/" in Shell { <h1>"Whose folder is this?"</h1> }
+view HomeScreen() at "/" in Shell {
+  task go_on { router.replace("/questions") }
+
+  <p class="muted">"Opening…"</p>
+}

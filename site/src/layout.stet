@@ -54,6 +54,9 @@ view StaffLinks() {
       <Icon name={icons.folder_plus}/>
       "List a folder"
     </a>
+    <a href="/questions" aria-current={current_if("questions")}>
+      <Icon name={icons.inbox}/>"Your questions"
+    </a>
     <a href="/people" aria-current={current_if("people")}><Icon name={icons.users}/>"People"</a>
   </nav>
 }

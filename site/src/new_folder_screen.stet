@@ -1,9 +1,13 @@
 // Staff list one folder.
 import router
 import ../../src/listing
+import ./forms { PersonFields }
 import ./layout { Field, Shell }
 
 view NewFolderScreen() at "/new-folder" in Shell {
+  var name = ""
+  var address = ""
+
   <title>"List a folder"</title>
   <h1>"List a folder"</h1>
   <form
@@ -20,10 +24,7 @@ view NewFolderScreen() at "/new-folder" in Shell {
     </div>
     <Field label="What's in it (optional)" name="details.description"/>
     <h2>"Its last known user"</h2>
-    <div class="field-pair">
-      <Field label="Their name" name="last_user.name" required autocomplete="off"/>
-      <Field label="Their email" name="last_user.email" type="email" required autocomplete="off"/>
-    </div>
+    <PersonFields group="last_user" name={edit @name} address={edit @address}/>
     <footer><button class="primary">"List it and ask"</button></footer>
   </form>
 }

@@ -1,0 +1,118 @@
+// The three answers. Each opens a dialog, to confirm it and to add a note.
+import calls
+import email { Email }
+import icons { Icon }
+import widgets/toasts
+import ../../share/person { Person }
+import ../../share/space
+import ../../src/answers { Answer }
+import ../../src/shown { ShownFolder }
+import ../../src/trail { Note }
+import ./forms { FormButtons, FormDialog, NoteField, PersonFields }
+
+type Choice = keep | release | refer
+
+pub view AnswerButtons(folder: ShownFolder) {
+  live path = folder.version.path
+  live size = space.rounded(folder.version.details.size.megabytes)
+  live decision = calls.deciding_on(folder.version)
+  var choice: Choice? = none
+
+  fn give(answer: Answer, note: Note) {
+    outcome = describe(folder, answer)
+    await Server.answers.give(@decision.seen, answer, note)
+    @choice = none
+    toasts.show(outcome, kind: :success)
+  }
+
+  <div class="row answers" role="group" aria-label="Your answer about {@path}">
+    <button class="is-claimed" on.click={@choice = :keep}>
+      <Icon name={icons.bookmark}/>"Keep it"
+    </button>
+    <button class="is-released" on.click={@choice = :release}>
+      <Icon name={icons.check}/>"It can go"
+    </button>
+    <button class="is-waiting" on.click={@choice = :refer}>
+      <Icon name={icons.corner_down_right}/>"Ask someone else"
+    </button>
+  </div>
+  match @choice {
+    some(:keep) => {
+      <FormDialog title="Keep this folder?" path={@path} on.close={@choice = none}>
+        <form on.submit={await give(:keep, form)}>
+          <p>"You'll be recorded as the keeper of its {@size}."</p>
+          <NoteField/>
+          <FormButtons submit="Yes, keep it" on.cancel={@choice = none}/>
+        </form>
+      </FormDialog>
+    }
+    some(:release) => {
+      <FormDialog title="Let this folder go?" path={@path} on.close={@choice = none}>
+        <form on.submit={await give(:release, form)}>
+          <p>
+            "The help desk may then delete all {@size} of it, for good. If anyone might still need it, ask them instead."
+          </p>
+          <NoteField/>
+          <FormButtons submit="Yes, it can go" on.cancel={@choice = none}/>
+        </form>
+      </FormDialog>
+    }
+    some(:refer) => {
+      <FormDialog title="Who should we ask?" path={@path} on.close={@choice = none}>
+        <ReferralForm
+          folder={folder}
+          on.refer={await give(:refer(value.colleague), value.note)}
+          on.cancel={@choice = none}
+        />
+      </FormDialog>
+    }
+    none => {}
+  }
+}
+
+data Referral { colleague: Person, note: Note }
+
+view ReferralForm(folder: ShownFolder, on.refer: Referral, on.cancel) {
+  var name = ""
+  var address = ""
+  live is_dead_end = Email.read(@address.trim()) is some(typed) and is_on_trail(folder, typed)
+
+  fn name_myself() {
+    :waiting(me) = folder.standing else return
+    (@name, @address) = (me.name, "{me.email}")
+  }
+
+  <form on.submit={await on.refer(form)}>
+    <PersonFields group="colleague" name={edit @name} address={edit @address}/>
+    if @is_dead_end {
+      <p class="alert warning" role="status">
+        "That address is already on this folder's trail, so nobody new will be asked. The folder will be marked as orphaned, for the help desk to look into."
+      </p>
+    } else {
+      <p>
+        <button type="button" class="link" on.click={name_myself()}>
+          "I can't think of anyone"
+        </button>
+      </p>
+    }
+    <NoteField/>
+    <FormButtons
+      submit={if @is_dead_end { "Mark it as orphaned" } else { "Pass the question on" }}
+      on.cancel={on.cancel()}
+    />
+  </form>
+}
+
+fn is_on_trail(folder: ShownFolder, address: Email) -> Bool {
+  folder.steps.any(step => step.move is :ask(asked) | :refer(asked) and asked.email == address)
+}
+
+fn describe(folder: ShownFolder, answer: Answer) -> Text {
+  match answer {
+    :keep => "Thank you. The folder is yours to keep."
+    :release => "Thank you. The folder is released."
+    :refer(colleague) if is_on_trail(folder, colleague.email) =>
+      "Thank you. The folder is now orphaned."
+    :refer(colleague) => "Thank you. We're now asking {colleague.name}."
+  }
+}

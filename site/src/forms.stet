@@ -1,0 +1,44 @@
+// Pieces of the forms that add to a trail.
+import widgets/dialog
+import ./layout { Field }
+import ./parts { PathText }
+
+// A dialog about one folder. A stray click outside it doesn't lose what was typed.
+pub view FormDialog(title: Str, path: Str, on.close, children: view()) {
+  <dialog.AlertDialog aria-label={title} class="form-dialog" on.close={on.close()}>
+    <hgroup><h2>{title}</h2><p><PathText path={path}/></p></hgroup>
+    children()
+  </dialog.AlertDialog>
+}
+
+pub view FormButtons(submit: Str, on.cancel) {
+  <footer>
+    <button class="primary">{submit}</button>
+    <button type="button" on.click={on.cancel()}>"Cancel"</button>
+  </footer>
+}
+
+pub view NoteField() {
+  <div>
+    <label>
+      "Note (optional)"
+      <textarea name="note" aria-label="Note" rows="2"></textarea>
+      <small>"The help desk and everyone on the trail can read it."</small>
+    </label>
+  </div>
+}
+
+// The form reads these as the Person whose parameter is called `group`.
+pub view PersonFields(group: Literal, edit name: Text, edit address: Text) {
+  <div class="field-pair">
+    <Field label="Their name" name="{group}.name" value={edit @name} required autocomplete="off"/>
+    <Field
+      label="Their email"
+      name="{group}.email"
+      type="email"
+      value={edit @address}
+      required
+      autocomplete="off"
+    />
+  </div>
+}
