@@ -7,7 +7,7 @@ import ../share/person { Person }
 import ./folder { Folder }
 import ./roles { Role }
 import ./state { State }
-import ./trail { Standing, Trail }
+import ./trail { Move, Trail }
 
 // Who is asking. Only this module can make one, so a query can't ask as someone else.
 pub check Viewer { pub readonly person: Person, pub readonly is_staff: Bool }
@@ -62,7 +62,7 @@ pub fn own_folders(db: State, viewer: Viewer) -> List<(Text, Folder)> {
 
 // ## Doing
 
-pub type Action = answer
+pub type Action = answer | take_back | redirect | record_deletion
 
 // Returns why the viewer may not do this, or none if they may. The page asks too, so that it offers
 // only what the server would allow.
@@ -70,8 +70,25 @@ pub fn refusal(viewer: Viewer, trail: Trail, action: Action) -> Text? {
   // The rules would all hold if every answer were refused, so this says exactly who may answer.
   claim if action is :answer { (result is none) == (trail.asked() == viewer.person.email) }
 
-  match action {
-    :answer => answer_refusal(viewer, trail.standing())
+  if action is not (:answer | :take_back) and not viewer.is_staff {
+    return "Only the help desk can do that."
+  }
+
+  me = viewer.person.email
+  match (action, trail.standing()) {
+    (_, :deleted) => "This folder has been deleted."
+    (:answer, :waiting(asked)) => if asked.email == me {
+      none
+    } else {
+      "Only {asked.name} can answer now."
+    }
+    (:answer, _) => "Nobody is being asked about this folder now."
+    (:take_back, :claimed(by) | :released(by)) if by.email == me => none
+    (:take_back, _) => "Only whoever kept or released a folder can take that back."
+    (:redirect, :claimed(by)) => "{by.name} is keeping this folder, and only they can change that."
+    (:redirect, _) => none
+    (:record_deletion, :released(_)) => none
+    (:record_deletion, _) => "Only a released folder can be recorded as deleted."
   }
 }
 
@@ -83,10 +100,23 @@ pub fn permit(viewer: Viewer, trail: Trail, action: Action) {
   if refusal(viewer, trail, action) is some(reason) { fail calls.forbidden(reason) }
 }
 
-fn answer_refusal(viewer: Viewer, standing: Standing) -> Text? {
-  match standing {
-    :waiting(asked) if asked.email == viewer.person.email => none
-    :waiting(asked) => "Only {asked.name} can answer now."
-    else => "Nobody is being asked about this folder now."
+table action_for(move: Move) -> Action {
+  :keep or :release or :refer(_) => :answer
+  :take_back                     => :take_back
+  :ask(_)                        => :redirect
+  :delete                        => :record_deletion
+}
+
+pub fn permit_move(viewer: Viewer, trail: Trail, move: Move) {
+  permit(viewer, trail, action_for(move))
+  :ask(lead) = move else return
+
+  // Otherwise one member of staff could get round someone's silence by answering in their place.
+  if lead.email == viewer.person.email {
+    fail calls.forbidden("You can't redirect a question to yourself.")
+  }
+
+  if trail.standing() is :waiting(asked) and asked.email == lead.email {
+    fail calls.invalid("{asked.name} is already being asked.")
   }
 }

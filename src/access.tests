@@ -1,7 +1,9 @@
 import server/access_test { Customer }
-import server/scenarios { anonymous }
+import server/scenarios { TestClient, anonymous }
 import server/two_worlds
 import ./account { joined, signed_in }
+import ./answers { reply }
+import ./desk { delete, take_back }
 import ./listing { listed }
 import ./main { play }
 import ./people { invited }
@@ -45,12 +47,20 @@ fn set_up_users(name: Str) -> Customer {
   expect signed_out.post("/_calls/sign_out", "").status() == 204
   ((clerk, _), (leaver, leaver_id)) =
     (invited("clerk-{name}", :staff), invited("left-{name}", :staff))
-  _ = listed(clerk, "/projects/{name}", last_user: name)
+  give_folders(name, user, clerk)
   Customer {
     people: [user],
     staff: [copy admin, copy clerk],  // They may see every user's data.
-    staff_only: ["/_calls/people/*", "/_calls/listing/*"],
+    staff_only: ["/_calls/people/*", "/_calls/listing/*", "/_calls/desk/*"],
     refused: [(signed_out, "/_calls/account/my_name"), (clerk, only_for_admins)],
     leavers: [(leaver, admin.new_call(Server.people.set_disabled(leaver_id, true)))],
   }
+}
+
+// Leaves the user with a folder that's waiting, one that's released and one that's deleted.
+fn give_folders(name: Str, user: TestClient, clerk: TestClient) {
+  ids = ["waiting", "released", "deleted"].map(it => listed(clerk, "/{name}/{it}", last_user: name))
+  for id in ids { reply(user, id, :release) }
+  take_back(user, ids[0])
+  delete(clerk, ids[2])
 }

@@ -24,3 +24,7 @@ export mutation give(
 ) {
   steps.add(edit db, edit tx, seen, answer.move(), note)
 }
+
+export mutation take_back(edit db: State, edit tx: Tx, seen: Seen<Version>, note: Note = "") {
+  steps.add(edit db, edit tx, seen, :take_back, note)
+}

@@ -4,6 +4,7 @@ import server/http
 import ./account
 import ./account_mail
 import ./answers
+import ./desk
 import ./folders
 import ./listing
 import ./people
@@ -21,6 +22,7 @@ pub fn config() -> http.Config {
 pub fn add(edit router: backend.Router) {
   account.add_routes(edit router)
   answers.add_routes(edit router)
+  desk.add_routes(edit router)
   folders.add_routes(edit router)
   listing.add_routes(edit router)
   people.add_routes(edit router)

@@ -40,9 +40,34 @@ pub fn Change.is_released_only_on_request(self) -> Bool {
   not is_newly_released or (@is_by(@was?.trail.asked()) and @new_step()?.move == :release)
 }
 
-// All that anyone else can do is add an answer.
+// Nobody else can overrule a keeper, and nobody can take back what another person said.
+pub fn Change.leaves_answers_to_their_givers(self) -> Bool {
+  step = @new_step() else return true
+  match @was?.trail.standing() {
+    some(:claimed(keeper)) => step.move is :take_back and @is_by(keeper.email)
+    some(:released(giver)) => step.move is not :take_back or @is_by(giver.email)
+    else => step.move is not :take_back
+  }
+}
+
+pub fn Change.deletes_only_released(self) -> Bool {
+  step = @new_step() else return true
+  standing = @was?.trail.standing()
+  standing != :deleted and (step.move is not :delete or standing is some(:released(_)))
+}
+
+// A folder's first question may go to whoever lists it, since staff have old folders too.
+pub fn Change.redirects_only_to_others(self) -> Bool {
+  if @was is not none and @new_step()?.move is some(:ask(lead)) {
+    not @is_by(lead.email)
+  } else {
+    true
+  }
+}
+
+// All that anyone else can do is give an answer or take one back.
 pub fn Change.leaves_desk_work_to_staff(self) -> Bool {
   if @caller.is_staff { return true }
   (some(was), some(now)) = (@was, @now) else return false
-  Folder { ..now, trail: was.trail } == was and @new_step()?.move is not some(:ask(_))
+  Folder { ..now, trail: was.trail } == was and @new_step()?.move is not some(:ask(_) | :delete)
 }

@@ -101,6 +101,20 @@ pub State is saved_state.Stored {
     kept_answers = tx.keeps_rule("only the person being asked can answer", by_asked)
     proved require kept_answers
 
+    by_givers = after.all_folders(before, caller, it => it.leaves_answers_to_their_givers())
+    kept_keepers =
+      tx.keeps_rule("only its giver can undo a claim or take back an answer", by_givers)
+    proved require kept_keepers
+
+    only_released = after.all_folders(before, caller, it => it.deletes_only_released())
+    kept_deletions =
+      tx.keeps_rule("only a released folder is deleted, which ends its trail", only_released)
+    proved require kept_deletions
+
+    to_others = after.all_folders(before, caller, it => it.redirects_only_to_others())
+    kept_redirects = tx.keeps_rule("nobody redirects a question to themselves", to_others)
+    proved require kept_redirects
+
     by_staff = after.all_folders(before, caller, it => it.leaves_desk_work_to_staff())
     kept_desk_work = tx.keeps_rule("only staff can do the help desk's work", by_staff)
     proved require kept_desk_work

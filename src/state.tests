@@ -65,6 +65,29 @@ test "a folder is released only by the person being asked" {
     == "a folder is released only when the person being asked says so"
 }
 
+test "only its giver can undo a claim or take back an answer" {
+  rule = "only its giver can undo a claim or take back an answer"
+  answered = asking_bo().then(step_by("bo", each(:keep, :release)))
+  expect broken_by_step(answered, "bo", :take_back) is none
+  expect broken_by_step(answered, each("ann", "desk"), :take_back) == rule
+  expect broken_by_step(asking_bo(), "ann", :take_back) == rule
+  expect broken_by_step(asking_bo().then(step_by("bo", :keep)), "desk", :ask(person("cy"))) == rule
+}
+
+test "only a released folder is deleted, by staff, and that ends its trail" {
+  released = asking_bo().then(step_by("bo", :release))
+  expect broken_by_step(released, "desk", :delete) is none
+  expect broken_by_step(released, "bo", :delete) == "only staff can do the help desk's work"
+  expect broken_by_step(asking_bo(), "desk", :delete) is not none
+  expect broken_by_step(released.then(step_by("desk", :delete)), "desk", :ask(person("cy")))
+    == "only a released folder is deleted, which ends its trail"
+}
+
+test "nobody redirects a question to themselves" {
+  expect broken_by_step(asking_bo(), "desk", :ask(person("desk")))
+    == "nobody redirects a question to themselves"
+}
+
 test "only staff can ask, correct or remove" {
   rule = "only staff can do the help desk's work"
   expect broken_by_step(asking_bo(), "desk", :ask(person("cy"))) is none

@@ -10,7 +10,7 @@ import ./trail { Move, Note, Step }
 pub fn add(edit db: State, edit tx: Tx, seen: Seen<Version>, move: Move, note: Note) {
   (viewer, id) = (access.author(db, tx), seen.value.id)
   var saved = access.find(db, viewer, id)
-  access.permit(viewer, saved.trail, :answer)
+  access.permit_move(viewer, saved.trail, move)
   seen.check_unchanged(Version(id, saved))
 
   saved.trail = saved.trail.then(Step { by: viewer.person, at: tx.now, move, note })

@@ -12,18 +12,26 @@ pub type Move =
   | keep
   | release
   | refer(Person)
+  | take_back  // Whoever kept or released the folder wants the question again.
+  | delete     // The help desk records that it's gone from the disk.
 
 pub data Step { by: Person, at: Moment, move: Move, note: Note = "" }
 
 pub data Trail { steps: List<Step> } where not steps.is_empty()
 
-pub type Standing = waiting(on: Person) | claimed(by: Person) | released(by: Person) | orphaned
+pub type Standing =
+  | waiting(on: Person)
+  | claimed(by: Person)
+  | released(by: Person)
+  | deleted
+  | orphaned
 
-// The person whom a step puts on the trail. Asking doesn't put the help desk there.
+// The person whom a step puts on the trail. The help desk's own steps don't put them there.
 pub fn Step.subject(self) -> Person? {
   match @move {
     :ask(person) | :refer(person) => person
-    :keep | :release => @by
+    :keep | :release | :take_back => @by
+    :delete => none
   }
 }
 
@@ -45,16 +53,18 @@ pub fn standing_after(earlier: [Step], step: Step) -> Standing {
     :release => :released(step.by)
     :refer(colleague) if is_on(earlier, colleague.email) => :orphaned
     :refer(colleague) => :waiting(colleague)
+    :take_back => :waiting(step.by)
+    :delete => :deleted
   }
 }
 
 pub fn Trail.status(self) -> Status { @standing().status() }
 
 pub table Standing.status(self) -> Status {
-  :waiting(_)  => :waiting
-  :claimed(_)  => :claimed
-  :released(_) => :released
-  :orphaned    => :orphaned
+  :waiting(_)              => :waiting
+  :claimed(_)              => :claimed
+  :released(_) or :deleted => :released
+  :orphaned                => :orphaned
 }
 
 // The address of the person who is being asked, if anyone is.
@@ -79,7 +89,7 @@ pub fn Trail.then(self, step: Step) -> Trail {
     }
   }
 
-  claim (result.status() == :released) == (step.move is :release)
+  claim (result.status() == :released) == (step.move is :release | :delete)
   claim (result.status() == :claimed) == (step.move is :keep)
 
   var steps = copy @steps

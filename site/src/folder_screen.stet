@@ -4,6 +4,7 @@ import ../../share/space
 import ../../src/folders
 import ../../src/shown { ShownFolder }
 import ./answer_buttons { AnswerButtons }
+import ./folder_actions { FolderActions }
 import ./layout { Shell }
 import ./parts { PathText }
 import ./timeline { Timeline }
@@ -18,6 +19,7 @@ view FolderScreen(id: Text) at "/folders/{id}" in Shell {
       <h1><PathText path={@version.path}/></h1>
       if not @version.details.description.is_blank() { <p>{@version.details.description}</p> }
     </hgroup>
+    <FolderActions folder={@folder}/>
   </header>
   <Facts folder={@folder}/>
   if @folder.allowed.has(:answer) {
@@ -44,6 +46,7 @@ view Facts(folder: ShownFolder) {
         :released(person) => <dd class="toned is-released">"Released"</dd> <dd>
           "by {person.name}"
         </dd>
+        :deleted => <dd class="toned is-released">"Released"</dd> <dd>"and since deleted"</dd>
         :orphaned => <dd class="toned is-orphaned">"Orphaned"</dd> <dd>
           "with nobody left to ask"
         </dd>

@@ -28,6 +28,8 @@ pub view Sentence(step: ShownStep) {
     :keep => <b>{step.by}</b> " said to keep it"
     :release => <b>{step.by}</b> " said that it can go"
     :refer(person) => <b>{step.by}</b> <Referral step={step} colleague={person}/>
+    :take_back => <b>{step.by}</b> " took back their answer"
+    :delete => "The help desk ({step.by}) deleted the folder"
   }
 }
 
@@ -48,13 +50,15 @@ view Marker(step: ShownStep) {
     :release => <Icon name={icons.check}/>
     :refer(_) if step.is_dead_end => <Icon name={icons.undo_2}/>
     :refer(_) => <Icon name={icons.corner_down_right}/>
+    :take_back => <Icon name={icons.rotate_ccw}/>
+    :delete => <Icon name={icons.trash_2}/>
   }
 }
 
 fn tone(step: ShownStep) -> Literal {
   match step.move {
     :keep => "claimed"
-    :release => "released"
+    :release | :delete => "released"
     else => if step.is_dead_end { "orphaned" } else { "passing" }
   }
 }

@@ -1,0 +1,119 @@
+import test_tabs { css }
+import server/scenarios { TestClient }
+import ./account { joined, signed_in }
+import ./answers { Answer, reply, seen_by, status_of }
+import ./listing { listed }
+import ./main { play }
+import ./trail { person }
+
+with scenarios
+
+pub fn redirect(staff: TestClient, id: Str, lead: Str) {
+  staff.send(Server.desk.ask(seen_by(staff, id), person(lead), ""))
+}
+
+pub fn delete(staff: TestClient, id: Str) {
+  staff.send(Server.desk.record_deletion(seen_by(staff, id), ""))
+}
+
+pub fn take_back(member: TestClient, id: Str) {
+  member.send(Server.answers.take_back(seen_by(member, id), ""))
+}
+
+test "once the help desk asks someone new, the silent person can't answer" {
+  play(() => {
+    (desk, ann) = (signed_in("admin"), joined("ann"))
+    id = listed(desk, "/ocean", "ann")
+    expect redirect(ann, id, "bo") fails e and e.kind is :forbidden
+    expect redirect(desk, id, "ann") fails e and e.message == "ann is already being asked."
+    redirect(desk, id, "bo")
+    expect reply(ann, id, :release) fails e and e.message == "Only bo can answer now."
+  })
+}
+
+test "the help desk can't take a question for themselves, or go past a keeper" {
+  play(() => {
+    (desk, ann) = (signed_in("admin"), joined("ann"))
+    id = listed(desk, "/ocean", "ann")
+    expect redirect(desk, id, "admin") fails e and e.message.contains("to yourself")
+    reply(ann, id, :keep)
+    expect redirect(desk, id, "bo") fails e and e.message.contains("ann is keeping this folder")
+    expect take_back(desk, id) fails e and e.kind is :forbidden
+  })
+}
+
+test "only a released folder is recorded as deleted, and nothing follows that" {
+  play(() => {
+    (desk, ann) = (signed_in("admin"), joined("ann"))
+    (ocean, other) = (listed(desk, "/ocean"), listed(desk, "/other"))
+    if each(none, some(Answer.keep), some(Answer.refer(person("ann")))) is some(answer) {
+      reply(ann, other, answer)
+    }
+
+    expect delete(desk, other) fails e and e.message.contains("Only a released folder")
+
+    reply(ann, ocean, :release)
+    expect delete(ann, ocean) fails e and e.kind is :forbidden
+    delete(desk, ocean)
+    expect status_of(desk, ocean) == :released
+    expect take_back(ann, ocean) fails e and e.message == "This folder has been deleted."
+    expect redirect(desk, ocean, "bo") fails e and e.message == "This folder has been deleted."
+  })
+}
+
+test "a release that has been taken back stops a deletion from a screen that's behind" {
+  play(() => {
+    (desk, ann) = (signed_in("admin"), joined("ann"))
+    id = listed(desk, "/ocean")
+    reply(ann, id, :release)
+    deleting = Server.desk.record_deletion(seen_by(desk, id), "")
+    take_back(ann, id)
+    expect desk.send(deleting) fails e and e.kind is :forbidden
+    reply(ann, id, :release)
+    expect desk.send(deleting) fails e and e.code == "changed_elsewhere"
+  })
+}
+
+test "a referral can't be taken back, and nor can the next person's answer" {
+  play(() => {
+    (id, ann) = (listed(signed_in("admin"), "/ocean"), joined("ann"))
+    reply(ann, id, :refer(person("bo")))
+    expect take_back(ann, id) fails e and e.kind is :forbidden
+    reply(joined("bo"), id, :keep)
+    expect take_back(ann, id) fails e and e.kind is :forbidden
+  })
+}
+
+test "an orphan gets a new lead, who changes their mind, and it's deleted" with test_tabs {
+  play(() => {
+    (desk, ann, bo) = (signed_in("admin"), joined("ann"), joined("bo"))
+    id = listed(desk, "/ocean")
+    reply(ann, id, :refer(person("ann")))
+    expect ann.open_tab("/folders/{id}").count(css("main button")) == 0
+
+    office = desk.open_tab("/folders/{id}")
+    office.click("Ask someone new")
+    office.type("Their name", "Bo Chen")
+    office.type("Their email", "bo@example.com")
+    office.click("Ask them")
+    reply(bo, id, :keep)
+
+    tab = bo.open_tab("/folders/{id}")
+    tab.click("Take back my answer")
+    tab.click("Yes, take it back")
+    tab.click("It can go")
+    tab.click("Yes, it can go")
+
+    office.reload()
+    office.click("Record as deleted")
+    office.click("Yes, it's deleted")
+    expect office.texts(css(".stats dd")) == ["Released", "and since deleted", "1 TB"]
+    expect office.texts(css(".timeline p"))[2..] == [
+      "The help desk (Admin) asked Bo Chen",
+      "bo said to keep it",
+      "bo took back their answer",
+      "bo said that it can go",
+      "The help desk (Admin) deleted the folder",
+    ]
+  })
+}
