@@ -14,6 +14,16 @@ pub FolderPath is FromText {
   fn read(text: Str) -> FolderPath? { FolderPath { spelling: try tidy(text) } }
 }
 
+// The folders that this one is inside, outermost first.
+pub fn FolderPath.ancestors(self) -> List<Text> {
+  var found = List<Text>()
+  for end in 1..@spelling.size {
+    if @spelling[end] == '/' { found.push(@spelling[..end]) }
+  }
+
+  found
+}
+
 const max_bytes = 1_000
 
 // Drops the slashes and dots that change nothing. A ".." is refused, since only the file system

@@ -11,3 +11,5 @@ test "a tidy path reads back unchanged" (rest: Text) {
   spelling = tidy("/{rest}") else return
   expect tidy(spelling) == spelling
 }
+
+expect FolderPath.read("/projects/océan/2019")?.ancestors() == ["/projects", "/projects/océan"]

@@ -4,6 +4,7 @@ import server/backend { Staff, Tx }
 import ../share/folder_path { FolderPath }
 import ../share/person { Person }
 import ./access
+import ./access { Viewer }
 import ./folder { Folder }
 import ./shown { Details }
 import ./state { State }
@@ -11,15 +12,31 @@ import ./trail { Step, Trail }
 
 pub data NewFolder { path: FolderPath, details: Details, last_user: Person }
 
-// Lists a folder and asks its last known user about it. Returns the folder's id.
+// Returns the folder's id.
 export mutation add(_: Staff, edit db: State, edit tx: Tx, new: NewFolder) -> Text {
-  NewFolder { path, details: Details { size, description, last_used }, last_user } = new
-  if db.folders.find(it => it.path, path.spelling) is not none {
-    fail calls.invalid("{path} is already listed.", field: "path")
+  if clash(db, access.author(db, tx), new.path) is some(reason) {
+    fail calls.invalid(reason, field: "path")
   }
 
-  by = access.author(db, tx).person
-  trail = Trail { steps: [Step { by, at: tx.now, move: :ask(last_user) }] }
+  list(edit db, edit tx, new)
+}
+
+// Says why a folder at this path would be counted twice, if it would.
+pub fn clash(db: State, viewer: Viewer, path: FolderPath) -> Text? {
+  if db.folder_at(path.spelling) is not none { return "{path} is already listed." }
+  if db.folder_around(path) is some(id) {
+    return "{path} is inside {access.find(db, viewer, id).path}, which is already listed."
+  }
+
+  within = access.find(db, viewer, try db.folder_within(path))
+  "{path} contains {within.path}, which is already listed."
+}
+
+// Saves a folder, with the question to its last known user, and returns its id.
+pub fn list(edit db: State, edit tx: Tx, new: NewFolder) -> Text {
+  NewFolder { path, details: Details { size, description, last_used }, last_user } = new
+  question = Step { by: access.author(db, tx).person, at: tx.now, move: :ask(last_user) }
+  trail = Trail { steps: [question] }
   id = tx.new_id()
   db.add_folder(id, Folder { path, megabytes: size.megabytes, description, last_used, trail })
   id

@@ -1,8 +1,10 @@
+import tasks
 import test_tabs
 import server/scenarios { TestClient }
 import ../share/space { Space }
 import ./account { joined, signed_in }
 import ./main { play }
+import ./people { invited }
 import ./trail { person }
 
 with scenarios
@@ -25,6 +27,35 @@ test "only staff can list a folder" {
     adding = Server.listing.add(new_folder("/projects/ocean"))
     expect joined("ann").send(adding) fails e and e.kind is :forbidden
     _ = signed_in("admin").send(adding)
+  })
+}
+
+test "a folder is refused if its space is already counted in another" {
+  play(() => {
+    desk = signed_in("admin")
+    _ = listed(desk, "/projects/ocean")
+    expect listed(desk, "/projects/ocean/2019/runs") fails e
+      and e.message
+        == "/projects/ocean/2019/runs is inside /projects/ocean, which is already listed."
+    expect listed(desk, "/projects") fails e
+      and e.message == "/projects contains /projects/ocean, which is already listed."
+
+    // These only begin alike, and the last is as long as a path can be.
+    for path in ["/projects/oceans", "/projects/oce", "/project", "/x".repeat(500)] {
+      _ = listed(desk, path)
+    }
+  })
+}
+
+test "of two staff who list a folder and its parent at once, one is refused" {
+  play(() => {
+    simulate(only: [], () => {
+      (desks, paths) = ([signed_in("admin"), invited("sam", :staff).0], ["/ocean", "/ocean/runs"])
+      replies =
+        tasks.map_index(2, i => desks[i].post_call(Server.listing.add(new_folder(paths[i]))))
+      expect replies.count(it => it.status() == 200) == 1
+      expect replies.count(it => it.contains("already listed")) == 1
+    })
   })
 }
 

@@ -5,6 +5,7 @@ import server/members
 import server/private_rows { Private }
 import server/saved_state
 import server/store
+import ../share/folder_path { FolderPath }
 import ../share/person { Name }
 import ./folder { Folder }
 import ./roles { Role }
@@ -36,6 +37,17 @@ pub State is store.Tables
 
 // The help desk owns every folder's row, whoever turns out to own the folder.
 pub const help_desk = "help desk"
+
+// These three return the id of a listed folder that would share space with one at this path.
+pub fn State.folder_at(self, spelling: Str) -> Text? { @folders.find(it => it.path, spelling)?.0 }
+
+pub fn State.folder_around(self, path: FolderPath) -> Text? {
+  path.ancestors().filter_map(ancestor => @folder_at(ancestor)).first()
+}
+
+pub fn State.folder_within(self, path: FolderPath) -> Text? {
+  @folders.all_by(it => it.path).with_prefix("{path}/").limit(1).keys().first()
+}
 
 pub fn State.add_folder(edit self, id: Str, take folder: Folder) {
   @folders.insert(id, Private(help_desk, folder))
@@ -118,6 +130,18 @@ pub State is saved_state.Stored {
     by_staff = after.all_folders(before, caller, it => it.leaves_desk_work_to_staff())
     kept_desk_work = tx.keeps_rule("only staff can do the help desk's work", by_staff)
     proved require kept_desk_work
+  }
+
+  // The index of paths already refuses a folder that's listed twice.
+  fn invariants(before: State, after: State, edit checks: saved_state.Checks) {
+    are_apart = after.folders.all_new_values(
+      before.folders,
+      row => inside(row)?.path,
+      path => path is some(new)
+        and after.folder_around(new) is none
+        and after.folder_within(new) is none,
+    )
+    checks.guard_rule("no listed folder is inside another", are_apart)
   }
 }
 

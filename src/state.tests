@@ -1,12 +1,11 @@
 // These tests break each rule in `State.rules` on purpose. The mutations never do, so nothing else
 // would notice if a rule were weakened or removed.
-import ../share/folder_path { FolderPath }
 import ./trail { Move, Trail, passed_along, person, step_by }
 
 fn account_of(name: Str) -> Account { Account { name, email: person(name).email } }
 
-fn ocean(trail: Trail) -> Folder {
-  Folder { path: FolderPath.read("/ocean") else never, megabytes: 5, trail }
+fn ocean(trail: Trail, path: Str = "/projects/ocean") -> Folder {
+  Folder { path: FolderPath.read(path) else never, megabytes: 5, trail }
 }
 
 // Returns the rule that stops this edit, to a State whose one folder has this trail. Only "desk" is
@@ -97,4 +96,10 @@ test "only staff can ask, correct or remove" {
   shrunk = Folder { ..ocean(asking_bo()), megabytes: 1 }
   expect broken_rule(asking_bo(), "desk", db => db.save_folder("1", shrunk)) is none
   expect broken_rule(asking_bo(), "bo", db => db.save_folder("1", shrunk)) == rule
+}
+
+test "no listed folder is inside another" {
+  overlapping = ocean(passed_along(["ann"]), each("/projects", "/projects/ocean/runs"))
+  expect broken_rule(asking_bo(), "desk", db => db.add_folder("2", overlapping))
+    == "no listed folder is inside another"
 }
