@@ -62,7 +62,7 @@ pub fn own_folders(db: State, viewer: Viewer) -> List<(Text, Folder)> {
 
 // ## Doing
 
-pub type Action = answer | take_back | redirect | record_deletion
+pub type Action = answer | take_back | redirect | record_deletion | correct | remove
 
 // Returns why the viewer may not do this, or none if they may. The page asks too, so that it offers
 // only what the server would allow.
@@ -89,6 +89,8 @@ pub fn refusal(viewer: Viewer, trail: Trail, action: Action) -> Text? {
     (:redirect, _) => none
     (:record_deletion, :released(_)) => none
     (:record_deletion, _) => "Only a released folder can be recorded as deleted."
+    (:remove, _) if trail.has_answer() => "Someone has answered, so this folder stays on the list."
+    (:correct | :remove, _) => none
   }
 }
 
@@ -96,8 +98,14 @@ pub fn allowed(viewer: Viewer, trail: Trail) -> List<Action> {
   Action.all.filter(action => refusal(viewer, trail, action) is none)
 }
 
-pub fn permit(viewer: Viewer, trail: Trail, action: Action) {
+fn permit(viewer: Viewer, trail: Trail, action: Action) {
   if refusal(viewer, trail, action) is some(reason) { fail calls.forbidden(reason) }
+}
+
+pub fn find_for(db: State, viewer: Viewer, id: Str, action: Action) -> Folder {
+  found = find(db, viewer, id)
+  permit(viewer, found.trail, action)
+  found
 }
 
 table action_for(move: Move) -> Action {

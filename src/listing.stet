@@ -1,12 +1,12 @@
-// The help desk puts folders on the list.
-import calls
+// The help desk puts folders on the list, corrects them and takes them off.
+import calls { Edit, Seen }
 import server/backend { Staff, Tx }
 import ../share/folder_path { FolderPath }
 import ../share/person { Person }
 import ./access
 import ./access { Viewer }
 import ./folder { Folder }
-import ./shown { Details }
+import ./shown { Details, Version }
 import ./state { State }
 import ./trail { Step, Trail }
 
@@ -19,6 +19,28 @@ export mutation add(_: Staff, edit db: State, edit tx: Tx, new: NewFolder) -> Te
   }
 
   list(edit db, edit tx, new)
+}
+
+export mutation correct(
+  _: Staff,
+  edit db: State,
+  edit tx: Tx,
+  id: Text,
+  change: Edit<Details>,
+) -> Details {
+  saved = access.find_for(db, access.author(db, tx), id, :correct)
+  Details { size, description, last_used } = change.over(Details(saved))
+  corrected = Folder { ..saved, megabytes: size.megabytes, description, last_used }
+  db.save_folder(id, corrected)
+  Details(corrected)
+}
+
+// For a folder that was listed by mistake.
+export mutation remove(_: Staff, edit db: State, edit tx: Tx, seen: Seen<Version>) {
+  id = seen.value.id
+  saved = access.find_for(db, access.author(db, tx), id, :remove)
+  seen.check_unchanged(Version(id, saved))
+  db.folders.remove(id)
 }
 
 // Says why a folder at this path would be counted twice, if it would.

@@ -3,9 +3,11 @@ import test_tabs
 import server/scenarios { TestClient }
 import ../share/space { Space }
 import ./account { joined, signed_in }
+import ./answers { reply, seen_by }
 import ./main { play }
 import ./people { invited }
 import ./trail { person }
+import ./folders
 
 with scenarios
 
@@ -76,5 +78,44 @@ test "the form explains a bad path, a bad size and a folder that's already liste
     tab.type("Size", "820 GB")
     tab.click("List it and ask")
     expect tab.is_visible("/projects/ocean is already listed.")
+  })
+}
+
+test "staff correct a size, and an answer about the old one is refused" with test_tabs {
+  play(() => {
+    (desk, ann) = (signed_in("admin"), joined("ann"))
+    id = listed(desk, "/ocean", "ann", "1.5T")
+    seen = seen_by(ann, id)
+    unchanged = Edit.of(seen.value.details, seen.value.details)
+    expect ann.send(Server.listing.correct(id, unchanged)) fails e and e.kind is :forbidden
+
+    tab = desk.open_tab("/folders/{id}")
+    tab.click("Correct details")
+    expect tab.value("Size") == "1.649268 TB"
+    tab.type("Size", "40 TB")
+    tab.click("Save")
+    expect tab.is_visible("40 TB") and not tab.is_visible("Save")
+    expect desk.send(Server.listing.correct(id, unchanged)) fails e
+      and e.code == "changed_elsewhere"
+    expect ann.send(Server.answers.give(seen, :release, "")) fails e
+      and e.code == "changed_elsewhere"
+  })
+}
+
+test "a folder can be taken off the list, but only until someone answers" with test_tabs {
+  play(() => {
+    (desk, ann) = (signed_in("admin"), joined("ann"))
+    (mistake, answered) = (listed(desk, "/oceam"), listed(desk, "/stars"))
+    reply(ann, answered, :keep)
+    expect desk.send(Server.listing.remove(seen_by(desk, answered))) fails e
+      and e.message == "Someone has answered, so this folder stays on the list."
+    expect ann.send(Server.listing.remove(seen_by(ann, mistake))) fails e and e.kind is :forbidden
+    expect not desk.open_tab("/folders/{answered}").is_visible("Take off the list")
+
+    tab = desk.open_tab("/folders/{mistake}")
+    tab.click("Take off the list")
+    tab.click("Take it off")
+    expect not tab.address().contains(mistake) and not tab.screen().contains("isn't on the list")
+    expect ann.send(Server.folders.my_questions()).is_empty()
   })
 }

@@ -65,6 +65,16 @@ pub fn Change.redirects_only_to_others(self) -> Bool {
   }
 }
 
+// Otherwise an answer could be lost, or be made to stand for another folder.
+pub fn Change.keeps_what_was_answered(self) -> Bool {
+  was = @was else return true
+  if @now is some(now) {
+    now.path == was.path
+  } else {
+    was.trail.steps.all(step => step.move is :ask(_))
+  }
+}
+
 // All that anyone else can do is give an answer or take one back.
 pub fn Change.leaves_desk_work_to_staff(self) -> Bool {
   if @caller.is_staff { return true }

@@ -127,6 +127,11 @@ pub State is saved_state.Stored {
     kept_redirects = tx.keeps_rule("nobody redirects a question to themselves", to_others)
     proved require kept_redirects
 
+    stays = after.all_folders(before, caller, it => it.keeps_what_was_answered())
+    kept_folders =
+      tx.keeps_rule("a folder keeps its path, and stays listed once it's answered", stays)
+    proved require kept_folders
+
     by_staff = after.all_folders(before, caller, it => it.leaves_desk_work_to_staff())
     kept_desk_work = tx.keeps_rule("only staff can do the help desk's work", by_staff)
     proved require kept_desk_work

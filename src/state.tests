@@ -87,6 +87,14 @@ test "nobody redirects a question to themselves" {
     == "nobody redirects a question to themselves"
 }
 
+test "a folder keeps its path, and stays listed once it's answered" {
+  rule = "a folder keeps its path, and stays listed once it's answered"
+  expect broken_rule(passed_along(["ann"]), "desk", db => db.folders.remove("1")) is none
+  expect broken_rule(asking_bo(), "desk", db => db.folders.remove("1")) == rule
+  expect broken_rule(asking_bo(), "desk", db => db.save_folder("1", ocean(asking_bo(), "/b")))
+    == rule
+}
+
 test "only staff can ask, correct or remove" {
   rule = "only staff can do the help desk's work"
   expect broken_by_step(asking_bo(), "desk", :ask(person("cy"))) is none

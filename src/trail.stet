@@ -67,6 +67,8 @@ pub table Standing.status(self) -> Status {
   :orphaned                => :orphaned
 }
 
+pub fn Trail.has_answer(self) -> Bool { @steps.any(step => step.move is not :ask(_)) }
+
 // The address of the person who is being asked, if anyone is.
 pub fn Trail.asked(self) -> Email? {
   if @standing() is :waiting(person) { person.email } else { none }

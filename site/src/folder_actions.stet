@@ -1,12 +1,16 @@
 // What can be done to a folder, apart from answering. The server says which of these to offer.
 import calls
 import icons { Icon }
+import router
+import widgets/dialog
 import ../../src/answers
 import ../../src/desk
+import ../../src/listing
 import ../../src/shown { ShownFolder }
+import ./details_editor { DetailsEditor }
 import ./forms { FormButtons, FormDialog, NoteField, PersonFields }
 
-type Form = ask | record_deletion | take_back
+type Form = ask | record_deletion | take_back | correct
 
 pub view FolderActions(folder: ShownFolder) {
   live path = folder.version.path
@@ -20,7 +24,26 @@ pub view FolderActions(folder: ShownFolder) {
     @open = :ask
   }
 
+  fn remove() {
+    detail = "This is for a folder that was listed by mistake. Its question is withdrawn."
+    if await dialog.confirm(
+      "Take {@path} off the list?",
+      detail,
+      accept: "Take it off",
+      is_destructive: true,
+    ) {
+      await Server.listing.remove(@decision.seen)
+      router.replace("/")
+    }
+  }
+
   <div class="row">
+    if folder.allowed.has(:remove) {
+      <button class="ghost" on.click={await remove()}>"Take off the list"</button>
+    }
+    if folder.allowed.has(:correct) {
+      <button class="ghost" on.click={@open = :correct}>"Correct details"</button>
+    }
     if folder.allowed.has(:take_back) {
       <button on.click={@open = :take_back}>
         <Icon name={icons.rotate_ccw}/>"Take back my answer"
@@ -85,6 +108,7 @@ pub view FolderActions(folder: ShownFolder) {
         </form>
       </FormDialog>
     }
+    some(:correct) => <DetailsEditor version={folder.version} on.close={@open = none}/>
     none => {}
   }
 }
