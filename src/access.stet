@@ -1,7 +1,7 @@
 // Who may see and do what. Queries and mutations get their folders from these functions, and don't
 // test the user themselves.
 import calls
-import server/backend { Tx, User }
+import server/backend { Staff, Tx, User }
 import server/private_rows { Private }
 import ../share/person { Person }
 import ./folder { Folder }
@@ -58,6 +58,13 @@ pub fn own_folders(db: State, viewer: Viewer) -> List<(Text, Folder)> {
   }
 
   found
+}
+
+// Every folder, with its id.
+pub fn all_folders(db: State, staff: Staff) -> List<(Text, Folder)> {
+  viewer = Viewer { person: owner_of(db, staff.id), is_staff: true }
+  db.folders.all()
+    .map(row => (row.key(), open(viewer, row.value()) else panic("staff see every folder")))
 }
 
 // ## Doing

@@ -3,6 +3,7 @@ import server/backend { User }
 import ./access
 import ./shown { ShownFolder }
 import ./state { State }
+import ./summary { Summary }
 
 export query one(user: User, db: State, id: Text) -> ShownFolder {
   viewer = access.viewer_for(db, user)
@@ -16,4 +17,8 @@ export query my_questions(user: User, db: State) -> List<ShownFolder> {
     .filter(((_, saved)) => saved.trail.asked() == viewer.person.email)
     .sorted_by(((_, saved)) => -saved.megabytes)
     .map(((id, saved)) => ShownFolder(viewer, id, saved))
+}
+
+export query my_trails(user: User, db: State) -> List<Summary> {
+  access.own_folders(db, access.viewer_for(db, user)).map(((id, saved)) => Summary(id, saved))
 }

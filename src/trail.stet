@@ -67,6 +67,11 @@ pub table Standing.status(self) -> Status {
   :orphaned                => :orphaned
 }
 
+// The people who have been named, by the help desk or in a referral, in order.
+pub fn Trail.named(self) -> List<Person> {
+  @steps.filter_map(step => if step.move is :ask(person) | :refer(person) { person } else { none })
+}
+
 pub fn Trail.has_answer(self) -> Bool { @steps.any(step => step.move is not :ask(_)) }
 
 // The address of the person who is being asked, if anyone is.

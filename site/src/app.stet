@@ -4,12 +4,14 @@ import calls { CallError }
 import site
 import ./layout { Layout }
 import ./account_screen
+import ./catalog_screen
 import ./folder_screen
 import ./home_screen
 import ./new_folder_screen
 import ./people_screen
 import ./questions_screen
 import ./reset_screens
+import ./trails_screen
 import ./welcome { Welcome }
 
 // The page's settings, which an ordinary app leaves as they are.

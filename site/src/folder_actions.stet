@@ -33,7 +33,7 @@ pub view FolderActions(folder: ShownFolder) {
       is_destructive: true,
     ) {
       await Server.listing.remove(@decision.seen)
-      router.replace("/")
+      router.replace("/folders")
     }
   }
 

@@ -35,7 +35,7 @@ pub view Shell(children: view()) in Layout {
   <div class="shell" class.side={@is_staff}>
     <header>
       <a class="brand" href="/"><Icon name={icons.folder_search}/>"Whose Folder Is This"</a>
-      if @is_staff { <StaffLinks/> }
+      <Links is_staff={@is_staff}/>
       <div class="row account">
         <a href="/account" aria-label="Your account">
           <Avatar name={@name}/>
@@ -48,21 +48,23 @@ pub view Shell(children: view()) in Layout {
   </div>
 }
 
-view StaffLinks() {
+view Links(is_staff: Bool) {
   <nav>
-    <a href="/new-folder" aria-current={current_if("new-folder")}>
-      <Icon name={icons.folder_plus}/>
-      "List a folder"
-    </a>
-    <a href="/questions" aria-current={current_if("questions")}>
-      <Icon name={icons.inbox}/>"Your questions"
-    </a>
-    <a href="/people" aria-current={current_if("people")}><Icon name={icons.users}/>"People"</a>
+    if is_staff {
+      <Link section="folders"><Icon name={icons.folders}/>"Folders"</Link>
+    }
+    <Link section="questions"><Icon name={icons.inbox}/>"Your questions"</Link>
+    <Link section="trails"><Icon name={icons.route}/>"Your trails"</Link>
+    if is_staff {
+      <Link section="people"><Icon name={icons.users}/>"People"</Link>
+    }
   </nav>
 }
 
-fn current_if(section: Str) -> Literal? {
-  if router.segments().first() == section { "page" } else { none }
+view Link(section: Str, children: view()) {
+  <a href="/{section}" aria-current={if router.segments().first() == section { "page" }}>
+    children()
+  </a>
 }
 
 // An input and its label. If what's typed is refused, Stet puts the reason after the label, inside

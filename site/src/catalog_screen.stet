@@ -1,0 +1,73 @@
+// Staff search, filter and sort every folder. The address keeps what they chose.
+import icons { Icon }
+import extra/data_table { DataTable, Query }
+import ../../share/space
+import ../../src/catalog
+import ./folder_table { FolderCell }
+import ./layout { Shell }
+
+view CatalogScreen(
+  edit search: Text = "",
+  edit filter: Text = "",
+  edit sort: Text = "",
+  edit page: Int = 1,
+  edit page_size: Int = 25,
+) at "/folders" in Shell {
+  live query = Query {
+    search: @search,
+    filter: @filter,
+    sort: @sort,
+    page: @page,
+    page_size: @page_size,
+  }
+
+  live found = await Server.catalog.search(Query {
+    search: @search,
+    filter: @filter,
+    sort: @sort,
+    page: @page,
+    page_size: @page_size,
+  })
+
+  live table = data_table.table(
+    @found.page.rows,
+    row => row.id,
+    folder_table.columns(),
+    @query,
+    default_sort: "-megabytes",
+    server_total: @found.page.total,
+    is_loading: @found.page.query != @query,
+    own_filters: ["on_disk"],
+    on.query: (@search, @filter, @sort, @page, @page_size) = value.parts(),
+  )
+
+  <title>"Folders"</title>
+  <header>
+    <hgroup>
+      <h1>"Folders"</h1>
+      <p>
+        "{@found.page.total.with_noun("folder", "folders")}, {space.rounded(@found.megabytes)} in all"
+      </p>
+    </hgroup>
+    <a class="button primary" href="/new-folder"><Icon name={icons.folder_plus}/>"List a folder"</a>
+  </header>
+  <DataTable
+    table={@table}
+    label="Folders"
+    empty="No folders have been listed yet."
+    cell={FolderCell}
+  >
+    view filters() {
+      <label>
+        <input
+          type="checkbox"
+          checked={@query.filter_value("on_disk") != ""}
+          on.change={@table.show(
+            @query.with_filter_value("on_disk", if checked { "yes" } else { "" })
+          )}
+        />
+        "Hide deleted"
+      </label>
+    }
+  </DataTable>
+}

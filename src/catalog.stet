@@ -1,0 +1,45 @@
+// The help desk's table of every folder. There may be thousands, so the server searches and sorts.
+import text_search
+import extra/data_table { Query, ServerPage }
+import server/backend { Staff }
+import ./access
+import ./folder { Folder }
+import ./state { State }
+import ./summary { Summary }
+
+// `megabytes` is the size of all the folders that match, on every page.
+pub data Found { page: ServerPage<Summary>, megabytes: Int }
+
+export query search(staff: Staff, db: State, query: Query) -> Found {
+  found = matching(access.all_folders(db, staff), query)
+  rows = found.map(((id, saved)) => Summary(id, saved))
+  Found { page: query.page_of(rows), megabytes: rows.sum(row => row.megabytes) }
+}
+
+// Returns the folders that the query asks for, in its order.
+fn matching(take folders: List<(Text, Folder)>, query: Query) -> List<(Text, Folder)> {
+  (words, statuses) = (query.search_words(), query.filter_values("status"))
+  hides_deleted = query.filter_value("on_disk") != ""
+  var found = folders
+  found.retain(((_, saved)) => {
+    (statuses.is_empty() or statuses.has(saved.trail.status().name))
+      and not (hides_deleted and saved.trail.standing() is :deleted)
+      and words.all(word => mentions(saved, word))
+  })
+
+  order = query.order("-megabytes")
+  match order.field {
+    "path" => found.sort_by(((_, saved)) => saved.path.spelling[..])
+    "status" => found.sort_by(((_, saved)) => Int(saved.trail.status()))
+    "moved_at" => found.sort_by(((_, saved)) => saved.trail.latest().at)
+    else => found.sort_by(((_, saved)) => saved.megabytes)
+  }
+
+  if order.is_descending { found.reverse() }
+  found
+}
+
+fn mentions(saved: Folder, word: Str) -> Bool {
+  text_search.contains("{saved.path} {saved.description}", word)
+    or saved.trail.named().any(person => text_search.contains("{person.name} {person.email}", word))
+}

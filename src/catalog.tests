@@ -1,0 +1,58 @@
+import test_tabs { BrowserTab, css }
+import server/scenarios { wait }
+import ./account { signed_in }
+import ./listing { listed }
+import ./main { play }
+import ./sample { sample_survey }
+
+with scenarios, test_tabs
+
+pub fn column(tab: BrowserTab, number: Int) -> List<Text> {
+  tab.texts(css("tbody tr > :nth-child({number})"))
+}
+
+test "the table has every folder, largest first, with its status and trail" {
+  play(() => {
+    tab = sample_survey().desk.open_tab("/folders")
+    expect tab.is_visible("7 folders, 127 GB in all")
+    expect column(tab, 1) == ["/fresh", "/passed", "/silent", "/lost", "/free", "/gone", "/kept"]
+    expect column(tab, 2) == ["64 GB", "32 GB", "16 GB", "8 GB", "4 GB", "2 GB", "1 GB"]
+    expect column(tab, 3)
+      == ["Waiting", "Waiting", "Waiting", "Orphaned", "Released", "Released deleted", "Claimed"]
+    expect column(tab, 4)
+      == ["ann", "ann then cy", "cy", "ann then bo back to ann", "bo", "ann", "ann then bo"]
+    expect column(tab, 5)[2] == "2 days ago"
+  })
+}
+
+test "a filter, a search and an order narrow the rows and their total" {
+  play(() => {
+    tab = sample_survey().desk.open_tab("/folders?filter=status:released")
+    expect column(tab, 1) == ["/free", "/gone"] and tab.is_visible("2 folders, 6 GB in all")
+    tab.click("Hide deleted")
+    expect column(tab, 1) == ["/free"] and tab.is_visible("1 folder, 4 GB in all")
+
+    tab.visit("/folders?search=BO@example&sort=path")
+    expect column(tab, 1) == ["/free", "/kept", "/lost"]
+    tab.visit("/folders?search=cy&sort=moved_at")
+    expect column(tab, 1) == ["/silent", "/passed"]
+  })
+}
+
+test "the total covers every page, and an empty list says so" {
+  play(() => {
+    desk = signed_in("admin")
+    expect desk.open_tab("/folders").is_visible("No folders have been listed yet.")
+    for number in 1..=27 { _ = listed(desk, "/run-{number}", "ann", "{number} GB") }
+    tab = desk.open_tab("/folders?page=2")
+    expect column(tab, 1) == ["/run-2", "/run-1"] and tab.is_visible("27 folders, 378 GB in all")
+  })
+}
+
+test "a member's own table has just the trails that they've been on" {
+  play(() => {
+    sample = sample_survey()
+    expect column(sample.bo.open_tab("/trails"), 1).sorted() == ["/free", "/kept", "/lost"]
+    expect sample.bo.send(Server.catalog.search(Query {})) fails e and e.kind is :forbidden
+  })
+}
