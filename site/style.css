@@ -17,10 +17,10 @@ fieldset[name=code] { display: contents }
 .path { font-family: var(--font-mono, ui-monospace, monospace); font-size: .92em; overflow-wrap: anywhere }
 
 /* Each status has a color for shapes, and one with more contrast for text. */
-.is-claimed { --tone: #4f6bdc; --tone-text: light-dark(#3148ad, #a9b9ff) }
-.is-released { --tone: #2aa27a; --tone-text: light-dark(#0b6b4b, #6fdcb4) }
+.is-claimed { --tone: #7f96f0; --tone-text: light-dark(#3148ad, #a9b9ff) }
+.is-released { --tone: #4cbf97; --tone-text: light-dark(#0b6b4b, #6fdcb4) }
 .is-waiting { --tone: #e9b23c; --tone-text: light-dark(#805600, #f3c96b) }
-.is-orphaned { --tone: #d9486b; --tone-text: light-dark(#b01f45, #ff9db4) }
+.is-orphaned { --tone: #ee7793; --tone-text: light-dark(#b01f45, #ff9db4) }
 .toned, .status-badge { color: var(--tone-text) }
 .status-badge { background: color-mix(in oklab, var(--tone) 16%, transparent) }
 .answers svg { color: var(--tone-text) }

@@ -8,6 +8,7 @@ import ./catalog
 import ./desk
 import ./folders
 import ./listing
+import ./overview
 import ./people
 import ./reset
 import ./state { database }
@@ -27,6 +28,7 @@ pub fn add(edit router: backend.Router) {
   desk.add_routes(edit router)
   folders.add_routes(edit router)
   listing.add_routes(edit router)
+  overview.add_routes(edit router)
   people.add_routes(edit router)
   reset.add_routes(edit router)
   backend.add_sign_out(edit router, database)

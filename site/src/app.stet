@@ -8,6 +8,7 @@ import ./catalog_screen
 import ./folder_screen
 import ./home_screen
 import ./new_folder_screen
+import ./overview_screen
 import ./people_screen
 import ./questions_screen
 import ./reset_screens

@@ -1,10 +1,10 @@
 // Staff search, filter and sort every folder. The address keeps what they chose.
-import icons { Icon }
 import extra/data_table { DataTable, Query }
 import ../../share/space
 import ../../src/catalog
 import ./folder_table { FolderCell }
 import ./layout { Shell }
+import ./parts { ListingButtons }
 
 view CatalogScreen(
   edit search: Text = "",
@@ -49,7 +49,7 @@ view CatalogScreen(
         "{@found.page.total.with_noun("folder", "folders")}, {space.rounded(@found.megabytes)} in all"
       </p>
     </hgroup>
-    <a class="button primary" href="/new-folder"><Icon name={icons.folder_plus}/>"List a folder"</a>
+    <ListingButtons/>
   </header>
   <DataTable
     table={@table}

@@ -51,6 +51,7 @@ pub view Shell(children: view()) in Layout {
 view Links(is_staff: Bool) {
   <nav>
     if is_staff {
+      <Link section="overview"><Icon name={icons.chart_pie}/>"Overview"</Link>
       <Link section="folders"><Icon name={icons.folders}/>"Folders"</Link>
     }
     <Link section="questions"><Icon name={icons.inbox}/>"Your questions"</Link>

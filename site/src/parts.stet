@@ -1,4 +1,5 @@
 // Small pieces that several screens draw.
+import icons { Icon }
 import ../../share/status { Status }
 
 // The class gives it the status's color, which is the same on every screen.
@@ -14,4 +15,10 @@ pub view PathText(path: Str) {
       {part}
     }
   </span>
+}
+
+pub view ListingButtons() {
+  <div class="row">
+    <a class="button primary" href="/new-folder"><Icon name={icons.folder_plus}/>"List a folder"</a>
+  </div>
 }
