@@ -1,0 +1,96 @@
+// Reads a spreadsheet of folders, as a CSV file or as cells that were copied from one.
+import calls
+import csv
+import email { Email }
+import time
+import unicode
+import ../share/folder_path { FolderPath }
+import ../share/person { Name, Person }
+import ../share/space { Space }
+import ./folder { Description }
+import ./listing { NewFolder }
+import ./shown { Details }
+
+// Other writers wait while a sheet is saved, so a longer one has to come in parts.
+const max_lines = 5_000
+
+const required_columns: List<Text> = ["path", "size", "email"]
+
+pub type Outcome = ready(NewFolder) | refused(reason: Text)
+
+// `path` is as it was typed, to help someone find the line.
+pub data Line { number: Int, path: Text, outcome: Outcome }
+
+type BadCell { reason: Text }
+
+// Fails if the sheet can't be read at all. A line that's wrong is only refused by itself.
+pub fn read(text: Str) -> List<Line> {
+  read_lines(text) catch csv.ParseError(problem) {
+    fail calls.invalid("Line {problem.line} can't be read: {problem.kind.message()}.")
+  }
+}
+
+fn read_lines(text: Str) -> List<Line> {
+  var rows = csv.reader(text, csv.guess_separator(text)), lines = List<Line>()
+  rows.max_cells = 200
+  columns = if rows.next() { rows.row.map(column_name) } else { [] }
+  if required_columns.first_where(name => not columns.has(name)) is some(missing) {
+    fail calls.invalid("The first line has to name the columns, and it has no “{missing}”.")
+  }
+
+  while rows.next() {
+    if rows.row.all(cell => cell.is_blank()) { continue }
+    if lines.size == max_lines {
+      fail calls.invalid("Import up to {max_lines.with_commas()} folders at a time.")
+    }
+
+    row = Row { columns, cells: rows.row }
+    outcome = Outcome.ready(row.to_folder()) catch bad { :refused(bad.reason) }
+    lines.push(Line { number: rows.line, path: row.cell("path"), outcome })
+  }
+
+  lines
+}
+
+fn column_name(heading: Str) -> Text { unicode.trim(heading).lower_ascii().replace(" ", "_") }
+
+type Row { columns: [Text], cells: [Text] }
+
+// A cell that's missing counts as blank.
+fn Row.cell(self, column: Str) -> Text {
+  position = @columns.find(column) else return ""
+  unicode.trim(@cells.get(position) else "")
+}
+
+fn Row.to_folder(self) -> NewFolder {
+  // An unquoted comma would otherwise shift the later cells into the wrong columns.
+  if @cells.size > @columns.size { refuse("This line has more cells than there are columns.") }
+
+  NewFolder {
+    path: FolderPath.read(@cell("path"))
+      else refuse("The path has to be a full one, such as /projects/ocean."),
+    details: @details(),
+    last_user: @last_user(),
+  }
+}
+
+fn Row.details(self) -> Details {
+  day = @cell("last_used")
+  last_used = time.Date.read(day)
+  if last_used is none and day != "" { refuse("Write the date as in 2021-06-30.") }
+
+  Details {
+    size: Space.read(@cell("size"))
+      else refuse("Write the size with its unit, as in 820 GB or 1.5T."),
+    description: Description.of(@cell("description")) else refuse("The description is too long."),
+    last_used,
+  }
+}
+
+fn Row.last_user(self) -> Person {
+  address = Email.read(@cell("email")) else refuse("The email address isn't valid.")
+  name = if @cell("name") == "" { address.local_part } else { @cell("name") }
+  Person { name: Name.of(name) else refuse("The name is too long."), email: address }
+}
+
+fn refuse(reason: Str) -> never { fail BadCell { reason } }

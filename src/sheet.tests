@@ -1,0 +1,47 @@
+import ./listing { new_folder }
+
+fn outcome_of(line: Str) -> Outcome { copy read("path,size,email,last_used\n{line}")[0].outcome }
+
+test "columns are found by name, in any order, with commas or tabs" {
+  text = """
+    Email,Quota,Last used, PATH ,size,name,description
+    Bo@example.com,9,2021-06-30,/ocean/,2 TB,Bo Chen,Tides
+    """
+  [line] = read(text.replace(",", each(",", "\t"))) else never
+  :ready(new) = line.outcome else never
+  expect line.number == 2 and "{new.path}" == "/ocean"
+  expect new.details.size.megabytes == 2_000_000 and new.details.description == "Tides"
+  expect new.details.last_used == time.Date.of(2021, 6, 30)
+  expect new.last_user.name == "Bo Chen" and "{new.last_user.email}" == "bo@example.com"
+}
+
+test "a line needs only a path, a size and an address" {
+  expect outcome_of("/ocean,1 TB,ann@example.com") == :ready(new_folder("/ocean", "ann", "1 TB"))
+}
+
+test "a wrong line says what's wrong with it" {
+  (line, reason) = each(
+    ("ocean,1 TB,ann@example.com", "The path has to be a full one, such as /projects/ocean."),
+    ("/ocean,1000,ann@example.com", "Write the size with its unit, as in 820 GB or 1.5T."),
+    ("/ocean,1 TB,ann", "The email address isn't valid."),
+    ("/ocean,1 TB,ann@example.com,6/30/21", "Write the date as in 2021-06-30."),
+    ("/ocean,1,5 TB,ann@example.com,", "This line has more cells than there are columns."),
+  )
+  expect outcome_of(line) == :refused(reason)
+}
+
+test "blank lines are skipped, and the rest keep their numbers" {
+  expect read("path,size,email\r\n\r\n,,\r\n/a,1G,a@b.org\r\n").map(line => line.number) == [4]
+}
+
+test "a sheet is refused if it lacks a column, has an open quote or is too long" {
+  expect read(each("", "/ocean,1 TB,ann@example.com")) fails e and e.message.contains("no “path”")
+  expect read("path,size,email\n\"/ocean,1 TB") fails e and e.message.starts_with("Line 2 can't")
+  expect read("path,size,email\n" + "x\n".repeat(5_000)).size == 5_000
+  expect read("path,size,email\n" + "x\n".repeat(5_001)) fails e
+    and e.message == "Import up to 5,000 folders at a time."
+}
+
+test "any text is read or refused without a panic" (text: Text) {
+  _ = read("path,size,email\n{text}") catch _ { return }
+}
