@@ -7,6 +7,7 @@ import ./desk { delete, take_back }
 import ./listing { listed }
 import ./main { play }
 import ./people { invited }
+import ./importing
 
 // This fails if a user can see or change what's another's, or use what's only for staff. It finds
 // each export by itself.
@@ -53,17 +54,21 @@ fn set_up_users(name: Str) -> Customer {
     staff: [copy admin, copy clerk],  // They may see every user's data.
     staff_only: [
       "/_calls/people/*", "/_calls/listing/*", "/_calls/desk/*", "/_calls/catalog/*",
-      "/_calls/overview/*",
+      "/_calls/overview/*", "/_calls/importing/*",
     ],
     refused: [(signed_out, "/_calls/account/my_name"), (clerk, only_for_admins)],
     leavers: [(leaver, admin.new_call(Server.people.set_disabled(leaver_id, true)))],
   }
 }
 
-// Leaves the user with a folder that's waiting, one that's released and one that's deleted.
+// Leaves the user with folders that are waiting, released, deleted and imported.
 fn give_folders(name: Str, user: TestClient, clerk: TestClient) {
   ids = ["waiting", "released", "deleted"].map(it => listed(clerk, "/{name}/{it}", last_user: name))
   for id in ids { reply(user, id, :release) }
   take_back(user, ids[0])
   delete(clerk, ids[2])
+
+  sheet: Text = "path,size,email\n/{name}/imported,1 TB,{name}@example.com"
+  _ = clerk.send(Server.importing.preview(sheet))
+  clerk.send(Server.importing.run(sheet, calls.Seen.of([2])))
 }

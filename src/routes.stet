@@ -7,6 +7,7 @@ import ./answers
 import ./catalog
 import ./desk
 import ./folders
+import ./importing
 import ./listing
 import ./overview
 import ./people
@@ -27,6 +28,7 @@ pub fn add(edit router: backend.Router) {
   catalog.add_routes(edit router)
   desk.add_routes(edit router)
   folders.add_routes(edit router)
+  importing.add_routes(edit router)
   listing.add_routes(edit router)
   overview.add_routes(edit router)
   people.add_routes(edit router)

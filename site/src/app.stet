@@ -7,6 +7,7 @@ import ./account_screen
 import ./catalog_screen
 import ./folder_screen
 import ./home_screen
+import ./import_screen
 import ./new_folder_screen
 import ./overview_screen
 import ./people_screen

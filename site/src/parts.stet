@@ -19,6 +19,7 @@ pub view PathText(path: Str) {
 
 pub view ListingButtons() {
   <div class="row">
+    <a class="button" href="/import"><Icon name={icons.upload}/>"Import"</a>
     <a class="button primary" href="/new-folder"><Icon name={icons.folder_plus}/>"List a folder"</a>
   </div>
 }

@@ -1,0 +1,2 @@
+.sheet-form { max-width: none }
+textarea { min-height: 8rem; max-height: 16rem; overflow: auto; overflow-wrap: normal }

@@ -1,0 +1,72 @@
+import test_tabs { css }
+import server/scenarios
+import ./account { joined, signed_in }
+import ./catalog { column }
+import ./listing { listed }
+import ./main { play }
+
+with scenarios, test_tabs
+
+const mixed_sheet = """
+  path,size,email
+  /data/ocean,1 TB,ann@example.com
+  /data/stars,200 GB,ANN@example.com
+  /data/maize,30 GB,bo@example.com
+  /data/ocean/,5 TB,bo@example.com
+  /data/ocean/runs,5 TB,bo@example.com
+  /data,5 TB,bo@example.com
+  /old/runs,5 TB,bo@example.com
+  /data/rice,lots,bo@example.com
+  """
+
+test "a pasted sheet is previewed, with its problems first, and its good lines are listed" {
+  play(() => {
+    desk = signed_in("admin")
+    _ = listed(desk, "/old", "cy", "4 GB")
+    tab = desk.open_tab("/import")
+    tab.paste("Spreadsheet", mixed_sheet)
+    tab.click("Check it")
+    expect tab.is_visible("3 folders to list, 1.23 TB in all")
+    expect tab.is_visible("5 lines will be skipped.")
+    expect column(tab, 1) == ["8", "7", "5", "6", "9", "2", "3", "4"]
+    expect column(tab, 4) == [
+      "/old/runs is inside /old, which is already listed.",
+      "This contains the folder on line 4.",
+      "This folder is also on line 2.",
+      "This is inside the folder on line 2.",
+      "Write the size with its unit, as in 820 GB or 1.5T.",
+      "Ask ann@example.com",
+      "Ask ann@example.com",
+      "Ask bo@example.com",
+    ]
+
+    tab.click("List 3 folders and ask 2 people")
+    expect tab.texts(css("tbody .path")).sorted()
+      == ["/data/maize", "/data/ocean", "/data/stars", "/old"]
+    expect joined("ann").open_tab("/").texts(css("article h2")) == ["/data/ocean", "/data/stars"]
+  })
+}
+
+test "a dropped file is previewed, and editing it takes the preview away" {
+  play(() => {
+    tab = signed_in("admin").open_tab("/import")
+    tab.add_file("old.csv", "text/csv", mixed_sheet)
+    tab.drop_files("Spreadsheet", ["old.csv"])
+    expect tab.is_visible("List 4 folders and ask 2 people")
+    tab.type("Spreadsheet", "folder,size")
+    expect not tab.is_visible("List 4 folders and ask 2 people")
+    tab.click("Check it")
+    expect tab.is_visible("The first line has to name the columns, and it has no “path”.")
+  })
+}
+
+test "an import lists nothing if another listing has changed what it would do" {
+  play(() => {
+    desk = signed_in("admin")
+    importing = Server.importing.run(mixed_sheet, Seen.of([2, 3, 4, 8]))
+    expect joined("ann").send(importing) fails e and e.kind is :forbidden
+    _ = listed(desk, "/data/stars")
+    expect desk.send(importing) fails e and e.message.contains("Check it again.")
+    expect desk.open_tab("/folders").is_visible("1 folder, 1 TB in all")
+  })
+}
