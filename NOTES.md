@@ -37,3 +37,4 @@ The brief is silent on these. Each says what the app does until the owner decide
 - The app never touches a disk. "Deleted" is the help desk's record of what they did, and a deleted folder still counts as released.
 - The help desk can ask someone new about a folder that's waiting, orphaned, or released but not yet deleted.
 - An answer is refused if the folder's details or its trail have changed since the person saw them.
+- Whoever is asked gets one mail with all their open questions, and at most one every ten minutes. Two reminders follow, a week apart, while any is unanswered. A new question starts them over. Notes are never mailed.

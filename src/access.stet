@@ -1,6 +1,7 @@
 // Who may see and do what. Queries and mutations get their folders from these functions, and don't
 // test the user themselves.
 import calls
+import email { Email }
 import server/backend { Staff, Tx, User }
 import server/private_rows { Private }
 import ../share/person { Person }
@@ -25,6 +26,11 @@ pub fn author(db: State, tx: Tx) -> Viewer {
   claim result.is_staff == (tx.role >= Role.staff.rank())
 
   Viewer { person: owner_of(db, tx.user_id), is_staff: tx.role >= Role.staff.rank() }
+}
+
+// Whoever a mail is going to. They haven't signed in, so main.stet limits who may call this.
+pub fn recipient(address: Email) -> Viewer {
+  Viewer { person: Person { name: "Recipient", email: address }, is_staff: false }
 }
 
 fn owner_of(db: State, user_id: Str) -> Person {
@@ -58,6 +64,13 @@ pub fn own_folders(db: State, viewer: Viewer) -> List<(Text, Folder)> {
   }
 
   found
+}
+
+// The folders that the viewer is being asked about, largest first.
+pub fn questions(db: State, viewer: Viewer) -> List<(Text, Folder)> {
+  own_folders(db, viewer)
+    .filter(((_, saved)) => saved.trail.asked() == viewer.person.email)
+    .sorted_by(((_, saved)) => -saved.megabytes)
 }
 
 // Every folder, with its id.

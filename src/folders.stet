@@ -10,13 +10,9 @@ export query one(user: User, db: State, id: Text) -> ShownFolder {
   ShownFolder(viewer, id, access.find(db, viewer, id))
 }
 
-// The folders that the user is being asked about, largest first.
 export query my_questions(user: User, db: State) -> List<ShownFolder> {
   viewer = access.viewer_for(db, user)
-  access.own_folders(db, viewer)
-    .filter(((_, saved)) => saved.trail.asked() == viewer.person.email)
-    .sorted_by(((_, saved)) => -saved.megabytes)
-    .map(((id, saved)) => ShownFolder(viewer, id, saved))
+  access.questions(db, viewer).map(((id, saved)) => ShownFolder(viewer, id, saved))
 }
 
 export query my_trails(user: User, db: State) -> List<Summary> {

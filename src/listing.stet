@@ -6,6 +6,7 @@ import ../share/person { Person }
 import ./access
 import ./access { Viewer }
 import ./folder { Folder }
+import ./question_mail
 import ./shown { Details, Version }
 import ./state { State }
 import ./trail { Step, Trail }
@@ -61,5 +62,6 @@ pub fn list(edit db: State, edit tx: Tx, new: NewFolder) -> Text {
   trail = Trail { steps: [question] }
   id = tx.new_id()
   db.add_folder(id, Folder { path, megabytes: size.megabytes, description, last_used, trail })
+  question_mail.schedule(edit db, tx, last_user.email)
   id
 }

@@ -14,6 +14,7 @@ import server/private_rows
 import server/saved_state
 import ./access
 import ./people
+import ./question_mail
 import ./routes
 import ./state { database }
 
@@ -23,6 +24,9 @@ claim never uses private_rows.read_as except [
   state.State.rules,
   state.State.invariants,
 ]
+
+// Only the mail reads folders for someone who hasn't signed in.
+claim never uses access.recipient except [question_mail.open_questions]
 
 fn main() {
   system.private_file_modes()  // so that this machine's other users can't read what it saves

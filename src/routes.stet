@@ -11,6 +11,7 @@ import ./importing
 import ./listing
 import ./overview
 import ./people
+import ./question_mail
 import ./reset
 import ./state { database }
 
@@ -36,6 +37,8 @@ pub fn add(edit router: backend.Router) {
   backend.add_sign_out(edit router, database)
   router.background(() => account_mail.send_codes(database))
   router.background(() => account_mail.send_links(database))
+  router.background(() => question_mail.run_schedule())
+  router.background(() => question_mail.run_queue())
 }
 
 // Says who sent each request.

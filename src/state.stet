@@ -8,6 +8,7 @@ import server/store
 import ../share/folder_path { FolderPath }
 import ../share/person { Name }
 import ./folder { Folder }
+import ./mailing { Mailing }
 import ./roles { Role }
 import ./rules { Actor, Change }
 
@@ -26,11 +27,20 @@ pub FolderIndexes is store.Indexes<Text, Private<Folder>> {
   }
 }
 
+pub data MailingIndexes { due: store.Due }
+
+pub MailingIndexes is store.Indexes<Text, Mailing> {
+  fn add_keys(edit self, _address: Text, mailing: Mailing) { @due.add(mailing.due) }
+}
+
 pub type State {
   pub accounts: store.Table<Text, Account> = store.Table(),  // by user id
 
   // By id. Only access.stet can look inside one.
   pub folders: store.Table<Text, Private<Folder>, store.InMemory, FolderIndexes> = store.Table(),
+
+  // By email address.
+  pub mailings: store.Table<Text, Mailing, store.InMemory, MailingIndexes> = store.Table(),
 }
 
 pub State is store.Tables
@@ -79,7 +89,7 @@ pub State is saved_state.Stored {
   // nothing is saved.
   fn rules(before: State, after: State, edit tx: saved_state.Tx) {
     // A new table won't compile until it's listed here. Give it a rule, or write `name: _`.
-    State { accounts, folders: _ } = after
+    State { accounts, folders: _, mailings: _ } = after
 
     only_own_name =
       accounts.all_changes(before.accounts, (member_id, _, _) => member_id == tx.user_id)

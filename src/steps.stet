@@ -2,6 +2,7 @@
 import calls { Seen }
 import server/backend { Tx }
 import ./access
+import ./question_mail
 import ./shown { Version }
 import ./state { State }
 import ./trail { Move, Note, Step }
@@ -14,5 +15,9 @@ pub fn add(edit db: State, edit tx: Tx, seen: Seen<Version>, move: Move, note: N
   seen.check_unchanged(Version(id, saved))
 
   saved.trail = saved.trail.then(Step { by: viewer.person, at: tx.now, move, note })
+  if move is not :take_back and saved.trail.asked() is some(next) {
+    question_mail.schedule(edit db, tx, next)
+  }
+
   db.save_folder(id, saved)
 }

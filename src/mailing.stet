@@ -1,0 +1,34 @@
+// When to write to someone who is being asked. Each mail has all their open questions, so a
+// hundred new folders make one mail. This only ever changes the schedule, and never a folder.
+
+const least_gap = 10m
+const reminder_gap = 168h
+const reminders = 2
+
+// What the mail relay did with a mail. It may still bounce after it has been accepted.
+pub type Delivery = accepted(at: Moment) | refused(at: Moment)
+
+// One person's schedule. `due` is none once their reminders have run out.
+pub data Mailing {
+  due: Moment? = none,
+  reminders_left: Int = 0,
+  queued_at: Moment? = none,
+  delivery: Delivery? = none,
+}
+
+// Makes a mail due as soon as it wouldn't crowd the last one, and starts the reminders over.
+pub fn Mailing.start(edit self, now: Moment) {
+  @due = if @queued_at is some(last) { max(now, last + least_gap) } else { now }
+  @reminders_left = reminders
+}
+
+// The next reminder counts from now, so that an outage isn't followed by several at once.
+pub fn Mailing.mark_queued(edit self, now: Moment) {
+  @queued_at = now
+  if @reminders_left > 0 {
+    @due = now + reminder_gap
+    @reminders_left -= 1
+  } else {
+    @due = none
+  }
+}

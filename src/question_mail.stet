@@ -1,0 +1,76 @@
+// Sends the mail that puts questions to someone, at the times that mailing.stet sets.
+import email { Email }
+import error
+import smtp
+import server/backend { Tx }
+import server/jobs
+import server/mail
+import ./access
+import ./folder { Folder }
+import ./letter
+import ./mail_settings { Mailer }
+import ./mailing { Mailing }
+import ./state { State, database }
+
+// A job holds an address. The questions are looked up at each try, since they may be answered.
+data Letters {}
+
+Letters is jobs.Queue { name = "questions" }
+
+// Call this in the change that puts a question to them.
+pub fn schedule(edit db: State, tx: Tx, address: Email) {
+  var plan = db.mailings.get("{address}") else Mailing {}
+  plan.start(tx.now)
+  db.mailings.put("{address}", plan)
+}
+
+// Queues each mail as it comes due, until the server stops.
+pub fn run_schedule() {
+  jobs.when_due(database, db => db.mailings.times(it => it.due), queue)
+}
+
+fn queue(edit db: State, edit tx: Tx, address: Str) {
+  if open_questions(db, address).is_empty() { return db.mailings.remove(address) }
+  _ = db.mailings.update(address, plan => plan.mark_queued(tx.now))
+  Letters {}.add(edit tx, address, address)
+}
+
+fn open_questions(db: State, address: Str) -> List<Folder> {
+  recipient = access.recipient(Email.read(address) else panic("it was saved from an Email"))
+  access.questions(db, recipient).map(((_, saved)) => saved)
+}
+
+// Sends the queued mail until the server stops. account_mail.stet logs any bad setting.
+pub fn run_queue() {
+  (mailer, site_url) = (mail_settings.mailer(), mail_settings.site_url()) catch _ { return }
+  Letters {}.run(database, :one_peer, job => send(mailer, site_url, job.value), record)
+}
+
+type Outcome = accepted | refused | not_needed
+
+// If this fails, it's called again later.
+fn send(mailer: Mailer, site_url: Href, address: Str) -> Outcome {
+  questions = open_questions(database.state(), address)
+  if questions.is_empty() { return :not_needed }
+
+  to = smtp.Address.parse(address) else fail jobs.give_up(error.other("bad address"))
+  message = smtp.Mail {
+    sender: smtp.Mailbox { name: "Supercomputing help desk", address: mailer.sender },
+    to: [smtp.Mailbox { name: "", address: to }],
+    subject: letter.subject(questions),
+    text: letter.text(questions, site_url),
+  }
+
+  verdict = mail.try_send_smtp(mailer.relay, "", message)
+  if verdict is :give_up(_, _) { return :refused }
+  jobs.require_sent(verdict)
+  :accepted
+}
+
+fn record(edit db: State, edit tx: Tx, address: Text, outcome: Outcome) {
+  _ = db.mailings.update(address, plan => match outcome {
+    :accepted => plan.delivery = :accepted(tx.now)
+    :refused => plan.delivery = :refused(tx.now)
+    :not_needed => {}
+  })
+}

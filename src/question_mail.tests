@@ -1,0 +1,102 @@
+import calls { Seen }
+import server/scenarios { Checkpoint, checkpoint, kill, last_as_reply, set_peer, start, wait }
+import ./account { joined, signed_in }
+import ./answers { reply, status_of }
+import ./desk { redirect }
+import ./importing
+import ./listing { listed }
+import ./main { play }
+import ./trail { person }
+
+with scenarios
+
+pub fn mails_to(name: Str, since: Checkpoint) -> Int {
+  since.outgoing_calls("MAIL {name}@example.com").size
+}
+
+fn last_mail_to(name: Str, since: Checkpoint) -> Text {
+  copy last_as_reply(since.outgoing_calls("MAIL {name}@example.com")).body
+}
+
+test "each person is mailed as the question reaches them, but not when it loops back" {
+  play(() => {
+    (desk, ann, bo) = (signed_in("admin"), joined("ann"), joined("bo"))
+    since = checkpoint()
+    id = listed(desk, "/ocean", "ann", "2 TB")
+    wait(1m)
+    expect last_mail_to("ann", since).contains("  /ocean (2 TB)")
+    expect last_mail_to("ann", since).contains("https://app.example/questions")
+
+    reply(ann, id, :refer(person("bo")), "Buy my pills")
+    wait(1m)
+    expect last_mail_to("bo", since).contains("/ocean (2 TB, passed on by ann@example.com)")
+    expect not last_mail_to("bo", since).contains("pills")
+
+    reply(bo, id, :refer(person("ann")))
+    redirect(desk, id, "cy")
+    wait(1h)
+    expect ["ann", "bo", "cy"].map(name => mails_to(name, since)) == [1, 1, 1]
+  })
+}
+
+test "an import makes one mail for each person, with only their own folders" {
+  play(() => {
+    var sheet = "path,size,email\n/stars,1 TB,bo@example.com"
+    for size in 1..=23 { sheet.add("\n/run-{size},{size} GB,ann@example.com") }
+    since = checkpoint()
+    signed_in("admin").send(Server.importing.run(sheet, Seen.of(List.filled_by(24, i => i + 2))))
+    wait(1h)
+    expect mails_to("ann", since) == 1 and mails_to("bo", since) == 1
+    letter = last_mail_to("ann", since)
+    expect letter.contains("/run-4 (4 GB)") and letter.contains("and 3 more")
+    expect not letter.contains("/run-3 ") and not letter.contains("/stars")
+  })
+}
+
+test "questions that come soon after a mail wait ten minutes, and go together" {
+  play(() => {
+    (desk, since) = (signed_in("admin"), checkpoint())
+    for path in ["/a", "/b", "/c"] {
+      _ = listed(desk, path)
+      wait(2m)
+    }
+
+    expect mails_to("ann", since) == 1
+    wait(5m)
+    expect mails_to("ann", since) == 2 and last_mail_to("ann", since).contains("/c (1 TB)")
+  })
+}
+
+test "silence gets two weekly reminders and nothing else, and an answer stops them" {
+  play(() => {
+    (desk, bo) = (signed_in("admin"), joined("bo"))
+    since = checkpoint()
+    (silent, answered) = (listed(desk, "/ocean", "ann"), listed(desk, "/stars", "bo"))
+    wait(1m)
+    reply(bo, answered, :keep)
+
+    wait(6 * 24h)
+    expect mails_to("ann", since) == 1
+    wait(2 * 24h)
+    expect mails_to("ann", since) == 2
+    wait(7 * 24h)
+    expect mails_to("ann", since) == 3
+    wait(60 * 24h)
+    expect mails_to("ann", since) == 3 and mails_to("bo", since) == 1
+    expect status_of(signed_in("admin"), silent) == :waiting
+  })
+}
+
+test "a question is mailed after the relay's outage and a restart" {
+  play(() => {
+    set_peer("smtp", :down)
+    _ = listed(signed_in("admin"), "/ocean", "ann")
+    wait(5m)
+    kill()
+    set_peer("smtp", :ok)
+    since = checkpoint()
+    start([])
+    wait(30m)
+    expect mails_to("ann", since) == 1
+  })
+}
