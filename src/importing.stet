@@ -41,6 +41,8 @@ export mutation run(_: Staff, edit db: State, edit tx: Tx, text: Text, ready: Se
   )
 
   for line in lines {
+    invariant db.accounts == (old db).accounts and db.only_adds_to(old db, tx.user_id)
+
     if line.outcome is :ready(new) { _ = listing.list(edit db, edit tx, new) }
   }
 }

@@ -47,11 +47,11 @@ test "a pasted sheet is previewed, with its problems first, and its good lines a
   })
 }
 
-test "a dropped file is previewed, and editing it takes the preview away" {
+test "a chosen file is previewed, and editing it takes the preview away" {
   play(() => {
     tab = signed_in("admin").open_tab("/import")
     tab.add_file("old.csv", "text/csv", mixed_sheet)
-    tab.drop_files("Spreadsheet", ["old.csv"])
+    tab.type(css("input[type=file]"), "old.csv")
     expect tab.is_visible("List 4 folders and ask 2 people")
     tab.type("Spreadsheet", "folder,size")
     expect not tab.is_visible("List 4 folders and ask 2 people")

@@ -171,3 +171,14 @@ fn inside(stored: Private<Folder>?) -> Folder? {
   row = try stored
   row.read(private_rows.read_as(row.owner))
 }
+
+// For the proof of an import: each folder is as it was, or is new and has only the user's question.
+pub spec fn State.only_adds_to(self, before: State, user_id: Str) -> Bool {
+  every id: Text {
+    @folders.row(id) == before.folders.row(id)
+      or (before.folders.row(id) is none
+        and inside(@folders.row(id))?.trail.steps is some([first])
+        and first.move is :ask(_)
+        and first.by.email == before.accounts.row(user_id)?.email)
+  }
+}

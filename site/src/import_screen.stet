@@ -1,5 +1,5 @@
 // Staff paste or choose a spreadsheet, check what it would do, and list its folders.
-import calls { Seen }
+import calls
 import router
 import uploads
 import extra/data_table
@@ -75,6 +75,7 @@ view Preview(checked: Checked) {
   live ready = checked.lines.filter(line => line.problem is none)
   live folders = @ready.size.with_noun("folder", "folders")
   live people = Set.of(@ready.filter_map(line => line.email)).size.with_noun("person", "people")
+  live decision = calls.deciding_on(@ready.map(line => line.number))
   live skipped = checked.lines.size - @ready.size
   live columns = [
     data_table.column("number", "Line", width: 80),
@@ -91,7 +92,7 @@ view Preview(checked: Checked) {
 
   fn run() {
     done = "Listed {@folders}."
-    await Server.importing.run(checked.text, Seen.of(@ready.map(line => line.number)))
+    await Server.importing.run(checked.text, @decision.seen)
     toasts.show(done, kind: :success)
     router.push("/folders?sort=-moved_at")
   }
