@@ -38,3 +38,4 @@ The brief is silent on these. Each says what the app does until the owner decide
 - The help desk can ask someone new about a folder that's waiting, orphaned, or released but not yet deleted.
 - An answer is refused if the folder's details or its trail have changed since the person saw them.
 - Whoever is asked gets one mail with all their open questions, and at most one every ten minutes. Two reminders follow, a week apart, while any is unanswered. A new question starts them over. Notes are never mailed.
+- Staff can send someone a reminder by hand, unless that person was mailed in the last 24 hours.

@@ -12,6 +12,7 @@
 fieldset[name=code] { display: contents }
 
 .account a { display: flex; align-items: center; gap: .5rem; color: inherit; text-decoration: none }
+.two-lines { display: grid; justify-items: start }
 .short-form { max-width: 38rem }
 .field-pair { display: grid; grid-template-columns: repeat(auto-fit, minmax(12rem, 1fr)); gap: 1rem }
 .path { font-family: var(--font-mono, ui-monospace, monospace); font-size: .92em; overflow-wrap: anywhere }

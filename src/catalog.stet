@@ -1,4 +1,5 @@
 // The help desk's table of every folder. There may be thousands, so the server searches and sorts.
+import email { Email }
 import text_search
 import extra/data_table { Query, ServerPage }
 import server/backend { Staff }
@@ -20,10 +21,12 @@ export query search(staff: Staff, db: State, query: Query) -> Found {
 fn matching(take folders: List<(Text, Folder)>, query: Query) -> List<(Text, Folder)> {
   (words, statuses) = (query.search_words(), query.filter_values("status"))
   hides_deleted = query.filter_value("on_disk") != ""
+  asked = Email.read(query.filter_value("asked"))
   var found = folders
   found.retain(((_, saved)) => {
     (statuses.is_empty() or statuses.has(saved.trail.status().name))
       and not (hides_deleted and saved.trail.standing() is :deleted)
+      and (asked is none or saved.trail.asked() == asked)
       and words.all(word => mentions(saved, word))
   })
 

@@ -1,5 +1,6 @@
 // When to write to someone who is being asked. Each mail has all their open questions, so a
 // hundred new folders make one mail. This only ever changes the schedule, and never a folder.
+import fields
 
 const least_gap = 10m
 const reminder_gap = 168h
@@ -7,6 +8,8 @@ const reminders = 2
 
 // What the mail relay did with a mail. It may still bounce after it has been accepted.
 pub type Delivery = accepted(at: Moment) | refused(at: Moment)
+
+pub Delivery is fields.Fields
 
 // One person's schedule. `due` is none once their reminders have run out.
 pub data Mailing {

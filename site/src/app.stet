@@ -14,6 +14,7 @@ import ./people_screen
 import ./questions_screen
 import ./reset_screens
 import ./trails_screen
+import ./waiting_screen
 import ./welcome { Welcome }
 
 // The page's settings, which an ordinary app leaves as they are.

@@ -1,4 +1,5 @@
 // Staff search, filter and sort every folder. The address keeps what they chose.
+import icons { Icon }
 import extra/data_table { DataTable, Query }
 import ../../share/space
 import ../../src/catalog
@@ -37,7 +38,7 @@ view CatalogScreen(
     default_sort: "-megabytes",
     server_total: @found.page.total,
     is_loading: @found.page.query != @query,
-    own_filters: ["on_disk"],
+    own_filters: ["on_disk", "asked"],
     on.query: (@search, @filter, @sort, @page, @page_size) = value.parts(),
   )
 
@@ -68,6 +69,15 @@ view CatalogScreen(
         />
         "Hide deleted"
       </label>
+      asked = @query.filter_value("asked")
+      if asked != "" {
+        <button
+          aria-label="Stop showing only those waiting on {asked}"
+          on.click={@table.show(@query.with_filter_value("asked", ""))}
+        >
+          "Waiting on {asked}" <Icon name={icons.x}/>
+        </button>
+      }
     }
   </DataTable>
 }

@@ -21,7 +21,7 @@ pub fn columns() -> List<Column> {
 pub view FolderCell(folder: Summary, field: Text) {
   match field {
     "path" => {
-      <div class="folder-name">
+      <div class="two-lines">
         <a class="row-link" href="/folders/{folder.id}"><PathText path={folder.path}/></a>
         if not folder.description.is_blank() { <small class="muted">{folder.description}</small> }
       </div>

@@ -53,6 +53,7 @@ view Links(is_staff: Bool) {
     if is_staff {
       <Link section="overview"><Icon name={icons.chart_pie}/>"Overview"</Link>
       <Link section="folders"><Icon name={icons.folders}/>"Folders"</Link>
+      <Link section="waiting"><Icon name={icons.hourglass}/>"Waiting on"</Link>
     }
     <Link section="questions"><Icon name={icons.inbox}/>"Your questions"</Link>
     <Link section="trails"><Icon name={icons.route}/>"Your trails"</Link>

@@ -1,0 +1,48 @@
+// The people whom the help desk is waiting to hear from.
+import calls
+import email { Email }
+import fields
+import server/backend { Staff, Tx }
+import ./access
+import ./mailing { Delivery }
+import ./question_mail
+import ./state { State }
+
+pub data Awaited {
+  key email: Text,
+  name: Text,
+  folders: Int = 0,
+  megabytes: Int = 0,
+  since: Moment,  // When the oldest of their open questions reached them.
+  delivery: Delivery?,
+}
+
+pub Awaited is fields.Fields
+
+export query people(staff: Staff, db: State) -> List<Awaited> {
+  var found = Map<Text, Awaited>()
+  for (_, saved) in access.all_folders(db, staff) {
+    :waiting(asked) = saved.trail.standing() else continue
+    (address, since) = ("{asked.email}", saved.trail.latest().at)
+    delivery = db.mailings.get(address)?.delivery
+    edit awaited =
+      found.get_or_insert(address, Awaited { email: address, name: asked.name, since, delivery })
+    awaited.folders += 1
+    awaited.megabytes += saved.megabytes
+    awaited.since = min(awaited.since, since)
+  }
+
+  found.values()
+}
+
+export mutation remind(staff: Staff, edit db: State, edit tx: Tx, address: Email) {
+  if not access.all_folders(db, staff).any(((_, saved)) => saved.trail.asked() == address) {
+    fail calls.invalid("{address} has no questions left to answer.")
+  }
+
+  if db.mailings.get("{address}")?.queued_at is some(last) and tx.now < last + 24h {
+    fail calls.invalid("{address} was mailed less than a day ago, so give them some time.")
+  }
+
+  question_mail.schedule(edit db, tx, address)
+}

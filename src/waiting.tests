@@ -1,0 +1,57 @@
+import test_tabs { css }
+import server/scenarios { checkpoint, set_peer, wait }
+import ./account { signed_in }
+import ./catalog { column }
+import ./listing { listed }
+import ./main { play }
+import ./question_mail { mails_to }
+import ./sample { sample_survey }
+import ./trail { person }
+
+with scenarios, test_tabs
+
+test "staff see who is being asked, longest wait first, and can open just their folders" {
+  play(() => {
+    sample = sample_survey()
+    wait(2h)
+    tab = sample.desk.open_tab("/waiting")
+    expect tab.is_visible("Waiting on 2 people")
+    expect column(tab, 1) == ["cy cy@example.com", "ann ann@example.com"]
+    expect column(tab, 2) == ["2", "1"] and column(tab, 3) == ["48 GB", "64 GB"]
+    expect column(tab, 4) == ["2 days ago", "2 hours ago"]
+
+    tab.click("ann")
+    expect tab.texts(css("tbody .path")) == ["/fresh"]
+    tab.click("Stop showing only those waiting on ann@example.com")
+    expect tab.count(css("tbody .path")) == 7
+    expect sample.ann.send(Server.waiting.people()) fails e and e.kind is :forbidden
+  })
+}
+
+test "staff can remind someone once a day, and only if they have a question" {
+  play(() => {
+    (desk, since) = (signed_in("admin"), checkpoint())
+    _ = listed(desk, "/ocean", "ann")
+    wait(25h)
+    tab = desk.open_tab("/waiting")
+    expect column(tab, 5) == ["1 day ago"]
+    tab.click("Remind ann@example.com")
+    wait(1m)
+    tab.click("Remind ann@example.com")
+    expect tab.screen().contains("ann@example.com was mailed less than a day ago")
+    wait(1h)
+    expect mails_to("ann", since) == 2
+    expect desk.send(Server.waiting.remind(person("bo").email)) fails e
+      and e.message == "bo@example.com has no questions left to answer."
+  })
+}
+
+test "a mail that the relay refuses is shown, and the folder goes on waiting" {
+  play(() => {
+    desk = signed_in("admin")
+    set_peer("smtp", :status(550))
+    _ = listed(desk, "/ocean", "ann")
+    wait(5m)
+    expect column(desk.open_tab("/waiting"), 5) == ["Couldn't be sent"]
+  })
+}
