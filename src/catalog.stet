@@ -1,6 +1,8 @@
 // The help desk's table of every folder. There may be thousands, so the server searches and sorts.
+import csv
 import email { Email }
 import text_search
+import time
 import extra/data_table { Query, ServerPage }
 import server/backend { Staff }
 import ./access
@@ -15,6 +17,34 @@ export query search(staff: Staff, db: State, query: Query) -> Found {
   found = matching(access.all_folders(db, staff), query)
   rows = found.map(((id, saved)) => Summary(id, saved))
   Found { page: query.page_of(rows), megabytes: rows.sum(row => row.megabytes) }
+}
+
+// All that the query finds, on every page, as CSV.
+export query sheet(staff: Staff, db: State, query: Query) -> Text {
+  var out = csv.Writer.for_people(',')
+  out.write_row(["path", "megabytes", "status", "deleted", "person", "trail", "last_step"])
+  for (_, saved) in matching(access.all_folders(db, staff), query) {
+    out.write_row(cells_of(saved))
+  }
+
+  out.take_text()
+}
+
+fn cells_of(saved: Folder) -> List<Text> {
+  standing = saved.trail.standing()
+  [
+    "{saved.path}",
+    "{saved.megabytes}",
+    standing.status().name,
+    if standing is :deleted { "yes" } else { "no" },
+    if standing is :waiting(person) | :claimed(person) | :released(person) {
+      "{person.email}"
+    } else {
+      ""
+    },
+    saved.trail.named().map(person => "{person.email}").join(" > "),
+    "{time.date(saved.trail.latest().at)}",
+  ]
 }
 
 // Returns the folders that the query asks for, in its order.

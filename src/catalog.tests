@@ -1,3 +1,4 @@
+import csv
 import test_tabs { BrowserTab, css }
 import server/scenarios { wait }
 import ./account { signed_in }
@@ -54,5 +55,21 @@ test "a member's own table has just the trails that they've been on" {
     sample = sample_survey()
     expect column(sample.bo.open_tab("/trails"), 1).sorted() == ["/free", "/kept", "/lost"]
     expect sample.bo.send(Server.catalog.search(Query {})) fails e and e.kind is :forbidden
+  })
+}
+
+test "the download has the folders that the filter finds" {
+  play(() => {
+    sample = sample_survey()
+    tab = sample.desk.open_tab("/folders?filter=status:released,status:orphaned")
+    tab.click("Download")
+    [file] = tab.downloads() else never
+    expect csv.rows(file.text(), ',').map(cells => cells.join(",")) == [
+      "path,megabytes,status,deleted,person,trail,last_step",
+      "/lost,8000,orphaned,no,,ann@example.com > bo@example.com > ann@example.com,2027-03-03",
+      "/free,4000,released,no,bo@example.com,bo@example.com,2027-03-03",
+      "/gone,2000,released,yes,,ann@example.com,2027-03-03",
+    ]
+    expect sample.bo.send(Server.catalog.sheet(Query {})) fails e and e.kind is :forbidden
   })
 }

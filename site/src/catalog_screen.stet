@@ -42,6 +42,13 @@ view CatalogScreen(
     on.query: (@search, @filter, @sort, @page, @page_size) = value.parts(),
   )
 
+  fn download() {
+    sheet = await Server.catalog.sheet(@query)
+
+    // Excel needs the mark at the start to read the text as UTF-8.
+    Files.download(Files.from_bytes("folders.csv", "text/csv", "\u{feff}{sheet}"))
+  }
+
   <title>"Folders"</title>
   <header>
     <hgroup>
@@ -78,6 +85,9 @@ view CatalogScreen(
           "Waiting on {asked}" <Icon name={icons.x}/>
         </button>
       }
+    }
+    view buttons() {
+      <button on.click={await download()}><Icon name={icons.download}/>"Download"</button>
     }
   </DataTable>
 }
