@@ -73,11 +73,14 @@ pub fn questions(db: State, viewer: Viewer) -> List<(Text, Folder)> {
     .sorted_by(((_, saved)) => -saved.megabytes)
 }
 
-// Every folder, with its id.
-pub fn all_folders(db: State, staff: Staff) -> List<(Text, Folder)> {
-  viewer = Viewer { person: owner_of(db, staff.id), is_staff: true }
+pub fn visible_folders(db: State, viewer: Viewer) -> List<(Text, Folder)> {
+  if not viewer.is_staff { return own_folders(db, viewer) }
   db.folders.all()
     .map(row => (row.key(), open(viewer, row.value()) else panic("staff see every folder")))
+}
+
+pub fn all_folders(db: State, staff: Staff) -> List<(Text, Folder)> {
+  visible_folders(db, Viewer { person: owner_of(db, staff.id), is_staff: true })
 }
 
 // ## Doing

@@ -14,6 +14,7 @@ import ./people
 import ./question_mail
 import ./reset
 import ./state { database }
+import ./suggestions
 import ./waiting
 
 // To keep one user from filling the server, add `calls_per_tenant` (`stet doc OVERLOAD`).
@@ -35,6 +36,7 @@ pub fn add(edit router: backend.Router) {
   overview.add_routes(edit router)
   people.add_routes(edit router)
   reset.add_routes(edit router)
+  suggestions.add_routes(edit router)
   waiting.add_routes(edit router)
   backend.add_sign_out(edit router, database)
   router.background(() => account_mail.send_codes(database))

@@ -1,5 +1,7 @@
 // Pieces of the forms that add to a trail.
+import widgets/combobox
 import widgets/dialog
+import ../../src/suggestions
 import ./layout { Field }
 import ./parts { PathText }
 
@@ -30,8 +32,30 @@ pub view NoteField() {
 
 // The form reads these as the Person whose parameter is called `group`.
 pub view PersonFields(group: Literal, edit name: Text, edit address: Text) {
+  live known = Server.suggestions.people(@name)
+
   <div class="field-pair">
-    <Field label="Their name" name="{group}.name" value={edit @name} required autocomplete="off"/>
+    <div>
+      <label>
+        "Their name"
+        <combobox.Combobox
+          name="{group}.name"
+          aria-label="Their name"
+          required
+          text={@name}
+          options={@known else []}
+          no_options=""
+          on.input={@name = value}
+          on.pick={(@name, @address) = (value.name, "{value.email}")}
+        >
+          view row(person) {
+            <span class="two-lines">
+              {person.name} <small class="muted">"{person.email}"</small>
+            </span>
+          }
+        </combobox.Combobox>
+      </label>
+    </div>
     <Field
       label="Their email"
       name="{group}.email"
