@@ -1,10 +1,11 @@
 // Joining, signing in, and a user's own account.
-import calls
+import calls { Edit }
 import email { Email }
 import error
-import server/backend { Password, Session, User }
+import server/backend { Password, Session, Tx, User }
 import ../share/joining { anyone_may_join }
 import ../share/person { Name }
+import ./access
 import ./account_mail
 import ./roles { Role }
 import ./state { Account, database, State }
@@ -17,7 +18,17 @@ pub fn register(edit db: State, id: Str, name: Name, address: Str) {
   db.accounts.put(id, Account { name, email })
 }
 
-export query my_name(user: User, db: State) -> Text { name_of(db, user.id) }
+export query my_name(user: User, db: State) -> Name { access.viewer_for(db, user).person.name }
+
+export query my_email(user: User, db: State) -> Email { access.viewer_for(db, user).person.email }
+
+// Steps that they've already taken keep the old name.
+export mutation rename(edit db: State, edit tx: Tx, name: Edit<Name>) -> Name {
+  me = access.author(db, tx).person
+  new_name = name.over(me.name)
+  db.accounts.put(tx.user_id, Account { name: new_name, email: me.email })
+  new_name
+}
 
 export query is_staff(user: User) -> Bool { user.role >= Role.staff.rank() }
 export query is_admin(user: User) -> Bool { user.role >= Role.admin.rank() }

@@ -1,12 +1,23 @@
 // A user's own account.
+import editing { Draft }
+import widgets/toasts
+import ../../share/person { Name }
 import ../../src/account
 import ./layout { Field, Shell }
 
 view AccountScreen() at "/account" in Shell {
+  live name = await Server.account.my_name()
+  live address = await Server.account.my_email()
   var is_changed = false
 
   <title>"Your account"</title>
-  <h1>"Your account"</h1>
+  <header>
+    <hgroup>
+      <h1>"Your account"</h1>
+      <p>"You get the questions that are put to {@address}."</p>
+    </hgroup>
+  </header>
+  <NameForm name={@name}/>
   <form
     class="card short-form"
     on.submit={
@@ -30,9 +41,26 @@ view AccountScreen() at "/account" in Shell {
       required
       autocomplete="new-password"
     />
-    <button class="primary">"Change password"</button>
+    <button>"Change password"</button>
     <p role="status">
       if @is_changed { "Your password has been changed." }
     </p>
+  </form>
+}
+
+view NameForm(name: Name) {
+  var draft = Draft.of(name)
+
+  <form
+    class="card short-form"
+    edits={edit @draft}
+    key={1}
+    on.submit={
+      await Server.account.rename(form)
+      toasts.show("Your name has been changed.", kind: :success)
+    }
+  >
+    <Field label="Your name" value={edit @draft} required autocomplete="name"/>
+    <button>"Change name"</button>
   </form>
 }
