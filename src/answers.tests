@@ -20,7 +20,7 @@ pub fn reply(asked: TestClient, id: Str, answer: Answer, note: Note = "") {
 }
 
 pub fn status_of(reader: TestClient, id: Str) -> Status {
-  reader.send(Server.folders.one(id)).standing.status()
+  reader.send(Server.folders.one(id)).status
 }
 
 test "a question follows its referrals to a keeper" {

@@ -1,8 +1,11 @@
 import test_tabs { css }
 import server/scenarios { anonymous }
 import ./account { joined, signed_in }
+import ./answers { reply }
+import ./desk { redirect }
 import ./listing { listed }
 import ./main { play }
+import ./trail { person }
 
 with scenarios
 
@@ -31,5 +34,23 @@ test "listing a folder leads to its page, which shows what was entered" with tes
     expect tab.texts(css(".stats dd")) == ["Waiting", "on Ann Lee", "1.65 TB", "Jun 30, 2021"]
     expect tab.texts(css(".timeline p")) == ["The help desk (Admin) asked Ann Lee"]
     expect tab.is_visible("ann@example.com")
+  })
+}
+
+test "the map has the people in order, and shows where a dead end leads back to" with test_tabs {
+  play(() => {
+    (desk, ann, bo, cy) = (signed_in("admin"), joined("ann"), joined("bo"), joined("cy"))
+    id = listed(desk, "/ocean", "ann")
+    reply(ann, id, :refer(person("bo")))
+    reply(bo, id, :refer(person("cy")))
+    reply(cy, id, :refer(person("bo")))
+    tab = desk.open_tab("/folders/{id}")
+    expect tab.texts(css(".stop b")) == ["ann", "bo", "cy"]
+    expect tab.texts(css(".last small, .loop")) == ["Dead end", "back to bo"]
+
+    redirect(desk, id, "di")
+    tab.reload()
+    expect tab.texts(css(".stop.from-desk b")) == ["ann", "di"]
+    expect tab.texts(css(".last small, .loop")) == ["Being asked"]
   })
 }

@@ -1,6 +1,7 @@
 // A folder as the page gets it.
 import time
 import ../share/space { Space }
+import ../share/status { Status }
 import ./access
 import ./access { Action, Viewer }
 import ./folder { Description, Folder }
@@ -24,6 +25,7 @@ pub data ShownStep {
 
 pub data ShownFolder {
   version: Version,
+  status: Status,
   standing: Standing,
   steps: List<ShownStep>,
   allowed: List<Action>,
@@ -57,6 +59,7 @@ pub fn ShownFolder.new(viewer: Viewer, id: Str, saved: Folder) -> ShownFolder {
   steps = saved.trail.steps
   ShownFolder {
     version: Version(id, saved),
+    status: saved.trail.status(),
     standing: saved.trail.standing(),
     steps: List.filled_by(steps.size, i => ShownStep(steps[..i], steps[i])),
     allowed: access.allowed(viewer, saved.trail),

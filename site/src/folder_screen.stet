@@ -8,6 +8,7 @@ import ./folder_actions { FolderActions }
 import ./layout { Shell }
 import ./parts { PathText }
 import ./timeline { Timeline }
+import ./trail_map { TrailMap }
 
 view FolderScreen(id: Text) at "/folders/{id}" in Shell {
   live folder = await Server.folders.one(id)
@@ -30,6 +31,7 @@ view FolderScreen(id: Text) at "/folders/{id}" in Shell {
   }
   <section>
     <h2>"The trail"</h2>
+    <TrailMap folder={@folder}/>
     <Timeline steps={@folder.steps}/>
   </section>
 }
@@ -40,17 +42,15 @@ view Facts(folder: ShownFolder) {
   <dl class="stats">
     <div>
       <dt>"Status"</dt>
-      match folder.standing {
-        :waiting(person) => <dd class="toned is-waiting">"Waiting"</dd> <dd>"on {person.name}"</dd>
-        :claimed(person) => <dd class="toned is-claimed">"Claimed"</dd> <dd>"by {person.name}"</dd>
-        :released(person) => <dd class="toned is-released">"Released"</dd> <dd>
-          "by {person.name}"
-        </dd>
-        :deleted => <dd class="toned is-released">"Released"</dd> <dd>"and since deleted"</dd>
-        :orphaned => <dd class="toned is-orphaned">"Orphaned"</dd> <dd>
-          "with nobody left to ask"
-        </dd>
-      }
+      <dd class="toned is-{folder.status.name}">{folder.status.label}</dd>
+      <dd>
+        match folder.standing {
+          :waiting(person) => "on {person.name}"
+          :claimed(person) | :released(person) => "by {person.name}"
+          :deleted => "and since deleted"
+          :orphaned => "with nobody left to ask"
+        }
+      </dd>
     </div>
     <div><dt>"Size"</dt><dd>{space.rounded(@details.size.megabytes)}</dd></div>
     if @details.last_used is some(day) {

@@ -2,6 +2,7 @@ ol { margin: 0; padding: 0; list-style: none }
 li { position: relative; display: grid; grid-template-columns: 2rem minmax(0, 1fr); gap: .875rem; margin: 0 }
 li:not(:last-child) { padding-bottom: 1.5rem }
 li > div { display: grid; gap: .125rem; padding-top: .25rem; overflow-wrap: anywhere }
+p { margin: 0 }
 small { --gap: 0 .75rem }
 
 /* The line that joins each step to the next. */
