@@ -13,6 +13,7 @@ fieldset[name=code] { display: contents }
 
 .account a { display: flex; align-items: center; gap: .5rem; color: inherit; text-decoration: none }
 .two-lines { display: grid; justify-items: start }
+[role=option] .two-lines { padding-block: .25rem }
 .short-form { max-width: 38rem }
 .field-pair { display: grid; grid-template-columns: repeat(auto-fit, minmax(12rem, 1fr)); gap: 1rem }
 .path { font-family: var(--font-mono, ui-monospace, monospace); font-size: .92em; overflow-wrap: anywhere }
@@ -24,7 +25,11 @@ fieldset[name=code] { display: contents }
 .is-orphaned { --tone: #ee7793; --tone-text: light-dark(#b01f45, #ff9db4) }
 .toned, .status-badge { color: var(--tone-text) }
 .status-badge { background: color-mix(in oklab, var(--tone) 16%, transparent) }
+
+.answers button { min-height: 2.5rem; padding-inline: 1rem; border: 1px solid var(--tone); background: var(--background) }
+.answers button:hover { background: color-mix(in oklab, var(--tone) 18%, var(--background)) }
 .answers svg { color: var(--tone-text) }
 
 .form-dialog { width: 34rem }
-.form-dialog hgroup { margin-bottom: 1rem }
+.form-dialog form > p { margin: 0 }
+.form-dialog > :first-child { margin-bottom: 1rem }

@@ -15,6 +15,10 @@ export query my_questions(user: User, db: State) -> List<ShownFolder> {
   access.questions(db, viewer).map(((id, saved)) => ShownFolder(viewer, id, saved))
 }
 
+export query my_question_count(user: User, db: State) -> Int {
+  access.questions(db, access.viewer_for(db, user)).size
+}
+
 export query my_trails(user: User, db: State) -> List<Summary> {
   access.own_folders(db, access.viewer_for(db, user)).map(((id, saved)) => Summary(id, saved))
 }

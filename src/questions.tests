@@ -24,8 +24,8 @@ test "a newcomer finds just their own open questions, largest first" {
     expect tab.texts(css("article strong")) == ["3 TB", "200 GB"]
     expect tab.screen().contains("about 2 folders, 3.2 TB in all.")
     expect tab.texts(css(".why p"))
-      == ["bo said to ask ann 2 hours ago.", "The help desk (Admin) asked ann 2 hours ago."]
-    expect tab.is_visible("Her thesis data")
+      == ["bo said to ask ann · 2 hours ago", "The help desk (Admin) asked ann · 2 hours ago"]
+    expect tab.is_visible("Her thesis data") and tab.texts(css("nav .badge")) == ["2"]
   })
 }
 

@@ -78,7 +78,7 @@ view Preview(checked: Checked) {
   live decision = calls.deciding_on(@ready.map(line => line.number))
   live skipped = checked.lines.size - @ready.size
   live columns = [
-    data_table.column("number", "Line", width: 80),
+    data_table.column("number", "Line", width: 96),
     data_table.column("path", "Folder", cell_class: "wrap"),
     data_table.column("megabytes", "Size"),
     data_table.column("problem", "What will happen", cell_class: "wrap"),

@@ -5,6 +5,7 @@ import router
 import widgets/dialog
 import widgets/toasts
 import ../../src/account
+import ../../src/folders
 import ./sign_in { SignInAgain }
 
 // Goes around every screen.
@@ -28,6 +29,7 @@ pub view Plain(children: view()) in Layout { <main class="flow narrow">children(
 pub view Shell(children: view()) in Layout {
   live name = await Server.account.my_name()
   live is_staff = await Server.account.is_staff()
+  live questions = await Server.folders.my_question_count()
 
   // Shows what other people have done meanwhile.
   task live { await Server.follow_changes() }
@@ -35,7 +37,7 @@ pub view Shell(children: view()) in Layout {
   <div class="shell" class.side={@is_staff}>
     <header>
       <a class="brand" href="/"><Icon name={icons.folder_search}/>"Whose Folder Is This"</a>
-      <Links is_staff={@is_staff}/>
+      <Links is_staff={@is_staff} questions={@questions}/>
       <div class="row account">
         <a href="/account" aria-label="Your account">
           <Avatar name={@name}/>
@@ -48,14 +50,20 @@ pub view Shell(children: view()) in Layout {
   </div>
 }
 
-view Links(is_staff: Bool) {
+view Links(is_staff: Bool, questions: Int) {
   <nav>
     if is_staff {
       <Link section="overview"><Icon name={icons.chart_pie}/>"Overview"</Link>
       <Link section="folders"><Icon name={icons.folders}/>"Folders"</Link>
       <Link section="waiting"><Icon name={icons.hourglass}/>"Waiting on"</Link>
     }
-    <Link section="questions"><Icon name={icons.inbox}/>"Your questions"</Link>
+    <Link section="questions">
+      <Icon name={icons.inbox}/>
+      "Questions"
+      if questions > 0 {
+        <span class="badge status-badge is-waiting">"{questions}"</span>
+      }
+    </Link>
     <Link section="trails"><Icon name={icons.route}/>"Your trails"</Link>
     if is_staff {
       <Link section="people"><Icon name={icons.users}/>"People"</Link>

@@ -1,8 +1,29 @@
-.question > header { display: flex; flex-wrap: nowrap; align-items: start; justify-content: space-between; gap: 1rem }
-.question > header > div { display: grid; gap: .125rem; min-width: 0; overflow-wrap: anywhere }
-.question strong { font-size: 1.35rem; white-space: nowrap }
-h2 a { color: inherit; text-decoration: none }
-h2 a:hover { text-decoration: underline }
+/* Each question is a manila folder, with its size on the tab. */
+.question {
+  --manila: light-dark(#fbf3dd, #2b2619);
+  --edge: light-dark(#e6d5a6, #51472b);
+  display: grid;
+  gap: 0;
+  max-width: 50rem;
+}
 
-.why { padding: .625rem .875rem; border-radius: var(--radius); background: var(--muted); overflow-wrap: anywhere }
+.question > strong, .cover { border: 1px solid var(--edge); background: var(--manila) }
+
+.question > strong {
+  position: relative;
+  justify-self: start;
+  margin: 0 0 -1px;
+  padding: .375rem 2rem .125rem 1.25rem;
+  border-bottom: 0;
+  border-radius: .625rem .875rem 0 0;
+  font-size: 1.05rem;
+}
+
+.cover { display: grid; gap: 1rem; margin: 0; padding: 1.25rem; border-radius: 0 .75rem .75rem; overflow-wrap: anywhere }
+.question :is(h2, p) { margin: 0 }
+.question h2 { font-size: 1.2rem }
+.question h2 a { color: inherit; text-decoration: none }
+.question h2 a:hover { text-decoration: underline }
+.about, .why { display: grid; gap: .125rem }
+.why { padding-left: .75rem; border-left: 3px solid var(--edge) }
 .why q { font-style: italic; white-space: pre-line }

@@ -3,6 +3,7 @@ import icons { Icon }
 import locale
 import widgets/relative_time { RelativeTime }
 import ../../share/space
+import ../../src/account
 import ../../src/folders
 import ../../src/shown { ShownFolder, ShownStep }
 import ./answer_buttons { AnswerButtons }
@@ -12,6 +13,7 @@ import ./timeline { Sentence }
 
 view QuestionsScreen() at "/questions" in Shell {
   live questions = await Server.folders.my_questions()
+  live address = await Server.account.my_email()
   live megabytes = @questions.sum(question => question.version.details.size.megabytes)
 
   <title>"Your questions"</title>
@@ -29,9 +31,7 @@ view QuestionsScreen() at "/questions" in Shell {
     <div class="empty">
       <Icon name={icons.folder_check}/>
       <p>"Nothing is waiting for your answer."</p>
-      <p>
-        "If our email brought you here, check that you've signed in with the address that it was sent to."
-      </p>
+      <p>"If you expected a question, check that our email went to {@address}."</p>
     </div>
   }
   for question in @questions key question.version.id { <QuestionCard folder={question}/> }
@@ -41,24 +41,28 @@ view QuestionCard(folder: ShownFolder) {
   live version = folder.version
   live details = @version.details
 
-  <article class="card stack question">
-    <header>
-      <div>
+  <article class="question">
+    <strong>{space.rounded(@details.size.megabytes)}</strong>
+    <div class="cover">
+      <div class="about">
         <h2><a href="/folders/{@version.id}"><PathText path={@version.path}/></a></h2>
         if not @details.description.is_blank() { <p>{@details.description}</p> }
         if @details.last_used is some(day) { <p class="muted">"Last used {locale.date(day)}"</p> }
       </div>
-      <strong>{space.rounded(@details.size.megabytes)}</strong>
-    </header>
-    if folder.steps.last() is some(latest) { <WhyYou step={latest}/> }
-    <AnswerButtons folder={folder}/>
+      if folder.steps.last() is some(latest) { <WhyYou step={latest}/> }
+      <AnswerButtons folder={folder}/>
+    </div>
   </article>
 }
 
 // The step that brought the question here.
 view WhyYou(step: ShownStep) {
   <div class="why">
-    <p><Sentence step={step}/> " " <RelativeTime at={step.at} is_past={true}/> "."</p>
+    <p>
+      <Sentence step={step}/> <span class="muted">
+        " · " <RelativeTime at={step.at} is_past={true}/>
+      </span>
+    </p>
     if not step.note.is_blank() { <q>{step.note}</q> }
   </div>
 }

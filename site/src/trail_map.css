@@ -3,6 +3,7 @@
   --face: 2.75rem;
   display: grid;
   grid-auto-columns: var(--column);
+  justify-content: safe center;
   margin-bottom: 1.25rem;
   padding: 1.5rem .5rem 1rem;
   overflow-x: auto;

@@ -54,7 +54,13 @@ pub view TrailMap(folder: ShownFolder) {
         style.grid-column-start="{target + 1}"
         style.grid-column-end="{@count + 1}"
       >
-        <small>"back to {@route.stops[target].person.name}"</small>
+        <small>
+          if target == @count - 1 {
+            "nobody else"
+          } else {
+            "back to {@route.stops[target].person.name}"
+          }
+        </small>
       </div>
     }
   </div>
