@@ -40,3 +40,4 @@ The brief is silent on these. Each says what the app does until the owner decide
 - Whoever is asked gets one mail with all their open questions, and at most one every ten minutes. Two reminders follow, a week apart, while any is unanswered. A new question starts them over. Notes are never mailed.
 - Staff can send someone a reminder by hand, unless that person was mailed in the last 24 hours.
 - As someone types a name, they're offered only people from trails that they may read.
+- Someone can take back their answer about a folder five times. Their next answer stands.

@@ -85,6 +85,9 @@ pub fn all_folders(db: State, staff: Staff) -> List<(Text, Folder)> {
 
 // ## Doing
 
+// Each change of mind adds to the trail, which one person could otherwise grow without end.
+const most_take_backs = 5
+
 pub type Action = answer | take_back | redirect | record_deletion | correct | remove
 
 // Returns why the viewer may not do this, or none if they may. The page asks too, so that it offers
@@ -100,12 +103,10 @@ pub fn refusal(viewer: Viewer, trail: Trail, action: Action) -> Text? {
   me = viewer.person.email
   match (action, trail.standing()) {
     (_, :deleted) => "This folder has been deleted."
-    (:answer, :waiting(asked)) => if asked.email == me {
-      none
-    } else {
-      "Only {asked.name} can answer now."
-    }
+    (:answer, :waiting(asked)) if asked.email == me => none
+    (:answer, :waiting(asked)) => "Only {asked.name} can answer now."
     (:answer, _) => "Nobody is being asked about this folder now."
+    (:take_back, _) if trail.take_backs_by(me) >= most_take_backs => "You've taken back your answer too often. Talk to the help desk."
     (:take_back, :claimed(by) | :released(by)) if by.email == me => none
     (:take_back, _) => "Only whoever kept or released a folder can take that back."
     (:redirect, :claimed(by)) => "{by.name} is keeping this folder, and only they can change that."

@@ -84,6 +84,19 @@ test "a referral can't be taken back, and nor can the next person's answer" {
   })
 }
 
+test "someone can change their mind five times" {
+  play(() => {
+    (id, ann) = (listed(signed_in("admin"), "/ocean"), joined("ann"))
+    for _ in 0..5 {
+      reply(ann, id, :keep)
+      take_back(ann, id)
+    }
+
+    reply(ann, id, :keep)
+    expect take_back(ann, id) fails e and e.message.contains("too often")
+  })
+}
+
 test "an orphan gets a new lead, who changes their mind, and it's deleted" with test_tabs {
   play(() => {
     (desk, ann, bo) = (signed_in("admin"), joined("ann"), joined("bo"))

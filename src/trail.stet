@@ -72,6 +72,10 @@ pub fn Trail.named(self) -> List<Person> {
   @steps.filter_map(step => if step.move is :ask(person) | :refer(person) { person } else { none })
 }
 
+pub fn Trail.take_backs_by(self, address: Email) -> Int {
+  @steps.count(step => step.move is :take_back and step.by.email == address)
+}
+
 pub fn Trail.has_answer(self) -> Bool { @steps.any(step => step.move is not :ask(_)) }
 
 // The address of the person who is being asked, if anyone is.
