@@ -106,7 +106,8 @@ pub fn refusal(viewer: Viewer, trail: Trail, action: Action) -> Text? {
     (:answer, :waiting(asked)) if asked.email == me => none
     (:answer, :waiting(asked)) => "Only {asked.name} can answer now."
     (:answer, _) => "Nobody is being asked about this folder now."
-    (:take_back, _) if trail.take_backs_by(me) >= most_take_backs => "You've taken back your answer too often. Talk to the help desk."
+    (:take_back, _) if trail.take_backs_by(me) >= most_take_backs =>
+      "You've taken back your answer too often. Talk to the help desk."
     (:take_back, :claimed(by) | :released(by)) if by.email == me => none
     (:take_back, _) => "Only whoever kept or released a folder can take that back."
     (:redirect, :claimed(by)) => "{by.name} is keeping this folder, and only they can change that."

@@ -1,13 +1,22 @@
+import calls { Edit, Seen }
 import server/access_test { Customer }
 import server/scenarios { TestClient, anonymous }
 import server/two_worlds
 import ./account { joined, signed_in }
-import ./answers { reply }
+import ./answers { reply, seen_by }
 import ./desk { delete, take_back }
-import ./listing { listed }
+import ./importing
+import ./listing { listed, new_folder }
 import ./main { play }
 import ./people { invited }
-import ./importing
+import ./shown { Version }
+import ./suggestions
+import ./trail { person }
+import ./waiting
+
+pub fn viewer_named(name: Str, is_staff: Bool) -> Viewer {
+  Viewer { person: person(name), is_staff }
+}
 
 // This fails if a user can see or change what's another's, or use what's only for staff. It finds
 // each export by itself.
@@ -19,20 +28,53 @@ test "each route keeps users apart" with scenarios {
   ])
 }
 
-// The test above lets a `:shared` route send anything. This one plays a scene twice, changing only
-// a secret, and fails if any route then sends an outsider something different. Copy it for each
-// thing that your app hides, such as a private title or a bid.
+// The next two play a scene twice, changing only a secret, and fail if any route then sends an
+// outsider something different.
+test "someone who isn't on a trail can't tell who is, or what they said" with scenarios {
+  set_time_limit(5m)
+  two_worlds.run(play, worlds => {
+    (desk, ann, bo) = (signed_in("admin"), joined("ann"), joined("bo"))
+    (secret, own) = (listed(desk, "/ocean", "ann"), listed(desk, "/stars", "bo"))
+    seen = seen_by(ann, secret)
+    _ = worlds.secretly_either(
+      owner: ann,
+      outsiders: [copy bo, anonymous()],
+      () => ann.post_call(Server.answers.give(seen, :refer(person("cy")), "Her thesis")),
+      () => ann.post_call(Server.answers.give(seen, :release, "Old junk")),
+    )
+
+    try_each_write(bo, seen)
+    reply(bo, own, :refer(person("cy")))
+  })
+}
+
 test "only staff can tell what a member's email address is" with scenarios {
   set_time_limit(5m)
   two_worlds.run(play, worlds => {
     (admin, (bo, _)) = (signed_in("admin"), invited("bo"))
+    seen = seen_by(admin, listed(admin, "/ocean", "cy"))
     _ = worlds.secretly_either(
       owner: admin,
       outsiders: [bo, anonymous()],
       () => admin.post_call(Server.people.invite("Ann", "ann@example.com", :member)),
       () => admin.post_call(Server.people.invite("Ann", "amy@example.com", :member)),
     )
+
+    try_each_write(bo, seen)
   })
+}
+
+// These are the writes whose arguments two_worlds can't make up.
+fn try_each_write(outsider: TestClient, seen: Seen<Version>) {
+  (details, cy) = (seen.value.details, person("cy"))
+  for client in [copy outsider, anonymous()] {
+    expect client.send(Server.answers.give(seen, :keep, "")) fails _
+    expect client.send(Server.desk.ask(seen, cy, "")) fails _
+    expect client.send(Server.listing.add(new_folder("/ocean"))) fails _
+    expect client.send(Server.listing.correct(seen.value.id, Edit.of(details, details))) fails _
+    expect client.send(Server.importing.run("path,size,email", Seen.of([]))) fails _
+    expect client.send(Server.waiting.remind(cy.email)) fails _
+  }
 }
 
 // List what a lower role may use after `except`, so that a route that's added later is refused too.
@@ -61,14 +103,21 @@ fn set_up_users(name: Str) -> Customer {
   }
 }
 
-// Leaves the user with folders that are waiting, released, deleted and imported.
+// Leaves the user with folders that are waiting, released, deleted, referred and imported.
 fn give_folders(name: Str, user: TestClient, clerk: TestClient) {
   ids = ["waiting", "released", "deleted"].map(it => listed(clerk, "/{name}/{it}", last_user: name))
   for id in ids { reply(user, id, :release) }
   take_back(user, ids[0])
   delete(clerk, ids[2])
 
+  reply(
+    user,
+    listed(clerk, "/{name}/referred", last_user: name),
+    :refer(person("friend-of-{name}")),
+  )
+  _ = user.send(Server.suggestions.people("friend"))
+
   sheet: Text = "path,size,email\n/{name}/imported,1 TB,{name}@example.com"
   _ = clerk.send(Server.importing.preview(sheet))
-  clerk.send(Server.importing.run(sheet, calls.Seen.of([2])))
+  clerk.send(Server.importing.run(sheet, Seen.of([2])))
 }

@@ -100,6 +100,14 @@ pub fn Trail.then(self, step: Step) -> Trail {
     }
   }
 
+  // Nobody else is ever being asked.
+  claim match step.move {
+    :ask(lead) => result.asked() == lead.email
+    :refer(colleague) => result.asked() is none or result.asked() == colleague.email
+    :take_back => result.asked() == step.by.email
+    :keep | :release | :delete => result.asked() is none
+  }
+
   claim (result.status() == :released) == (step.move is :release | :delete)
   claim (result.status() == :claimed) == (step.move is :keep)
 
