@@ -3,6 +3,8 @@
 /* The build works out the page's colors from this one. */
 @palette { color: #3b4fa8 }
 
+:root { --manila: light-dark(#fbf3dd, #2b2619); --manila-edge: light-dark(#e6d5a6, #51472b) }
+
 .sign-in { width: 100%; max-width: 24rem; margin-inline: auto }
 .signed-out { visibility: hidden }
 .sign-in-again { width: 26rem; border: 0; background: none; box-shadow: none }

@@ -13,6 +13,7 @@ import ./shown { Version }
 import ./suggestions
 import ./trail { person }
 import ./waiting
+import ./reset
 
 pub fn viewer_named(name: Str, is_staff: Bool) -> Viewer {
   Viewer { person: person(name), is_staff }
@@ -74,6 +75,7 @@ fn try_each_write(outsider: TestClient, seen: Seen<Version>) {
     expect client.send(Server.listing.correct(seen.value.id, Edit.of(details, details))) fails _
     expect client.send(Server.importing.run("path,size,email", Seen.of([]))) fails _
     expect client.send(Server.waiting.remind(cy.email)) fails _
+    expect client.send(Server.reset.set_password("a-guess", "a-password")) fails _
   }
 }
 

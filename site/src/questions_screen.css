@@ -1,13 +1,11 @@
 /* Each question is a manila folder, with its size on the tab. */
 .question {
-  --manila: light-dark(#fbf3dd, #2b2619);
-  --edge: light-dark(#e6d5a6, #51472b);
   display: grid;
   gap: 0;
   max-width: 50rem;
 }
 
-.question > strong, .cover { border: 1px solid var(--edge); background: var(--manila) }
+.question > strong, .cover { border: 1px solid var(--manila-edge); background: var(--manila) }
 
 .question > strong {
   position: relative;
@@ -25,5 +23,5 @@
 .question h2 a { color: inherit; text-decoration: none }
 .question h2 a:hover { text-decoration: underline }
 .about, .why { display: grid; gap: .125rem }
-.why { padding-left: .75rem; border-left: 3px solid var(--edge) }
+.why { padding-left: .75rem; border-left: 3px solid var(--manila-edge) }
 .why q { font-style: italic; white-space: pre-line }

@@ -1,0 +1,71 @@
+#!/usr/bin/env python3
+"""Imports the largest sheet twice into the built server, and reads it back after a crash."""
+import json
+import os
+import subprocess
+import tempfile
+import time
+import urllib.error
+import urllib.request
+import uuid
+
+URL = os.environ["URL"]
+LINES = 5_000
+browser = urllib.request.build_opener(urllib.request.ProxyHandler({}), urllib.request.HTTPCookieProcessor())
+
+
+def call(name, **arguments):
+    headers = {"content-type": "application/json", "origin": URL, "idempotency-key": str(uuid.uuid4())}
+    request = urllib.request.Request(f"{URL}/_calls/{name}", json.dumps(arguments).encode(), headers)
+    began = time.monotonic()
+    try:
+        body = browser.open(request, timeout=30).read()
+    except urllib.error.HTTPError as refusal:
+        raise SystemExit(f"{name}: {refusal.code} {refusal.read()}")
+    print(f"{name}: {time.monotonic() - began:.2f} s")
+    return json.loads(body) if body else None
+
+
+def start(data):
+    settings = {"DATA": data, "ADMIN_EMAIL": "admin@example.com", "ADMIN_PASSWORD": "a-long-password"}
+    server = subprocess.Popen([os.environ["PROGRAM"]], env=os.environ | settings, stderr=subprocess.DEVNULL)
+    for _ in range(300):
+        try:
+            browser.open(f"{URL}/healthz", timeout=5)
+            return server
+        except OSError:
+            time.sleep(0.1)
+    server.kill()
+    raise SystemExit("the server didn't start")
+
+
+def import_sheet(disk):
+    lines = [f"/{disk}/group-{n % 50}/run-{n},{n} GB,user{n % 700}@example.com,{'data ' * 40}" for n in range(1, LINES + 1)]
+    text = "\n".join(["path,size,email,description", *lines])
+    ready = [line["number"] for line in call("importing/preview", text=text) if not line.get("problem")]
+    assert len(ready) == LINES
+    call("importing/run", text=text, ready=ready)
+
+
+def check_totals():
+    expected = {"folders": 2 * LINES, "megabytes": 2 * sum(range(LINES + 1)) * 1_000}
+    assert call("overview/get")["totals"]["waiting"] == expected
+    assert len(call("waiting/people")) == 700
+    query = {"search": "user699@", "filter": "", "sort": "path", "page": 1, "page_size": 25}
+    assert call("catalog/search", query=query)["page"]["total"] == 14
+    assert len(call("catalog/sheet", query=query | {"search": ""}).splitlines()) == 2 * LINES + 1
+
+
+with tempfile.TemporaryDirectory() as folder:
+    server = start(f"{folder}/data")
+    try:
+        call("account/sign_in", email="admin@example.com", password="a-long-password")
+        import_sheet("projects")
+        import_sheet("scratch")
+        server.kill()
+        server.wait()
+        server = start(f"{folder}/data")
+        check_totals()
+    finally:
+        server.kill()
+        server.wait()
