@@ -34,7 +34,7 @@ test "each route keeps users apart" with scenarios {
 test "someone who isn't on a trail can't tell who is, or what they said" with scenarios {
   set_time_limit(5m)
   two_worlds.run(play, worlds => {
-    (desk, ann, bo) = (signed_in("admin"), joined("ann"), joined("bo"))
+    (desk, ann, bo) = (signed_in("admin"), joined("ann"), invited("bo").0)
     (secret, own) = (listed(desk, "/ocean", "ann"), listed(desk, "/stars", "bo"))
     seen = seen_by(ann, secret)
     _ = worlds.secretly_either(
