@@ -37,6 +37,8 @@ test "a filter, a search and an order narrow the rows and their total" {
     expect column(tab, 1) == ["/free", "/kept", "/lost"]
     tab.visit("/folders?search=cy&sort=moved_at")
     expect column(tab, 1) == ["/silent", "/passed"]
+    tab.visit("/folders?search=bo&sort=status")
+    expect column(tab, 3) == ["Claimed", "Released", "Orphaned"]
   })
 }
 

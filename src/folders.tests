@@ -1,7 +1,7 @@
 import test_tabs { css }
 import server/scenarios { anonymous }
 import ./account { joined, signed_in }
-import ./answers { reply }
+import ./answers { Answer, reply }
 import ./desk { redirect }
 import ./listing { listed }
 import ./main { play }
@@ -52,5 +52,18 @@ test "the map has the people in order, and shows where a dead end leads back to"
     tab.reload()
     expect tab.texts(css(".stop.from-desk b")) == ["ann", "di"]
     expect tab.texts(css(".last small, .loop")) == ["Being asked"]
+  })
+}
+
+test "a folder's page says who kept or released it" with test_tabs {
+  play(() => {
+    (id, ann, bo) = (listed(signed_in("admin"), "/ocean", "ann"), joined("ann"), joined("bo"))
+    (answer, status, outcome) =
+      each((Answer.keep, "Claimed", "Keeping it"), (Answer.release, "Released", "Let it go"))
+    reply(ann, id, :refer(person("bo")))
+    reply(bo, id, answer)
+    tab = ann.open_tab("/folders/{id}")
+    expect tab.texts(css(".stats dd")) == [status, "by bo", "1 TB"]
+    expect tab.texts(css(".stop small")) == ["Last known user", outcome]
   })
 }

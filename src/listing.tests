@@ -1,9 +1,9 @@
 import tasks
 import test_tabs
-import server/scenarios { TestClient }
+import server/scenarios { TestClient, becomes_true }
 import ../share/space { Space }
 import ./account { joined, signed_in }
-import ./answers { reply, seen_by }
+import ./answers { reply, seen_by, status_of }
 import ./main { play }
 import ./people { invited }
 import ./trail { person }
@@ -81,7 +81,7 @@ test "the form explains a bad path, a bad size and a folder that's already liste
   })
 }
 
-test "staff correct a size, and an answer about the old one is refused" with test_tabs {
+test "staff correct the details, and a decision about the old ones is refused" with test_tabs {
   play(() => {
     (desk, ann) = (signed_in("admin"), joined("ann"))
     id = listed(desk, "/ocean", "ann", "1.5T")
@@ -93,8 +93,12 @@ test "staff correct a size, and an answer about the old one is refused" with tes
     tab.click("Correct details")
     expect tab.value("Size") == "1.649268 TB"
     tab.type("Size", "40 TB")
+    tab.type("Last used (optional)", "2021-06-30")
+    tab.type("What's in it (optional)", "Tide models")
     tab.click("Save")
     expect tab.is_visible("40 TB") and not tab.is_visible("Save")
+    expect tab.is_visible("Jun 30, 2021") and tab.is_visible("Tide models")
+    expect desk.send(Server.listing.remove(seen)) fails e and e.code == "changed_elsewhere"
     expect desk.send(Server.listing.correct(id, unchanged)) fails e
       and e.code == "changed_elsewhere"
     expect ann.send(Server.answers.give(seen, :release, "")) fails e
@@ -117,5 +121,22 @@ test "a folder can be taken off the list, but only until someone answers" with t
     tab.click("Take it off")
     expect not tab.address().contains(mistake) and not tab.screen().contains("isn't on the list")
     expect ann.send(Server.folders.my_questions()).is_empty()
+  })
+}
+
+test "someone who is about to release a folder is stopped once if its size changes" with test_tabs {
+  play(() => {
+    (desk, ann) = (signed_in("admin"), joined("ann"))
+    id = listed(desk, "/ocean", "ann", "1 GB")
+    tab = ann.open_tab("/")
+    tab.click("It can go")
+    larger = Edit.of(seen_by(desk, id).value.details, new_folder("/ocean", size: "9 TB").details)
+    _ = desk.send(Server.listing.correct(id, larger))
+    expect becomes_true(15s, () => tab.screen().contains("delete all 9 TB"))
+
+    tab.click("Yes, it can go")
+    expect tab.screen().contains("has changed since") and status_of(desk, id) == :waiting
+    tab.click("Yes, it can go")
+    expect status_of(desk, id) == :released
   })
 }

@@ -100,3 +100,17 @@ test "a question is mailed after the relay's outage and a restart" {
     expect mails_to("ann", since) == 1
   })
 }
+
+test "a mail that's held up isn't sent once its question has been answered" {
+  play(() => {
+    (desk, ann) = (signed_in("admin"), joined("ann"))
+    set_peer("smtp", :down)
+    id = listed(desk, "/ocean", "ann")
+    wait(5m)
+    reply(ann, id, :keep)
+    set_peer("smtp", :ok)
+    since = checkpoint()
+    wait(30m)
+    expect mails_to("ann", since) == 0
+  })
+}
