@@ -35,11 +35,19 @@ pub fn Step.subject(self) -> Person? {
   }
 }
 
-pub fn is_on(steps: [Step], address: Email) -> Bool {
+fn is_on(steps: [Step], address: Email) -> Bool {
   steps.any(step => step.subject()?.email == address)
 }
 
-pub fn Trail.has(self, address: Email) -> Bool { is_on(@steps, address) }
+pub fn Trail.has(self, address: Email) -> Bool {
+  // Other claims rest on this one, so it spells out who is on a trail.
+  claim result == any step in @steps {
+    (step.move is :ask(named) | :refer(named) and named.email == address)
+      or (step.move is :keep | :release | :take_back and step.by.email == address)
+  }
+
+  is_on(@steps, address)
+}
 
 pub fn Trail.latest(self) -> read Step { @steps[@steps.size - 1] }
 
