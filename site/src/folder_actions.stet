@@ -39,10 +39,10 @@ pub view FolderActions(folder: ShownFolder) {
 
   <div class="row">
     if folder.allowed.has(:remove) {
-      <button class="ghost" on.click={await remove()}>"Take off the list"</button>
+      <button on.click={await remove()}>"Take off the list"</button>
     }
     if folder.allowed.has(:correct) {
-      <button class="ghost" on.click={@open = :correct}>"Correct details"</button>
+      <button on.click={@open = :correct}>"Correct details"</button>
     }
     if folder.allowed.has(:take_back) {
       <button on.click={@open = :take_back}>
