@@ -8,6 +8,7 @@ The brief is silent on these. Each says what the app does until the owner decide
 - **What if the person being asked never answers?** The folder waits for ever, unless the help desk asks someone else. Silence doesn't make it an orphan either.
 - **Can an answer be taken back?** "Keep it" and "It can go" can, by whoever said so, until the folder is deleted. They're then being asked again. A referral can't, since the question is now someone else's.
 - **What if someone knows of nobody to ask?** They name themselves. They're on the trail, so the folder is orphaned. There's no fourth answer.
+- **May staff be a folder's last known user?** Yes, since they have old folders too. So a member of staff could take an unanswered folder off the list, list it again under their own address, and release it. The trail would show that they asked themselves.
 - **When are two people the same?** When their email addresses are, apart from capitals. Someone who has two addresses counts as two people, so a referral to their other one doesn't orphan the folder.
 
 ## Rules that always hold
@@ -35,6 +36,10 @@ The brief is silent on these. Each says what the app does until the owner decide
 ## Other rules
 
 - The app never touches a disk. "Deleted" is the help desk's record of what they did, and a deleted folder still counts as released.
+- Sizes need a unit. GB and TB count in thousands, while G, T, GiB and TiB count in 1,024s, as `du -h` does. Each is rounded up to a megabyte, and is shown in thousands, to three digits. A folder can have up to 100 PB.
+- A path starts with a slash and has no "..". Paths are compared by their spelling, so the app can't tell that a link leads to a folder that's already listed.
+- An import has up to 5,000 lines. A wrong line is skipped, and the rest are listed together.
+- Someone stays on a trail, and can read it, after the question has moved on.
 - The help desk can ask someone new about a folder that's waiting, orphaned, or released but not yet deleted.
 - An answer is refused if the folder's details or its trail have changed since the person saw them.
 - Whoever is asked gets one mail with all their open questions, and at most one every ten minutes. Two reminders follow, a week apart, while any is unanswered. A new question starts them over. Notes are never mailed.

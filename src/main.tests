@@ -5,7 +5,7 @@ import ./answers { reply }              // so that stet eval has it
 import ./listing { listed }             // so that stet eval has it
 import ./trail { person }               // so that stet eval has it
 
-// Starts the server and runs a scene. Put any settings that the server needs here, as in "LIMIT=5".
+// Starts the server and runs a scene.
 pub fn play(scene: fn()) {
   settings: [Str] = [
     "ADMIN_EMAIL=admin@example.com",

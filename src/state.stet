@@ -46,7 +46,7 @@ pub type State {
 pub State is store.Tables
 
 // The help desk owns every folder's row, whoever turns out to own the folder.
-pub const help_desk = "help desk"
+const help_desk = "help desk"
 
 // These three return the id of a listed folder that would share space with one at this path.
 pub fn State.folder_at(self, spelling: Str) -> Text? { @folders.find(it => it.path, spelling)?.0 }
@@ -75,7 +75,7 @@ pub const store_options: saved_state.Options = saved_state.Options {
     token_transport: :cookie,
     names: :confirmed_emails,
     // So that an admin who leaves can be removed by another. Any admin can then demote or disable
-    // the rest, so say that in your README.
+    // the rest.
     top_role: Role.admin.rank(),
   },
 }
