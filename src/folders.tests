@@ -37,6 +37,21 @@ test "listing a folder leads to its page, which shows what was entered" with tes
   })
 }
 
+// The page reads a size itself, in JavaScript, whose own numbers stop being exact at 9 PB.
+test "the form reads a large count of bytes exactly" with test_tabs {
+  play(() => {
+    desk = signed_in("admin")
+    tab = desk.open_tab("/new-folder")
+    tab.type("Path", "/archive")
+    tab.type("Size", "99999999999000001 B")
+    tab.type("Their name", "Ann Lee")
+    tab.type("Their email", "ann@example.com")
+    tab.click("List it and ask")
+    saved = desk.send(Server.folders.one(tab.address().replace("/folders/", "")))
+    expect saved.version.details.size.megabytes == 100_000_000_000
+  })
+}
+
 test "the map has the people in order, and shows where a dead end leads back to" with test_tabs {
   play(() => {
     (desk, ann, bo, cy) = (signed_in("admin"), joined("ann"), joined("bo"), joined("cy"))

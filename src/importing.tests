@@ -34,7 +34,7 @@ test "a pasted sheet is previewed, with its problems first, and its good lines a
       "This contains the folder on line 4.",
       "This folder is also on line 2.",
       "This is inside the folder on line 2.",
-      "Write the size with its unit, as in 820 GB or 1.5T.",
+      "Write the size with its unit, as in 820 GB or 1.5T. The most is 100 PB.",
       "Ask ann@example.com",
       "Ask ann@example.com",
       "Ask bo@example.com",

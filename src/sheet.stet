@@ -81,7 +81,7 @@ fn Row.details(self) -> Details {
 
   Details {
     size: Space.read(@cell("size"))
-      else refuse("Write the size with its unit, as in 820 GB or 1.5T."),
+      else refuse("Write the size with its unit, as in 820 GB or 1.5T. The most is 100 PB."),
     description: Description.of(@cell("description")) else refuse("The description is too long."),
     last_used,
   }

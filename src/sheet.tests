@@ -22,7 +22,14 @@ test "a line needs only a path, a size and an address" {
 test "a wrong line says what's wrong with it" {
   (line, reason) = each(
     ("ocean,1 TB,ann@example.com", "The path has to be a full one, such as /projects/ocean."),
-    ("/ocean,1000,ann@example.com", "Write the size with its unit, as in 820 GB or 1.5T."),
+    (
+      "/ocean,1000,ann@example.com",
+      "Write the size with its unit, as in 820 GB or 1.5T. The most is 100 PB.",
+    ),
+    (
+      "/ocean,101 PB,ann@example.com",
+      "Write the size with its unit, as in 820 GB or 1.5T. The most is 100 PB.",
+    ),
     ("/ocean,1 TB,ann", "The email address isn't valid."),
     ("/ocean,1 TB,ann@example.com,6/30/21", "Write the date as in 2021-06-30."),
     ("/ocean,1,5 TB,ann@example.com,", "This line has more cells than there are columns."),
