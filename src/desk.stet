@@ -2,6 +2,7 @@
 import calls { Seen }
 import server/backend { Staff, Tx }
 import ../share/person { Person }
+import ./roles { Role }
 import ./shown { Version }
 import ./state { State }
 import ./steps
@@ -16,6 +17,19 @@ export mutation ask(
   lead: Person,
   note: Note = "",
 ) {
+  claim if succeeds {
+    steps.is_recorded(old db, db, old tx, seen.value, :ask(lead), note)
+  }
+
+  // Staff can ask anyone else about any folder that isn't kept or deleted.
+  claim succeeds
+    == (old tx.role >= Role.staff.rank()
+      and (old db).folder(seen.value.id) is some(was)
+      and seen.value.describes(was)
+      and was.trail.standing() is :waiting(_) | :orphaned | :released(_)
+      and lead.email != was.trail.asked()
+      and lead.email != (old db).accounts.row(old tx.user_id)?.email)
+
   steps.add(edit db, edit tx, seen, :ask(lead), note)
 }
 
@@ -26,5 +40,16 @@ export mutation record_deletion(
   seen: Seen<Version>,
   note: Note = "",
 ) {
+  claim if succeeds {
+    steps.is_recorded(old db, db, old tx, seen.value, :delete, note)
+  }
+
+  // Staff can record this of any released folder.
+  claim succeeds
+    == (old tx.role >= Role.staff.rank()
+      and (old db).folder(seen.value.id) is some(was)
+      and seen.value.describes(was)
+      and was.trail.standing() is :released(_))
+
   steps.add(edit db, edit tx, seen, :delete, note)
 }

@@ -29,6 +29,18 @@ export mutation correct(
   id: Text,
   change: Edit<Details>,
 ) -> Details {
+  // A correction changes just this folder's details, to those that it returns.
+  claim if succeeds {
+    (old db).folder(id) is some(was)
+      and db.folder(id) == Folder {
+        ..was,
+        megabytes: result.size.megabytes,
+        description: result.description,
+        last_used: result.last_used,
+      }
+      and db.folders.differs_only_at((old db).folders, id)
+  }
+
   saved = access.find_for(db, access.author(db, tx), id, :correct)
   Details { size, description, last_used } = change.over(Details(saved))
   corrected = Folder { ..saved, megabytes: size.megabytes, description, last_used }
@@ -41,7 +53,7 @@ export mutation remove(_: Staff, edit db: State, edit tx: Tx, seen: Seen<Version
   id = seen.value.id
   saved = access.find_for(db, access.author(db, tx), id, :remove)
   seen.check_unchanged(Version(id, saved))
-  db.folders.remove(id)
+  db.remove_folder(id)
 }
 
 // Says why a folder at this path would be counted twice, if it would.

@@ -13,10 +13,14 @@ import server/http
 import server/private_rows
 import server/saved_state
 import ./access
+import ./answers
+import ./desk
+import ./listing
 import ./people
 import ./question_mail
 import ./routes
 import ./state { database }
+import ./steps
 
 // Only access.open and the rules can look inside a saved folder.
 claim never uses private_rows.read_as except [
@@ -27,6 +31,11 @@ claim never uses private_rows.read_as except [
 
 // Only the mail reads folders for someone who hasn't signed in.
 claim never uses access.recipient except [question_mail.open_questions]
+
+// The rules let the person being asked give any answer, so they wouldn't notice a route that gave
+// one for them. Only these can save a step, and each claims that it's the one that was sent.
+claim never uses state.State.save_folder except [steps.add, listing.correct]
+claim never uses steps.add except [answers.give, answers.take_back, desk.ask, desk.record_deletion]
 
 fn main() {
   system.private_file_modes()  // so that this machine's other users can't read what it saves

@@ -43,6 +43,15 @@ pub fn Version.new(id: Str, saved: Folder) -> Version {
   Version { id, path: "{saved.path}", details: Details(saved), step_count: saved.trail.steps.size }
 }
 
+// For claims: whether this is the folder as it is now.
+pub spec fn Version.describes(self, saved: Folder) -> Bool {
+  @path == saved.path.spelling
+    and @details.size.megabytes == saved.megabytes
+    and @details.description == saved.description
+    and @details.last_used == saved.last_used
+    and @step_count == saved.trail.steps.size
+}
+
 pub fn ShownStep.new(earlier: [Step], step: Step) -> ShownStep {
   Step { by, at, move, note } = step
   ShownStep {

@@ -36,8 +36,9 @@ pub MailingIndexes is store.Indexes<Text, Mailing> {
 pub type State {
   pub accounts: store.Table<Text, Account> = store.Table(),  // by user id
 
-  // By id. Only access.stet can look inside one.
-  pub folders: store.Table<Text, Private<Folder>, store.InMemory, FolderIndexes> = store.Table(),
+  // By id. Only access.stet can look inside one, and only the methods below can change one.
+  pub readonly folders: store.Table<Text, Private<Folder>, store.InMemory, FolderIndexes> =
+    store.Table(),
 
   // By email address.
   pub mailings: store.Table<Text, Mailing, store.InMemory, MailingIndexes> = store.Table(),
@@ -66,6 +67,8 @@ pub fn State.add_folder(edit self, id: Str, take folder: Folder) {
 pub fn State.save_folder(edit self, id: Str, take folder: Folder) {
   @folders.put(id, Private(help_desk, folder))
 }
+
+pub fn State.remove_folder(edit self, id: Str) { @folders.remove(id) }
 
 pub const database = saved_state.Database<State>.new()
 
@@ -171,6 +174,9 @@ fn inside(stored: Private<Folder>?) -> Folder? {
   row = try stored
   row.read(private_rows.read_as(row.owner))
 }
+
+// For claims, which may look at any folder.
+pub spec fn State.folder(self, id: Str) -> Folder? { inside(@folders.row(id)) }
 
 // For the proof of an import: each folder is as it was, or is new and has only the user's question.
 pub spec fn State.only_adds_to(self, before: State, user_id: Str) -> Bool {

@@ -89,8 +89,8 @@ test "nobody redirects a question to themselves" {
 
 test "a folder keeps its path, and stays listed once it's answered" {
   rule = "a folder keeps its path, and stays listed once it's answered"
-  expect broken_rule(passed_along(["ann"]), "desk", db => db.folders.remove("1")) is none
-  expect broken_rule(asking_bo(), "desk", db => db.folders.remove("1")) == rule
+  expect broken_rule(passed_along(["ann"]), "desk", db => db.remove_folder("1")) is none
+  expect broken_rule(asking_bo(), "desk", db => db.remove_folder("1")) == rule
   expect broken_rule(asking_bo(), "desk", db => db.save_folder("1", ocean(asking_bo(), "/b")))
     == rule
 }
@@ -99,7 +99,7 @@ test "only staff can ask, correct or remove" {
   rule = "only staff can do the help desk's work"
   expect broken_by_step(asking_bo(), "desk", :ask(person("cy"))) is none
   expect broken_by_step(asking_bo(), "bo", :ask(person("cy"))) == rule
-  expect broken_rule(passed_along(["bo"]), "bo", db => db.folders.remove("1")) == rule
+  expect broken_rule(passed_along(["bo"]), "bo", db => db.remove_folder("1")) == rule
 
   shrunk = Folder { ..ocean(asking_bo()), megabytes: 1 }
   expect broken_rule(asking_bo(), "desk", db => db.save_folder("1", shrunk)) is none
