@@ -8,7 +8,7 @@ import ../share/person { Person }
 import ./folder { Folder }
 import ./roles { Role }
 import ./state { State }
-import ./trail { Move, Trail }
+import ./trail { Move, Trail, key_means_on_trail }
 
 // Who is asking. Only this module can make one, so a query can't ask as someone else.
 pub check Viewer { pub readonly person: Person, pub readonly is_staff: Bool }
@@ -40,11 +40,17 @@ fn owner_of(db: State, user_id: Str) -> Person {
 
 // ## Seeing
 
-// Staff see every folder, and anyone else only those whose trail they're on.
+// Staff see every folder, and anyone else just those whose trail they're on.
+pub spec fn Viewer.may_see(self, saved: Folder) -> Bool {
+  @is_staff or saved.trail.has(@person.email)
+}
+
 pub fn open(viewer: Viewer, stored: Private<Folder>) -> read Folder? {
   from stored
 
-  claim if result is some(seen) { viewer.is_staff or seen.trail.has(viewer.person.email) }
+  spec saved = state.folder_in(stored)
+  claim (result is not none) == (saved is some(listed) and viewer.may_see(listed))
+  claim result is none or result == saved
 
   inside = try stored.read(private_rows.read_as(stored.owner))
   if viewer.is_staff or inside.trail.has(viewer.person.email) { inside } else { none }
@@ -52,28 +58,45 @@ pub fn open(viewer: Viewer, stored: Private<Folder>) -> read Folder? {
 
 // A stranger gets the same refusal whether or not the folder exists.
 pub fn find(db: State, viewer: Viewer, id: Str) -> Folder {
+  claim succeeds == (db.folder(id) is some(saved) and viewer.may_see(saved))
+  claim if succeeds { result == db.folder(id) }
+  claim if fails refused { identical(refused, unknown_folder()) }
+
   if db.folders.get(id) is some(stored) and open(viewer, stored) is some(found) { return found }
-  fail calls.not_found("That folder isn't on the list, or you haven't been asked about it.")
+  fail unknown_folder()
+}
+
+pub fn unknown_folder() -> calls.CallError {
+  calls.not_found("That folder isn't on the list, or you haven't been asked about it.")
+}
+
+// For claims on the exports: whether this folder is listed, and is one that this account may read.
+pub spec fn is_readable(db: State, user_id: Str, rank: Int, id: Str) -> Bool {
+  (some(saved), some(account)) = (db.folder(id), db.accounts.row(user_id)) else return false
+  rank >= Role.staff.rank() or saved.trail.has(account.email)
 }
 
 // The folders whose trail the viewer is on, with their ids.
 pub fn own_folders(db: State, viewer: Viewer) -> List<(Text, Folder)> {
-  var found = List<(Text, Folder)>()
-  for row in db.folders.all_with_key(it => it.trail, "{viewer.person.email}") {
-    if open(viewer, row.value()) is some(inside) { found.push((row.key(), inside)) }
-  }
+  claim db.are_just(result, saved => saved.trail.has(viewer.person.email))
 
-  found
+  proof key_means_on_trail(viewer.person.email)
+  rows = db.folders.all_with_key(it => it.trail, "{viewer.person.email}").to_list()
+  rows.map(((id, stored)) => (id, open(viewer, stored) else panic("they're on its trail")))
 }
 
 // The folders that the viewer is being asked about, largest first.
 pub fn questions(db: State, viewer: Viewer) -> List<(Text, Folder)> {
+  claim db.are_just(result, saved => saved.trail.asked() == viewer.person.email)
+
   own_folders(db, viewer)
     .filter(((_, saved)) => saved.trail.asked() == viewer.person.email)
     .sorted_by(((_, saved)) => -saved.megabytes)
 }
 
 pub fn visible_folders(db: State, viewer: Viewer) -> List<(Text, Folder)> {
+  claim db.are_just(result, saved => viewer.may_see(saved))
+
   if not viewer.is_staff { return own_folders(db, viewer) }
   db.folders.all()
     .map(row => (row.key(), open(viewer, row.value()) else panic("staff see every folder")))

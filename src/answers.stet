@@ -2,6 +2,7 @@
 import calls { Seen }
 import server/backend { Tx }
 import ../share/person { Person }
+import ./access
 import ./shown { Version }
 import ./state { State }
 import ./steps
@@ -46,6 +47,11 @@ export mutation give(
       and was.trail.asked() == me
       and version.describes(was))
 
+  // A stranger can't tell that the folder is listed.
+  claim if not access.is_readable(old db, old tx.user_id, old tx.role, seen.value.id) {
+    fails calls.CallError(refused) and identical(refused, access.unknown_folder())
+  }
+
   steps.add(edit db, edit tx, seen, answer.move(), note)
 }
 
@@ -62,6 +68,11 @@ export mutation take_back(edit db: State, edit tx: Tx, seen: Seen<Version>, note
       and was.trail.standing() is :claimed(giver) | :released(giver)
       and giver.email == me
       and was.trail.take_backs_by(giver.email) < 5)
+
+  // A stranger can't tell that the folder is listed.
+  claim if not access.is_readable(old db, old tx.user_id, old tx.role, seen.value.id) {
+    fails calls.CallError(refused) and identical(refused, access.unknown_folder())
+  }
 
   steps.add(edit db, edit tx, seen, :take_back, note)
 }

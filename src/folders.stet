@@ -1,4 +1,5 @@
 // Reading folders, for the people who are on their trails.
+import calls
 import server/backend { User }
 import ./access
 import ./shown { ShownFolder }
@@ -6,11 +7,37 @@ import ./state { State }
 import ./summary { Summary }
 
 export query one(user: User, db: State, id: Text) -> ShownFolder {
+  // Staff and everyone on the trail get the folder. Anyone else can't tell that it's listed.
+  claim succeeds == access.is_readable(db, user.id, user.role, id)
+  claim if succeeds {
+    result.version.id == id and db.folder(id) is some(saved) and result.shows(saved)
+  }
+
+  claim if fails {
+    fails calls.CallError(refused) and identical(refused, access.unknown_folder())
+  }
+
   viewer = access.viewer_for(db, user)
   ShownFolder(viewer, id, access.find(db, viewer, id))
 }
 
 export query my_questions(user: User, db: State) -> List<ShownFolder> {
+  spec me = db.accounts.row(user.id)?.email
+
+  // They get every folder that they're being asked about, ready to answer, and no other.
+  claim succeeds and every id: Text {
+    if db.folder(id) is some(saved) and saved.trail.asked() == me {
+      any question in result { question.version.id == id }
+    }
+  }
+
+  claim succeeds and every question in result {
+    db.folder(question.version.id) is some(saved)
+      and saved.trail.asked() == me
+      and question.shows(saved)
+      and question.allowed.has(:answer)
+  }
+
   viewer = access.viewer_for(db, user)
   access.questions(db, viewer).map(((id, saved)) => ShownFolder(viewer, id, saved))
 }
@@ -20,5 +47,21 @@ export query my_question_count(user: User, db: State) -> Int {
 }
 
 export query my_trails(user: User, db: State) -> List<Summary> {
+  spec me = db.accounts.row(user.id)?.email
+
+  // They get every folder whose trail they're on, and no other.
+  claim succeeds and every id: Text {
+    if db.folder(id) is some(saved) and me is some(address) and saved.trail.has(address) {
+      any row in result { row.id == id }
+    }
+  }
+
+  claim succeeds and every row in result {
+    db.folder(row.id) is some(saved)
+      and me is some(address)
+      and saved.trail.has(address)
+      and row == Summary(row.id, saved)
+  }
+
   access.own_folders(db, access.viewer_for(db, user)).map(((id, saved)) => Summary(id, saved))
 }

@@ -36,6 +36,14 @@ fn queue(edit db: State, edit tx: Tx, address: Str) {
 }
 
 fn open_questions(db: State, address: Str) -> List<Folder> {
+  // A letter is written from just the folders that this address is being asked about.
+  claim every saved in result { saved.trail.asked() == Email.read(address) }
+  claim every id: Text {
+    if db.folder(id) is some(saved) and saved.trail.asked() == Email.read(address) {
+      result.has(saved)
+    }
+  }
+
   recipient = access.recipient(Email.read(address) else panic("it was saved from an Email"))
   access.questions(db, recipient).map(((_, saved)) => saved)
 }

@@ -64,7 +64,21 @@ pub fn ShownStep.new(earlier: [Step], step: Step) -> ShownStep {
   }
 }
 
+// For claims: whether this has the folder's details, its standing and all of its steps, in order.
+pub spec fn ShownFolder.shows(self, saved: Folder) -> Bool {
+  @version.describes(saved)
+    and (@status, @standing) == (saved.trail.status(), saved.trail.standing())
+    and @steps.size == saved.trail.steps.size
+    and every i, step in saved.trail.steps {
+      (@steps[i].by, @steps[i].at, @steps[i].move, @steps[i].note)
+        == (step.by.name, step.at, step.move, step.note)
+    }
+}
+
 pub fn ShownFolder.new(viewer: Viewer, id: Str, saved: Folder) -> ShownFolder {
+  claim result.version.id == id and result.shows(saved)
+  claim result.allowed.has(:answer) == (saved.trail.asked() == viewer.person.email)
+
   steps = saved.trail.steps
   ShownFolder {
     version: Version(id, saved),

@@ -11,6 +11,7 @@ import ./folder { Folder }
 import ./mailing { Mailing }
 import ./roles { Role }
 import ./rules { Actor, Change }
+import ./trail { has_key }
 
 // The address ties an account to the trails that it's on.
 pub data Account { name: Name, email: Email }
@@ -20,8 +21,23 @@ pub data FolderIndexes { path: store.Index<Text>, trail: store.Index<Text> }
 
 pub FolderIndexes is store.Indexes<Text, Private<Folder>> {
   fn add_keys(edit self, _id: Text, stored: Private<Folder>) {
+    claim every key: Text {
+      @path.has(key) == ((old @path).has(key) or inside(stored)?.path.spelling == key)
+    }
+
+    claim every key: Text {
+      @trail.has(key)
+        == ((old @trail).has(key)
+          or (inside(stored) is some(saved) and has_key(saved.trail.steps, key)))
+    }
+
     @path.add_unique(stored.read_for_index(@path).path.spelling)
-    for step in stored.read_for_index(@trail).trail.steps {
+    steps = stored.read_for_index(@trail).trail.steps
+    for done, step in steps {
+      invariant every key: Text {
+        @trail.has(key) == ((old @trail).has(key) or has_key(steps[..done], key))
+      }
+
       if step.subject() is some(person) { @trail.add("{person.email}") }
     }
   }
@@ -175,8 +191,21 @@ fn inside(stored: Private<Folder>?) -> Folder? {
   row.read(private_rows.read_as(row.owner))
 }
 
-// For claims, which may look at any folder.
+// These are for claims, which may look at any folder.
+pub spec fn folder_in(stored: Private<Folder>) -> Folder? { inside(stored) }
+
 pub spec fn State.folder(self, id: Str) -> Folder? { inside(@folders.row(id)) }
+
+// Whether a list has each listed folder that's wanted, once and under its id, and nothing else.
+pub spec fn State.are_just(self, found: [(Text, Folder)], is_wanted: fn(Folder) -> Bool) -> Bool {
+  (every (id, saved) in found { @folder(id) == saved and is_wanted(saved) })
+    and (every j in 0..found.size {
+      every i in 0..j { found[i].0 != found[j].0 }
+    })
+    and every id: Text {
+      if @folder(id) is some(saved) and is_wanted(saved) { found.has((id, saved)) }
+    }
+}
 
 // For the proof of an import: each folder is as it was, or is new and has only the user's question.
 pub spec fn State.only_adds_to(self, before: State, user_id: Str) -> Bool {

@@ -10,11 +10,17 @@ import ./state { State }
 const most_offered = 6
 
 export query people(user: User, db: State, typed: Text) -> List<Person> {
+  claim succeeds and every offered in result { is_on_readable_trail(db, user, offered) }
+
   if typed.is_blank() { return [] }
   viewer = access.viewer_for(db, user)
   var found = Map<Email, Person>()
   for (_, saved) in access.visible_folders(db, viewer) {
+    invariant every _, offered in found { is_on_readable_trail(db, user, offered) }
+
     for named in saved.trail.named() {
+      invariant every _, offered in found { is_on_readable_trail(db, user, offered) }
+
       if named.email == viewer.person.email or found.has(named.email) { continue }
       if text_search.contains("{named.name} {named.email}", typed.trim()) {
         found[named.email] = named
@@ -25,4 +31,12 @@ export query people(user: User, db: State, typed: Text) -> List<Person> {
   }
 
   found.values()
+}
+
+spec fn is_on_readable_trail(db: State, user: User, offered: Person) -> Bool {
+  any id: Text {
+    access.is_readable(db, user.id, user.role, id)
+      and db.folder(id) is some(saved)
+      and saved.trail.named().has(offered)
+  }
 }

@@ -123,3 +123,15 @@ pub fn Trail.then(self, step: Step) -> Trail {
   steps.push(step)
   Trail { steps }
 }
+
+// For claims on the index of trails, whose keys are addresses as they're spelled.
+pub spec fn has_key(steps: [Step], key: Str) -> Bool {
+  any step in steps { step.subject() is some(person) and "{person.email}" == key }
+}
+
+// No two addresses are spelled alike, so the index finds just the trails that someone is on.
+pub proof fn key_means_on_trail(address: Email) {
+  claim every trail: Trail { has_key(trail.steps, "{address}") == trail.has(address) }
+
+  prove every other: Email { ("{other}" == "{address}") == (other == address) }
+}
