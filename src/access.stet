@@ -96,10 +96,11 @@ pub fn questions(db: State, viewer: Viewer) -> List<(Text, Folder)> {
 
 pub fn visible_folders(db: State, viewer: Viewer) -> List<(Text, Folder)> {
   claim db.are_just(result, saved => viewer.may_see(saved))
+  claim if viewer.is_staff { result.map(((_, saved)) => saved) == db.listed() }
 
   if not viewer.is_staff { return own_folders(db, viewer) }
-  db.folders.all()
-    .map(row => (row.key(), open(viewer, row.value()) else panic("staff see every folder")))
+  rows = db.folders.all().to_list()
+  rows.map(((id, stored)) => (id, open(viewer, stored) else panic("staff see every folder")))
 }
 
 pub fn all_folders(db: State, staff: Staff) -> List<(Text, Folder)> {

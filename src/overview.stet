@@ -18,6 +18,13 @@ pub data Overview { totals: Totals, orphans: Shortlist, to_delete: Shortlist, ne
 const shortlist_size = 5
 
 export query get(staff: Staff, db: State) -> Overview {
+  claim succeeds and result.totals.are_totals_of(db.listed())
+  claim succeeds and result.orphans.is_drawn_from(db, saved => saved.trail.standing() is :orphaned)
+
+  // Staff act on this list, so it has only folders whose last step is that they can go.
+  claim succeeds
+    and result.to_delete.is_drawn_from(db, saved => saved.trail.latest().move is :release)
+
   folders = access.all_folders(db, staff)
   Overview {
     totals: totals.add_up(folders.map(((_, saved)) => saved)),
@@ -28,6 +35,13 @@ export query get(staff: Staff, db: State) -> Overview {
 }
 
 fn shortlist(folders: [(Text, Folder)], is_wanted: fn(Folder) -> Bool) -> Shortlist {
+  spec all = folders.map(((_, saved)) => saved)
+  claim result.count == all.count(is_wanted)
+  claim result.megabytes == all.sum(saved => if is_wanted(saved) { saved.megabytes } else { 0 })
+  claim every row in result.largest {
+    any (id, saved) in folders { is_wanted(saved) and row == Summary(id, saved) }
+  }
+
   wanted =
     folders.filter(((_, saved)) => is_wanted(saved)).sorted_by(((_, saved)) => -saved.megabytes)
   Shortlist {
@@ -35,6 +49,14 @@ fn shortlist(folders: [(Text, Folder)], is_wanted: fn(Folder) -> Bool) -> Shortl
     count: wanted.size,
     megabytes: wanted.sum(((_, saved)) => saved.megabytes),
   }
+}
+
+spec fn Shortlist.is_drawn_from(self, db: State, is_wanted: fn(Folder) -> Bool) -> Bool {
+  @count == db.listed().count(is_wanted)
+    and @megabytes == db.listed().sum(saved => if is_wanted(saved) { saved.megabytes } else { 0 })
+    and every row in @largest {
+      db.folder(row.id) is some(saved) and is_wanted(saved) and row == Summary(row.id, saved)
+    }
 }
 
 // A first question isn't news, or an import would crowd out the answers.

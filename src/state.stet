@@ -196,6 +196,11 @@ pub spec fn folder_in(stored: Private<Folder>) -> Folder? { inside(stored) }
 
 pub spec fn State.folder(self, id: Str) -> Folder? { inside(@folders.row(id)) }
 
+// Every listed folder, each once.
+pub spec fn State.listed(self) -> [Folder] {
+  @folders.entries().map(((_, row)) => inside(row) else never)
+}
+
 // Whether a list has each listed folder that's wanted, once and under its id, and nothing else.
 pub spec fn State.are_just(self, found: [(Text, Folder)], is_wanted: fn(Folder) -> Bool) -> Bool {
   (every (id, saved) in found { @folder(id) == saved and is_wanted(saved) })

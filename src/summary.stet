@@ -17,6 +17,7 @@ pub data Summary {
 pub Summary is fields.Fields
 
 pub fn Summary.new(id: Str, saved: Folder) -> Summary {
+  claim result.id == id and result.path == saved.path.spelling
   claim result.megabytes == saved.megabytes and result.status == saved.trail.status()
 
   Summary {

@@ -12,14 +12,7 @@ pub data Totals {
 }
 
 pub fn add_up(folders: [Folder]) -> Totals {
-  // Each status has just the folders whose trails give them that status.
-  claim result.claimed.is_tally_of(folders, :claimed)
-  claim result.released.is_tally_of(folders, :released)
-  claim result.waiting.is_tally_of(folders, :waiting)
-  claim result.orphaned.is_tally_of(folders, :orphaned)
-
-  // No space is left out or counted twice.
-  claim result.megabytes() == folders.sum(size_of)
+  claim result.are_totals_of(folders)
 
   var totals = Totals {}
   for saved in folders {
@@ -39,10 +32,15 @@ fn Tally.add(edit self, saved: Folder) {
   @megabytes += saved.megabytes
 }
 
-spec fn size_of(saved: Folder) -> Int { saved.megabytes }
-
-spec fn Totals.megabytes(self) -> Int {
-  @claimed.megabytes + @released.megabytes + @waiting.megabytes + @orphaned.megabytes
+pub spec fn Totals.are_totals_of(self, folders: [Folder]) -> Bool {
+  // Each status has just the folders whose trails give them that status.
+  @claimed.is_tally_of(folders, :claimed)
+    and @released.is_tally_of(folders, :released)
+    and @waiting.is_tally_of(folders, :waiting)
+    and @orphaned.is_tally_of(folders, :orphaned)
+    // No space is left out or counted twice.
+    and @claimed.megabytes + @released.megabytes + @waiting.megabytes + @orphaned.megabytes
+      == folders.sum(saved => saved.megabytes)
 }
 
 spec fn Tally.is_tally_of(self, folders: [Folder], status: Status) -> Bool {
