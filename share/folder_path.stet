@@ -3,6 +3,7 @@ import unicode
 
 // It starts with a slash and doesn't end with one, as in "/projects/ocean".
 pub type FolderPath { pub readonly spelling: Text }
+  claim not @spelling.is_empty()
 
 pub FolderPath is Shown {
   fn text(self) -> Text { "{@spelling}" }
@@ -14,10 +15,28 @@ pub FolderPath is FromText {
   fn read(text: Str) -> FolderPath? { FolderPath { spelling: try tidy(text) } }
 }
 
+// Whether the first path is somewhere below the second.
+pub spec fn is_inside(inner: [u8], outer: [u8]) -> Bool {
+  outer.size < inner.size and inner[..outer.size] == outer and inner[outer.size] == '/'
+}
+
+// Whether no file can be in both folders.
+pub spec fn are_apart(a: FolderPath, b: FolderPath) -> Bool {
+  a != b and not is_inside(a.spelling, b.spelling) and not is_inside(b.spelling, a.spelling)
+}
+
 // The folders that this one is inside, outermost first.
 pub fn FolderPath.ancestors(self) -> List<Text> {
+  claim every outer: Text {
+    result.has(outer) == (outer != "" and is_inside(@spelling, outer))
+  }
+
   var found = List<Text>()
   for end in 1..@spelling.size {
+    invariant every outer: Text {
+      found.has(outer) == (0 < outer.size < end and is_inside(@spelling, outer))
+    }
+
     if @spelling[end] == '/' { found.push(@spelling[..end]) }
   }
 

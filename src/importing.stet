@@ -2,12 +2,11 @@
 import calls { Seen }
 import fields
 import server/backend { Staff, Tx, User }
-import ../share/folder_path { FolderPath }
 import ./access
 import ./access { Viewer }
 import ./listing
 import ./sheet { Line }
-import ./state { State }
+import ./state { Overlap, State }
 
 // A line is listed unless it has a `problem`.
 pub data PreviewLine {
@@ -42,6 +41,7 @@ export mutation run(_: Staff, edit db: State, edit tx: Tx, text: Text, ready: Se
 
   for line in lines {
     invariant db.accounts == (old db).accounts and db.only_adds_to(old db, tx.user_id)
+    invariant if (old db).lists_no_space_twice() { db.lists_no_space_twice() }
 
     if line.outcome is :ready(new) { _ = listing.list(edit db, edit tx, new) }
   }
@@ -49,33 +49,27 @@ export mutation run(_: Staff, edit db: State, edit tx: Tx, text: Text, ready: Se
 
 // Also refuses each line whose space is already counted, on the list or by an earlier line.
 fn plan(db: State, viewer: Viewer, text: Str) -> List<Line> {
-  var lines = sheet.read(text), earlier = EarlierLines {}
+  // The lines that are ready make a list of their own, with their numbers as ids.
+  var lines = sheet.read(text), earlier = State.empty()
   for edit line in lines {
     :ready(new) = line.outcome else continue
-    if (listing.clash(db, viewer, new.path) else earlier.clash(new.path)) is some(reason) {
+    if listing.clash(db, viewer, new.path) is some(reason) {
       line.outcome = :refused(reason)
+    } else if earlier.overlap(new.path) is some(overlap) {
+      line.outcome = :refused(describe(overlap))
     } else {
-      earlier.add(new.path, line.number)
+      // allow(lost-edit): a plan saves nothing.
+      earlier.add_folder("{line.number}", new.asked_by(viewer.person, Moment.epoch()))
     }
   }
 
   lines
 }
 
-// Line numbers, by the path that's on the line and by each folder that it's inside.
-type EarlierLines { at: Map<Text, Int> = Map(), within: Map<Text, Int> = Map() }
-
-fn EarlierLines.add(edit self, path: FolderPath, number: Int) {
-  @at[path.spelling] = number
-  for ancestor in path.ancestors() { @within[ancestor] = number }
-}
-
-fn EarlierLines.clash(self, path: FolderPath) -> Text? {
-  if @at.get(path.spelling) is some(number) { return "This folder is also on line {number}." }
-  if @within.get(path.spelling) is some(number) {
-    return "This contains the folder on line {number}."
+fn describe(overlap: Overlap) -> Text {
+  match overlap {
+    :same(number) => "This folder is also on line {number}."
+    :inside(number) => "This is inside the folder on line {number}."
+    :contains(number) => "This contains the folder on line {number}."
   }
-
-  around = try path.ancestors().filter_map(ancestor => @at.get(ancestor)).first()
-  "This is inside the folder on line {around}."
 }

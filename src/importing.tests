@@ -1,11 +1,13 @@
 import test_tabs { css }
 import server/scenarios
+import ./access { viewer_named }
 import ./account { joined, signed_in }
 import ./catalog { column }
-import ./listing { listed }
+import ./listing { listed, new_folder }
 import ./main { play }
+import ./trail { person }
 
-with scenarios, test_tabs
+with scenarios
 
 const mixed_sheet = """
   path,size,email
@@ -19,7 +21,8 @@ const mixed_sheet = """
   /data/rice,lots,bo@example.com
   """
 
-test "a pasted sheet is previewed, with its problems first, and its good lines are listed" {
+test "a pasted sheet is previewed, with its problems first, and its good lines are listed"
+    with test_tabs {
   play(() => {
     desk = signed_in("admin")
     _ = listed(desk, "/old", "cy", "4 GB")
@@ -47,7 +50,7 @@ test "a pasted sheet is previewed, with its problems first, and its good lines a
   })
 }
 
-test "a chosen file is previewed, and editing it takes the preview away" {
+test "a chosen file is previewed, and editing it takes the preview away" with test_tabs {
   play(() => {
     tab = signed_in("admin").open_tab("/import")
     tab.add_file("old.csv", "text/csv", mixed_sheet)
@@ -60,7 +63,7 @@ test "a chosen file is previewed, and editing it takes the preview away" {
   })
 }
 
-test "an import lists nothing if another listing has changed what it would do" {
+test "an import lists nothing if another listing has changed what it would do" with test_tabs {
   play(() => {
     desk = signed_in("admin")
     importing = Server.importing.run(mixed_sheet, Seen.of([2, 3, 4, 8]))
@@ -69,4 +72,31 @@ test "an import lists nothing if another listing has changed what it would do" {
     expect desk.send(importing) fails e and e.message.contains("Check it again.")
     expect desk.open_tab("/folders").is_visible("1 folder, 1 TB in all")
   })
+}
+
+type Part = a | ab | b
+type Parts = List<Part> where 1 <= it.size <= 3
+
+fn path_of(parts: [Part]) -> Text { parts.map(part => "/{part.name}").join("") }
+
+fn share_space(one: [Part], other: [Part]) -> Bool {
+  depth = min(one.size, other.size)
+  one[..depth] == other[..depth]
+}
+
+test "a line is skipped just when it shares space with a listed folder or a good line" (
+  on_list: Parts,
+  on_sheet: List<Parts>,
+) {
+  var db = State.empty()
+  var counted: List<Parts> = [on_list]
+  db.add_folder("1", new_folder(path_of(on_list)).asked_by(person("desk"), Moment.epoch()))
+  text = "path,size,email\n" + on_sheet.map(parts => "{path_of(parts)},1G,a@b.org\n").join("")
+  lines = plan(db, viewer_named("desk", true), text)
+  expect lines.size == on_sheet.size
+  for i, parts in on_sheet {
+    has_room = not counted.any(other => share_space(parts, other))
+    expect (lines[i].outcome is :ready(_)) == has_room
+    if has_room { counted.push(parts) }
+  }
 }

@@ -7,6 +7,7 @@ import ./access
 import ./access { Viewer }
 import ./folder { Folder }
 import ./question_mail
+import ./roles { Role }
 import ./shown { Details, Version }
 import ./state { State }
 import ./trail { Step, Trail }
@@ -15,8 +16,10 @@ pub data NewFolder { path: FolderPath, details: Details, last_user: Person }
 
 // Returns the folder's id.
 export mutation add(_: Staff, edit db: State, edit tx: Tx, new: NewFolder) -> Text {
-  if clash(db, access.author(db, tx), new.path) is some(reason) {
-    fail calls.invalid(reason, field: "path")
+  // It's refused only if its space is already counted.
+  claim if old tx.role >= Role.staff.rank() { succeeds == (old db).has_room_for(new.path) }
+  claim if succeeds {
+    is_listed_as(db, result, new) and db.folders.differs_only_at((old db).folders, result)
   }
 
   list(edit db, edit tx, new)
@@ -58,22 +61,42 @@ export mutation remove(_: Staff, edit db: State, edit tx: Tx, seen: Seen<Version
 
 // Says why a folder at this path would be counted twice, if it would.
 pub fn clash(db: State, viewer: Viewer, path: FolderPath) -> Text? {
-  if db.folder_at(path.spelling) is not none { return "{path} is already listed." }
-  if db.folder_around(path) is some(id) {
-    return "{path} is inside {access.find(db, viewer, id).path}, which is already listed."
+  match try db.overlap(path) {
+    :same(_) => "{path} is already listed."
+    :inside(id) => "{path} is inside {access.find(db, viewer, id).path}, which is already listed."
+    :contains(id) => "{path} contains {access.find(db, viewer, id).path}, which is already listed."
   }
-
-  within = access.find(db, viewer, try db.folder_within(path))
-  "{path} contains {within.path}, which is already listed."
 }
 
 // Saves a folder, with the question to its last known user, and returns its id.
 pub fn list(edit db: State, edit tx: Tx, new: NewFolder) -> Text {
-  NewFolder { path, details: Details { size, description, last_used }, last_user } = new
-  question = Step { by: access.author(db, tx).person, at: tx.now, move: :ask(last_user) }
-  trail = Trail { steps: [question] }
+  claim if succeeds {
+    is_listed_as(db, result, new) and (old db).has_room_for(new.path)
+  }
+
+  claim if succeeds {
+    db.only_adds_to(old db, old tx.user_id) and db.folders.differs_only_at((old db).folders, result)
+  }
+
+  author = access.author(db, tx)
+  if clash(db, author, new.path) is some(reason) { fail calls.invalid(reason, field: "path") }
+
   id = tx.new_id()
-  db.add_folder(id, Folder { path, megabytes: size.megabytes, description, last_used, trail })
-  question_mail.schedule(edit db, tx, last_user.email)
+  db.add_folder(id, new.asked_by(author.person, tx.now))
+  question_mail.schedule(edit db, tx, new.last_user.email)
   id
+}
+
+pub fn NewFolder.asked_by(self, staff: Person, now: Moment) -> Folder {
+  Details { size, description, last_used } = @details
+  trail = Trail { steps: [Step { by: staff, at: now, move: :ask(@last_user) }] }
+  Folder { path: @path, megabytes: size.megabytes, description, last_used, trail }
+}
+
+// Whether the folder has the path and the details that were sent, and waits on its last known user.
+pub spec fn is_listed_as(db: State, id: Str, new: NewFolder) -> Bool {
+  saved = db.folder(id) else return false
+  (saved.path, saved.megabytes) == (new.path, new.details.size.megabytes)
+    and (saved.description, saved.last_used) == (new.details.description, new.details.last_used)
+    and saved.trail.standing() == :waiting(new.last_user)
 }

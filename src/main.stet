@@ -15,6 +15,7 @@ import server/saved_state
 import ./access
 import ./answers
 import ./desk
+import ./importing
 import ./listing
 import ./people
 import ./question_mail
@@ -35,6 +36,7 @@ claim never uses access.recipient except [question_mail.open_questions]
 // The rules let the person being asked give any answer, so they wouldn't notice a route that gave
 // one for them. Only these can save a step, and each claims that it's the one that was sent.
 claim never uses state.State.save_folder except [steps.add, listing.correct]
+claim never uses state.State.add_folder except [listing.list, importing.plan]
 claim never uses steps.add except [answers.give, answers.take_back, desk.ask, desk.record_deletion]
 
 fn main() {

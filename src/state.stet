@@ -5,13 +5,15 @@ import server/members
 import server/private_rows { Private }
 import server/saved_state
 import server/store
-import ../share/folder_path { FolderPath }
+import ../share/folder_path { FolderPath, are_apart, is_inside }
 import ../share/person { Name }
 import ./folder { Folder }
 import ./mailing { Mailing }
 import ./roles { Role }
 import ./rules { Actor, Change }
-import ./trail { has_key }
+import ./trail { Step, has_key }
+
+part overlaps
 
 // The address ties an account to the trails that it's on.
 pub data Account { name: Name, email: Email }
@@ -32,14 +34,22 @@ pub FolderIndexes is store.Indexes<Text, Private<Folder>> {
     }
 
     @path.add_unique(stored.read_for_index(@path).path.spelling)
-    steps = stored.read_for_index(@trail).trail.steps
-    for done, step in steps {
-      invariant every key: Text {
-        @trail.has(key) == ((old @trail).has(key) or has_key(steps[..done], key))
-      }
+    add_people(edit @trail, stored.read_for_index(@trail).trail.steps)
+  }
+}
 
-      if step.subject() is some(person) { @trail.add("{person.email}") }
+// If this loop were in `add_keys`, a proof couldn't follow a search of the paths by prefix.
+fn add_people(edit index: store.Index<Text>, steps: [Step]) {
+  claim every key: Text {
+    index.has(key) == ((old index).has(key) or has_key(steps, key))
+  }
+
+  for done, step in steps {
+    invariant every key: Text {
+      index.has(key) == ((old index).has(key) or has_key(steps[..done], key))
     }
+
+    if step.subject() is some(person) { index.add("{person.email}") }
   }
 }
 
@@ -65,16 +75,7 @@ pub State is store.Tables
 // The help desk owns every folder's row, whoever turns out to own the folder.
 const help_desk = "help desk"
 
-// These three return the id of a listed folder that would share space with one at this path.
-pub fn State.folder_at(self, spelling: Str) -> Text? { @folders.find(it => it.path, spelling)?.0 }
-
-pub fn State.folder_around(self, path: FolderPath) -> Text? {
-  path.ancestors().filter_map(ancestor => @folder_at(ancestor)).first()
-}
-
-pub fn State.folder_within(self, path: FolderPath) -> Text? {
-  @folders.all_by(it => it.path).with_prefix("{path}/").limit(1).keys().first()
-}
+pub fn State.empty() -> State { State {} }
 
 pub fn State.add_folder(edit self, id: Str, take folder: Folder) {
   @folders.insert(id, Private(help_desk, folder))
@@ -164,6 +165,11 @@ pub State is saved_state.Stored {
     by_staff = after.all_folders(before, caller, it => it.leaves_desk_work_to_staff())
     kept_desk_work = tx.keeps_rule("only staff can do the help desk's work", by_staff)
     proved require kept_desk_work
+
+    // `invariants` checks this as the server runs. The `if` leaves out tests that break it.
+    if not tx.skips_proof {
+      proved require if before.lists_no_space_twice() { after.lists_no_space_twice() }
+    }
   }
 
   // The index of paths already refuses a folder that's listed twice.
