@@ -19,10 +19,25 @@ pub data Mailing {
   delivery: Delivery? = none,
 }
 
+// A mail can leave long after it was queued, if the relay was down.
+fn Mailing.last_mailed(self) -> Moment? {
+  some(:accepted(sent)) = @delivery else return @queued_at
+  max(sent, @queued_at else sent)
+}
+
+pub fn Mailing.was_mailed_in_last_day(self, now: Moment) -> Bool {
+  @last_mailed() is some(last) and now < last + 24h
+}
+
 // Makes a mail due as soon as it wouldn't crowd the last one, and starts the reminders over.
 pub fn Mailing.start(edit self, now: Moment) {
-  @due = if @queued_at is some(last) { max(now, last + least_gap) } else { now }
+  @due = if @last_mailed() is some(last) { max(now, last + least_gap) } else { now }
   @reminders_left = reminders
+}
+
+// Keeps the next mail, if there is one, from crowding one that's going out now.
+pub fn Mailing.hold_back(edit self, now: Moment) {
+  if @due is some(due) { @due = max(due, now + least_gap) }
 }
 
 // The next reminder counts from now, so that an outage isn't followed by several at once.

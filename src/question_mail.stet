@@ -30,9 +30,20 @@ pub fn run_schedule() {
 }
 
 fn queue(edit db: State, edit tx: Tx, address: Str) {
-  if open_questions(db, address).is_empty() { return db.mailings.remove(address) }
-  _ = db.mailings.update(address, plan => plan.mark_queued(tx.now))
-  Letters {}.add(edit tx, address, address)
+  var plan = db.mailings.get(address) else return
+  if open_questions(db, address).is_empty() {
+    // A recent mail is remembered, since they may be asked again the same day.
+    if not plan.was_mailed_in_last_day(tx.now) { return db.mailings.remove(address) }
+    plan.due = none
+  } else if Letters {}.count_for(tx, address) > 0 {
+    // Otherwise mails would pile up while the relay is down, and all arrive together.
+    plan.hold_back(tx.now)
+  } else {
+    plan.mark_queued(tx.now)
+    Letters {}.add(edit tx, address, address)
+  }
+
+  db.mailings.put(address, plan)
 }
 
 fn open_questions(db: State, address: Str) -> List<Folder> {
@@ -77,7 +88,10 @@ fn send(mailer: Mailer, site_url: Href, address: Str) -> Outcome {
 
 fn record(edit db: State, edit tx: Tx, address: Text, outcome: Outcome) {
   _ = db.mailings.update(address, plan => match outcome {
-    :accepted => plan.delivery = :accepted(tx.now)
+    :accepted => {
+      plan.delivery = :accepted(tx.now)
+      plan.hold_back(tx.now)
+    }
     :refused => plan.delivery = :refused(tx.now)
     :not_needed => {}
   })

@@ -1,5 +1,7 @@
 import calls { Seen }
-import server/scenarios { Checkpoint, checkpoint, kill, last_as_reply, set_peer, start, wait }
+import server/scenarios {
+  Checkpoint, becomes_true, checkpoint, kill, last_as_reply, set_peer, start, wait,
+}
 import ./account { joined, signed_in }
 import ./answers { reply, status_of }
 import ./desk { redirect }
@@ -112,5 +114,24 @@ test "a mail that's held up isn't sent once its question has been answered" {
     since = checkpoint()
     wait(30m)
     expect mails_to("ann", since) == 0
+  })
+}
+
+test "mails that were held up don't arrive together, or within ten minutes of the next" {
+  play(() => {
+    (desk, since) = (signed_in("admin"), checkpoint())
+    set_peer("smtp", :down)
+    _ = listed(desk, "/ocean")
+    wait(4m)
+    if each(true, false) { _ = listed(desk, "/stars") }
+    wait(each(0m, 5m, 30m))
+    set_peer("smtp", :ok)
+    held = checkpoint()
+    expect becomes_true(1h, () => mails_to("ann", held) > 0)
+    _ = listed(desk, "/maize")
+    wait(9m)
+    expect mails_to("ann", held) == 1
+    wait(2m)
+    expect mails_to("ann", held) == 2 and last_mail_to("ann", since).contains("/maize")
   })
 }

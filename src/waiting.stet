@@ -40,7 +40,7 @@ export mutation remind(staff: Staff, edit db: State, edit tx: Tx, address: Email
     fail calls.invalid("{address} has no questions left to answer.")
   }
 
-  if db.mailings.get("{address}")?.queued_at is some(last) and tx.now < last + 24h {
+  if db.mailings.get("{address}") is some(plan) and plan.was_mailed_in_last_day(tx.now) {
     fail calls.invalid("{address} was mailed less than a day ago, so give them some time.")
   }
 

@@ -1,6 +1,8 @@
 import test_tabs { css }
 import server/scenarios { checkpoint, set_peer, wait }
-import ./account { signed_in }
+import ./account { joined, signed_in }
+import ./answers { reply }
+import ./desk { take_back }
 import ./catalog { column }
 import ./listing { listed }
 import ./main { play }
@@ -53,5 +55,34 @@ test "a mail that the relay refuses is shown, and the folder goes on waiting" {
     _ = listed(desk, "/ocean", "ann")
     wait(5m)
     expect column(desk.open_tab("/waiting"), 5) == ["Couldn't be sent"]
+  })
+}
+
+test "a reminder is refused within a day of a mail, even if all was answered in between" {
+  play(() => {
+    (desk, ann) = (signed_in("admin"), joined("ann"))
+    ocean = listed(desk, "/ocean")
+    wait(1m)
+    stars = listed(desk, "/stars")
+    for id in [copy ocean, stars] { reply(ann, id, :keep) }
+    wait(1h)
+    take_back(ann, ocean)
+    expect desk.send(Server.waiting.remind(person("ann").email)) fails e
+      and e.message.contains("less than a day ago")
+  })
+}
+
+test "the day between reminders counts from when a held-up mail left" {
+  play(() => {
+    desk = signed_in("admin")
+    set_peer("smtp", :down)
+    _ = listed(desk, "/ocean")
+    wait(2h)
+    set_peer("smtp", :ok)
+    reminding = Server.waiting.remind(person("ann").email)
+    wait(23h)
+    expect desk.send(reminding) fails e and e.message.contains("less than a day ago")
+    wait(2h)
+    desk.send(reminding)
   })
 }
