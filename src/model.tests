@@ -4,10 +4,10 @@ import ./access
 import ./access { viewer_named }
 import ./trail { Move, passed_along, person, step_by }
 
-type Who = ann | bo | cy | desk | clerk
-type Try = keep | release | refer(Who) | ask(Who) | take_back | delete
+pub type Who = ann | bo | cy | desk | clerk
+pub type Try = keep | release | refer(Who) | ask(Who) | take_back | delete
 
-type Model {
+pub data Model {
   status: Status = :waiting,
   holder: Who = :ann,
   on_trail: List<Who> = [:ann],
@@ -17,7 +17,7 @@ type Model {
 
 fn is_staff(who: Who) -> Bool { who is :desk | :clerk }
 
-fn Model.allows(self, who: Who, attempt: Try) -> Bool {
+pub fn Model.allows(self, who: Who, attempt: Try) -> Bool {
   if @is_deleted { return false }
   match attempt {
     :keep | :release | :refer(_) => @status == :waiting and who == @holder
@@ -31,7 +31,7 @@ fn Model.allows(self, who: Who, attempt: Try) -> Bool {
   }
 }
 
-fn Model.apply(edit self, attempt: Try) {
+pub fn Model.apply(edit self, attempt: Try) {
   match attempt {
     :keep => @status = :claimed
     :release => @status = :released

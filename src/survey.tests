@@ -1,0 +1,194 @@
+// Runs random surveys on the real server, and compares its figures and lists with a plain model's.
+import calls { Edit, Seen }
+import csv
+import extra/data_table { Query }
+import server/scenarios { TestClient, kill, start }
+import ../share/status { Status }
+import ./account { joined, signed_in }
+import ./answers { reply, seen_by }
+import ./catalog
+import ./desk { delete, redirect, take_back }
+import ./folders
+import ./importing
+import ./listing { listed, new_folder }
+import ./main { play }
+import ./model { Model, Try, Who }
+import ./overview
+import ./people { invited }
+import ./totals { Tally }
+import ./trail { person }
+import ./waiting
+
+with scenarios
+
+// Only "/a" shares space with another. "/ab" just begins alike.
+table Place | path: Str {
+  outer     | "/a"
+  left      | "/a/b"
+  right     | "/a/c"
+  alike     | "/ab"
+}
+
+type Action =
+  | list(Place)
+  | import_line(Place)
+  | step(Place, Try)
+  | resize(Place)
+  | remove(Place)
+  | crash
+
+type Actions = List<Action> where it.size <= 20
+
+data Listed { id: Text, megabytes: Int, trail: Model = Model {}, is_answered: Bool = false }
+
+type Survey { clients: List<TestClient>, folders: Map<Place, Listed> = Map(), next_size: Int = 1 }
+
+fn Survey.client(self, who: Who) -> read TestClient { @clients[Int(who)] }
+
+// Each is twice the last, so no two sets of folders have the same total.
+fn Survey.new_size(edit self) -> Int {
+  @next_size *= 2
+  @next_size
+}
+
+fn Survey.list(edit self, place: Place, is_import: Bool) {
+  megabytes = @new_size()
+  has_room = not @folders.any((other, _) => {
+    other == place or (place, other) is (:outer, :left | :right) | (:left | :right, :outer)
+  })
+
+  desk = @client(:desk)
+  if is_import {
+    sheet: Text = "path,size,email\n{place.path},{megabytes} MB,ann@example.com"
+    expect (desk.send(Server.importing.preview(sheet))[0].problem is none) == has_room
+    expect (desk.send(Server.importing.run(sheet, Seen.of([2]))) succeeds) == has_room
+  } else {
+    expect (listed(desk, place.path, "ann", "{megabytes} MB") succeeds) == has_room
+  }
+
+  if not has_room { return }
+  row = desk.send(Server.catalog.search(Query {})).page.rows
+    .first_where(it => it.path == place.path)
+  @folders[place] = Listed { id: row?.id else panic("it isn't listed"), megabytes }
+}
+
+// The help desk's steps are tried by the help desk, and the rest by whoever has the question.
+fn Survey.step(edit self, place: Place, attempt: Try) {
+  var folder = @folders.get(place) else return
+  who: Who = if attempt is :ask(_) | :delete { :desk } else { folder.trail.holder }
+  is_allowed = folder.trail.allows(who, attempt)
+  expect (send_step(@client(who), folder.id, attempt) succeeds) == is_allowed
+  if not is_allowed { return }
+
+  folder.trail.apply(attempt)
+  if attempt is not :ask(_) { folder.is_answered = true }
+  @folders[place] = folder
+}
+
+fn send_step(client: TestClient, id: Str, attempt: Try) {
+  match attempt {
+    :keep => reply(client, id, :keep)
+    :release => reply(client, id, :release)
+    :refer(who) => reply(client, id, :refer(person(who.name)))
+    :ask(who) => redirect(client, id, who.name)
+    :take_back => take_back(client, id)
+    :delete => delete(client, id)
+  }
+}
+
+fn Survey.resize(edit self, place: Place) {
+  var folder = @folders.get(place) else return
+  (megabytes, desk) = (@new_size(), @client(:desk))
+  resized = new_folder(place.path, size: "{megabytes} MB").details
+  change = Edit.of(seen_by(desk, folder.id).value.details, resized)
+  expect (desk.send(Server.listing.correct(folder.id, change)) fails _) == folder.trail.is_deleted
+  if not folder.trail.is_deleted { folder.megabytes = megabytes }
+  @folders[place] = folder
+}
+
+fn Survey.remove(edit self, place: Place) {
+  (folder, desk) = (copy @folders.get(place) else return, @client(:desk))
+  expect (desk.send(Server.listing.remove(seen_by(desk, folder.id))) fails _) == folder.is_answered
+  if not folder.is_answered { _ = @folders.swap_remove(place) }
+}
+
+fn Survey.tally(self, is_wanted: fn(Model) -> Bool) -> Tally {
+  wanted = @folders.values().filter(folder => is_wanted(folder.trail))
+  Tally { folders: wanted.size, megabytes: wanted.sum(folder => folder.megabytes) }
+}
+
+fn Survey.check_statuses(self) {
+  desk = @client(:desk)
+  totals = desk.send(Server.overview.get()).totals
+  expect [totals.claimed, totals.released, totals.waiting, totals.orphaned]
+    == Status.all.map(status => @tally(it => it.status == status))
+
+  downloaded = csv.rows(desk.send(Server.catalog.sheet(Query {})), ',')[1..]
+  expect downloaded.map(cells => cells[..4].join(",")).sorted()
+    == @folders
+      .map((place, it) => {
+        deleted = if it.trail.is_deleted { "yes" } else { "no" }
+        "{place.path},{it.megabytes},{it.trail.status.name},{deleted}"
+      })
+      .sorted()
+
+  for status in Status.all {
+    found = desk.send(Server.catalog.search(Query { filter: "status:{status.name},on_disk:yes" }))
+    expect Tally { folders: found.page.total, megabytes: found.megabytes }
+      == @tally(it => it.status == status and not it.is_deleted)
+  }
+}
+
+fn Survey.check_people(self) {
+  awaited = @client(:desk).send(Server.waiting.people())
+  for who in Who.all {
+    asked = @tally(it => it.status == :waiting and it.holder == who)
+    row = awaited.first_where(it => it.email == "{who.name}@example.com")
+    expect Tally { folders: row?.folders else 0, megabytes: row?.megabytes else 0 } == asked
+    expect @client(who).send(Server.folders.my_question_count()) == asked.folders
+    expect @client(who).send(Server.folders.my_trails()).sum(it => it.megabytes)
+      == @tally(it => it.on_trail.has(who)).megabytes
+  }
+}
+
+fn run_survey(actions: [Action]) {
+  play(() => {
+    clients = Who.all.map(who => match who {
+      :desk | :clerk => invited(who.name, :staff).0
+      :ann | :bo | :cy => joined(who.name)
+    })
+
+    var survey = Survey { clients }
+    for place in [Place.left, :right, :alike] { survey.list(place, false) }
+    for action in actions {
+      match action {
+        :list(place) => survey.list(place, false)
+        :import_line(place) => survey.list(place, true)
+        :step(place, attempt) => survey.step(place, attempt)
+        :resize(place) => survey.resize(place)
+        :remove(place) => survey.remove(place)
+        :crash => {
+          kill()
+          start([])
+        }
+      }
+
+      survey.check_statuses()
+      survey.check_people()
+    }
+  })
+}
+
+test "any survey's figures and lists are the model's" (actions: Actions) {
+  set_time_limit(5m)
+  run_survey(actions)
+}
+
+// Random actions seldom get this far.
+test "a removed folder's space can be listed again, and a deleted one's can't" {
+  run_survey([
+    :remove(:left), :list(:outer), :remove(:right), :import_line(:outer), :list(:left),
+    :step(:outer, :refer(:bo)), :step(:outer, :release), :resize(:outer), :step(:outer, :delete),
+    :resize(:outer), :remove(:outer), :crash, :import_line(:right), :list(:outer),
+  ])
+}
