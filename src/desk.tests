@@ -1,10 +1,12 @@
+import tasks
 import test_tabs { css }
 import server/scenarios { TestClient }
 import ./account { joined, signed_in }
 import ./answers { Answer, reply, seen_by, status_of }
 import ./listing { listed }
 import ./main { play }
-import ./trail { person }
+import ./trail { Standing, person }
+import ./folders
 
 with scenarios
 
@@ -71,6 +73,25 @@ test "a release that has been taken back stops a deletion from a screen that's b
     expect desk.send(deleting) fails e and e.kind is :forbidden
     reply(ann, id, :release)
     expect desk.send(deleting) fails e and e.code == "changed_elsewhere"
+  })
+}
+
+test "if a release is taken back as its deletion is recorded, just one of them stands" {
+  play(() => {
+    (desk, ann) = (signed_in("admin"), joined("ann"))
+    id = listed(desk, "/ocean")
+    reply(ann, id, :release)
+    seen = seen_by(desk, id)
+    statuses = simulate(only: [], () => tasks.map_index(2, i => if i == 0 {
+      ann.post_call(Server.answers.take_back(seen, "")).status()
+    } else {
+      desk.post_call(Server.desk.record_deletion(seen, "")).status()
+    }))
+
+    standing = desk.send(Server.folders.one(id)).standing
+    expect statuses.sorted() == [200, 403]
+    expect standing
+      == (if statuses[0] == 200 { Standing.waiting(person("ann")) } else { Standing.deleted })
   })
 }
 

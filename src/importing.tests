@@ -1,3 +1,4 @@
+import tasks
 import test_tabs { css }
 import server/scenarios
 import ./access { viewer_named }
@@ -6,6 +7,7 @@ import ./catalog { column }
 import ./listing { listed, new_folder }
 import ./main { play }
 import ./trail { person }
+import ./overview
 
 with scenarios
 
@@ -71,6 +73,22 @@ test "an import lists nothing if another listing has changed what it would do" w
     _ = listed(desk, "/data/stars")
     expect desk.send(importing) fails e and e.message.contains("Check it again.")
     expect desk.open_tab("/folders").is_visible("1 folder, 1 TB in all")
+  })
+}
+
+test "of an import and a listing that overlap and race, just one is saved" {
+  play(() => {
+    desk = signed_in("admin")
+    sheet: Text = "path,size,email\n/stars,1 GB,bo@example.com\n/ocean/runs,2 GB,bo@example.com"
+    are_saved = simulate(only: [], () => tasks.map_index(2, i => if i == 0 {
+      desk.send(Server.importing.run(sheet, Seen.of([2, 3]))) succeeds
+    } else {
+      listed(desk, "/ocean", "ann", "4 GB") succeeds
+    }))
+
+    expect are_saved[0] != are_saved[1]
+    expect desk.send(Server.overview.get()).totals.waiting.megabytes
+      == (if are_saved[0] { 3_000 } else { 4_000 })
   })
 }
 

@@ -53,6 +53,12 @@ export mutation correct(
 
 // For a folder that was listed by mistake.
 export mutation remove(_: Staff, edit db: State, edit tx: Tx, seen: Seen<Version>) {
+  // Just the folder that was seen is taken off.
+  claim if succeeds {
+    (old db).folder(seen.value.id) is some(was) and seen.value.describes(was) and db.folder(seen.value.id) is none
+      and db.folders.differs_only_at((old db).folders, seen.value.id)
+  }
+
   id = seen.value.id
   saved = access.find_for(db, access.author(db, tx), id, :remove)
   seen.check_unchanged(Version(id, saved))
