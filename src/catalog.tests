@@ -72,6 +72,11 @@ test "the download has the folders that the filter finds" {
       "/free,4000,released,no,bo@example.com,bo@example.com,2027-03-03",
       "/gone,2000,released,yes,,ann@example.com,2027-03-03",
     ]
+
+    others =
+      sample.desk.send(Server.catalog.sheet(Query { filter: "status:claimed,status:waiting" }))
+    expect csv.rows(others, ',').map(cells => cells[4])
+      == ["person", "ann@example.com", "cy@example.com", "cy@example.com", "bo@example.com"]
     expect sample.bo.send(Server.catalog.sheet(Query {})) fails e and e.kind is :forbidden
   })
 }

@@ -1,12 +1,16 @@
 import tasks
 import test_tabs { css }
+import time
 import server/scenarios
+import ../share/space { Space }
 import ./access { viewer_named }
 import ./account { joined, signed_in }
 import ./catalog { column }
 import ./listing { listed, new_folder }
 import ./main { play }
+import ./shown { Details }
 import ./trail { person }
+import ./folders
 import ./overview
 
 with scenarios
@@ -49,6 +53,27 @@ test "a pasted sheet is previewed, with its problems first, and its good lines a
     expect tab.texts(css("tbody .path")).sorted()
       == ["/data/maize", "/data/ocean", "/data/stars", "/old"]
     expect joined("ann").open_tab("/").texts(css("article h2")) == ["/data/ocean", "/data/stars"]
+  })
+}
+
+test "a line is previewed and listed with just what it says" {
+  play(() => {
+    desk = signed_in("admin")
+    sheet = "path,size,email,name,description,last_used\n/ocean,10737418240K,ann@example.com,Dr Lee,Tides,2021-06-30"
+    expect desk.send(Server.importing.preview(sheet)) == [
+      PreviewLine { number: 2, path: "/ocean", megabytes: 10_995_117, email: "ann@example.com" },
+    ]
+
+    desk.send(Server.importing.run(sheet, Seen.of([2])))
+    [question] =
+      joined("ann").send(Server.folders.my_questions()) else panic("she wasn't asked once")
+    expect question.version.details == Details {
+      size: Space { megabytes: 10_995_117 },
+      description: "Tides",
+      last_used: time.Date.of(2021, 6, 30),
+    }
+
+    expect question.standing is :waiting(asked) and asked.name == "Dr Lee"
   })
 }
 

@@ -55,7 +55,9 @@ export mutation correct(
 export mutation remove(_: Staff, edit db: State, edit tx: Tx, seen: Seen<Version>) {
   // Just the folder that was seen is taken off.
   claim if succeeds {
-    (old db).folder(seen.value.id) is some(was) and seen.value.describes(was) and db.folder(seen.value.id) is none
+    (old db).folder(seen.value.id) is some(was)
+      and seen.value.describes(was)
+      and db.folder(seen.value.id) is none
       and db.folders.differs_only_at((old db).folders, seen.value.id)
   }
 

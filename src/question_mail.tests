@@ -4,7 +4,7 @@ import server/scenarios {
 }
 import ./account { joined, signed_in }
 import ./answers { reply, status_of }
-import ./desk { redirect }
+import ./desk { redirect, take_back }
 import ./importing
 import ./listing { listed }
 import ./main { play }
@@ -33,6 +33,8 @@ test "each person is mailed as the question reaches them, but not when it loops 
     wait(1m)
     expect last_mail_to("bo", since).contains("/ocean (2 TB, passed on by ann@example.com)")
     expect not last_mail_to("bo", since).contains("pills")
+    expect last_as_reply(since.outgoing_calls("MAIL bo@example.com")).header("subject")
+      == "Whose folder is this? 1 question for you"
 
     reply(bo, id, :refer(person("ann")))
     redirect(desk, id, "cy")
@@ -86,6 +88,22 @@ test "silence gets two weekly reminders and nothing else, and an answer stops th
     wait(60 * 24h)
     expect mails_to("ann", since) == 3 and mails_to("bo", since) == 1
     expect status_of(signed_in("admin"), silent) == :waiting
+  })
+}
+
+test "a new question starts the reminders over, but taking an answer back sends nothing" {
+  play(() => {
+    (desk, bo) = (signed_in("admin"), joined("bo"))
+    _ = listed(desk, "/ocean", "ann")
+    kept = listed(desk, "/maize", "bo")
+    reply(bo, kept, :keep)
+    wait(15 * 24h)
+
+    since = checkpoint()
+    _ = listed(signed_in("admin"), "/stars", "ann")
+    take_back(signed_in("bo"), kept)
+    wait(30 * 24h)
+    expect mails_to("ann", since) == 3 and mails_to("bo", since) == 0
   })
 }
 

@@ -37,6 +37,13 @@ test "a wrong line says what's wrong with it" {
   expect outcome_of(line) == :refused(reason)
 }
 
+test "a line is refused if its description or its name is too long, and not cut short" {
+  (column, limit) = each(("description", 300), ("name", 100))
+  text = "path,size,email,{column}\n/a,1G,a@b.org,{"é".repeat(limit)}"
+  expect read(text)[0].outcome is :ready(_)
+  expect read("{text}é")[0].outcome == :refused("The {column} is too long.")
+}
+
 test "blank lines are skipped, and the rest keep their numbers" {
   expect read("path,size,email\r\n\r\n,,\r\n/a,1G,a@b.org\r\n").map(line => line.number) == [4]
 }

@@ -1,5 +1,6 @@
 // These tests break each rule in `State.rules` on purpose. The mutations never do, so nothing else
 // would notice if a rule were weakened or removed.
+import time
 import ./trail { Move, Trail, passed_along, person, step_by }
 
 fn account_of(name: Str) -> Account { Account { name, email: person(name).email } }
@@ -58,6 +59,11 @@ test "only the person being asked can answer" {
     == "only the person being asked can answer"
 }
 
+test "nobody can put their own name to another's release" {
+  expect broken_by_step(asking_bo().then(step_by("bo", :release)), each("ann", "desk"), :release)
+    == "only the person being asked can answer"
+}
+
 test "a folder is released only by the person being asked" {
   expect broken_by_step(asking_bo(), "bo", :release) is none
   expect broken_by_step(asking_bo(), each("ann", "desk"), :release)
@@ -101,9 +107,13 @@ test "only staff can ask, correct or remove" {
   expect broken_by_step(asking_bo(), "bo", :ask(person("cy"))) == rule
   expect broken_rule(passed_along(["bo"]), "bo", db => db.remove_folder("1")) == rule
 
-  shrunk = Folder { ..ocean(asking_bo()), megabytes: 1 }
-  expect broken_rule(asking_bo(), "desk", db => db.save_folder("1", shrunk)) is none
-  expect broken_rule(asking_bo(), "bo", db => db.save_folder("1", shrunk)) == rule
+  corrected = each(
+    Folder { ..ocean(asking_bo()), megabytes: 1 },
+    Folder { ..ocean(asking_bo()), description: "Junk" },
+    Folder { ..ocean(asking_bo()), last_used: time.Date.of(2001, 1, 1) },
+  )
+  expect broken_rule(asking_bo(), "desk", db => db.save_folder("1", corrected)) is none
+  expect broken_rule(asking_bo(), "bo", db => db.save_folder("1", corrected)) == rule
 }
 
 test "no listed folder is inside another" {

@@ -1,6 +1,7 @@
 import test_tabs { css }
 import server/scenarios { TestClient }
-import ./account { joined }
+import ./account { joined, signed_in }
+import ./listing { listed }
 import ./main { play }
 import ./sample { sample_survey }
 
@@ -17,6 +18,14 @@ test "someone is offered only the other people on trails that they may read" {
     expect offered(sample.desk, "CY") == ["cy"]
     expect offered(sample.bo, "example") == ["ann"]
     expect offered(joined("mal"), "example").is_empty()
+  })
+}
+
+test "at most six people are offered" {
+  play(() => {
+    desk = signed_in("admin")
+    for number in 1..=7 { _ = listed(desk, "/{number}", "user{number}") }
+    expect offered(desk, "user").size == 6 and offered(desk, "user7") == ["user7"]
   })
 }
 
