@@ -37,6 +37,8 @@ spec fn is_on_readable_trail(db: State, user: User, offered: Person) -> Bool {
   any id: Text {
     access.is_readable(db, user.id, user.role, id)
       and db.folder(id) is some(saved)
-      and saved.trail.named().has(offered)
+      and any step in saved.trail.steps {
+        step.move is :ask(named) | :refer(named) and named == offered
+      }
   }
 }
