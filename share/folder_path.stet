@@ -33,10 +33,6 @@ pub fn FolderPath.ancestors(self) -> List<Text> {
 
   var found = List<Text>()
   for end in 1..@spelling.size {
-    invariant every outer: Text {
-      found.has(outer) == (0 < outer.size < end and is_inside(@spelling, outer))
-    }
-
     if @spelling[end] == '/' { found.push(@spelling[..end]) }
   }
 

@@ -19,8 +19,6 @@ export query people(user: User, db: State, typed: Text) -> List<Person> {
     invariant every _, offered in found { is_on_readable_trail(db, user, offered) }
 
     for named in saved.trail.named() {
-      invariant every _, offered in found { is_on_readable_trail(db, user, offered) }
-
       if named.email == viewer.person.email or found.has(named.email) { continue }
       if text_search.contains("{named.name} {named.email}", typed.trim()) {
         found[named.email] = named

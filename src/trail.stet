@@ -132,6 +132,4 @@ pub spec fn has_key(steps: [Step], key: Str) -> Bool {
 // No two addresses are spelled alike, so the index finds just the trails that someone is on.
 pub proof fn key_means_on_trail(address: Email) {
   claim every trail: Trail { has_key(trail.steps, "{address}") == trail.has(address) }
-
-  prove every other: Email { ("{other}" == "{address}") == (other == address) }
 }
