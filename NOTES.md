@@ -36,13 +36,13 @@ The brief is silent on these. Each says what the app does until the owner decide
 ## Other rules
 
 - The app never touches a disk. "Deleted" is the help desk's record of what they did, and a deleted folder still counts as released.
-- Sizes need a unit. GB and TB count in thousands, while G, T, GiB and TiB count in 1,024s, as `du -h` does. Each is rounded up to a megabyte, and is shown in thousands, to three digits. A folder can have up to 100 PB.
+- Sizes need a unit. GB and TB count in thousands, while G, T, GiB and TiB count in 1,024s, as `du -h` does. Each is rounded up to a megabyte, and is shown in thousands, to three digits. A folder can have up to 100 PB, in any unit and with any number of decimal places.
 - A path starts with a slash and has no "..". Paths are compared by their spelling, so the app can't tell that a link leads to a folder that's already listed.
 - An import has up to 5,000 lines. A wrong line is skipped, and the rest are listed together.
 - Someone stays on a trail, and can read it, after the question has moved on.
 - The help desk can ask someone new about a folder that's waiting, orphaned, or released but not yet deleted.
 - An answer is refused if the folder's details or its trail have changed since the person saw them.
-- Whoever is asked gets one mail with all their open questions, and at most one every ten minutes. Two reminders follow, a week apart, while any is unanswered. A new question starts them over. Notes are never mailed.
+- Whoever is asked gets one mail with all their open questions, and at most one every ten minutes. Two reminders follow, a week apart, while any is unanswered. A new question starts them over, but taking an answer back sends nothing. If the relay is down, one mail waits for it, and the ten minutes count from when that leaves. Notes are never mailed.
 - Staff can send someone a reminder by hand, unless that person was mailed in the last 24 hours.
 - As someone types a name, they're offered only people from trails that they may read.
 - Someone can take back their answer about a folder five times. Their next answer stands.
