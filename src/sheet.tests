@@ -56,6 +56,12 @@ test "a sheet is refused if it lacks a column, has an open quote or is too long"
     and e.message == "Import up to 5,000 folders at a time."
 }
 
+test "two ditto marks don't hide the folder between them, or give its size and user to another" {
+  text = "path,description,size,email\n/a,\",1G,ann@b.org\n/b,\",9T,bo@b.org"
+  expect read(text) fails e
+    and e.message == "Line 2 can't be read: its quote runs on over another folder's line."
+}
+
 test "any text is read or refused without a panic" (text: Text) {
   _ = read("path,size,email\n{text}") catch _ { return }
 }
