@@ -62,6 +62,71 @@ test "two ditto marks don't hide the folder between them, or give its size and u
     and e.message == "Line 2 can't be read: its quote runs on over another folder's line."
 }
 
+// What people write in a description. Each is on one line.
+table Remark | typed: Str {
+  blank      | ""
+  plain      | "Tides"
+  ditto      | `"`
+  opened     | `"Final runs`
+  inches     | `Disks of 3.5"`
+  titled     | `"Final" runs`
+  quoted     | `"Tides"`
+}
+
+// The nth folder is /n, has n MB and belongs to usern. `position` is the description's column.
+fn cells_of_folder(n: Int, description: Str, position: Int) -> List<Text> {
+  var cells: List<Text> = ["/{n}", "{n} MB", "user{n}@example.com"]
+  cells.insert(position, description)
+  cells
+}
+
+fn headings(position: Int) -> List<Text> {
+  var cells: List<Text> = ["path", "size", "email"]
+  cells.insert(position, "description")
+  cells
+}
+
+fn is_folder(line: Line, n: Int) -> Bool {
+  line.outcome is :ready(new)
+    and ("{new.path}", new.details.size.megabytes, "{new.last_user.email}")
+      == ("/{n}", n, "user{n}@example.com")
+}
+
+test "unless a sheet is refused, each of its lines is skipped or is read as its own folder" (
+  remarks: List<Remark>,
+) {
+  (position, separator) = (each(0..4), each(",", "\t"))
+  var text = headings(position).join(separator)
+  for n, remark in remarks {
+    text.add("\n" + cells_of_folder(n, remark.typed, position).join(separator))
+  }
+
+  lines = read(text) catch refusal {
+    expect refusal.message.contains("can't be read") and text.has('"')
+    return
+  }
+
+  expect lines.map(line => line.number) == List.filled_by(remarks.size, n => n + 2)
+  for n, line in lines { expect line.outcome is :refused(_) or is_folder(line, n) }
+}
+
+test "a sheet that a spreadsheet saved is read whole, even with line breaks in its cells" (
+  descriptions: List<(Remark, Remark)>,
+) {
+  position = each(0..4)
+  written = descriptions.map(((first, second)) => "{first.typed}, a, b\n{second.typed}, c, d")
+  var out = csv.Writer.for_programs(',')
+  out.write_row(headings(position))
+  for n, description in written { out.write_row(cells_of_folder(n, description, position)) }
+
+  lines = read(out.take_text())
+  expect lines.size == written.size
+  for n, line in lines {
+    expect is_folder(line, n)
+    expect line.outcome is :ready(new) and new.details.description == written[n].trim()
+  }
+}
+
 test "any text is read or refused without a panic" (text: Text) {
   _ = read("path,size,email\n{text}") catch _ { return }
 }
