@@ -31,7 +31,8 @@ pub fn read(text: Str) -> List<Line> {
 }
 
 fn read_lines(text: Str) -> List<Line> {
-  var rows = csv.reader(text, csv.guess_separator(text)), lines = List<Line>()
+  (separator, typed_lines) = (csv.guess_separator(text), text.lines())
+  var rows = csv.reader(text, separator), lines = List<Line>()
   rows.max_cells = 200
   columns = if rows.next() { rows.row.map(column_name) } else { [] }
   if required_columns.first_where(name => not columns.has(name)) is some(missing) {
@@ -39,6 +40,15 @@ fn read_lines(text: Str) -> List<Line> {
   }
 
   while rows.next() {
+    // A stray quote, such as a ditto mark, makes one cell of all that comes before the next.
+    line_breaks = rows.row.sum(cell => cell.bytes.count(byte => byte == '\n'))
+    spanned = typed_lines[rows.line - 1..rows.line + line_breaks]
+    if spanned.count(typed => looks_like_folder(typed, separator)) > 1 {
+      fail calls.invalid(
+        "Line {rows.line} can't be read: its quote runs on over another folder's line."
+      )
+    }
+
     if rows.row.all(cell => cell.is_blank()) { continue }
     if lines.size == max_lines {
       fail calls.invalid("Import up to {max_lines.with_commas()} folders at a time.")
@@ -50,6 +60,11 @@ fn read_lines(text: Str) -> List<Line> {
   }
 
   lines
+}
+
+fn looks_like_folder(line: Str, separator: csv.Separator) -> Bool {
+  cells = line.split(separator).list()
+  cells.size >= required_columns.size and cells.any(cell => unicode.trim(cell).starts_with("/"))
 }
 
 fn column_name(heading: Str) -> Text { unicode.trim(heading).lower_ascii().replace(" ", "_") }

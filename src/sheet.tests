@@ -130,3 +130,11 @@ test "a sheet that a spreadsheet saved is read whole, even with line breaks in i
 test "any text is read or refused without a panic" (text: Text) {
   _ = read("path,size,email\n{text}") catch _ { return }
 }
+
+type Mark = quote | comma | return_key | line_feed | slash | byte_order
+
+// Random text seldom has a quoted cell, and the reader and `lines` have to agree on line breaks.
+test "any run of quotes and line breaks is read or refused without a panic" (marks: List<Mark>) {
+  body = marks.map(mark => ["\"", ",", "\r", "\n", "/", "\u{feff}"][Int(mark)]).join("")
+  _ = read("path,size,email\n{each(body, "\"{body.replace("\"", "")}\"")}") catch _ { return }
+}
