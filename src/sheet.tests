@@ -56,6 +56,24 @@ test "a sheet is refused if it lacks a column, has an open quote or is too long"
     and e.message == "Import up to 5,000 folders at a time."
 }
 
+test "a quote inside a cell is kept, and doesn't stop the other lines" {
+  (description, separator) = (each(`Disks of 3.5"`, `"Final" runs`), each(",", "\t"))
+  text = "path,size,email,name,description\n/a,1G,a@b.org,,{description}\n/b,1G,a@b.org"
+  lines = read(text.replace(",", separator))
+  expect lines[0].outcome is :ready(new) and new.details.description == description
+  expect lines[1].outcome is :ready(_)
+}
+
+test "a quoted cell may follow a space, and a line may end as an old Mac's does" {
+  [line] = read("path, size, email, name{each("\n", "\r")}/a, 1G, a@b.org, \"Lee, Ann\"") else never
+  expect line.outcome is :ready(new) and new.last_user.name == "Lee, Ann"
+}
+
+test "a quoted cell after a blank one stays in its column" {
+  [line] = read("path\tsize\temail\tname\tdescription\n/a\t1G\ta@b.org\t\t\"Tides\"") else never
+  expect line.outcome is :ready(new) and new.details.description == "Tides"
+}
+
 test "two ditto marks don't hide the folder between them, or give its size and user to another" {
   text = "path,description,size,email\n/a,\",1G,ann@b.org\n/b,\",9T,bo@b.org"
   expect read(text) fails e
