@@ -16,6 +16,9 @@ const max_lines = 5_000
 
 const required_columns: List<Text> = ["path", "size", "email"]
 
+// Cells that are pasted or typed have quotes that strict CSV doesn't allow, as in `3.5" disks`.
+const leniency = csv.Leniency { quotes: :allow_stray, trim_around_quotes: true }
+
 pub type Outcome = ready(NewFolder) | refused(reason: Text)
 
 // `path` is as it was typed, to help someone find the line.
@@ -31,8 +34,10 @@ pub fn read(text: Str) -> List<Line> {
 }
 
 fn read_lines(text: Str) -> List<Line> {
-  (separator, typed_lines) = (csv.guess_separator(text), text.lines())
-  var rows = csv.reader(text, separator), lines = List<Line>()
+  separator = csv.guess_separator(text)
+  repaired = csv.repair(text, separator, leniency)
+  typed_lines = repaired.lines()
+  var rows = csv.reader(repaired, separator), lines = List<Line>()
   rows.max_cells = 200
   columns = if rows.next() { rows.row.map(column_name) } else { [] }
   if required_columns.first_where(name => not columns.has(name)) is some(missing) {
