@@ -15,6 +15,12 @@ test "columns are found by name, in any order, with commas or tabs" {
   expect new.last_user.name == "Bo Chen" and "{new.last_user.email}" == "bo@example.com"
 }
 
+test "commas in the cells of a pasted sheet aren't taken for its separator" {
+  cell = "\"Tides, waves, wind\nand rain, 2019, 2020\""
+  text = "path\tdescription\tsize\temail\n/a\t{cell}\t1G\ta@b.org\n/b\t{cell}\t1G\ta@b.org"
+  expect read(text).map(line => line.outcome is :ready(_)) == [true, true]
+}
+
 test "a line needs only a path, a size and an address" {
   expect outcome_of("/ocean,1 TB,ann@example.com") == :ready(new_folder("/ocean", "ann", "1 TB"))
 }
