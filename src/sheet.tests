@@ -134,12 +134,16 @@ test "unless a sheet is refused, each of its lines is skipped or is read as its 
   for n, line in lines { expect line.outcome is :refused(_) or is_folder(line, n) }
 }
 
-test "a sheet that a spreadsheet saved is read whole, even with line breaks in its cells" (
+test "a sheet that a spreadsheet saved is read whole, whatever its cells have in them" (
   descriptions: List<(Remark, Remark)>,
 ) {
   position = each(0..4)
-  written = descriptions.map(((first, second)) => "{first.typed}, a, b\n{second.typed}, c, d")
-  var out = csv.Writer.for_programs(',')
+  inner = each(",", "\t", ";", "|")
+  written = descriptions.map(((first, second)) => {
+    [first.typed, "a", "b\n{second.typed}", "c", "d"].join(inner)
+  })
+
+  var out = csv.Writer.for_programs(each(',', '\t', ';', '|'))
   out.write_row(headings(position))
   for n, description in written { out.write_row(cells_of_folder(n, description, position)) }
 
