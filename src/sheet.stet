@@ -34,7 +34,7 @@ pub fn read(text: Str) -> List<Line> {
 }
 
 fn read_lines(text: Str) -> List<Line> {
-  separator = csv.guess_separator(text)
+  separator = separator_of(text)
   repaired = csv.repair(text, separator, leniency)
   typed_lines = repaired.lines()
   var rows = csv.reader(repaired, separator), lines = List<Line>()
@@ -65,6 +65,19 @@ fn read_lines(text: Str) -> List<Line> {
   }
 
   lines
+}
+
+const separators: List<csv.Separator> = [',', '\t', ';', '|']
+
+// The headings settle it. A guess also goes by the rows, whose cells may be full of commas.
+fn separator_of(text: Str) -> csv.Separator {
+  first_line = text.trim().cut('\n').0.replace("\"", "")
+  fitting = separators.first_where(separator => {
+    columns = first_line.split(separator).list().map(column_name)
+    required_columns.all(name => columns.has(name))
+  })
+
+  fitting else csv.guess_separator(text)
 }
 
 fn looks_like_folder(line: Str, separator: csv.Separator) -> Bool {
