@@ -39,12 +39,22 @@ def start(data):
     raise SystemExit("the server didn't start")
 
 
+def import_whole(headings, lines):
+    text = "\n".join([headings, *lines])
+    ready = [line["number"] for line in call("importing/preview", text=text) if not line.get("problem")]
+    assert len(ready) == len(lines)
+    call("importing/run", text=text, ready=ready)
+
+
 def import_sheet(disk):
     lines = [f"/{disk}/group-{n % 50}/run-{n},{n} GB,user{n % 700}@example.com,{'data ' * 40}" for n in range(1, LINES + 1)]
-    text = "\n".join(["path,size,email,description", *lines])
-    ready = [line["number"] for line in call("importing/preview", text=text) if not line.get("problem")]
-    assert len(ready) == LINES
-    call("importing/run", text=text, ready=ready)
+    import_whole("path,size,email,description", lines)
+
+
+def import_wordy_sheet():
+    lines = [f"/gpfs/projects/physics/archive/simulation-run-{n},{n} GB,firstname.lastname@physics.example.edu,"
+             f"Firstname Lastname,2021-06-30,{'d' * 300}" for n in range(LINES)]
+    import_whole("path,size,email,name,last_used,description", lines)
 
 
 def check_totals():
@@ -66,6 +76,7 @@ with tempfile.TemporaryDirectory() as folder:
         server.wait()
         server = start(f"{folder}/data")
         check_totals()
+        import_wordy_sheet()
     finally:
         server.kill()
         server.wait()
