@@ -1,5 +1,5 @@
 #!/usr/bin/env python3
-"""Imports the largest sheet twice into the built server, and reads it back after a crash."""
+"""Imports the longest and the widest sheets into the built server, with a crash in between."""
 import json
 import os
 import subprocess
@@ -16,7 +16,7 @@ browser = urllib.request.build_opener(urllib.request.ProxyHandler({}), urllib.re
 
 def call(name, **arguments):
     headers = {"content-type": "application/json", "origin": URL, "idempotency-key": str(uuid.uuid4())}
-    request = urllib.request.Request(f"{URL}/_calls/{name}", json.dumps(arguments).encode(), headers)
+    request = urllib.request.Request(f"{URL}/_calls/{name}", json.dumps(arguments, ensure_ascii=False).encode(), headers)
     began = time.monotonic()
     try:
         body = browser.open(request, timeout=30).read()
@@ -57,6 +57,15 @@ def import_wordy_sheet():
     import_whole("path,size,email,name,last_used,description", lines)
 
 
+def import_widest_sheet():
+    """Every cell is as long as it may be, in the characters that take the most bytes."""
+    wide = "\N{SATELLITE}"
+    domain = ".".join(["d" * 60] * 3) + ".edu"
+    lines = [f"{f'/wide/{n}/'.ljust(1_000, 'p')},99.999999999 PB,{str(n).ljust(64, 'u')}@{domain},"
+             f"{wide * 100},2021-06-30,{wide * 300}" for n in range(LINES)]
+    import_whole("path,size,email,name,last_used,description", lines)
+
+
 def check_totals():
     expected = {"folders": 2 * LINES, "megabytes": 2 * sum(range(LINES + 1)) * 1_000}
     assert call("overview/get")["totals"]["waiting"] == expected
@@ -77,6 +86,8 @@ with tempfile.TemporaryDirectory() as folder:
         server = start(f"{folder}/data")
         check_totals()
         import_wordy_sheet()
+        import_widest_sheet()
+        assert call("overview/get")["totals"]["waiting"]["folders"] == 4 * LINES
     finally:
         server.kill()
         server.wait()
