@@ -38,7 +38,7 @@ The brief is silent on these. Each says what the app does until the owner decide
 - The app never touches a disk. "Deleted" is the help desk's record of what they did, and a deleted folder still counts as released.
 - Sizes need a unit. GB and TB count in thousands, while G, T, GiB and TiB count in 1,024s, as `du -h` does. Each is rounded up to a megabyte, and is shown in thousands, to three digits. A folder can have up to 100 PB, in any unit and with any number of decimal places.
 - A path starts with a slash and has no "..". Paths are compared by their spelling, so the app can't tell that a link leads to a folder that's already listed.
-- An import has up to 5,000 lines. A wrong line is skipped, and the rest are listed together. But the whole sheet is refused, with a line's number, if a quote there is never closed or runs on over what looks like another folder's line.
+- An import has up to 5,000 lines and 16 MB. A wrong line is skipped, and the rest are listed together. But the whole sheet is refused, with a line's number, if a quote there is never closed or runs on over what looks like another folder's line.
 - Someone stays on a trail, and can read it, after the question has moved on.
 - The help desk can ask someone new about a folder that's waiting, orphaned, or released but not yet deleted.
 - An answer is refused if the folder's details or its trail have changed since the person saw them.

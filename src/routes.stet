@@ -24,6 +24,9 @@ pub fn config() -> http.Config {
   }
 }
 
+// This has room for 5,000 lines whose cells are all as long as they may be.
+const max_sheet_bytes = 16_000_000
+
 // A file's add_routes serves its queries and mutations.
 pub fn add(edit router: backend.Router) {
   account.add_routes(edit router)
@@ -31,7 +34,7 @@ pub fn add(edit router: backend.Router) {
   catalog.add_routes(edit router)
   desk.add_routes(edit router)
   folders.add_routes(edit router)
-  importing.add_routes(edit router)
+  router.with(http.Options { max_body: max_sheet_bytes }, group => importing.add_routes(edit group))
   listing.add_routes(edit router)
   overview.add_routes(edit router)
   people.add_routes(edit router)
