@@ -75,6 +75,10 @@ def check_totals():
     assert len(call("catalog/sheet", query=query | {"search": ""}).splitlines()) == 2 * LINES + 1
 
 
+def check_long_searches():
+    assert call("suggestions/people", typed="é" * 900_000) == []
+
+
 with tempfile.TemporaryDirectory() as folder:
     server = start(f"{folder}/data")
     try:
@@ -85,6 +89,7 @@ with tempfile.TemporaryDirectory() as folder:
         server.wait()
         server = start(f"{folder}/data")
         check_totals()
+        check_long_searches()
         import_wordy_sheet()
         import_widest_sheet()
         assert call("overview/get")["totals"]["waiting"]["folders"] == 4 * LINES
