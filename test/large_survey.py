@@ -76,7 +76,14 @@ def check_totals():
 
 
 def check_long_searches():
-    assert call("suggestions/people", typed="é" * 900_000) == []
+    """A search that read its text once for each folder would run out of the 30 seconds that a call has."""
+    for letters in ["字", "é", "z", "é "]:
+        text = letters * (1_900_000 // len(letters.encode()))
+        query = {"search": text, "filter": "", "sort": "", "page": 1, "page_size": 25}
+        found = 2 * LINES if letters == "é " else 0  # Every folder has the word "e" somewhere.
+        assert call("catalog/search", query=query)["page"]["total"] == found
+        assert len(call("catalog/sheet", query=query).splitlines()) == found + 1
+        assert call("suggestions/people", typed=text) == []
 
 
 with tempfile.TemporaryDirectory() as folder:
