@@ -57,7 +57,7 @@ fn matching(take folders: List<(Text, Folder)>, query: Query) -> List<(Text, Fol
     (statuses.is_empty() or statuses.has(saved.trail.status().name))
       and not (hides_deleted and saved.trail.standing() is :deleted)
       and (asked is none or saved.trail.asked() == asked)
-      and words.all(word => mentions(saved, word))
+      and mentions_all(saved, words)
   })
 
   order = query.order("-megabytes")
@@ -72,7 +72,10 @@ fn matching(take folders: List<(Text, Folder)>, query: Query) -> List<(Text, Fol
   found
 }
 
-fn mentions(saved: Folder, word: Str) -> Bool {
-  text_search.contains("{saved.path} {saved.description}", word)
-    or saved.trail.named().any(person => text_search.contains("{person.name} {person.email}", word))
+// `words` are already folded, as `search_words` gives them.
+fn mentions_all(saved: Folder, words: [Text]) -> Bool {
+  if words.is_empty() { return true }
+  people = saved.trail.named().map(person => "{person.name} {person.email}").join(" ")
+  text = text_search.fold("{saved.path} {saved.description} {people}")
+  words.all(word => text.contains(word))
 }

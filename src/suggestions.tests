@@ -1,7 +1,9 @@
 import test_tabs { css }
+import extra/data_table { Query }
 import server/scenarios { TestClient }
 import ./account { joined, signed_in }
-import ./listing { listed }
+import ./catalog
+import ./listing { NewFolder, listed, new_folder }
 import ./main { play }
 import ./sample { sample_survey }
 
@@ -18,6 +20,18 @@ test "someone is offered only the other people on trails that they may read" {
     expect offered(sample.desk, "CY") == ["cy"]
     expect offered(sample.bo, "example") == ["ann"]
     expect offered(joined("mal"), "example").is_empty()
+  })
+}
+
+test "a name is found whatever its capitals and accents, here and in the staff's table" {
+  play(() => {
+    desk = signed_in("admin")
+    jose = Person { ..new_folder("/ocean").last_user, name: "José Müller" }
+    _ = desk.send(Server.listing.add(NewFolder { ..new_folder("/ocean"), last_user: jose }))
+    typed = each("jose m", "JOSÉ", " müller ")
+    expect offered(desk, typed) == ["José Müller"]
+    expect desk.send(Server.catalog.search(Query { search: "OCÉAN {typed}" })).page.total == 1
+    expect desk.send(Server.catalog.search(Query { search: "stars {typed}" })).page.total == 0
   })
 }
 
