@@ -153,3 +153,15 @@ test "mails that were held up don't arrive together, or within ten minutes of th
     expect mails_to("ann", held) == 2 and last_mail_to("ann", since).contains("/maize")
   })
 }
+
+test "a question is mailed once the relay is back from four days' outage" {
+  play(() => {
+    set_peer("smtp", :down)
+    _ = listed(signed_in("admin"), "/ocean")
+    wait(4 * 24h)
+    set_peer("smtp", :ok)
+    since = checkpoint()
+    wait(1h)
+    expect mails_to("ann", since) == 1
+  })
+}
