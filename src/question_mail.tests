@@ -165,3 +165,24 @@ test "a question is mailed once the relay is back from four days' outage" {
     expect mails_to("ann", since) == 1
   })
 }
+
+test "an outage of any length delays the question and its reminders, and loses none" {
+  set_time_limit(2m)
+  play(() => {
+    (already_sent, outage) = (each(0, 1, 2), each(2h, 2 * 24h, 4 * 24h, 8 * 24h, 22 * 24h))
+    if already_sent == 0 { set_peer("smtp", :down) }
+    _ = listed(signed_in("admin"), "/ocean")
+    if already_sent > 0 {
+      wait(already_sent * 7 * 24h - 1h)
+      set_peer("smtp", :down)
+    }
+
+    wait(outage)
+    set_peer("smtp", :ok)
+    since = checkpoint()
+    wait(1h)
+    expect mails_to("ann", since) > 0
+    wait(30 * 24h)
+    expect already_sent + mails_to("ann", since) == 3
+  })
+}
