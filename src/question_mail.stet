@@ -1,6 +1,5 @@
 // Sends the mail that puts questions to someone, at the times that mailing.stet sets.
 import email { Email }
-import error
 import smtp
 import server/backend { Tx }
 import server/jobs
@@ -62,7 +61,10 @@ fn open_questions(db: State, address: Str) -> List<Folder> {
 // Sends the queued mail until the server stops. account_mail.stet logs any bad setting.
 pub fn run_queue() {
   (mailer, site_url) = (mail_settings.mailer(), mail_settings.site_url()) catch _ { return }
-  Letters {}.run(database, :one_peer, job => send(mailer, site_url, job.value), record)
+
+  // A mail waits for as long as the relay is down. `send` ends one that's refused or not needed.
+  options = jobs.Options { give_up: :not_ever }
+  Letters {}.run(database, :one_peer, job => send(mailer, site_url, job.value), record, options)
 }
 
 type Outcome = accepted | refused | not_needed
@@ -72,7 +74,7 @@ fn send(mailer: Mailer, site_url: Href, address: Str) -> Outcome {
   questions = open_questions(database.state(), address)
   if questions.is_empty() { return :not_needed }
 
-  to = smtp.Address.parse(address) else fail jobs.give_up(error.other("bad address"))
+  to = smtp.Address.parse(address) else panic("smtp can send to every Email")
   message = smtp.Mail {
     sender: smtp.Mailbox { name: "Supercomputing help desk", address: mailer.sender },
     to: [smtp.Mailbox { name: "", address: to }],
