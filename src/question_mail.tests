@@ -166,6 +166,18 @@ test "a question is mailed once the relay is back from four days' outage" {
   })
 }
 
+test "a question that was held up for nearly a week isn't followed at once by its reminder" {
+  play(() => {
+    set_peer("smtp", :down)
+    _ = listed(signed_in("admin"), "/ocean")
+    wait(7 * 24h - 1h)
+    set_peer("smtp", :ok)
+    since = checkpoint()
+    wait(24h)
+    expect mails_to("ann", since) == 1
+  })
+}
+
 test "an outage of any length delays the question and its reminders, and loses none" {
   set_time_limit(2m)
   play(() => {
