@@ -178,7 +178,7 @@ test "a question that was held up for nearly a week isn't followed at once by it
   })
 }
 
-test "an outage of any length delays the question and its reminders, and loses none" {
+test "an outage of any length loses no mail, and leaves the reminders a week apart" {
   set_time_limit(2m)
   play(() => {
     (already_sent, outage) = (each(0, 1, 2), each(2h, 2 * 24h, 4 * 24h, 8 * 24h, 22 * 24h))
@@ -193,7 +193,16 @@ test "an outage of any length delays the question and its reminders, and loses n
     set_peer("smtp", :ok)
     since = checkpoint()
     wait(1h)
-    expect mails_to("ann", since) > 0
+    expect mails_to("ann", since) == 1
+
+    // Each reminder that's left comes a week after the mail before it.
+    for week in 1..=(2 - already_sent) {
+      wait(7 * 24h - 2h)
+      expect mails_to("ann", since) == week
+      wait(2h)
+      expect mails_to("ann", since) == week + 1
+    }
+
     wait(30 * 24h)
     expect already_sent + mails_to("ann", since) == 3
   })
