@@ -37,7 +37,9 @@ pub fn Mailing.start(edit self, now: Moment) {
 
 // Keeps the next mail, if there is one, from crowding one that's going out now.
 pub fn Mailing.hold_back(edit self, now: Moment) {
-  if @due is some(due) { @due = max(due, now + least_gap) }
+  has_new_question = @reminders_left == reminders  // Otherwise the next mail is a reminder.
+  gap = if has_new_question { least_gap } else { reminder_gap }
+  if @due is some(due) { @due = max(due, now + gap) }
 }
 
 // The next reminder counts from now, so that an outage isn't followed by several at once.
