@@ -86,3 +86,39 @@ test "the day between reminders counts from when a held-up mail left" {
     desk.send(reminding)
   })
 }
+
+test "staff can try again at once after the relay has refused a mail" {
+  play(() => {
+    desk = signed_in("admin")
+    set_peer("smtp", :status(550))
+    _ = listed(desk, "/ocean")
+    wait(1h)
+    set_peer("smtp", :ok)
+    since = checkpoint()
+    desk.send(Server.waiting.remind(person("ann").email))
+    wait(1m)
+    expect mails_to("ann", since) == 1
+  })
+}
+
+test "someone's last mail is still shown after they've answered and taken that back" {
+  play(() => {
+    (id, ann) = (listed(signed_in("admin"), "/ocean"), joined("ann"))
+    wait(1m)
+    reply(ann, id, :keep)
+    wait(8 * 24h)
+    take_back(ann, id)
+    expect signed_in("admin").send(Server.waiting.people())[0].delivery is some(:accepted(_))
+  })
+}
+
+test "a reminder isn't added behind a mail that's still waiting for the relay" {
+  play(() => {
+    desk = signed_in("admin")
+    set_peer("smtp", :down)
+    _ = listed(desk, "/ocean")
+    wait(25h)
+    expect desk.send(Server.waiting.remind(person("ann").email)) fails e
+      and e.message == "A mail to ann@example.com is still waiting to go out."
+  })
+}
