@@ -122,3 +122,34 @@ test "a reminder isn't added behind a mail that's still waiting for the relay" {
       and e.message == "A mail to ann@example.com is still waiting to go out."
   })
 }
+
+type Relay = accepts | refuses | is_down
+
+test "staff see what became of a mail, and may remind unless it's on its way or new" {
+  play(() => {
+    (desk, ann) = (signed_in("admin"), joined("ann"))
+    (relay, is_taken_back) = (each(Relay.accepts, :refuses, :is_down), each(false, true))
+    elapsed = each(1h, 23h, 25h, 9 * 24h)
+    set_peer("smtp", match relay {
+      :accepts => :ok
+      :refuses => :status(550)
+      :is_down => :down
+    })
+
+    id = listed(desk, "/ocean")
+    wait(1m)
+    if is_taken_back { reply(ann, id, :keep) }
+    wait(elapsed)
+    if is_taken_back { take_back(ann, id) }
+
+    expect (relay, desk.send(Server.waiting.people())[0].delivery) is (:accepts, some(:accepted(_)))
+      | (:refuses, some(:refused(_)))
+      | (:is_down, none)
+
+    // A waiting mail is dropped once its question has been answered.
+    is_on_its_way = relay is :is_down and not is_taken_back
+    is_new = relay is :accepts and elapsed < 24h
+    is_reminded = desk.send(Server.waiting.remind(person("ann").email)) succeeds
+    expect is_reminded == not (is_on_its_way or is_new)
+  })
+}
