@@ -43,6 +43,6 @@ The brief is silent on these. Each says what the app does until the owner decide
 - The help desk can ask someone new about a folder that's waiting, orphaned, or released but not yet deleted.
 - An answer is refused if the folder's details or its trail have changed since the person saw them.
 - Whoever is asked gets one mail with all their open questions, and at most one every ten minutes. Two reminders follow, a week apart, while any is unanswered. A new question starts them over, but taking an answer back sends nothing. If the relay is down, one mail waits for it, however long that takes, and the ten minutes or the week count from when that leaves. Notes are never mailed.
-- Staff can send someone a reminder by hand, unless that person was mailed in the last 24 hours.
+- Staff can send someone a reminder by hand, unless that person's last mail left in the last 24 hours or is still waiting to. If the relay refused it, they can try again at once. A reminder by hand starts the two weekly ones over.
 - As someone types a name, they're offered only people from trails that they may read.
 - Someone can take back their answer about a folder five times. Their next answer stands.

@@ -20,18 +20,18 @@ pub data Mailing {
 }
 
 // A mail can leave long after it was queued, if the relay was down.
-fn Mailing.last_mailed(self) -> Moment? {
+fn Mailing.last_tried(self) -> Moment? {
   some(:accepted(sent)) = @delivery else return @queued_at
   max(sent, @queued_at else sent)
 }
 
 pub fn Mailing.was_mailed_in_last_day(self, now: Moment) -> Bool {
-  @last_mailed() is some(last) and now < last + 24h
+  @delivery is some(:accepted(sent)) and now < sent + 24h
 }
 
 // Makes a mail due as soon as it wouldn't crowd the last one, and starts the reminders over.
 pub fn Mailing.start(edit self, now: Moment) {
-  @due = if @last_mailed() is some(last) { max(now, last + least_gap) } else { now }
+  @due = if @last_tried() is some(last) { max(now, last + least_gap) } else { now }
   @reminders_left = reminders
 }
 

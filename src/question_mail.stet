@@ -23,6 +23,8 @@ pub fn schedule(edit db: State, tx: Tx, address: Email) {
   db.mailings.put("{address}", plan)
 }
 
+pub fn is_on_its_way(tx: Tx, address: Str) -> Bool { Letters {}.count_for(tx, address) > 0 }
+
 // Queues each mail as it comes due, until the server stops.
 pub fn run_schedule() {
   jobs.when_due(database, db => db.mailings.times(it => it.due), queue)
@@ -31,10 +33,9 @@ pub fn run_schedule() {
 fn queue(edit db: State, edit tx: Tx, address: Str) {
   var plan = db.mailings.get(address) else return
   if open_questions(db, address).is_empty() {
-    // A recent mail is remembered, since they may be asked again the same day.
-    if not plan.was_mailed_in_last_day(tx.now) { return db.mailings.remove(address) }
+    // The row stays, since staff are shown their last mail if they're asked again.
     plan.due = none
-  } else if Letters {}.count_for(tx, address) > 0 {
+  } else if is_on_its_way(tx, address) {
     // Otherwise mails would pile up while the relay is down, and all arrive together.
     plan.hold_back(tx.now)
   } else {

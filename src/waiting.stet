@@ -40,6 +40,10 @@ export mutation remind(staff: Staff, edit db: State, edit tx: Tx, address: Email
     fail calls.invalid("{address} has no questions left to answer.")
   }
 
+  if question_mail.is_on_its_way(tx, "{address}") {
+    fail calls.invalid("A mail to {address} is still waiting to go out.")
+  }
+
   if db.mailings.get("{address}") is some(plan) and plan.was_mailed_in_last_day(tx.now) {
     fail calls.invalid("{address} was mailed less than a day ago, so give them some time.")
   }
