@@ -116,6 +116,10 @@ pub fn Trail.then(self, step: Step) -> Trail {
     :keep | :release | :delete => result.asked() is none
   }
 
+  // The rules let a folder's keeper take that back, so it has to be whoever gave the answer.
+  claim if step.move is :keep { result.standing() == :claimed(step.by) }
+  claim if step.move is :release { result.standing() == :released(step.by) }
+
   claim (result.status() == :released) == (step.move is :release | :delete)
   claim (result.status() == :claimed) == (step.move is :keep)
 
