@@ -86,6 +86,12 @@ test "two ditto marks don't hide the folder between them, or give its size and u
     and e.message == "Line 2 can't be read: its quote runs on over another folder's line."
 }
 
+test "a quote in the headings doesn't hide the first folder" {
+  expect read("path,size,email,\"Notes\n/a,1G,a@b.org,\"\n/b,1G,a@b.org") fails e
+    and e.message == "Line 1 can't be read: its quote runs on over another folder's line."
+  expect read("path,size,email,\"Other\nnotes\"\n/a,1G,a@b.org").map(line => line.number) == [3]
+}
+
 // What people write in a description. Each is on one line.
 table Remark | typed: Str {
   blank      | ""
