@@ -123,10 +123,11 @@ fn is_folder(line: Line, n: Int) -> Bool {
 }
 
 test "unless a sheet is refused, each of its lines is skipped or is read as its own folder" (
+  heading: Remark,
   remarks: List<Remark>,
 ) {
   (position, separator) = (each(0..4), each(",", "\t"))
-  var text = headings(position).join(separator)
+  var text = headings(position).join(separator) + separator + heading.typed
   for n, remark in remarks {
     text.add("\n" + cells_of_folder(n, remark.typed, position).join(separator))
   }
