@@ -44,16 +44,9 @@ fn read_lines(text: Str) -> List<Line> {
     fail calls.invalid("The first line has to name the columns, and it has no “{missing}”.")
   }
 
+  check_quotes(rows, typed_lines, separator, most_folders: 0)
   while rows.next() {
-    // A stray quote, such as a ditto mark, makes one cell of all that comes before the next.
-    line_breaks = rows.row.sum(cell => cell.bytes.count(byte => byte == '\n'))
-    spanned = typed_lines[rows.line - 1..rows.line + line_breaks]
-    if spanned.count(typed => looks_like_folder(typed, separator)) > 1 {
-      fail calls.invalid(
-        "Line {rows.line} can't be read: its quote runs on over another folder's line."
-      )
-    }
-
+    check_quotes(rows, typed_lines, separator, most_folders: 1)
     if rows.row.all(cell => cell.is_blank()) { continue }
     if lines.size == max_lines {
       fail calls.invalid("Import up to {max_lines.with_commas()} folders at a time.")
@@ -78,6 +71,18 @@ fn separator_of(text: Str) -> csv.Separator {
   })
 
   fitting else csv.guess_separator(text)
+}
+
+// A stray quote, such as a ditto mark, makes one cell of all that comes before the next quote. This
+// fails if the row that was just read has taken in a folder that way.
+fn check_quotes(rows: csv.Reader, typed_lines: [Str], separator: csv.Separator, most_folders: Int) {
+  line_breaks = rows.row.sum(cell => cell.bytes.count(byte => byte == '\n'))
+  spanned = typed_lines[rows.line - 1..rows.line + line_breaks]
+  if spanned.count(typed => looks_like_folder(typed, separator)) > most_folders {
+    fail calls.invalid(
+      "Line {rows.line} can't be read: its quote runs on over another folder's line."
+    )
+  }
 }
 
 fn looks_like_folder(line: Str, separator: csv.Separator) -> Bool {
