@@ -5,6 +5,7 @@ import ./account { joined, signed_in }
 import ./answers { Answer, reply, seen_by, status_of }
 import ./listing { listed }
 import ./main { play }
+import ./people { invited }
 import ./trail { Standing, person }
 import ./folders
 
@@ -41,6 +42,29 @@ test "the help desk can't take a question for themselves, or go past a keeper" {
     reply(ann, id, :keep)
     expect redirect(desk, id, "bo") fails e and e.message.contains("ann is keeping this folder")
     expect take_back(desk, id) fails e and e.kind is :forbidden
+  })
+}
+
+test "a tag doesn't let staff redirect to themselves, but makes a new person in a referral" {
+  play(() => {
+    (desk, ann) = (signed_in("admin"), joined("ann"))
+    id = listed(desk, "/p/two", "ann")
+    expect redirect(desk, id, "admin+x") fails e and e.message.contains("to yourself")
+    reply(ann, id, :refer(person("ann+x")))
+    expect desk.send(Server.folders.one(id)).standing == :waiting(person("ann+x"))
+  })
+}
+
+test "staff can be referred to, or asked by a colleague, about a folder that they listed" {
+  play(() => {
+    desk = signed_in("admin")
+    (referred, redirected) = (listed(desk, "/p/a", "ann"), listed(desk, "/p/b", "ann"))
+    reply(joined("ann"), referred, :refer(person("admin")))
+    redirect(invited("clerk", :staff).0, redirected, "admin")
+    for id in [referred, redirected] {
+      reply(desk, id, :release)
+      expect status_of(desk, id) == :released
+    }
   })
 }
 

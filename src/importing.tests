@@ -8,6 +8,7 @@ import ./account { joined, signed_in }
 import ./catalog { column }
 import ./listing { listed, new_folder }
 import ./main { play }
+import ./people { invited }
 import ./shown { Details }
 import ./trail { person }
 import ./folders
@@ -75,6 +76,34 @@ test "a line is previewed and listed with just what it says" {
 
     expect question.standing is :waiting(asked) and asked.name == "Dr Lee"
   })
+}
+
+test "a line that names whoever imports it is skipped, and a colleague can import it" {
+  play(() => {
+    (admin, clerk) = (signed_in("admin"), invited("clerk", :staff).0)
+    sheet = """
+      path,size,email
+      /p/a,1 GB,ann@example.com
+      /p/b,2 GB,admin+old@example.com
+      /p/c,4 GB,bo@example.com
+      """
+    expect admin.send(Server.importing.preview(sheet)).map(line => line.problem else "")
+      == ["", "You can't name yourself, so a colleague has to list this folder.", ""]
+    expect admin.send(Server.importing.run(sheet, Seen.of([2, 3, 4]))) fails e
+      and e.message.contains("Check it again.")
+    admin.send(Server.importing.run(sheet, Seen.of([2, 4])))
+    expect admin.send(Server.overview.get()).totals.waiting.megabytes == 5_000
+
+    clerk.send(Server.importing.run(sheet, Seen.of([3])))
+    expect admin.send(Server.overview.get()).totals.waiting.megabytes == 7_000
+    expect admin.send(Server.folders.my_questions()).map(it => it.version.path) == ["/p/b"]
+  })
+}
+
+test "a line that names whoever imports it leaves its path free for a later line" {
+  text = "path,size,email\n/a,1G,desk@example.com\n/a,1G,ann@example.com"
+  lines = plan(State.empty(), viewer_named("desk", true), text)
+  expect lines.map(line => line.outcome is :ready(_)) == [false, true]
 }
 
 test "a chosen file is previewed, and editing it takes the preview away" with test_tabs {

@@ -32,6 +32,34 @@ test "only staff can list a folder" {
   })
 }
 
+test "staff can't list an unanswered folder again as their own, but a colleague can ask them" {
+  play(() => {
+    (admin, clerk) = (signed_in("admin"), invited("clerk", :staff).0)
+    admin.send(Server.listing.remove(seen_by(admin, listed(admin, "/p/ocean", "ann"))))
+    for own in ["admin", "Admin+x"] {
+      expect listed(admin, "/p/ocean", own) fails e
+        and e.message == "You can't name yourself, so a colleague has to list this folder."
+    }
+
+    id = listed(clerk, "/p/ocean", "admin")
+    reply(admin, id, :release)
+    expect status_of(admin, id) == :released
+  })
+}
+
+test "the form refuses someone's plain address if they sign in with a tagged one" with test_tabs {
+  play(() => {
+    tab = invited("di+desk", :staff).0.open_tab("/new-folder")
+    tab.type("Path", "/p/ocean")
+    tab.type("Size", "1 GB")
+    tab.type("Their name", "Di")
+    tab.type("Their email", "di@example.com")
+    tab.click("List it and ask")
+    expect tab.is_visible("You can't name yourself, so a colleague has to list this folder.")
+    expect tab.address() == "/new-folder"
+  })
+}
+
 test "a folder is refused if its space is already counted in another" {
   play(() => {
     desk = signed_in("admin")
