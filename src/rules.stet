@@ -2,6 +2,7 @@
 // worded apart from access.stet, which decides what to allow, so that one slip can't fool both.
 import email { Email }
 import ./folder { Folder }
+import ./mailbox
 import ./trail { Step }
 
 // Whoever makes a change. A job has no address.
@@ -56,13 +57,11 @@ pub fn Change.deletes_only_released(self) -> Bool {
   standing != :deleted and (step.move is not :delete or standing is some(:released(_)))
 }
 
-// A folder's first question may go to whoever lists it, since staff have old folders too.
-pub fn Change.redirects_only_to_others(self) -> Bool {
-  if @was is not none and @new_step()?.move is some(:ask(lead)) {
-    not @is_by(lead.email)
-  } else {
-    true
-  }
+// Otherwise one member of staff could get round someone's silence by answering in their place. This
+// covers a folder's first question too, since an unanswered folder can be removed and listed again.
+pub fn Change.asks_only_others(self) -> Bool {
+  some(:ask(named)) = @new_step()?.move else return true
+  @caller.email is some(own) and not mailbox.is_same(own, named.email)
 }
 
 // Otherwise an answer could be lost, or be made to stand for another folder.

@@ -153,9 +153,9 @@ pub State is saved_state.Stored {
       tx.keeps_rule("only a released folder is deleted, which ends its trail", only_released)
     proved require kept_deletions
 
-    to_others = after.all_folders(before, caller, it => it.redirects_only_to_others())
-    kept_redirects = tx.keeps_rule("nobody redirects a question to themselves", to_others)
-    proved require kept_redirects
+    to_others = after.all_folders(before, caller, it => it.asks_only_others())
+    kept_questions = tx.keeps_rule("staff never name themselves", to_others)
+    proved require kept_questions
 
     stays = after.all_folders(before, caller, it => it.keeps_what_was_answered())
     kept_folders =

@@ -88,9 +88,18 @@ test "only a released folder is deleted, by staff, and that ends its trail" {
     == "only a released folder is deleted, which ends its trail"
 }
 
-test "nobody redirects a question to themselves" {
-  expect broken_by_step(asking_bo(), "desk", :ask(person("desk")))
-    == "nobody redirects a question to themselves"
+test "staff never name themselves, in a redirect or in a folder's first question" {
+  own = each("desk", "desk+x")
+  expect broken_by_step(asking_bo(), "desk", :ask(person(own))) == "staff never name themselves"
+  expect broken_rule(
+    asking_bo(),
+    "desk",
+    db => db.add_folder("2", ocean(passed_along([own]), "/b")),
+  ) == "staff never name themselves"
+}
+
+test "someone who has already listed a folder as their own can still answer" {
+  expect broken_by_step(passed_along(["desk"]), "desk", :release) is none
 }
 
 test "a folder keeps its path, and stays listed once it's answered" {
