@@ -8,8 +8,6 @@ The brief is silent on these. Each says what the app does until the owner decide
 - **What if the person being asked never answers?** The folder waits for ever, unless the help desk asks someone else. Silence doesn't make it an orphan either.
 - **Can an answer be taken back?** "Keep it" and "It can go" can, by whoever said so, until the folder is deleted. They're then being asked again. A referral can't, since the question is now someone else's.
 - **What if someone knows of nobody to ask?** They name themselves. They're on the trail, so the folder is orphaned. There's no fourth answer.
-- **May staff be a folder's last known user?** Yes, since they have old folders too. So one member of staff can get round someone's silence: take the unanswered folder off the list, list it again under their own address, and release it. The new trail shows that they asked themselves, but not that anyone else was asked first. The alternative is to remember removed paths, or to have a colleague list a member of staff's own folders.
-- **When are two people the same?** When their email addresses are, apart from capitals. Someone who has two addresses counts as two people, even ann@ and ann+x@. So a referral to their other one doesn't orphan the folder, and staff can redirect a question to their own other address and release the folder. Names aren't checked either, so only the address on a trail says who answered. The alternative is to know people by their university accounts.
 - **May a question go outside the university?** Yes, to any address. Whoever reads that mailbox can join, read the trail and release the folder, even if the address was a slip. The alternative is a list of allowed domains.
 - **Does a release stand if the details are corrected afterwards?** Yes. A folder that was let go as 1 GB stays released when staff correct it to 9 TB, and the trail doesn't show the correction. The alternative is to ask that person again.
 - **What if a keeper leaves, or has used their five take-backs?** The folder stays claimed for ever. The app tells the second to talk to the help desk, who can't change it. The alternative is to let staff ask a keeper again, or ask someone new once the keeper's account is disabled.
@@ -34,7 +32,7 @@ The brief is silent on these. Each says what the app does until the owner decide
 6. A trail is never rewritten. Each step is added at its end, in the name of whoever took it.
 7. A claimed folder stays claimed until its keeper takes that back.
 8. Only a released folder can be recorded as deleted, and its trail ends there.
-9. Nobody on the help desk can redirect a question to the address that they sign in with.
+9. Nobody on the help desk can name themselves as the person to ask, whether they list a folder, import it or redirect its question. For this rule alone, anything from a `+` up to the `@` is ignored, in both addresses. Staff can still be referred to or asked by a colleague, and can answer about a folder that they listed as their own before this rule.
 10. A folder's path never changes, and once anyone has answered, the folder can't be taken off the list.
 
 ## Other rules
@@ -43,6 +41,7 @@ The brief is silent on these. Each says what the app does until the owner decide
 - Sizes need a unit. GB and TB count in thousands, while G, T, GiB and TiB count in 1,024s, as `du -h` does. Each is rounded up to a megabyte, and is shown in thousands, to three digits. A folder can have up to 100 PB, in any unit and with any number of decimal places.
 - A path starts with a slash and has no "..". Paths are compared by their spelling, so the app can't tell that a link leads to a folder that's already listed.
 - An import has up to 5,000 lines and 16 MB. A wrong line is skipped, and the rest are listed together. But the whole sheet is refused, with a line's number, if a quote there is never closed or runs on over what looks like another folder's line. If two columns have the same heading, the first is read.
+- Two people are the same when their email addresses are, apart from capitals. Someone who has two addresses counts as two people, even ann@ and ann+x@, so a referral to their other one doesn't orphan the folder. Names aren't checked, so only the address on a trail says who answered.
 - Someone stays on a trail, and can read it, after the question has moved on.
 - The help desk can ask someone new about a folder that's waiting, orphaned, or released but not yet deleted.
 - An answer is refused if the folder's details or its trail have changed since the person saw them.

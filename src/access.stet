@@ -6,6 +6,7 @@ import server/backend { Staff, Tx, User }
 import server/private_rows { Private }
 import ../share/person { Person }
 import ./folder { Folder }
+import ./mailbox
 import ./roles { Role }
 import ./state { State }
 import ./trail { Move, Trail, key_means_on_trail }
@@ -157,6 +158,12 @@ pub fn find_for(db: State, viewer: Viewer, id: Str, action: Action) -> Folder {
   found
 }
 
+// Whether this member of staff may put a question to that person. If they could name themselves,
+// they could get round someone's silence by answering in their place.
+pub fn may_name(staff: Viewer, person: Person) -> Bool {
+  not mailbox.is_same(staff.person.email, person.email)
+}
+
 table action_for(move: Move) -> Action {
   :keep or :release or :refer(_) => :answer
   :take_back                     => :take_back
@@ -168,9 +175,8 @@ pub fn permit_move(viewer: Viewer, trail: Trail, move: Move) {
   permit(viewer, trail, action_for(move))
   :ask(lead) = move else return
 
-  // Otherwise one member of staff could get round someone's silence by answering in their place.
-  if lead.email == viewer.person.email {
-    fail calls.forbidden("You can't redirect a question to yourself.")
+  if not may_name(viewer, lead) {
+    fail calls.forbidden("You can't redirect a question to yourself. A colleague has to ask you.")
   }
 
   if trail.standing() is :waiting(asked) and asked.email == lead.email {

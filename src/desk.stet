@@ -2,6 +2,7 @@
 import calls { Seen }
 import server/backend { Staff, Tx }
 import ../share/person { Person }
+import ./mailbox
 import ./roles { Role }
 import ./shown { Version }
 import ./state { State }
@@ -28,7 +29,8 @@ export mutation ask(
       and seen.value.describes(was)
       and was.trail.standing() is :waiting(_) | :orphaned | :released(_)
       and lead.email != was.trail.asked()
-      and lead.email != (old db).accounts.row(old tx.user_id)?.email)
+      and (old db).accounts.row(old tx.user_id) is some(caller)
+      and not mailbox.is_same(caller.email, lead.email))
 
   steps.add(edit db, edit tx, seen, :ask(lead), note)
 }

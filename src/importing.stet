@@ -47,7 +47,8 @@ export mutation run(_: Staff, edit db: State, edit tx: Tx, text: Text, ready: Se
   }
 }
 
-// Also refuses each line whose space is already counted, on the list or by an earlier line.
+// Also refuses each line whose space is already counted, on the list or by an earlier line, and
+// each that names the viewer.
 fn plan(db: State, viewer: Viewer, text: Str) -> List<Line> {
   // The lines that are ready make a list of their own, with their numbers as ids.
   var lines = sheet.read(text), earlier = State.empty()
@@ -57,6 +58,8 @@ fn plan(db: State, viewer: Viewer, text: Str) -> List<Line> {
       line.outcome = :refused(reason)
     } else if earlier.overlap(new.path) is some(overlap) {
       line.outcome = :refused(describe(overlap))
+    } else if not access.may_name(viewer, new.last_user) {
+      line.outcome = :refused(listing.self_naming_refusal)
     } else {
       // allow(lost-edit): a plan saves nothing.
       earlier.add_folder("{line.number}", new.asked_by(viewer.person, Moment.epoch()))

@@ -96,7 +96,8 @@ test "a line that names whoever imports it is skipped, and a colleague can impor
 
     clerk.send(Server.importing.run(sheet, Seen.of([3])))
     expect admin.send(Server.overview.get()).totals.waiting.megabytes == 7_000
-    expect admin.send(Server.folders.my_questions()).map(it => it.version.path) == ["/p/b"]
+    questions = joined("admin+old").send(Server.folders.my_questions())
+    expect questions.map(it => it.version.path) == ["/p/b"]
   })
 }
 

@@ -6,6 +6,7 @@ import ../share/person { Person }
 import ./access
 import ./access { Viewer }
 import ./folder { Folder }
+import ./mailbox
 import ./question_mail
 import ./roles { Role }
 import ./shown { Details, Version }
@@ -16,8 +17,14 @@ pub data NewFolder { path: FolderPath, details: Details, last_user: Person }
 
 // Returns the folder's id.
 export mutation add(_: Staff, edit db: State, edit tx: Tx, new: NewFolder) -> Text {
-  // It's refused only if its space is already counted.
-  claim if old tx.role >= Role.staff.rank() { succeeds == (old db).has_room_for(new.path) }
+  // It's refused just when its space is already counted, or the caller names themselves.
+  claim if old tx.role >= Role.staff.rank() {
+    succeeds
+      == ((old db).has_room_for(new.path)
+        and (old db).accounts.row(old tx.user_id) is some(caller)
+        and not mailbox.is_same(caller.email, new.last_user.email))
+  }
+
   claim if succeeds {
     is_listed_as(db, result, new) and db.folders.differs_only_at((old db).folders, result)
   }
@@ -67,6 +74,8 @@ export mutation remove(_: Staff, edit db: State, edit tx: Tx, seen: Seen<Version
   db.remove_folder(id)
 }
 
+pub const self_naming_refusal = "You can't name yourself, so a colleague has to list this folder."
+
 // Says why a folder at this path would be counted twice, if it would.
 pub fn clash(db: State, viewer: Viewer, path: FolderPath) -> Text? {
   match try db.overlap(path) {
@@ -88,6 +97,9 @@ pub fn list(edit db: State, edit tx: Tx, new: NewFolder) -> Text {
 
   author = access.author(db, tx)
   if clash(db, author, new.path) is some(reason) { fail calls.invalid(reason, field: "path") }
+  if not access.may_name(author, new.last_user) {
+    fail calls.invalid(self_naming_refusal, field: "last_user.email")
+  }
 
   id = tx.new_id()
   db.add_folder(id, new.asked_by(author.person, tx.now))

@@ -8,6 +8,7 @@ import server/store
 import ../share/folder_path { FolderPath, are_apart, is_inside }
 import ../share/person { Name }
 import ./folder { Folder }
+import ./mailbox
 import ./mailing { Mailing }
 import ./roles { Role }
 import ./rules { Actor, Change }
@@ -218,13 +219,15 @@ pub spec fn State.are_just(self, found: [(Text, Folder)], is_wanted: fn(Folder) 
     }
 }
 
-// For the proof of an import: each folder is as it was, or is new and has only the user's question.
+// For the proof of an import: each folder is as it was, or is new and has only the user's question
+// to someone else.
 pub spec fn State.only_adds_to(self, before: State, user_id: Str) -> Bool {
   every id: Text {
     @folders.row(id) == before.folders.row(id)
       or (before.folders.row(id) is none
         and inside(@folders.row(id))?.trail.steps is some([first])
-        and first.move is :ask(_)
+        and first.move is :ask(named)
+        and not mailbox.is_same(first.by.email, named.email)
         and first.by.email == before.accounts.row(user_id)?.email)
   }
 }
