@@ -16,7 +16,7 @@ pub fn mails_to(name: Str, since: Checkpoint) -> Int {
   since.outgoing_calls("MAIL {name}@example.com").size
 }
 
-fn last_mail_to(name: Str, since: Checkpoint) -> Text {
+pub fn last_mail_to(name: Str, since: Checkpoint) -> Text {
   copy last_as_reply(since.outgoing_calls("MAIL {name}@example.com")).body
 }
 

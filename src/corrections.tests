@@ -1,0 +1,131 @@
+// What a correction does to the answer that someone has given.
+import calls { Edit }
+import tasks
+import time
+import server/scenarios { TestClient, checkpoint, kill, start, wait }
+import ./account { joined, signed_in }
+import ./answers { reply, seen_by, status_of }
+import ./desk { delete, take_back }
+import ./folders
+import ./listing { listed, new_folder }
+import ./main { play }
+import ./overview
+import ./people { invited }
+import ./question_mail { last_mail_to, mails_to }
+import ./shown { Details }
+import ./trail { person }
+
+with scenarios
+
+fn sized(size: Str) -> Details { new_folder("/any", size: size).details }
+
+fn correct(staff: TestClient, id: Str, details: Details) {
+  _ = staff.send(Server.listing.correct(id, Edit.of(seen_by(staff, id).value.details, details)))
+}
+
+test "a folder that was let go as 1 GB and corrected to 9 TB has to be let go again" {
+  play(() => {
+    (desk, ann) = (signed_in("admin"), joined("ann"))
+    id = listed(desk, "/p/small", "ann", "1 GB")
+    reply(ann, id, :release)
+    wait(1h)
+
+    since = checkpoint()
+    correct(desk, id, sized("9 TB"))
+    expect ann.send(Server.folders.one(id)).standing == :waiting(person("ann"))
+    survey = desk.send(Server.overview.get())
+    expect (survey.totals.waiting.megabytes, survey.totals.released.megabytes) == (9_000_000, 0)
+    expect survey.to_delete.count == 0
+    expect delete(desk, id) fails e and e.message.contains("Only a released folder")
+    wait(1m)
+    expect mails_to("ann", since) == 1 and last_mail_to("ann", since).contains("/p/small (9 TB)")
+
+    kill()
+    start([])
+    reply(ann, id, :release)
+    for _ in 0..5 {
+      take_back(ann, id)
+      reply(ann, id, :release)
+    }
+
+    expect desk.send(Server.overview.get()).totals.released.megabytes == 9_000_000
+  })
+}
+
+test "saving the same details does nothing, but changing any one of them asks again" {
+  play(() => {
+    (desk, ann) = (signed_in("admin"), joined("ann"))
+    id = listed(desk, "/p/same", "ann", "1 GB")
+    reply(ann, id, :release)
+    released = desk.send(Server.folders.one(id))
+    correct(desk, id, sized("1000 MB"))
+    expect desk.send(Server.folders.one(id)) == released
+
+    correct(
+      desk,
+      id,
+      each(
+        sized("999 MB"),
+        Details { ..sized("1 GB"), description: "Theses" },
+        Details { ..sized("1 GB"), last_used: time.Date.of(2027, 1, 1) },
+      ),
+    )
+    expect desk.send(Server.folders.one(id)).standing == :waiting(person("ann"))
+  })
+}
+
+test "a folder that's claimed, waiting or orphaned is corrected with no new step" {
+  play(() => {
+    (desk, ann) = (signed_in("admin"), joined("ann"))
+    id = listed(desk, "/p/other", "ann", "1 GB")
+    reply(ann, id, each(:keep, :refer(person("bo")), :refer(person("ann"))))
+    before = desk.send(Server.folders.one(id))
+    correct(desk, id, sized("9 TB"))
+    after = desk.send(Server.folders.one(id))
+    expect (after.standing, after.steps) == (before.standing, before.steps)
+    expect after.version.details == sized("9 TB")
+  })
+}
+
+test "staff who correct a folder that they let go are asked again themselves" {
+  play(() => {
+    desk = signed_in("admin")
+    id = listed(invited("clerk", :staff).0, "/p/own", "admin", "1 GB")
+    reply(desk, id, :release)
+    correct(desk, id, sized("9 TB"))
+    expect desk.send(Server.folders.my_questions()).map(it => it.version.id) == [id]
+  })
+}
+
+test "if a release and a correction race, the corrected folder is left waiting" {
+  play(() => {
+    (desk, ann) = (signed_in("admin"), joined("ann"))
+    id = listed(desk, "/p/small", "ann", "1 GB")
+    (seen, larger) = (seen_by(ann, id), Edit.of(sized("1 GB"), sized("9 TB")))
+    _ = simulate(only: [], () => tasks.map_index(2, i => if i == 0 {
+      ann.post_call(Server.answers.give(seen, :release, "")).status()
+    } else {
+      desk.post_call(Server.listing.correct(id, larger)).status()
+    }))
+
+    after = desk.send(Server.folders.one(id))
+    expect after.standing == :waiting(person("ann")) and after.version.details == sized("9 TB")
+  })
+}
+
+test "if a deletion and a correction race, just one of them stands" {
+  play(() => {
+    (desk, clerk) = (signed_in("admin"), invited("clerk", :staff).0)
+    id = listed(desk, "/p/small", "ann", "1 GB")
+    reply(joined("ann"), id, :release)
+    (seen, larger) = (seen_by(desk, id), Edit.of(sized("1 GB"), sized("9 TB")))
+    statuses = simulate(only: [], () => tasks.map_index(2, i => if i == 0 {
+      desk.post_call(Server.listing.correct(id, larger)).status()
+    } else {
+      clerk.post_call(Server.desk.record_deletion(seen, "")).status()
+    }))
+
+    expect statuses.sorted() == [200, 403]
+    expect (status_of(desk, id) == :waiting) == (statuses[0] == 200)
+  })
+}
