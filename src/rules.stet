@@ -41,6 +41,12 @@ pub fn Change.is_released_only_on_request(self) -> Bool {
   not is_newly_released or (@is_by(@was?.trail.asked()) and @new_step()?.move == :release)
 }
 
+// What stands ready to delete is just what was let go.
+pub fn Change.is_released_only_as_it_was(self) -> Bool {
+  now = @now else return true
+  now.trail.status() != :released or (@was is some(was) and Folder { ..now, trail: was.trail } == was)
+}
+
 // Nobody else can overrule a keeper, and nobody can take back what another person said.
 pub fn Change.leaves_answers_to_their_givers(self) -> Bool {
   step = @new_step() else return true

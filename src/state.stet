@@ -140,6 +140,11 @@ pub State is saved_state.Stored {
       tx.keeps_rule("a folder is released only when the person being asked says so", on_request)
     proved require kept_releases
 
+    as_it_was = after.all_folders(before, caller, it => it.is_released_only_as_it_was())
+    kept_details =
+      tx.keeps_rule("a released folder has the details that it was let go with", as_it_was)
+    proved require kept_details
+
     by_asked = after.all_folders(before, caller, it => it.is_answered_only_by_asked())
     kept_answers = tx.keeps_rule("only the person being asked can answer", by_asked)
     proved require kept_answers

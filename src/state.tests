@@ -70,6 +70,18 @@ test "a folder is released only by the person being asked" {
     == "a folder is released only when the person being asked says so"
 }
 
+test "a released folder has the details that it was let go with" {
+  released = asking_bo().then(step_by("bo", :release))
+  (was, user_id) = each((copy released, "desk"), (asking_bo(), "bo"))
+  corrected = each(
+    Folder { ..ocean(released), megabytes: 1 },
+    Folder { ..ocean(released), description: "Junk" },
+    Folder { ..ocean(released), last_used: time.Date.of(2001, 1, 1) },
+  )
+  expect broken_rule(was, user_id, db => db.save_folder("1", corrected))
+    == "a released folder has the details that it was let go with"
+}
+
 test "only its giver can undo a claim or take back an answer" {
   rule = "only its giver can undo a claim or take back an answer"
   answered = asking_bo().then(step_by("bo", each(:keep, :release)))
