@@ -9,7 +9,6 @@ The brief is silent on these. Each says what the app does until the owner decide
 - **Can an answer be taken back?** "Keep it" and "It can go" can, by whoever said so, until the folder is deleted. They're then being asked again. A referral can't, since the question is now someone else's.
 - **What if someone knows of nobody to ask?** They name themselves. They're on the trail, so the folder is orphaned. There's no fourth answer.
 - **May a question go outside the university?** Yes, to any address. Whoever reads that mailbox can join, read the trail and release the folder, even if the address was a slip. The alternative is a list of allowed domains.
-- **Does a release stand if the details are corrected afterwards?** Yes. A folder that was let go as 1 GB stays released when staff correct it to 9 TB, and the trail doesn't show the correction. The alternative is to ask that person again.
 - **What if a keeper leaves, or has used their five take-backs?** The folder stays claimed for ever. The app tells the second to talk to the help desk, who can't change it. The alternative is to let staff ask a keeper again, or ask someone new once the keeper's account is disabled.
 - **Does a deleted folder still hold its place?** Yes. Its path, and any folder around it or inside it, can never be listed. The alternative is to free the path, and count the deleted space apart.
 
@@ -34,16 +33,18 @@ The brief is silent on these. Each says what the app does until the owner decide
 8. Only a released folder can be recorded as deleted, and its trail ends there.
 9. Nobody on the help desk can name themselves as the person to ask, whether they list a folder, import it or redirect its question. For this rule alone, anything from a `+` up to the `@` is ignored, in both addresses. Staff can still be referred to or asked by a colleague, and can answer about a folder that they listed as their own before this rule.
 10. A folder's path never changes, and once anyone has answered, the folder can't be taken off the list.
+11. A folder is ready to delete only if the person being asked let it go with the details that it has now. A release whose details were corrected before this rule stands.
 
 ## Other rules
 
 - The app never touches a disk. "Deleted" is the help desk's record of what they did, and a deleted folder still counts as released.
-- Sizes need a unit. GB and TB count in thousands, while G, T, GiB and TiB count in 1,024s, as `du -h` does. Each is rounded up to a megabyte, and is shown in thousands, to three digits. A folder can have up to 100 PB, in any unit and with any number of decimal places.
+- Sizes need a unit. GB and TB count in thousands, while G, T, GiB and TiB count in 1,024s, as `du -h` does. Each is rounded up to a megabyte, and is shown in thousands, to three digits, though a correction shows every digit. A folder can have up to 100 PB, in any unit and with any number of decimal places.
 - A path starts with a slash and has no "..". Paths are compared by their spelling, so the app can't tell that a link leads to a folder that's already listed.
 - An import has up to 5,000 lines and 16 MB. A wrong line is skipped, and the rest are listed together. But the whole sheet is refused, with a line's number, if a quote there is never closed or runs on over what looks like another folder's line. If two columns have the same heading, the first is read.
 - Two people are the same when their email addresses are, apart from capitals. Someone who has two addresses counts as two people, even ann@ and ann+x@, so a referral to their other one doesn't orphan the folder. Names aren't checked, so only the address on a trail says who answered.
 - Someone stays on a trail, and can read it, after the question has moved on.
 - The help desk can ask someone new about a folder that's waiting, orphaned, or released but not yet deleted.
+- A correction that changes a released folder's size, description or last-used date puts the question back to whoever released it, even if that's who corrected it. They're mailed as for a new question, and it costs them no take-back. The form warns of this, and the trail shows who corrected it and when, with each changed value before and after. Any other folder that isn't deleted is corrected with no step, and a correction that changes nothing does nothing.
 - An answer is refused if the folder's details or its trail have changed since the person saw them.
 - Whoever is asked gets one mail for all their open questions, which names the 20 largest, and at most one every ten minutes. Two reminders follow, a week apart, while any is unanswered. A new question starts them over, but taking an answer back sends nothing. If the relay is down, one mail waits for it, however long that takes, and the ten minutes or the week count from when that leaves. Notes are never mailed.
 - Staff can send someone a reminder by hand, unless that person's last mail left in the last 24 hours or is still waiting to. If the relay refused it, they can try again at once. A reminder by hand starts the two weekly ones over.

@@ -169,6 +169,7 @@ table action_for(move: Move) -> Action {
   :take_back                     => :take_back
   :ask(_)                        => :redirect
   :delete                        => :record_deletion
+  :correct(_)                    => :correct
 }
 
 pub fn permit_move(viewer: Viewer, trail: Trail, move: Move) {

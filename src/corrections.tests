@@ -1,6 +1,7 @@
 // What a correction does to the answer that someone has given.
 import calls { Edit }
 import tasks
+import test_tabs { css }
 import time
 import server/scenarios { TestClient, checkpoint, kill, start, wait }
 import ./account { joined, signed_in }
@@ -23,7 +24,8 @@ fn correct(staff: TestClient, id: Str, details: Details) {
   _ = staff.send(Server.listing.correct(id, Edit.of(seen_by(staff, id).value.details, details)))
 }
 
-test "a folder that was let go as 1 GB and corrected to 9 TB has to be let go again" {
+test "a folder that was let go as 1 GB and corrected to 9 TB has to be let go again"
+    with test_tabs {
   play(() => {
     (desk, ann) = (signed_in("admin"), joined("ann"))
     id = listed(desk, "/p/small", "ann", "1 GB")
@@ -42,6 +44,11 @@ test "a folder that was let go as 1 GB and corrected to 9 TB has to be let go ag
 
     kill()
     start([])
+    tab = ann.open_tab("/folders/{id}")
+    expect tab.texts(css(".timeline p"))[2..]
+      == ["The help desk (Admin) corrected the size from 1 GB to 9 TB, so ann was asked again"]
+    expect tab.texts(css(".timeline small"))[2] == "Mar 1, 2027, 10:00 AM"
+
     reply(ann, id, :release)
     for _ in 0..5 {
       take_back(ann, id)
@@ -84,6 +91,56 @@ test "a folder that's claimed, waiting or orphaned is corrected with no new step
     after = desk.send(Server.folders.one(id))
     expect (after.standing, after.steps) == (before.standing, before.steps)
     expect after.version.details == sized("9 TB")
+  })
+}
+
+test "the form warns that a release will be undone, and the question says just what changed"
+    with test_tabs {
+  play(() => {
+    (desk, ann, bo) = (signed_in("admin"), joined("ann"), joined("bo"))
+    id = listed(desk, "/p/ocean", "ann", "1 TB")
+    tab = desk.open_tab("/folders/{id}")
+    tab.click("Correct details")
+    expect tab.count(css(".alert")) == 0
+
+    reply(ann, id, :refer(person("bo")))
+    reply(bo, id, :release)
+    wait(15s)
+    expect tab.texts(css(".alert")) == [
+      "bo let this folder go with these details. If you change any of them, it will no longer be released, and bo will be asked again.",
+    ]
+
+    tab.type("Size", "1.000001 TB")
+    tab.type("Last used (optional)", "2021-06-30")
+    tab.type("What's in it (optional)", "Tides")
+    tab.click("Save")
+    expect tab.texts(css(".stats dd"))[..2] == ["Waiting", "on bo"]
+    expect bo.open_tab("/questions")
+      .texts(css(".why p"))[0]
+      .starts_with(
+        "The help desk (Admin) corrected the size from 1 TB to 1.000001 TB and the description from none to “Tides” and the last-used date from none to Jun 30, 2021, so bo was asked again"
+      )
+  })
+}
+
+test "saving the form untouched leaves a release alone, however its details were written"
+    with test_tabs {
+  play(() => {
+    desk = signed_in("admin")
+    id = listed(desk, "/p/same")
+    correct(desk, id, Details {
+      ..sized("1.5T"),
+      description: " Tides\nand waves ",
+      last_used: time.Date.of(2021, 6, 30),
+    })
+
+    reply(joined("ann"), id, :release)
+    released = desk.send(Server.folders.one(id))
+
+    tab = desk.open_tab("/folders/{id}")
+    tab.click("Correct details")
+    tab.click("Save")
+    expect not tab.is_visible("Save") and desk.send(Server.folders.one(id)) == released
   })
 }
 

@@ -13,3 +13,10 @@ pub data Folder {
   last_used: time.Date? = none,
   trail: Trail,
 }
+
+// All of a folder that staff can correct.
+pub data SavedDetails { megabytes: Megabytes, description: Description, last_used: time.Date? }
+
+pub fn Folder.details(self) -> SavedDetails {
+  SavedDetails { megabytes: @megabytes, description: @description, last_used: @last_used }
+}

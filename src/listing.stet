@@ -11,7 +11,7 @@ import ./question_mail
 import ./roles { Role }
 import ./shown { Details, Version }
 import ./state { State }
-import ./trail { Step, Trail }
+import ./trail { Correction, Step, Trail }
 
 pub data NewFolder { path: FolderPath, details: Details, last_user: Person }
 
@@ -39,10 +39,11 @@ export mutation correct(
   id: Text,
   change: Edit<Details>,
 ) -> Details {
-  // A correction changes just this folder's details, to those that it returns.
+  // A correction gives just this folder the details that it returns.
   claim if succeeds {
     (old db).folder(id) is some(was)
-      and db.folder(id) == Folder {
+      and db.folder(id) is some(now)
+      and Folder { ..now, trail: was.trail } == Folder {
         ..was,
         megabytes: result.size.megabytes,
         description: result.description,
@@ -51,9 +52,32 @@ export mutation correct(
       and db.folders.differs_only_at((old db).folders, id)
   }
 
-  saved = access.find_for(db, access.author(db, tx), id, :correct)
+  // If that changes a released folder, whoever released it is asked again. No other trail changes.
+  claim if succeeds and (old db).folder(id) is some(was) and db.folder(id) is some(now) {
+    if was.trail.standing() is :released(releaser) and Folder { ..now, trail: was.trail } != was {
+      step = now.trail.latest()
+      now.trail.standing() == :waiting(releaser)
+        and step.move is :correct(_)
+        and step.at == old tx.now
+    } else {
+      now.trail == was.trail
+    }
+  }
+
+  author = access.author(db, tx)
+  saved = access.find_for(db, author, id, :correct)
   Details { size, description, last_used } = change.over(Details(saved))
-  corrected = Folder { ..saved, megabytes: size.megabytes, description, last_used }
+  var corrected = Folder { ..saved, megabytes: size.megabytes, description, last_used }
+  (before, after) = (saved.details(), corrected.details())
+  if after == before { return Details(saved) }
+
+  if saved.trail.standing() is :released(releaser) {
+    correction = Correction { releaser, before, after }
+    corrected.trail =
+      saved.trail.then(Step { by: author.person, at: tx.now, move: :correct(correction) })
+    question_mail.schedule(edit db, tx, releaser.email)
+  }
+
   db.save_folder(id, corrected)
   Details(corrected)
 }

@@ -44,7 +44,16 @@ pub fn Change.is_released_only_on_request(self) -> Bool {
 // What stands ready to delete is just what was let go.
 pub fn Change.is_released_only_as_it_was(self) -> Bool {
   now = @now else return true
-  now.trail.status() != :released or (@was is some(was) and Folder { ..now, trail: was.trail } == was)
+  now.trail.status() != :released
+    or (@was is some(was) and Folder { ..now, trail: was.trail } == was)
+}
+
+// A correction on a trail says truly what changed, and asks nobody but whoever let the folder go.
+pub fn Change.records_corrections_truly(self) -> Bool {
+  some(:correct(correction)) = @new_step()?.move else return true
+  (some(was), some(now)) = (@was, @now) else return false
+  was.trail.standing() == :released(correction.releaser)
+    and (correction.before, correction.after) == (was.details(), now.details())
 }
 
 // Nobody else can overrule a keeper, and nobody can take back what another person said.
@@ -84,5 +93,6 @@ pub fn Change.keeps_what_was_answered(self) -> Bool {
 pub fn Change.leaves_desk_work_to_staff(self) -> Bool {
   if @caller.is_staff { return true }
   (some(was), some(now)) = (@was, @now) else return false
-  Folder { ..now, trail: was.trail } == was and @new_step()?.move is not some(:ask(_) | :delete)
+  Folder { ..now, trail: was.trail } == was
+    and @new_step()?.move is not some(:ask(_) | :delete | :correct(_))
 }

@@ -145,6 +145,11 @@ pub State is saved_state.Stored {
       tx.keeps_rule("a released folder has the details that it was let go with", as_it_was)
     proved require kept_details
 
+    truly = after.all_folders(before, caller, it => it.records_corrections_truly())
+    kept_corrections =
+      tx.keeps_rule("a correction says what changed, and asks whoever let it go", truly)
+    proved require kept_corrections
+
     by_asked = after.all_folders(before, caller, it => it.is_answered_only_by_asked())
     kept_answers = tx.keeps_rule("only the person being asked can answer", by_asked)
     proved require kept_answers

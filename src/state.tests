@@ -1,7 +1,7 @@
 // These tests break each rule in `State.rules` on purpose. The mutations never do, so nothing else
 // would notice if a rule were weakened or removed.
 import time
-import ./trail { Move, Trail, passed_along, person, step_by }
+import ./trail { Correction, Move, Trail, passed_along, person, step_by }
 
 fn account_of(name: Str) -> Account { Account { name, email: person(name).email } }
 
@@ -80,6 +80,30 @@ test "a released folder has the details that it was let go with" {
   )
   expect broken_rule(was, user_id, db => db.save_folder("1", corrected))
     == "a released folder has the details that it was let go with"
+}
+
+// The folder grows from 5 MB to 9 MB, with this as the record of it.
+fn broken_by_correction(trail: Trail, user_id: Str, correction: Correction) -> Text? {
+  corrected = Folder { ..ocean(trail.then(step_by(user_id, :correct(correction)))), megabytes: 9 }
+  broken_rule(trail, user_id, db => db.save_folder("1", corrected))
+}
+
+test "a correction is by staff, says what changed, and asks whoever let it go" {
+  released = asking_bo().then(step_by("bo", :release))
+  (before, after) =
+    (ocean(released).details(), Folder { ..ocean(released), megabytes: 9 }.details())
+  honest = Correction { releaser: person("bo"), before, after }
+  expect broken_by_correction(released, "desk", honest) is none
+  expect broken_by_correction(released, "bo", honest) == "only staff can do the help desk's work"
+
+  rule = "a correction says what changed, and asks whoever let it go"
+  forged = each(
+    Correction { ..honest, releaser: person("desk") },
+    Correction { ..honest, before: after },
+    Correction { ..honest, after: before },
+  )
+  expect broken_by_correction(released, "desk", forged) == rule
+  expect broken_by_correction(asking_bo().then(step_by("bo", :keep)), "desk", honest) == rule
 }
 
 test "only its giver can undo a claim or take back an answer" {

@@ -1,4 +1,4 @@
-// Every step after a trail's first is added here.
+// Every step is added here, apart from a trail's first and a correction, which listing.stet adds.
 import calls { Seen }
 import server/backend { Tx }
 import ./access

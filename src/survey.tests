@@ -102,7 +102,10 @@ fn Survey.resize(edit self, place: Place) {
   resized = new_folder(place.path, size: "{megabytes} MB").details
   change = Edit.of(seen_by(desk, folder.id).value.details, resized)
   expect (desk.send(Server.listing.correct(folder.id, change)) fails _) == folder.trail.is_deleted
-  if not folder.trail.is_deleted { folder.megabytes = megabytes }
+  if folder.trail.is_deleted { return }
+
+  folder.megabytes = megabytes
+  if folder.trail.status == :released { folder.trail.status = :waiting }
   @folders[place] = folder
 }
 
@@ -189,6 +192,7 @@ test "a removed folder's space can be listed again, and a deleted one's can't" {
   run_survey([
     :remove(:left), :list(:outer), :remove(:right), :import_line(:outer), :list(:left),
     :step(:outer, :refer(:bo)), :step(:outer, :release), :resize(:outer), :step(:outer, :delete),
+    :step(:outer, :release), :step(:outer, :delete),
     :resize(:outer), :remove(:outer), :crash, :import_line(:right), :list(:outer),
   ])
 }

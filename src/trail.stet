@@ -4,6 +4,7 @@
 import email { Email }
 import ../share/person { Person }
 import ../share/status { Status }
+import ./folder { SavedDetails }
 
 pub type Note = Text where it.char_count() <= 500, "Keep the note to 500 characters."
 
@@ -14,6 +15,10 @@ pub type Move =
   | refer(Person)
   | take_back  // Whoever kept or released the folder wants the question again.
   | delete     // The help desk records that it's gone from the disk.
+  | correct(Correction)
+
+// The help desk has changed a released folder's details, so whoever released it is asked again.
+pub data Correction { releaser: Person, before: SavedDetails, after: SavedDetails }
 
 pub data Step { by: Person, at: Moment, move: Move, note: Note = "" }
 
@@ -31,6 +36,7 @@ pub fn Step.subject(self) -> Person? {
   match @move {
     :ask(person) | :refer(person) => person
     :keep | :release | :take_back => @by
+    :correct(correction) => correction.releaser
     :delete => none
   }
 }
@@ -44,6 +50,7 @@ pub fn Trail.has(self, address: Email) -> Bool {
   claim result == any step in @steps {
     (step.move is :ask(named) | :refer(named) and named.email == address)
       or (step.move is :keep | :release | :take_back and step.by.email == address)
+      or (step.move is :correct(correction) and correction.releaser.email == address)
   }
 
   is_on(@steps, address)
@@ -62,6 +69,7 @@ pub fn standing_after(earlier: [Step], step: Step) -> Standing {
     :refer(colleague) if is_on(earlier, colleague.email) => :orphaned
     :refer(colleague) => :waiting(colleague)
     :take_back => :waiting(step.by)
+    :correct(correction) => :waiting(correction.releaser)
     :delete => :deleted
   }
 }
@@ -113,6 +121,7 @@ pub fn Trail.then(self, step: Step) -> Trail {
     :ask(lead) => result.asked() == lead.email
     :refer(colleague) => result.asked() is none or result.asked() == colleague.email
     :take_back => result.asked() == step.by.email
+    :correct(correction) => result.asked() == correction.releaser.email
     :keep | :release | :delete => result.asked() is none
   }
 

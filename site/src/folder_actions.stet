@@ -108,7 +108,7 @@ pub view FolderActions(folder: ShownFolder) {
         </form>
       </FormDialog>
     }
-    some(:correct) => <DetailsEditor version={folder.version} on.close={@open = none}/>
+    some(:correct) => <DetailsEditor folder={folder} on.close={@open = none}/>
     none => {}
   }
 }

@@ -1,8 +1,11 @@
 // A folder's whole trail, from its first question down to where it stands.
 import icons { Icon }
 import locale
+import time
 import ../../share/person { Person }
+import ../../share/space { Space }
 import ../../src/shown { ShownStep }
+import ../../src/trail { Correction }
 
 pub view Timeline(steps: [ShownStep]) {
   <ol class="timeline">
@@ -30,8 +33,38 @@ pub view Sentence(step: ShownStep) {
     :refer(person) => <b>{step.by}</b> <Referral step={step} colleague={person}/>
     :take_back => <b>{step.by}</b> " took back their answer"
     :delete => "The help desk ({step.by}) deleted the folder"
+    :correct(correction) => {
+      "The help desk ({step.by}) corrected {changes(correction).join(" and ")}, so "
+      <b>{correction.releaser.name}</b> " was asked again"
+    }
   }
 }
+
+fn changes(correction: Correction) -> List<Text> {
+  (before, after) = (correction.before, correction.after)
+  var found = List<Text>()
+  if before.megabytes != after.megabytes {
+    // These keep every digit, since two sizes could be rounded to the same one.
+    (was, now) = (Space { megabytes: before.megabytes }, Space { megabytes: after.megabytes })
+    found.push("the size from {was} to {now}")
+  }
+
+  if before.description != after.description {
+    found.push("the description from {quoted(before.description)} to {quoted(after.description)}")
+  }
+
+  if before.last_used != after.last_used {
+    found.push("the last-used date from {dated(before.last_used)} to {dated(after.last_used)}")
+  }
+
+  found
+}
+
+fn quoted(description: Str) -> Text {
+  if description.is_empty() { "none" } else { "“{description}”" }
+}
+
+fn dated(day: time.Date?) -> Text { locale.date(day else return "none") }
 
 view Referral(step: ShownStep, colleague: Person) {
   if not step.is_dead_end {
@@ -52,6 +85,7 @@ view Marker(step: ShownStep) {
     :refer(_) => <Icon name={icons.corner_down_right}/>
     :take_back => <Icon name={icons.rotate_ccw}/>
     :delete => <Icon name={icons.trash_2}/>
+    :correct(_) => <Icon name={icons.pencil}/>
   }
 }
 
