@@ -107,6 +107,36 @@ test "a line that names whoever imports it leaves its path free for a later line
   expect lines.map(line => line.outcome is :ready(_)) == [false, true]
 }
 
+test "lines with ditto marks are skipped, and give no folder another's size or user"
+    with test_tabs {
+  play(() => {
+    sheet = """
+      path,description,size,email
+      /q/a,",1G,ann@example.com
+      q/b,",9T,bo@example.com
+      /q/c,"Runs, old",1G,ann@example.com
+      /q/d,Disks of 3.5",2 GB,bo@example.com
+      """
+    tab = signed_in("admin").open_tab("/import")
+    tab.paste("Spreadsheet", sheet)
+    tab.click("Check it")
+    skipped = "This line ends inside a quoted cell. A cell can't have a line break."
+    expect column(tab, 1) == ["2", "3", "4", "5"]
+    expect column(tab, 4) == [skipped, skipped, "Ask ann@example.com", "Ask bo@example.com"]
+
+    tab.click("List 2 folders and ask 2 people")
+    expect questions_for("ann") == [`/q/c, 1074 MB: Runs, old`]
+    expect questions_for("bo") == [`/q/d, 2000 MB: Disks of 3.5"`]
+  })
+}
+
+fn questions_for(name: Str) -> List<Text> {
+  joined(name).send(Server.folders.my_questions()).map(question => {
+    details = question.version.details
+    "{question.version.path}, {details.size.megabytes} MB: {details.description}"
+  })
+}
+
 test "a chosen file is previewed, and editing it takes the preview away" with test_tabs {
   play(() => {
     tab = signed_in("admin").open_tab("/import")
