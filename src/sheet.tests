@@ -92,16 +92,19 @@ test "a quote in the headings doesn't hide the first folder" {
   expect read("path,size,email,\"Other\nnotes\"\n/a,1G,a@b.org").map(line => line.number) == [3]
 }
 
-// What people write in a description. Each is on one line.
-table Remark | typed: Str {
-  blank      | ""
-  plain      | "Tides"
-  ditto      | `"`
-  opened     | `"Final runs`
-  inches     | `Disks of 3.5"`
-  titled     | `"Final" runs`
-  quoted     | `"Tides"`
+// What people write in a description, and what it's read as. That's none if its quote is left open.
+table Remark | typed: Str        | meant: Str? {
+  blank      | ""                | ""
+  plain      | "Tides"           | "Tides"
+  ditto      | `"`               | none
+  opened     | `"Final runs`     | none
+  doubled    | `"Disks of 3.5""` | none
+  inches     | `Disks of 3.5"`   | `Disks of 3.5"`
+  titled     | `"Final" runs`    | `"Final" runs`
+  quoted     | `"Tides"`         | "Tides"
 }
+
+const open_quote = "This line ends inside a quoted cell. A cell can't have a line break."
 
 // The nth folder is /n, has n MB and belongs to usern. `position` is the description's column.
 fn cells_of_folder(n: Int, description: Str, position: Int) -> List<Text> {
@@ -122,23 +125,36 @@ fn is_folder(line: Line, n: Int) -> Bool {
       == ("/{n}", n, "user{n}@example.com")
 }
 
-test "unless a sheet is refused, each of its lines is skipped or is read as its own folder" (
+test "each line is read as its own folder or skipped for its own fault, whatever is around it" (
   heading: Remark,
-  remarks: List<Remark>,
+  rows: List<(Remark, Bool)>,
 ) {
-  (position, separator) = (each(0..4), each(",", "\t"))
-  var text = headings(position).join(separator) + separator + heading.typed
-  for n, remark in remarks {
-    text.add("\n" + cells_of_folder(n, remark.typed, position).join(separator))
+  (position, separator) = (each(0..4), each(",", "\t", ";"))
+  (start, ending) = each(("", "\n"), ("\u{feff}", "\r\n"), ("", "\r"))
+  var text = start + headings(position).join(separator) + separator + heading.typed
+  for n, (remark, has_full_path) in rows {
+    typed = cells_of_folder(n, remark.typed, position).join(separator)
+    text.add(ending + (if has_full_path { typed } else { typed.replace("/", "") }))
   }
 
-  lines = read(text) catch refusal {
-    expect refusal.message.contains("can't be read") and text.has('"')
+  if heading.meant is none {
+    expect read(text) fails e and e.message.starts_with("Line 1 can't be read")
     return
   }
 
-  expect lines.map(line => line.number) == List.filled_by(remarks.size, n => n + 2)
-  for n, line in lines { expect line.outcome is :refused(_) or is_folder(line, n) }
+  lines = read(text)
+  expect lines.map(line => line.number) == List.filled_by(rows.size, n => n + 2)
+  for n, (remark, has_full_path) in rows {
+    outcome = lines[n].outcome
+    match remark.meant {
+      none => expect outcome == :refused(open_quote)
+      some(meant) if has_full_path => {
+        expect is_folder(lines[n], n)
+        expect outcome is :ready(new) and new.details.description == meant
+      }
+      some(_) => expect outcome is :refused(reason) and reason.starts_with("The path has to")
+    }
+  }
 }
 
 test "a sheet that a spreadsheet saved is read whole, whatever its cells have in them" (
