@@ -11,6 +11,7 @@ The brief is silent on these. Each says what the app does until the owner decide
 - **May a question go outside the university?** Yes, to any address. Whoever reads that mailbox can join, read the trail and release the folder, even if the address was a slip. The alternative is a list of allowed domains.
 - **What if a keeper leaves, or has used their five take-backs?** The folder stays claimed for ever. The app tells the second to talk to the help desk, who can't change it. The alternative is to let staff ask a keeper again, or ask someone new once the keeper's account is disabled.
 - **Does a deleted folder still hold its place?** Yes. Its path, and any folder around it or inside it, can never be listed. The alternative is to free the path, and count the deleted space apart.
+- **Should one unreadable line still refuse a whole sheet?** It does, with the line's number, if text follows a quoted cell that has a doubled quote, as in `"a""b" c`, or if the line has over 200 cells. Only an open quote was to be read differently. The alternative is to skip those lines too.
 
 ## Rules that always hold
 
@@ -40,7 +41,7 @@ The brief is silent on these. Each says what the app does until the owner decide
 - The app never touches a disk. "Deleted" is the help desk's record of what they did, and a deleted folder still counts as released.
 - Sizes need a unit. GB and TB count in thousands, while G, T, GiB and TiB count in 1,024s, as `du -h` does. Each is rounded up to a megabyte, and is shown in thousands, to three digits, though a correction shows every digit. A folder can have up to 100 PB, in any unit and with any number of decimal places.
 - A path starts with a slash and has no "..". Paths are compared by their spelling, so the app can't tell that a link leads to a folder that's already listed.
-- An import has up to 5,000 lines and 16 MB. A wrong line is skipped, and the rest are listed together. But the whole sheet is refused, with a line's number, if a quote there is never closed or runs on over what looks like another folder's line. If two columns have the same heading, the first is read.
+- An import has up to 5,000 lines and 16 MB. A wrong line is skipped, and the rest are listed together. Each line is read by itself, and a cell never runs over a line's end. A line that ends inside a quoted cell is skipped, with that reason, and if that's the headings, the sheet is refused. If two columns have the same heading, the first is read.
 - Two people are the same when their email addresses are, apart from capitals. Someone who has two addresses counts as two people, even ann@ and ann+x@, so a referral to their other one doesn't orphan the folder. Names aren't checked, so only the address on a trail says who answered.
 - Someone stays on a trail, and can read it, after the question has moved on.
 - The help desk can ask someone new about a folder that's waiting, orphaned, or released but not yet deleted.

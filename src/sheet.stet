@@ -26,68 +26,93 @@ pub data Line { number: Int, path: Text, outcome: Outcome }
 
 type BadCell { reason: Text }
 
+// Each line is read by itself, so a stray quote such as a ditto mark can't take in the next one.
 // Fails if the sheet can't be read at all. A line that's wrong is only refused by itself.
 pub fn read(text: Str) -> List<Line> {
-  read_lines(text) catch csv.ParseError(problem) {
-    fail calls.invalid("Line {problem.line} can't be read: {problem.kind.message()}.")
-  }
-}
+  // An old Mac ends a line with CR alone, and some programs double the CR of a CR LF.
+  plain = text.replace("\r\r\n", "\n").replace("\r\n", "\n").replace("\r", "\n")
+  typed_lines = plain.lines()
+  top = typed_lines.find_where(typed => not typed.is_empty()) else 0
+  heading_line = typed_lines.get(top) else ""
+  separator = separator_in(heading_line) else csv.guess_separator(plain)
+  columns = columns_in(heading_line, top + 1, separator)
 
-fn read_lines(text: Str) -> List<Line> {
-  separator = separator_of(text)
-  repaired = csv.repair(text, separator, leniency)
-  typed_lines = repaired.lines()
-  var rows = csv.reader(repaired, separator), lines = List<Line>()
-  rows.max_cells = 200
-  columns = if rows.next() { rows.row.map(column_name) } else { [] }
-  if required_columns.first_where(name => not columns.has(name)) is some(missing) {
-    fail calls.invalid("The first line has to name the columns, and it has no “{missing}”.")
-  }
-
-  check_quotes(rows, typed_lines, separator, most_folders: 0)
-  while rows.next() {
-    check_quotes(rows, typed_lines, separator, most_folders: 1)
-    if rows.row.all(cell => cell.is_blank()) { continue }
-    if lines.size == max_lines {
+  var lines = List<Line>()
+  for index in top + 1..typed_lines.size {
+    (typed, number) = (typed_lines[index], index + 1)
+    if typed.is_empty() { continue }
+    lines.push(read_line(typed, number, separator, columns) else continue)
+    if lines.size > max_lines {
       fail calls.invalid("Import up to {max_lines.with_commas()} folders at a time.")
     }
-
-    row = Row { columns, cells: rows.row }
-    outcome = Outcome.ready(row.to_folder()) catch bad { :refused(bad.reason) }
-    lines.push(Line { number: rows.line, path: row.cell("path"), outcome })
   }
 
   lines
 }
 
+fn columns_in(typed: Str, number: Int, separator: csv.Separator) -> List<Text> {
+  cells = cells_in(typed, number, separator)
+    else fail calls.invalid("Line {number} can't be read: it ends inside a quoted cell.")
+  columns = cells.map(column_name)
+  if required_columns.first_where(name => not columns.has(name)) is some(missing) {
+    fail calls.invalid("The first line has to name the columns, and it has no “{missing}”.")
+  }
+
+  columns
+}
+
+// Returns none if its cells are all blank.
+fn read_line(typed: Str, number: Int, separator: csv.Separator, columns: [Text]) -> Line? {
+  cells = cells_in(typed, number, separator) else return Line {
+    number,
+    path: likely_path(typed, separator, columns),
+    outcome: :refused("This line ends inside a quoted cell. A cell can't have a line break."),
+  }
+
+  if cells.all(cell => cell.is_blank()) { return none }
+  row = Row { columns, cells }
+  outcome = Outcome.ready(row.to_folder()) catch bad { :refused(bad.reason) }
+  Line { number, path: row.cell("path"), outcome }
+}
+
+// Returns none if the line ends inside a quoted cell.
+fn cells_in(typed: Str, number: Int, separator: csv.Separator) -> List<Text>? {
+  repaired = csv.repair(typed, separator, leniency)
+  var rows = csv.reader(repaired, separator)
+  rows.max_cells = 200
+  _ = rows.next() catch problem {
+    // The reader stops at a line's first fault, which may come before its open quote.
+    if ends_in_quotes(typed, separator) { return none }
+    fail calls.invalid("Line {number} can't be read: {problem.kind.message()}.")
+  }
+
+  rows.row
+}
+
+fn ends_in_quotes(typed: Str, separator: csv.Separator) -> Bool {
+  var repairer = csv.Repairer(separator, leniency, typed.size), repaired = List<u8>()
+  repairer.add("{typed}\n", edit repaired)
+  repairer.is_in_quotes()
+}
+
+// What's under the heading "path" if quotes are ignored. It's only shown, and never listed.
+fn likely_path(typed: Str, separator: csv.Separator, columns: [Text]) -> Text {
+  for position, cell in typed.split(separator) {
+    if columns.get(position) == "path" { return unicode.trim(cell) }
+  }
+
+  ""
+}
+
 const separators: List<csv.Separator> = [',', '\t', ';', '|']
 
 // The headings settle it. A guess also goes by the rows, whose cells may be full of commas.
-fn separator_of(text: Str) -> csv.Separator {
-  first_line = text.trim().cut('\n').0.replace("\"", "")
-  fitting = separators.first_where(separator => {
-    columns = first_line.split(separator).list().map(column_name)
+fn separator_in(heading_line: Str) -> csv.Separator? {
+  unquoted = heading_line.replace("\"", "")
+  separators.first_where(separator => {
+    columns = unquoted.split(separator).list().map(column_name)
     required_columns.all(name => columns.has(name))
   })
-
-  fitting else csv.guess_separator(text)
-}
-
-// A stray quote, such as a ditto mark, makes one cell of all that comes before the next quote. This
-// fails if the row that was just read has taken in a folder that way.
-fn check_quotes(rows: csv.Reader, typed_lines: [Str], separator: csv.Separator, most_folders: Int) {
-  line_breaks = rows.row.sum(cell => cell.bytes.count(byte => byte == '\n'))
-  spanned = typed_lines[rows.line - 1..rows.line + line_breaks]
-  if spanned.count(typed => looks_like_folder(typed, separator)) > most_folders {
-    fail calls.invalid(
-      "Line {rows.line} can't be read: its quote runs on over another folder's line."
-    )
-  }
-}
-
-fn looks_like_folder(line: Str, separator: csv.Separator) -> Bool {
-  cells = line.split(separator).list()
-  cells.size >= required_columns.size and cells.any(cell => unicode.trim(cell).starts_with("/"))
 }
 
 fn column_name(heading: Str) -> Text { unicode.trim(heading).lower_ascii().replace(" ", "_") }

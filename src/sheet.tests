@@ -16,7 +16,7 @@ test "columns are found by name, in any order, with commas or tabs" {
 }
 
 test "commas in the cells of a pasted sheet aren't taken for its separator" {
-  cell = "\"Tides, waves, wind\nand rain, 2019, 2020\""
+  cell = "\"Tides, waves, wind and rain, 2019, 2020\""
   text = "path\tdescription\tsize\temail\n/a\t{cell}\t1G\ta@b.org\n/b\t{cell}\t1G\ta@b.org"
   expect read(text).map(line => line.outcome is :ready(_)) == [true, true]
 }
@@ -52,11 +52,12 @@ test "a line is refused if its description or its name is too long, and not cut 
 
 test "blank lines are skipped, and the rest keep their numbers" {
   expect read("path,size,email\r\n\r\n,,\r\n/a,1G,a@b.org\r\n").map(line => line.number) == [4]
+  text = "\npath,size,email\n\n/a,1G,a@b.org\n".replace("\n", each("\n", "\r", "\r\n", "\r\r\n"))
+  expect read(text).map(line => line.number) == [4]
 }
 
-test "a sheet is refused if it lacks a column, has an open quote or is too long" {
+test "a sheet is refused if it lacks a column or is too long" {
   expect read(each("", "/ocean,1 TB,ann@example.com")) fails e and e.message.contains("no “path”")
-  expect read("path,size,email\n\"/ocean,1 TB") fails e and e.message.starts_with("Line 2 can't")
   expect read("path,size,email\n" + "x\n".repeat(5_000)).size == 5_000
   expect read("path,size,email\n" + "x\n".repeat(5_001)) fails e
     and e.message == "Import up to 5,000 folders at a time."
@@ -82,14 +83,35 @@ test "a quoted cell after a blank one stays in its column" {
 
 test "two ditto marks don't hide the folder between them, or give its size and user to another" {
   text = "path,description,size,email\n/a,\",1G,ann@b.org\n/b,\",9T,bo@b.org"
-  expect read(text) fails e
-    and e.message == "Line 2 can't be read: its quote runs on over another folder's line."
+  expect read(text) == [
+    Line { number: 2, path: "/a", outcome: :refused(open_quote) },
+    Line { number: 3, path: "/b", outcome: :refused(open_quote) },
+  ]
+}
+
+test "a line that ends inside a quoted cell is skipped, whatever else is wrong with it" {
+  line = each(`"`, `"/ocean,1 TB`, `/ocean, "1 TB`, `"a""b" c,"open`, ",".repeat(300) + `"`)
+  expect outcome_of(line) == :refused(open_quote)
+}
+
+test "a cell can't have a line break" {
+  lines = read(
+    "path,size,email,description\n/a,1G,a@b.org,\"Tides{each("\n", "\r")}waves\"\n/b,1G,a@b.org"
+  )
+  expect lines.map(line => (line.number, line.outcome is :ready(_)))
+    == [(2, false), (3, false), (4, true)]
+}
+
+test "a sheet is refused, with the line's number, if a closed quote can't be read" {
+  expect read("path,size,email,name\n\n" + `/a,1G,a@b.org,"a""b" c` + each("", `,"d"`)) fails e
+    and e.message == "Line 3 can't be read: there's text after a cell's closing quote."
 }
 
 test "a quote in the headings doesn't hide the first folder" {
   expect read("path,size,email,\"Notes\n/a,1G,a@b.org,\"\n/b,1G,a@b.org") fails e
-    and e.message == "Line 1 can't be read: its quote runs on over another folder's line."
-  expect read("path,size,email,\"Other\nnotes\"\n/a,1G,a@b.org").map(line => line.number) == [3]
+    and e.message == "Line 1 can't be read: it ends inside a quoted cell."
+  expect read("\npath,size,email,\"Other\nnotes\"\n/a,1G,a@b.org") fails e
+    and e.message == "Line 2 can't be read: it ends inside a quoted cell."
 }
 
 // What people write in a description, and what it's read as. That's none if its quote is left open.
@@ -157,13 +179,13 @@ test "each line is read as its own folder or skipped for its own fault, whatever
   }
 }
 
-test "a sheet that a spreadsheet saved is read whole, whatever its cells have in them" (
+test "a sheet that a spreadsheet saved is read whole, if no cell has a line break" (
   descriptions: List<(Remark, Remark)>,
 ) {
   position = each(0..4)
   inner = each(",", "\t", ";", "|")
   written = descriptions.map(((first, second)) => {
-    [first.typed, "a", "b\n{second.typed}", "c", "d"].join(inner)
+    [first.typed, "a", "b {second.typed}", "c", "d"].join(inner)
   })
 
   var out = csv.Writer.for_programs(each(',', '\t', ';', '|'))
@@ -184,7 +206,7 @@ test "any text is read or refused without a panic" (text: Text) {
 
 type Mark = quote | comma | return_key | line_feed | slash | byte_order
 
-// Random text seldom has a quoted cell, and the reader and `lines` have to agree on line breaks.
+// Random text seldom has a quoted cell.
 test "any run of quotes and line breaks is read or refused without a panic" (marks: List<Mark>) {
   body = marks.map(mark => ["\"", ",", "\r", "\n", "/", "\u{feff}"][Int(mark)]).join("")
   _ = read("path,size,email\n{each(body, "\"{body.replace("\"", "")}\"")}") catch _ { return }
