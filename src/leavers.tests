@@ -1,0 +1,96 @@
+// What becomes of a folder whose keeper has left.
+import tasks
+import server/scenarios { TestClient }
+import ./account { joined, signed_in }
+import ./answers { reply, seen_by, status_of }
+import ./desk { redirect, take_back }
+import ./folders
+import ./listing { listed }
+import ./main { play }
+import ./overview
+import ./people { invited, set_account_disabled }
+import ./trail { person }
+
+with scenarios
+
+fn waiting_and_claimed(desk: TestClient) -> (Int, Int) {
+  totals = desk.send(Server.overview.get()).totals
+  (totals.waiting.megabytes, totals.claimed.megabytes)
+}
+
+test "staff can ask someone else about a claimed folder only while its keeper is disabled" {
+  play(() => {
+    (desk, bo) = (signed_in("admin"), joined("bo"))
+    (a, b) = (listed(desk, "/p/a", "bo", "5 TB"), listed(desk, "/p/b", "bo", "1 TB"))
+    reply(bo, a, :keep)
+    reply(bo, b, :keep)
+    expect redirect(desk, a, "cy") fails e and e.message.contains("bo is keeping this folder")
+
+    set_account_disabled(desk, "bo", true)
+    expect waiting_and_claimed(desk) == (0, 6_000_000)
+    redirect(desk, a, "cy")
+    expect waiting_and_claimed(desk) == (5_000_000, 1_000_000)
+
+    set_account_disabled(desk, "bo", false)
+    expect redirect(desk, b, "cy") fails e and e.message.contains("bo is keeping this folder")
+    returned = signed_in("bo")
+    shown = returned.send(Server.folders.one(a))
+    expect shown.steps.size == 3 and shown.standing == :waiting(person("cy"))
+    expect reply(returned, a, :keep) fails e and e.message == "Only cy can answer now."
+    expect take_back(returned, a) fails e and e.kind is :forbidden
+  })
+}
+
+test "a keeper's account is found whether they joined, were invited or were the first admin" {
+  play(() => {
+    (desk, _, _) = (invited("di", :admin).0, joined("Bo"), invited("cy"))
+    keeper = each("bo", "cy", "admin")
+    id = listed(desk, "/p/a", keeper)
+    reply(signed_in(keeper), id, :keep)
+    set_account_disabled(desk, keeper, true)
+    redirect(desk, id, "ann")
+    expect status_of(desk, id) == :waiting
+  })
+}
+
+test "the new question can't go to the disabled keeper, or to whoever asks it" {
+  play(() => {
+    desk = signed_in("admin")
+    id = listed(desk, "/p/a", "bo")
+    reply(joined("bo"), id, :keep)
+    set_account_disabled(desk, "bo", true)
+    expect redirect(desk, id, "bo") fails e
+      and e.message == "bo's account is disabled, so ask someone else."
+    expect redirect(desk, id, "admin+x") fails e and e.message.contains("to yourself")
+  })
+}
+
+test "a screen that's behind can't overrule a keeper who has been enabled again" {
+  play(() => {
+    desk = signed_in("admin")
+    id = listed(desk, "/p/a", "bo")
+    reply(joined("bo"), id, :keep)
+    set_account_disabled(desk, "bo", true)
+    asking = Server.desk.ask(seen_by(desk, id), person("cy"), "")
+    set_account_disabled(desk, "bo", false)
+    expect desk.send(asking) fails e and e.message.contains("bo is keeping this folder")
+  })
+}
+
+test "if a keeper is enabled as someone else is asked, the folder is as the reply says" {
+  play(() => {
+    (desk, clerk, (bo, bo_id)) = (signed_in("admin"), invited("clerk", :staff).0, invited("bo"))
+    id = listed(desk, "/p/a", "bo")
+    reply(bo, id, :keep)
+    set_account_disabled(desk, "bo", true)
+    seen = seen_by(desk, id)
+    statuses = simulate(only: [], () => tasks.map_index(2, i => if i == 0 {
+      desk.post_call(Server.people.set_disabled(bo_id, false)).status()
+    } else {
+      clerk.post_call(Server.desk.ask(seen, person("cy"), "")).status()
+    }))
+
+    expect statuses[0] == 200
+    expect (statuses[1], status_of(desk, id)) is (200, :waiting) | (403, :claimed)
+  })
+}
