@@ -17,7 +17,8 @@ pub data Model {
 
 fn is_staff(who: Who) -> Bool { who is :desk | :clerk }
 
-pub fn Model.allows(self, who: Who, attempt: Try) -> Bool {
+// `disabled` is whoever's account is disabled at the time.
+pub fn Model.allows(self, who: Who, attempt: Try, disabled: Who? = none) -> Bool {
   if @is_deleted { return false }
   match attempt {
     :keep | :release | :refer(_) => @status == :waiting and who == @holder
@@ -26,7 +27,7 @@ pub fn Model.allows(self, who: Who, attempt: Try) -> Bool {
     :delete => is_staff(who) and @status == :released
     :ask(lead) => is_staff(who)
       and lead != who
-      and @status != :claimed
+      and (@status != :claimed or (disabled == @holder and lead != @holder))
       and (@status, @holder) != (:waiting, lead)
   }
 }

@@ -14,7 +14,7 @@ import ./listing { listed, new_folder }
 import ./main { play }
 import ./model { Model, Try, Who }
 import ./overview
-import ./people { invited }
+import ./people { invited, set_account_disabled }
 import ./totals { Tally }
 import ./trail { person }
 import ./waiting
@@ -33,6 +33,7 @@ type Action =
   | list(Place)
   | import_line(Place)
   | step(Place, Try)
+  | ask_in_absence(Place, absent: Who?, lead: Who)
   | resize(Place)
   | remove(Place)
   | crash
@@ -73,16 +74,30 @@ fn Survey.list(edit self, place: Place, is_import: Bool) {
 }
 
 // The help desk's steps are tried by the help desk, and the rest by whoever has the question.
-fn Survey.step(edit self, place: Place, attempt: Try) {
+fn Survey.step(edit self, place: Place, attempt: Try, disabled: Who? = none) {
   var folder = @folders.get(place) else return
   who: Who = if attempt is :ask(_) | :delete { :desk } else { folder.trail.holder }
-  is_allowed = folder.trail.allows(who, attempt)
+  is_allowed = folder.trail.allows(who, attempt, disabled)
   expect (send_step(@client(who), folder.id, attempt) succeeds) == is_allowed
   if not is_allowed { return }
 
   folder.trail.apply(attempt)
   if attempt is not :ask(_) { folder.is_answered = true }
   @folders[place] = folder
+}
+
+// The help desk asks a lead while someone's account is disabled. If `absent` is none, that's
+// whoever has the folder.
+fn Survey.ask_in_absence(edit self, place: Place, absent: Who?, lead: Who) {
+  who = absent else @folders.get(place)?.trail.holder else return
+  if who == :desk { return }  // They couldn't sign in to ask.
+
+  admin = signed_in("admin")
+  set_account_disabled(admin, who.name, true)
+  @check_statuses()
+  @step(place, :ask(lead), disabled: who)
+  set_account_disabled(admin, who.name, false)
+  @clients[Int(who)] = signed_in(who.name)
 }
 
 fn send_step(client: TestClient, id: Str, attempt: Try) {
@@ -168,6 +183,7 @@ fn run_survey(actions: [Action]) {
         :list(place) => survey.list(place, false)
         :import_line(place) => survey.list(place, true)
         :step(place, attempt) => survey.step(place, attempt)
+        :ask_in_absence(place, absent, lead) => survey.ask_in_absence(place, absent, lead)
         :resize(place) => survey.resize(place)
         :remove(place) => survey.remove(place)
         :crash => {
@@ -185,6 +201,14 @@ fn run_survey(actions: [Action]) {
 test "any survey's figures and lists are the model's" (actions: Actions) {
   set_time_limit(5m)
   run_survey(actions)
+}
+
+test "an absence lets staff ask what the model says, wherever the folder stands" {
+  answer: Try = each(:keep, :release, :refer(:bo), :refer(:ann))
+  run_survey([
+    :step(:left, answer),
+    :ask_in_absence(:left, each(Who.ann, Who.bo), each(Who.ann, Who.cy)),
+  ])
 }
 
 // Random actions seldom get this far.
