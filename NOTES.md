@@ -9,7 +9,6 @@ The brief is silent on these. Each says what the app does until the owner decide
 - **Can an answer be taken back?** "Keep it" and "It can go" can, by whoever said so, until the folder is deleted. They're then being asked again. A referral can't, since the question is now someone else's.
 - **What if someone knows of nobody to ask?** They name themselves. They're on the trail, so the folder is orphaned. There's no fourth answer.
 - **May a question go outside the university?** Yes, to any address. Whoever reads that mailbox can join, read the trail and release the folder, even if the address was a slip. The alternative is a list of allowed domains.
-- **What if a keeper leaves, or has used their five take-backs?** The folder stays claimed for ever. The app tells the second to talk to the help desk, who can't change it. The alternative is to let staff ask a keeper again, or ask someone new once the keeper's account is disabled.
 - **Does a deleted folder still hold its place?** Yes. Its path, and any folder around it or inside it, can never be listed. The alternative is to free the path, and count the deleted space apart.
 - **Should one unreadable line still refuse a whole sheet?** It does, with the line's number, if text follows a quoted cell that has a doubled quote, as in `"a""b" c`, or if the line has over 200 cells. Only an open quote was to be read differently. The alternative is to skip those lines too.
 
@@ -30,7 +29,7 @@ The brief is silent on these. Each says what the app does until the owner decide
 4. Each folder's size is counted under exactly one status: waiting, claimed, released or orphaned.
 5. No space is listed twice. A folder can't be listed if it's already there, is inside one that is, or contains one.
 6. A trail is never rewritten. Each step is added at its end, in the name of whoever took it.
-7. A claimed folder stays claimed until its keeper takes that back.
+7. A claimed folder stays claimed until its keeper takes that back, or staff ask someone else while the keeper's account is disabled.
 8. Only a released folder can be recorded as deleted, and its trail ends there.
 9. Nobody on the help desk can name themselves as the person to ask, whether they list a folder, import it or redirect its question. For this rule alone, anything from a `+` up to the `@` is ignored, in both addresses. Staff can still be referred to or asked by a colleague, and can answer about a folder that they listed as their own before this rule.
 10. A folder's path never changes, and once anyone has answered, the folder can't be taken off the list.
@@ -45,6 +44,7 @@ The brief is silent on these. Each says what the app does until the owner decide
 - Two people are the same when their email addresses are, apart from capitals. Someone who has two addresses counts as two people, even ann@ and ann+x@, so a referral to their other one doesn't orphan the folder. Names aren't checked, so only the address on a trail says who answered.
 - Someone stays on a trail, and can read it, after the question has moved on.
 - The help desk can ask someone new about a folder that's waiting, orphaned, or released but not yet deleted.
+- While a keeper's account is disabled, the folder's screen tells staff so, and they can ask anyone but that keeper or themselves. The new step tells everyone on the trail why. Disabling changes no status by itself, and enabling the account again undoes no step.
 - A correction that changes a released folder's size, description or last-used date puts the question back to whoever released it, even if that's who corrected it. They're mailed as for a new question, and it costs them no take-back. The form warns of this, and the trail shows who corrected it and when, with each changed value before and after. Any other folder that isn't deleted is corrected with no step, and a correction that changes nothing does nothing.
 - An answer is refused if the folder's details or its trail have changed since the person saw them.
 - Whoever is asked gets one mail for all their open questions, which names the 20 largest, and at most one every ten minutes. Two reminders follow, a week apart, while any is unanswered. A new question starts them over, but taking an answer back sends nothing. If the relay is down, one mail waits for it, however long that takes, and the ten minutes or the week count from when that leaves. Notes are never mailed.

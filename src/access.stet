@@ -6,6 +6,7 @@ import server/backend { Staff, Tx, User }
 import server/private_rows { Private }
 import ../share/person { Person }
 import ./folder { Folder }
+import ./leavers
 import ./mailbox
 import ./roles { Role }
 import ./state { State }
@@ -108,6 +109,8 @@ pub fn all_folders(db: State, staff: Staff) -> List<(Text, Folder)> {
   visible_folders(db, Viewer { person: owner_of(db, staff.id), is_staff: true })
 }
 
+pub fn may_know_who_is_disabled(viewer: Viewer) -> Bool { viewer.is_staff }
+
 // ## Doing
 
 // Each change of mind adds to the trail, which one person could otherwise grow without end.
@@ -117,7 +120,7 @@ pub type Action = answer | take_back | redirect | record_deletion | correct | re
 
 // Returns why the viewer may not do this, or none if they may. The page asks too, so that it offers
 // only what the server would allow.
-pub fn refusal(viewer: Viewer, trail: Trail, action: Action) -> Text? {
+pub fn refusal(viewer: Viewer, trail: Trail, is_keeper_disabled: Bool, action: Action) -> Text? {
   // The rules would all hold if every answer were refused, so this says exactly who may answer.
   claim if action is :answer { (result is none) == (trail.asked() == viewer.person.email) }
 
@@ -135,7 +138,8 @@ pub fn refusal(viewer: Viewer, trail: Trail, action: Action) -> Text? {
       "You've taken back your answer too often. Talk to the help desk."
     (:take_back, :claimed(by) | :released(by)) if by.email == me => none
     (:take_back, _) => "Only whoever kept or released a folder can take that back."
-    (:redirect, :claimed(by)) => "{by.name} is keeping this folder, and only they can change that."
+    (:redirect, :claimed(by)) if not is_keeper_disabled =>
+      "{by.name} is keeping this folder, and only they can change that."
     (:redirect, _) => none
     (:record_deletion, :released(_)) => none
     (:record_deletion, _) => "Only a released folder can be recorded as deleted."
@@ -144,17 +148,21 @@ pub fn refusal(viewer: Viewer, trail: Trail, action: Action) -> Text? {
   }
 }
 
+// What the viewer may do whether or not a keeper's account is disabled.
 pub fn allowed(viewer: Viewer, trail: Trail) -> List<Action> {
-  Action.all.filter(action => refusal(viewer, trail, action) is none)
+  Action.all.filter(action => refusal(viewer, trail, is_keeper_disabled: false, action) is none)
 }
 
-fn permit(viewer: Viewer, trail: Trail, action: Action) {
-  if refusal(viewer, trail, action) is some(reason) { fail calls.forbidden(reason) }
+fn permit(viewer: Viewer, trail: Trail, is_keeper_disabled: Bool, action: Action) {
+  if refusal(viewer, trail, is_keeper_disabled, action) is some(reason) {
+    fail calls.forbidden(reason)
+  }
 }
 
-pub fn find_for(db: State, viewer: Viewer, id: Str, action: Action) -> Folder {
+pub fn find_for(db: State, tx: Tx, id: Str, action: Action) -> Folder {
+  viewer = author(db, tx)
   found = find(db, viewer, id)
-  permit(viewer, found.trail, action)
+  permit(viewer, found.trail, leavers.is_keeper_disabled(tx.members, found.trail), action)
   found
 }
 
@@ -172,8 +180,8 @@ table action_for(move: Move) -> Action {
   :correct(_)                    => :correct
 }
 
-pub fn permit_move(viewer: Viewer, trail: Trail, move: Move) {
-  permit(viewer, trail, action_for(move))
+pub fn permit_move(viewer: Viewer, trail: Trail, is_keeper_disabled: Bool, move: Move) {
+  permit(viewer, trail, is_keeper_disabled, action_for(move))
   :ask(lead) = move else return
 
   if not may_name(viewer, lead) {
@@ -182,5 +190,9 @@ pub fn permit_move(viewer: Viewer, trail: Trail, move: Move) {
 
   if trail.standing() is :waiting(asked) and asked.email == lead.email {
     fail calls.invalid("{asked.name} is already being asked.")
+  }
+
+  if trail.standing() is :claimed(keeper) and keeper.email == lead.email {
+    fail calls.invalid("{keeper.name}'s account is disabled, so ask someone else.")
   }
 }

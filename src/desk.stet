@@ -2,6 +2,7 @@
 import calls { Seen }
 import server/backend { Staff, Tx }
 import ../share/person { Person }
+import ./leavers
 import ./mailbox
 import ./roles { Role }
 import ./shown { Version }
@@ -22,13 +23,19 @@ export mutation ask(
     steps.is_recorded(old db, db, old tx, seen.value, :ask(lead), note)
   }
 
-  // Staff can ask anyone else about any folder that isn't kept or deleted.
+  // Staff can ask anyone else about any folder that isn't deleted, unless it has a keeper whose
+  // account isn't disabled.
   claim succeeds
     == (old tx.role >= Role.staff.rank()
       and (old db).folder(seen.value.id) is some(was)
       and seen.value.describes(was)
-      and was.trail.standing() is :waiting(_) | :orphaned | :released(_)
-      and lead.email != was.trail.asked()
+      and match was.trail.standing() {
+        :waiting(asked) => lead.email != asked.email
+        :claimed(keeper) =>
+          lead.email != keeper.email and leavers.is_disabled(old tx.members, keeper)
+        :orphaned | :released(_) => true
+        :deleted => false
+      }
       and (old db).accounts.row(old tx.user_id) is some(caller)
       and not mailbox.is_same(caller.email, lead.email))
 

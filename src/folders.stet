@@ -2,8 +2,9 @@
 import calls
 import server/backend { User }
 import ./access
+import ./leavers
 import ./shown { ShownFolder }
-import ./state { State }
+import ./state { State, database }
 import ./summary { Summary }
 
 export query one(user: User, db: State, id: Text) -> ShownFolder {
@@ -19,6 +20,15 @@ export query one(user: User, db: State, id: Text) -> ShownFolder {
 
   viewer = access.viewer_for(db, user)
   ShownFolder(viewer, id, access.find(db, viewer, id))
+}
+
+// This is apart from `one`, since a query that takes the State can't read who is disabled. Only
+// staff are told, and anyone else gets false.
+export query is_keeper_disabled(user: User, id: Text) -> Bool {
+  viewer = access.viewer_for(database.state(), user)
+  found = access.find(database.state(), viewer, id)
+  access.may_know_who_is_disabled(viewer)
+    and leavers.is_keeper_disabled(database.members(), found.trail)
 }
 
 export query my_questions(user: User, db: State) -> List<ShownFolder> {

@@ -1,6 +1,7 @@
 // What becomes of a folder whose keeper has left.
 import tasks
-import server/scenarios { TestClient }
+import test_tabs { css }
+import server/scenarios { TestClient, becomes_true }
 import ./account { joined, signed_in }
 import ./answers { reply, seen_by, status_of }
 import ./desk { redirect, take_back }
@@ -38,6 +39,36 @@ test "staff can ask someone else about a claimed folder only while its keeper is
     expect shown.steps.size == 3 and shown.standing == :waiting(person("cy"))
     expect reply(returned, a, :keep) fails e and e.message == "Only cy can answer now."
     expect take_back(returned, a) fails e and e.kind is :forbidden
+  })
+}
+
+test "the folder's screen tells staff that its keeper is disabled, and so does the new step"
+    with test_tabs {
+  play(() => {
+    (desk, ann) = (signed_in("admin"), joined("ann"))
+    id = listed(desk, "/p/a", "ann")
+    reply(ann, id, :refer(person("bo")))
+    reply(joined("bo"), id, :keep)
+    (office, as_ann_saw_it) = (desk.open_tab("/folders/{id}"), ann.send(Server.folders.one(id)))
+    expect office.count(css(".alert")) == 0 and not office.is_visible("Ask someone new")
+
+    set_account_disabled(desk, "bo", true)
+    expect ann.send(Server.folders.one(id)) == as_ann_saw_it
+    expect not ann.send(Server.folders.is_keeper_disabled(id))
+    notice = "bo is keeping this folder, but their account is disabled. You can ask someone new."
+    expect becomes_true(15s, () => office.is_visible(notice))
+    office.click("Ask someone new")
+    office.type("Their name", "Cy")
+    office.type("Their email", "cy@example.com")
+    office.click("Ask them")
+    expect not office.is_visible(notice)
+
+    redirect(desk, id, "di")
+    set_account_disabled(desk, "bo", false)
+    expect ann.open_tab("/folders/{id}").texts(css(".timeline p"))[3..] == [
+      "The help desk (Admin) asked Cy, since bo's account was disabled",
+      "The help desk (Admin) asked di",
+    ]
   })
 }
 

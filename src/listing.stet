@@ -11,7 +11,7 @@ import ./question_mail
 import ./roles { Role }
 import ./shown { Details, Version }
 import ./state { State }
-import ./trail { Correction, Step, Trail }
+import ./trail { Correction, Move, Step, Trail }
 
 pub data NewFolder { path: FolderPath, details: Details, last_user: Person }
 
@@ -64,17 +64,15 @@ export mutation correct(
     }
   }
 
-  author = access.author(db, tx)
-  saved = access.find_for(db, author, id, :correct)
+  saved = access.find_for(db, tx, id, :correct)
   Details { size, description, last_used } = change.over(Details(saved))
   var corrected = Folder { ..saved, megabytes: size.megabytes, description, last_used }
   (before, after) = (saved.details(), corrected.details())
   if after == before { return Details(saved) }
 
   if saved.trail.standing() is :released(releaser) {
-    correction = Correction { releaser, before, after }
-    corrected.trail =
-      saved.trail.then(Step { by: author.person, at: tx.now, move: :correct(correction) })
+    move = Move.correct(Correction { releaser, before, after })
+    corrected.trail = saved.trail.then(Step { by: access.author(db, tx).person, at: tx.now, move })
     question_mail.schedule(edit db, tx, releaser.email)
   }
 
@@ -93,7 +91,7 @@ export mutation remove(_: Staff, edit db: State, edit tx: Tx, seen: Seen<Version
   }
 
   id = seen.value.id
-  saved = access.find_for(db, access.author(db, tx), id, :remove)
+  saved = access.find_for(db, tx, id, :remove)
   seen.check_unchanged(Version(id, saved))
   db.remove_folder(id)
 }

@@ -59,13 +59,15 @@ table move_for(attempt: Try) -> Move {
 }
 
 // A try with no `Who` is by whoever has the question, since few would get anywhere otherwise.
-test "a trail allows and becomes what the model says" (tries: List<(Who?, Try)>) {
+test "a trail allows and becomes what the model says" (tries: List<(Who?, Try, Bool)>) {
   var model = Model {}, real = passed_along(["ann"])
-  for (by, attempt) in tries {
+  for (by, attempt, is_holder_disabled) in tries {
+    disabled: Who? = if is_holder_disabled { model.holder } else { none }
     who = by else model.holder
     viewer = viewer_named(who.name, is_staff(who))
-    is_refused = access.permit_move(viewer, real, move_for(attempt)) fails _
-    expect is_refused != model.allows(who, attempt)
+    is_keeper_disabled = is_holder_disabled and model.status == :claimed
+    is_refused = access.permit_move(viewer, real, is_keeper_disabled, move_for(attempt)) fails _
+    expect is_refused != model.allows(who, attempt, disabled)
     if is_refused { continue }
 
     model.apply(attempt)

@@ -1,7 +1,9 @@
 // What no change to a folder may do. `State.rules` holds every mutation and job to these. They're
 // worded apart from access.stet, which decides what to allow, so that one slip can't fool both.
 import email { Email }
+import server/members { Members }
 import ./folder { Folder }
+import ./leavers
 import ./mailbox
 import ./trail { Step }
 
@@ -56,11 +58,16 @@ pub fn Change.records_corrections_truly(self) -> Bool {
     and (correction.before, correction.after) == (was.details(), now.details())
 }
 
-// Nobody else can overrule a keeper, and nobody can take back what another person said.
-pub fn Change.leaves_answers_to_their_givers(self) -> Bool {
+// Nobody can take back what another person said. A keeper is overruled only by a question to
+// someone else, while their account is disabled.
+pub fn Change.leaves_answers_to_their_givers(self, everyone: Members) -> Bool {
   step = @new_step() else return true
   match @was?.trail.standing() {
-    some(:claimed(keeper)) => step.move is :take_back and @is_by(keeper.email)
+    some(:claimed(keeper)) => match step.move {
+      :take_back => @is_by(keeper.email)
+      :ask(lead) => lead.email != keeper.email and leavers.is_disabled(everyone, keeper)
+      else => false
+    }
     some(:released(giver)) => step.move is not :take_back or @is_by(giver.email)
     else => step.move is not :take_back
   }

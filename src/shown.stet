@@ -21,6 +21,7 @@ pub data ShownStep {
   note: Note,
   is_dead_end: Bool,
   is_about_self: Bool,
+  disabled_keeper: Text?,  // The name of the keeper whom this step overruled.
 }
 
 pub data ShownFolder {
@@ -28,7 +29,7 @@ pub data ShownFolder {
   status: Status,
   standing: Standing,
   steps: List<ShownStep>,
-  allowed: List<Action>,
+  allowed: List<Action>,  // Staff may also redirect if `folders.is_keeper_disabled` says so.
 }
 
 pub fn Details.new(saved: Folder) -> Details {
@@ -61,7 +62,14 @@ pub fn ShownStep.new(earlier: [Step], step: Step) -> ShownStep {
     note,
     is_dead_end: standing_after(earlier, step) is :orphaned,
     is_about_self: step.subject()?.email == by.email,
+    disabled_keeper: disabled_keeper(earlier, step),
   }
+}
+
+// The rules let a question follow "keep it" only while the keeper's account is disabled.
+fn disabled_keeper(earlier: [Step], step: Step) -> Text? {
+  previous = try earlier.last()
+  if previous.move is :keep and step.move is :ask(_) { previous.by.name } else { none }
 }
 
 // For claims: whether this has the folder's details, its standing and all of its steps, in order.

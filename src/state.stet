@@ -154,9 +154,12 @@ pub State is saved_state.Stored {
     kept_answers = tx.keeps_rule("only the person being asked can answer", by_asked)
     proved require kept_answers
 
-    by_givers = after.all_folders(before, caller, it => it.leaves_answers_to_their_givers())
-    kept_keepers =
-      tx.keeps_rule("only its giver can undo a claim or take back an answer", by_givers)
+    by_givers =
+      after.all_folders(before, caller, it => it.leaves_answers_to_their_givers(tx.members))
+    kept_keepers = tx.keeps_rule(
+      "only its giver can take back an answer, or undo a claim while they're enabled",
+      by_givers,
+    )
     proved require kept_keepers
 
     only_released = after.all_folders(before, caller, it => it.deletes_only_released())

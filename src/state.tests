@@ -11,20 +11,35 @@ fn ocean(trail: Trail, path: Str = "/projects/ocean") -> Folder {
 
 // Returns the rule that stops this edit, to a State whose one folder has this trail. Only "desk" is
 // staff, and "" is a job.
-fn broken_rule(trail: Trail, user_id: Str, make_edit: fn(edit State)) -> Text? {
+fn broken_rule(
+  trail: Trail,
+  user_id: Str,
+  make_edit: fn(edit State),
+  disabled: Str? = none,
+) -> Text? {
   var before = State {}
   for name in ["ann", "bo", "desk"] { before.accounts.put(name, account_of(name)) }
   before.save_folder("1", ocean(trail))
 
   role: Role = if user_id == "desk" { :staff } else { :member }
   var after = copy before, tx = saved_state.fake_tx(user_id, Moment.epoch(), role.rank())
+  if disabled is some(name) {
+    member = members.add_account(edit tx, "{name}@example.com", members.no_password(), database)
+    members.disable(edit tx, member.id, members.allowed_by_app(), database)
+  }
+
   make_edit(edit after)
   saved_state.run_rules(before, after, edit tx)
   tx.broken_rule.map(rule => Text(rule.text()))
 }
 
-fn broken_by_step(trail: Trail, user_id: Str, move: Move) -> Text? {
-  broken_rule(trail, user_id, db => db.save_folder("1", ocean(trail.then(step_by(user_id, move)))))
+fn broken_by_step(trail: Trail, user_id: Str, move: Move, disabled: Str? = none) -> Text? {
+  broken_rule(
+    trail,
+    user_id,
+    db => db.save_folder("1", ocean(trail.then(step_by(user_id, move)))),
+    disabled,
+  )
 }
 
 fn asking_bo() -> Trail { passed_along(["ann", "bo"]) }
@@ -106,13 +121,23 @@ test "a correction is by staff, says what changed, and asks whoever let it go" {
   expect broken_by_correction(asking_bo().then(step_by("bo", :keep)), "desk", honest) == rule
 }
 
-test "only its giver can undo a claim or take back an answer" {
-  rule = "only its giver can undo a claim or take back an answer"
+test "only its giver can take back an answer, or undo a claim while they're enabled" {
+  rule = "only its giver can take back an answer, or undo a claim while they're enabled"
   answered = asking_bo().then(step_by("bo", each(:keep, :release)))
   expect broken_by_step(answered, "bo", :take_back) is none
   expect broken_by_step(answered, each("ann", "desk"), :take_back) == rule
   expect broken_by_step(asking_bo(), "ann", :take_back) == rule
   expect broken_by_step(asking_bo().then(step_by("bo", :keep)), "desk", :ask(person("cy"))) == rule
+}
+
+test "a disabled keeper is overruled only by staff, with a question to someone else" {
+  rule = "only its giver can take back an answer, or undo a claim while they're enabled"
+  kept = asking_bo().then(step_by("bo", :keep))
+  expect broken_by_step(kept, "desk", :ask(person("cy")), disabled: "bo") is none
+  expect broken_by_step(kept, "desk", :ask(person("cy")), disabled: "ann") == rule
+  expect broken_by_step(kept, "desk", each(:ask(person("bo")), :take_back), disabled: "bo") == rule
+  expect broken_by_step(kept, "ann", :ask(person("cy")), disabled: "bo")
+    == "only staff can do the help desk's work"
 }
 
 test "only a released folder is deleted, by staff, and that ends its trail" {

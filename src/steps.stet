@@ -3,6 +3,7 @@ import calls { Seen }
 import server/backend { Tx }
 import ./access
 import ./folder { Folder }
+import ./leavers
 import ./question_mail
 import ./shown { Version }
 import ./state { State }
@@ -14,7 +15,7 @@ pub fn add(edit db: State, edit tx: Tx, seen: Seen<Version>, move: Move, note: N
 
   (viewer, id) = (access.author(db, tx), seen.value.id)
   var saved = access.find(db, viewer, id)
-  access.permit_move(viewer, saved.trail, move)
+  access.permit_move(viewer, saved.trail, leavers.is_keeper_disabled(tx.members, saved.trail), move)
   seen.check_unchanged(Version(id, saved))
 
   saved.trail = saved.trail.then(Step { by: viewer.person, at: tx.now, move, note })

@@ -12,7 +12,7 @@ import ./forms { FormButtons, FormDialog, NoteField, PersonFields }
 
 type Form = ask | record_deletion | take_back | correct
 
-pub view FolderActions(folder: ShownFolder) {
+pub view FolderActions(folder: ShownFolder, is_keeper_disabled: Bool) {
   live path = folder.version.path
   live decision = calls.deciding_on(folder.version)
   var open: Form? = none
@@ -49,7 +49,7 @@ pub view FolderActions(folder: ShownFolder) {
         <Icon name={icons.rotate_ccw}/>"Take back my answer"
       </button>
     }
-    if folder.allowed.has(:redirect) {
+    if folder.allowed.has(:redirect) or is_keeper_disabled {
       <button class.primary={folder.standing is :orphaned} on.click={begin_asking()}>
         <Icon name={icons.user_search}/>"Ask someone new"
       </button>

@@ -12,6 +12,7 @@ import ./trail_map { TrailMap }
 
 view FolderScreen(id: Text) at "/folders/{id}" in Shell {
   live folder = await Server.folders.one(id)
+  live is_keeper_disabled = await Server.folders.is_keeper_disabled(id)
   live version = @folder.version
 
   <title>{@version.path}</title>
@@ -20,9 +21,14 @@ view FolderScreen(id: Text) at "/folders/{id}" in Shell {
       <h1><PathText path={@version.path}/></h1>
       if not @version.details.description.is_blank() { <p>{@version.details.description}</p> }
     </hgroup>
-    <FolderActions folder={@folder}/>
+    <FolderActions folder={@folder} is_keeper_disabled={@is_keeper_disabled}/>
   </header>
   <Facts folder={@folder}/>
+  if @is_keeper_disabled and @folder.standing is :claimed(keeper) {
+    <p class="alert warning" role="status">
+      "{keeper.name} is keeping this folder, but their account is disabled. You can ask someone new."
+    </p>
+  }
   if @folder.allowed.has(:answer) {
     <div class="card stack">
       <h2>"We're asking you. Is this folder still needed?"</h2>

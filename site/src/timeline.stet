@@ -27,7 +27,10 @@ pub view Timeline(steps: [ShownStep]) {
 
 pub view Sentence(step: ShownStep) {
   match step.move {
-    :ask(person) => "The help desk ({step.by}) asked " <b>{person.name}</b>
+    :ask(person) => {
+      "The help desk ({step.by}) asked " <b>{person.name}</b>
+      if step.disabled_keeper is some(keeper) { ", since {keeper}'s account was disabled" }
+    }
     :keep => <b>{step.by}</b> " said to keep it"
     :release => <b>{step.by}</b> " said that it can go"
     :refer(person) => <b>{step.by}</b> <Referral step={step} colleague={person}/>
