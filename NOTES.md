@@ -51,4 +51,4 @@ The brief is silent on these. Each says what the app does until the owner decide
 - Staff can send someone a reminder by hand, unless that person's last mail left in the last 24 hours or is still waiting to. If the relay refused it, they can try again at once. A reminder by hand starts the two weekly ones over.
 - Someone who has been invited can't create an account by themselves, even once the invitation has expired. They can't answer until they use it, or staff send it again or withdraw it.
 - As someone types a name, they're offered only people from trails that they may read.
-- Someone can take back their answer about a folder five times. Their next answer stands.
+- Someone can take back their answer about a folder five times. They can't take back their next one, and the folder's screen tells them that it stands.

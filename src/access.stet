@@ -116,6 +116,13 @@ pub fn may_know_who_is_disabled(viewer: Viewer) -> Bool { viewer.is_staff }
 // Each change of mind adds to the trail, which one person could otherwise grow without end.
 const most_take_backs = 5
 
+// Whether the viewer has kept or released the folder, and has no take-backs left.
+pub fn is_answer_final(viewer: Viewer, trail: Trail) -> Bool {
+  trail.standing() is :claimed(by) | :released(by)
+    and by.email == viewer.person.email
+    and trail.take_backs_by(by.email) >= most_take_backs
+}
+
 pub type Action = answer | take_back | redirect | record_deletion | correct | remove
 
 // Returns why the viewer may not do this, or none if they may. The page asks too, so that it offers
@@ -134,8 +141,8 @@ pub fn refusal(viewer: Viewer, trail: Trail, is_keeper_disabled: Bool, action: A
     (:answer, :waiting(asked)) if asked.email == me => none
     (:answer, :waiting(asked)) => "Only {asked.name} can answer now."
     (:answer, _) => "Nobody is being asked about this folder now."
-    (:take_back, _) if trail.take_backs_by(me) >= most_take_backs =>
-      "You've taken back your answer too often. Talk to the help desk."
+    (:take_back, _) if is_answer_final(viewer, trail) =>
+      "You've taken back your answer too often, so this one stands."
     (:take_back, :claimed(by) | :released(by)) if by.email == me => none
     (:take_back, _) => "Only whoever kept or released a folder can take that back."
     (:redirect, :claimed(by)) if not is_keeper_disabled =>

@@ -5,7 +5,7 @@ import ./account { joined, signed_in }
 import ./answers { Answer, reply, seen_by, status_of }
 import ./listing { listed }
 import ./main { play }
-import ./people { invited }
+import ./people { invited, set_account_disabled }
 import ./trail { Standing, person }
 import ./folders
 
@@ -129,16 +129,29 @@ test "a referral can't be taken back, and nor can the next person's answer" {
   })
 }
 
-test "someone can change their mind five times" {
+test "someone can change their mind five times, and is then told that their answer stands"
+    with test_tabs {
   play(() => {
-    (id, ann) = (listed(signed_in("admin"), "/ocean"), joined("ann"))
+    (desk, ann) = (signed_in("admin"), joined("ann"))
+    (id, answer) = (listed(desk, "/ocean"), each(Answer.keep, Answer.release))
     for _ in 0..5 {
-      reply(ann, id, :keep)
+      reply(ann, id, answer)
+      expect not ann.send(Server.folders.one(id)).is_answer_final
       take_back(ann, id)
     }
 
-    reply(ann, id, :keep)
-    expect take_back(ann, id) fails e and e.message.contains("too often")
+    reply(ann, id, answer)
+    expect take_back(ann, id) fails e
+      and e.message == "You've taken back your answer too often, so this one stands."
+    notice = "You've used all your take-backs, so your answer stands."
+    expect ann.open_tab("/folders/{id}").is_visible(notice)
+    expect not desk.open_tab("/folders/{id}").is_visible(notice)
+
+    // It no longer stands once the question is someone else's.
+    set_account_disabled(desk, "ann", true)
+    redirect(desk, id, "bo")
+    set_account_disabled(desk, "ann", false)
+    expect take_back(signed_in("ann"), id) fails e and e.message.starts_with("Only whoever kept")
   })
 }
 

@@ -30,6 +30,7 @@ pub data ShownFolder {
   standing: Standing,
   steps: List<ShownStep>,
   allowed: List<Action>,  // Staff may also redirect if `folders.is_keeper_disabled` says so.
+  is_answer_final: Bool,
 }
 
 pub fn Details.new(saved: Folder) -> Details {
@@ -94,5 +95,6 @@ pub fn ShownFolder.new(viewer: Viewer, id: Str, saved: Folder) -> ShownFolder {
     standing: saved.trail.standing(),
     steps: List.filled_by(steps.size, i => ShownStep(steps[..i], steps[i])),
     allowed: access.allowed(viewer, saved.trail),
+    is_answer_final: access.is_answer_final(viewer, saved.trail),
   }
 }

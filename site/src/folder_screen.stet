@@ -29,6 +29,9 @@ view FolderScreen(id: Text) at "/folders/{id}" in Shell {
       "{keeper.name} is keeping this folder, but their account is disabled. You can ask someone new."
     </p>
   }
+  if @folder.is_answer_final {
+    <p class="alert" role="status">"You've used all your take-backs, so your answer stands."</p>
+  }
   if @folder.allowed.has(:answer) {
     <div class="card stack">
       <h2>"We're asking you. Is this folder still needed?"</h2>
