@@ -2,14 +2,8 @@
 
 ## Open questions
 
-The brief is silent on these. Each says what the app does until the owner decides otherwise.
+Each says what the app does until the owner decides otherwise.
 
-- **Is an orphaned folder finished?** No. The help desk can put its question to a new lead, and it's then waiting again. That may be someone who is already on the trail, since the help desk's question isn't a referral.
-- **What if the person being asked never answers?** The folder waits for ever, unless the help desk asks someone else. Silence doesn't make it an orphan either.
-- **Can an answer be taken back?** "Keep it" and "It can go" can, by whoever said so, until the folder is deleted. They're then being asked again. A referral can't, since the question is now someone else's.
-- **What if someone knows of nobody to ask?** They name themselves. They're on the trail, so the folder is orphaned. There's no fourth answer.
-- **May a question go outside the university?** Yes, to any address. Whoever reads that mailbox can join, read the trail and release the folder, even if the address was a slip. The alternative is a list of allowed domains.
-- **Does a deleted folder still hold its place?** Yes. Its path, and any folder around it or inside it, can never be listed. The alternative is to free the path, and count the deleted space apart.
 - **Should one unreadable line still refuse a whole sheet?** It does, with the line's number, if text follows a quoted cell that has a doubled quote, as in `"a""b" c`, or if the line has over 200 cells. Only an open quote was to be read differently. The alternative is to skip those lines too.
 
 ## Rules that always hold
@@ -37,13 +31,16 @@ The brief is silent on these. Each says what the app does until the owner decide
 
 ## Other rules
 
-- The app never touches a disk. "Deleted" is the help desk's record of what they did, and a deleted folder still counts as released.
+- The app never touches a disk. "Deleted" is the help desk's record of what they did, and a deleted folder still counts as released. It holds its path, so neither that nor any folder around it or inside it can be listed.
 - Sizes need a unit. GB and TB count in thousands, while G, T, GiB and TiB count in 1,024s, as `du -h` does. Each is rounded up to a megabyte, and is shown in thousands, to three digits, though a correction shows every digit. A folder can have up to 100 PB, in any unit and with any number of decimal places.
 - A path starts with a slash and has no "..". Paths are compared by their spelling, so the app can't tell that a link leads to a folder that's already listed.
 - An import has up to 5,000 lines and 16 MB. A wrong line is skipped, and the rest are listed together. Each line is read by itself, and a cell never runs over a line's end. A line that ends inside a quoted cell is skipped, with that reason, and if that's the headings, the sheet is refused. If two columns have the same heading, the first is read.
 - Two people are the same when their email addresses are, apart from capitals. Someone who has two addresses counts as two people, even ann@ and ann+x@, so a referral to their other one doesn't orphan the folder. Names aren't checked, so only the address on a trail says who answered.
+- A question may go to any address, even outside the university. Whoever reads that mailbox can join, read the trail and release the folder.
+- Someone who knows of nobody to ask names themselves, which orphans the folder. There's no fourth answer.
+- If the person being asked never answers, the folder waits until the help desk asks someone else. Silence doesn't make it an orphan.
 - Someone stays on a trail, and can read it, after the question has moved on.
-- The help desk can ask someone new about a folder that's waiting, orphaned, or released but not yet deleted.
+- The help desk can ask someone new about a folder that's waiting, orphaned, or released but not yet deleted, and it's then waiting. That may be someone who is already on the trail, since the help desk's question isn't a referral.
 - While a keeper's account is disabled, the folder's screen tells staff so, and they can ask anyone but that keeper or themselves. The new step tells everyone on the trail why. Disabling changes no status by itself, and enabling the account again undoes no step.
 - A correction that changes a released folder's size, description or last-used date puts the question back to whoever released it, even if that's who corrected it. They're mailed as for a new question, and it costs them no take-back. The form warns of this, and the trail shows who corrected it and when, with each changed value before and after. Any other folder that isn't deleted is corrected with no step, and a correction that changes nothing does nothing.
 - An answer is refused if the folder's details or its trail have changed since the person saw them.
@@ -51,4 +48,5 @@ The brief is silent on these. Each says what the app does until the owner decide
 - Staff can send someone a reminder by hand, unless that person's last mail left in the last 24 hours or is still waiting to. If the relay refused it, they can try again at once. A reminder by hand starts the two weekly ones over.
 - Someone who has been invited can't create an account by themselves, even once the invitation has expired. They can't answer until they use it, or staff send it again or withdraw it.
 - As someone types a name, they're offered only people from trails that they may read.
+- "Keep it" and "It can go" can be taken back by whoever said so, until the folder is deleted or the question is put again. They're then being asked. A referral can't, since the question is now someone else's.
 - Someone can take back their answer about a folder five times. They can't take back their next one, and the folder's screen tells them that it stands.
