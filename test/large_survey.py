@@ -1,42 +1,10 @@
 #!/usr/bin/env python3
 """Imports the longest and the widest sheets into the built server, with a crash in between."""
-import json
-import os
-import subprocess
 import tempfile
-import time
-import urllib.error
-import urllib.request
-import uuid
 
-URL = os.environ["URL"]
+from built_server import call, start
+
 LINES = 5_000
-browser = urllib.request.build_opener(urllib.request.ProxyHandler({}), urllib.request.HTTPCookieProcessor())
-
-
-def call(name, **arguments):
-    headers = {"content-type": "application/json", "origin": URL, "idempotency-key": str(uuid.uuid4())}
-    request = urllib.request.Request(f"{URL}/_calls/{name}", json.dumps(arguments, ensure_ascii=False).encode(), headers)
-    began = time.monotonic()
-    try:
-        body = browser.open(request, timeout=30).read()
-    except urllib.error.HTTPError as refusal:
-        raise SystemExit(f"{name}: {refusal.code} {refusal.read()}")
-    print(f"{name}: {time.monotonic() - began:.2f} s")
-    return json.loads(body) if body else None
-
-
-def start(data):
-    settings = {"DATA": data, "ADMIN_EMAIL": "admin@example.com", "ADMIN_PASSWORD": "a-long-password"}
-    server = subprocess.Popen([os.environ["PROGRAM"]], env=os.environ | settings, stderr=subprocess.DEVNULL)
-    for _ in range(300):
-        try:
-            browser.open(f"{URL}/healthz", timeout=5)
-            return server
-        except OSError:
-            time.sleep(0.1)
-    server.kill()
-    raise SystemExit("the server didn't start")
 
 
 def import_whole(headings, lines):
@@ -64,6 +32,13 @@ def import_widest_sheet():
     lines = [f"{f'/wide/{n}/'.ljust(1_000, 'p')},99.999999999 PB,{str(n).ljust(64, 'u')}@{domain},"
              f"{wide * 100},2021-06-30,{wide * 300}" for n in range(LINES)]
     import_whole("path,size,email,name,last_used,description", lines)
+
+
+def check_ditto_sheet():
+    lines = [f'/ditto/{n},",1 GB,ann@example.com{"," * 3_000}' for n in range(LINES)]
+    preview = call("importing/preview", text="\n".join(["path,description,size,email", *lines]))
+    assert [line["path"] for line in preview] == [f"/ditto/{n}" for n in range(LINES)]
+    assert all("ends inside a quoted cell" in line["problem"] for line in preview)
 
 
 def check_totals():
@@ -97,6 +72,7 @@ with tempfile.TemporaryDirectory() as folder:
         server = start(f"{folder}/data")
         check_totals()
         check_long_searches()
+        check_ditto_sheet()
         import_wordy_sheet()
         import_widest_sheet()
         assert call("overview/get")["totals"]["waiting"]["folders"] == 4 * LINES

@@ -1,0 +1,36 @@
+"""Starts the built server and calls it, for the scripts in this folder."""
+import json
+import os
+import subprocess
+import time
+import urllib.error
+import urllib.request
+import uuid
+
+URL = os.environ["URL"]
+browser = urllib.request.build_opener(urllib.request.ProxyHandler({}), urllib.request.HTTPCookieProcessor())
+
+
+def call(name, **arguments):
+    headers = {"content-type": "application/json", "origin": URL, "idempotency-key": str(uuid.uuid4())}
+    request = urllib.request.Request(f"{URL}/_calls/{name}", json.dumps(arguments, ensure_ascii=False).encode(), headers)
+    began = time.monotonic()
+    try:
+        body = browser.open(request, timeout=30).read()
+    except urllib.error.HTTPError as refusal:
+        raise SystemExit(f"{name}: {refusal.code} {refusal.read()}")
+    print(f"{name}: {time.monotonic() - began:.2f} s")
+    return json.loads(body) if body else None
+
+
+def start(data):
+    settings = {"DATA": data, "ADMIN_EMAIL": "admin@example.com", "ADMIN_PASSWORD": "a-long-password"}
+    server = subprocess.Popen([os.environ["PROGRAM"]], env=os.environ | settings, stderr=subprocess.DEVNULL)
+    for _ in range(300):
+        try:
+            browser.open(f"{URL}/healthz", timeout=5)
+            return server
+        except OSError:
+            time.sleep(0.1)
+    server.kill()
+    raise SystemExit("the server didn't start")
