@@ -5,6 +5,7 @@
 Each says what the app does until the owner decides otherwise.
 
 - **Should one unreadable line still refuse a whole sheet?** It does, with the line's number, if text follows a quoted cell that has a doubled quote, as in `"a""b" c`, or if the line has over 200 cells. Only an open quote was to be read differently. The alternative is to skip those lines too.
+- **May the same member of staff disable a keeper and then overrule them?** Yes. Any of the staff can disable a member, ask someone else about their folder and enable them again. The trail shows that the account was disabled, but the keeper isn't mailed. The alternative is to mail them, or to let only admins disable an account.
 
 ## Rules that always hold
 

@@ -18,5 +18,9 @@ pub data Folder {
 pub data SavedDetails { megabytes: Megabytes, description: Description, last_used: time.Date? }
 
 pub fn Folder.details(self) -> SavedDetails {
+  // The rule that a correction says truly what changed rests on this.
+  claim (result.megabytes, result.description, result.last_used)
+    == (@megabytes, @description, @last_used)
+
   SavedDetails { megabytes: @megabytes, description: @description, last_used: @last_used }
 }
