@@ -2,10 +2,7 @@
 
 ## Open questions
 
-Each says what the app does until the owner decides otherwise.
-
-- **Should one unreadable line still refuse a whole sheet?** It does, with the line's number, if text follows a quoted cell that has a doubled quote, as in `"a""b" c`, or if the line has over 200 cells. Only an open quote was to be read differently. The alternative is to skip those lines too.
-- **May the same member of staff disable a keeper and then overrule them?** Yes. Any of the staff can disable a member, ask someone else about their folder and enable them again. The trail shows that the account was disabled, but the keeper isn't mailed. The alternative is to mail them, or to let only admins disable an account.
+There are none.
 
 ## Rules that always hold
 
@@ -30,12 +27,18 @@ Each says what the app does until the owner decides otherwise.
 10. A folder's path never changes, and once anyone has answered, the folder can't be taken off the list.
 11. A folder is ready to delete only if the person being asked let it go with the details that it has now. A release whose details were corrected before this rule stands.
 
+### Batches
+
+12. A batch changes just the folders that its preview said, in the way that it said, or it changes nothing.
+13. A batch does nothing to a folder that the same person couldn't do to that folder alone.
+14. Neither a batch nor its preview tells anyone about a folder that they may not see. They get just what a folder that isn't listed would bring.
+
 ## Other rules
 
 - The app never touches a disk. "Deleted" is the help desk's record of what they did, and a deleted folder still counts as released. It holds its path, so neither that nor any folder around it or inside it can be listed.
 - Sizes need a unit. GB and TB count in thousands, while G, T, GiB and TiB count in 1,024s, as `du -h` does. Each is rounded up to a megabyte, and is shown in thousands, to three digits, though a correction shows every digit. A folder can have up to 100 PB, in any unit and with any number of decimal places.
 - A path starts with a slash and has no "..". Paths are compared by their spelling, so the app can't tell that a link leads to a folder that's already listed.
-- An import has up to 5,000 lines and 16 MB. A wrong line is skipped, and the rest are listed together. Each line is read by itself, and a cell never runs over a line's end. A line that ends inside a quoted cell is skipped, with that reason, and if that's the headings, the sheet is refused. If two columns have the same heading, the first is read.
+- An import has up to 5,000 lines and 16 MB. A wrong line is skipped, and the rest are listed together. Each line is read by itself, and a cell never runs over a line's end. A line that can't be read, for any reason, is skipped with that reason, as when it ends inside a quoted cell or has over 200 cells. If the headings can't be read, the sheet is refused. If two columns have the same heading, the first is read.
 - Two people are the same when their email addresses are, apart from capitals. Someone who has two addresses counts as two people, even ann@ and ann+x@, so a referral to their other one doesn't orphan the folder. Names aren't checked, so only the address on a trail says who answered.
 - A question may go to any address, even outside the university. Whoever reads that mailbox can join, read the trail and release the folder.
 - Someone who knows of nobody to ask names themselves, which orphans the folder. There's no fourth answer.
@@ -43,6 +46,7 @@ Each says what the app does until the owner decides otherwise.
 - Someone stays on a trail, and can read it, after the question has moved on.
 - The help desk can ask someone new about a folder that's waiting, orphaned, or released but not yet deleted, and it's then waiting. That may be someone who is already on the trail, since the help desk's question isn't a referral.
 - While a keeper's account is disabled, the folder's screen tells staff so, and they can ask anyone but that keeper or themselves. The new step tells everyone on the trail why. Disabling changes no status by itself, and enabling the account again undoes no step.
+- Any of the staff may disable a keeper and then overrule them. The keeper is mailed, once for each batch or single redirect. The mail says who did it and who is now asked, counts their folders and names the 20 largest. It has no notes, and no reminders follow.
 - A correction that changes a released folder's size, description or last-used date puts the question back to whoever released it, even if that's who corrected it. They're mailed as for a new question, and it costs them no take-back. The form warns of this, and the trail shows who corrected it and when, with each changed value before and after. Any other folder that isn't deleted is corrected with no step, and a correction that changes nothing does nothing.
 - An answer is refused if the folder's details or its trail have changed since the person saw them.
 - Whoever is asked gets one mail for all their open questions, which names the 20 largest, and at most one every ten minutes. Two reminders follow, a week apart, while any is unanswered. A new question starts them over, but taking an answer back sends nothing. If the relay is down, one mail waits for it, however long that takes, and the ten minutes or the week count from when that leaves. Notes are never mailed.
@@ -51,3 +55,13 @@ Each says what the app does until the owner decides otherwise.
 - As someone types a name, they're offered only people from trails that they may read.
 - "Keep it" and "It can go" can be taken back by whoever said so, until the folder is deleted or the question is put again. They're then being asked. A referral can't, since the question is now someone else's.
 - Someone can take back their answer about a folder five times. They can't take back their next one, and the folder's screen tells them that it stands.
+
+### Acting on many folders
+
+- On Questions, Your trails and Folders, people tick folders, or choose all that the search and filters match, on every page. The choice survives paging and searching, shows its count and size, and never gains a folder by itself.
+- Questions has a search of paths and descriptions. Someone with up to ten questions gets cards. More become a compact list, with each one's details, who passed it on and their note.
+- Folders has a filter for claimed folders whose keeper's account is disabled.
+- On Folders, staff can also choose by pasting paths, one to a line, which are read as in an import. One that isn't listed is reported, and chooses nothing inside or around it.
+- A batch applies one action, with one optional note, to up to 5,000 chosen folders, and a larger one is refused. A folder chosen twice counts once. Questions offers the three answers, Your trails offers taking an answer back, and Folders offers asking someone new and recording a deletion.
+- The preview comes first, and saves nothing. It groups the folders by outcome, with each group's count and size and every path and size. It warns of those that a referral would orphan, and has the same warnings as for releasing one folder or recording its deletion. A folder for which the action isn't allowed is left out, with its reason. If all are, there's nothing to confirm.
+- Confirming gives each folder that wasn't left out one ordinary step, with the note. If any of those has changed since the preview, or is no longer allowed, nothing is saved, and a new preview marks which, with the choice, the note and the named person kept. A folder that was left out stays untouched, even if it has since become allowed. Confirming twice takes effect once.
