@@ -25,6 +25,7 @@ pub type Outcome = ready(NewFolder) | refused(reason: Text)
 pub data Line { number: Int, path: Text, outcome: Outcome }
 
 type BadCell { reason: Text }
+type Unreadable = open_quote | malformed(csv.ErrorKind)
 
 // Each line is read by itself, so a stray quote such as a ditto mark can't take in the next one.
 // Fails if the sheet can't be read at all. A line that's wrong is only refused by itself.
@@ -51,8 +52,13 @@ pub fn read(text: Str) -> List<Line> {
 }
 
 fn columns_in(typed: Str, number: Int, separator: csv.Separator) -> List<Text> {
-  cells = cells_in(typed, number, separator)
-    else fail calls.invalid("Line {number} can't be read: it ends inside a quoted cell.")
+  cells = cells_in(typed, separator) catch fault {
+    fail calls.invalid(match fault {
+      :open_quote => "Line {number} can't be read: it ends inside a quoted cell."
+      :malformed(kind) => "Line {number} can't be read: {kind.message()}."
+    })
+  }
+
   columns = cells.map(column_name)
   if required_columns.first_where(name => not columns.has(name)) is some(missing) {
     fail calls.invalid("The first line has to name the columns, and it has no “{missing}”.")
@@ -63,10 +69,13 @@ fn columns_in(typed: Str, number: Int, separator: csv.Separator) -> List<Text> {
 
 // Returns none if its cells are all blank.
 fn read_line(typed: Str, number: Int, separator: csv.Separator, columns: [Text]) -> Line? {
-  cells = cells_in(typed, number, separator) else return Line {
-    number,
-    path: likely_path(typed, separator, columns),
-    outcome: :refused("This line ends inside a quoted cell. A cell can't have a line break."),
+  cells = cells_in(typed, separator) catch fault {
+    reason: Text = match fault {
+      :open_quote => "This line ends inside a quoted cell. A cell can't have a line break."
+      :malformed(kind) => "This line can't be read: {kind.message()}."
+    }
+
+    return Line { number, path: likely_path(typed, separator, columns), outcome: :refused(reason) }
   }
 
   if cells.all(cell => cell.is_blank()) { return none }
@@ -75,15 +84,14 @@ fn read_line(typed: Str, number: Int, separator: csv.Separator, columns: [Text])
   Line { number, path: row.cell("path"), outcome }
 }
 
-// Returns none if the line ends inside a quoted cell.
-fn cells_in(typed: Str, number: Int, separator: csv.Separator) -> List<Text>? {
+fn cells_in(typed: Str, separator: csv.Separator) -> List<Text> {
   repaired = csv.repair(typed, separator, leniency)
   var rows = csv.reader(repaired, separator)
   rows.max_cells = 200
   _ = rows.next() catch problem {
     // The reader stops at a line's first fault, which may come before its open quote.
-    if ends_in_quotes(typed, separator) { return none }
-    fail calls.invalid("Line {number} can't be read: {problem.kind.message()}.")
+    if ends_in_quotes(typed, separator) { fail Unreadable.open_quote }
+    fail Unreadable.malformed(problem.kind)
   }
 
   rows.row

@@ -102,9 +102,22 @@ test "a cell can't have a line break" {
     == [(2, false), (3, false), (4, true)]
 }
 
-test "a sheet is refused, with the line's number, if a closed quote can't be read" {
-  expect read("path,size,email,name\n\n" + `/a,1G,a@b.org,"a""b" c` + each("", `,"d"`)) fails e
-    and e.message == "Line 3 can't be read: there's text after a cell's closing quote."
+test "a line that can't be read is skipped with its reason, and the next is listed" {
+  (typed, reason) = each(
+    (`/q/a,"a""b" c,1G,ann@uni.example`, text_after_quote),
+    (`/q/a,"a""b" c,1G,ann@uni.example,"d"`, text_after_quote),
+    ("/q/a" + ",x".repeat(200), "This line can't be read: a row has too many cells."),
+  )
+  lines = read("path,description,size,email\n{typed}\n/q/b,Runs,2 GB,bo@uni.example")
+  expect lines[0] == Line { number: 2, path: "/q/a", outcome: :refused(reason) }
+  expect lines.size == 2 and lines[1].outcome is :ready(new) and "{new.path}" == "/q/b"
+}
+
+test "a sheet is refused, with the line's number, if its headings can't be read" {
+  expect read("\npath,size,email," + `"a""b" c` + "\n/a,1G,a@b.org") fails e
+    and e.message == "Line 2 can't be read: there's text after a cell's closing quote."
+  expect read("path,size,email" + ",x".repeat(198) + "\n/a,1G,a@b.org") fails e
+    and e.message == "Line 1 can't be read: a row has too many cells."
 }
 
 test "a quote in the headings doesn't hide the first folder" {
@@ -114,19 +127,21 @@ test "a quote in the headings doesn't hide the first folder" {
     and e.message == "Line 2 can't be read: it ends inside a quoted cell."
 }
 
-// What people write in a description, and what it's read as. That's none if its quote is left open.
+// What people write in a description, and what it's read as. That's none if it can't be read.
 table Remark | typed: Str        | meant: Str? {
   blank      | ""                | ""
   plain      | "Tides"           | "Tides"
   ditto      | `"`               | none
   opened     | `"Final runs`     | none
   doubled    | `"Disks of 3.5""` | none
+  trailed    | `"a""b" c`        | none
   inches     | `Disks of 3.5"`   | `Disks of 3.5"`
   titled     | `"Final" runs`    | `"Final" runs`
   quoted     | `"Tides"`         | "Tides"
 }
 
 const open_quote = "This line ends inside a quoted cell. A cell can't have a line break."
+const text_after_quote = "This line can't be read: there's text after a cell's closing quote."
 
 // The nth folder is /n, has n MB and belongs to usern. `position` is the description's column.
 fn cells_of_folder(n: Int, description: Str, position: Int) -> List<Text> {
@@ -169,6 +184,7 @@ test "each line is read as its own folder or skipped for its own fault, whatever
   for n, (remark, has_full_path) in rows {
     outcome = lines[n].outcome
     match remark.meant {
+      none if remark is :trailed => expect outcome == :refused(text_after_quote)
       none => expect outcome == :refused(open_quote)
       some(meant) if has_full_path => {
         expect is_folder(lines[n], n)
