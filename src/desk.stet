@@ -2,6 +2,8 @@
 import calls { Seen }
 import server/backend { Staff, Tx }
 import ../share/person { Person }
+import ./access
+import ./keeper_mail
 import ./leavers
 import ./mailbox
 import ./roles { Role }
@@ -39,7 +41,10 @@ export mutation ask(
       and (old db).accounts.row(old tx.user_id) is some(caller)
       and not mailbox.is_same(caller.email, lead.email))
 
+  staff = access.author(db, tx)
+  as_it_was = access.find(db, staff, seen.value.id)
   steps.add(edit db, edit tx, seen, :ask(lead), note)
+  keeper_mail.queue(edit tx, staff.person, lead, [as_it_was])
 }
 
 export mutation record_deletion(

@@ -1,4 +1,7 @@
-// The words of the mail that asks someone about their folders.
+// The words of the mail that asks someone about their folders, and of the one to an overruled keeper.
+import email { Email }
+import json { Json }
+import ../share/person { Person }
 import ../share/space
 import ./folder { Folder }
 
@@ -32,4 +35,38 @@ fn describe(question: Folder) -> Text {
   latest = question.trail.latest()
   source = if latest.move is :refer(_) { ", passed on by {latest.by.email}" } else { "" }
   "  {question.path} ({space.rounded(question.megabytes)}{source})"
+}
+
+// What staff did to one keeper's folders, in one change. `staff` is only a name, as on a trail.
+pub data Overruling { keeper: Text, staff: Text, lead: Text, count: Int, largest: List<Text> }
+
+pub Overruling is Json { is_saved = true }
+
+pub fn Overruling.new(keeper: Email, staff: Person, lead: Person, kept: [Folder]) -> Overruling {
+  largest = kept.sorted_by(saved => -saved.megabytes)[..min(kept.size, most_listed)]
+  Overruling {
+    keeper: "{keeper}",
+    staff: staff.name,
+    lead: "{lead.name} ({lead.email})",
+    count: kept.size,
+    largest: largest.map(saved => "{saved.path} ({space.rounded(saved.megabytes)})"),
+  }
+}
+
+pub fn Overruling.subject(self) -> Text {
+  "Someone else is being asked about {@count.with_noun("folder", "folders")} that you kept"
+}
+
+pub fn Overruling.text(self, site_url: Href) -> Text {
+  var lines = @largest.map(line => "  {line}")
+  if @count > @largest.size { lines.push("  and {@count - @largest.size} more") }
+
+  """
+    While your account at {site_url} was disabled, {@staff} of the supercomputing help desk asked someone else about {@count.with_noun("folder", "folders")} that you had said to keep:
+
+    {lines.join("\n")}
+
+    {@lead} is now being asked, and may let any of that be deleted. If you still need it, tell them or the help desk.
+
+    """
 }

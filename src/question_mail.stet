@@ -1,14 +1,13 @@
 // Sends the mail that puts questions to someone, at the times that mailing.stet sets.
 import email { Email }
-import smtp
 import server/backend { Tx }
 import server/jobs
-import server/mail
 import ./access
 import ./folder { Folder }
 import ./letter
 import ./mail_settings { Mailer }
 import ./mailing { Mailing }
+import ./outbox
 import ./state { State, database }
 
 // A job holds an address. The questions are looked up at each try, since they may be answered.
@@ -75,18 +74,8 @@ fn send(mailer: Mailer, site_url: Href, address: Str) -> Outcome {
   questions = open_questions(database.state(), address)
   if questions.is_empty() { return :not_needed }
 
-  to = smtp.Address.parse(address) else panic("smtp can send to every Email")
-  message = smtp.Mail {
-    sender: smtp.Mailbox { name: "Supercomputing help desk", address: mailer.sender },
-    to: [smtp.Mailbox { name: "", address: to }],
-    subject: letter.subject(questions),
-    text: letter.text(questions, site_url),
-  }
-
-  verdict = mail.try_send_smtp(mailer.relay, "", message)
-  if verdict is :give_up(_, _) { return :refused }
-  jobs.require_sent(verdict)
-  :accepted
+  (subject, text) = (letter.subject(questions), letter.text(questions, site_url))
+  if outbox.send(mailer, address, subject, text) { :accepted } else { :refused }
 }
 
 fn record(edit db: State, edit tx: Tx, address: Text, outcome: Outcome) {

@@ -8,6 +8,7 @@ import ./catalog
 import ./desk
 import ./folders
 import ./importing
+import ./keeper_mail
 import ./listing
 import ./overview
 import ./people
@@ -46,6 +47,7 @@ pub fn add(edit router: backend.Router) {
   router.background(() => account_mail.send_links(database))
   router.background(() => question_mail.run_schedule())
   router.background(() => question_mail.run_queue())
+  router.background(() => keeper_mail.run_queue())
 }
 
 // Says who sent each request.
