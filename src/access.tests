@@ -4,6 +4,7 @@ import server/scenarios { TestClient, anonymous }
 import server/two_worlds
 import ./account { joined, signed_in }
 import ./answers { reply, seen_by }
+import ./batch
 import ./desk { delete, take_back }
 import ./importing
 import ./listing { listed, new_folder }
@@ -110,6 +111,7 @@ fn give_folders(name: Str, user: TestClient, clerk: TestClient) {
   for id in ids { reply(user, id, :release) }
   take_back(user, ids[0])
   delete(clerk, ids[2])
+  _ = user.send(Server.batch.preview(ids, :keep))
 
   reply(
     user,

@@ -4,6 +4,7 @@ import server/http
 import ./account
 import ./account_mail
 import ./answers
+import ./batch
 import ./catalog
 import ./desk
 import ./folders
@@ -32,6 +33,7 @@ const max_sheet_bytes = 16_000_000
 pub fn add(edit router: backend.Router) {
   account.add_routes(edit router)
   answers.add_routes(edit router)
+  batch.add_routes(edit router)
   catalog.add_routes(edit router)
   desk.add_routes(edit router)
   folders.add_routes(edit router)

@@ -1,0 +1,89 @@
+// One action on many folders. Each folder is judged and saved by the code that does so for one.
+import calls
+import server/backend { User }
+import server/members { Members }
+import ../share/person { Person }
+import ./access
+import ./access { Viewer }
+import ./leavers
+import ./shown { Version }
+import ./state { State, database }
+import ./trail { Move, Step, Trail, standing_after }
+
+// Other writers wait while a batch is saved.
+const max_folders = 5_000
+
+pub type Action = keep | release | refer(Person) | take_back | ask(Person) | delete
+
+table Action.move(self) -> Move {
+  :keep             => :keep
+  :release          => :release
+  :refer(colleague) => :refer(colleague)
+  :take_back        => :take_back
+  :ask(lead)        => :ask(lead)
+  :delete           => :delete
+}
+
+// What a batch makes of a folder. One that's `overruled` is taken from its keeper, and then waits.
+pub type Outcome =
+  | orphaned
+  | overruled
+  | waiting
+  | claimed
+  | released
+  | deleted
+  | left_out(reason: Text)
+
+pub data Verdict { version: Version, outcome: Outcome }
+
+// A folder that the user may not see gets no verdict, just like one that isn't listed.
+// This doesn't take the State, since such a query can't read who is disabled.
+export query preview(user: User, chosen: List<Text>, action: Action) -> List<Verdict> {
+  db = database.state()
+  judge_all(db, database.members(), access.viewer_for(db, user), chosen, action)
+}
+
+fn judge_all(
+  db: State,
+  everyone: Members,
+  viewer: Viewer,
+  chosen: [Text],
+  action: Action,
+) -> List<Verdict> {
+  ids = Set.of(chosen).into_list()
+  check_size(ids.size)
+  ids.filter_map(id => judge(db, everyone, viewer, id, action))
+}
+
+fn check_size(folders: Int) {
+  if folders > max_folders {
+    (limit, chosen) = (max_folders.with_commas(), folders.with_commas())
+    fail calls.invalid("A batch can have up to {limit} folders, and you've chosen {chosen}.")
+  }
+}
+
+fn judge(db: State, everyone: Members, viewer: Viewer, id: Str, action: Action) -> Verdict? {
+  saved = access.find(db, viewer, id) catch _ { return none }
+  outcome = outcome_of(everyone, viewer, saved.trail, action.move())
+  Verdict { version: Version(id, saved), outcome }
+}
+
+fn outcome_of(everyone: Members, viewer: Viewer, trail: Trail, move: Move) -> Outcome {
+  access.permit_move(
+    viewer,
+    trail,
+    leavers.is_keeper_disabled(everyone, trail),
+    move,
+  ) catch refused {
+    return :left_out(refused.message)
+  }
+
+  match standing_after(trail.steps, Step { by: viewer.person, at: Moment.epoch(), move }) {
+    :waiting(_) if move is :ask(_) and trail.standing() is :claimed(_) => :overruled
+    :waiting(_) => :waiting
+    :claimed(_) => :claimed
+    :released(_) => :released
+    :deleted => :deleted
+    :orphaned => :orphaned
+  }
+}
