@@ -4,7 +4,7 @@ import server/scenarios { TestClient, anonymous }
 import server/two_worlds
 import ./account { joined, signed_in }
 import ./answers { reply, seen_by }
-import ./batch
+import ./batch { Verdict, send_batch, preview_of }
 import ./desk { delete, take_back }
 import ./importing
 import ./listing { listed, new_folder }
@@ -37,7 +37,7 @@ test "someone who isn't on a trail can't tell who is, or what they said" with sc
   two_worlds.run(play, worlds => {
     (desk, ann, bo) = (signed_in("admin"), joined("ann"), invited("bo").0)
     (secret, own) = (listed(desk, "/ocean", "ann"), listed(desk, "/stars", "bo"))
-    seen = seen_by(ann, secret)
+    (seen, other) = (seen_by(ann, secret), listed(desk, "/maize", "bo"))
     _ = worlds.secretly_either(
       owner: ann,
       outsiders: [copy bo, anonymous()],
@@ -46,6 +46,7 @@ test "someone who isn't on a trail can't tell who is, or what they said" with sc
     )
 
     try_each_write(bo, seen)
+    send_batch(bo, preview_of(bo, [secret, other], :refer(person("cy"))))
     reply(bo, own, :refer(person("cy")))
   })
 }
@@ -55,22 +56,26 @@ test "only staff can tell what a member's email address is" with scenarios {
   two_worlds.run(play, worlds => {
     (admin, (bo, _)) = (signed_in("admin"), invited("bo"))
     seen = seen_by(admin, listed(admin, "/ocean", "cy"))
+    own = listed(admin, "/stars", "bo")
     _ = worlds.secretly_either(
       owner: admin,
-      outsiders: [bo, anonymous()],
+      outsiders: [copy bo, anonymous()],
       () => admin.post_call(Server.people.invite("Ann", "ann@example.com", :member)),
       () => admin.post_call(Server.people.invite("Ann", "amy@example.com", :member)),
     )
 
     try_each_write(bo, seen)
+    send_batch(bo, preview_of(bo, [own], :refer(person("ann"))))
   })
 }
 
 // These are the writes whose arguments two_worlds can't make up.
 fn try_each_write(outsider: TestClient, seen: Seen<Version>) {
   (details, cy) = (seen.value.details, person("cy"))
+  as_kept = Verdict { version: seen.value, outcome: :claimed }
   for client in [copy outsider, anonymous()] {
     expect client.send(Server.answers.give(seen, :keep, "")) fails _
+    expect client.send(Server.batch.confirm(Seen.of([as_kept]), :keep, "")) fails _
     expect client.send(Server.desk.ask(seen, cy, "")) fails _
     expect client.send(Server.listing.add(new_folder("/ocean"))) fails _
     expect client.send(Server.listing.correct(seen.value.id, Edit.of(details, details))) fails _
@@ -111,7 +116,8 @@ fn give_folders(name: Str, user: TestClient, clerk: TestClient) {
   for id in ids { reply(user, id, :release) }
   take_back(user, ids[0])
   delete(clerk, ids[2])
-  _ = user.send(Server.batch.preview(ids, :keep))
+  send_batch(user, preview_of(user, ids, :keep))
+  take_back(user, ids[0])
 
   reply(
     user,

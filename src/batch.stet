@@ -1,14 +1,16 @@
 // One action on many folders. Each folder is judged and saved by the code that does so for one.
-import calls
-import server/backend { User }
+import calls { Seen }
+import server/backend { Tx, User }
 import server/members { Members }
 import ../share/person { Person }
 import ./access
 import ./access { Viewer }
+import ./keeper_mail
 import ./leavers
 import ./shown { Version }
 import ./state { State, database }
-import ./trail { Move, Step, Trail, standing_after }
+import ./steps
+import ./trail { Move, Note, Step, Trail, standing_after }
 
 // Other writers wait while a batch is saved.
 const max_folders = 5_000
@@ -43,6 +45,29 @@ export query preview(user: User, chosen: List<Text>, action: Action) -> List<Ver
   judge_all(db, database.members(), access.viewer_for(db, user), chosen, action)
 }
 
+// `seen` is the preview. It comes from the browser, so each folder is judged again.
+export mutation confirm(
+  edit db: State,
+  edit tx: Tx,
+  seen: Seen<List<Verdict>>,
+  action: Action,
+  note: Note = "",
+) {
+  viewer = access.author(db, tx)
+  planned = Set.of(seen.value.filter(verdict => verdict.outcome is not :left_out(_))).into_list()
+  if planned.is_empty() { fail calls.invalid("There's nothing to confirm.") }
+  ids = planned.map(verdict => verdict.version.id)
+  Seen.of(planned).check_unchanged(judge_all(db, tx.members, viewer, ids, action))
+
+  if action is :ask(lead) {
+    keeper_mail.queue(edit tx, viewer.person, lead, ids.map(id => access.find(db, viewer, id)))
+  }
+
+  for verdict in planned {
+    steps.add(edit db, edit tx, Seen.of(verdict.version), action.move(), note)
+  }
+}
+
 fn judge_all(
   db: State,
   everyone: Members,
@@ -51,15 +76,12 @@ fn judge_all(
   action: Action,
 ) -> List<Verdict> {
   ids = Set.of(chosen).into_list()
-  check_size(ids.size)
-  ids.filter_map(id => judge(db, everyone, viewer, id, action))
-}
-
-fn check_size(folders: Int) {
-  if folders > max_folders {
-    (limit, chosen) = (max_folders.with_commas(), folders.with_commas())
-    fail calls.invalid("A batch can have up to {limit} folders, and you've chosen {chosen}.")
+  if ids.size > max_folders {
+    (limit, count) = (max_folders.with_commas(), ids.size.with_commas())
+    fail calls.invalid("A batch can have up to {limit} folders, and you've chosen {count}.")
   }
+
+  ids.filter_map(id => judge(db, everyone, viewer, id, action))
 }
 
 fn judge(db: State, everyone: Members, viewer: Viewer, id: Str, action: Action) -> Verdict? {

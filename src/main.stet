@@ -14,6 +14,7 @@ import server/private_rows
 import server/saved_state
 import ./access
 import ./answers
+import ./batch
 import ./desk
 import ./importing
 import ./listing
@@ -37,7 +38,7 @@ claim never uses access.recipient except [question_mail.open_questions]
 // one for them. Only these can save a step, and each claims that it's the one that was sent.
 claim never uses state.State.save_folder except [steps.add, listing.correct]
 claim never uses state.State.add_folder except [listing.list, importing.plan]
-claim never uses steps.add except [answers.give, answers.take_back, desk.ask, desk.record_deletion]
+claim never uses steps.add except [answers.give, answers.take_back, desk.ask, desk.record_deletion, batch.confirm]
 
 fn main() {
   system.private_file_modes()  // so that this machine's other users can't read what it saves

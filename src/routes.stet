@@ -29,11 +29,15 @@ pub fn config() -> http.Config {
 // This has room for 5,000 lines whose cells are all as long as they may be.
 const max_sheet_bytes = 16_000_000
 
+// A batch brings its preview back. This has room for 5,000 folders whose path, description and
+// reason for being left out are as long as they may be, in characters that JSON has to escape.
+const max_batch_bytes = 25_000_000
+
 // A file's add_routes serves its queries and mutations.
 pub fn add(edit router: backend.Router) {
   account.add_routes(edit router)
   answers.add_routes(edit router)
-  batch.add_routes(edit router)
+  router.with(http.Options { max_body: max_batch_bytes }, group => batch.add_routes(edit group))
   catalog.add_routes(edit router)
   desk.add_routes(edit router)
   folders.add_routes(edit router)
