@@ -6,6 +6,8 @@ import server/scenarios { TestClient, kill, start }
 import ../share/status { Status }
 import ./account { joined, signed_in }
 import ./answers { reply, seen_by }
+import ./batch
+import ./batch { preview_of, send_batch, step_counts }
 import ./catalog
 import ./desk { delete, redirect, take_back }
 import ./folders
@@ -34,13 +36,27 @@ type Action =
   | import_line(Place)
   | step(Place, Try)
   | ask_in_absence(Place, absent: Who?, lead: Who)
+  | batch(chosen: List<Place>, by: Who?, attempt: Try, meanwhile: (Place, Try?)?)
   | resize(Place)
   | remove(Place)
   | crash
 
 type Actions = List<Action> where it.size <= 20
 
-data Listed { id: Text, megabytes: Int, trail: Model = Model {}, is_answered: Bool = false }
+data Listed {
+  id: Text,
+  megabytes: Int,
+  trail: Model = Model {},
+  step_count: Int = 1,
+  is_answered: Bool = false,
+}
+
+fn Listed.after(self, attempt: Try) -> Listed {
+  var next = Listed { ..self, step_count: @step_count + 1 }
+  next.trail.apply(attempt)
+  if attempt is not :ask(_) { next.is_answered = true }
+  next
+}
 
 type Survey { clients: List<TestClient>, folders: Map<Place, Listed> = Map(), next_size: Int = 1 }
 
@@ -75,15 +91,11 @@ fn Survey.list(edit self, place: Place, is_import: Bool) {
 
 // The help desk's steps are tried by the help desk, and the rest by whoever has the question.
 fn Survey.step(edit self, place: Place, attempt: Try, disabled: Who? = none) {
-  var folder = @folders.get(place) else return
+  folder = copy @folders.get(place) else return
   who: Who = if attempt is :ask(_) | :delete { :desk } else { folder.trail.holder }
   is_allowed = folder.trail.allows(who, attempt, disabled)
   expect (send_step(@client(who), folder.id, attempt) succeeds) == is_allowed
-  if not is_allowed { return }
-
-  folder.trail.apply(attempt)
-  if attempt is not :ask(_) { folder.is_answered = true }
-  @folders[place] = folder
+  if is_allowed { @folders[place] = folder.after(attempt) }
 }
 
 // The help desk asks a lead while someone's account is disabled. If `absent` is none, that's
@@ -111,6 +123,57 @@ fn send_step(client: TestClient, id: Str, attempt: Try) {
   }
 }
 
+// Someone previews a batch and confirms it. If `by` is none, that's whoever has its first folder,
+// or the help desk. In between, a folder may get a step, or else be resized.
+fn Survey.batch(edit self, chosen: [Place], by: Who?, attempt: Try, meanwhile: (Place, Try?)?) {
+  var before = copy @folders
+  before.retain((place, _) => chosen.has(place))
+  holder = before.values().first()?.trail.holder else return
+  who: Who = by else if attempt is :ask(_) | :delete { :desk } else { holder }
+  ids = chosen.filter_map(place => before.get(place)?.id)
+  previewed = preview_of(@client(who), ids, batch_action(attempt))
+
+  seen = before.values().filter(it => who is :desk | :clerk or it.trail.on_trail.has(who))
+  expect previewed.verdicts.map(it => it.version.id).sorted() == seen.map(it => it.id).sorted()
+  before.retain((_, it) => it.trail.allows(who, attempt))
+  planned = previewed.verdicts.filter(it => it.outcome is not :left_out(_))
+  expect planned.size == before.size
+  for _, folder in before {
+    outcome = planned.first_where(it => it.version.id == folder.id)?.outcome
+    expect outcome == outcome_in_model(folder.trail, attempt)
+  }
+
+  match meanwhile {
+    some((place, some(other))) => @step(place, other)
+    some((place, none)) => @resize(place)
+    none => {}
+  }
+
+  is_saved = not before.is_empty() and before.all((place, was) => @folders.get(place) == was)
+  expect (send_batch(@client(who), previewed) succeeds) == is_saved
+  if not is_saved { return }
+  for place, was in before { @folders[place] = was.after(attempt) }
+}
+
+table batch_action(attempt: Try) -> batch.Action {
+  :keep       => :keep
+  :release    => :release
+  :refer(who) => :refer(person(who.name))
+  :ask(who)   => :ask(person(who.name))
+  :take_back  => :take_back
+  :delete     => :delete
+}
+
+fn outcome_in_model(take trail: Model, attempt: Try) -> batch.Outcome {
+  trail.apply(attempt)
+  match trail.status {
+    :claimed => :claimed
+    :released => if trail.is_deleted { :deleted } else { :released }
+    :waiting => :waiting
+    :orphaned => :orphaned
+  }
+}
+
 fn Survey.resize(edit self, place: Place) {
   var folder = @folders.get(place) else return
   (megabytes, desk) = (@new_size(), @client(:desk))
@@ -120,7 +183,11 @@ fn Survey.resize(edit self, place: Place) {
   if folder.trail.is_deleted { return }
 
   folder.megabytes = megabytes
-  if folder.trail.status == :released { folder.trail.status = :waiting }
+  if folder.trail.status == :released {
+    folder.trail.status = :waiting
+    folder.step_count += 1
+  }
+
   @folders[place] = folder
 }
 
@@ -140,6 +207,9 @@ fn Survey.check_statuses(self) {
   totals = desk.send(Server.overview.get()).totals
   expect [totals.claimed, totals.released, totals.waiting, totals.orphaned]
     == Status.all.map(status => @tally(it => it.status == status))
+
+  folders = @folders.values()
+  expect step_counts(desk, folders.map(it => it.id)) == folders.map(it => it.step_count)
 
   downloaded = csv.rows(desk.send(Server.catalog.sheet(Query {})), ',')[1..]
   expect downloaded.map(cells => cells[..4].join(",")).sorted()
@@ -184,6 +254,7 @@ fn run_survey(actions: [Action]) {
         :import_line(place) => survey.list(place, true)
         :step(place, attempt) => survey.step(place, attempt)
         :ask_in_absence(place, absent, lead) => survey.ask_in_absence(place, absent, lead)
+        :batch(chosen, by, attempt, meanwhile) => survey.batch(chosen, by, attempt, meanwhile)
         :resize(place) => survey.resize(place)
         :remove(place) => survey.remove(place)
         :crash => {
@@ -208,6 +279,17 @@ test "an absence lets staff ask what the model says, wherever the folder stands"
   run_survey([
     :step(:left, answer),
     :ask_in_absence(:left, each(Who.ann, Who.bo), each(Who.ann, Who.cy)),
+  ])
+}
+
+test "a batch does what the model says, wherever its folders stand and whatever comes between" {
+  set_time_limit(2m)
+  attempt: Try = each(:keep, :release, :refer(:ann), :ask(:bo), :take_back, :delete)
+  meanwhile: (Place, Try?)? = each(none, (:left, none), (:alike, :release), (:right, :take_back))
+  run_survey([
+    :step(:left, :release),
+    :step(:right, :keep),
+    :batch([:left, :right, :alike, :left], none, attempt, meanwhile),
   ])
 }
 

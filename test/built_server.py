@@ -23,8 +23,15 @@ def call(name, **arguments):
     return json.loads(body) if body else None
 
 
-def start(data):
-    settings = {"DATA": data, "ADMIN_EMAIL": "admin@example.com", "ADMIN_PASSWORD": "a-long-password"}
+def import_whole(headings, lines):
+    text = "\n".join([headings, *lines])
+    ready = [line["number"] for line in call("importing/preview", text=text) if not line.get("problem")]
+    assert len(ready) == len(lines)
+    call("importing/run", text=text, ready=ready)
+
+
+def start(data, admin="admin@example.com"):
+    settings = {"DATA": data, "ADMIN_EMAIL": admin, "ADMIN_PASSWORD": "a-long-password"}
     server = subprocess.Popen([os.environ["PROGRAM"]], env=os.environ | settings, stderr=subprocess.DEVNULL)
     for _ in range(300):
         try:

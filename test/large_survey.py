@@ -2,16 +2,9 @@
 """Imports the longest and the widest sheets into the built server, with a crash in between."""
 import tempfile
 
-from built_server import call, start
+from built_server import call, import_whole, start
 
 LINES = 5_000
-
-
-def import_whole(headings, lines):
-    text = "\n".join([headings, *lines])
-    ready = [line["number"] for line in call("importing/preview", text=text) if not line.get("problem")]
-    assert len(ready) == len(lines)
-    call("importing/run", text=text, ready=ready)
 
 
 def import_sheet(disk):
