@@ -7,25 +7,34 @@ import extra/data_table { Query, ServerPage }
 import server/backend { Staff }
 import ./access
 import ./folder { Folder }
-import ./state { State }
+import ./leavers
+import ./state { State, database }
 import ./summary { Summary }
 
 // `megabytes` is the size of all the folders that match, on every page.
 pub data Found { page: ServerPage<Summary>, megabytes: Int }
 
+// This leaves the filter on disabled keepers to `search_left_behind`, since a query that takes the
+// State can't read who is disabled. Any other is run every two seconds, which this is too slow for.
 export query search(staff: Staff, db: State, query: Query) -> Found {
-  found = matching(access.all_folders(db, staff), query)
+  one_page(matching(access.all_folders(db, staff), query), query)
+}
+
+// Returns none unless the query has the filter on disabled keepers.
+export query search_left_behind(staff: Staff, query: Query) -> Found? {
+  if wants_left_behind(query) { one_page(all_matching(staff, query), query) } else { none }
+}
+
+fn one_page(found: [(Text, Folder)], query: Query) -> Found {
   rows = found.map(((id, saved)) => Summary(id, saved))
   Found { page: query.page_of(rows), megabytes: rows.sum(row => row.megabytes) }
 }
 
 // All that the query finds, on every page, as CSV.
-export query sheet(staff: Staff, db: State, query: Query) -> Text {
+export query sheet(staff: Staff, query: Query) -> Text {
   var out = csv.Writer.for_people(',')
   out.write_row(["path", "megabytes", "status", "deleted", "person", "trail", "last_step"])
-  for (_, saved) in matching(access.all_folders(db, staff), query) {
-    out.write_row(cells_of(saved))
-  }
+  for (_, saved) in all_matching(staff, query) { out.write_row(cells_of(saved)) }
 
   out.take_text()
 }
@@ -47,7 +56,20 @@ fn cells_of(saved: Folder) -> List<Text> {
   ]
 }
 
+fn wants_left_behind(query: Query) -> Bool { query.filter_value("keeper") == "disabled" }
+
 // Returns the folders that the query asks for, in its order.
+fn all_matching(staff: Staff, query: Query) -> List<(Text, Folder)> {
+  var folders = access.all_folders(database.state(), staff)
+  if wants_left_behind(query) {
+    everyone = database.members()
+    folders.retain(((_, saved)) => leavers.is_keeper_disabled(everyone, saved.trail))
+  }
+
+  matching(folders, query)
+}
+
+// The same, by all but the filter on disabled keepers.
 fn matching(take folders: List<(Text, Folder)>, query: Query) -> List<(Text, Folder)> {
   (words, statuses) = (query.search_words(), query.filter_values("status"))
   hides_deleted = query.filter_value("on_disk") != ""

@@ -1,9 +1,11 @@
 import csv
 import test_tabs { BrowserTab, css }
-import server/scenarios { wait }
+import server/scenarios { becomes_true, wait }
 import ./account { signed_in }
+import ./batch { left_by_bo }
 import ./listing { listed }
 import ./main { play }
+import ./people { set_account_disabled }
 import ./sample { sample_survey }
 
 with scenarios, test_tabs
@@ -78,5 +80,24 @@ test "the download has the folders that the filter finds" {
     expect csv.rows(others, ',').map(cells => cells[4])
       == ["person", "ann@example.com", "cy@example.com", "cy@example.com", "bo@example.com"]
     expect sample.bo.send(Server.catalog.sheet(Query {})) fails e and e.kind is :forbidden
+  })
+}
+
+test "a filter finds the claimed folders whose keeper is disabled, for as long as they are" {
+  play(() => {
+    desk = signed_in("admin")
+    _ = left_by_bo(desk)
+    tab = desk.open_tab("/folders")
+    tab.click("Keeper is disabled")
+    expect column(tab, 1) == ["/p/b"] and tab.is_visible("1 folder, 2 TB in all")
+    tab.click("Download")
+    expect csv.rows(tab.downloads()[0].text(), ',').map(cells => cells[0]) == ["path", "/p/b"]
+
+    set_account_disabled(desk, "ann", true)
+    expect becomes_true(5s, () => column(tab, 1) == ["/p/c", "/p/b"])
+    tab.visit("/folders?filter=keeper:disabled&search=ann")
+    expect column(tab, 1) == ["/p/c"]
+    set_account_disabled(desk, "ann", false)
+    expect becomes_true(5s, () => tab.is_visible("0 folders, 0 MB in all"))
   })
 }

@@ -22,13 +22,23 @@ view CatalogScreen(
     page_size: @page_size,
   }
 
-  live found = await Server.catalog.search(Query {
+  live searched = await Server.catalog.search(Query {
     search: @search,
     filter: @filter,
     sort: @sort,
     page: @page,
     page_size: @page_size,
   })
+
+  live left_behind = await Server.catalog.search_left_behind(Query {
+    search: @search,
+    filter: @filter,
+    sort: @sort,
+    page: @page,
+    page_size: @page_size,
+  })
+
+  live found = @left_behind else @searched
 
   live table = data_table.table(
     @found.page.rows,
@@ -38,7 +48,7 @@ view CatalogScreen(
     default_sort: "-megabytes",
     server_total: @found.page.total,
     is_loading: @found.page.query != @query,
-    own_filters: ["on_disk", "asked"],
+    own_filters: ["on_disk", "keeper", "asked"],
     on.query: (@search, @filter, @sort, @page, @page_size) = value.parts(),
   )
 
@@ -75,6 +85,16 @@ view CatalogScreen(
           )}
         />
         "Hide deleted"
+      </label>
+      <label>
+        <input
+          type="checkbox"
+          checked={@query.filter_value("keeper") == "disabled"}
+          on.change={@table.show(
+            @query.with_filter_value("keeper", if checked { "disabled" } else { "" })
+          )}
+        />
+        "Keeper is disabled"
       </label>
       asked = @query.filter_value("asked")
       if asked != "" {
