@@ -15,6 +15,7 @@ fieldset[name=code] { display: contents }
 
 .account a { display: flex; align-items: center; gap: .5rem; color: inherit; text-decoration: none }
 .two-lines { display: grid; justify-items: start }
+.ticked { display: flex; align-items: start }
 [role=option] .two-lines { padding-block: .25rem }
 .short-form { max-width: 38rem }
 .field-pair { display: grid; grid-template-columns: repeat(auto-fit, minmax(12rem, 1fr)); gap: 1rem }

@@ -9,7 +9,7 @@ import ./access
 import ./folder { Folder }
 import ./leavers
 import ./state { State, database }
-import ./summary { Summary }
+import ./summary { Pick, Summary }
 
 // `megabytes` is the size of all the folders that match, on every page.
 pub data Found { page: ServerPage<Summary>, megabytes: Int }
@@ -30,7 +30,12 @@ fn one_page(found: [(Text, Folder)], query: Query) -> Found {
   Found { page: query.page_of(rows), megabytes: rows.sum(row => row.megabytes) }
 }
 
-// All that the query finds, on every page, as CSV.
+// All that the query finds, on every page, for a batch.
+export query picks(staff: Staff, query: Query) -> List<Pick> {
+  all_matching(staff, query).map(((id, saved)) => Pick(id, saved))
+}
+
+// The same, as CSV.
 export query sheet(staff: Staff, query: Query) -> Text {
   var out = csv.Writer.for_people(',')
   out.write_row(["path", "megabytes", "status", "deleted", "person", "trail", "last_step"])

@@ -1,4 +1,5 @@
-// The words of the mail that asks someone about their folders, and of the one to an overruled keeper.
+// The words of the mail that asks someone about their folders, and of the one to an overruled
+// keeper.
 import email { Email }
 import json { Json }
 import ../share/person { Person }

@@ -38,7 +38,14 @@ claim never uses access.recipient except [question_mail.open_questions]
 // one for them. Only these can save a step, and each claims that it's the one that was sent.
 claim never uses state.State.save_folder except [steps.add, listing.correct]
 claim never uses state.State.add_folder except [listing.list, importing.plan]
-claim never uses steps.add except [answers.give, answers.take_back, desk.ask, desk.record_deletion, batch.confirm]
+
+claim never uses steps.add except [
+  answers.give,
+  answers.take_back,
+  desk.ask,
+  desk.record_deletion,
+  batch.confirm,
+]
 
 fn main() {
   system.private_file_modes()  // so that this machine's other users can't read what it saves

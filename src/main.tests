@@ -2,6 +2,7 @@
 import server/scenarios
 import ./account { joined, signed_in }  // so that stet eval has it
 import ./answers { reply }              // so that stet eval has it
+import ./batch { left_by_bo }           // so that stet eval has it
 import ./listing { listed }             // so that stet eval has it
 import ./trail { person }               // so that stet eval has it
 

@@ -31,3 +31,10 @@ pub fn Summary.new(id: Str, saved: Folder) -> Summary {
     moved_at: saved.trail.latest().at,
   }
 }
+
+// A folder as one of those that someone has chosen for a batch.
+pub data Pick { id: Text, path: Text, megabytes: Int }
+
+pub fn Pick.new(id: Str, saved: Folder) -> Pick {
+  Pick { id, path: "{saved.path}", megabytes: saved.megabytes }
+}

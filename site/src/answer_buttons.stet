@@ -8,7 +8,7 @@ import ../../share/space
 import ../../src/answers { Answer }
 import ../../src/shown { ShownFolder }
 import ../../src/trail { Note }
-import ./forms { FormButtons, FormDialog, NoteField, PersonFields }
+import ./forms { FormButtons, FormDialog, NoteField, PersonFields, ReleaseWarning }
 
 type Choice = keep | release | refer
 
@@ -49,9 +49,7 @@ pub view AnswerButtons(folder: ShownFolder) {
     some(:release) => {
       <FormDialog title="Let this folder go?" path={@path} on.close={@choice = none}>
         <form on.submit={await give(:release, form)}>
-          <p>
-            "The help desk may then delete all {@size} of it, for good. If anyone might still need it, ask them instead."
-          </p>
+          <ReleaseWarning size={@size}/>
           <NoteField/>
           <FormButtons submit="Yes, it can go" on.cancel={@choice = none}/>
         </form>

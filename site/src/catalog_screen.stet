@@ -1,11 +1,16 @@
 // Staff search, filter and sort every folder. The address keeps what they chose.
 import icons { Icon }
-import extra/data_table { DataTable, Query }
+import extra/data_table { Query }
 import ../../share/space
 import ../../src/catalog
+import ./batch_actions { ChooseAllButton, WithChoiceBar }
+import ./choice { choosing }
 import ./folder_table { FolderCell }
 import ./layout { Shell }
 import ./parts { ListingButtons }
+
+// This outlasts the screen, so that looking at one folder doesn't lose it.
+live choice = choosing()
 
 view CatalogScreen(
   edit search: Text = "",
@@ -52,6 +57,12 @@ view CatalogScreen(
     on.query: (@search, @filter, @sort, @page, @page_size) = value.parts(),
   )
 
+  task follow_rows {
+    restart on @found.page.rows
+
+    @choice.refresh(@found.page.rows.map(folder_table.pick))
+  }
+
   fn download() {
     sheet = await Server.catalog.sheet(@query)
 
@@ -69,45 +80,52 @@ view CatalogScreen(
     </hgroup>
     <ListingButtons/>
   </header>
-  <DataTable
-    table={@table}
-    label="Folders"
-    empty="No folders have been listed yet."
-    cell={FolderCell}
-  >
-    view filters() {
-      <label>
-        <input
-          type="checkbox"
-          checked={@query.filter_value("on_disk") != ""}
-          on.change={@table.show(
-            @query.with_filter_value("on_disk", if checked { "yes" } else { "" })
-          )}
+  <WithChoiceBar choice={@choice} verbs={[:ask, :delete]}>
+    view toolbar() {
+      <data_table.Toolbar table={@table}>
+        view filters() {
+          <label>
+            <input
+              type="checkbox"
+              checked={@query.filter_value("on_disk") != ""}
+              on.change={@table.show(
+                @query.with_filter_value("on_disk", if checked { "yes" } else { "" })
+              )}
+            />
+            "Hide deleted"
+          </label>
+          <label>
+            <input
+              type="checkbox"
+              checked={@query.filter_value("keeper") == "disabled"}
+              on.change={@table.show(
+                @query.with_filter_value("keeper", if checked { "disabled" } else { "" })
+              )}
+            />
+            "Keeper is disabled"
+          </label>
+          asked = @query.filter_value("asked")
+          if asked != "" {
+            <button
+              aria-label="Stop showing only those waiting on {asked}"
+              on.click={@table.show(@query.with_filter_value("asked", ""))}
+            >
+              "Waiting on {asked}" <Icon name={icons.x}/>
+            </button>
+          }
+        }
+        <button on.click={await download()}><Icon name={icons.download}/>"Download"</button>
+        <ChooseAllButton
+          matches={@found.page.total}
+          on.choose={@choice.add(await Server.catalog.picks(@query))}
         />
-        "Hide deleted"
-      </label>
-      <label>
-        <input
-          type="checkbox"
-          checked={@query.filter_value("keeper") == "disabled"}
-          on.change={@table.show(
-            @query.with_filter_value("keeper", if checked { "disabled" } else { "" })
-          )}
-        />
-        "Keeper is disabled"
-      </label>
-      asked = @query.filter_value("asked")
-      if asked != "" {
-        <button
-          aria-label="Stop showing only those waiting on {asked}"
-          on.click={@table.show(@query.with_filter_value("asked", ""))}
-        >
-          "Waiting on {asked}" <Icon name={icons.x}/>
-        </button>
+      </data_table.Toolbar>
+    }
+    <data_table.Table table={@table} label="Folders" empty="No folders have been listed yet.">
+      view cell(folder, field) {
+        <FolderCell choice={@choice} folder={folder} field={field}/>
       }
-    }
-    view buttons() {
-      <button on.click={await download()}><Icon name={icons.download}/>"Download"</button>
-    }
-  </DataTable>
+    </data_table.Table>
+    <data_table.Footer table={@table}/>
+  </WithChoiceBar>
 }

@@ -8,7 +8,7 @@ import ../../src/desk
 import ../../src/listing
 import ../../src/shown { ShownFolder }
 import ./details_editor { DetailsEditor }
-import ./forms { FormButtons, FormDialog, NoteField, PersonFields }
+import ./forms { DeletionWarning, FormButtons, FormDialog, NoteField, PersonFields }
 
 type Form = ask | record_deletion | take_back | correct
 
@@ -84,9 +84,7 @@ pub view FolderActions(folder: ShownFolder, is_keeper_disabled: Bool) {
             @open = none
           }
         >
-          <p>
-            "This doesn't touch the disk. It ends the trail for good, so the release can't be taken back."
-          </p>
+          <DeletionWarning/>
           <NoteField/>
           <FormButtons submit="Yes, it's deleted" on.cancel={@open = none}/>
         </form>

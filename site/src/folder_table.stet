@@ -4,7 +4,8 @@ import extra/data_table { Column }
 import widgets/relative_time { RelativeTime }
 import ../../share/space
 import ../../share/status { Status }
-import ../../src/summary { Summary }
+import ../../src/summary { Pick, Summary }
+import ./choice { Tick, choosing }
 import ./parts { PathText, StatusBadge }
 
 pub fn columns() -> List<Column> {
@@ -18,12 +19,19 @@ pub fn columns() -> List<Column> {
   ]
 }
 
-pub view FolderCell(folder: Summary, field: Text) {
+pub fn pick(folder: Summary) -> Pick {
+  Pick { id: folder.id, path: folder.path, megabytes: folder.megabytes }
+}
+
+pub view FolderCell(choice: choosing, folder: Summary, field: Text) {
   match field {
     "path" => {
-      <div class="two-lines">
-        <a class="row-link" href="/folders/{folder.id}"><PathText path={folder.path}/></a>
-        if not folder.description.is_blank() { <small class="muted">{folder.description}</small> }
+      <div class="ticked">
+        <Tick choice={choice} folder={pick(folder)}/>
+        <div class="two-lines">
+          <a class="row-link" href="/folders/{folder.id}"><PathText path={folder.path}/></a>
+          if not folder.description.is_blank() { <small class="muted">{folder.description}</small> }
+        </div>
       </div>
     }
     "megabytes" => "{space.rounded(folder.megabytes)}"

@@ -20,11 +20,23 @@ pub view FormButtons(submit: Str, on.cancel) {
   </footer>
 }
 
-pub view NoteField() {
+pub view ReleaseWarning(size: Str) {
+  <p>
+    "The help desk may then delete all {size} of it, for good. If anyone might still need it, ask them instead."
+  </p>
+}
+
+pub view DeletionWarning() {
+  <p>
+    "This doesn't touch the disk. It ends the trail for good, so the release can't be taken back."
+  </p>
+}
+
+pub view NoteField(...textarea) {
   <div>
     <label>
       "Note (optional)"
-      <textarea name="note" aria-label="Note" rows="2"></textarea>
+      <textarea name="note" aria-label="Note" rows="2" ...></textarea>
       <small>"The help desk and everyone on the trail can read it."</small>
     </label>
   </div>
