@@ -2,6 +2,7 @@
 import calls { Seen }
 import server/backend { Tx, User }
 import server/members { Members }
+import ../share/batch_limit
 import ../share/person { Person }
 import ./access
 import ./access { Viewer }
@@ -11,9 +12,6 @@ import ./shown { Version }
 import ./state { State, database }
 import ./steps
 import ./trail { Move, Note, Step, Trail, standing_after }
-
-// Other writers wait while a batch is saved.
-const max_folders = 5_000
 
 pub type Action = keep | release | refer(Person) | take_back | ask(Person) | delete
 
@@ -76,11 +74,7 @@ fn judge_all(
   action: Action,
 ) -> List<Verdict> {
   ids = Set.of(chosen).into_list()
-  if ids.size > max_folders {
-    (limit, count) = (max_folders.with_commas(), ids.size.with_commas())
-    fail calls.invalid("A batch can have up to {limit} folders, and you've chosen {count}.")
-  }
-
+  if batch_limit.refusal(ids.size) is some(reason) { fail calls.invalid(reason) }
   ids.filter_map(id => judge(db, everyone, viewer, id, action))
 }
 

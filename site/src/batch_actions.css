@@ -18,6 +18,13 @@
 
 .bar > strong { flex: 1 }
 .bar.none { position: absolute; padding: 0; border: 0; box-shadow: none }
+.bar > p { order: 2; width: 100%; margin: 0 }
+.hint { display: none }
+.choosing:has(:global(.tick :focus-visible)) .bar:not(.none) .hint { display: inline }
+
+/* What Tab reaches isn't left behind the bar. */
+.bar:not(.none) ~ :global(*) :global(:is(a, button, input, select)) { scroll-margin-bottom: 12rem }
+
 form p { margin: 0 }
 
 /* On a phone the bar clears the menu, and its actions get a line of their own. */

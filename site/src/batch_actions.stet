@@ -2,6 +2,7 @@
 import calls { Seen }
 import widgets/dialog
 import widgets/toasts
+import ../../share/batch_limit
 import ../../share/person { Person }
 import ../../share/space
 import ../../src/batch { Action }
@@ -40,9 +41,15 @@ fn fetch_preview(chosen: [Pick], action: Action) -> Preview {
 // moves.
 pub view WithChoiceBar(choice: choosing, verbs: [Verb], toolbar: view(), children: view()) {
   var open: Batch? = none
+  var refused_count: Int? = none
   live count = choice.folders.size
 
   fn begin(verb: Verb) {
+    if batch_limit.refusal(@count) is not none {
+      @refused_count = @count
+      return
+    }
+
     var begun = Batch { verb, chosen: choice.folders }
     if verb.action() is some(action) { begun.preview = await fetch_preview(begun.chosen, action) }
     @open = begun
@@ -63,6 +70,7 @@ pub view WithChoiceBar(choice: choosing, verbs: [Verb], toolbar: view(), childre
           "{@count.with_noun("folder", "folders")} chosen, {space.rounded(choice.megabytes)}"
         }
       </strong>
+      <small class="hint muted">"Enter comes here"</small>
       if @count > 0 {
         <div class="row">
           for verb in verbs {
@@ -72,6 +80,9 @@ pub view WithChoiceBar(choice: choosing, verbs: [Verb], toolbar: view(), childre
         <button class="ghost" aria-label="Clear the choice" on.click={choice.clear()}>
           "Clear"
         </button>
+      }
+      if @refused_count == @count and batch_limit.refusal(@count) is some(reason) {
+        <p class="danger" role="alert">{reason}</p>
       }
     </div>
     children()
@@ -146,9 +157,9 @@ view BatchDialog(begun: Batch, on.close, on.save) {
           tabindex="-1"
           autofocus
         >
-          if preview.changed is some(ids) {
+          if preview.changed is not none {
             <p class="alert warning" role="alert">
-              "Nothing was saved, since {ids.size.with_noun("folder has", "folders have")} changed. This is a new preview, so check it again."
+              "Nothing was saved, since the last preview was out of date. In this new one, each folder that has changed is marked."
             </p>
           }
           if preview.action is :refer(named) | :ask(named) {

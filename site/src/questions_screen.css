@@ -25,3 +25,4 @@
 .about, .why { display: grid; gap: .125rem }
 .why { padding-left: .75rem; border-left: 3px solid var(--manila-edge) }
 .why q { font-style: italic; white-space: pre-line }
+.why p { margin: 0 }

@@ -1,20 +1,73 @@
 // The questions that are waiting for this person's answer.
+import fields
 import icons { Icon }
 import locale
+import time
+import extra/data_table
 import widgets/relative_time { RelativeTime }
 import ../../share/space
 import ../../src/account
 import ../../src/folders
-import ../../src/shown { ShownFolder, ShownStep }
+import ../../src/shown { Details, ShownFolder, ShownStep, Version }
+import ../../src/summary { Pick }
 import ./answer_buttons { AnswerButtons }
+import ./batch_actions { ChooseAllButton, WithChoiceBar }
+import ./choice { Tick, choosing }
 import ./layout { Shell }
 import ./parts { PathText }
 import ./timeline { Sentence }
+
+const most_cards = 10
+
+// What the list searches and sorts by.
+data Row {
+  id: Text,
+  path: Text,
+  description: Text,
+  megabytes: Int,
+  last_used: time.Date?,
+  asked_at: Moment?,
+}
+
+Row is fields.Fields
+
+fn Row.new(folder: ShownFolder) -> Row {
+  Version { id, path, details, .. } = folder.version
+  Details { size, description, last_used } = details
+  Row {
+    id,
+    path,
+    description,
+    megabytes: size.megabytes,
+    last_used,
+    asked_at: folder.steps.last()?.at,
+  }
+}
+
+fn Row.pick(self) -> Pick { Pick { id: @id, path: @path, megabytes: @megabytes } }
+
+// This outlasts the screen, so that looking at one folder doesn't lose it.
+live choice = choosing()
 
 view QuestionsScreen() at "/questions" in Shell {
   live questions = await Server.folders.my_questions()
   live address = await Server.account.my_email()
   live megabytes = @questions.sum(question => question.version.details.size.megabytes)
+  live by_id = Map.of(@questions, question => (question.version.id, question))
+  live rows = @questions.map(question => Row(question))
+  live columns = [
+    data_table.column("path", "Folder", cell_class: "wrap", also_shows: ["description"]),
+    data_table.column("megabytes", "Size", cell_class: "card-top", searchable: false),
+    data_table.column("last_used", "Last used", searchable: false),
+    data_table.column("asked_at", "Why you", cell_class: "wrap", searchable: false),
+  ]
+  live table = data_table.table(@rows, row => row.id, @columns, default_sort: "-megabytes")
+
+  task follow_rows {
+    restart on @rows
+
+    @choice.narrow_to(@rows.map(row => row.pick()))
+  }
 
   <title>"Your questions"</title>
   <header>
@@ -34,7 +87,51 @@ view QuestionsScreen() at "/questions" in Shell {
       <p>"If you expected a question, check that our email went to {@address}."</p>
     </div>
   }
-  for question in @questions key question.version.id { <QuestionCard folder={question}/> }
+  <WithChoiceBar choice={@choice} verbs={[:keep, :release, :refer]}>
+    view toolbar() {
+      if not @questions.is_empty() {
+        <div class="row">
+          <data_table.Search table={@table}/>
+          <ChooseAllButton
+            matches={@table.total else 0}
+            on.choose={@choice.add(@table.matching_rows().map(row => row.pick()))}
+          />
+        </div>
+      }
+    }
+    if @questions.size > most_cards {
+      <data_table.Table table={@table} label="Your questions">
+        view cell(row, field) {
+          <QuestionCell row={row} field={field} step={@by_id.get(row.id)?.steps.last()}/>
+        }
+      </data_table.Table>
+      <data_table.Footer table={@table}/>
+    } else {
+      for row in @table.matching_rows() key row.id {
+        if @by_id.get(row.id) is some(question) { <QuestionCard folder={question}/> }
+      }
+      if @table.total == 0 and not @questions.is_empty() {
+        <data_table.NoRows table={@table} empty=""/>
+      }
+    }
+  </WithChoiceBar>
+}
+
+view QuestionCell(row: Row, field: Text, step: ShownStep?) {
+  match field {
+    "path" => {
+      <div class="ticked">
+        <Tick choice={@choice} folder={row.pick()}/>
+        <div class="two-lines">
+          <a href="/folders/{row.id}"><PathText path={row.path}/></a>
+          if not row.description.is_blank() { <small class="muted">{row.description}</small> }
+        </div>
+      </div>
+    }
+    "megabytes" => "{space.rounded(row.megabytes)}"
+    "last_used" => if row.last_used is some(day) { "{locale.date(day)}" }
+    else => if step is some(latest) { <WhyYou step={latest}/> }
+  }
 }
 
 view QuestionCard(folder: ShownFolder) {
@@ -45,7 +142,10 @@ view QuestionCard(folder: ShownFolder) {
     <strong>{space.rounded(@details.size.megabytes)}</strong>
     <div class="cover">
       <div class="about">
-        <h2><a href="/folders/{@version.id}"><PathText path={@version.path}/></a></h2>
+        <div class="ticked">
+          <Tick choice={@choice} folder={Row(folder).pick()}/>
+          <h2><a href="/folders/{@version.id}"><PathText path={@version.path}/></a></h2>
+        </div>
         if not @details.description.is_blank() { <p>{@details.description}</p> }
         if @details.last_used is some(day) { <p class="muted">"Last used {locale.date(day)}"</p> }
       </div>
