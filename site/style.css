@@ -36,3 +36,6 @@ fieldset[name=code] { display: contents }
 .form-dialog { width: 34rem }
 .form-dialog form > p { margin: 0 }
 .form-dialog > :first-child { margin-bottom: 1rem }
+
+.long-list { max-height: min(14rem, 35dvh); margin: 0; padding: 0; overflow-y: auto; border: 1px solid var(--border); border-radius: var(--radius); list-style: none }
+.long-list > li:not(:empty) { margin: 0; padding: .375rem .75rem }

@@ -103,7 +103,7 @@ fn set_up_users(name: Str) -> Customer {
     staff: [copy admin, copy clerk],  // They may see every user's data.
     staff_only: [
       "/_calls/people/*", "/_calls/listing/*", "/_calls/desk/*", "/_calls/catalog/*",
-      "/_calls/overview/*", "/_calls/importing/*", "/_calls/waiting/*",
+      "/_calls/overview/*", "/_calls/importing/*", "/_calls/waiting/*", "/_calls/pasting/*",
     ],
     refused: [(signed_out, "/_calls/account/my_name"), (clerk, only_for_admins)],
     leavers: [(leaver, admin.new_call(Server.people.set_disabled(leaver_id, true)))],

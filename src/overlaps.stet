@@ -31,7 +31,7 @@ pub fn State.overlap(self, path: FolderPath) -> Overlap? {
   :contains(try @folder_within(path))
 }
 
-fn State.folder_at(self, spelling: Str) -> Text? {
+pub fn State.folder_at(self, spelling: Str) -> Text? {
   claim if result is some(id) { @folder(id)?.path.spelling == spelling }
   claim if result is none {
     every id: Text { @folder(id)?.path.spelling != spelling }

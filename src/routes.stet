@@ -12,6 +12,7 @@ import ./importing
 import ./keeper_mail
 import ./listing
 import ./overview
+import ./pasting
 import ./people
 import ./question_mail
 import ./reset
@@ -44,6 +45,7 @@ pub fn add(edit router: backend.Router) {
   router.with(http.Options { max_body: max_sheet_bytes }, group => importing.add_routes(edit group))
   listing.add_routes(edit router)
   overview.add_routes(edit router)
+  router.with(http.Options { max_body: max_sheet_bytes }, group => pasting.add_routes(edit group))
   people.add_routes(edit router)
   reset.add_routes(edit router)
   suggestions.add_routes(edit router)

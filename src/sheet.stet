@@ -30,8 +30,7 @@ type Unreadable = open_quote | malformed(csv.ErrorKind)
 // Each line is read by itself, so a stray quote such as a ditto mark can't take in the next one.
 // Fails if the sheet can't be read at all. A line that's wrong is only refused by itself.
 pub fn read(text: Str) -> List<Line> {
-  // An old Mac ends a line with CR alone, and some programs double the CR of a CR LF.
-  plain = text.replace("\r\r\n", "\n").replace("\r\n", "\n").replace("\r", "\n")
+  plain = with_plain_endings(text)
   typed_lines = plain.lines()
   top = typed_lines.find_where(typed => not typed.is_empty()) else 0
   heading_line = typed_lines.get(top) else ""
@@ -49,6 +48,28 @@ pub fn read(text: Str) -> List<Line> {
   }
 
   lines
+}
+
+// An old Mac ends a line with CR alone, and some programs double the CR of a CR LF.
+fn with_plain_endings(text: Str) -> Text {
+  text.replace("\r\r\n", "\n").replace("\r\n", "\n").replace("\r", "\n")
+}
+
+// The lines of a pasted list that aren't blank, each once.
+pub fn distinct_lines(text: Str) -> List<Text> {
+  var found = Set<Text>()
+  for line in with_plain_endings(text).split('\n') {
+    typed = unicode.trim(line)
+    if not typed.is_empty() { found.add(typed) }
+  }
+
+  found.into_list()
+}
+
+// Reads one of those as a cell under "path". It's split only at tabs, so a path may have a comma.
+pub fn path_in(typed: Str) -> FolderPath? {
+  cells = cells_in(typed, '\t') catch _ { return none }
+  if cells is [cell] { FolderPath.read(cell) } else { none }
 }
 
 fn columns_in(typed: Str, number: Int, separator: csv.Separator) -> List<Text> {

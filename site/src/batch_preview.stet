@@ -122,7 +122,7 @@ view GroupSection(group: Group, action: Action, lines: [Line]) {
       :deleted => <DeletionWarning/>
       :waiting | :claimed | :left_out => {}
     }
-    <ul class="lines" tabindex="0" aria-label={@heading}>
+    <ul class="long-list" tabindex="0" aria-label={@heading}>
       for line in lines row_height 36 { <FolderLine line={line}/> }
     </ul>
   </div>

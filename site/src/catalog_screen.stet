@@ -8,6 +8,7 @@ import ./choice { choosing }
 import ./folder_table { FolderCell }
 import ./layout { Shell }
 import ./parts { ListingButtons }
+import ./paste_dialog { PasteDialog }
 
 // This outlasts the screen, so that looking at one folder doesn't lose it.
 live choice = choosing()
@@ -19,6 +20,7 @@ view CatalogScreen(
   edit page: Int = 1,
   edit page_size: Int = 25,
 ) at "/folders" in Shell {
+  var is_pasting = false
   live query = Query {
     search: @search,
     filter: @filter,
@@ -115,6 +117,7 @@ view CatalogScreen(
           }
         }
         <button on.click={await download()}><Icon name={icons.download}/>"Download"</button>
+        <button on.click={@is_pasting = true}>"Paste paths"</button>
         <ChooseAllButton
           matches={@found.page.total}
           on.choose={@choice.add(await Server.catalog.picks(@query))}
@@ -128,4 +131,7 @@ view CatalogScreen(
     </data_table.Table>
     <data_table.Footer table={@table}/>
   </WithChoiceBar>
+  if @is_pasting {
+    <PasteDialog choice={@choice} on.close={@is_pasting = false}/>
+  }
 }
