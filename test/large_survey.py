@@ -1,5 +1,5 @@
 #!/usr/bin/env python3
-"""Imports the longest and the widest sheets into the built server, with a crash in between."""
+"""Imports the longest and the widest sheets into the built server, with a crash in between, and acts on them."""
 import tempfile
 
 from built_server import call, import_whole, start
@@ -25,6 +25,33 @@ def import_widest_sheet():
     lines = [f"{f'/wide/{n}/'.ljust(1_000, 'p')},99.999999999 PB,{str(n).ljust(64, 'u')}@{domain},"
              f"{wide * 100},2021-06-30,{wide * 300}" for n in range(LINES)]
     import_whole("path,size,email,name,last_used,description", lines)
+
+
+def redirect_widest_batch():
+    """JSON has to escape every character of these folders' paths and descriptions, and of the reasons for leaving them out."""
+    control = "\x01"
+    paths = [f"/escaped/{n}/".ljust(1_000, "\\") for n in range(LINES)]
+    lines = [f"{path},99.999999999 PB,ann@example.com,{control * 100},2021-06-30,{control * 300}" for path in paths]
+    for half in [lines[:LINES // 2], lines[LINES // 2:]]:  # Together they're over an import's 16 MB.
+        import_whole("path,size,email,name,last_used,description", half)
+    pasted = call("pasting/look_up", text="\n".join(paths))
+    assert [folder["path"] for folder in pasted["found"]] == paths and pasted["unlisted"] == []
+
+    def redirect(chosen, address):
+        action = {"ask": {"name": control * 100, "email": address}}
+        preview = call("batch/preview", chosen=chosen, action=action)
+        call("batch/confirm", seen=preview, action=action, note="\N{SATELLITE}" * 500)
+        return sum(verdict["outcome"] == "waiting" for verdict in preview)
+
+    ids = [folder["id"] for folder in pasted["found"]]
+    assert redirect(ids, "bo@example.com") == LINES
+    assert redirect(ids[:1], "cy@example.com") == 1
+    assert redirect(ids, "bo@example.com") == 1
+
+
+def check_longest_paste():
+    lines = [f"/{n}" for n in range(1_600_000)]
+    assert call("pasting/look_up", text="\n".join(lines))["unlisted"] == lines
 
 
 def check_ditto_sheet():
@@ -69,6 +96,12 @@ with tempfile.TemporaryDirectory() as folder:
         import_wordy_sheet()
         import_widest_sheet()
         assert call("overview/get")["totals"]["waiting"]["folders"] == 4 * LINES
+        redirect_widest_batch()
+        check_longest_paste()
+        everything = {"search": "", "filter": "", "sort": "", "page": 1, "page_size": 25}
+        assert len(call("catalog/picks", query=everything)) == 5 * LINES
+        left_behind = everything | {"filter": "keeper:disabled"}
+        assert call("catalog/search_left_behind", query=left_behind)["page"]["total"] == 0
     finally:
         server.kill()
         server.wait()
