@@ -143,6 +143,23 @@ test "a folder that's taken off the list under a preview is marked, and left out
   })
 }
 
+test "a new preview marks a folder that was left out and is now allowed" {
+  play(() => {
+    (desk, ann) = (signed_in("admin"), joined("ann"))
+    (a, b) = (listed(desk, "/p/a"), listed(desk, "/p/b"))
+    reply(ann, a, :keep)
+    tab = ann.open_tab("/trails")
+    tab.click("Choose all 2")
+    act(tab, "Take back my answer")
+    take_back(ann, a)
+    reply(ann, b, :keep)
+    wait(5s)
+    tab.click("Yes, take back 1 folder")
+    expect status_of(desk, b) == :claimed
+    expect preview(tab)[..2] == ["Will wait on you: 1 folder, 1 TB", "/p/b Changed 1 TB"]
+  })
+}
+
 test "a question that leaves the list leaves the choice, and doesn't come back to it" {
   play(() => {
     (desk, ann) = (signed_in("admin"), joined("ann"))
