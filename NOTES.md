@@ -46,7 +46,7 @@ There are none.
 - Someone stays on a trail, and can read it, after the question has moved on.
 - The help desk can ask someone new about a folder that's waiting, orphaned, or released but not yet deleted, and it's then waiting. That may be someone who is already on the trail, since the help desk's question isn't a referral.
 - While a keeper's account is disabled, the folder's screen tells staff so, and they can ask anyone but that keeper or themselves. The new step tells everyone on the trail why. Disabling changes no status by itself, and enabling the account again undoes no step.
-- Any of the staff may disable a keeper and then overrule them. The keeper is mailed, once for each batch or single redirect. The mail says who did it and who is now asked, counts their folders and names the 20 largest. It has no notes, and no reminders follow.
+- Any of the staff may disable a keeper and then overrule them. The keeper is mailed, once for each batch or single redirect. The mail says who did it and who is now asked, counts their folders and names the 20 largest. It has no notes, and no reminders follow. It gives the member of staff's name but not their address, as a trail does, and goes at once, even if the keeper has just had another mail or been enabled again.
 - A correction that changes a released folder's size, description or last-used date puts the question back to whoever released it, even if that's who corrected it. They're mailed as for a new question, and it costs them no take-back. The form warns of this, and the trail shows who corrected it and when, with each changed value before and after. Any other folder that isn't deleted is corrected with no step, and a correction that changes nothing does nothing.
 - An answer is refused if the folder's details or its trail have changed since the person saw them.
 - Whoever is asked gets one mail for all their open questions, which names the 20 largest, and at most one every ten minutes. Two reminders follow, a week apart, while any is unanswered. A new question starts them over, but taking an answer back sends nothing. If the relay is down, one mail waits for it, however long that takes, and the ten minutes or the week count from when that leaves. Notes are never mailed.
@@ -59,9 +59,11 @@ There are none.
 ### Acting on many folders
 
 - On Questions, Your trails and Folders, people tick folders, or choose all that the search and filters match, on every page. The choice survives paging and searching, shows its count and size, and never gains a folder by itself.
-- Questions has a search of paths and descriptions. Someone with up to ten questions gets cards. More become a compact list, with each one's details, who passed it on and their note.
+- Each screen has its own choice, which lasts until its batch is saved, it's cleared or the page is reloaded. A folder that leaves someone's questions leaves that choice too. On Folders, the choice's size takes in a correction only once that folder is on the screen, though a preview always does.
+- Questions has a search of paths and descriptions. Someone with up to ten questions gets cards. More become a compact list, with each one's details, who passed it on and their note. That goes by all their questions, and not by how many the search finds.
 - Folders has a filter for claimed folders whose keeper's account is disabled.
-- On Folders, staff can also choose by pasting paths, one to a line, which are read as in an import. One that isn't listed is reported, and chooses nothing inside or around it.
+- On Folders, staff can also choose by pasting paths, one to a line, which are read as in an import and added to the choice. One that isn't listed is reported, and chooses nothing inside or around it.
 - A batch applies one action, with one optional note, to up to 5,000 chosen folders, and a larger one is refused. A folder chosen twice counts once. Questions offers the three answers, Your trails offers taking an answer back, and Folders offers asking someone new and recording a deletion.
 - The preview comes first, and saves nothing. It groups the folders by outcome, with each group's count and size and every path and size. It warns of those that a referral would orphan, and has the same warnings as for releasing one folder or recording its deletion. A folder for which the action isn't allowed is left out, with its reason. If all are, there's nothing to confirm.
 - Confirming gives each folder that wasn't left out one ordinary step, with the note. If any of those has changed since the preview, or is no longer allowed, nothing is saved, and a new preview marks which, with the choice, the note and the named person kept. A folder that was left out stays untouched, even if it has since become allowed. Confirming twice takes effect once.
+- A new preview judges the whole choice again. So it has a folder that was left out before and is now allowed, marked as changed. It can't be confirmed in its first second, so a double press doesn't confirm it unread.
