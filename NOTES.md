@@ -2,7 +2,7 @@
 
 ## Open questions
 
-There are none.
+- **Should a scan undo a release?** The ticket for updating imports doesn't mention released folders, and rule 11 doesn't let one stay ready to delete with new details. So for now an update puts its question back to whoever released it, as a correction does, and the preview warns of that. A scan that moves only the date does so too, which could ask people again every month. The other choice within rule 11 is to skip those lines, and keep the old sizes.
 
 ## Rules that always hold
 
@@ -10,7 +10,7 @@ There are none.
 
 - **A visitor** sees nothing about any folder. Anyone can create an account, with a code that's mailed to their address.
 - **A member** sees only the folders whose trail they're on, with the whole trail and its notes. They answer the questions that are put to their address, even those from before they had an account.
-- **Staff** are the help desk. They see every folder and the totals. They list folders, correct their details, ask someone new, send reminders, and record that a released folder has been deleted. They answer only their own questions, like anyone else.
+- **Staff** are the help desk. They see every folder and the totals. They list folders, correct their details by hand or by an import, ask someone new, send reminders, and record that a released folder has been deleted. They answer only their own questions, like anyone else.
 - **An admin** is staff, and also gives out roles.
 
 ### The survey
@@ -32,6 +32,11 @@ There are none.
 12. A batch changes just the folders that its preview said, in the way that it said, or it changes nothing.
 13. A batch does nothing to a folder that the same person couldn't do to that folder alone.
 14. Neither a batch nor its preview tells anyone about a folder that they may not see. They get just what a folder that isn't listed would bring.
+
+### Imports
+
+15. An import does just what its preview said, or nothing.
+16. Only staff can update folders, and an update never changes a path or a description.
 
 ## Other rules
 
@@ -55,6 +60,15 @@ There are none.
 - As someone types a name, they're offered only people from trails that they may read.
 - "Keep it" and "It can go" can be taken back by whoever said so, until the folder is deleted or the question is put again. They're then being asked. A referral can't, since the question is now someone else's.
 - Someone can take back their answer about a folder five times. They can't take back their next one, and the folder's screen tells them that it stands.
+
+### Updating by an import
+
+- Import has a box, "Update folders that are already listed", which starts unticked. Ticking or unticking it takes the preview away. Without it, a line whose path is already listed is skipped.
+- With it, a sheet needs only the columns path and size. A line whose path is already listed updates that folder's size, and its last-used date if the line has one, even an earlier one. Its email, name and description are ignored, even if they're wrong. It's skipped if its size or date is bad, or it has more cells than there are columns. Any other line is listed or skipped as without the box, so a new folder needs an email address.
+- A line that would change neither value is unchanged. If a path is on several lines, the first that isn't skipped counts, even if it's unchanged, and the later ones are skipped. A folder that isn't in the sheet is left alone.
+- An update is a correction. It adds no step and mails nobody, unless the folder is released, when whoever released it is asked again (rule 11). A line that would change a deleted folder is skipped, with that reason (rules 8 and 11).
+- The preview gives each update's old and new values, with every digit. It counts the lines to list, to update, unchanged and skipped, and gives the updated folders' total size before and after. Skipped lines come first, and then the updates that undo a release. If there's nothing to list or update, there's nothing to confirm.
+- One confirmation saves it all. Nothing is saved, and staff are told to check the sheet again, if the details or the trail of a folder to be updated have changed since the preview, or if other lines would now be listed or updated. An answer about a folder whose line is unchanged doesn't stop it.
 
 ### Acting on many folders
 
