@@ -14,34 +14,42 @@ import ./shown { Details }
 // Other writers wait while a sheet is saved, so a longer one has to come in parts.
 const max_lines = 5_000
 
-const required_columns: List<Text> = ["path", "size", "email"]
+// Only a new folder needs an address, so a sheet that updates listed ones can do without.
+fn required_columns(is_updating: Bool) -> List<Text> {
+  if is_updating { ["path", "size"] } else { ["path", "size", "email"] }
+}
 
 // Cells that are pasted or typed have quotes that strict CSV doesn't allow, as in `3.5" disks`.
 const leniency = csv.Leniency { quotes: :allow_stray, trim_around_quotes: true }
 
 pub type Outcome = ready(NewFolder) | refused(reason: Text)
 
-// `path` is as it was typed, to help someone find the line.
-pub data Line { number: Int, path: Text, outcome: Outcome }
+// What a scan of the disks found. It's all of a line that can update a listed folder.
+pub data Scan { path: FolderPath, size: Space, last_used: time.Date? }
+
+// `path` is as it was typed, to help someone find the line. When updating, a line has a `scan` if
+// those cells are right, even if it's refused as a new folder for one of its others.
+pub data Line { number: Int, path: Text, outcome: Outcome, scan: Scan? = none }
 
 type BadCell { reason: Text }
 type Unreadable = open_quote | malformed(csv.ErrorKind)
 
 // Each line is read by itself, so a stray quote such as a ditto mark can't take in the next one.
 // Fails if the sheet can't be read at all. A line that's wrong is only refused by itself.
-pub fn read(text: Str) -> List<Line> {
+pub fn read(text: Str, is_updating: Bool = false) -> List<Line> {
+  required = required_columns(is_updating)
   plain = with_plain_endings(text)
   typed_lines = plain.lines()
   top = typed_lines.find_where(typed => not typed.is_empty()) else 0
   heading_line = typed_lines.get(top) else ""
-  separator = separator_in(heading_line) else csv.guess_separator(plain)
-  columns = columns_in(heading_line, top + 1, separator)
+  separator = separator_in(heading_line, required) else csv.guess_separator(plain)
+  columns = columns_in(heading_line, top + 1, separator, required)
 
   var lines = List<Line>()
   for index in top + 1..typed_lines.size {
     (typed, number) = (typed_lines[index], index + 1)
     if typed.is_empty() { continue }
-    lines.push(read_line(typed, number, separator, columns) else continue)
+    lines.push(read_line(typed, number, separator, columns, is_updating) else continue)
     if lines.size > max_lines {
       fail calls.invalid("Import up to {max_lines.with_commas()} folders at a time.")
     }
@@ -72,7 +80,7 @@ pub fn path_in(typed: Str) -> FolderPath? {
   if cells is [cell] { FolderPath.read(cell) } else { none }
 }
 
-fn columns_in(typed: Str, number: Int, separator: csv.Separator) -> List<Text> {
+fn columns_in(typed: Str, number: Int, separator: csv.Separator, required: [Text]) -> List<Text> {
   cells = cells_in(typed, separator) catch fault {
     fail calls.invalid(match fault {
       :open_quote => "Line {number} can't be read: it ends inside a quoted cell."
@@ -81,7 +89,7 @@ fn columns_in(typed: Str, number: Int, separator: csv.Separator) -> List<Text> {
   }
 
   columns = cells.map(column_name)
-  if required_columns.first_where(name => not columns.has(name)) is some(missing) {
+  if required.first_where(name => not columns.has(name)) is some(missing) {
     fail calls.invalid("The first line has to name the columns, and it has no “{missing}”.")
   }
 
@@ -89,7 +97,13 @@ fn columns_in(typed: Str, number: Int, separator: csv.Separator) -> List<Text> {
 }
 
 // Returns none if its cells are all blank.
-fn read_line(typed: Str, number: Int, separator: csv.Separator, columns: [Text]) -> Line? {
+fn read_line(
+  typed: Str,
+  number: Int,
+  separator: csv.Separator,
+  columns: [Text],
+  is_updating: Bool,
+) -> Line? {
   cells = cells_in(typed, separator) catch fault {
     reason: Text = match fault {
       :open_quote => "This line ends inside a quoted cell. A cell can't have a line break."
@@ -101,8 +115,10 @@ fn read_line(typed: Str, number: Int, separator: csv.Separator, columns: [Text])
 
   if cells.all(cell => cell.is_blank()) { return none }
   row = Row { columns, cells }
-  outcome = Outcome.ready(row.to_folder()) catch bad { :refused(bad.reason) }
-  Line { number, path: row.cell("path"), outcome }
+  path = row.cell("path")
+  scan = row.scan() catch bad { return Line { number, path, outcome: :refused(bad.reason) } }
+  outcome = Outcome.ready(row.to_folder(scan, is_updating)) catch bad { :refused(bad.reason) }
+  Line { number, path, outcome, scan: if is_updating { scan } else { none } }
 }
 
 fn cells_in(typed: Str, separator: csv.Separator) -> List<Text> {
@@ -136,11 +152,11 @@ fn likely_path(typed: Str, separator: csv.Separator, columns: [Text]) -> Text {
 const separators: List<csv.Separator> = [',', '\t', ';', '|']
 
 // The headings settle it. A guess also goes by the rows, whose cells may be full of commas.
-fn separator_in(heading_line: Str) -> csv.Separator? {
+fn separator_in(heading_line: Str, required: [Text]) -> csv.Separator? {
   unquoted = heading_line.replace("\"", "")
   separators.first_where(separator => {
     columns = unquoted.split(separator).list().map(column_name)
-    required_columns.all(name => columns.has(name))
+    required.all(name => columns.has(name))
   })
 }
 
@@ -154,29 +170,30 @@ fn Row.cell(self, column: Str) -> Text {
   unicode.trim(@cells.get(position) else "")
 }
 
-fn Row.to_folder(self) -> NewFolder {
+fn Row.scan(self) -> Scan {
   // An unquoted comma would otherwise shift the later cells into the wrong columns.
   if @cells.size > @columns.size { refuse("This line has more cells than there are columns.") }
 
-  NewFolder {
-    path: FolderPath.read(@cell("path"))
-      else refuse("The path has to be a full one, such as /projects/ocean."),
-    details: @details(),
-    last_user: @last_user(),
-  }
-}
+  path = FolderPath.read(@cell("path"))
+    else refuse("The path has to be a full one, such as /projects/ocean.")
 
-fn Row.details(self) -> Details {
   day = @cell("last_used")
   last_used = time.Date.read(day)
   if last_used is none and day != "" { refuse("Write the date as in 2021-06-30.") }
 
-  Details {
-    size: Space.read(@cell("size"))
-      else refuse("Write the size with its unit, as in 820 GB or 1.5T. The most is 100 PB."),
-    description: Description.of(@cell("description")) else refuse("The description is too long."),
-    last_used,
+  size = Space.read(@cell("size"))
+    else refuse("Write the size with its unit, as in 820 GB or 1.5T. The most is 100 PB.")
+  Scan { path, size, last_used }
+}
+
+fn Row.to_folder(self, scan: Scan, is_updating: Bool) -> NewFolder {
+  Scan { path, size, last_used } = scan
+  description = Description.of(@cell("description")) else refuse("The description is too long.")
+  if is_updating and @cell("email") == "" {
+    refuse("This folder isn't listed yet, so it needs an email address.")
   }
+
+  NewFolder { path, details: Details { size, description, last_used }, last_user: @last_user() }
 }
 
 fn Row.last_user(self) -> Person {

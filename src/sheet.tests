@@ -63,6 +63,33 @@ test "a sheet is refused if it lacks a column or is too long" {
     and e.message == "Import up to 5,000 folders at a time."
 }
 
+fn ocean(megabytes: Int, last_used: time.Date? = none) -> Scan {
+  Scan { path: FolderPath.read("/ocean") else never, size: Space { megabytes }, last_used }
+}
+
+test "a sheet that updates needs only a path and a size, with any separator" {
+  text = "size,path\n2 TB,/ocean/".replace(",", each(",", "\t", ";", "|"))
+  [line] = read(text, is_updating: true) else never
+  expect line.scan == ocean(2_000_000)
+  expect line.outcome == :refused("This folder isn't listed yet, so it needs an email address.")
+  expect read(text) fails e and e.message.contains("no “email”")
+  expect read("path,email", is_updating: true) fails e and e.message.contains("no “size”")
+}
+
+test "a line can update a folder whatever is wrong with its email, name or description" {
+  rest = each(",,", "ann,,", "a@b.org,{"n".repeat(101)},", "a@b.org,,{"d".repeat(301)}")
+  text = "path,size,last_used,email,name,description\n/ocean,1 GB,2021-06-30,{rest}"
+  [line] = read(text, is_updating: true) else never
+  expect line.scan == ocean(1_000, time.Date.of(2021, 6, 30)) and line.outcome is :refused(_)
+  expect read(text)[0].scan is none
+}
+
+test "a line can't update a folder if its size or date is bad, or its cells may have shifted" {
+  typed = each("/ocean,12,", "/ocean,,2021-06-30", "/ocean,2 TB,yesterday", "/ocean,2 TB,,x")
+  [line] = read("path,size,last_used\n{typed}", is_updating: true) else never
+  expect line.scan is none and line.outcome is :refused(reason) and not reason.contains("email")
+}
+
 test "a quote inside a cell is kept, and doesn't stop the other lines" {
   (description, separator) = (each(`Disks of 3.5"`, `"Final" runs`), each(",", "\t"))
   text = "path,size,email,name,description\n/a,1G,a@b.org,,{description}\n/b,1G,a@b.org"
