@@ -1,43 +1,111 @@
-// The help desk lists many folders at once. They first see what each line would do.
+// The help desk lists many folders at once, and may update those that are already listed. They
+// first see what each line would do.
 import calls { Seen }
+import email { Email }
 import fields
 import server/backend { Staff, Tx, User }
 import ./access
 import ./access { Viewer }
 import ./listing
-import ./sheet { Line }
+import ./listing { NewFolder }
+import ./sheet { Line, Scan }
 import ./state { Overlap, State }
+import ./updating
+import ./updating { Figures, Update }
 
-// A line is listed unless it has a `problem`.
+// Those that need the most thought come first. `ask_again` is an update that undoes a release.
+pub type Effect = skip | ask_again | update | list | unchanged
+
+pub Effect is fields.Fields
+
+// `email` is whoever will be asked.
 pub data PreviewLine {
   key number: Int,
   path: Text,
+  effect: Effect = :list,
   megabytes: Int? = none,
   email: Text? = none,
   problem: Text? = none,
+  change: Change? = none,
 }
 
-pub PreviewLine is fields.Fields
+pub data Change { before: Figures, after: Figures }
 
-export query preview(staff: Staff, db: State, text: Text) -> List<PreviewLine> {
-  plan(db, access.viewer_for(db, User.of_staff(staff)), text).map(line => match line.outcome {
+pub PreviewLine is fields.Fields
+pub Change is fields.Fields
+
+// `updates` is the fingerprint of the updates, or none if listed folders aren't being updated.
+pub data Preview { lines: List<PreviewLine>, updates: Text? }
+
+type Outcome =
+  | ready(NewFolder)
+  | update(Update, releaser: Email?)
+  | unchanged(Scan)
+  | refused(reason: Text)
+
+data Planned { number: Int, path: Text, outcome: Outcome }
+
+export query preview(staff: Staff, db: State, text: Text, is_updating: Bool = false) -> Preview {
+  lines = plan(db, access.viewer_for(db, User.of_staff(staff)), text, is_updating)
+  Preview {
+    lines: lines.map(show),
+    updates: if is_updating { updating.fingerprint(updates_in(lines)) } else { none },
+  }
+}
+
+fn show(line: Planned) -> PreviewLine {
+  number = line.number
+  match line.outcome {
     :ready(new) => PreviewLine {
-      number: line.number,
+      number,
       path: "{new.path}",
       megabytes: new.details.size.megabytes,
       email: "{new.last_user.email}",
     }
-    :refused(problem) => PreviewLine { number: line.number, path: line.path, problem }
-  })
+    :update(update, releaser) => PreviewLine {
+      number,
+      path: update.seen.path,
+      effect: if releaser is none { :update } else { :ask_again },
+      megabytes: update.after.size.megabytes,
+      email: releaser.map(address => "{address}"),
+      change: Change { before: update.before(), after: update.after },
+    }
+    :unchanged(scan) => PreviewLine {
+      number,
+      path: "{scan.path}",
+      effect: :unchanged,
+      megabytes: scan.size.megabytes,
+    }
+    :refused(problem) => PreviewLine { number, path: line.path, effect: :skip, problem }
+  }
 }
 
-// `ready` has the numbers of the lines that the preview said would be listed.
-export mutation run(_: Staff, edit db: State, edit tx: Tx, text: Text, ready: Seen<List<Int>>) {
-  lines = plan(db, access.author(db, tx), text)
+const out_of_date = "The list of folders has changed since this was checked. Check it again."
+
+// `ready` has the numbers of the lines that the preview said would be listed, and `updates` is the
+// preview's too.
+export mutation run(
+  _: Staff,
+  edit db: State,
+  edit tx: Tx,
+  text: Text,
+  ready: Seen<List<Int>>,
+  updates: Text? = none,
+) {
+  lines = plan(db, access.author(db, tx), text, is_updating: updates is not none)
   ready.check_unchanged(
     lines.filter(line => line.outcome is :ready(_)).map(line => line.number),
-    "The list of folders has changed since this was checked. Check it again.",
+    out_of_date,
   )
+
+  planned = updates_in(lines)
+  if updates is some(seen) {
+    Seen.of(seen).check_unchanged(updating.fingerprint(planned), out_of_date)
+  }
+
+  for update in planned {
+    listing.set_details(edit db, edit tx, update.seen.id, update.new_details())
+  }
 
   for line in lines {
     invariant db.accounts == (old db).accounts and db.only_adds_to(old db, tx.user_id)
@@ -47,26 +115,65 @@ export mutation run(_: Staff, edit db: State, edit tx: Tx, text: Text, ready: Se
   }
 }
 
-// Also refuses each line whose space is already counted, on the list or by an earlier line, and
-// each that names the viewer.
-fn plan(db: State, viewer: Viewer, text: Str) -> List<Line> {
-  // The lines that are ready make a list of their own, with their numbers as ids.
-  var lines = sheet.read(text), earlier = State.empty()
-  for edit line in lines {
-    :ready(new) = line.outcome else continue
-    if listing.clash(db, viewer, new.path) is some(reason) {
-      line.outcome = :refused(reason)
-    } else if earlier.overlap(new.path) is some(overlap) {
-      line.outcome = :refused(describe(overlap))
-    } else if not access.may_name(viewer, new.last_user) {
-      line.outcome = :refused(listing.self_naming_refusal)
+fn updates_in(lines: [Planned]) -> List<Update> {
+  lines.filter_map(line => if line.outcome is :update(update, _) { update } else { none })
+}
+
+fn plan(db: State, viewer: Viewer, text: Str, is_updating: Bool = false) -> List<Planned> {
+  // The lines that are ready make a list of their own, with their numbers as ids. `counted` has the
+  // line that counts for each listed folder, by the folder's id.
+  var lines = List<Planned>(), earlier = State.empty(), counted = Map<Text, Int>()
+  for line in sheet.read(text, is_updating) {
+    outcome: Outcome = if line.scan is some(scan) and db.folder_at(scan.path.spelling) is some(id) {
+      if counted.get(id) is some(number) {
+        :refused(describe(:same("{number}")))
+      } else {
+        judged = judge_update(db, viewer, id, scan)
+        if judged is not :refused(_) { counted[id] = line.number }
+        judged
+      }
     } else {
+      judge_listing(db, viewer, earlier, line)
+    }
+
+    if outcome is :ready(new) {
       // allow(lost-edit): a plan saves nothing.
       earlier.add_folder("{line.number}", new.asked_by(viewer.person, Moment.epoch()))
     }
+
+    lines.push(Planned { number: line.number, path: line.path, outcome })
   }
 
   lines
+}
+
+// An update is a correction, so it's allowed on the same terms.
+fn judge_update(db: State, viewer: Viewer, id: Str, scan: Scan) -> Outcome {
+  saved = access.find(db, viewer, id)
+  update = Update(id, saved, scan)
+  if update.after == update.before() { return :unchanged(scan) }
+  if access.refusal(viewer, saved.trail, is_keeper_disabled: false, :correct) is some(reason) {
+    return :refused(reason)
+  }
+
+  :update(update, if saved.trail.standing() is :released(by) { by.email } else { none })
+}
+
+// Also refuses a line whose space is already counted, on the list or by an earlier line, and one
+// that names the viewer.
+fn judge_listing(db: State, viewer: Viewer, earlier: State, line: Line) -> Outcome {
+  match line.outcome {
+    :refused(reason) => :refused(reason)
+    :ready(new) => if listing.clash(db, viewer, new.path) is some(reason) {
+      :refused(reason)
+    } else if earlier.overlap(new.path) is some(overlap) {
+      :refused(describe(overlap))
+    } else if not access.may_name(viewer, new.last_user) {
+      :refused(listing.self_naming_refusal)
+    } else {
+      :ready(new)
+    }
+  }
 }
 
 fn describe(overlap: Overlap) -> Text {

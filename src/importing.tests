@@ -61,7 +61,7 @@ test "a line is previewed and listed with just what it says" {
   play(() => {
     desk = signed_in("admin")
     sheet = "path,size,email,name,description,last_used\n/ocean,10737418240K,ann@example.com,Dr Lee,Tides,2021-06-30"
-    expect desk.send(Server.importing.preview(sheet)) == [
+    expect desk.send(Server.importing.preview(sheet)).lines == [
       PreviewLine { number: 2, path: "/ocean", megabytes: 10_995_117, email: "ann@example.com" },
     ]
 
@@ -87,7 +87,7 @@ test "a line that names whoever imports it is skipped, and a colleague can impor
       /p/b,2 GB,admin+old@example.com
       /p/c,4 GB,bo@example.com
       """
-    expect admin.send(Server.importing.preview(sheet)).map(line => line.problem else "")
+    expect admin.send(Server.importing.preview(sheet)).lines.map(line => line.problem else "")
       == ["", "You can't name yourself, so a colleague has to list this folder.", ""]
     expect admin.send(Server.importing.run(sheet, Seen.of([2, 3, 4]))) fails e
       and e.message.contains("Check it again.")

@@ -64,11 +64,18 @@ export mutation correct(
     }
   }
 
+  details = change.over(Details(access.find_for(db, tx, id, :correct)))
+  set_details(edit db, edit tx, id, details)
+  details
+}
+
+// Saves a correction, whether it was typed or imported.
+pub fn set_details(edit db: State, edit tx: Tx, id: Str, details: Details) {
   saved = access.find_for(db, tx, id, :correct)
-  Details { size, description, last_used } = change.over(Details(saved))
+  Details { size, description, last_used } = details
   var corrected = Folder { ..saved, megabytes: size.megabytes, description, last_used }
   (before, after) = (saved.details(), corrected.details())
-  if after == before { return Details(saved) }
+  if after == before { return }
 
   if saved.trail.standing() is :released(releaser) {
     move = Move.correct(Correction { releaser, before, after })
@@ -77,7 +84,6 @@ export mutation correct(
   }
 
   db.save_folder(id, corrected)
-  Details(corrected)
 }
 
 // For a folder that was listed by mistake.

@@ -1,4 +1,5 @@
 // A folder as the page gets it.
+import json { Json }
 import time
 import ../share/space { Space }
 import ../share/status { Status }
@@ -13,6 +14,10 @@ pub data Details { size: Space, description: Description = "", last_used: time.D
 // All that a decision about a folder depends on. The page passes this back in place of an id, and
 // is refused if any of it has changed. A trail only grows, so its length stands for it.
 pub data Version { id: Text, path: Text, details: Details, step_count: Int }
+
+// An import takes a fingerprint of these.
+pub Details is Json
+pub Version is Json
 
 pub data ShownStep {
   by: Text,  // This is only a name, since people on a trail needn't learn the addresses of staff.

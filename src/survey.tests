@@ -77,7 +77,7 @@ fn Survey.list(edit self, place: Place, is_import: Bool) {
   desk = @client(:desk)
   if is_import {
     sheet: Text = "path,size,email\n{place.path},{megabytes} MB,ann@example.com"
-    expect (desk.send(Server.importing.preview(sheet))[0].problem is none) == has_room
+    expect (desk.send(Server.importing.preview(sheet)).lines[0].problem is none) == has_room
     expect (desk.send(Server.importing.run(sheet, Seen.of([2]))) succeeds) == has_room
   } else {
     expect (listed(desk, place.path, "ann", "{megabytes} MB") succeeds) == has_room

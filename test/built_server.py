@@ -25,7 +25,7 @@ def call(name, **arguments):
 
 def import_whole(headings, lines):
     text = "\n".join([headings, *lines])
-    ready = [line["number"] for line in call("importing/preview", text=text) if not line.get("problem")]
+    ready = [line["number"] for line in call("importing/preview", text=text)["lines"] if not line.get("problem")]
     assert len(ready) == len(lines)
     call("importing/run", text=text, ready=ready)
 

@@ -56,7 +56,7 @@ def check_longest_paste():
 
 def check_ditto_sheet():
     lines = [f'/ditto/{n},",1 GB,ann@example.com{"," * 3_000}' for n in range(LINES)]
-    preview = call("importing/preview", text="\n".join(["path,description,size,email", *lines]))
+    preview = call("importing/preview", text="\n".join(["path,description,size,email", *lines]))["lines"]
     assert [line["path"] for line in preview] == [f"/ditto/{n}" for n in range(LINES)]
     assert all("ends inside a quoted cell" in line["problem"] for line in preview)
 

@@ -24,7 +24,7 @@ view ImportScreen() at "/import" in Shell {
 
   fn check() {
     sent = copy @text
-    @checked = Checked { text: sent, lines: await Server.importing.preview(sent) }
+    @checked = Checked { text: sent, lines: (await Server.importing.preview(sent)).lines }
   }
 
   action load(files: List<File>) {
