@@ -45,13 +45,13 @@ fn spell(figures: Figures) -> Text {
   if figures.last_used is some(day) { "{figures.size} on {day}" } else { "{figures.size}" }
 }
 
-fn details(size: Str, description: Str = "", last_used: Str = "") -> Details {
+pub fn details(size: Str, description: Str = "", last_used: Str = "") -> Details {
   Details { size: Space.read(size) else never, description, last_used: time.Date.read(last_used) }
 }
 
-pub fn details_of(staff: TestClient, id: Str) -> Details { seen_by(staff, id).value.details }
+fn details_of(staff: TestClient, id: Str) -> Details { seen_by(staff, id).value.details }
 
-fn correct(staff: TestClient, id: Str, corrected: Details) {
+pub fn correct(staff: TestClient, id: Str, corrected: Details) {
   _ = staff.send(Server.listing.correct(id, Edit.of(details_of(staff, id), corrected)))
 }
 

@@ -1,13 +1,14 @@
-// Staff paste or choose a spreadsheet, check what it would do, and list its folders.
+// Staff paste or choose a spreadsheet, check what it would do, and list or update its folders.
 import calls
 import router
 import uploads
 import extra/data_table
 import widgets/toasts
 import ../../share/space
-import ../../src/importing { PreviewLine }
+import ../../src/importing { Change, PreviewLine }
 import ./layout { Shell }
 import ./parts { PathText }
+import ./timeline { dated }
 
 const example = """
   path,size,email,name,last_used,description
@@ -16,15 +17,21 @@ const example = """
   """
 
 // A sheet, and what the server said of its lines.
-data Checked { text: Text, lines: List<PreviewLine> }
+data Checked { text: Text, lines: List<PreviewLine>, updates: Text? }
+
+fn Checked.is_updating(self) -> Bool { @updates is not none }
 
 view ImportScreen() at "/import" in Shell {
   var text = ""
+  var is_updating = false
   var checked: Checked? = none
+
+  live is_checked = @checked?.text == @text and @checked?.is_updating() == @is_updating
 
   fn check() {
     sent = copy @text
-    @checked = Checked { text: sent, lines: (await Server.importing.preview(sent)).lines }
+    preview = await Server.importing.preview(sent, @is_updating)
+    @checked = Checked { text: sent, lines: preview.lines, updates: preview.updates }
   }
 
   action load(files: List<File>) {
@@ -41,7 +48,7 @@ view ImportScreen() at "/import" in Shell {
   <header>
     <hgroup>
       <h1>"Import folders"</h1>
-      <p>"Nothing is listed, and nobody is asked, until you've seen what each line would do."</p>
+      <p>"Nothing is saved, and nobody is asked, until you've seen what each line would do."</p>
     </hgroup>
   </header>
   <uploads.DropZone on.files={load(value)}>
@@ -57,42 +64,58 @@ view ImportScreen() at "/import" in Shell {
           required
         ></textarea>
         <small>
-          "The first line names the columns. It needs path, size and email, which is the last known user's. It may also have name, last_used and description."
+          if @is_updating {
+            "The first line names the columns. It needs path and size, and may have last_used. A new folder also needs email, and may have name and description."
+          } else {
+            "The first line names the columns. It needs path, size and email, which is the last known user's. It may also have name, last_used and description."
+          }
         </small>
       </label>
+      <label>
+        <input
+          type="checkbox" data-never-store=""
+          checked={edit @is_updating}
+          on.change={@checked = none}
+        />
+        "Update folders that are already listed"
+      </label>
       <div class="row">
-        <button class.primary={@checked?.text != @text}>"Check it"</button>
+        <button class.primary={not @is_checked}>"Check it"</button>
         <uploads.FileButton accept=".csv,.tsv,.txt" multiple={false} on.files={load(value)}>
           "Choose a file"
         </uploads.FileButton>
       </div>
     </form>
   </uploads.DropZone>
-  if @checked is some(checked) and checked.text == @text { <Preview checked={checked}/> }
+  if @checked is some(checked) and @is_checked { <Preview checked={checked}/> }
 }
 
 view Preview(checked: Checked) {
-  live ready = checked.lines.filter(line => line.problem is none)
-  live folders = @ready.size.with_noun("folder", "folders")
-  live people = Set.of(@ready.filter_map(line => line.email)).size.with_noun("person", "people")
+  live ready = checked.lines.filter(line => line.effect is :list)
+  live changes = checked.lines.filter_map(line => line.change)
+  live folders = folder_count(@ready.size)
+  live new_size = space.rounded(@ready.sum(line => line.megabytes else 0))
+  live asked = Set.of(checked.lines.filter_map(line => line.email)).size
   live decision = calls.deciding_on(@ready.map(line => line.number))
-  live skipped = checked.lines.size - @ready.size
+  live skipped = checked.lines.count(line => line.effect is :skip)
+  live unchanged = checked.lines.count(line => line.effect is :unchanged)
+  live outcome: Text = if checked.is_updating() { "effect" } else { "problem" }
   live columns = [
     data_table.column("number", "Line", width: 96),
     data_table.column("path", "Folder", cell_class: "wrap"),
     data_table.column("megabytes", "Size"),
-    data_table.column("problem", "What will happen", cell_class: "wrap"),
+    data_table.column(@outcome, "What will happen", cell_class: "wrap"),
   ]
   live table = data_table.table(
     checked.lines,
     line => "{line.number}",
     @columns,
-    default_sort: "problem,number",
+    default_sort: "{@outcome},number",
   )
 
   fn run() {
-    done = "Listed {@folders}."
-    await Server.importing.run(checked.text, @decision.seen)
+    done = report(@ready.size, @changes.size)
+    await Server.importing.run(checked.text, @decision.seen, checked.updates)
     toasts.show(done, kind: :success)
     router.push("/folders?sort=-moved_at")
   }
@@ -100,17 +123,32 @@ view Preview(checked: Checked) {
   <section>
     <header>
       <hgroup>
-        <h2>
-          "{@folders} to list, {space.rounded(@ready.sum(line => line.megabytes else 0))} in all"
-        </h2>
-        if @skipped > 0 {
-          <p class="danger">"{@skipped.with_noun("line", "lines")} will be skipped."</p>
+        if checked.is_updating() {
+          <h2>
+            "{@ready.size.with_commas()} to list, {@changes.size.with_commas()} to update, {@unchanged.with_commas()} unchanged, {@skipped.with_commas()} skipped"
+          </h2>
+          if not @ready.is_empty() { <p>"New folders: {@new_size} in all."</p> }
+          if not @changes.is_empty() { <UpdatedTotals changes={@changes}/> }
+          if @ready.is_empty() and @changes.is_empty() { <p>"There's nothing to confirm."</p> }
+        } else {
+          <h2>"{@folders} to list, {@new_size} in all"</h2>
+          if @skipped > 0 {
+            <p class="danger">"{@skipped.with_noun("line", "lines")} will be skipped."</p>
+          }
         }
       </hgroup>
-      if not @ready.is_empty() {
-        <button class="primary" on.click={await run()}>"List {@folders} and ask {@people}"</button>
+      if not @ready.is_empty() or not @changes.is_empty() {
+        <button class="primary" on.click={await run()}>
+          {offer(@ready.size, @changes.size, @asked)}
+        </button>
       }
     </header>
+    undone = checked.lines.count(line => line.effect is :ask_again)
+    if undone > 0 {
+      <p class="alert warning" role="status">
+        "{folder_count(undone)} will no longer be released. Whoever let one go with its old details will be asked again."
+      </p>
+    }
     <data_table.Table
       table={@table}
       label="Lines"
@@ -121,14 +159,58 @@ view Preview(checked: Checked) {
   </section>
 }
 
+fn folder_count(count: Int) -> Text { count.with_noun("folder", "folders") }
+
+fn offer(listed: Int, updated: Int, asked: Int) -> Text {
+  people = asked.with_noun("person", "people")
+  match (listed, updated, asked) {
+    (_, 0, _) => "List {folder_count(listed)} and ask {people}"
+    (0, _, 0) => "Update {folder_count(updated)}"
+    (0, _, _) => "Update {folder_count(updated)} and ask {people}"
+    else => "List {folder_count(listed)}, update {updated.with_commas()} and ask {people}"
+  }
+}
+
+fn report(listed: Int, updated: Int) -> Text {
+  match (listed, updated) {
+    (_, 0) => "Listed {folder_count(listed)}."
+    (0, _) => "Updated {folder_count(updated)}."
+    else => "Listed {folder_count(listed)} and updated {updated.with_commas()}."
+  }
+}
+
+view UpdatedTotals(changes: [Change]) {
+  live before = space.rounded(changes.sum(change => change.before.size.megabytes))
+  live after = space.rounded(changes.sum(change => change.after.size.megabytes))
+
+  <p>"Updated folders: from {@before} to {@after} in all."</p>
+}
+
 view LineCell(line: PreviewLine, field: Text) {
   match field {
     "number" => "{line.number}"
     "path" => <PathText path={line.path}/>
     "megabytes" => if line.megabytes is some(size) { "{space.rounded(size)}" }
-    else => {
-      if line.problem is some(problem) { <span class="danger">{problem}</span> }
-      if line.email is some(address) { "Ask {address}" }
+    else => match line.effect {
+      :skip => if line.problem is some(problem) { <span class="danger">{problem}</span> }
+      :list => if line.email is some(address) { "Ask {address}" }
+      :update | :ask_again => <span>
+        if line.change is some(change) { {describe(change)} }
+        if line.email is some(address) { <span class="warning">", and ask {address} again"</span> }
+      </span>
+      :unchanged => <span class="muted">"Unchanged"</span>
     }
   }
+}
+
+// The sizes keep every digit, since two could be rounded to the same one.
+fn describe(change: Change) -> Text {
+  Change { before, after } = change
+  var parts = List<Text>()
+  if before.size != after.size { parts.push("the size from {before.size} to {after.size}") }
+  if before.last_used != after.last_used {
+    parts.push("the last-used date from {dated(before.last_used)} to {dated(after.last_used)}")
+  }
+
+  "Update {parts.join(" and ")}"
 }

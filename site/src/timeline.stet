@@ -67,7 +67,7 @@ fn quoted(description: Str) -> Text {
   if description.is_empty() { "none" } else { "“{description}”" }
 }
 
-fn dated(day: time.Date?) -> Text { locale.date(day else return "none") }
+pub fn dated(day: time.Date?) -> Text { locale.date(day else return "none") }
 
 view Referral(step: ShownStep, colleague: Person) {
   if not step.is_dead_end {
