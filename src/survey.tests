@@ -1,6 +1,7 @@
 // Runs random surveys on the real server, and compares its figures and lists with a plain model's.
 import calls { Edit, Seen }
 import csv
+import time
 import extra/data_table { Query }
 import server/scenarios { TestClient, kill, start }
 import ../share/status { Status }
@@ -12,6 +13,7 @@ import ./catalog
 import ./desk { delete, redirect, take_back }
 import ./folders
 import ./importing
+import ./importing { Effect }
 import ./listing { listed, new_folder }
 import ./main { play }
 import ./model { Model, Try, Who }
@@ -19,6 +21,7 @@ import ./overview
 import ./people { invited, set_account_disabled }
 import ./totals { Tally }
 import ./trail { person }
+import ./updating { checked_by }
 import ./waiting
 
 with scenarios
@@ -37,15 +40,23 @@ type Action =
   | step(Place, Try)
   | ask_in_absence(Place, absent: Who?, lead: Who)
   | batch(chosen: List<Place>, by: Who?, attempt: Try, meanwhile: (Place, Try?)?)
+  | rescan(lines: Scanned, meanwhile: (Place, Try?)?)
   | resize(Place)
   | remove(Place)
   | crash
 
 type Actions = List<Action> where it.size <= 20
 
+// A line of a sheet that may update. `day` is one in January 2026.
+data ScanLine { place: Place, size: ScanSize, day: Day? = none, has_email: Bool = false }
+type ScanSize = as_listed | other | unreadable
+type Day = Int where 1 <= it <= 2
+type Scanned = List<ScanLine> where it.size <= 6
+
 data Listed {
   id: Text,
   megabytes: Int,
+  day: Day? = none,
   trail: Model = Model {},
   step_count: Int = 1,
   is_answered: Bool = false,
@@ -68,12 +79,18 @@ fn Survey.new_size(edit self) -> Int {
   @next_size
 }
 
+fn share_space(one: Place, other: Place) -> Bool {
+  one == other or (one, other) is (:outer, :left | :right) | (:left | :right, :outer)
+}
+
+fn Survey.id_of(self, place: Place) -> Text {
+  rows = @client(:desk).send(Server.catalog.search(Query {})).page.rows
+  rows.first_where(it => it.path == place.path)?.id else panic("it isn't listed")
+}
+
 fn Survey.list(edit self, place: Place, is_import: Bool) {
   megabytes = @new_size()
-  has_room = not @folders.any((other, _) => {
-    other == place or (place, other) is (:outer, :left | :right) | (:left | :right, :outer)
-  })
-
+  has_room = not @folders.any((other, _) => share_space(place, other))
   desk = @client(:desk)
   if is_import {
     sheet: Text = "path,size,email\n{place.path},{megabytes} MB,ann@example.com"
@@ -84,9 +101,7 @@ fn Survey.list(edit self, place: Place, is_import: Bool) {
   }
 
   if not has_room { return }
-  row = desk.send(Server.catalog.search(Query {})).page.rows
-    .first_where(it => it.path == place.path)
-  @folders[place] = Listed { id: row?.id else panic("it isn't listed"), megabytes }
+  @folders[place] = Listed { id: @id_of(place), megabytes }
 }
 
 // The help desk's steps are tried by the help desk, and the rest by whoever has the question.
@@ -143,16 +158,19 @@ fn Survey.batch(edit self, chosen: [Place], by: Who?, attempt: Try, meanwhile: (
     expect outcome == outcome_in_model(folder.trail, attempt)
   }
 
+  @interrupt(meanwhile)
+  is_saved = not before.is_empty() and before.all((place, was) => @folders.get(place) == was)
+  expect (send_batch(@client(who), previewed) succeeds) == is_saved
+  if not is_saved { return }
+  for place, was in before { @folders[place] = was.after(attempt) }
+}
+
+fn Survey.interrupt(edit self, meanwhile: (Place, Try?)?) {
   match meanwhile {
     some((place, some(other))) => @step(place, other)
     some((place, none)) => @resize(place)
     none => {}
   }
-
-  is_saved = not before.is_empty() and before.all((place, was) => @folders.get(place) == was)
-  expect (send_batch(@client(who), previewed) succeeds) == is_saved
-  if not is_saved { return }
-  for place, was in before { @folders[place] = was.after(attempt) }
 }
 
 table batch_action(attempt: Try) -> batch.Action {
@@ -175,20 +193,82 @@ fn outcome_in_model(take trail: Model, attempt: Try) -> batch.Outcome {
 }
 
 fn Survey.resize(edit self, place: Place) {
-  var folder = @folders.get(place) else return
+  folder = copy @folders.get(place) else return
   (megabytes, desk) = (@new_size(), @client(:desk))
   resized = new_folder(place.path, size: "{megabytes} MB").details
   change = Edit.of(seen_by(desk, folder.id).value.details, resized)
   expect (desk.send(Server.listing.correct(folder.id, change)) fails _) == folder.trail.is_deleted
   if folder.trail.is_deleted { return }
 
-  folder.megabytes = megabytes
-  if folder.trail.status == :released {
-    folder.trail.status = :waiting
-    folder.step_count += 1
+  @folders[place] = folder.corrected(megabytes, none)
+}
+
+fn Listed.corrected(self, megabytes: Int, day: Day?) -> Listed {
+  var next = Listed { ..self, megabytes, day }
+  if @trail.status == :released {
+    next.trail.status = :waiting
+    next.step_count += 1
   }
 
-  @folders[place] = folder
+  next
+}
+
+// What each line does, and what that makes of the folders that it lists or updates. A size is none
+// if it can't be read.
+fn Survey.scan(self, lines: [ScanLine], sizes: [Int?]) -> (List<Effect>, Map<Place, Listed>) {
+  var effects = List<Effect>(), changed = Map<Place, Listed>(), counted = List<Place>()
+  for i, line in lines {
+    var effect = Effect.skip
+    if sizes[i] is some(megabytes) and not counted.has(line.place) {
+      if @folders.get(line.place) is some(was) {
+        day = if line.day is none { was.day } else { line.day }
+        if (megabytes, day) == (was.megabytes, was.day) {
+          effect = :unchanged
+        } else if not was.trail.is_deleted {
+          effect = if was.trail.status == :released { :ask_again } else { :update }
+          changed[line.place] = was.corrected(megabytes, day)
+        }
+      } else if line.has_email
+          and not (@folders.keys() + counted).any(other => share_space(line.place, other)) {
+        effect = :list
+        changed[line.place] = Listed { id: "", megabytes, day: line.day }
+      }
+    }
+
+    if effect is not :skip { counted.push(line.place) }
+    effects.push(effect)
+  }
+
+  (effects, changed)
+}
+
+// The help desk previews a sheet with the box ticked, and confirms it.
+fn Survey.rescan(edit self, lines: [ScanLine], meanwhile: (Place, Try?)?) {
+  sizes: List<Int?> = List.filled_by(lines.size, i => match lines[i].size {
+    :as_listed => @folders.get(lines[i].place)?.megabytes else 0
+    :other => @next_size * 3 + i
+    :unreadable => none
+  })
+
+  var sheet: Text = "path,size,last_used,email"
+  for i, line in lines {
+    size: Text = if sizes[i] is some(megabytes) { "{megabytes} MB" } else { "12" }
+    day: Text = if line.day is some(number) { "2026-01-0{number}" } else { "" }
+    sheet.add(
+      "\n{line.place.path},{size},{day},{if line.has_email { "ann@example.com" } else { "" }}"
+    )
+  }
+
+  (checked, (effects, changed)) = (checked_by(@client(:desk), sheet), @scan(lines, sizes))
+  expect checked.preview.lines.map(line => line.effect) == effects
+
+  before = copy @folders
+  @interrupt(meanwhile)
+  is_saved = @scan(lines, sizes).1 == changed
+    and changed.all((place, _) => @folders.get(place) == before.get(place))
+  expect (@client(:desk).send(checked.call()) succeeds) == is_saved
+  if not is_saved { return }
+  for place, now in changed { @folders[place] = Listed { ..now, id: @id_of(place) } }
 }
 
 fn Survey.remove(edit self, place: Place) {
@@ -210,6 +290,10 @@ fn Survey.check_statuses(self) {
 
   folders = @folders.values()
   expect step_counts(desk, folders.map(it => it.id)) == folders.map(it => it.step_count)
+  for folder in folders {
+    expect seen_by(desk, folder.id).value.details.last_used
+      == (if folder.day is some(day) { time.Date.of(2026, 1, day) } else { none })
+  }
 
   downloaded = csv.rows(desk.send(Server.catalog.sheet(Query {})), ',')[1..]
   expect downloaded.map(cells => cells[..4].join(",")).sorted()
@@ -255,6 +339,7 @@ fn run_survey(actions: [Action]) {
         :step(place, attempt) => survey.step(place, attempt)
         :ask_in_absence(place, absent, lead) => survey.ask_in_absence(place, absent, lead)
         :batch(chosen, by, attempt, meanwhile) => survey.batch(chosen, by, attempt, meanwhile)
+        :rescan(lines, meanwhile) => survey.rescan(lines, meanwhile)
         :resize(place) => survey.resize(place)
         :remove(place) => survey.remove(place)
         :crash => {
@@ -290,6 +375,23 @@ test "a batch does what the model says, wherever its folders stand and whatever 
     :step(:left, :release),
     :step(:right, :keep),
     :batch([:left, :right, :alike, :left], none, attempt, meanwhile),
+  ])
+}
+
+test "any scan does what the model says, wherever its folders stand and whatever comes between" (
+  lines: Scanned,
+  meanwhile: (Place, Try?)?,
+  answer: Try,
+  is_deleted: Bool,
+) {
+  set_time_limit(2m)
+  run_survey([
+    :remove(:alike),
+    :step(:left, :release),
+    :step(:left, if is_deleted { :delete } else { :keep }),  // "Keep it" is refused.
+    :step(:right, answer),
+    :rescan([ScanLine { place: :right, size: :as_listed, day: 1 }], none),
+    :rescan(lines, meanwhile),
   ])
 }
 
