@@ -23,6 +23,13 @@ def call(name, **arguments):
     return json.loads(body) if body else None
 
 
+def in_two_seconds(name, **arguments):
+    began = time.monotonic()
+    result = call(name, **arguments)
+    assert time.monotonic() - began < 2, f"{name} was too slow"
+    return result
+
+
 def import_whole(headings, lines):
     text = "\n".join([headings, *lines])
     ready = [line["number"] for line in call("importing/preview", text=text)["lines"] if not line.get("problem")]

@@ -7,7 +7,7 @@ import tempfile
 import threading
 import time
 
-from built_server import call, import_whole, start
+from built_server import call, import_whole, in_two_seconds, start
 
 LIMIT = 5_000
 PASSWORD = "a-long-password"
@@ -28,13 +28,6 @@ def start_as_ann(data):
     server = start(data, admin="ann@example.com")
     call("account/sign_in", email="ann@example.com", password=PASSWORD)
     return server
-
-
-def in_two_seconds(name, **arguments):
-    began = time.monotonic()
-    result = call(name, **arguments)
-    assert time.monotonic() - began < 2, f"{name} was too slow"
-    return result
 
 
 def claimed():
