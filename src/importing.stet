@@ -6,6 +6,7 @@ import fields
 import server/backend { Staff, Tx, User }
 import ./access
 import ./access { Viewer }
+import ./folder { Folder }
 import ./listing
 import ./listing { NewFolder }
 import ./sheet { Line, Scan }
@@ -24,7 +25,7 @@ pub data PreviewLine {
   path: Text,
   effect: Effect = :list,
   megabytes: Int? = none,
-  email: Text? = none,
+  email: Email? = none,
   problem: Text? = none,
   change: Change? = none,
 }
@@ -60,14 +61,14 @@ fn show(line: Planned) -> PreviewLine {
       number,
       path: "{new.path}",
       megabytes: new.details.size.megabytes,
-      email: "{new.last_user.email}",
+      email: new.last_user.email,
     }
     :update(update, releaser) => PreviewLine {
       number,
       path: update.seen.path,
       effect: if releaser is none { :update } else { :ask_again },
       megabytes: update.after.size.megabytes,
-      email: releaser.map(address => "{address}"),
+      email: releaser,
       change: Change { before: update.before(), after: update.after },
     }
     :unchanged(scan) => PreviewLine {
@@ -92,22 +93,74 @@ export mutation run(
   ready: Seen<List<Int>>,
   updates: Text? = none,
 ) {
+  spec current = plan(old db, access.author(old db, old tx), text, is_updating: updates is not none)
+
+  // It's saved only if the sheet would still list the same lines, and make the same updates.
+  claim if succeeds {
+    ready.value == numbers_to_list(current)
+      and (updates is none or updates == updating.fingerprint(updates_in(current)))
+  }
+
+  // Then it does what each line of its preview says, and no other folder changes.
+  claim if succeeds { is_carried_out(current, old db, db) }
+
+  // No folder loses its place on the list, its path or its description.
+  claim if succeeds {
+    every id: Text {
+      if (old db).folder(id) is some(was) {
+        db.folder(id) is some(now) and (now.path, now.description) == (was.path, was.description)
+      }
+    }
+  }
+
+  // Without the box, no listed folder changes at all.
+  claim if succeeds and updates is none {
+    every id: Text {
+      (old db).folder(id) is none or db.folder(id) == (old db).folder(id)
+    }
+  }
+
   lines = plan(db, access.author(db, tx), text, is_updating: updates is not none)
-  ready.check_unchanged(
-    lines.filter(line => line.outcome is :ready(_)).map(line => line.number),
-    out_of_date,
-  )
+  ready.check_unchanged(numbers_to_list(lines), out_of_date)
 
   planned = updates_in(lines)
   if updates is some(seen) {
     Seen.of(seen).check_unchanged(updating.fingerprint(planned), out_of_date)
   }
 
-  for update in planned {
-    listing.set_details(edit db, edit tx, update.seen.id, update.new_details())
+  updating.save_all(edit db, edit tx, planned)
+  list_all(edit db, edit tx, lines)
+
+  // These tie what was saved to the preview's words for it.
+  prove every line in lines {
+    if line.outcome is :update(update, _) { planned.has(update) }
   }
 
-  for line in lines {
+  prove every line in lines {
+    if line.outcome is :update(update, _) {
+      show(line).tells_of((old db).folder(update.seen.id), db.folder(update.seen.id))
+    }
+  }
+
+  prove every line in lines {
+    every id: Text {
+      if line.outcome is :ready(new) and listing.is_listed_as(db, id, new) {
+        show(line).tells_of(none, db.folder(id))
+      }
+    }
+  }
+}
+
+fn list_all(edit db: State, edit tx: Tx, lines: [Planned]) {
+  claim if succeeds {
+    db.accounts == (old db).accounts and db.only_adds_to(old db, old tx.user_id)
+  }
+
+  claim if succeeds and (old db).lists_no_space_twice() { db.lists_no_space_twice() }
+  claim if succeeds { are_just_listed(lines, old db, db) }
+
+  for done, line in lines {
+    invariant are_just_listed(lines[..done], old db, db)
     invariant db.accounts == (old db).accounts and db.only_adds_to(old db, tx.user_id)
     invariant if (old db).lists_no_space_twice() { db.lists_no_space_twice() }
 
@@ -115,15 +168,79 @@ export mutation run(
   }
 }
 
+// Whether each line that's ready has been listed, and nothing else has.
+spec fn are_just_listed(lines: [Planned], before: State, after: State) -> Bool {
+  (every line in lines {
+    if line.outcome is :ready(new) {
+      any id: Text {
+        before.folder(id) is none and listing.is_listed_as(after, id, new)
+      }
+    }
+  })
+    and every id: Text {
+      after.folder(id) == before.folder(id) or any line in lines {
+        line.outcome is :ready(new) and listing.is_listed_as(after, id, new)
+      }
+    }
+}
+
+spec fn is_carried_out(lines: [Planned], before: State, after: State) -> Bool {
+  (every line in lines {
+    show(line).effect is :skip | :unchanged
+      or any id: Text { show(line).tells_of(before.folder(id), after.folder(id)) }
+  })
+    and every id: Text {
+      after.folder(id) == before.folder(id)
+        or any line in lines { show(line).tells_of(before.folder(id), after.folder(id)) }
+    }
+}
+
+// Whether this line of a preview says that a folder will be listed or updated in just this way.
+spec fn PreviewLine.tells_of(self, before: Folder?, after: Folder?) -> Bool {
+  now = after else return false
+  is_asked = @email is not none and now.trail.asked() == @email
+  @path == now.path.spelling and @megabytes == now.megabytes and match (@effect, before) {
+    (:list, none) => is_asked
+    (:update, some(was)) => @shows_change(was, now) and now.trail == was.trail
+    (:ask_again, some(was)) =>
+      @shows_change(was, now) and was.trail.status() is :released and is_asked
+    else => false
+  }
+}
+
+spec fn PreviewLine.shows_change(self, was: Folder, now: Folder) -> Bool {
+  @change is some(change) and change.before.are_of(was) and change.after.are_of(now)
+}
+
+fn numbers_to_list(lines: [Planned]) -> List<Int> {
+  lines.filter(line => line.outcome is :ready(_)).map(line => line.number)
+}
+
 fn updates_in(lines: [Planned]) -> List<Update> {
   lines.filter_map(line => if line.outcome is :update(update, _) { update } else { none })
 }
 
 fn plan(db: State, viewer: Viewer, text: Str, is_updating: Bool = false) -> List<Planned> {
+  claim if succeeds {
+    (every update in updates_in(result) { is_updating and update.is_about(db) })
+      and updates_in(result).all_distinct(update => update.seen.id)
+  }
+
+  claim if succeeds {
+    every line in result { line.outcome.names_releaser(db) }
+  }
+
   // The lines that are ready make a list of their own, with their numbers as ids. `counted` has the
   // line that counts for each listed folder, by the folder's id.
   var lines = List<Planned>(), earlier = State.empty(), counted = Map<Text, Int>()
   for line in sheet.read(text, is_updating) {
+    invariant every update in updates_in(lines) {
+      is_updating and update.is_about(db) and counted.has(update.seen.id)
+    }
+
+    invariant every done in lines { done.outcome.names_releaser(db) }
+    invariant updates_in(lines).all_distinct(update => update.seen.id)
+
     outcome: Outcome = if line.scan is some(scan) and db.folder_at(scan.path.spelling) is some(id) {
       if counted.get(id) is some(number) {
         :refused(describe(:same("{number}")))
@@ -145,6 +262,14 @@ fn plan(db: State, viewer: Viewer, text: Str, is_updating: Bool = false) -> List
   }
 
   lines
+}
+
+spec fn Outcome.names_releaser(self, db: State) -> Bool {
+  :update(update, releaser) = self else return true
+  match db.folder(update.seen.id)?.trail.standing() {
+    some(:released(by)) => releaser == by.email
+    else => releaser is none
+  }
 }
 
 // An update is a correction, so it's allowed on the same terms.

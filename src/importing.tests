@@ -62,7 +62,7 @@ test "a line is previewed and listed with just what it says" {
     desk = signed_in("admin")
     sheet = "path,size,email,name,description,last_used\n/ocean,10737418240K,ann@example.com,Dr Lee,Tides,2021-06-30"
     expect desk.send(Server.importing.preview(sheet)).lines == [
-      PreviewLine { number: 2, path: "/ocean", megabytes: 10_995_117, email: "ann@example.com" },
+      PreviewLine { number: 2, path: "/ocean", megabytes: 10_995_117, email: person("ann").email },
     ]
 
     desk.send(Server.importing.run(sheet, Seen.of([2])))

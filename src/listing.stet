@@ -71,6 +71,12 @@ export mutation correct(
 
 // Saves a correction, whether it was typed or imported.
 pub fn set_details(edit db: State, edit tx: Tx, id: Str, details: Details) {
+  claim if succeeds and (old db).folder(id) is some(was) and db.folder(id) is some(now) {
+    now.trail == was.trail
+      or (now.trail.latest().move is :correct(correction)
+        and (correction.before, correction.after) == (was.details(), now.details()))
+  }
+
   saved = access.find_for(db, tx, id, :correct)
   Details { size, description, last_used } = details
   var corrected = Folder { ..saved, megabytes: size.megabytes, description, last_used }

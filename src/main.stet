@@ -23,6 +23,7 @@ import ./question_mail
 import ./routes
 import ./state { database }
 import ./steps
+import ./updating
 
 // Only access.open and the rules can look inside a saved folder.
 claim never uses private_rows.read_as except [
@@ -37,7 +38,8 @@ claim never uses access.recipient except [question_mail.open_questions]
 // The rules let the person being asked give any answer, so they wouldn't notice a route that gave
 // one for them. Only these can save a step, and each claims that it's the one that was sent.
 claim never uses state.State.save_folder except [steps.add, listing.set_details]
-claim never uses listing.set_details except [listing.correct, importing.run]
+claim never uses listing.set_details except [listing.correct, updating.save_all]
+claim never uses updating.save_all except [importing.run]
 claim never uses state.State.add_folder except [listing.list, importing.plan]
 
 claim never uses steps.add except [

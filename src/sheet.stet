@@ -37,6 +37,10 @@ type Unreadable = open_quote | malformed(csv.ErrorKind)
 // Each line is read by itself, so a stray quote such as a ditto mark can't take in the next one.
 // Fails if the sheet can't be read at all. A line that's wrong is only refused by itself.
 pub fn read(text: Str, is_updating: Bool = false) -> List<Line> {
+  claim if succeeds and not is_updating {
+    every line in result { line.scan is none }
+  }
+
   required = required_columns(is_updating)
   plain = with_plain_endings(text)
   typed_lines = plain.lines()

@@ -73,7 +73,8 @@ view ImportScreen() at "/import" in Shell {
       </label>
       <label>
         <input
-          type="checkbox" data-never-store=""
+          type="checkbox"
+          data-never-store=""
           checked={edit @is_updating}
           on.change={@checked = none}
         />
