@@ -13,6 +13,7 @@ import ./people { invited }
 import ./shown { Version }
 import ./suggestions
 import ./trail { person }
+import ./updating { checked_by }
 import ./waiting
 import ./reset
 
@@ -110,7 +111,7 @@ fn set_up_users(name: Str) -> Customer {
   }
 }
 
-// Leaves the user with folders that are waiting, released, deleted, referred and imported.
+// Leaves the user with folders that are waiting, released, deleted, referred, imported and updated.
 fn give_folders(name: Str, user: TestClient, clerk: TestClient) {
   ids = ["waiting", "released", "deleted"].map(it => listed(clerk, "/{name}/{it}", last_user: name))
   for id in ids { reply(user, id, :release) }
@@ -129,4 +130,5 @@ fn give_folders(name: Str, user: TestClient, clerk: TestClient) {
   sheet: Text = "path,size,email\n/{name}/imported,1 TB,{name}@example.com"
   _ = clerk.send(Server.importing.preview(sheet))
   clerk.send(Server.importing.run(sheet, Seen.of([2])))
+  clerk.send(checked_by(clerk, "path,size\n/{name}/imported,2 TB").call())
 }
