@@ -47,6 +47,10 @@ type Outcome =
 data Planned { number: Int, path: Text, outcome: Outcome }
 
 export query preview(staff: Staff, db: State, text: Text, is_updating: Bool = false) -> Preview {
+  // The claims on `run` are about this plan.
+  spec current = plan(db, access.viewer_for(db, User.of_staff(staff)), text, is_updating)
+  claim if succeeds { result.lines == current.map(show) }
+
   lines = plan(db, access.viewer_for(db, User.of_staff(staff)), text, is_updating)
   Preview {
     lines: lines.map(show),
