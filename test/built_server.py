@@ -8,15 +8,21 @@ import urllib.request
 import uuid
 
 URL = os.environ["URL"]
-browser = urllib.request.build_opener(urllib.request.ProxyHandler({}), urllib.request.HTTPCookieProcessor())
 
 
-def call(name, **arguments):
+def new_browser():
+    return urllib.request.build_opener(urllib.request.ProxyHandler({}), urllib.request.HTTPCookieProcessor())
+
+
+browser = new_browser()
+
+
+def call(name, /, by=browser, **arguments):
     headers = {"content-type": "application/json", "origin": URL, "idempotency-key": str(uuid.uuid4())}
     request = urllib.request.Request(f"{URL}/_calls/{name}", json.dumps(arguments, ensure_ascii=False).encode(), headers)
     began = time.monotonic()
     try:
-        body = browser.open(request, timeout=30).read()
+        body = by.open(request, timeout=30).read()
     except urllib.error.HTTPError as refusal:
         raise SystemExit(f"{name}: {refusal.code} {refusal.read()}")
     print(f"{name}: {time.monotonic() - began:.2f} s")
@@ -37,8 +43,8 @@ def import_whole(headings, lines):
     call("importing/run", text=text, ready=ready)
 
 
-def start(data, admin="admin@example.com"):
-    settings = {"DATA": data, "ADMIN_EMAIL": admin, "ADMIN_PASSWORD": "a-long-password"}
+def start(data, admin="admin@example.com", **more):
+    settings = {"DATA": data, "ADMIN_EMAIL": admin, "ADMIN_PASSWORD": "a-long-password"} | more
     server = subprocess.Popen([os.environ["PROGRAM"]], env=os.environ | settings, stderr=subprocess.DEVNULL)
     for _ in range(300):
         try:

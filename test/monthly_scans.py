@@ -1,0 +1,38 @@
+#!/usr/bin/env python3
+"""Gives 20,000 folders a year of releases and scans, and then gives each of the staff's screens two seconds."""
+from built_server import call, in_two_seconds
+from survey import Survey, act, list_for, parts, path, query, question_ids
+
+NAMES = ["ann", "bo", "cy", "di"]
+
+
+def scan(gigabytes):
+    for part in parts(range(20_000)):
+        text = "\n".join(["path,size", *(f"{path(n)},{gigabytes} GB" for n in part)])
+        call("importing/run", text=text, ready=[], updates=call("importing/preview", text=text, is_updating=True)["updates"])
+
+
+def check_screens():
+    assert in_two_seconds("overview/get")["totals"]["waiting"] == {"folders": 20_000, "megabytes": 260_000_000}
+    awaited = sorted((it["email"], it["folders"], it["megabytes"]) for it in in_two_seconds("waiting/people"))
+    assert awaited == [(f"{name}@example.com", 5_000, 65_000_000) for name in NAMES]
+    assert in_two_seconds("catalog/search", query=query())["megabytes"] == 260_000_000
+    [found] = in_two_seconds("catalog/search", query=query(path(19_957)))["page"]["rows"]
+    assert found["path"] == path(19_957)
+    rows = in_two_seconds("catalog/sheet", query=query()).splitlines()[1:]
+    assert sorted(row.split(",")[0] for row in rows) == sorted(map(path, range(20_000)))
+    assert len(in_two_seconds("folders/one", id=found["id"])["steps"]) == 25
+
+
+with Survey() as survey:
+    for name, numbers in zip(NAMES, parts(range(20_000))):
+        list_for(name, numbers)
+    members = [(member, question_ids(member)) for member in map(survey.join, NAMES)]
+    for month in range(1, 13):
+        for member, ids in members:
+            act(member, ids, "release")
+        scan(1 + month)
+
+    check_screens()
+    survey.restart()
+    check_screens()
