@@ -8,6 +8,7 @@ import ../share/person { Person }
 import ./folder { Folder }
 import ./leavers
 import ./mailbox
+import ./outline { Outline }
 import ./roles { Role }
 import ./state { State }
 import ./trail { Move, Trail, key_means_on_trail }
@@ -28,6 +29,10 @@ pub fn author(db: State, tx: Tx) -> Viewer {
   claim result.is_staff == (tx.role >= Role.staff.rank())
 
   Viewer { person: owner_of(db, tx.user_id), is_staff: tx.role >= Role.staff.rank() }
+}
+
+pub fn staff_viewer(db: State, staff: Staff) -> Viewer {
+  Viewer { person: owner_of(db, staff.id), is_staff: true }
 }
 
 // Whoever a mail is going to. They haven't signed in, so main.stet limits who may call this.
@@ -78,35 +83,44 @@ pub spec fn is_readable(db: State, user_id: Str, rank: Int, id: Str) -> Bool {
   rank >= Role.staff.rank() or saved.trail.has(account.email)
 }
 
-// The folders whose trail the viewer is on, with their ids.
-pub fn own_folders(db: State, viewer: Viewer) -> List<(Text, Folder)> {
+// The folders whose trail the viewer is on.
+pub fn own_folders(db: State, viewer: Viewer) -> List<Outline> {
   claim db.are_just(result, saved => saved.trail.has(viewer.person.email))
 
   proof key_means_on_trail(viewer.person.email)
-  rows = db.folders.all_with_key(it => it.trail, "{viewer.person.email}").to_list()
-  rows.map(((id, stored)) => (id, open(viewer, stored) else panic("they're on its trail")))
+  ids = db.folders.all_with_key(it => it.trail, "{viewer.person.email}").keys()
+  ids.map(id => outline_of(db, viewer, id))
 }
 
 // The folders that the viewer is being asked about, largest first.
-pub fn questions(db: State, viewer: Viewer) -> List<(Text, Folder)> {
+pub fn questions(db: State, viewer: Viewer) -> List<Outline> {
   claim db.are_just(result, saved => saved.trail.asked() == viewer.person.email)
 
   own_folders(db, viewer)
-    .filter(((_, saved)) => saved.trail.asked() == viewer.person.email)
-    .sorted_by(((_, saved)) => -saved.megabytes)
+    .filter(folder => folder.standing.asked() == viewer.person.email)
+    .sorted_by(folder => -folder.megabytes)
 }
 
-pub fn visible_folders(db: State, viewer: Viewer) -> List<(Text, Folder)> {
+pub fn visible_folders(db: State, viewer: Viewer) -> List<Outline> {
   claim db.are_just(result, saved => viewer.may_see(saved))
-  claim if viewer.is_staff { result.map(((_, saved)) => saved) == db.listed() }
+  claim if viewer.is_staff { result == db.outlines() }
 
   if not viewer.is_staff { return own_folders(db, viewer) }
-  rows = db.folders.all().to_list()
-  rows.map(((id, stored)) => (id, open(viewer, stored) else panic("staff see every folder")))
+  db.folders.all().keys().map(id => outline_of(db, viewer, id))
 }
 
-pub fn all_folders(db: State, staff: Staff) -> List<(Text, Folder)> {
-  visible_folders(db, Viewer { person: owner_of(db, staff.id), is_staff: true })
+pub fn all_folders(db: State, staff: Staff) -> List<Outline> {
+  visible_folders(db, staff_viewer(db, staff))
+}
+
+pub fn outline_of(db: State, viewer: Viewer, id: Str) -> Outline {
+  look_at(db, viewer, id, saved => Outline(id, saved))
+}
+
+// Gives what's wanted of a folder from one of these lists, without copying its trail.
+pub fn look_at<T: Owned>(db: State, viewer: Viewer, id: Str, part: fn(Folder) -> T) -> T {
+  db.folders.read(id, stored => part(open(viewer, stored) else panic("it's on the viewer's list")))
+    else panic("it's listed")
 }
 
 pub fn may_know_who_is_disabled(viewer: Viewer) -> Bool { viewer.is_staff }
@@ -169,7 +183,12 @@ fn permit(viewer: Viewer, trail: Trail, is_keeper_disabled: Bool, action: Action
 pub fn find_for(db: State, tx: Tx, id: Str, action: Action) -> Folder {
   viewer = author(db, tx)
   found = find(db, viewer, id)
-  permit(viewer, found.trail, leavers.is_keeper_disabled(tx.members, found.trail), action)
+  permit(
+    viewer,
+    found.trail,
+    leavers.is_keeper_disabled(tx.members, found.trail.standing()),
+    action,
+  )
   found
 }
 

@@ -102,7 +102,7 @@ export mutation confirm(
 
   if action is :ask(lead) {
     viewer = access.author(db, tx)
-    redirected = planned.map(verdict => access.find(db, viewer, verdict.version.id))
+    redirected = planned.map(verdict => access.outline_of(db, viewer, verdict.version.id))
     keeper_mail.queue(edit tx, viewer.person, lead, redirected)
   }
 
@@ -207,7 +207,7 @@ fn judge(db: State, everyone: Members, viewer: Viewer, id: Str, action: Action) 
 }
 
 fn outcome_of(everyone: Members, viewer: Viewer, trail: Trail, move: Move) -> Outcome {
-  is_keeper_disabled = leavers.is_keeper_disabled(everyone, trail)
+  is_keeper_disabled = leavers.is_keeper_disabled(everyone, trail.standing())
   access.permit_move(viewer, trail, is_keeper_disabled, move) catch refused {
     return :left_out(refused.message)
   }

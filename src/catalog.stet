@@ -6,8 +6,10 @@ import time
 import extra/data_table { Query, ServerPage }
 import server/backend { Staff }
 import ./access
+import ./access { Viewer }
 import ./folder { Folder }
 import ./leavers
+import ./outline { Outline }
 import ./state { State, database }
 import ./summary { Pick, Summary }
 
@@ -17,29 +19,42 @@ pub data Found { page: ServerPage<Summary>, megabytes: Int }
 // This leaves the filter on disabled keepers to `search_left_behind`, since a query that takes the
 // State can't read who is disabled. Any other is run every two seconds, which this is too slow for.
 export query search(staff: Staff, db: State, query: Query) -> Found {
-  one_page(matching(access.all_folders(db, staff), query), query)
+  viewer = access.staff_viewer(db, staff)
+  one_page(db, viewer, matching(db, viewer, access.visible_folders(db, viewer), query), query)
 }
 
 // Returns none unless the query has the filter on disabled keepers.
 export query search_left_behind(staff: Staff, query: Query) -> Found? {
-  if wants_left_behind(query) { one_page(all_matching(staff, query), query) } else { none }
+  if not wants_left_behind(query) { return none }
+  db = database.state()
+  viewer = access.staff_viewer(db, staff)
+  one_page(db, viewer, all_matching(db, viewer, query), query)
 }
 
-fn one_page(found: [(Text, Folder)], query: Query) -> Found {
-  rows = found.map(((id, saved)) => Summary(id, saved))
-  Found { page: query.page_of(rows), megabytes: rows.sum(row => row.megabytes) }
+fn one_page(db: State, viewer: Viewer, found: [Outline], query: Query) -> Found {
+  page = query.page_of(found)
+  rows = summary.of_each(db, viewer, page.rows)
+  Found {
+    page: ServerPage { rows, total: page.total, query: page.query },
+    megabytes: found.sum(folder => folder.megabytes),
+  }
 }
 
 // All that the query finds, on every page, for a batch.
 export query picks(staff: Staff, query: Query) -> List<Pick> {
-  all_matching(staff, query).map(((id, saved)) => Pick(id, saved))
+  db = database.state()
+  all_matching(db, access.staff_viewer(db, staff), query).map(folder => Pick(folder))
 }
 
 // The same, as CSV.
 export query sheet(staff: Staff, query: Query) -> Text {
+  db = database.state()
+  viewer = access.staff_viewer(db, staff)
   var out = csv.Writer.for_people(',')
   out.write_row(["path", "megabytes", "status", "deleted", "person", "trail", "last_step"])
-  for (_, saved) in all_matching(staff, query) { out.write_row(cells_of(saved)) }
+  for folder in all_matching(db, viewer, query) {
+    out.write_row(access.look_at(db, viewer, folder.id, cells_of))
+  }
 
   out.take_text()
 }
@@ -64,35 +79,36 @@ fn cells_of(saved: Folder) -> List<Text> {
 fn wants_left_behind(query: Query) -> Bool { query.filter_value("keeper") == "disabled" }
 
 // Returns the folders that the query asks for, in its order.
-fn all_matching(staff: Staff, query: Query) -> List<(Text, Folder)> {
-  var folders = access.all_folders(database.state(), staff)
+fn all_matching(db: State, viewer: Viewer, query: Query) -> List<Outline> {
+  var folders = access.visible_folders(db, viewer)
   if wants_left_behind(query) {
     everyone = database.members()
-    folders.retain(((_, saved)) => leavers.is_keeper_disabled(everyone, saved.trail))
+    folders.retain(folder => leavers.is_keeper_disabled(everyone, folder.standing))
   }
 
-  matching(folders, query)
+  matching(db, viewer, folders, query)
 }
 
 // The same, by all but the filter on disabled keepers.
-fn matching(take folders: List<(Text, Folder)>, query: Query) -> List<(Text, Folder)> {
+fn matching(db: State, viewer: Viewer, take folders: List<Outline>, query: Query) -> List<Outline> {
   (words, statuses) = (query.search_words(), query.filter_values("status"))
   hides_deleted = query.filter_value("on_disk") != ""
   asked = Email.read(query.filter_value("asked"))
   var found = folders
-  found.retain(((_, saved)) => {
-    (statuses.is_empty() or statuses.has(saved.trail.status().name))
-      and not (hides_deleted and saved.trail.standing() is :deleted)
-      and (asked is none or saved.trail.asked() == asked)
-      and mentions_all(saved, words)
+  found.retain(folder => {
+    (statuses.is_empty() or statuses.has(folder.standing.status().name))
+      and not (hides_deleted and folder.standing is :deleted)
+      and (asked is none or folder.standing.asked() == asked)
+      and (words.is_empty()
+        or access.look_at(db, viewer, folder.id, saved => mentions_all(saved, words)))
   })
 
   order = query.order("-megabytes")
   match order.field {
-    "path" => found.sort_by(((_, saved)) => saved.path.spelling[..])
-    "status" => found.sort_by(((_, saved)) => Int(saved.trail.status()))
-    "moved_at" => found.sort_by(((_, saved)) => saved.trail.latest().at)
-    else => found.sort_by(((_, saved)) => saved.megabytes)
+    "path" => found.sort_by(folder => folder.path.spelling[..])
+    "status" => found.sort_by(folder => Int(folder.standing.status()))
+    "moved_at" => found.sort_by(folder => folder.moved_at)
+    else => found.sort_by(folder => folder.megabytes)
   }
 
   if order.is_descending { found.reverse() }
@@ -101,7 +117,6 @@ fn matching(take folders: List<(Text, Folder)>, query: Query) -> List<(Text, Fol
 
 // `words` are already folded, as `search_words` gives them.
 fn mentions_all(saved: Folder, words: [Text]) -> Bool {
-  if words.is_empty() { return true }
   people = saved.trail.named().map(person => "{person.name} {person.email}").join(" ")
   text = text_search.fold("{saved.path} {saved.description} {people}")
   words.all(word => text.contains(word))

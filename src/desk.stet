@@ -6,6 +6,7 @@ import ./access
 import ./keeper_mail
 import ./leavers
 import ./mailbox
+import ./outline { Outline }
 import ./roles { Role }
 import ./shown { Version }
 import ./state { State }
@@ -42,7 +43,7 @@ export mutation ask(
       and not mailbox.is_same(caller.email, lead.email))
 
   staff = access.author(db, tx)
-  as_it_was = access.find(db, staff, seen.value.id)
+  as_it_was = Outline(seen.value.id, access.find(db, staff, seen.value.id))
   steps.add(edit db, edit tx, seen, :ask(lead), note)
   keeper_mail.queue(edit tx, staff.person, lead, [as_it_was])
 }

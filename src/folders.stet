@@ -28,7 +28,7 @@ export query is_keeper_disabled(user: User, id: Text) -> Bool {
   viewer = access.viewer_for(database.state(), user)
   found = access.find(database.state(), viewer, id)
   access.may_know_who_is_disabled(viewer)
-    and leavers.is_keeper_disabled(database.members(), found.trail)
+    and leavers.is_keeper_disabled(database.members(), found.trail.standing())
 }
 
 export query my_questions(user: User, db: State) -> List<ShownFolder> {
@@ -49,7 +49,9 @@ export query my_questions(user: User, db: State) -> List<ShownFolder> {
   }
 
   viewer = access.viewer_for(db, user)
-  access.questions(db, viewer).map(((id, saved)) => ShownFolder(viewer, id, saved))
+  access.questions(db, viewer).map(it => {
+    access.look_at(db, viewer, it.id, saved => ShownFolder(viewer, it.id, saved))
+  })
 }
 
 export query my_question_count(user: User, db: State) -> Int {
@@ -73,5 +75,6 @@ export query my_trails(user: User, db: State) -> List<Summary> {
       and row == Summary(row.id, saved)
   }
 
-  access.own_folders(db, access.viewer_for(db, user)).map(((id, saved)) => Summary(id, saved))
+  viewer = access.viewer_for(db, user)
+  summary.of_each(db, viewer, access.own_folders(db, viewer))
 }

@@ -3,10 +3,10 @@ import email { Email }
 import server/backend { Tx }
 import server/jobs
 import ../share/person { Person }
-import ./folder { Folder }
 import ./letter { Overruling }
 import ./mail_settings
 import ./outbox
+import ./outline { Outline }
 import ./state { database }
 
 // A job holds all that its mail says, since that's about what was done and not how things stand.
@@ -19,12 +19,10 @@ Notices is jobs.Queue {
 
 // Call this once in a change that redirects folders, with them as they were before it. Each keeper
 // among them gets one mail.
-pub fn queue(edit tx: Tx, staff: Person, lead: Person, redirected: [Folder]) {
-  var kept = Map<Email, List<Folder>>()
-  for saved in redirected {
-    if saved.trail.standing() is :claimed(keeper) {
-      kept.get_or_insert(keeper.email, []).push(saved)
-    }
+pub fn queue(edit tx: Tx, staff: Person, lead: Person, redirected: [Outline]) {
+  var kept = Map<Email, List<Outline>>()
+  for folder in redirected {
+    if folder.standing is :claimed(keeper) { kept.get_or_insert(keeper.email, []).push(folder) }
   }
 
   for keeper, folders in kept {

@@ -4,16 +4,16 @@ import email { Email }
 import json { Json }
 import ../share/person { Person }
 import ../share/space
-import ./folder { Folder }
+import ./outline { Outline }
 
 const most_listed = 20
 
-pub fn subject(questions: [Folder]) -> Text {
+pub fn subject(questions: [Outline]) -> Text {
   "Whose folder is this? {questions.size.with_noun("question", "questions")} for you"
 }
 
 // Notes are left out, so that nobody can use a referral to mail their own message to a stranger.
-pub fn text(questions: [Folder], site_url: Href) -> Text {
+pub fn text(questions: [Outline], site_url: Href) -> Text {
   var lines = questions[..min(questions.size, most_listed)].map(describe)
   if questions.size > most_listed { lines.push("  and {questions.size - most_listed} more") }
 
@@ -32,9 +32,8 @@ pub fn text(questions: [Folder], site_url: Href) -> Text {
     """
 }
 
-fn describe(question: Folder) -> Text {
-  latest = question.trail.latest()
-  source = if latest.move is :refer(_) { ", passed on by {latest.by.email}" } else { "" }
+fn describe(question: Outline) -> Text {
+  source = if question.referrer is some(address) { ", passed on by {address}" } else { "" }
   "  {question.path} ({space.rounded(question.megabytes)}{source})"
 }
 
@@ -43,14 +42,14 @@ pub data Overruling { keeper: Text, staff: Text, lead: Text, count: Int, largest
 
 pub Overruling is Json { is_saved = true }
 
-pub fn Overruling.new(keeper: Email, staff: Person, lead: Person, kept: [Folder]) -> Overruling {
-  largest = kept.sorted_by(saved => -saved.megabytes)[..min(kept.size, most_listed)]
+pub fn Overruling.new(keeper: Email, staff: Person, lead: Person, kept: [Outline]) -> Overruling {
+  largest = kept.sorted_by(folder => -folder.megabytes)[..min(kept.size, most_listed)]
   Overruling {
     keeper: "{keeper}",
     staff: staff.name,
     lead: "{lead.name} ({lead.email})",
     count: kept.size,
-    largest: largest.map(saved => "{saved.path} ({space.rounded(saved.megabytes)})"),
+    largest: largest.map(folder => "{folder.path} ({space.rounded(folder.megabytes)})"),
   }
 }
 

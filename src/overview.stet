@@ -1,7 +1,9 @@
 // How the survey stands, for the help desk.
 import server/backend { Staff }
 import ./access
+import ./access { Viewer }
 import ./folder { Folder }
+import ./outline { Outline }
 import ./shown { ShownStep }
 import ./state { State }
 import ./summary { Summary }
@@ -25,29 +27,29 @@ export query get(staff: Staff, db: State) -> Overview {
   claim succeeds
     and result.to_delete.is_drawn_from(db, saved => saved.trail.latest().move is :release)
 
-  folders = access.all_folders(db, staff)
+  viewer = access.staff_viewer(db, staff)
+  folders = access.visible_folders(db, viewer)
   Overview {
-    totals: totals.add_up(folders.map(((_, saved)) => saved)),
-    orphans: shortlist(folders, saved => saved.trail.standing() is :orphaned),
-    to_delete: shortlist(folders, saved => saved.trail.standing() is :released(_)),
-    news: latest_news(folders),
+    totals: totals.add_up(folders),
+    orphans: shortlist(db, viewer, folders.filter(it => it.standing is :orphaned)),
+    to_delete: shortlist(db, viewer, folders.filter(it => it.standing is :released(_))),
+    news: latest_news(db, viewer, folders),
   }
 }
 
-fn shortlist(folders: [(Text, Folder)], is_wanted: fn(Folder) -> Bool) -> Shortlist {
-  spec all = folders.map(((_, saved)) => saved)
-  claim result.count == all.count(is_wanted)
-  claim result.megabytes == all.sum(saved => if is_wanted(saved) { saved.megabytes } else { 0 })
+fn shortlist(db: State, viewer: Viewer, wanted: [Outline]) -> Shortlist {
+  claim result.count == wanted.size and result.megabytes == wanted.sum(it => it.megabytes)
   claim every row in result.largest {
-    any (id, saved) in folders { is_wanted(saved) and row == Summary(id, saved) }
+    db.folder(row.id) is some(saved)
+      and row == Summary(row.id, saved)
+      and any folder in wanted { folder.id == row.id }
   }
 
-  wanted =
-    folders.filter(((_, saved)) => is_wanted(saved)).sorted_by(((_, saved)) => -saved.megabytes)
+  by_size = wanted.sorted_by(it => -it.megabytes)
   Shortlist {
-    largest: wanted[..min(wanted.size, shortlist_size)].map(((id, saved)) => Summary(id, saved)),
+    largest: summary.of_each(db, viewer, by_size[..min(by_size.size, shortlist_size)]),
     count: wanted.size,
-    megabytes: wanted.sum(((_, saved)) => saved.megabytes),
+    megabytes: wanted.sum(it => it.megabytes),
   }
 }
 
@@ -60,17 +62,14 @@ spec fn Shortlist.is_drawn_from(self, db: State, is_wanted: fn(Folder) -> Bool) 
 }
 
 // A first question isn't news, or an import would crowd out the answers.
-fn latest_news(folders: [(Text, Folder)]) -> List<News> {
-  var moved = folders.filter(((_, saved)) => saved.trail.steps.size > 1)
-  moved.sort_by(((_, saved)) => saved.trail.latest().at)
+fn latest_news(db: State, viewer: Viewer, folders: [Outline]) -> List<News> {
+  var moved = folders.filter(it => it.step_count > 1)
+  moved.sort_by(it => it.moved_at)
   moved.reverse()
   moved.truncate(shortlist_size)
-  moved.map(((id, saved)) => {
-    steps = saved.trail.steps
-    News {
-      id,
-      path: "{saved.path}",
-      step: ShownStep(steps[..steps.size - 1], saved.trail.latest()),
-    }
+  moved.map(it => News {
+    id: it.id,
+    path: "{it.path}",
+    step: access.look_at(db, viewer, it.id, saved => ShownStep.latest(saved.trail)),
   })
 }

@@ -19,5 +19,5 @@ export query look_up(staff: Staff, db: State, text: Text) -> Pasted {
     }
   }
 
-  Pasted { found: ids.into_list().map(id => Pick(id, access.find(db, viewer, id))), unlisted }
+  Pasted { found: ids.into_list().map(id => Pick(access.outline_of(db, viewer, id))), unlisted }
 }

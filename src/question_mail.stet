@@ -3,11 +3,11 @@ import email { Email }
 import server/backend { Tx }
 import server/jobs
 import ./access
-import ./folder { Folder }
 import ./letter
 import ./mail_settings { Mailer }
 import ./mailing { Mailing }
 import ./outbox
+import ./outline { Outline }
 import ./state { State, database }
 
 // A job holds an address. The questions are looked up at each try, since they may be answered.
@@ -45,17 +45,12 @@ fn queue(edit db: State, edit tx: Tx, address: Str) {
   db.mailings.put(address, plan)
 }
 
-fn open_questions(db: State, address: Str) -> List<Folder> {
+fn open_questions(db: State, address: Str) -> List<Outline> {
   // A letter is written from just the folders that this address is being asked about.
-  claim every saved in result { saved.trail.asked() == Email.read(address) }
-  claim every id: Text {
-    if db.folder(id) is some(saved) and saved.trail.asked() == Email.read(address) {
-      result.has(saved)
-    }
-  }
+  claim db.are_just(result, saved => saved.trail.asked() == Email.read(address))
 
   recipient = access.recipient(Email.read(address) else panic("it was saved from an Email"))
-  access.questions(db, recipient).map(((_, saved)) => saved)
+  access.questions(db, recipient)
 }
 
 // Sends the queued mail until the server stops. account_mail.stet logs any bad setting.

@@ -6,7 +6,7 @@ import ../share/status { Status }
 import ./access
 import ./access { Action, Viewer }
 import ./folder { Description, Folder }
-import ./trail { Move, Note, Standing, Step, standing_after }
+import ./trail { Move, Note, Standing, Step, Trail, standing_after }
 
 // What helps someone to recognize a folder, apart from its path.
 pub data Details { size: Space, description: Description = "", last_used: time.Date? = none }
@@ -70,6 +70,10 @@ pub fn ShownStep.new(earlier: [Step], step: Step) -> ShownStep {
     is_about_self: step.subject()?.email == by.email,
     disabled_keeper: disabled_keeper(earlier, step),
   }
+}
+
+pub fn ShownStep.latest(trail: Trail) -> ShownStep {
+  ShownStep(trail.steps[..trail.steps.size - 1], trail.latest())
 }
 
 // The rules let a question follow "keep it" only while the keeper's account is disabled.

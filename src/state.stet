@@ -10,6 +10,7 @@ import ../share/person { Name }
 import ./folder { Folder }
 import ./mailbox
 import ./mailing { Mailing }
+import ./outline { Outline }
 import ./roles { Role }
 import ./rules { Actor, Change }
 import ./trail { Step, has_key }
@@ -221,14 +222,22 @@ pub spec fn State.listed(self) -> [Folder] {
   @folders.entries().map(((_, row)) => inside(row) else never)
 }
 
-// Whether a list has each listed folder that's wanted, once and under its id, and nothing else.
-pub spec fn State.are_just(self, found: [(Text, Folder)], is_wanted: fn(Folder) -> Bool) -> Bool {
-  (every (id, saved) in found { @folder(id) == saved and is_wanted(saved) })
+pub spec fn State.outlines(self) -> [Outline] {
+  @folders.entries().map(((id, row)) => Outline(id, inside(row) else never))
+}
+
+// Whether a list outlines each listed folder that's wanted, once, and nothing else.
+pub spec fn State.are_just(self, found: [Outline], is_wanted: fn(Folder) -> Bool) -> Bool {
+  (every outline in found {
+    @folder(outline.id) is some(saved)
+      and outline == Outline(outline.id, saved)
+      and is_wanted(saved)
+  })
     and (every j in 0..found.size {
-      every i in 0..j { found[i].0 != found[j].0 }
+      every i in 0..j { found[i].id != found[j].id }
     })
     and every id: Text {
-      if @folder(id) is some(saved) and is_wanted(saved) { found.has((id, saved)) }
+      if @folder(id) is some(saved) and is_wanted(saved) { found.has(Outline(id, saved)) }
     }
 }
 

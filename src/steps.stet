@@ -22,7 +22,8 @@ pub fn add(edit db: State, edit tx: Tx, seen: Seen<Version>, move: Move, note: N
 
   (viewer, id) = (access.author(db, tx), seen.value.id)
   var saved = access.find(db, viewer, id)
-  access.permit_move(viewer, saved.trail, leavers.is_keeper_disabled(tx.members, saved.trail), move)
+  is_keeper_disabled = leavers.is_keeper_disabled(tx.members, saved.trail.standing())
+  access.permit_move(viewer, saved.trail, is_keeper_disabled, move)
   seen.check_unchanged(Version(id, saved))
 
   saved.trail = saved.trail.then(Step { by: viewer.person, at: tx.now, move, note })

@@ -18,10 +18,10 @@ export query people(user: User, db: State, typed: Text) -> List<Person> {
   // This is folded once, since it may be long and there may be thousands of people.
   wanted = text_search.fold(typed.trim())
   var found = Map<Email, Person>()
-  for (_, saved) in access.visible_folders(db, viewer) {
+  for folder in access.visible_folders(db, viewer) {
     invariant every _, offered in found { is_on_readable_trail(db, user, offered) }
 
-    for named in saved.trail.named() {
+    for named in access.look_at(db, viewer, folder.id, saved => saved.trail.named()) {
       if named.email == viewer.person.email or found.has(named.email) { continue }
       if text_search.fold("{named.name} {named.email}").contains(wanted) {
         found[named.email] = named

@@ -1,7 +1,11 @@
 // A folder as one row of a table or a list.
 import fields
 import ../share/status { Status }
+import ./access
+import ./access { Viewer }
 import ./folder { Folder }
+import ./outline { Outline }
+import ./state { State }
 
 pub data Summary {
   key id: Text,
@@ -32,9 +36,13 @@ pub fn Summary.new(id: Str, saved: Folder) -> Summary {
   }
 }
 
+pub fn of_each(db: State, viewer: Viewer, folders: [Outline]) -> List<Summary> {
+  folders.map(it => access.look_at(db, viewer, it.id, saved => Summary(it.id, saved)))
+}
+
 // A folder as one of those that someone has chosen for a batch.
 pub data Pick { id: Text, path: Text, megabytes: Int }
 
-pub fn Pick.new(id: Str, saved: Folder) -> Pick {
-  Pick { id, path: "{saved.path}", megabytes: saved.megabytes }
+pub fn Pick.new(folder: Outline) -> Pick {
+  Pick { id: folder.id, path: "{folder.path}", megabytes: folder.megabytes }
 }

@@ -1,6 +1,7 @@
 // How much space has each status.
 import ../share/status { Status }
 import ./folder { Folder }
+import ./outline { Outline }
 
 pub data Tally { folders: Int = 0, megabytes: Int = 0 }
 
@@ -11,25 +12,38 @@ pub data Totals {
   orphaned: Tally = Tally {},
 }
 
-pub fn add_up(folders: [Folder]) -> Totals {
-  claim result.are_totals_of(folders)
+pub fn add_up(folders: [Outline]) -> Totals {
+  claim every status: Status {
+    result.of(status).folders == folders.count(it => it.standing.status() == status)
+      and result.of(status).megabytes
+        == folders.sum(it => if it.standing.status() == status { it.megabytes } else { 0 })
+  }
 
   var totals = Totals {}
-  for saved in folders {
-    match saved.trail.status() {
-      :claimed => totals.claimed.add(saved)
-      :released => totals.released.add(saved)
-      :waiting => totals.waiting.add(saved)
-      :orphaned => totals.orphaned.add(saved)
+  for folder in folders {
+    match folder.standing.status() {
+      :claimed => totals.claimed.add(folder)
+      :released => totals.released.add(folder)
+      :waiting => totals.waiting.add(folder)
+      :orphaned => totals.orphaned.add(folder)
     }
   }
 
   totals
 }
 
-fn Tally.add(edit self, saved: Folder) {
+fn Tally.add(edit self, folder: Outline) {
   @folders += 1
-  @megabytes += saved.megabytes
+  @megabytes += folder.megabytes
+}
+
+spec fn Totals.of(self, status: Status) -> Tally {
+  match status {
+    :claimed => @claimed
+    :released => @released
+    :waiting => @waiting
+    :orphaned => @orphaned
+  }
 }
 
 pub spec fn Totals.are_totals_of(self, folders: [Folder]) -> Bool {

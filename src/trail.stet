@@ -95,9 +95,11 @@ pub fn Trail.take_backs_by(self, address: Email) -> Int {
 pub fn Trail.has_answer(self) -> Bool { @steps.any(step => step.move is not :ask(_)) }
 
 // The address of the person who is being asked, if anyone is.
-pub fn Trail.asked(self) -> Email? {
-  if @standing() is :waiting(person) { person.email } else { none }
+pub fn Standing.asked(self) -> Email? {
+  if self is :waiting(person) { person.email } else { none }
 }
+
+pub fn Trail.asked(self) -> Email? { @standing().asked() }
 
 // Returns the trail with one more step. access.stet says who may take it.
 pub fn Trail.then(self, step: Step) -> Trail {

@@ -21,14 +21,14 @@ pub Awaited is fields.Fields
 
 export query people(staff: Staff, db: State) -> List<Awaited> {
   var found = Map<Text, Awaited>()
-  for (_, saved) in access.all_folders(db, staff) {
-    :waiting(asked) = saved.trail.standing() else continue
-    (address, since) = ("{asked.email}", saved.trail.latest().at)
+  for folder in access.all_folders(db, staff) {
+    :waiting(asked) = folder.standing else continue
+    (address, since) = ("{asked.email}", folder.moved_at)
     delivery = db.mailings.get(address)?.delivery
     edit awaited =
       found.get_or_insert(address, Awaited { email: address, name: asked.name, since, delivery })
     awaited.folders += 1
-    awaited.megabytes += saved.megabytes
+    awaited.megabytes += folder.megabytes
     awaited.since = min(awaited.since, since)
   }
 
@@ -36,7 +36,7 @@ export query people(staff: Staff, db: State) -> List<Awaited> {
 }
 
 export mutation remind(staff: Staff, edit db: State, edit tx: Tx, address: Email) {
-  if not access.all_folders(db, staff).any(((_, saved)) => saved.trail.asked() == address) {
+  if not access.all_folders(db, staff).any(folder => folder.standing.asked() == address) {
     fail calls.invalid("{address} has no questions left to answer.")
   }
 

@@ -1,5 +1,7 @@
 #!/usr/bin/env python3
 """Gives 20,000 folders a year of releases and scans, and then gives each of the staff's screens two seconds."""
+import csv
+
 from built_server import call, in_two_seconds
 from survey import Survey, act, list_for, parts, path, query, question_ids
 
@@ -19,8 +21,8 @@ def check_screens():
     assert in_two_seconds("catalog/search", query=query())["megabytes"] == 260_000_000
     [found] = in_two_seconds("catalog/search", query=query(path(19_957)))["page"]["rows"]
     assert found["path"] == path(19_957)
-    rows = in_two_seconds("catalog/sheet", query=query()).splitlines()[1:]
-    assert sorted(row.split(",")[0] for row in rows) == sorted(map(path, range(20_000)))
+    rows = csv.DictReader(in_two_seconds("catalog/sheet", query=query()).splitlines())
+    assert sorted(row["path"] for row in rows) == sorted(map(path, range(20_000)))
     assert len(in_two_seconds("folders/one", id=found["id"])["steps"]) == 25
 
 
