@@ -3,7 +3,7 @@ import calls
 import server/backend { User }
 import ./access
 import ./leavers
-import ./shown { ShownFolder }
+import ./shown { Question, ShownFolder }
 import ./state { State, database }
 import ./summary { Summary }
 
@@ -31,7 +31,7 @@ export query is_keeper_disabled(user: User, id: Text) -> Bool {
     and leavers.is_keeper_disabled(database.members(), found.trail.standing())
 }
 
-export query my_questions(user: User, db: State) -> List<ShownFolder> {
+export query my_questions(user: User, db: State) -> List<Question> {
   spec me = db.accounts.row(user.id)?.email
 
   // They get every folder that they're being asked about, ready to answer, and no other.
@@ -44,13 +44,14 @@ export query my_questions(user: User, db: State) -> List<ShownFolder> {
   claim succeeds and every question in result {
     db.folder(question.version.id) is some(saved)
       and saved.trail.asked() == me
-      and question.shows(saved)
-      and question.allowed.has(:answer)
+      and question.version.describes(saved)
+      and question.standing == saved.trail.standing()
+      and question.latest.shows(saved.trail.latest())
   }
 
   viewer = access.viewer_for(db, user)
   access.questions(db, viewer).map(it => {
-    access.look_at(db, viewer, it.id, saved => ShownFolder(viewer, it.id, saved))
+    access.look_at(db, viewer, it.id, saved => Question(it.id, saved))
   })
 }
 

@@ -75,6 +75,24 @@ test "a referral reaches the colleague's screen, and one that leads back is warn
   })
 }
 
+test "a referral from a card waits for the trail, so that a dead end is warned of" {
+  play(() => {
+    reply(joined("bo"), listed(signed_in("admin"), "/ocean", "bo"), :refer(person("ann")))
+    tab = joined("ann").open_tab("/questions")
+    tab.set_network(:late_request(5s), only: "/_calls/folders/one")
+    tab.click("Ask someone else")
+    tab.type("Their name", "Bo")
+    tab.type("Their email", "bo@example.com")
+    expect tab.is_disabled("Pass the question on")
+
+    expect becomes_true(15s, () => tab.is_visible("Mark it as orphaned"))
+    tab.set_network(:ok)
+    wait(10s)  // A refresh may still be on its way.
+    tab.click("Mark it as orphaned")
+    expect tab.is_visible("Thank you. The folder is now orphaned.")
+  })
+}
+
 test "someone who can't think of anyone orphans the folder" {
   play(() => {
     id = listed(signed_in("admin"), "/ocean", "ann")

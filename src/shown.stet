@@ -38,6 +38,9 @@ pub data ShownFolder {
   is_answer_final: Bool,
 }
 
+// A folder in someone's list of questions. It has only the step that brought the question to them.
+pub data Question { version: Version, standing: Standing, latest: ShownStep }
+
 pub fn Details.new(saved: Folder) -> Details {
   Details {
     size: Space { megabytes: saved.megabytes },
@@ -87,10 +90,16 @@ pub spec fn ShownFolder.shows(self, saved: Folder) -> Bool {
   @version.describes(saved)
     and (@status, @standing) == (saved.trail.status(), saved.trail.standing())
     and @steps.size == saved.trail.steps.size
-    and every i, step in saved.trail.steps {
-      (@steps[i].by, @steps[i].at, @steps[i].move, @steps[i].note)
-        == (step.by.name, step.at, step.move, step.note)
-    }
+    and every i, step in saved.trail.steps { @steps[i].shows(step) }
+}
+
+pub spec fn ShownStep.shows(self, step: Step) -> Bool {
+  (@by, @at, @move, @note) == (step.by.name, step.at, step.move, step.note)
+}
+
+pub fn Question.new(id: Str, saved: Folder) -> Question {
+  trail = saved.trail
+  Question { version: Version(id, saved), standing: trail.standing(), latest: ShownStep.latest(trail) }
 }
 
 pub fn ShownFolder.new(viewer: Viewer, id: Str, saved: Folder) -> ShownFolder {

@@ -6,23 +6,23 @@ import widgets/toasts
 import ../../share/person { Person }
 import ../../share/space
 import ../../src/answers { Answer }
-import ../../src/shown { ShownFolder }
-import ../../src/trail { Note }
+import ../../src/folders
+import ../../src/shown { ShownFolder, Version }
+import ../../src/trail { Note, Standing }
 import ./forms { FormButtons, FormDialog, NoteField, PersonFields, ReleaseWarning }
 
 type Choice = keep | release | refer
 
-pub view AnswerButtons(folder: ShownFolder) {
-  live path = folder.version.path
-  live size = space.rounded(folder.version.details.size.megabytes)
-  live decision = calls.deciding_on(folder.version)
+pub view AnswerButtons(version: Version, standing: Standing) {
+  live path = version.path
+  live size = space.rounded(version.details.size.megabytes)
+  live decision = calls.deciding_on(version)
   var choice: Choice? = none
 
-  fn give(answer: Answer, note: Note) {
-    outcome = describe(folder, answer)
+  fn give(answer: Answer, is_dead_end: Bool, note: Note) {
     await Server.answers.give(@decision.seen, answer, note)
     @choice = none
-    toasts.show(outcome, kind: :success)
+    toasts.show(describe(answer, is_dead_end), kind: :success)
   }
 
   <div class="row answers" role="group" aria-label="Your answer about {@path}">
@@ -39,7 +39,7 @@ pub view AnswerButtons(folder: ShownFolder) {
   match @choice {
     some(:keep) => {
       <FormDialog title="Keep this folder?" path={@path} on.close={@choice = none}>
-        <form on.submit={await give(:keep, form)}>
+        <form on.submit={await give(:keep, is_dead_end: false, form)}>
           <p>"You'll be recorded as the keeper of its {@size}."</p>
           <NoteField/>
           <FormButtons submit="Yes, keep it" on.cancel={@choice = none}/>
@@ -48,7 +48,7 @@ pub view AnswerButtons(folder: ShownFolder) {
     }
     some(:release) => {
       <FormDialog title="Let this folder go?" path={@path} on.close={@choice = none}>
-        <form on.submit={await give(:release, form)}>
+        <form on.submit={await give(:release, is_dead_end: false, form)}>
           <ReleaseWarning size={@size}/>
           <NoteField/>
           <FormButtons submit="Yes, it can go" on.cancel={@choice = none}/>
@@ -58,8 +58,9 @@ pub view AnswerButtons(folder: ShownFolder) {
     some(:refer) => {
       <FormDialog title="Who should we ask?" path={@path} on.close={@choice = none}>
         <ReferralForm
-          folder={folder}
-          on.refer={await give(:refer(value.colleague), value.note)}
+          id={version.id}
+          standing={standing}
+          on.refer={await give(:refer(value.colleague), value.is_dead_end, value.note)}
           on.cancel={@choice = none}
         />
       </FormDialog>
@@ -68,19 +69,27 @@ pub view AnswerButtons(folder: ShownFolder) {
   }
 }
 
-data Referral { colleague: Person, note: Note }
+data Referral { colleague: Person, is_dead_end: Bool, note: Note }
 
-view ReferralForm(folder: ShownFolder, on.refer: Referral, on.cancel) {
+view ReferralForm(id: Text, standing: Standing, on.refer: Referral, on.cancel) {
+  // A list of questions comes without their trails. Until this has come, nobody could be warned.
+  live fetched = Server.folders.one(id)
   var name = ""
   var address = ""
-  live is_dead_end = Email.read(@address.trim()) is some(typed) and is_on_trail(folder, typed)
+  live is_dead_end = @fetched is some(folder)
+    and Email.read(@address.trim()) is some(typed)
+    and is_on_trail(folder, typed)
+
+  fn refer(colleague: Person, note: Note) {
+    await on.refer(Referral { colleague, is_dead_end: @is_dead_end, note })
+  }
 
   fn name_myself() {
-    :waiting(me) = folder.standing else return
+    :waiting(me) = standing else return
     (@name, @address) = (me.name, "{me.email}")
   }
 
-  <form on.submit={await on.refer(form)}>
+  <form on.submit={await refer(form)}>
     <PersonFields group="colleague" name={edit @name} address={edit @address}/>
     if @is_dead_end {
       <p class="alert warning" role="status">
@@ -96,6 +105,7 @@ view ReferralForm(folder: ShownFolder, on.refer: Referral, on.cancel) {
     <NoteField/>
     <FormButtons
       submit={if @is_dead_end { "Mark it as orphaned" } else { "Pass the question on" }}
+      is_ready={@fetched is not none or @fetched.failure is not none}
       on.cancel={on.cancel()}
     />
   </form>
@@ -105,12 +115,11 @@ fn is_on_trail(folder: ShownFolder, address: Email) -> Bool {
   folder.steps.any(step => step.move is :ask(asked) | :refer(asked) and asked.email == address)
 }
 
-fn describe(folder: ShownFolder, answer: Answer) -> Text {
+fn describe(answer: Answer, is_dead_end: Bool) -> Text {
   match answer {
     :keep => "Thank you. The folder is yours to keep."
     :release => "Thank you. The folder is released."
-    :refer(colleague) if is_on_trail(folder, colleague.email) =>
-      "Thank you. The folder is now orphaned."
+    :refer(_) if is_dead_end => "Thank you. The folder is now orphaned."
     :refer(colleague) => "Thank you. We're now asking {colleague.name}."
   }
 }

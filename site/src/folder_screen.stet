@@ -35,7 +35,7 @@ view FolderScreen(id: Text) at "/folders/{id}" in Shell {
   if @folder.allowed.has(:answer) {
     <div class="card stack">
       <h2>"We're asking you. Is this folder still needed?"</h2>
-      <AnswerButtons folder={@folder}/>
+      <AnswerButtons version={@version} standing={@folder.standing}/>
     </div>
   }
   <section>

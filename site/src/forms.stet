@@ -13,9 +13,9 @@ pub view FormDialog(title: Str, path: Str, on.close, children: view()) {
   </dialog.AlertDialog>
 }
 
-pub view FormButtons(submit: Str, on.cancel) {
+pub view FormButtons(submit: Str, is_ready: Bool = true, on.cancel) {
   <footer>
-    <button class="primary">{submit}</button>
+    <button class="primary" disabled={not is_ready}>{submit}</button>
     <button type="button" on.click={on.cancel()}>"Cancel"</button>
   </footer>
 }

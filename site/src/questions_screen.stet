@@ -8,7 +8,7 @@ import widgets/relative_time { RelativeTime }
 import ../../share/space
 import ../../src/account
 import ../../src/folders
-import ../../src/shown { Details, ShownFolder, ShownStep, Version }
+import ../../src/shown { Details, Question, ShownStep, Version }
 import ../../src/summary { Pick }
 import ./answer_buttons { AnswerButtons }
 import ./batch_actions { ChooseAllButton, WithChoiceBar }
@@ -26,13 +26,13 @@ data Row {
   description: Text,
   megabytes: Int,
   last_used: time.Date?,
-  asked_at: Moment?,
+  asked_at: Moment,
 }
 
 Row is fields.Fields
 
-fn Row.new(folder: ShownFolder) -> Row {
-  Version { id, path, details, .. } = folder.version
+fn Row.new(question: Question) -> Row {
+  Version { id, path, details, .. } = question.version
   Details { size, description, last_used } = details
   Row {
     id,
@@ -40,7 +40,7 @@ fn Row.new(folder: ShownFolder) -> Row {
     description,
     megabytes: size.megabytes,
     last_used,
-    asked_at: folder.steps.last()?.at,
+    asked_at: question.latest.at,
   }
 }
 
@@ -102,13 +102,13 @@ view QuestionsScreen() at "/questions" in Shell {
     if @questions.size > most_cards {
       <data_table.Table table={@table} label="Your questions">
         view cell(row, field) {
-          <QuestionCell row={row} field={field} step={@by_id.get(row.id)?.steps.last()}/>
+          <QuestionCell row={row} field={field} step={@by_id.get(row.id)?.latest}/>
         }
       </data_table.Table>
       <data_table.Footer table={@table}/>
     } else {
       for row in @table.matching_rows() key row.id {
-        if @by_id.get(row.id) is some(question) { <QuestionCard folder={question}/> }
+        if @by_id.get(row.id) is some(question) { <QuestionCard question={question}/> }
       }
       if @table.total == 0 and not @questions.is_empty() {
         <data_table.NoRows table={@table} empty=""/>
@@ -134,8 +134,8 @@ view QuestionCell(row: Row, field: Text, step: ShownStep?) {
   }
 }
 
-view QuestionCard(folder: ShownFolder) {
-  live version = folder.version
+view QuestionCard(question: Question) {
+  live version = question.version
   live details = @version.details
 
   <article class="question">
@@ -143,14 +143,14 @@ view QuestionCard(folder: ShownFolder) {
     <div class="cover">
       <div class="about">
         <div class="ticked">
-          <Tick choice={@choice} folder={Row(folder).pick()}/>
+          <Tick choice={@choice} folder={Row(question).pick()}/>
           <h2><a href="/folders/{@version.id}"><PathText path={@version.path}/></a></h2>
         </div>
         if not @details.description.is_blank() { <p>{@details.description}</p> }
         if @details.last_used is some(day) { <p class="muted">"Last used {locale.date(day)}"</p> }
       </div>
-      if folder.steps.last() is some(latest) { <WhyYou step={latest}/> }
-      <AnswerButtons folder={folder}/>
+      <WhyYou step={question.latest}/>
+      <AnswerButtons version={@version} standing={question.standing}/>
     </div>
   </article>
 }
