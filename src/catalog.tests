@@ -3,6 +3,7 @@ import test_tabs { BrowserTab, css }
 import server/scenarios { becomes_true, wait }
 import ./account { signed_in }
 import ./batch { left_by_bo }
+import ./desk { redirect }
 import ./listing { listed }
 import ./main { play }
 import ./people { set_account_disabled }
@@ -25,6 +26,23 @@ test "the table has every folder, largest first, with its status and trail" {
     expect column(tab, 4)
       == ["ann", "ann then cy", "cy", "ann then bo back to ann", "bo", "ann", "ann then bo"]
     expect column(tab, 5)[2] == "2 days ago"
+  })
+}
+
+test "a row has twenty of a trail's names, and the search, download and screen have them all" {
+  play(() => {
+    (desk, count) = (signed_in("admin"), each(20, 21, 23))
+    names = List.filled_by(count, i => "lead-{i.zero_pad(2)}")
+    id = listed(desk, "/ocean", names[0])
+    for lead in names[1..] { redirect(desk, id, lead) }
+
+    tab = desk.open_tab("/folders?search=lead-01")
+    shown = if count == 20 { names } else { [names[0], "{count - 20} more"] + names[count - 19..] }
+    expect column(tab, 4) == [shown.join(" then ")]
+    tab.click("Download")
+    expect names.all(lead => tab.downloads()[0].text().contains(lead))
+    tab.visit("/folders/{id}")
+    expect tab.texts(css(".timeline b")) == names
   })
 }
 

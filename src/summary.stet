@@ -14,16 +14,24 @@ pub data Summary {
   megabytes: Int,
   status: Status,
   is_deleted: Bool,
-  names: List<Text>,  // Everyone who has been named, in order. An orphan's last name is a repeat.
+  names: List<Text>,  // Those who have been named, in order. An orphan's last name is a repeat.
+  skipped: Int,       // How many more were named after the first, if there are too many to show.
   moved_at: Moment,   // When the latest step was taken.
 }
+
+// Referrals can go on without end, and a list may have thousands of rows.
+const most_names = 20
 
 pub Summary is fields.Fields
 
 pub fn Summary.new(id: Str, saved: Folder) -> Summary {
   claim result.id == id and result.path == saved.path.spelling
   claim result.megabytes == saved.megabytes and result.status == saved.trail.status()
+  claim result.names.size <= 20
 
+  var names = saved.trail.named().map(person => person.name)
+  skipped = max(0, names.size - most_names)
+  if skipped > 0 { names.remove_range(1, 1 + skipped) }
   Summary {
     id,
     path: "{saved.path}",
@@ -31,7 +39,8 @@ pub fn Summary.new(id: Str, saved: Folder) -> Summary {
     megabytes: saved.megabytes,
     status: saved.trail.status(),
     is_deleted: saved.trail.standing() is :deleted,
-    names: saved.trail.named().map(person => person.name),
+    names,
+    skipped,
     moved_at: saved.trail.latest().at,
   }
 }

@@ -49,6 +49,13 @@ pub view TrailChain(folder: Summary) {
   <span class="chain is-{folder.status.name}">
     for i, name in folder.names key i {
       is_last = i == folder.names.size - 1
+      if i == 1 and folder.skipped > 0 {
+        <span class="hop">
+          <Icon name={icons.arrow_right}/>
+          <span class="sr-only">"then "</span>
+          "{folder.skipped.with_commas()} more"
+        </span>
+      }
       <span class="hop" class.last={is_last}>
         if is_last and folder.status is :orphaned {
           <Icon name={icons.undo_2}/>
