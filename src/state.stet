@@ -100,6 +100,8 @@ pub const store_options: saved_state.Options = saved_state.Options {
     // the rest.
     top_role: Role.admin.rank(),
   },
+  // A batch or a scan writes the whole trails of up to 5,000 folders.
+  max_change_bytes: 1 << 30,
 }
 
 pub State is saved_state.Stored {
