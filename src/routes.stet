@@ -34,15 +34,24 @@ const max_sheet_bytes = 16_000_000
 // reason for being left out are as long as they may be, in characters that JSON has to escape.
 const max_batch_bytes = 25_000_000
 
+// A batch or a scan holds the whole trails of up to 5,000 folders as it writes them.
+const max_bulk_memory = 2 << 30
+
 // A file's add_routes serves its queries and mutations.
 pub fn add(edit router: backend.Router) {
   account.add_routes(edit router)
   answers.add_routes(edit router)
-  router.with(http.Options { max_body: max_batch_bytes }, group => batch.add_routes(edit group))
+  router.with(
+    http.Options { max_body: max_batch_bytes, memory: max_bulk_memory },
+    group => batch.add_routes(edit group),
+  )
   catalog.add_routes(edit router)
   desk.add_routes(edit router)
   folders.add_routes(edit router)
-  router.with(http.Options { max_body: max_sheet_bytes }, group => importing.add_routes(edit group))
+  router.with(
+    http.Options { max_body: max_sheet_bytes, memory: max_bulk_memory },
+    group => importing.add_routes(edit group),
+  )
   listing.add_routes(edit router)
   overview.add_routes(edit router)
   router.with(http.Options { max_body: max_sheet_bytes }, group => pasting.add_routes(edit group))
