@@ -103,7 +103,7 @@ pub fn questions(db: State, viewer: Viewer) -> List<Outline> {
 
 pub fn visible_folders(db: State, viewer: Viewer) -> List<Outline> {
   claim db.are_just(result, saved => viewer.may_see(saved))
-  claim if viewer.is_staff { result == db.outlines() }
+  claim if viewer.is_staff { outline.are_of(result, db.listed()) }
 
   if not viewer.is_staff { return own_folders(db, viewer) }
   db.folders.all().keys().map(id => outline_of(db, viewer, id))

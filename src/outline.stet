@@ -32,3 +32,22 @@ pub fn Outline.new(id: Str, saved: Folder) -> Outline {
     referrer: if latest.move is :refer(_) { latest.by.email } else { none },
   }
 }
+
+// For claims: whether these have the sizes and the standings of those folders, in order.
+pub spec fn are_of(outlines: [Outline], folders: [Folder]) -> Bool {
+  outlines.size == folders.size and every i in 0..folders.size {
+    outlines[i].megabytes == folders[i].megabytes
+      and outlines[i].standing == folders[i].trail.standing()
+  }
+}
+
+// So they come to the same counts and sizes.
+pub proof fn add_up_alike(outlines: [Outline], folders: [Folder], is_wanted: fn(Standing) -> Bool) {
+  require are_of(outlines, folders)
+  claim outlines.count(it => is_wanted(it.standing))
+    == folders.count(saved => is_wanted(saved.trail.standing()))
+  claim outlines.sum(it => if is_wanted(it.standing) { it.megabytes } else { 0 })
+    == folders.sum(saved => if is_wanted(saved.trail.standing()) { saved.megabytes } else { 0 })
+
+  if folders.size > 0 { add_up_alike(outlines[1..], folders[1..], is_wanted) }
+}

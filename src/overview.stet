@@ -8,6 +8,7 @@ import ./shown { ShownStep }
 import ./state { State }
 import ./summary { Summary }
 import ./totals { Totals }
+import ./trail { Standing }
 
 // The largest few of some folders, and how many there are in all.
 pub data Shortlist { largest: List<Summary>, count: Int, megabytes: Int }
@@ -29,25 +30,30 @@ export query get(staff: Staff, db: State) -> Overview {
 
   viewer = access.staff_viewer(db, staff)
   folders = access.visible_folders(db, viewer)
+  tallies = totals.add_up(folders)
+  proof totals.hold_for_folders(tallies, folders, db.listed())
   Overview {
-    totals: totals.add_up(folders),
-    orphans: shortlist(db, viewer, folders.filter(it => it.standing is :orphaned)),
-    to_delete: shortlist(db, viewer, folders.filter(it => it.standing is :released(_))),
+    totals: tallies,
+    orphans: shortlist(db, viewer, folders, it => it is :orphaned),
+    to_delete: shortlist(db, viewer, folders, it => it is :released(_)),
     news: latest_news(db, viewer, folders),
   }
 }
 
-fn shortlist(db: State, viewer: Viewer, wanted: [Outline]) -> Shortlist {
-  claim result.count == wanted.size and result.megabytes == wanted.sum(it => it.megabytes)
-  claim every row in result.largest {
-    db.folder(row.id) is some(saved)
-      and row == Summary(row.id, saved)
-      and any folder in wanted { folder.id == row.id }
-  }
+fn shortlist(
+  db: State,
+  viewer: Viewer,
+  folders: [Outline],
+  is_wanted: fn(Standing) -> Bool,
+) -> Shortlist {
+  proved require outline.are_of(folders, db.listed())
+  proved require every it in folders { db.folder(it.id)?.trail.standing() == it.standing }
+  claim result.is_drawn_from(db, saved => is_wanted(saved.trail.standing()))
 
-  by_size = wanted.sorted_by(it => -it.megabytes)
+  proof outline.add_up_alike(folders, db.listed(), is_wanted)
+  wanted = folders.filter(it => is_wanted(it.standing)).sorted_by(it => -it.megabytes)
   Shortlist {
-    largest: summary.of_each(db, viewer, by_size[..min(by_size.size, shortlist_size)]),
+    largest: summary.of_each(db, viewer, wanted[..min(wanted.size, shortlist_size)]),
     count: wanted.size,
     megabytes: wanted.sum(it => it.megabytes),
   }

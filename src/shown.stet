@@ -99,7 +99,11 @@ pub spec fn ShownStep.shows(self, step: Step) -> Bool {
 
 pub fn Question.new(id: Str, saved: Folder) -> Question {
   trail = saved.trail
-  Question { version: Version(id, saved), standing: trail.standing(), latest: ShownStep.latest(trail) }
+  Question {
+    version: Version(id, saved),
+    standing: trail.standing(),
+    latest: ShownStep.latest(trail),
+  }
 }
 
 pub fn ShownFolder.new(viewer: Viewer, id: Str, saved: Folder) -> ShownFolder {

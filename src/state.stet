@@ -224,10 +224,6 @@ pub spec fn State.listed(self) -> [Folder] {
   @folders.entries().map(((_, row)) => inside(row) else never)
 }
 
-pub spec fn State.outlines(self) -> [Outline] {
-  @folders.entries().map(((id, row)) => Outline(id, inside(row) else never))
-}
-
 // Whether a list outlines each listed folder that's wanted, once, and nothing else.
 pub spec fn State.are_just(self, found: [Outline], is_wanted: fn(Folder) -> Bool) -> Bool {
   (every outline in found {

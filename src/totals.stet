@@ -13,11 +13,7 @@ pub data Totals {
 }
 
 pub fn add_up(folders: [Outline]) -> Totals {
-  claim every status: Status {
-    result.of(status).folders == folders.count(it => it.standing.status() == status)
-      and result.of(status).megabytes
-        == folders.sum(it => if it.standing.status() == status { it.megabytes } else { 0 })
-  }
+  claim every status in Status.all { result.of(status).counts(folders, status) }
 
   var totals = Totals {}
   for folder in folders {
@@ -35,6 +31,28 @@ pub fn add_up(folders: [Outline]) -> Totals {
 fn Tally.add(edit self, folder: Outline) {
   @folders += 1
   @megabytes += folder.megabytes
+}
+
+spec fn Tally.counts(self, folders: [Outline], status: Status) -> Bool {
+  @folders == folders.count(it => it.standing.status() == status)
+    and @megabytes
+      == folders.sum(it => if it.standing.status() == status { it.megabytes } else { 0 })
+}
+
+// Totals that were added up from outlines are those of the folders themselves.
+pub proof fn hold_for_folders(totals: Totals, outlines: [Outline], folders: [Folder]) {
+  require outline.are_of(outlines, folders)
+  require every status in Status.all { totals.of(status).counts(outlines, status) }
+  claim totals.are_totals_of(folders)
+
+  outline.add_up_alike(outlines, folders, it => it.status() == :claimed)
+  outline.add_up_alike(outlines, folders, it => it.status() == :released)
+  outline.add_up_alike(outlines, folders, it => it.status() == :waiting)
+  outline.add_up_alike(outlines, folders, it => it.status() == :orphaned)
+  prove totals.claimed.is_tally_of(folders, :claimed)
+  prove totals.released.is_tally_of(folders, :released)
+  prove totals.waiting.is_tally_of(folders, :waiting)
+  prove totals.orphaned.is_tally_of(folders, :orphaned)
 }
 
 spec fn Totals.of(self, status: Status) -> Tally {

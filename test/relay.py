@@ -2,6 +2,7 @@
 import email
 import email.policy
 import socketserver
+import sys
 import threading
 import time
 
@@ -31,6 +32,11 @@ class Relay(socketserver.ThreadingTCPServer):
         self.mails = []
         self.settings = {"SMTP": f"127.0.0.1:{self.server_address[1]}", "MAIL_FROM": "app@example.com", "SITE_URL": "https://app.example"}
         threading.Thread(target=self.serve_forever, daemon=True).start()
+
+    def handle_error(self, request, client_address):
+        """The scripts kill the server, which cuts its connection."""
+        if not isinstance(sys.exc_info()[1], ConnectionError):
+            super().handle_error(request, client_address)
 
     def await_mail(self, address, subject):
         """Returns the text of the first mail to this address whose subject has these words."""

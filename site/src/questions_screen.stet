@@ -34,14 +34,7 @@ Row is fields.Fields
 fn Row.new(question: Question) -> Row {
   Version { id, path, details, .. } = question.version
   Details { size, description, last_used } = details
-  Row {
-    id,
-    path,
-    description,
-    megabytes: size.megabytes,
-    last_used,
-    asked_at: question.latest.at,
-  }
+  Row { id, path, description, megabytes: size.megabytes, last_used, asked_at: question.latest.at }
 }
 
 fn Row.pick(self) -> Pick { Pick { id: @id, path: @path, megabytes: @megabytes } }
