@@ -21,6 +21,9 @@ fieldset[name=code] { display: contents }
 .field-pair { display: grid; grid-template-columns: repeat(auto-fit, minmax(12rem, 1fr)); gap: 1rem }
 .path { font-family: var(--font-mono, ui-monospace, monospace); font-size: .92em; overflow-wrap: anywhere }
 
+/* Two paths may differ by only a space, so whatever can have a path in it keeps every one. */
+.path:not(textarea), .verbatim, .field-error, dialog h2 { white-space: break-spaces }
+
 /* Each status has a color for shapes, and one with more contrast for text. */
 .is-claimed { --tone: #7f96f0; --tone-text: light-dark(#3148ad, #a9b9ff) }
 .is-released { --tone: #4cbf97; --tone-text: light-dark(#0b6b4b, #6fdcb4) }

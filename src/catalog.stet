@@ -5,6 +5,7 @@ import text_search
 import time
 import extra/data_table { Query, ServerPage }
 import server/backend { Staff }
+import ../share/folder_path { FolderPath }
 import ./access
 import ./access { Viewer }
 import ./folder { Folder }
@@ -52,17 +53,23 @@ export query sheet(staff: Staff, query: Query) -> Text {
   viewer = access.staff_viewer(db, staff)
   var out = csv.Writer.for_people(',')
   out.write_row(["path", "megabytes", "status", "deleted", "person", "trail", "last_step"])
+  var text = out.take_text()
   for folder in all_matching(db, viewer, query) {
-    out.write_row(access.look_at(db, viewer, folder.id, cells_of))
+    out.write_row(access.look_at(db, viewer, folder.id, cells_after_path))
+    text.add("{path_cell(folder.path)},{out.take_text()}")
   }
 
-  out.take_text()
+  text
 }
 
-fn cells_of(saved: Folder) -> List<Text> {
+// The writer would guard against formulas by changing /p/a,-b to /p/a,'-b. A path needs no guard,
+// whatever a spreadsheet takes for the separator, since it's quoted at the start of its line and
+// begins with a slash.
+fn path_cell(path: FolderPath) -> Text { "\"{path.spelling.replace("\"", "\"\"")}\"" }
+
+fn cells_after_path(saved: Folder) -> List<Text> {
   standing = saved.trail.standing()
   [
-    "{saved.path}",
     "{saved.megabytes}",
     standing.status().name,
     if standing is :deleted { "yes" } else { "no" },

@@ -101,6 +101,16 @@ test "the download has the folders that the filter finds" {
   })
 }
 
+test "the download has a path as it's spelled, and still no cell that could run as a formula" {
+  play(() => {
+    desk = signed_in("admin")
+    _ = listed(desk, `/p/a,-b;=c"d`, "=ann")
+    sheet = desk.send(Server.catalog.sheet(Query {}))
+    expect sheet.lines()[1].starts_with(`"/p/a,-b;=c""d",`)
+    expect csv.rows(sheet, ',')[1][4..6] == ["'=ann@example.com", "'=ann@example.com"]
+  })
+}
+
 test "a filter finds the claimed folders whose keeper is disabled, for as long as they are" {
   play(() => {
     desk = signed_in("admin")

@@ -15,7 +15,8 @@ view FolderScreen(id: Text) at "/folders/{id}" in Shell {
   live is_keeper_disabled = await Server.folders.is_keeper_disabled(id)
   live version = @folder.version
 
-  <title>{@version.path}</title>
+  // A title would show two ordinary spaces as one.
+  <title>{@version.path.replace("  ", "\u{a0}\u{a0}")}</title>
   <header>
     <hgroup>
       <h1><PathText path={@version.path}/></h1>

@@ -193,7 +193,7 @@ view LineCell(line: PreviewLine, field: Text) {
     "path" => <PathText path={line.path}/>
     "megabytes" => if line.megabytes is some(size) { "{space.rounded(size)}" }
     else => match line.effect {
-      :skip => if line.problem is some(problem) { <span class="danger">{problem}</span> }
+      :skip => if line.problem is some(problem) { <span class="danger verbatim">{problem}</span> }
       :list => if line.email is some(address) { "Ask {address}" }
       :update | :ask_again => <span>
         if line.change is some(change) { {describe(change)} }
