@@ -6,6 +6,7 @@ import ./answers { reply }
 import ./catalog { column }
 import ./listing { listed }
 import ./main { play }
+import ./sheet
 import ./updating { correct, details }
 
 with scenarios, test_tabs
@@ -48,5 +49,52 @@ test "a column that isn't read doesn't stop a folder from being listed" {
     expect warnings(tab) == ["“Owner” (column 4) isn't read, since that heading isn't known."]
     tab.click("List 1 folder and ask 1 person")
     expect column(tab, 1) == ["/p/a"] and tab.is_visible("1 folder, 1 TB in all")
+  })
+}
+
+table Drawn    | heading: Str  | cell: Str {
+  path         | "path"        | "/p/a"
+  size         | "size"        | "1 TB"
+  address      | "email"       | "ann@example.com"
+  loud_size    | "SIZE"        | "2 TB"
+  padded_email | " Email "     | "bo@example.com"
+  own_name     | "Name"        | "Ann"
+  last_used    | "last_used"   | "2020-01-01"
+  spaced_date  | "Last used"   | "2021-01-01"
+  dashed_date  | "last-used"   | "2022-01-01"
+  description  | "description" | "Tides"
+  plural       | "Sizes"       | "3 TB"
+  foreign      | "Größe"       | "4 TB"
+  empty        | ""            | "x"
+  spaces       | "  "          | "x"
+}
+
+// Whether a column is read is found by changing its cell, and not from any list of headings.
+test "a column is named just when it has a heading, and nothing in it would make a difference" (
+  before: List<Drawn>,
+  after: List<Drawn>,
+  is_updating: Bool,
+  is_pasted: Bool,
+) {
+  set_time_limit(2m)
+  drawn =
+    before[..min(before.size, 6)] + [Drawn.path, :size, :address] + after[..min(after.size, 6)]
+  separator = if is_pasted { "\t" } else { "," }
+  headings = drawn.map(it => it.heading).join(separator)
+  text = "{headings}\n{drawn.map(it => it.cell).join(separator)}"
+
+  var ignored = List<Text>()
+  for at, changed in drawn {
+    cells = List.filled_by(drawn.size, i => if i == at { "other" } else { drawn[i].cell })
+    other = "{headings}\n{cells.join(separator)}"
+    if sheet.read(other, is_updating) == sheet.read(text, is_updating)
+        and not changed.heading.is_blank() {
+      ignored.push("“{changed.heading.trim()}” (column {at + 1})")
+    }
+  }
+
+  play(() => {
+    tab = previewing(signed_in("admin"), text, is_updating)
+    expect warnings(tab).map(line => "{line.cut_text(" isn't read").0}") == ignored
   })
 }
