@@ -76,25 +76,21 @@ test "a column is named just when it has a heading, and nothing in it would make
   is_updating: Bool,
   is_pasted: Bool,
 ) {
-  set_time_limit(2m)
   drawn =
     before[..min(before.size, 6)] + [Drawn.path, :size, :address] + after[..min(after.size, 6)]
   separator = if is_pasted { "\t" } else { "," }
   headings = drawn.map(it => it.heading).join(separator)
   text = "{headings}\n{drawn.map(it => it.cell).join(separator)}"
 
-  var ignored = List<Text>()
+  var ignored = List<(Int, Text)>()
   for at, changed in drawn {
     cells = List.filled_by(drawn.size, i => if i == at { "other" } else { drawn[i].cell })
     other = "{headings}\n{cells.join(separator)}"
     if sheet.read(other, is_updating) == sheet.read(text, is_updating)
         and not changed.heading.is_blank() {
-      ignored.push("“{changed.heading.trim()}” (column {at + 1})")
+      ignored.push((at + 1, changed.heading.trim()))
     }
   }
 
-  play(() => {
-    tab = previewing(signed_in("admin"), text, is_updating)
-    expect warnings(tab).map(line => "{line.cut_text(" isn't read").0}") == ignored
-  })
+  expect sheet.unread_columns(text, is_updating).map(it => (it.number, it.heading)) == ignored
 }

@@ -9,7 +9,7 @@ import ./access { Viewer }
 import ./folder { Folder }
 import ./listing
 import ./listing { NewFolder }
-import ./sheet { Line, Scan }
+import ./sheet { Line, Scan, UnreadColumn }
 import ./state { Overlap, State }
 import ./updating
 import ./updating { Figures, Update }
@@ -36,7 +36,7 @@ pub PreviewLine is fields.Fields
 pub Change is fields.Fields
 
 // `updates` is the fingerprint of the updates, or none if listed folders aren't being updated.
-pub data Preview { lines: List<PreviewLine>, updates: Text? }
+pub data Preview { lines: List<PreviewLine>, updates: Text?, unread: List<UnreadColumn> }
 
 type Outcome =
   | ready(NewFolder)
@@ -55,6 +55,7 @@ export query preview(staff: Staff, db: State, text: Text, is_updating: Bool = fa
   Preview {
     lines: lines.map(show),
     updates: if is_updating { updating.fingerprint(updates_in(lines)) } else { none },
+    unread: sheet.unread_columns(text, is_updating),
   }
 }
 

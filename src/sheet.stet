@@ -19,6 +19,8 @@ fn required_columns(is_updating: Bool) -> List<Text> {
   if is_updating { ["path", "size"] } else { ["path", "size", "email"] }
 }
 
+const known_columns: List<Text> = ["path", "size", "email", "name", "last_used", "description"]
+
 // Cells that are pasted or typed have quotes that strict CSV doesn't allow, as in `3.5" disks`.
 const leniency = csv.Leniency { quotes: :allow_stray, trim_around_quotes: true }
 
@@ -31,6 +33,12 @@ pub data Scan { path: FolderPath, size: Space, last_used: time.Date? }
 // those cells are right, even if it's refused as a new folder for one of its others.
 pub data Line { number: Int, path: Text, outcome: Outcome, scan: Scan? = none }
 
+// A column that isn't read, since its heading is unknown or an earlier column's. The first is 1.
+pub data UnreadColumn { key number: Int, heading: Text, is_repeat: Bool }
+
+// A sheet's first line that isn't empty, and where it is among the lines.
+type Headings { index: Int, separator: csv.Separator, typed: List<Text> }
+
 type BadCell { reason: Text }
 type Unreadable = open_quote | malformed(csv.ErrorKind)
 
@@ -41,16 +49,13 @@ pub fn read(text: Str, is_updating: Bool = false) -> List<Line> {
     every line in result { line.scan is none }
   }
 
-  required = required_columns(is_updating)
   plain = with_plain_endings(text)
   typed_lines = plain.lines()
-  top = typed_lines.find_where(typed => not typed.is_empty()) else 0
-  heading_line = typed_lines.get(top) else ""
-  separator = separator_in(heading_line, required) else csv.guess_separator(plain)
-  columns = columns_in(heading_line, top + 1, separator, required)
+  headings = headings_in(plain, typed_lines, is_updating)
+  (separator, columns) = (headings.separator, headings.typed.map(column_name))
 
   var lines = List<Line>()
-  for index in top + 1..typed_lines.size {
+  for index in headings.index + 1..typed_lines.size {
     (typed, number) = (typed_lines[index], index + 1)
     if typed.is_empty() { continue }
     lines.push(read_line(typed, number, separator, columns, is_updating) else continue)
@@ -60,6 +65,23 @@ pub fn read(text: Str, is_updating: Bool = false) -> List<Line> {
   }
 
   lines
+}
+
+// Leaves out any column whose heading is blank.
+pub fn unread_columns(text: Str, is_updating: Bool) -> List<UnreadColumn> {
+  plain = with_plain_endings(text)
+  var seen = Set<Text>(), unread = List<UnreadColumn>()
+  for position, heading in headings_in(plain, plain.lines(), is_updating).typed {
+    name = column_name(heading)
+    is_repeat = seen.has(name)
+    if known_columns.has(name) and not is_repeat {
+      seen.add(name)
+    } else if name != "" {
+      unread.push(UnreadColumn { number: position + 1, heading: unicode.trim(heading), is_repeat })
+    }
+  }
+
+  unread
 }
 
 // An old Mac ends a line with CR alone, and some programs double the CR of a CR LF.
@@ -84,7 +106,11 @@ pub fn path_in(typed: Str) -> FolderPath? {
   if cells is [cell] { FolderPath.read(cell) } else { none }
 }
 
-fn columns_in(typed: Str, number: Int, separator: csv.Separator, required: [Text]) -> List<Text> {
+fn headings_in(plain: Str, typed_lines: [Str], is_updating: Bool) -> Headings {
+  required = required_columns(is_updating)
+  index = typed_lines.find_where(line => not line.is_empty()) else 0
+  (typed, number) = (typed_lines.get(index) else "", index + 1)
+  separator = separator_in(typed, required) else csv.guess_separator(plain)
   cells = cells_in(typed, separator) catch fault {
     fail calls.invalid(match fault {
       :open_quote => "Line {number} can't be read: it ends inside a quoted cell."
@@ -97,7 +123,7 @@ fn columns_in(typed: Str, number: Int, separator: csv.Separator, required: [Text
     fail calls.invalid("The first line has to name the columns, and it has no “{missing}”.")
   }
 
-  columns
+  Headings { index, separator, typed: cells }
 }
 
 // Returns none if its cells are all blank.

@@ -67,6 +67,12 @@ fn ocean(megabytes: Int, last_used: time.Date? = none) -> Scan {
   Scan { path: FolderPath.read("/ocean") else never, size: Space { megabytes }, last_used }
 }
 
+test "a column that isn't read is named as it was typed, without its quotes or a byte-order mark" {
+  text = "\u{feff}Owner  ID;path;\"Size; GB\";size;;owner  id\n"
+  expect unread_columns(text, is_updating: true).map(it => (it.number, it.heading))
+    == [(1, "Owner  ID"), (3, "Size; GB"), (6, "owner  id")]
+}
+
 test "a sheet that updates needs only a path and a size, with any separator" {
   text = "size,path\n2 TB,/ocean/".replace(",", each(",", "\t", ";", "|"))
   [line] = read(text, is_updating: true) else never

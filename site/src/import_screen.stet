@@ -6,6 +6,7 @@ import extra/data_table
 import widgets/toasts
 import ../../share/space
 import ../../src/importing { Change, PreviewLine }
+import ../../src/sheet { UnreadColumn }
 import ./layout { Shell }
 import ./parts { PathText }
 import ./timeline { dated }
@@ -17,7 +18,7 @@ const example = """
   """
 
 // A sheet, and what the server said of its lines.
-data Checked { text: Text, lines: List<PreviewLine>, updates: Text? }
+data Checked { text: Text, lines: List<PreviewLine>, updates: Text?, unread: List<UnreadColumn> }
 
 fn Checked.is_updating(self) -> Bool { @updates is not none }
 
@@ -31,7 +32,7 @@ view ImportScreen() at "/import" in Shell {
   fn check() {
     sent = copy @text
     preview = await Server.importing.preview(sent, @is_updating)
-    @checked = Checked { text: sent, lines: preview.lines, updates: preview.updates }
+    @checked = Checked { text: sent, lines: preview.lines, updates: preview.updates, unread: preview.unread }
   }
 
   action load(files: List<File>) {
@@ -144,6 +145,7 @@ view Preview(checked: Checked) {
         </button>
       }
     </header>
+    if not checked.unread.is_empty() { <UnreadColumns columns={checked.unread}/> }
     undone = checked.lines.count(line => line.effect is :ask_again)
     if undone > 0 {
       <p class="alert warning" role="status">
@@ -158,6 +160,23 @@ view Preview(checked: Checked) {
     />
     <data_table.Footer table={@table}/>
   </section>
+}
+
+view UnreadColumns(columns: [UnreadColumn]) {
+  <div id="unread" class="alert warning" role="status">
+    <ul>
+      for column in columns {
+        <li>
+          "“" <b class="verbatim">{column.heading}</b> "” (column {column.number}) isn't read, since "
+          if column.is_repeat {
+            "an earlier column has that heading."
+          } else {
+            "that heading isn't known."
+          }
+        </li>
+      }
+    </ul>
+  </div>
 }
 
 fn folder_count(count: Int) -> Text { count.with_noun("folder", "folders") }
