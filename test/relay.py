@@ -17,6 +17,9 @@ class Session(socketserver.StreamRequestHandler):
             verb = line[:4].upper()
             if verb == b"RCPT":
                 address = line.decode().partition("<")[2].partition(">")[0]
+                if address in self.server.full_mailboxes:
+                    self.say("552 5.2.2 mailbox full")
+                    continue
             elif verb == b"DATA":
                 self.say("354 go on")
                 message = b"".join(iter(self.rfile.readline, b".\r\n"))
@@ -29,7 +32,7 @@ class Relay(socketserver.ThreadingTCPServer):
 
     def __init__(self):
         super().__init__(("127.0.0.1", 0), Session)
-        self.mails = []
+        self.mails, self.full_mailboxes = [], set()
         self.settings = {"SMTP": f"127.0.0.1:{self.server_address[1]}", "MAIL_FROM": "app@example.com", "SITE_URL": "https://app.example"}
         threading.Thread(target=self.serve_forever, daemon=True).start()
 

@@ -10,7 +10,7 @@ LONGEST_NOTE = "\N{SATELLITE}" * 500
 
 
 def person(name):
-    return {"name": name, "email": f"{name}@example.com"}
+    return {"name": name, "email": f"{name.lower()}@example.com"}
 
 
 def query(search="", filter="", sort=""):
