@@ -1,6 +1,9 @@
-import server/scenarios { TestClient, checkpoint, kill, set_peer, start, wait }
+import test_tabs { css }
+import server/scenarios { PeerResponse, TestClient, checkpoint, kill, set_peer, start, wait }
 import ./account { joined, signed_in }
 import ./answers { reply, seen_by }
+import ./batch { preview_of, send_batch, step_counts }
+import ./choosing { act }
 import ./desk { redirect }
 import ./listing { listed }
 import ./main { play }
@@ -67,5 +70,64 @@ test "a keeper's mail waits out a long outage of the relay, and a restart" {
     start([])
     wait(1h)
     expect mails_to("bo", since) == 1
+  })
+}
+
+// Bo has kept /p/0 and so on, and /p/spared, and is disabled. Returns the ids of all but the last.
+fn many_left_behind(desk: TestClient, count: Int) -> List<Text> {
+  bo = joined("bo")
+  ids = List.filled_by(count, n => listed(desk, "/p/{n}", "bo", "{n + 1} GB"))
+  send_batch(bo, preview_of(bo, ids + [listed(desk, "/p/spared", "bo")], :keep))
+  set_account_disabled(desk, "bo", true)
+  wait(1h)
+  ids
+}
+
+const warning = "bo (bo@example.com) couldn't be mailed"
+
+// The mail names only twenty folders, and /p/0 is the smallest.
+test "an overruled keeper is mailed, or else staff are warned before they delete" with test_tabs {
+  set_time_limit(3m)
+  play(() => {
+    (desk, cy, count) = (signed_in("admin"), joined("cy"), each(1, 21))
+    (ids, since) = (many_left_behind(desk, count), checkpoint())
+    (at_first, later) = each(
+      (PeerResponse.ok, PeerResponse.status(552)),
+      (PeerResponse.status(552), PeerResponse.ok),
+      (PeerResponse.status(451), PeerResponse.ok),
+      (PeerResponse.down, PeerResponse.status(550)),
+    )
+    set_peer("smtp", at_first)
+    if count == 1 {
+      redirect(desk, ids[0], "cy")
+    } else {
+      send_batch(desk, preview_of(desk, ids, :ask(person("cy"))))
+    }
+
+    wait(1h)
+    send_batch(cy, preview_of(cy, ids, :release))
+    set_peer("smtp", later, optional: true)
+    wait(1h)
+    kill()
+    start([])
+    is_unmailed = at_first is :status(552) or later is :status(550)
+    expect is_unmailed or mails_to("bo", since) > 0
+
+    tab = desk.open_tab("/folders/{ids[0]}")
+    expect tab.screen().contains(warning) == is_unmailed
+    tab.click("Record as deleted")
+    expect tab.texts(css("dialog"))[0].contains(warning) == is_unmailed
+    expect not cy.open_tab("/folders/{ids[0]}").screen().contains("mailed")
+
+    tab.visit("/folders?search=spared")
+    tab.click(css("tbody a"))
+    expect not tab.screen().contains("mailed")
+
+    tab.visit("/folders?search=/p/0")
+    tab.click("Choose all 1")
+    act(tab, "Record as deleted")
+    expect tab.texts(css("dialog"))[0].contains(warning) == is_unmailed
+    tab.click("Yes, record 1 folder")
+    expect step_counts(desk, [ids[0]]) == [5]
   })
 }
