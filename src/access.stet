@@ -125,6 +125,8 @@ pub fn look_at<T: Owned>(db: State, viewer: Viewer, id: Str, part: fn(Folder) ->
 
 pub fn may_know_who_is_disabled(viewer: Viewer) -> Bool { viewer.is_staff }
 
+pub fn may_know_who_is_unmailed(viewer: Viewer) -> Bool { viewer.is_staff }
+
 // ## Doing
 
 // Each change of mind adds to the trail, which one person could otherwise grow without end.

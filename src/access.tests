@@ -105,6 +105,7 @@ fn set_up_users(name: Str) -> Customer {
     staff_only: [
       "/_calls/people/*", "/_calls/listing/*", "/_calls/desk/*", "/_calls/catalog/*",
       "/_calls/overview/*", "/_calls/importing/*", "/_calls/waiting/*", "/_calls/pasting/*",
+      "/_calls/unmailed/*",
     ],
     refused: [(signed_out, "/_calls/account/my_name"), (clerk, only_for_admins)],
     leavers: [(leaver, admin.new_call(Server.people.set_disabled(leaver_id, true)))],

@@ -3,6 +3,7 @@ import calls
 import server/backend { User }
 import ./access
 import ./leavers
+import ./roles { Role }
 import ./shown { Question, ShownFolder }
 import ./state { State, database }
 import ./summary { Summary }
@@ -14,12 +15,15 @@ export query one(user: User, db: State, id: Text) -> ShownFolder {
     result.version.id == id and db.folder(id) is some(saved) and result.shows(saved)
   }
 
+  // Only staff learn that a keeper couldn't be mailed.
+  claim if succeeds and user.role < Role.staff.rank() { result.unmailed_keepers.is_empty() }
+
   claim if fails {
     fails calls.CallError(refused) and identical(refused, access.unknown_folder())
   }
 
   viewer = access.viewer_for(db, user)
-  ShownFolder(viewer, id, access.find(db, viewer, id))
+  ShownFolder(db, viewer, id, access.find(db, viewer, id))
 }
 
 // This is apart from `one`, since a query that takes the State can't read who is disabled. Only

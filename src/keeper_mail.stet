@@ -7,7 +7,7 @@ import ./letter { Overruling }
 import ./mail_settings
 import ./outbox
 import ./outline { Outline }
-import ./state { database }
+import ./state { RefusedMail, State, database }
 
 // A job holds all that its mail says, since that's about what was done and not how things stand.
 data Notices {}
@@ -20,13 +20,15 @@ Notices is jobs.Queue {
 // Call this once in a change that redirects folders, with them as they were before it. Each keeper
 // among them gets one mail.
 pub fn queue(edit tx: Tx, staff: Person, lead: Person, redirected: [Outline]) {
-  var kept = Map<Email, List<Outline>>()
+  var kept = Map<Email, (Person, List<Outline>)>()
   for folder in redirected {
-    if folder.standing is :claimed(keeper) { kept.get_or_insert(keeper.email, []).push(folder) }
+    if folder.standing is :claimed(keeper) {
+      kept.get_or_insert(keeper.email, (keeper, [])).1.push(folder)
+    }
   }
 
-  for keeper, folders in kept {
-    Notices {}.add(edit tx, "{keeper}", Overruling(keeper, staff, lead, folders))
+  for address, (keeper, folders) in kept {
+    Notices {}.add(edit tx, "{address}", Overruling(keeper, staff, lead, folders))
   }
 }
 
@@ -36,10 +38,24 @@ pub fn run_queue() {
 
   // A mail waits for as long as the relay is down, and ends if it's refused.
   options = jobs.Options { give_up: :not_ever }
-  Notices {}.run_calls(
+  Notices {}.run(
     database,
     :one_peer,
-    job => _ = outbox.send(mailer, job.value.keeper, job.value.subject(), job.value.text(site_url)),
+    job => outbox.send(mailer, job.value.keeper, job.value.subject(), job.value.text(site_url)),
+    record,
     options,
   )
+}
+
+fn record(edit db: State, edit tx: Tx, notice: Overruling, is_accepted: Bool) {
+  if is_accepted { return }
+  for id in folders_of(db, notice) {
+    db.unmailed.put((id, notice.keeper), RefusedMail { name: notice.keeper_name, at: tx.now })
+  }
+}
+
+// A mail that an older build queued has only the paths that it names.
+fn folders_of(db: State, notice: Overruling) -> List<Text> {
+  if notice.folder_ids.is_empty() { return notice.paths().filter_map(path => db.folder_at(path)) }
+  notice.folder_ids
 }

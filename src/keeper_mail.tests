@@ -1,11 +1,14 @@
+import json
 import test_tabs { css }
-import server/scenarios { PeerResponse, TestClient, checkpoint, kill, set_peer, start, wait }
+import server/scenarios {
+  PeerResponse, TestClient, becomes_true, checkpoint, kill, set_peer, start, wait,
+}
 import ./account { joined, signed_in }
 import ./answers { reply, seen_by }
 import ./batch { preview_of, send_batch, step_counts }
-import ./choosing { act }
+import ./choosing { act, preview }
 import ./desk { redirect }
-import ./listing { listed }
+import ./listing { listed, new_folder }
 import ./main { play }
 import ./people { set_account_disabled }
 import ./question_mail { last_mail_to, mails_to }
@@ -130,4 +133,36 @@ test "an overruled keeper is mailed, or else staff are warned before they delete
     tab.click("Yes, record 1 folder")
     expect step_counts(desk, [ids[0]]) == [5]
   })
+}
+
+test "a refusal shows in a preview that's already open, and doesn't put it out of date"
+    with test_tabs {
+  play(() => {
+    (desk, cy) = (signed_in("admin"), joined("cy"))
+    ids = many_left_behind(desk, 2) + [listed(desk, "/p/other", "cy")]
+    set_peer("smtp", :down)
+    redirect(desk, ids[0], "cy")
+    send_batch(cy, preview_of(cy, ids, :release))
+    tab = desk.open_tab("/folders?filter=status:released")
+    tab.click("Choose all 2")
+    act(tab, "Record as deleted")
+    tab.type("Note", "Gone")
+    expect preview(tab)[1..] == ["/p/other 1 TB", "/p/0 1 GB"]
+
+    set_peer("smtp", :status(552))
+    expect becomes_true(15m, () => preview(tab)[1..] == ["/p/0 {warning} 1 GB", "/p/other 1 TB"])
+    expect tab.screen().contains("said to keep 1 of these") and tab.value("Note") == "Gone"
+    tab.click("Yes, record 2 folders")
+    expect step_counts(desk, ids) == [5, 2, 3]
+  })
+}
+
+test "a mail that an older build queued is traced to the folders that it names" {
+  var db = State.empty()
+  for id, path in Map.of(["/p/a (old)", "/p/a"], path => ("id of {path}", path)) {
+    db.add_folder(id, new_folder(path).asked_by(person("admin"), Moment.epoch()))
+  }
+
+  queued = `{"keeper": "bo@example.com", "staff": "A", "lead": "B", "count": 1, "largest": ["/p/a (old) (1 TB)"]}`
+  expect folders_of(db, json.decode<Overruling>(queued)) == ["id of /p/a (old)"]
 }

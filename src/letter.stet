@@ -1,6 +1,5 @@
 // The words of the mail that asks someone about their folders, and of the one to an overruled
 // keeper.
-import email { Email }
 import json { Json }
 import ../share/person { Person }
 import ../share/space
@@ -38,20 +37,34 @@ fn describe(question: Outline) -> Text {
 }
 
 // What staff did to one keeper's folders, in one change. `staff` is only a name, as on a trail.
-pub data Overruling { keeper: Text, staff: Text, lead: Text, count: Int, largest: List<Text> }
+// An older build queued these without the last two fields.
+pub data Overruling {
+  keeper: Text,
+  staff: Text,
+  lead: Text,
+  count: Int,
+  largest: List<Text>,
+  keeper_name: Text = "",
+  folder_ids: List<Text> = [],
+}
 
 pub Overruling is Json { is_saved = true }
 
-pub fn Overruling.new(keeper: Email, staff: Person, lead: Person, kept: [Outline]) -> Overruling {
+pub fn Overruling.new(keeper: Person, staff: Person, lead: Person, kept: [Outline]) -> Overruling {
   largest = kept.sorted_by(folder => -folder.megabytes)[..min(kept.size, most_listed)]
   Overruling {
-    keeper: "{keeper}",
+    keeper: "{keeper.email}",
     staff: staff.name,
     lead: "{lead.name} ({lead.email})",
     count: kept.size,
     largest: largest.map(folder => "{folder.path} ({space.rounded(folder.megabytes)})"),
+    keeper_name: keeper.name,
+    folder_ids: kept.map(folder => folder.id),
   }
 }
+
+// The paths that the mail names.
+pub fn Overruling.paths(self) -> List<Text> { @largest.map(line => line.cut_last('(').0.trim()) }
 
 pub fn Overruling.subject(self) -> Text {
   "Someone else is being asked about {@count.with_noun("folder", "folders")} that you kept"

@@ -18,6 +18,7 @@ import ./question_mail
 import ./reset
 import ./state { database }
 import ./suggestions
+import ./unmailed
 import ./waiting
 
 // To keep one user from filling the server, add `calls_per_tenant` (`stet doc OVERLOAD`).
@@ -58,6 +59,7 @@ pub fn add(edit router: backend.Router) {
   people.add_routes(edit router)
   reset.add_routes(edit router)
   suggestions.add_routes(edit router)
+  unmailed.add_routes(edit router)
   waiting.add_routes(edit router)
   backend.add_sign_out(edit router, database)
   router.background(() => account_mail.send_codes(database))

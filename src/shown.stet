@@ -6,7 +6,9 @@ import ../share/status { Status }
 import ./access
 import ./access { Action, Viewer }
 import ./folder { Description, Folder }
+import ./state { State }
 import ./trail { Move, Note, Standing, Step, Trail, standing_after }
+import ./unmailed { UnmailedKeeper }
 
 // What helps someone to recognize a folder, apart from its path.
 pub data Details { size: Space, description: Description = "", last_used: time.Date? = none }
@@ -36,6 +38,7 @@ pub data ShownFolder {
   steps: List<ShownStep>,
   allowed: List<Action>,  // Staff may also redirect if `folders.is_keeper_disabled` says so.
   is_answer_final: Bool,
+  unmailed_keepers: List<UnmailedKeeper>,
 }
 
 // A folder in someone's list of questions. It has only the step that brought the question to them.
@@ -106,7 +109,7 @@ pub fn Question.new(id: Str, saved: Folder) -> Question {
   }
 }
 
-pub fn ShownFolder.new(viewer: Viewer, id: Str, saved: Folder) -> ShownFolder {
+pub fn ShownFolder.new(db: State, viewer: Viewer, id: Str, saved: Folder) -> ShownFolder {
   claim result.version.id == id and result.shows(saved)
   claim result.allowed.has(:answer) == (saved.trail.asked() == viewer.person.email)
 
@@ -118,5 +121,6 @@ pub fn ShownFolder.new(viewer: Viewer, id: Str, saved: Folder) -> ShownFolder {
     steps: List.filled_by(steps.size, i => ShownStep(steps[..i], steps[i])),
     allowed: access.allowed(viewer, saved.trail),
     is_answer_final: access.is_answer_final(viewer, saved.trail),
+    unmailed_keepers: unmailed.keepers_of(db, viewer, id),
   }
 }

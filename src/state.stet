@@ -61,6 +61,9 @@ pub MailingIndexes is store.Indexes<Text, Mailing> {
   fn add_keys(edit self, _address: Text, mailing: Mailing) { @due.add(mailing.due) }
 }
 
+// The relay has refused the mail to an overruled keeper. An older build's mail has no name.
+pub data RefusedMail { name: Text, at: Moment }
+
 pub type State {
   pub accounts: store.Table<Text, Account> = store.Table(),  // by user id
 
@@ -70,6 +73,9 @@ pub type State {
 
   // By email address.
   pub mailings: store.Table<Text, Mailing, store.InMemory, MailingIndexes> = store.Table(),
+
+  // By the folder's id and the keeper's address.
+  pub unmailed: store.Table<(Text, Text), RefusedMail> = store.Table(),
 }
 
 pub State is store.Tables
@@ -113,7 +119,7 @@ pub State is saved_state.Stored {
   // nothing is saved.
   fn rules(before: State, after: State, edit tx: saved_state.Tx) {
     // A new table won't compile until it's listed here. Give it a rule, or write `name: _`.
-    State { accounts, folders: _, mailings: _ } = after
+    State { accounts, folders: _, mailings: _, unmailed: _ } = after
 
     only_own_name =
       accounts.all_changes(before.accounts, (member_id, _, _) => member_id == tx.user_id)

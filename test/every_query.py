@@ -40,6 +40,7 @@ def widest_calls(bo, batch):
         yield name, {}
     yield "catalog/search_left_behind", {"query": query(filter="keeper:disabled")}
     yield "batch/preview", {"by": bo, "chosen": batch, "action": "keep"}
+    yield "unmailed/keepers", {"folder_ids": batch}
     yield "importing/preview", {"text": scan(2), "is_updating": True}
     yield "pasting/look_up", {"text": "\n".join(map(path, range(FOLDERS)))}
 

@@ -8,6 +8,7 @@ import ../../share/space
 import ../../src/batch { Action }
 import ../../src/summary { Pick }
 import ../../src/trail { Note }
+import ../../src/unmailed
 import ./batch_preview { Preview, PreviewGroups }
 import ./choice { choosing }
 import ./forms { FormButtons, NoteField, PersonFields }
@@ -34,7 +35,13 @@ table Verb.action(self) -> Action? {
 data Batch { verb: Verb, chosen: List<Pick>, preview: Preview? = none }
 
 fn fetch_preview(chosen: [Pick], action: Action) -> Preview {
-  Preview { action, chosen, verdicts: await Server.batch.preview(chosen.map(it => it.id), action) }
+  ids = chosen.map(it => it.id)
+  var preview = Preview { action, chosen, verdicts: await Server.batch.preview(ids, action) }
+  if action is :delete {
+    preview.unmailed_keepers = await Server.unmailed.keepers(ids)
+  }
+
+  preview
 }
 
 // Goes around a list. Tab reaches the bar before the rows, but it shows below them so that none

@@ -3,8 +3,10 @@ import locale
 import ../../share/space
 import ../../src/batch { Action, Outcome, Verdict }
 import ../../src/summary { Pick }
+import ../../src/unmailed { UnmailedKeeper }
 import ./forms { DeletionWarning, ReleaseWarning }
 import ./parts { PathText }
+import ./unmailed_warning
 
 // `changed` is none at first. After a refusal, it has the folders that the last preview had wrong.
 pub data Preview {
@@ -12,6 +14,7 @@ pub data Preview {
   chosen: List<Pick>,
   verdicts: List<Verdict>,
   changed: Set<Text>? = none,
+  unmailed_keepers: List<UnmailedKeeper> = [],  // These are fetched only before a deletion.
 }
 
 pub fn Preview.planned(self) -> List<Verdict> {
@@ -60,12 +63,18 @@ data Line {
   outcome: Outcome,
   is_changed: Bool,
   about: Text = "",
+  warnings: List<Text> = [],
 }
 
 const unlisted = "That folder isn't on the list, or you haven't been asked about it."
 
-// The marked ones come first, and then the largest.
+// The marked ones come first, then those with a warning, and then the largest.
 fn Preview.lines(self) -> List<Line> {
+  var warnings = Map<Text, List<Text>>()
+  for keeper in @unmailed_keepers {
+    warnings.get_or_insert(keeper.folder_id, []).push(unmailed_warning.headline(keeper))
+  }
+
   judged = Map.of(@verdicts, verdict => (verdict.version.id, verdict))
   lines = @chosen.map(pick => {
     Pick { id, path, megabytes } = pick
@@ -79,13 +88,16 @@ fn Preview.lines(self) -> List<Line> {
         outcome: verdict.outcome,
         is_changed,
         about: describe(verdict),
+        warnings: if verdict.outcome is :deleted { warnings.get(id) else [] } else { [] },
       }
     } else {
       Line { id, path, megabytes, outcome: :left_out(unlisted), is_changed }
     }
   })
 
-  lines.sorted_by(line => (not line.is_changed, -line.megabytes, line.path[..]))
+  lines.sorted_by(
+    line => (not line.is_changed, line.warnings.is_empty(), -line.megabytes, line.path[..])
+  )
 }
 
 fn describe(verdict: Verdict) -> Text {
@@ -95,6 +107,21 @@ fn describe(verdict: Verdict) -> Text {
 }
 
 pub view PreviewGroups(preview: Preview) {
+  if preview.action is :delete {
+    <DeletionGroups preview={preview}/>
+  } else {
+    <Groups preview={preview}/>
+  }
+}
+
+// The relay may refuse a keeper's mail while the preview is open.
+view DeletionGroups(preview: Preview) {
+  live latest = Server.unmailed.keepers(preview.chosen.map(it => it.id))
+
+  <Groups preview={Preview { ..preview, unmailed_keepers: @latest else preview.unmailed_keepers }}/>
+}
+
+view Groups(preview: Preview) {
   live lines = preview.lines()
 
   for group in Group.all {
@@ -119,7 +146,15 @@ view GroupSection(group: Group, action: Action, lines: [Line]) {
         "The keeper's account is disabled. They'll be mailed that you asked someone else."
       </p>
       :released => <ReleaseWarning size={@size}/>
-      :deleted => <DeletionWarning/>
+      :deleted => {
+        warned = lines.count(line => not line.warnings.is_empty())
+        if warned > 0 {
+          <p class="alert warning" role="status">
+            "Someone who had said to keep {warned.with_commas()} of these never got the mail that someone else was asked. They're named below, so reach them another way."
+          </p>
+        }
+        <DeletionWarning/>
+      }
       :waiting | :claimed | :left_out => {}
     }
     <ul class="long-list" tabindex="0" aria-label={@heading}>
@@ -136,6 +171,7 @@ view FolderLine(line: Line) {
         if line.is_changed { " " <span class="badge warning">"Changed"</span> }
       </span>
       if line.is_changed and line.about != "" { <small class="muted">{line.about}</small> }
+      for i, warning in line.warnings key i { <small class="warning">{warning}</small> }
       if line.outcome is :left_out(reason) { <small class="muted">{reason}</small> }
     </div>
     <span class="number">{space.rounded(line.megabytes)}</span>

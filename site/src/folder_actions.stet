@@ -9,6 +9,7 @@ import ../../src/listing
 import ../../src/shown { ShownFolder }
 import ./details_editor { DetailsEditor }
 import ./forms { DeletionWarning, FormButtons, FormDialog, NoteField, PersonFields }
+import ./unmailed_warning { UnmailedWarnings }
 
 type Form = ask | record_deletion | take_back | correct
 
@@ -84,6 +85,7 @@ pub view FolderActions(folder: ShownFolder, is_keeper_disabled: Bool) {
             @open = none
           }
         >
+          <UnmailedWarnings keepers={folder.unmailed_keepers}/>
           <DeletionWarning/>
           <NoteField/>
           <FormButtons submit="Yes, it's deleted" on.cancel={@open = none}/>

@@ -9,6 +9,7 @@ import ./layout { Shell }
 import ./parts { PathText }
 import ./timeline { Timeline }
 import ./trail_map { TrailMap }
+import ./unmailed_warning { UnmailedWarnings }
 
 view FolderScreen(id: Text) at "/folders/{id}" in Shell {
   live folder = await Server.folders.one(id)
@@ -30,6 +31,7 @@ view FolderScreen(id: Text) at "/folders/{id}" in Shell {
       "{keeper.name} is keeping this folder, but their account is disabled. You can ask someone new."
     </p>
   }
+  <UnmailedWarnings keepers={@folder.unmailed_keepers}/>
   if @folder.is_answer_final {
     <p class="alert" role="status">"You've used all your take-backs, so your answer stands."</p>
   }

@@ -32,7 +32,12 @@ view ImportScreen() at "/import" in Shell {
   fn check() {
     sent = copy @text
     preview = await Server.importing.preview(sent, @is_updating)
-    @checked = Checked { text: sent, lines: preview.lines, updates: preview.updates, unread: preview.unread }
+    @checked = Checked {
+      text: sent,
+      lines: preview.lines,
+      updates: preview.updates,
+      unread: preview.unread,
+    }
   }
 
   action load(files: List<File>) {
@@ -167,7 +172,9 @@ view UnreadColumns(columns: [UnreadColumn]) {
     <ul>
       for column in columns {
         <li>
-          "“" <b class="verbatim">{column.heading}</b> "” (column {column.number}) isn't read, since "
+          "“"
+          <b class="verbatim">{column.heading}</b>
+          "” (column {column.number}) isn't read, since "
           if column.is_repeat {
             "an earlier column has that heading."
           } else {
