@@ -99,3 +99,24 @@ test "no change to other folders takes away a note, or the focus from it" {
     expect desk.send(Server.folders.one(ids[0])).steps.map(it => it.note) == ["", "Still in use"]
   })
 }
+
+test "the list comes once a dialog is canceled, or its own folder has moved on" {
+  play(() => {
+    desk = signed_in("admin")
+    id = questions_for_ann(desk, 10)[0]
+    tab = joined("ann").open_tab("/questions")
+    tab.click(in_row("/p/a", "It can go"))
+    change_others(desk, [], :many_arrive)
+    wait(15s)
+    if each(true, false) {
+      tab.click("Cancel")
+    } else {
+      for lead in ["cy", "ann"] {
+        redirect(desk, id, lead)
+        wait(15s)
+      }
+    }
+
+    expect tab.count(css("tbody tr")) == 22 and tab.count(css("article, dialog")) == 0
+  })
+}

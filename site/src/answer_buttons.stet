@@ -13,11 +13,18 @@ import ./forms { FormButtons, FormDialog, NoteField, PersonFields, ReleaseWarnin
 
 type Choice = keep | release | refer
 
-pub view AnswerButtons(version: Version, standing: Standing) {
+// `on.toggle` says whether a dialog is open, at first and whenever that changes.
+pub view AnswerButtons(version: Version, standing: Standing, on.toggle: Bool) {
   live path = version.path
   live size = space.rounded(version.details.size.megabytes)
   live decision = calls.deciding_on(version)
   var choice: Choice? = none
+
+  task report {
+    restart on @choice
+
+    on.toggle(@choice is not none)
+  }
 
   fn give(answer: Answer, is_dead_end: Bool, note: Note) {
     await Server.answers.give(@decision.seen, answer, note)

@@ -56,6 +56,14 @@ view QuestionsScreen() at "/questions" in Shell {
   ]
   live table = data_table.table(@rows, row => row.id, @columns, default_sort: "-megabytes")
 
+  // The card whose dialog is open. The list waits for that to close, or what's typed would be lost.
+  var answering: Text? = none
+  live is_answering = @answering is some(id) and @table.matching_rows().any(row => row.id == id)
+
+  fn follow_dialog(id: Str, is_open: Bool) {
+    if is_open { @answering = id } else if @answering == id { @answering = none }
+  }
+
   task follow_rows {
     restart on @rows
 
@@ -92,7 +100,7 @@ view QuestionsScreen() at "/questions" in Shell {
         </div>
       }
     }
-    if @questions.size > most_cards {
+    if @questions.size > most_cards and not @is_answering {
       <data_table.Table table={@table} label="Your questions">
         view cell(row, field) {
           <QuestionCell row={row} field={field} step={@by_id.get(row.id)?.latest}/>
@@ -100,8 +108,10 @@ view QuestionsScreen() at "/questions" in Shell {
       </data_table.Table>
       <data_table.Footer table={@table}/>
     } else {
-      for row in @table.matching_rows() key row.id {
-        if @by_id.get(row.id) is some(question) { <QuestionCard question={question}/> }
+      for i, row in @table.matching_rows() if i < most_cards or row.id == @answering key row.id {
+        if @by_id.get(row.id) is some(question) {
+          <QuestionCard question={question} on.toggle={follow_dialog(row.id, value)}/>
+        }
       }
       if @table.total == 0 and not @questions.is_empty() {
         <data_table.NoRows table={@table} empty=""/>
@@ -127,7 +137,7 @@ view QuestionCell(row: Row, field: Text, step: ShownStep?) {
   }
 }
 
-view QuestionCard(question: Question) {
+view QuestionCard(question: Question, on.toggle: Bool) {
   live version = question.version
   live details = @version.details
 
@@ -143,7 +153,7 @@ view QuestionCard(question: Question) {
         if @details.last_used is some(day) { <p class="muted">"Last used {locale.date(day)}"</p> }
       </div>
       <WhyYou step={question.latest}/>
-      <AnswerButtons version={@version} standing={question.standing}/>
+      <AnswerButtons version={@version} standing={question.standing} on.toggle={on.toggle(value)}/>
     </div>
   </article>
 }
