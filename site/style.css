@@ -23,6 +23,7 @@ fieldset[name=code] { display: contents }
 
 /* Two paths may differ by only a space, so whatever can have a path in it keeps every one. */
 .path:not(textarea), .verbatim, .field-error, dialog h2 { white-space: break-spaces }
+.path-space { background: linear-gradient(var(--manila-edge) 0 0) center / 80% 80% no-repeat }
 
 /* Each status has a color for shapes, and one with more contrast for text. */
 .is-claimed { --tone: #7f96f0; --tone-text: light-dark(#3148ad, #a9b9ff) }

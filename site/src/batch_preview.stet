@@ -150,7 +150,7 @@ view GroupSection(group: Group, action: Action, lines: [Line]) {
         warned = lines.count(line => not line.warnings.is_empty())
         if warned > 0 {
           <p class="alert warning" role="status">
-            "Someone who had said to keep {warned.with_commas()} of these never got the mail that someone else was asked. They're named below, so reach them another way."
+            "Someone who had said to keep {warned.with_commas()} of these may not know that they were overruled, since their mail was refused. They're named below, so reach them another way."
           </p>
         }
         <DeletionWarning/>

@@ -7,12 +7,16 @@ pub view StatusBadge(status: Status) {
   <span class="badge status-badge is-{status.name}">{status.label}</span>
 }
 
-// A long path breaks after a slash if it can.
+// A long path breaks after a slash if it can. Each space is shaded, or one at the end of a line
+// would be missed.
 pub view PathText(path: Str) {
   <span class="path">
     for i, part in path.split('/').list() key i {
       if i > 0 { "/" <wbr/> }
-      {part}
+      for j, word in part.split(' ').list() key j {
+        if j > 0 { <span class="path-space">" "</span> }
+        {word}
+      }
     }
   </span>
 }
