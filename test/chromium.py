@@ -60,6 +60,9 @@ class Tab:
         raise SystemExit(f"nothing came of {function} with {arguments}: {reply}, on {screen}")
 
     def use_session_of(self, browser):
+        """An open page would reload itself on finding another user, and undo the next visit."""
+        self.send("Page.navigate", url="about:blank")
+        self.until("() => location.href === 'about:blank'")
         for handler in browser.handlers:
             for cookie in getattr(handler, "cookiejar", []):
                 self.send("Network.setCookie", url=URL, name=cookie.name, value=cookie.value, secure=cookie.secure)

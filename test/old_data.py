@@ -26,7 +26,8 @@ with tempfile.TemporaryDirectory() as data:
     try:
         call("account/sign_in", email="admin@uni.example", password="a-long-password")
         assert totals() == {"claimed": 0, "released": 9_000_000, "waiting": 2_000, "orphaned": 0}
-        [own] = call("folders/my_questions")
+        [question] = call("folders/my_questions")
+        own = call("folders/one", id=question["version"]["id"])
         [to_delete] = call("overview/get")["to_delete"]["largest"]
         small = call("folders/one", id=to_delete["id"])
         assert moves(own) == [ASKED] and moves(small) == [ASKED, "release"]
