@@ -8,6 +8,7 @@ import ./access
 import ./access { Viewer }
 import ./keeper_mail
 import ./leavers
+import ./outline { Outline }
 import ./shown { Version }
 import ./state { State, database }
 import ./steps
@@ -102,7 +103,8 @@ export mutation confirm(
 
   if action is :ask(lead) {
     viewer = access.author(db, tx)
-    redirected = planned.map(verdict => access.outline_of(db, viewer, verdict.version.id))
+    ids = planned.map(verdict => copy verdict.version.id)
+    redirected = ids.map(id => Outline(id, access.find(db, viewer, id)))
     keeper_mail.queue(edit tx, viewer.person, lead, redirected)
   }
 
