@@ -1,12 +1,17 @@
 """A survey on the built server, with members who join by mail, for the scripts that grow long trails."""
 import re
 import tempfile
+import time
 
 from built_server import call, import_whole, new_browser, start
 from relay import Relay
 
 PASSWORD = "a-long-password"
 LONGEST_NOTE = "\N{SATELLITE}" * 500
+
+# Scripts run side by side. Those that import this keep the disk and the cores busy, so they let the short ones go
+# first: two of those have deadlines, and under load play.sh can lose a race with Chromium's exit.
+time.sleep(6)
 
 
 def person(name):
