@@ -57,6 +57,7 @@ view QuestionsScreen() at "/questions" in Shell {
   live table = data_table.table(@rows, row => row.id, @columns, default_sort: "-megabytes")
 
   // The card whose dialog is open. The list waits for that to close, or what's typed would be lost.
+  // A card that leaves can't say that its dialog has closed, so it counts only while it's there.
   var answering: Text? = none
   live is_answering = @answering is some(id) and @table.matching_rows().any(row => row.id == id)
 
