@@ -3,19 +3,21 @@ import server/access_test { Customer }
 import server/scenarios { TestClient, anonymous }
 import server/two_worlds
 import ./account { joined, signed_in }
-import ./answers { reply, seen_by }
-import ./batch { Verdict, send_batch, preview_of }
-import ./desk { delete, take_back }
+import ./answers
+import ./batch { Verdict }
+import ./desk
+import ./helpers/requests {
+  checked_by, delete, listed, preview_of, reply, seen_by, send_batch, take_back,
+}
+import ./helpers/values { new_folder, person }
 import ./importing
-import ./listing { listed, new_folder }
+import ./listing
 import ./main { play }
 import ./people { invited }
+import ./reset
 import ./shown { Version }
 import ./suggestions
-import ./trail { person }
-import ./updating { checked_by }
 import ./waiting
-import ./reset
 
 pub fn viewer_named(name: Str, is_staff: Bool) -> Viewer {
   Viewer { person: person(name), is_staff }

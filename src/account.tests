@@ -4,7 +4,7 @@ import server/scenarios {
   Checkpoint, Reply, TestClient, anonymous, as_user, becomes_true, checkpoint, last_as_reply,
 }
 import ./folders
-import ./listing { listed }
+import ./helpers/requests { listed }
 import ./main { play }
 import ./people { invited }
 

@@ -1,27 +1,12 @@
-import calls { ExportCall }
 import tasks
-import server/scenarios { TestClient, anonymous, kill, start, wait }
-import ../share/status { Status }
+import server/scenarios { anonymous, kill, start, wait }
 import ./account { joined, signed_in }
-import ./listing { listed }
-import ./main { play }
-import ./trail { person }
 import ./folders
+import ./helpers/requests { listed, reply, seen_by, status_of }
+import ./helpers/values { person }
+import ./main { play }
 
 with scenarios
-
-// The folder as this person would see it now.
-pub fn seen_by(reader: TestClient, id: Str) -> Seen<Version> {
-  Seen.of(reader.send(Server.folders.one(id)).version)
-}
-
-pub fn reply(asked: TestClient, id: Str, answer: Answer, note: Note = "") {
-  asked.send(Server.answers.give(seen_by(asked, id), answer, note))
-}
-
-pub fn status_of(reader: TestClient, id: Str) -> Status {
-  reader.send(Server.folders.one(id)).status
-}
 
 test "a question follows its referrals to a keeper" {
   play(() => {

@@ -1,43 +1,22 @@
-import calls { Edit, ExportCall }
 import tasks
 import server/scenarios { TestClient, checkpoint, kill, start, wait }
 import ./account { joined, signed_in }
-import ./answers { reply, seen_by, status_of }
 import ./batch
-import ./desk { delete, redirect, take_back }
 import ./folders
-import ./listing { listed, new_folder }
+import ./helpers/mail { last_mail_to, mails_to }
+import ./helpers/requests {
+  Batch, correct, listed, preview_of, redirect, reply, seen_by, send_batch, sizes, status_of,
+  step_counts, take_back,
+}
+import ./helpers/surveys { left_by_bo, released_by_ann }
+import ./helpers/values { details, person }
+import ./listing
 import ./main { play }
-import ./overview
 import ./people { invited, set_account_disabled }
-import ./question_mail { last_mail_to, mails_to }
-import ./trail { person }
 
 with scenarios
 
 const stale_preview = "changed_elsewhere"
-
-pub data Batch { action: Action, verdicts: List<Verdict> }
-
-pub fn preview_of(client: TestClient, ids: List<Text>, action: Action) -> Batch {
-  Batch { action, verdicts: client.send(Server.batch.preview(ids, action)) }
-}
-
-pub fn Batch.call(self, note: Note = "") -> ExportCall<()> {
-  Server.batch.confirm(Seen.of(@verdicts), @action, note)
-}
-
-pub fn send_batch(client: TestClient, previewed: Batch) { client.send(previewed.call()) }
-
-// The megabytes that are claimed, released, waiting and orphaned.
-pub fn sizes(desk: TestClient) -> List<Int> {
-  totals = desk.send(Server.overview.get()).totals
-  [totals.claimed, totals.released, totals.waiting, totals.orphaned].map(it => it.megabytes)
-}
-
-pub fn step_counts(reader: TestClient, ids: [Text]) -> List<Int> {
-  ids.map(id => seen_by(reader, id).value.step_count)
-}
 
 // Each folder's path, with its outcome or the reason that it's left out.
 fn previewed(client: TestClient, ids: List<Text>, action: Action) -> List<Text> {
@@ -50,37 +29,6 @@ fn previewed(client: TestClient, ids: List<Text>, action: Action) -> List<Text> 
     :released => "{it.version.path} released"
     :deleted => "{it.version.path} deleted"
   })
-}
-
-// The folders of the ticket's fourth case. Bo's account is disabled.
-pub fn left_by_bo(desk: TestClient) -> List<Text> {
-  (ann, bo) = (joined("ann"), joined("bo"))
-  ids: List<Text> = [
-    listed(desk, "/p/a", "bo", "1 TB"),
-    listed(desk, "/p/b", "bo", "2 TB"),
-    listed(desk, "/p/c", "ann", "4 TB"),
-    listed(desk, "/p/d", "cy", "8 TB"),
-    listed(desk, "/p/e", "ann", "16 TB"),
-  ]
-
-  reply(bo, ids[1], :keep)
-  reply(ann, ids[2], :keep)
-  reply(ann, ids[4], :refer(person("ann")))
-  set_account_disabled(desk, "bo", true)
-  ids
-}
-
-// Ann has released all three. She has no take-backs left on /p/b, and /p/c is recorded as deleted.
-pub fn released_by_ann(desk: TestClient, ann: TestClient) -> List<Text> {
-  ids = ["/p/a", "/p/b", "/p/c"].map(path => listed(desk, path))
-  for id in ids { reply(ann, id, :release) }
-  for _ in 0..5 {
-    take_back(ann, ids[1])
-    reply(ann, ids[1], :release)
-  }
-
-  delete(desk, ids[2])
-  ids
 }
 
 test "a preview judges each folder once, by its own trail, and saves nothing" {
@@ -227,10 +175,7 @@ test "nothing is saved if a folder has been corrected, redirected or removed sin
     (a, b) = (listed(desk, "/p/a"), listed(desk, "/p/b"))
     (releasing, seen) = (preview_of(ann, [a, b], :release), seen_by(desk, b))
     match each(0..3) {
-      0 => {
-        larger = new_folder("/p/b", size: "9 TB").details
-        _ = desk.send(Server.listing.correct(b, Edit.of(seen.value.details, larger)))
-      }
+      0 => correct(desk, b, details("9 TB"))
       1 => {
         redirect(desk, b, "cy")
         redirect(desk, b, "ann")

@@ -1,19 +1,14 @@
 import csv
-import test_tabs { BrowserTab, css }
-import server/scenarios { becomes_true, wait }
+import test_tabs { css }
+import server/scenarios { becomes_true }
 import ./account { signed_in }
-import ./batch { left_by_bo }
-import ./desk { redirect }
-import ./listing { listed }
+import ./helpers/requests { listed, redirect }
+import ./helpers/screens { column }
+import ./helpers/surveys { left_by_bo, sample_survey }
 import ./main { play }
 import ./people { set_account_disabled }
-import ./sample { sample_survey }
 
 with scenarios, test_tabs
-
-pub fn column(tab: BrowserTab, number: Int) -> List<Text> {
-  tab.texts(css("tbody tr > :nth-child({number})"))
-}
 
 test "the table has every folder, largest first, with its status and trail" {
   play(() => {

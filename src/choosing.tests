@@ -1,29 +1,15 @@
 // Choosing folders on the screens, and the dialog that previews a batch.
-import test_tabs { BrowserTab, css }
+import test_tabs { css }
 import server/scenarios { becomes_true, wait }
 import ./account { joined, signed_in }
-import ./answers { status_of }
-import ./batch { left_by_bo, released_by_ann, sizes, step_counts }
-import ./catalog { column }
 import ./folders
-import ./listing { listed }
+import ./helpers/requests { listed, sizes, status_of, step_counts }
+import ./helpers/screens { act, chosen, column, name, preview }
+import ./helpers/surveys { left_by_bo, released_by_ann }
 import ./main { play }
 import ./people { set_account_disabled }
 
 with scenarios, test_tabs
-
-pub fn chosen(tab: BrowserTab) -> Text { tab.texts(css("#chosen strong")).join("") }
-
-pub fn act(tab: BrowserTab, label: Str) { tab.click(css("#chosen button", text: label)) }
-
-// The preview's headings, each followed by its folders.
-pub fn preview(tab: BrowserTab) -> List<Text> { tab.texts(css("dialog :is(h3, li)")) }
-
-pub fn name(tab: BrowserTab, person: Str) {
-  tab.type("Their name", person)
-  tab.type("Their email", "{person}@example.com")
-  tab.click("Preview")
-}
 
 test "someone takes back what they can of all that they chose" {
   play(() => {

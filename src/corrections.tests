@@ -2,27 +2,20 @@
 import calls { Edit }
 import tasks
 import test_tabs { css }
-import time
-import server/scenarios { TestClient, checkpoint, kill, start, wait }
+import server/scenarios { checkpoint, kill, start, wait }
 import ./account { joined, signed_in }
-import ./answers { reply, seen_by, status_of }
-import ./desk { delete, take_back }
+import ./answers
+import ./desk
 import ./folders
-import ./listing { listed, new_folder }
+import ./helpers/mail { last_mail_to, mails_to }
+import ./helpers/requests { correct, delete, listed, reply, seen_by, status_of, take_back }
+import ./helpers/values { details, person }
+import ./listing
 import ./main { play }
 import ./overview
 import ./people { invited }
-import ./question_mail { last_mail_to, mails_to }
-import ./shown { Details }
-import ./trail { person }
 
 with scenarios
-
-fn sized(size: Str) -> Details { new_folder("/any", size: size).details }
-
-fn correct(staff: TestClient, id: Str, details: Details) {
-  _ = staff.send(Server.listing.correct(id, Edit.of(seen_by(staff, id).value.details, details)))
-}
 
 test "a folder that was let go as 1 GB and corrected to 9 TB has to be let go again"
     with test_tabs {
@@ -33,7 +26,7 @@ test "a folder that was let go as 1 GB and corrected to 9 TB has to be let go ag
     wait(1h)
 
     since = checkpoint()
-    correct(desk, id, sized("9 TB"))
+    correct(desk, id, details("9 TB"))
     expect ann.send(Server.folders.one(id)).standing == :waiting(person("ann"))
     survey = desk.send(Server.overview.get())
     expect (survey.totals.waiting.megabytes, survey.totals.released.megabytes) == (9_000_000, 0)
@@ -65,17 +58,13 @@ test "saving the same details does nothing, but changing any one of them asks ag
     id = listed(desk, "/p/same", "ann", "1 GB")
     reply(ann, id, :release)
     released = desk.send(Server.folders.one(id))
-    correct(desk, id, sized("1000 MB"))
+    correct(desk, id, details("1000 MB"))
     expect desk.send(Server.folders.one(id)) == released
 
     correct(
       desk,
       id,
-      each(
-        sized("999 MB"),
-        Details { ..sized("1 GB"), description: "Theses" },
-        Details { ..sized("1 GB"), last_used: time.Date.of(2027, 1, 1) },
-      ),
+      each(details("999 MB"), details("1 GB", "Theses"), details("1 GB", last_used: "2027-01-01")),
     )
     expect desk.send(Server.folders.one(id)).standing == :waiting(person("ann"))
   })
@@ -87,10 +76,10 @@ test "a folder that's claimed, waiting or orphaned is corrected with no new step
     id = listed(desk, "/p/other", "ann", "1 GB")
     reply(ann, id, each(:keep, :refer(person("bo")), :refer(person("ann"))))
     before = desk.send(Server.folders.one(id))
-    correct(desk, id, sized("9 TB"))
+    correct(desk, id, details("9 TB"))
     after = desk.send(Server.folders.one(id))
     expect (after.standing, after.steps) == (before.standing, before.steps)
-    expect after.version.details == sized("9 TB")
+    expect after.version.details == details("9 TB")
   })
 }
 
@@ -128,11 +117,7 @@ test "saving the form untouched leaves a release alone, however its details were
   play(() => {
     desk = signed_in("admin")
     id = listed(desk, "/p/same")
-    correct(desk, id, Details {
-      ..sized("1.5T"),
-      description: " Tides\nand waves ",
-      last_used: time.Date.of(2021, 6, 30),
-    })
+    correct(desk, id, details("1.5T", " Tides\nand waves ", "2021-06-30"))
 
     reply(joined("ann"), id, :release)
     released = desk.send(Server.folders.one(id))
@@ -149,7 +134,7 @@ test "staff who correct a folder that they let go are asked again themselves" {
     desk = signed_in("admin")
     id = listed(invited("clerk", :staff).0, "/p/own", "admin", "1 GB")
     reply(desk, id, :release)
-    correct(desk, id, sized("9 TB"))
+    correct(desk, id, details("9 TB"))
     expect desk.send(Server.folders.my_questions()).map(it => it.version.id) == [id]
   })
 }
@@ -158,7 +143,7 @@ test "if a release and a correction race, the corrected folder is left waiting" 
   play(() => {
     (desk, ann) = (signed_in("admin"), joined("ann"))
     id = listed(desk, "/p/small", "ann", "1 GB")
-    (seen, larger) = (seen_by(ann, id), Edit.of(sized("1 GB"), sized("9 TB")))
+    (seen, larger) = (seen_by(ann, id), Edit.of(details("1 GB"), details("9 TB")))
     _ = simulate(only: [], () => tasks.map_index(2, i => if i == 0 {
       ann.post_call(Server.answers.give(seen, :release, "")).status()
     } else {
@@ -166,7 +151,7 @@ test "if a release and a correction race, the corrected folder is left waiting" 
     }))
 
     after = desk.send(Server.folders.one(id))
-    expect after.standing == :waiting(person("ann")) and after.version.details == sized("9 TB")
+    expect after.standing == :waiting(person("ann")) and after.version.details == details("9 TB")
   })
 }
 
@@ -175,7 +160,7 @@ test "if a deletion and a correction race, just one of them stands" {
     (desk, clerk) = (signed_in("admin"), invited("clerk", :staff).0)
     id = listed(desk, "/p/small", "ann", "1 GB")
     reply(joined("ann"), id, :release)
-    (seen, larger) = (seen_by(desk, id), Edit.of(sized("1 GB"), sized("9 TB")))
+    (seen, larger) = (seen_by(desk, id), Edit.of(details("1 GB"), details("9 TB")))
     statuses = simulate(only: [], () => tasks.map_index(2, i => if i == 0 {
       desk.post_call(Server.listing.correct(id, larger)).status()
     } else {

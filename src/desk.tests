@@ -1,27 +1,16 @@
 import tasks
 import test_tabs { css }
-import server/scenarios { TestClient }
+import server/scenarios
 import ./account { joined, signed_in }
-import ./answers { Answer, reply, seen_by, status_of }
-import ./listing { listed }
+import ./answers { Answer }
+import ./folders
+import ./helpers/requests { delete, listed, redirect, reply, seen_by, status_of, take_back }
+import ./helpers/values { person }
 import ./main { play }
 import ./people { invited, set_account_disabled }
-import ./trail { Standing, person }
-import ./folders
+import ./trail { Standing }
 
 with scenarios
-
-pub fn redirect(staff: TestClient, id: Str, lead: Str) {
-  staff.send(Server.desk.ask(seen_by(staff, id), person(lead), ""))
-}
-
-pub fn delete(staff: TestClient, id: Str) {
-  staff.send(Server.desk.record_deletion(seen_by(staff, id), ""))
-}
-
-pub fn take_back(member: TestClient, id: Str) {
-  member.send(Server.answers.take_back(seen_by(member, id), ""))
-}
 
 test "once the help desk asks someone new, the silent person can't answer" {
   play(() => {

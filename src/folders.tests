@@ -1,11 +1,10 @@
 import test_tabs { css }
 import server/scenarios { anonymous }
 import ./account { joined, signed_in }
-import ./answers { Answer, reply }
-import ./desk { redirect }
-import ./listing { listed }
+import ./answers { Answer }
+import ./helpers/requests { listed, redirect, reply }
+import ./helpers/values { person }
 import ./main { play }
-import ./trail { person }
 
 with scenarios
 

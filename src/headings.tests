@@ -1,23 +1,14 @@
 // The warning about an import's columns that aren't read.
 import test_tabs { BrowserTab, css }
-import server/scenarios { TestClient }
+import server/scenarios
 import ./account { joined, signed_in }
-import ./answers { reply }
-import ./catalog { column }
-import ./listing { listed }
+import ./helpers/requests { correct, listed, reply }
+import ./helpers/screens { column, previewing }
+import ./helpers/values { details }
 import ./main { play }
 import ./sheet
-import ./updating { correct, details }
 
 with scenarios, test_tabs
-
-fn previewing(staff: TestClient, text: Str, is_updating: Bool) -> BrowserTab {
-  tab = staff.open_tab("/import")
-  if is_updating { tab.click("Update folders that are already listed") }
-  tab.paste("Spreadsheet", text)
-  tab.click("Check it")
-  tab
-}
 
 fn warnings(tab: BrowserTab) -> List<Text> { tab.texts(css("#unread li")) }
 
@@ -28,7 +19,8 @@ test "a scan's misspelled and repeated headings are named, though there's nothin
     correct(desk, id, details("1 TB", last_used: "2020-01-01"))
     reply(joined("ann"), id, :release)
 
-    tab = previewing(desk, "path,size,last-used,size,\n/p/a,1 TB,2026-12-01,9 TB,", true)
+    text = "path,size,last-used,size,\n/p/a,1 TB,2026-12-01,9 TB,"
+    tab = previewing(desk, text, is_updating: true)
     expect column(tab, 4) == ["Unchanged"] and tab.is_visible("There's nothing to confirm.")
     expect warnings(tab) == [
       "“last-used” (column 3) isn't read, since that heading isn't known.",

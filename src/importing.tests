@@ -5,14 +5,14 @@ import server/scenarios
 import ../share/space { Space }
 import ./access { viewer_named }
 import ./account { joined, signed_in }
-import ./catalog { column }
-import ./listing { listed, new_folder }
+import ./folders
+import ./helpers/requests { listed }
+import ./helpers/screens { column }
+import ./helpers/values { new_folder, person }
 import ./main { play }
+import ./overview
 import ./people { invited }
 import ./shown { Details }
-import ./trail { person }
-import ./folders
-import ./overview
 
 with scenarios
 

@@ -4,32 +4,31 @@ import server/scenarios {
   PeerResponse, TestClient, becomes_true, checkpoint, kill, set_peer, start, wait,
 }
 import ./account { joined, signed_in }
-import ./answers { reply, seen_by }
-import ./batch { preview_of, send_batch, step_counts }
-import ./choosing { act, preview }
-import ./desk { redirect }
-import ./listing { listed, new_folder }
+import ./desk
+import ./helpers/mail { last_mail_to, mails_to }
+import ./helpers/requests { listed, preview_of, redirect, reply, seen_by, send_batch, step_counts }
+import ./helpers/screens { act, preview }
+import ./helpers/values { new_folder, person }
 import ./main { play }
 import ./people { set_account_disabled }
-import ./question_mail { last_mail_to, mails_to }
-import ./trail { person }
 
 with scenarios
 
-// Bo keeps /p/a and /p/b, has had his mail about them, and is disabled. Returns the id of /p/a.
-fn left_behind(desk: TestClient) -> Text {
+// Bo has kept /p/0 (1 GB), /p/1 (2 GB) and so on, and /p/spared, with a note. He has had his mail
+// about them, and is disabled. Returns the ids of all but /p/spared.
+fn left_behind(desk: TestClient, count: Int) -> List<Text> {
   bo = joined("bo")
-  ids = [listed(desk, "/p/a", "bo", "5 TB"), listed(desk, "/p/b", "bo")]
-  for id in ids { reply(bo, id, :keep, "Thesis data") }
+  ids = List.filled_by(count, n => listed(desk, "/p/{n}", "bo", "{n + 1} GB"))
+  bo.send(preview_of(bo, ids + [listed(desk, "/p/spared", "bo")], :keep).call("Thesis data"))
   set_account_disabled(desk, "bo", true)
   wait(1h)
-  copy ids[0]
+  ids
 }
 
 test "an overruled keeper is mailed once, with who did it and who is asked, but no note" {
   play(() => {
     desk = signed_in("admin")
-    (id, since) = (left_behind(desk), checkpoint())
+    (id, since) = (left_behind(desk, 1)[0], checkpoint())
     desk.send(Server.desk.ask(seen_by(desk, id), person("cy"), "Buy my pills"))
     set_account_disabled(desk, "bo", each(true, false))
     wait(30 * 24h)
@@ -39,15 +38,15 @@ test "an overruled keeper is mailed once, with who did it and who is asked, but 
     expect letter.contains(
       "Admin of the supercomputing help desk asked someone else about 1 folder "
     )
-    expect letter.contains("  /p/a (5 TB)") and letter.contains("cy (cy@example.com) is now being")
-    expect not ["/p/b", "pills", "Thesis", "admin@", " more"].any(it => letter.contains(it))
+    expect letter.contains("  /p/0 (1 GB)") and letter.contains("cy (cy@example.com) is now being")
+    expect not ["/p/spared", "pills", "Thesis", "admin@", " more"].any(it => letter.contains(it))
   })
 }
 
 test "a redirect that's refused, or that overrules nobody, mails no keeper" {
   play(() => {
     desk = signed_in("admin")
-    (kept, ann) = (left_behind(desk), joined("ann"))
+    (kept, ann) = (left_behind(desk, 1)[0], joined("ann"))
     (silent, released) = (listed(desk, "/silent", "bo"), listed(desk, "/released", "ann"))
     reply(ann, released, :release)
     wait(1h)
@@ -63,7 +62,7 @@ test "a redirect that's refused, or that overrules nobody, mails no keeper" {
 test "a keeper's mail waits out a long outage of the relay, and a restart" {
   play(() => {
     desk = signed_in("admin")
-    id = left_behind(desk)
+    id = left_behind(desk, 1)[0]
     set_peer("smtp", :down)
     redirect(desk, id, "cy")
     wait(4 * 24h)
@@ -76,16 +75,6 @@ test "a keeper's mail waits out a long outage of the relay, and a restart" {
   })
 }
 
-// Bo has kept /p/0 and so on, and /p/spared, and is disabled. Returns the ids of all but the last.
-fn many_left_behind(desk: TestClient, count: Int) -> List<Text> {
-  bo = joined("bo")
-  ids = List.filled_by(count, n => listed(desk, "/p/{n}", "bo", "{n + 1} GB"))
-  send_batch(bo, preview_of(bo, ids + [listed(desk, "/p/spared", "bo")], :keep))
-  set_account_disabled(desk, "bo", true)
-  wait(1h)
-  ids
-}
-
 const warning = "bo (bo@example.com) couldn't be mailed"
 
 // The mail names only twenty folders, and /p/0 is the smallest.
@@ -93,7 +82,7 @@ test "an overruled keeper is mailed, or else staff are warned before they delete
   set_time_limit(3m)
   play(() => {
     (desk, cy, count) = (signed_in("admin"), joined("cy"), each(1, 21))
-    (ids, since) = (many_left_behind(desk, count), checkpoint())
+    (ids, since) = (left_behind(desk, count), checkpoint())
     (at_first, later) = each(
       (PeerResponse.ok, PeerResponse.status(552)),
       (PeerResponse.status(552), PeerResponse.ok),
@@ -139,7 +128,7 @@ test "a refusal shows in a preview that's already open, and doesn't put it out o
     with test_tabs {
   play(() => {
     (desk, cy) = (signed_in("admin"), joined("cy"))
-    ids = many_left_behind(desk, 2) + [listed(desk, "/p/other", "cy")]
+    ids = left_behind(desk, 2) + [listed(desk, "/p/other", "cy")]
     set_peer("smtp", :down)
     redirect(desk, ids[0], "cy")
     send_batch(cy, preview_of(cy, ids, :release))

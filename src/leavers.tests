@@ -1,23 +1,16 @@
 // What becomes of a folder whose keeper has left.
 import tasks
 import test_tabs { css }
-import server/scenarios { TestClient, becomes_true }
+import server/scenarios { becomes_true }
 import ./account { joined, signed_in }
-import ./answers { reply, seen_by, status_of }
-import ./desk { redirect, take_back }
+import ./desk
 import ./folders
-import ./listing { listed }
+import ./helpers/requests { listed, redirect, reply, seen_by, sizes, status_of, take_back }
+import ./helpers/values { person }
 import ./main { play }
-import ./overview
 import ./people { invited, set_account_disabled }
-import ./trail { person }
 
 with scenarios
-
-fn waiting_and_claimed(desk: TestClient) -> (Int, Int) {
-  totals = desk.send(Server.overview.get()).totals
-  (totals.waiting.megabytes, totals.claimed.megabytes)
-}
 
 test "staff can ask someone else about a claimed folder only while its keeper is disabled" {
   play(() => {
@@ -28,9 +21,9 @@ test "staff can ask someone else about a claimed folder only while its keeper is
     expect redirect(desk, a, "cy") fails e and e.message.contains("bo is keeping this folder")
 
     set_account_disabled(desk, "bo", true)
-    expect waiting_and_claimed(desk) == (0, 6_000_000)
+    expect sizes(desk) == [6_000_000, 0, 0, 0]
     redirect(desk, a, "cy")
-    expect waiting_and_claimed(desk) == (5_000_000, 1_000_000)
+    expect sizes(desk) == [1_000_000, 0, 5_000_000, 0]
 
     set_account_disabled(desk, "bo", false)
     expect redirect(desk, b, "cy") fails e and e.message.contains("bo is keeping this folder")

@@ -1,28 +1,15 @@
 import tasks
 import test_tabs
-import server/scenarios { TestClient, becomes_true }
-import ../share/space { Space }
+import server/scenarios { becomes_true }
 import ./account { joined, signed_in }
-import ./answers { reply, seen_by, status_of }
+import ./answers
+import ./folders
+import ./helpers/requests { correct, listed, reply, seen_by, status_of }
+import ./helpers/values { details, new_folder }
 import ./main { play }
 import ./people { invited }
-import ./trail { person }
-import ./folders
 
 with scenarios
-
-pub fn new_folder(path: Str, last_user: Str = "ann", size: Str = "1 TB") -> NewFolder {
-  NewFolder {
-    path: FolderPath.read(path) else panic("not a path"),
-    details: Details { size: Space.read(size) else panic("not a size") },
-    last_user: person(last_user),
-  }
-}
-
-// Lists a folder, and returns its id.
-pub fn listed(desk: TestClient, path: Str, last_user: Str = "ann", size: Str = "1 TB") -> Text {
-  desk.send(Server.listing.add(new_folder(path, last_user, size)))
-}
 
 test "only staff can list a folder" {
   play(() => {
@@ -158,8 +145,7 @@ test "someone who is about to release a folder is stopped once if its size chang
     id = listed(desk, "/ocean", "ann", "1 GB")
     tab = ann.open_tab("/")
     tab.click("It can go")
-    larger = Edit.of(seen_by(desk, id).value.details, new_folder("/ocean", size: "9 TB").details)
-    _ = desk.send(Server.listing.correct(id, larger))
+    correct(desk, id, details("9 TB"))
     expect becomes_true(15s, () => tab.screen().contains("delete all 9 TB"))
 
     tab.click("Yes, it can go")

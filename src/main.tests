@@ -1,10 +1,9 @@
 // Scenes run the real main on a simulated network, disk and clock.
 import server/scenarios
-import ./account { joined, signed_in }  // so that stet eval has it
-import ./answers { reply }              // so that stet eval has it
-import ./batch { left_by_bo }           // so that stet eval has it
-import ./listing { listed }             // so that stet eval has it
-import ./trail { person }               // so that stet eval has it
+import ./account { joined, signed_in }       // so that stet eval has it
+import ./helpers/requests { listed, reply }  // so that stet eval has it
+import ./helpers/surveys { left_by_bo }      // so that stet eval has it
+import ./helpers/values { person }           // so that stet eval has it
 
 // Starts the server and runs a scene.
 pub fn play(scene: fn()) {

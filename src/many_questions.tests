@@ -1,18 +1,16 @@
 // Answering many questions at once.
-import calls { Edit, Seen }
+import calls { Seen }
 import test_tabs { css }
 import server/scenarios { TestClient, becomes_true, checkpoint, kill, start, wait }
 import ./account { joined, signed_in }
-import ./answers { reply, seen_by, status_of }
-import ./batch { sizes }
-import ./choosing { act, chosen, name, preview }
-import ./desk { redirect, take_back }
 import ./folders
+import ./helpers/mail { last_mail_to, mails_to }
+import ./helpers/requests { correct, listed, redirect, reply, seen_by, sizes, status_of, take_back }
+import ./helpers/screens { act, chosen, name, preview }
+import ./helpers/values { details, person }
 import ./importing
-import ./listing { listed, new_folder }
+import ./listing
 import ./main { play }
-import ./question_mail { last_mail_to, mails_to }
-import ./trail { person }
 
 with scenarios, test_tabs
 
@@ -97,8 +95,7 @@ test "each change since the preview saves nothing, and is marked in a new one" {
     tab.click("Choose all 2")
     act(tab, "It can go")
     tab.type("Note", "Published")
-    larger = new_folder("/p/b", size: "9 TB").details
-    _ = desk.send(Server.listing.correct(b, Edit.of(seen_by(desk, b).value.details, larger)))
+    correct(desk, b, details("9 TB"))
     wait(5s)
 
     // Neither the second press nor Enter confirms the new preview unread.

@@ -2,7 +2,8 @@
 import ../share/status { Status }
 import ./access
 import ./access { viewer_named }
-import ./trail { Move, passed_along, person, step_by }
+import ./helpers/values { passed_along, person, step_by }
+import ./trail { Move }
 
 pub type Who = ann | bo | cy | desk | clerk
 pub type Try = keep | release | refer(Who) | ask(Who) | take_back | delete

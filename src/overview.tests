@@ -1,11 +1,10 @@
 import test_tabs { css }
 import server/scenarios { becomes_true, wait }
 import ./account { joined, signed_in }
-import ./answers { reply }
-import ./listing { listed }
+import ./helpers/requests { listed, reply }
+import ./helpers/surveys { sample_survey }
+import ./helpers/values { person }
 import ./main { play }
-import ./sample { sample_survey }
-import ./trail { person }
 
 with scenarios, test_tabs
 

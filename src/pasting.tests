@@ -1,10 +1,9 @@
 import test_tabs { css }
 import server/scenarios
 import ./account { joined, signed_in }
-import ./answers { reply }
-import ./choosing { act, chosen, preview }
 import ./folders
-import ./listing { listed }
+import ./helpers/requests { listed, reply }
+import ./helpers/screens { act, chosen, preview }
 import ./main { play }
 import ./pasting
 

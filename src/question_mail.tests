@@ -1,24 +1,13 @@
 import calls { Seen }
-import server/scenarios {
-  Checkpoint, becomes_true, checkpoint, kill, last_as_reply, set_peer, start, wait,
-}
+import server/scenarios { becomes_true, checkpoint, kill, last_as_reply, set_peer, start, wait }
 import ./account { joined, signed_in }
-import ./answers { reply, status_of }
-import ./desk { redirect, take_back }
+import ./helpers/mail { last_mail_to, mails_to }
+import ./helpers/requests { listed, redirect, reply, status_of, take_back }
+import ./helpers/values { person }
 import ./importing
-import ./listing { listed }
 import ./main { play }
-import ./trail { person }
 
 with scenarios
-
-pub fn mails_to(name: Str, since: Checkpoint) -> Int {
-  since.outgoing_calls("MAIL {name}@example.com").size
-}
-
-pub fn last_mail_to(name: Str, since: Checkpoint) -> Text {
-  copy last_as_reply(since.outgoing_calls("MAIL {name}@example.com")).body
-}
 
 test "each person is mailed as the question reaches them, but not when it loops back" {
   play(() => {

@@ -2,11 +2,10 @@
 import test_tabs { css, in_row, open_tab }
 import server/scenarios { becomes_true, wait }
 import ./account { join_by_form, joined, signed_in }
-import ./answers { reply, status_of }
-import ./listing { listed }
-import ./main { play }
-import ./trail { person }
 import ./folders
+import ./helpers/requests { listed, reply, status_of }
+import ./helpers/values { person }
+import ./main { play }
 
 with scenarios, test_tabs
 

@@ -1,4 +1,4 @@
-import ./listing { new_folder }
+import ./helpers/values { new_folder }
 
 fn outcome_of(line: Str) -> Outcome { copy read("path,size,email,last_used\n{line}")[0].outcome }
 

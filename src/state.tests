@@ -1,7 +1,8 @@
 // These tests break each rule in `State.rules` on purpose. The mutations never do, so nothing else
 // would notice if a rule were weakened or removed.
 import time
-import ./trail { Correction, Move, Trail, passed_along, person, step_by }
+import ./helpers/values { passed_along, person, step_by }
+import ./trail { Correction, Move, Trail }
 
 fn account_of(name: Str) -> Account { Account { name, email: person(name).email } }
 

@@ -3,9 +3,11 @@ import extra/data_table { Query }
 import server/scenarios { TestClient }
 import ./account { joined, signed_in }
 import ./catalog
-import ./listing { NewFolder, listed, new_folder }
+import ./helpers/requests { listed }
+import ./helpers/surveys { sample_survey }
+import ./helpers/values { new_folder }
+import ./listing { NewFolder }
 import ./main { play }
-import ./sample { sample_survey }
 
 with scenarios, test_tabs
 

@@ -1,27 +1,27 @@
 // Runs random surveys on the real server, and compares its figures and lists with a plain model's.
-import calls { Edit, Seen }
+import calls { Seen }
 import csv
 import time
 import extra/data_table { Query }
 import server/scenarios { TestClient, kill, start }
 import ../share/status { Status }
 import ./account { joined, signed_in }
-import ./answers { reply, seen_by }
 import ./batch
-import ./batch { preview_of, send_batch, step_counts }
 import ./catalog
-import ./desk { delete, redirect, take_back }
 import ./folders
+import ./helpers/requests {
+  checked_by, correct, delete, listed, preview_of, redirect, reply, seen_by, send_batch,
+  step_counts, take_back,
+}
+import ./helpers/values { details, person }
 import ./importing
 import ./importing { Effect }
-import ./listing { listed, new_folder }
+import ./listing
 import ./main { play }
 import ./model { Model, Try, Who }
 import ./overview
 import ./people { invited, set_account_disabled }
 import ./totals { Tally }
-import ./trail { person }
-import ./updating { checked_by }
 import ./waiting
 
 with scenarios
@@ -195,9 +195,7 @@ fn outcome_in_model(take trail: Model, attempt: Try) -> batch.Outcome {
 fn Survey.resize(edit self, place: Place) {
   folder = copy @folders.get(place) else return
   (megabytes, desk) = (@new_size(), @client(:desk))
-  resized = new_folder(place.path, size: "{megabytes} MB").details
-  change = Edit.of(seen_by(desk, folder.id).value.details, resized)
-  expect (desk.send(Server.listing.correct(folder.id, change)) fails _) == folder.trail.is_deleted
+  expect (correct(desk, folder.id, details("{megabytes} MB")) fails _) == folder.trail.is_deleted
   if folder.trail.is_deleted { return }
 
   @folders[place] = folder.corrected(megabytes, none)

@@ -1,21 +1,4 @@
-// Ann's address is ann@example.com, as it is in the scenes.
-pub fn person(name: Str) -> Person {
-  Person { name, email: Email.read("{name}@example.com") else panic("not an address") }
-}
-
-pub fn step_by(name: Str, move: Move) -> Step {
-  Step { by: person(name), at: Moment.epoch(), move }
-}
-
-// The help desk asks the first of these people, and each refers the question to the next.
-pub fn passed_along(names: [Str]) -> Trail {
-  var trail = Trail { steps: [step_by("desk", :ask(person(names[0])))] }
-  for i in 1..names.size {
-    trail = trail.then(step_by(names[i - 1], :refer(person(names[i]))))
-  }
-
-  trail
-}
+import ./helpers/values { passed_along, person, step_by }
 
 test "the question waits on the last person who was named" {
   expect passed_along(["ann"]).standing() == :waiting(person("ann"))

@@ -2,14 +2,12 @@
 import test_tabs { BrowserTab, css, in_row }
 import server/scenarios { TestClient, wait }
 import ./account { joined, signed_in }
-import ./answers { seen_by }
-import ./choosing { act }
-import ./desk { redirect }
 import ./folders
-import ./listing { listed }
+import ./helpers/requests { correct, listed, redirect, seen_by }
+import ./helpers/screens { act }
+import ./helpers/values { details, person }
+import ./listing
 import ./main { play }
-import ./trail { person }
-import ./updating { correct, details }
 
 with scenarios, test_tabs
 

@@ -1,26 +1,17 @@
 // The Import screen, with "Update folders that are already listed".
 import test_tabs { BrowserTab, css }
-import server/scenarios { TestClient, wait }
+import server/scenarios { wait }
 import ./account { joined, signed_in }
-import ./answers { reply }
-import ./batch { sizes }
-import ./catalog { column }
-import ./listing { listed }
+import ./helpers/requests { correct, listed, reply, sizes }
+import ./helpers/screens { column, previewing }
+import ./helpers/surveys { four_folders, new_scan, update_and_listing }
+import ./helpers/values { details }
 import ./main { play }
 import ./people { invited }
-import ./updating { correct, details, four_folders, new_scan, update_and_listing }
 
 with scenarios
 
 const box = "Update folders that are already listed"
-
-fn previewing(staff: TestClient, text: Str) -> BrowserTab {
-  tab = staff.open_tab("/import")
-  tab.click(box)
-  tab.paste("Spreadsheet", text)
-  tab.click("Check it")
-  tab
-}
 
 // The counts, the totals and the button.
 fn summary(tab: BrowserTab) -> List<Text> { tab.texts(css("section > header :is(h2, p, button)")) }
@@ -29,7 +20,7 @@ test "a scan's preview has the old and new values, and the overview follows" wit
   play(() => {
     desk = signed_in("admin")
     _ = four_folders(desk)
-    tab = previewing(desk, new_scan)
+    tab = previewing(desk, new_scan, is_updating: true)
     expect summary(tab) == [
       "0 to list, 2 to update, 1 unchanged, 0 skipped",
       "Updated folders: from 3 TB to 2 TB in all.",
@@ -42,7 +33,7 @@ test "a scan's preview has the old and new values, and the overview follows" wit
     tab.click("Update 2 folders")
     expect tab.is_visible("Updated 2 folders.") and tab.is_visible("4 folders, 14 TB in all")
     expect sizes(desk) == [500_000, 0, 9_500_000, 4_000_000]
-    expect summary(previewing(desk, new_scan))
+    expect summary(previewing(desk, new_scan, is_updating: true))
       == ["0 to list, 0 to update, 3 unchanged, 0 skipped", "There's nothing to confirm."]
   })
 }
@@ -86,14 +77,15 @@ test "skipped lines come first, and then a warning of each release that's undone
     (desk, ann) = (signed_in("admin"), joined("ann"))
     ids = ["/same", "/dated", "/free"].map(path => listed(desk, path))
     reply(ann, ids[2], :release)
-    tab = previewing(desk, """
+    sheet = """
       path,size,email,last_used
       /same,1000 GB
       /new,8 TB,bo@example.com
       /dated,1 TB,,2026-12-01
       /free,1.000001 TB,,2021-06-30
       /none,1 TB
-      """)
+      """
+    tab = previewing(desk, sheet, is_updating: true)
     expect summary(tab) == [
       "1 to list, 2 to update, 1 unchanged, 1 skipped",
       "New folders: 8 TB in all.",
@@ -122,7 +114,7 @@ test "a correction after the preview stops the import, until it's checked again"
   play(() => {
     desk = signed_in("admin")
     id = listed(desk, "/p/a")
-    tab = previewing(desk, update_and_listing)
+    tab = previewing(desk, update_and_listing, is_updating: true)
     correct(invited("di", :staff).0, id, details("5 TB"))
     wait(15s)
 

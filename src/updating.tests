@@ -1,33 +1,22 @@
 // An import that updates the folders that are already listed.
-import calls { Edit, ExportCall, Seen }
 import tasks
-import server/scenarios { TestClient, checkpoint, kill, start, wait }
+import server/scenarios { checkpoint, kill, start, wait }
 import ./account { joined, signed_in }
-import ./answers { reply, seen_by, status_of }
-import ./batch { sizes, step_counts }
-import ./desk { delete, redirect }
+import ./answers
 import ./folders
-import ./importing { PreviewLine, Preview }
-import ./listing { listed, new_folder }
+import ./helpers/mail { last_mail_to, mails_to }
+import ./helpers/requests {
+  Checked, checked_by, correct, delete, details_of, listed, redirect, reply, seen_by, sizes,
+  step_counts,
+}
+import ./helpers/surveys { four_folders, new_scan, update_and_listing }
+import ./helpers/values { details, person }
+import ./importing { PreviewLine }
 import ./main { play }
 import ./overview
 import ./people { invited }
-import ./question_mail { last_mail_to, mails_to }
-import ./trail { person }
 
 with scenarios
-
-pub data Checked { text: Text, preview: Preview }
-
-// Previews a sheet with the box ticked.
-pub fn checked_by(staff: TestClient, text: Str) -> Checked {
-  Checked { text, preview: staff.send(Server.importing.preview(text, true)) }
-}
-
-pub fn Checked.call(self) -> ExportCall<()> {
-  ready = @preview.lines.filter(line => line.effect is :list).map(line => line.number)
-  Server.importing.run(@text, Seen.of(ready), @preview.updates)
-}
 
 fn Checked.said(self) -> List<Text> { @preview.lines.map(describe) }
 
@@ -44,34 +33,6 @@ fn describe(line: PreviewLine) -> Text {
 fn spell(figures: Figures) -> Text {
   if figures.last_used is some(day) { "{figures.size} on {day}" } else { "{figures.size}" }
 }
-
-pub fn details(size: Str, description: Str = "", last_used: Str = "") -> Details {
-  Details { size: Space.read(size) else never, description, last_used: time.Date.read(last_used) }
-}
-
-fn details_of(staff: TestClient, id: Str) -> Details { seen_by(staff, id).value.details }
-
-pub fn correct(staff: TestClient, id: Str, corrected: Details) {
-  _ = staff.send(Server.listing.correct(id, Edit.of(details_of(staff, id), corrected)))
-}
-
-// The folders of the ticket's first case.
-pub fn four_folders(desk: TestClient) -> List<Text> {
-  ids: List<Text> = [
-    listed(desk, "/p/a", "ann", "1 TB"),
-    listed(desk, "/p/b", "bo", "2 TB"),
-    listed(desk, "/p/c", "bo", "4 TB"),
-    listed(desk, "/p/d", "cy", "8 TB"),
-  ]
-
-  correct(desk, ids[0], details("1 TB", last_used: "2021-06-30"))
-  bo = joined("bo")
-  reply(bo, ids[1], :keep)
-  reply(bo, ids[2], :refer(person("bo")))
-  ids
-}
-
-pub const new_scan = "path,size\n/p/a/,1.5 TB\n/p/b,500 GB\n/p/c,4000 GB"
 
 test "a scan updates the sizes, with no step and no mail, and then has nothing left to do" {
   play(() => {
@@ -200,8 +161,6 @@ test "an update of a released folder asks whoever let it go again, and a deleted
     expect mails_to("ann", since) == 1 and last_mail_to("ann", since).contains("/grown (9 TB)")
   })
 }
-
-pub const update_and_listing = "path,size,email\n/p/a,2 TB,\n/p/new,1 GB,bo@example.com"
 
 type Meanwhile = resized | matched | described | dated | released | redirected | relisted | crowded
 

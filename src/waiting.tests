@@ -1,14 +1,12 @@
 import test_tabs { css }
 import server/scenarios { checkpoint, set_peer, wait }
 import ./account { joined, signed_in }
-import ./answers { reply }
-import ./desk { take_back }
-import ./catalog { column }
-import ./listing { listed }
+import ./helpers/mail { mails_to }
+import ./helpers/requests { listed, reply, take_back }
+import ./helpers/screens { column }
+import ./helpers/surveys { sample_survey }
+import ./helpers/values { person }
 import ./main { play }
-import ./question_mail { mails_to }
-import ./sample { sample_survey }
-import ./trail { person }
 
 with scenarios, test_tabs
 
