@@ -7,7 +7,8 @@ import ./answers
 import ./batch { Verdict }
 import ./desk
 import ./helpers/requests {
-  checked_by, delete, listed, preview_of, reply, seen_by, send_batch, take_back,
+  confirm_batch, listed, previewed_batch, previewed_scan, record_as_deleted, reply, seen_by,
+  take_back,
 }
 import ./helpers/values { new_folder, person }
 import ./importing
@@ -49,7 +50,7 @@ test "someone who isn't on a trail can't tell who is, or what they said" with sc
     )
 
     try_each_write(bo, seen)
-    send_batch(bo, preview_of(bo, [secret, other], :refer(person("cy"))))
+    confirm_batch(bo, previewed_batch(bo, [secret, other], :refer(person("cy"))))
     reply(bo, own, :refer(person("cy")))
   })
 }
@@ -68,7 +69,7 @@ test "only staff can tell what a member's email address is" with scenarios {
     )
 
     try_each_write(bo, seen)
-    send_batch(bo, preview_of(bo, [own], :refer(person("ann"))))
+    confirm_batch(bo, previewed_batch(bo, [own], :refer(person("ann"))))
   })
 }
 
@@ -119,8 +120,8 @@ fn give_folders(name: Str, user: TestClient, clerk: TestClient) {
   ids = ["waiting", "released", "deleted"].map(it => listed(clerk, "/{name}/{it}", last_user: name))
   for id in ids { reply(user, id, :release) }
   take_back(user, ids[0])
-  delete(clerk, ids[2])
-  send_batch(user, preview_of(user, ids, :keep))
+  record_as_deleted(clerk, ids[2])
+  confirm_batch(user, previewed_batch(user, ids, :keep))
   take_back(user, ids[0])
 
   reply(
@@ -133,5 +134,5 @@ fn give_folders(name: Str, user: TestClient, clerk: TestClient) {
   sheet: Text = "path,size,email\n/{name}/imported,1 TB,{name}@example.com"
   _ = clerk.send(Server.importing.preview(sheet))
   clerk.send(Server.importing.run(sheet, Seen.of([2])))
-  clerk.send(checked_by(clerk, "path,size\n/{name}/imported,2 TB").call())
+  clerk.send(previewed_scan(clerk, "path,size\n/{name}/imported,2 TB").confirmation())
 }

@@ -5,8 +5,8 @@ import ./batch
 import ./folders
 import ./helpers/mail { last_mail_to, mails_to }
 import ./helpers/requests {
-  Batch, correct, listed, preview_of, redirect, reply, seen_by, send_batch, sizes, status_of,
-  step_counts, take_back,
+  PreviewedBatch, confirm_batch, correct, listed, megabytes_by_status, previewed_batch, redirect,
+  reply, seen_by, status_of, step_counts, take_back,
 }
 import ./helpers/surveys { left_by_bo, released_by_ann }
 import ./helpers/values { details, person }
@@ -81,11 +81,11 @@ test "over 5,000 folders are refused, and one that's chosen twice counts once" {
     expect previewed(ann, ids + ["more"], :keep) fails e
       and e.message == "A batch can have up to 5,000 folders, and you've chosen 5,001."
 
-    [real] = preview_of(ann, [own], :keep).verdicts else never
+    [real] = previewed_batch(ann, [own], :keep).verdicts else never
     forged = (ids + ["more"]).map(id => Verdict { ..real, version: Version { ..real.version, id } })
-    expect send_batch(ann, Batch { action: :keep, verdicts: forged }) fails e
+    expect confirm_batch(ann, PreviewedBatch { action: :keep, verdicts: forged }) fails e
       and e.message.contains("up to 5,000")
-    send_batch(ann, Batch { action: :keep, verdicts: List.filled(5_001, real) })
+    confirm_batch(ann, PreviewedBatch { action: :keep, verdicts: List.filled(5_001, real) })
     expect step_counts(ann, [own]) == [2]
   })
 }
@@ -95,7 +95,7 @@ test "a batch that's confirmed twice gives each folder one step, with the note" 
     (desk, ann) = (signed_in("admin"), joined("ann"))
     ids: List<Text> = [listed(desk, "/a", size: "1 TB"), listed(desk, "/b", size: "2 TB")]
     _ = listed(desk, "/c", size: "4 TB")
-    releasing = preview_of(ann, ids, :release).call("Published")
+    releasing = previewed_batch(ann, ids, :release).confirmation("Published")
     ann.send(releasing)
     expect ann.send(releasing) fails e and e.code == stale_preview
 
@@ -113,13 +113,13 @@ test "a redirect mails the lead once for the lot, and each overruled keeper once
   play(() => {
     desk = signed_in("admin")
     ids = left_by_bo(desk)
-    expect send_batch(desk, preview_of(desk, ids, :ask(person("admin+x")))) fails e
+    expect confirm_batch(desk, previewed_batch(desk, ids, :ask(person("admin+x")))) fails e
       and e.message == "There's nothing to confirm."
     wait(1h)
 
     since = checkpoint()
-    send_batch(desk, preview_of(desk, ids, :ask(person("cy"))))
-    expect sizes(desk) == [4_000_000, 0, 27_000_000, 0]
+    confirm_batch(desk, previewed_batch(desk, ids, :ask(person("cy"))))
+    expect megabytes_by_status(desk) == [4_000_000, 0, 27_000_000, 0]
     wait(24h)
     expect ["ann", "bo", "cy"].map(name => mails_to(name, since)) == [0, 1, 1]
     paths = ["/p/a", "/p/b", "/p/c", "/p/d", "/p/e"]
@@ -135,13 +135,15 @@ test "each keeper's mail counts just their own folders, and names the 20 largest
     (desk, ann, bo) = (signed_in("admin"), joined("ann"), joined("bo"))
     runs = List.filled_by(23, n => listed(desk, "/run-{n + 1}", "bo", "{n + 1} GB"))
     stars = listed(desk, "/stars", "ann")
-    send_batch(bo, preview_of(bo, runs, :keep))
+    confirm_batch(bo, previewed_batch(bo, runs, :keep))
     reply(ann, stars, :keep)
     for keeper in ["ann", "bo"] { set_account_disabled(desk, keeper, true) }
     wait(1h)
 
     since = checkpoint()
-    desk.send(preview_of(desk, runs + [stars], :ask(person("cy"))).call("Buy my pills"))
+    desk.send(
+      previewed_batch(desk, runs + [stars], :ask(person("cy"))).confirmation("Buy my pills")
+    )
     wait(30 * 24h)
     expect mails_to("ann", since) == 1 and mails_to("bo", since) == 1
     (to_ann, to_bo) = (last_mail_to("ann", since), last_mail_to("bo", since))
@@ -157,12 +159,12 @@ test "nothing is saved or mailed if a keeper has been enabled since the preview"
   play(() => {
     desk = signed_in("admin")
     ids = left_by_bo(desk)
-    (asking, before) = (preview_of(desk, ids, :ask(person("cy"))), step_counts(desk, ids))
+    (asking, before) = (previewed_batch(desk, ids, :ask(person("cy"))), step_counts(desk, ids))
     set_account_disabled(desk, "bo", false)
     wait(1h)
 
     since = checkpoint()
-    expect send_batch(desk, asking) fails e and e.code == stale_preview
+    expect confirm_batch(desk, asking) fails e and e.code == stale_preview
     wait(24h)
     expect step_counts(desk, ids) == before
     expect ["bo", "cy"].map(name => mails_to(name, since)) == [0, 0]
@@ -173,7 +175,7 @@ test "nothing is saved if a folder has been corrected, redirected or removed sin
   play(() => {
     (desk, ann) = (signed_in("admin"), joined("ann"))
     (a, b) = (listed(desk, "/p/a"), listed(desk, "/p/b"))
-    (releasing, seen) = (preview_of(ann, [a, b], :release), seen_by(desk, b))
+    (releasing, seen) = (previewed_batch(ann, [a, b], :release), seen_by(desk, b))
     match each(0..3) {
       0 => correct(desk, b, details("9 TB"))
       1 => {
@@ -183,16 +185,16 @@ test "nothing is saved if a folder has been corrected, redirected or removed sin
       else => desk.send(Server.listing.remove(seen))
     }
 
-    expect send_batch(ann, releasing) fails e and e.code == stale_preview
-    expect sizes(desk)[1] == 0 and step_counts(desk, [a]) == [1]
+    expect confirm_batch(ann, releasing) fails e and e.code == stale_preview
+    expect megabytes_by_status(desk)[1] == 0 and step_counts(desk, [a]) == [1]
   })
 }
 
 test "one action's preview doesn't confirm another that would end differently" {
   play(() => {
     ann = joined("ann")
-    keeping = preview_of(ann, [listed(signed_in("admin"), "/p/a")], :keep)
-    expect send_batch(ann, Batch { ..keeping, action: :release }) fails e
+    keeping = previewed_batch(ann, [listed(signed_in("admin"), "/p/a")], :keep)
+    expect confirm_batch(ann, PreviewedBatch { ..keeping, action: :release }) fails e
       and e.code == stale_preview
   })
 }
@@ -202,9 +204,9 @@ test "someone who is no longer staff can't confirm what they previewed" {
     (admin, (clerk, clerk_id)) = (signed_in("admin"), invited("clerk", :staff))
     id = listed(admin, "/p/a", "clerk")
     reply(clerk, id, :release)
-    deleting = preview_of(clerk, [id], :delete)
+    deleting = previewed_batch(clerk, [id], :delete)
     admin.send(Server.people.set_role(clerk_id, :member))
-    expect send_batch(signed_in("clerk"), deleting) fails e and e.code == stale_preview
+    expect confirm_batch(signed_in("clerk"), deleting) fails e and e.code == stale_preview
   })
 }
 
@@ -215,7 +217,7 @@ test "taking back changes only what's allowed, costs one take-back, and mails no
     wait(1h)
 
     since = checkpoint()
-    send_batch(ann, preview_of(ann, ids, :take_back))
+    confirm_batch(ann, previewed_batch(ann, ids, :take_back))
     expect ids.map(id => status_of(desk, id)) == [:waiting, :released, :released]
     wait(30 * 24h)
     expect mails_to("ann", since) == 0
@@ -239,7 +241,9 @@ test "a stranger is told just what a folder that isn't listed would bring" {
 
     real = Verdict { version: seen_by(ann, id).value, outcome: each(Outcome.waiting, :deleted) }
     unlisted = Verdict { ..real, version: Version { ..real.version, id: "nothing" } }
-    told = [real, unlisted].map(it => cy.post_call(Batch { action, verdicts: [it] }.call()))
+    told = [real, unlisted].map(
+      it => cy.post_call(PreviewedBatch { action, verdicts: [it] }.confirmation())
+    )
     expect told[0].status() == 400 and told[0].body == told[1].body
     expect step_counts(desk, [id]) == [2]
   })
@@ -252,8 +256,10 @@ test "of batches that race for one folder, just one is saved, and all of it" {
       ids = ["/shared", "/a", "/b", "/c"].map(path => listed(desk, path))
       clients = [copy ann, copy ann, copy desk]
       actions = [Action.keep, :release, :ask(person("bo"))]
-      batches = List.filled_by(3, i => preview_of(clients[i], [ids[i + 1], ids[0]], actions[i]))
-      are_saved = tasks.map_index(3, i => clients[i].post_call(batches[i].call()).status() == 200)
+      batches =
+        List.filled_by(3, i => previewed_batch(clients[i], [ids[i + 1], ids[0]], actions[i]))
+      are_saved =
+        tasks.map_index(3, i => clients[i].post_call(batches[i].confirmation()).status() == 200)
       expect are_saved.count(it => it) == 1
       expect step_counts(desk, ids) == [2] + are_saved.map(it => if it { 2 } else { 1 })
     })
@@ -264,7 +270,7 @@ test "a batch is saved whole or not at all, even if the server crashes or its di
   play(() => {
     (desk, ann) = (signed_in("admin"), joined("ann"))
     ids = ["/a", "/b", "/c"].map(path => listed(desk, path))
-    keeping = preview_of(ann, ids, :keep).call()
+    keeping = previewed_batch(ann, ids, :keep).confirmation()
     same_call = ann.with_header("idempotency-key", "first-batch")
     _ = simulate(() => same_call.post_call(keeping))
     expect step_counts(desk, ids) is [1, 1, 1] | [2, 2, 2]

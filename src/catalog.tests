@@ -3,7 +3,7 @@ import test_tabs { css }
 import server/scenarios { becomes_true }
 import ./account { signed_in }
 import ./helpers/requests { listed, redirect }
-import ./helpers/screens { column }
+import ./helpers/screens { column_texts }
 import ./helpers/surveys { left_by_bo, sample_survey }
 import ./main { play }
 import ./people { set_account_disabled }
@@ -14,13 +14,14 @@ test "the table has every folder, largest first, with its status and trail" {
   play(() => {
     tab = sample_survey().desk.open_tab("/folders")
     expect tab.is_visible("7 folders, 127 GB in all")
-    expect column(tab, 1) == ["/fresh", "/passed", "/silent", "/lost", "/free", "/gone", "/kept"]
-    expect column(tab, 2) == ["64 GB", "32 GB", "16 GB", "8 GB", "4 GB", "2 GB", "1 GB"]
-    expect column(tab, 3)
+    expect column_texts(tab, 1)
+      == ["/fresh", "/passed", "/silent", "/lost", "/free", "/gone", "/kept"]
+    expect column_texts(tab, 2) == ["64 GB", "32 GB", "16 GB", "8 GB", "4 GB", "2 GB", "1 GB"]
+    expect column_texts(tab, 3)
       == ["Waiting", "Waiting", "Waiting", "Orphaned", "Released", "Released deleted", "Claimed"]
-    expect column(tab, 4)
+    expect column_texts(tab, 4)
       == ["ann", "ann then cy", "cy", "ann then bo back to ann", "bo", "ann", "ann then bo"]
-    expect column(tab, 5)[2] == "2 days ago"
+    expect column_texts(tab, 5)[2] == "2 days ago"
   })
 }
 
@@ -33,7 +34,7 @@ test "a row has twenty of a trail's names, and the search, download and screen h
 
     tab = desk.open_tab("/folders?search=lead-01")
     shown = if count == 20 { names } else { [names[0], "{count - 20} more"] + names[count - 19..] }
-    expect column(tab, 4) == [shown.join(" then ")]
+    expect column_texts(tab, 4) == [shown.join(" then ")]
     tab.click("Download")
     expect names.all(lead => tab.downloads()[0].text().contains(lead))
     tab.visit("/folders/{id}")
@@ -44,16 +45,16 @@ test "a row has twenty of a trail's names, and the search, download and screen h
 test "a filter, a search and an order narrow the rows and their total" {
   play(() => {
     tab = sample_survey().desk.open_tab("/folders?filter=status:released")
-    expect column(tab, 1) == ["/free", "/gone"] and tab.is_visible("2 folders, 6 GB in all")
+    expect column_texts(tab, 1) == ["/free", "/gone"] and tab.is_visible("2 folders, 6 GB in all")
     tab.click("Hide deleted")
-    expect column(tab, 1) == ["/free"] and tab.is_visible("1 folder, 4 GB in all")
+    expect column_texts(tab, 1) == ["/free"] and tab.is_visible("1 folder, 4 GB in all")
 
     tab.visit("/folders?search=BO@example&sort=path")
-    expect column(tab, 1) == ["/free", "/kept", "/lost"]
+    expect column_texts(tab, 1) == ["/free", "/kept", "/lost"]
     tab.visit("/folders?search=cy&sort=moved_at")
-    expect column(tab, 1) == ["/silent", "/passed"]
+    expect column_texts(tab, 1) == ["/silent", "/passed"]
     tab.visit("/folders?search=bo&sort=status")
-    expect column(tab, 3) == ["Claimed", "Released", "Orphaned"]
+    expect column_texts(tab, 3) == ["Claimed", "Released", "Orphaned"]
   })
 }
 
@@ -63,14 +64,15 @@ test "the total covers every page, and an empty list says so" {
     expect desk.open_tab("/folders").is_visible("No folders have been listed yet.")
     for number in 1..=27 { _ = listed(desk, "/run-{number}", "ann", "{number} GB") }
     tab = desk.open_tab("/folders?page=2")
-    expect column(tab, 1) == ["/run-2", "/run-1"] and tab.is_visible("27 folders, 378 GB in all")
+    expect column_texts(tab, 1) == ["/run-2", "/run-1"]
+      and tab.is_visible("27 folders, 378 GB in all")
   })
 }
 
 test "a member's own table has just the trails that they've been on" {
   play(() => {
     sample = sample_survey()
-    expect column(sample.bo.open_tab("/trails"), 1).sorted() == ["/free", "/kept", "/lost"]
+    expect column_texts(sample.bo.open_tab("/trails"), 1).sorted() == ["/free", "/kept", "/lost"]
     expect sample.bo.send(Server.catalog.search(Query {})) fails e and e.kind is :forbidden
   })
 }
@@ -112,14 +114,14 @@ test "a filter finds the claimed folders whose keeper is disabled, for as long a
     _ = left_by_bo(desk)
     tab = desk.open_tab("/folders")
     tab.click("Keeper is disabled")
-    expect column(tab, 1) == ["/p/b"] and tab.is_visible("1 folder, 2 TB in all")
+    expect column_texts(tab, 1) == ["/p/b"] and tab.is_visible("1 folder, 2 TB in all")
     tab.click("Download")
     expect csv.rows(tab.downloads()[0].text(), ',').map(cells => cells[0]) == ["path", "/p/b"]
 
     set_account_disabled(desk, "ann", true)
-    expect becomes_true(5s, () => column(tab, 1) == ["/p/c", "/p/b"])
+    expect becomes_true(5s, () => column_texts(tab, 1) == ["/p/c", "/p/b"])
     tab.visit("/folders?filter=keeper:disabled&search=ann")
-    expect column(tab, 1) == ["/p/c"]
+    expect column_texts(tab, 1) == ["/p/c"]
     set_account_disabled(desk, "ann", false)
     expect becomes_true(5s, () => tab.is_visible("0 folders, 0 MB in all"))
   })

@@ -8,7 +8,9 @@ import ./answers
 import ./desk
 import ./folders
 import ./helpers/mail { last_mail_to, mails_to }
-import ./helpers/requests { correct, delete, listed, reply, seen_by, status_of, take_back }
+import ./helpers/requests {
+  correct, listed, record_as_deleted, reply, seen_by, status_of, take_back,
+}
 import ./helpers/values { details, person }
 import ./listing
 import ./main { play }
@@ -31,7 +33,7 @@ test "a folder that was let go as 1 GB and corrected to 9 TB has to be let go ag
     survey = desk.send(Server.overview.get())
     expect (survey.totals.waiting.megabytes, survey.totals.released.megabytes) == (9_000_000, 0)
     expect survey.to_delete.count == 0
-    expect delete(desk, id) fails e and e.message.contains("Only a released folder")
+    expect record_as_deleted(desk, id) fails e and e.message.contains("Only a released folder")
     wait(1m)
     expect mails_to("ann", since) == 1 and last_mail_to("ann", since).contains("/p/small (9 TB)")
 

@@ -4,7 +4,9 @@ import server/scenarios
 import ./account { joined, signed_in }
 import ./answers { Answer }
 import ./folders
-import ./helpers/requests { delete, listed, redirect, reply, seen_by, status_of, take_back }
+import ./helpers/requests {
+  listed, record_as_deleted, redirect, reply, seen_by, status_of, take_back,
+}
 import ./helpers/values { person }
 import ./main { play }
 import ./people { invited, set_account_disabled }
@@ -65,11 +67,11 @@ test "only a released folder is recorded as deleted, and nothing follows that" {
       reply(ann, other, answer)
     }
 
-    expect delete(desk, other) fails e and e.message.contains("Only a released folder")
+    expect record_as_deleted(desk, other) fails e and e.message.contains("Only a released folder")
 
     reply(ann, ocean, :release)
-    expect delete(ann, ocean) fails e and e.kind is :forbidden
-    delete(desk, ocean)
+    expect record_as_deleted(ann, ocean) fails e and e.kind is :forbidden
+    record_as_deleted(desk, ocean)
     expect status_of(desk, ocean) == :released
     expect take_back(ann, ocean) fails e and e.message == "This folder has been deleted."
     expect redirect(desk, ocean, "bo") fails e and e.message == "This folder has been deleted."

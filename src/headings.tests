@@ -3,7 +3,7 @@ import test_tabs { BrowserTab, css }
 import server/scenarios
 import ./account { joined, signed_in }
 import ./helpers/requests { correct, listed, reply }
-import ./helpers/screens { column, previewing }
+import ./helpers/screens { column_texts, open_import_preview }
 import ./helpers/values { details }
 import ./main { play }
 import ./sheet
@@ -20,8 +20,8 @@ test "a scan's misspelled and repeated headings are named, though there's nothin
     reply(joined("ann"), id, :release)
 
     text = "path,size,last-used,size,\n/p/a,1 TB,2026-12-01,9 TB,"
-    tab = previewing(desk, text, is_updating: true)
-    expect column(tab, 4) == ["Unchanged"] and tab.is_visible("There's nothing to confirm.")
+    tab = open_import_preview(desk, text, is_updating: true)
+    expect column_texts(tab, 4) == ["Unchanged"] and tab.is_visible("There's nothing to confirm.")
     expect warnings(tab) == [
       "“last-used” (column 3) isn't read, since that heading isn't known.",
       "“size” (column 4) isn't read, since an earlier column has that heading.",
@@ -37,10 +37,10 @@ test "a scan's misspelled and repeated headings are named, though there's nothin
 test "a column that isn't read doesn't stop a folder from being listed" {
   play(() => {
     text = "path,size,email,Owner\n/p/a,1 TB,ann@example.com,Ann"
-    tab = previewing(signed_in("admin"), text, is_updating: false)
+    tab = open_import_preview(signed_in("admin"), text, is_updating: false)
     expect warnings(tab) == ["“Owner” (column 4) isn't read, since that heading isn't known."]
     tab.click("List 1 folder and ask 1 person")
-    expect column(tab, 1) == ["/p/a"] and tab.is_visible("1 folder, 1 TB in all")
+    expect column_texts(tab, 1) == ["/p/a"] and tab.is_visible("1 folder, 1 TB in all")
   })
 }
 

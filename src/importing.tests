@@ -7,7 +7,7 @@ import ./access { viewer_named }
 import ./account { joined, signed_in }
 import ./folders
 import ./helpers/requests { listed }
-import ./helpers/screens { column }
+import ./helpers/screens { column_texts }
 import ./helpers/values { new_folder, person }
 import ./main { play }
 import ./overview
@@ -38,8 +38,8 @@ test "a pasted sheet is previewed, with its problems first, and its good lines a
     tab.click("Check it")
     expect tab.is_visible("3 folders to list, 1.23 TB in all")
     expect tab.is_visible("5 lines will be skipped.")
-    expect column(tab, 1) == ["8", "7", "5", "6", "9", "2", "3", "4"]
-    expect column(tab, 4) == [
+    expect column_texts(tab, 1) == ["8", "7", "5", "6", "9", "2", "3", "4"]
+    expect column_texts(tab, 4) == [
       "/old/runs is inside /old, which is already listed.",
       "This contains the folder on line 4.",
       "This folder is also on line 2.",
@@ -121,8 +121,8 @@ test "lines with ditto marks are skipped, and give no folder another's size or u
     tab.paste("Spreadsheet", sheet)
     tab.click("Check it")
     skipped = "This line ends inside a quoted cell. A cell can't have a line break."
-    expect column(tab, 1) == ["2", "3", "4", "5"]
-    expect column(tab, 4) == [skipped, skipped, "Ask ann@example.com", "Ask bo@example.com"]
+    expect column_texts(tab, 1) == ["2", "3", "4", "5"]
+    expect column_texts(tab, 4) == [skipped, skipped, "Ask ann@example.com", "Ask bo@example.com"]
 
     tab.click("List 2 folders and ask 2 people")
     expect questions_for("ann") == [`/q/c, 1074 MB: Runs, old`]

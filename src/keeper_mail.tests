@@ -6,8 +6,10 @@ import server/scenarios {
 import ./account { joined, signed_in }
 import ./desk
 import ./helpers/mail { last_mail_to, mails_to }
-import ./helpers/requests { listed, preview_of, redirect, reply, seen_by, send_batch, step_counts }
-import ./helpers/screens { act, preview }
+import ./helpers/requests {
+  confirm_batch, listed, previewed_batch, redirect, reply, seen_by, step_counts,
+}
+import ./helpers/screens { begin_batch, preview_texts }
 import ./helpers/values { new_folder, person }
 import ./main { play }
 import ./people { set_account_disabled }
@@ -19,7 +21,9 @@ with scenarios
 fn left_behind(desk: TestClient, count: Int) -> List<Text> {
   bo = joined("bo")
   ids = List.filled_by(count, n => listed(desk, "/p/{n}", "bo", "{n + 1} GB"))
-  bo.send(preview_of(bo, ids + [listed(desk, "/p/spared", "bo")], :keep).call("Thesis data"))
+  bo.send(
+    previewed_batch(bo, ids + [listed(desk, "/p/spared", "bo")], :keep).confirmation("Thesis data")
+  )
   set_account_disabled(desk, "bo", true)
   wait(1h)
   ids
@@ -93,11 +97,11 @@ test "an overruled keeper is mailed, or else staff are warned before they delete
     if count == 1 {
       redirect(desk, ids[0], "cy")
     } else {
-      send_batch(desk, preview_of(desk, ids, :ask(person("cy"))))
+      confirm_batch(desk, previewed_batch(desk, ids, :ask(person("cy"))))
     }
 
     wait(1h)
-    send_batch(cy, preview_of(cy, ids, :release))
+    confirm_batch(cy, previewed_batch(cy, ids, :release))
     set_peer("smtp", later, optional: true)
     wait(1h)
     kill()
@@ -117,7 +121,7 @@ test "an overruled keeper is mailed, or else staff are warned before they delete
 
     tab.visit("/folders?search=/p/0")
     tab.click("Choose all 1")
-    act(tab, "Record as deleted")
+    begin_batch(tab, "Record as deleted")
     expect tab.texts(css("dialog"))[0].contains(warning) == is_unmailed
     tab.click("Yes, record 1 folder")
     expect step_counts(desk, [ids[0]]) == [5]
@@ -131,15 +135,18 @@ test "a refusal shows in a preview that's already open, and doesn't put it out o
     ids = left_behind(desk, 2) + [listed(desk, "/p/other", "cy")]
     set_peer("smtp", :down)
     redirect(desk, ids[0], "cy")
-    send_batch(cy, preview_of(cy, ids, :release))
+    confirm_batch(cy, previewed_batch(cy, ids, :release))
     tab = desk.open_tab("/folders?filter=status:released")
     tab.click("Choose all 2")
-    act(tab, "Record as deleted")
+    begin_batch(tab, "Record as deleted")
     tab.type("Note", "Gone")
-    expect preview(tab)[1..] == ["/p/other 1 TB", "/p/0 1 GB"]
+    expect preview_texts(tab)[1..] == ["/p/other 1 TB", "/p/0 1 GB"]
 
     set_peer("smtp", :status(552))
-    expect becomes_true(15m, () => preview(tab)[1..] == ["/p/0 {warning} 1 GB", "/p/other 1 TB"])
+    expect becomes_true(
+      15m,
+      () => preview_texts(tab)[1..] == ["/p/0 {warning} 1 GB", "/p/other 1 TB"],
+    )
     expect tab.screen().contains("said to keep 1 of these") and tab.value("Note") == "Gone"
     tab.click("Yes, record 2 folders")
     expect step_counts(desk, ids) == [5, 2, 3]

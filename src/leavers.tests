@@ -5,7 +5,9 @@ import server/scenarios { becomes_true }
 import ./account { joined, signed_in }
 import ./desk
 import ./folders
-import ./helpers/requests { listed, redirect, reply, seen_by, sizes, status_of, take_back }
+import ./helpers/requests {
+  listed, megabytes_by_status, redirect, reply, seen_by, status_of, take_back,
+}
 import ./helpers/values { person }
 import ./main { play }
 import ./people { invited, set_account_disabled }
@@ -21,9 +23,9 @@ test "staff can ask someone else about a claimed folder only while its keeper is
     expect redirect(desk, a, "cy") fails e and e.message.contains("bo is keeping this folder")
 
     set_account_disabled(desk, "bo", true)
-    expect sizes(desk) == [6_000_000, 0, 0, 0]
+    expect megabytes_by_status(desk) == [6_000_000, 0, 0, 0]
     redirect(desk, a, "cy")
-    expect sizes(desk) == [1_000_000, 0, 5_000_000, 0]
+    expect megabytes_by_status(desk) == [1_000_000, 0, 5_000_000, 0]
 
     set_account_disabled(desk, "bo", false)
     expect redirect(desk, b, "cy") fails e and e.message.contains("bo is keeping this folder")

@@ -5,8 +5,10 @@ import server/scenarios { TestClient, becomes_true, checkpoint, kill, start, wai
 import ./account { joined, signed_in }
 import ./folders
 import ./helpers/mail { last_mail_to, mails_to }
-import ./helpers/requests { correct, listed, redirect, reply, seen_by, sizes, status_of, take_back }
-import ./helpers/screens { act, chosen, name, preview }
+import ./helpers/requests {
+  correct, listed, megabytes_by_status, redirect, reply, seen_by, status_of, take_back,
+}
+import ./helpers/screens { begin_batch, choice_summary, name_and_preview, preview_texts }
 import ./helpers/values { details, person }
 import ./importing
 import ./listing
@@ -41,18 +43,19 @@ test "a choice of all that match doesn't gain a later folder, and is saved once"
     expect becomes_true(15s, () => tab.is_visible("Choose all 3"))
     wait(1s)
 
-    act(tab, "It can go")
-    expect preview(tab) == ["Will be released: 2 folders, 3 TB", "/ocean/b 2 TB", "/ocean/a 1 TB"]
+    begin_batch(tab, "It can go")
+    expect preview_texts(tab)
+      == ["Will be released: 2 folders, 3 TB", "/ocean/b 2 TB", "/ocean/a 1 TB"]
     expect tab.screen().contains("may then delete all 3 TB of it, for good.")
     tab.type("Note", "Published")
     tab.set_network(each(:ok, :lost_reply(1), :repeat(5s)))
     tab.double_click("Yes, release 2 folders")
     wait(45s)
-    expect tab.count(css("dialog")) == 0 and chosen(tab) == ""
+    expect tab.count(css("dialog")) == 0 and choice_summary(tab) == ""
 
     kill()
     start([])
-    expect sizes(desk) == [0, 3_000_000, 12_000_000, 0]
+    expect megabytes_by_status(desk) == [0, 3_000_000, 12_000_000, 0]
     for id in ids {
       expect ann.send(Server.folders.one(id)).steps.map(it => it.note) == ["", "Published"]
     }
@@ -69,9 +72,9 @@ test "a referral's preview warns of what it would orphan, and only the rest is m
     (tab, since) = (ann.open_tab("/questions"), checkpoint())
     tab.click("Choose /p/a")
     tab.click("Choose /p/b")
-    act(tab, "Ask someone else")
-    name(tab, "bo")
-    expect preview(tab) == [
+    begin_batch(tab, "Ask someone else")
+    name_and_preview(tab, "bo")
+    expect preview_texts(tab) == [
       "Will be orphaned: 1 folder, 2 TB",
       "/p/b 2 TB",
       "Will be passed on to bo: 1 folder, 1 TB",
@@ -80,7 +83,7 @@ test "a referral's preview warns of what it would orphan, and only the rest is m
 
     expect tab.has_text(css("dialog .warning"), "will be marked as orphaned")
     tab.click("Yes, refer 2 folders")
-    expect sizes(desk) == [0, 0, 1_000_000, 2_000_000]
+    expect megabytes_by_status(desk) == [0, 0, 1_000_000, 2_000_000]
     wait(1m)
     letter = last_mail_to("bo", since)
     expect mails_to("bo", since) == 1 and letter.contains("/p/a") and not letter.contains("/p/b")
@@ -93,7 +96,7 @@ test "each change since the preview saves nothing, and is marked in a new one" {
     (a, b) = (listed(desk, "/p/a", size: "1 GB"), listed(desk, "/p/b", size: "1 GB"))
     tab = ann.open_tab("/questions")
     tab.click("Choose all 2")
-    act(tab, "It can go")
+    begin_batch(tab, "It can go")
     tab.type("Note", "Published")
     correct(desk, b, details("9 TB"))
     wait(5s)
@@ -102,15 +105,17 @@ test "each change since the preview saves nothing, and is marked in a new one" {
     tab.click("Yes, release 2 folders")
     tab.fire_event(css("dialog form"), "submit")
     wait(2s)
-    expect sizes(desk)[1] == 0 and tab.has_text(css("dialog [role=alert]"), "Nothing was saved")
-    expect preview(tab) == ["Will be released: 2 folders, 9 TB", "/p/b Changed 9 TB", "/p/a 1 GB"]
+    expect megabytes_by_status(desk)[1] == 0
+      and tab.has_text(css("dialog [role=alert]"), "Nothing was saved")
+    expect preview_texts(tab)
+      == ["Will be released: 2 folders, 9 TB", "/p/b Changed 9 TB", "/p/a 1 GB"]
 
     redirect(desk, b, "cy")
     wait(5s)
     tab.click("Yes, release 2 folders")
     wait(2s)
-    expect sizes(desk)[1] == 0
-    expect preview(tab) == [
+    expect megabytes_by_status(desk)[1] == 0
+    expect preview_texts(tab) == [
       "Will be released: 1 folder, 1 GB",
       "/p/a 1 GB",
       "Left out: 1 folder, 9 TB",
@@ -129,11 +134,11 @@ test "a folder that's taken off the list under a preview is marked, and left out
     id = listed(desk, "/p/a")
     tab = joined("ann").open_tab("/questions")
     tab.click("Choose /p/a")
-    act(tab, "Keep it")
+    begin_batch(tab, "Keep it")
     desk.send(Server.listing.remove(seen_by(desk, id)))
     wait(5s)
     tab.click("Yes, keep 1 folder")
-    expect preview(tab) == [
+    expect preview_texts(tab) == [
       "Left out: 1 folder, 1 TB",
       "/p/a Changed That folder isn't on the list, or you haven't been asked about it. 1 TB",
     ]
@@ -147,13 +152,13 @@ test "a new preview marks a folder that was left out and is now allowed" {
     reply(ann, a, :keep)
     tab = ann.open_tab("/trails")
     tab.click("Choose all 2")
-    act(tab, "Take back my answer")
+    begin_batch(tab, "Take back my answer")
     take_back(ann, a)
     reply(ann, b, :keep)
     wait(5s)
     tab.click("Yes, take back 1 folder")
     expect status_of(desk, b) == :claimed
-    expect preview(tab)[..2] == ["Will wait on you: 1 folder, 1 TB", "/p/b Changed 1 TB"]
+    expect preview_texts(tab)[..2] == ["Will wait on you: 1 folder, 1 TB", "/p/b Changed 1 TB"]
   })
 }
 
@@ -164,10 +169,10 @@ test "a question that leaves the list leaves the choice, and doesn't come back t
     tab = ann.open_tab("/questions")
     tab.click("Choose all 2")
     reply(ann, a, :keep)
-    expect becomes_true(15s, () => chosen(tab) == "1 folder chosen, 2 GB")
+    expect becomes_true(15s, () => choice_summary(tab) == "1 folder chosen, 2 GB")
     take_back(ann, a)
     expect becomes_true(15s, () => tab.is_visible("Choose /p/a"))
-    expect chosen(tab) == "1 folder chosen, 2 GB"
+    expect choice_summary(tab) == "1 folder chosen, 2 GB"
   })
 }
 
@@ -207,7 +212,7 @@ test "the search reads just paths and descriptions, and all that match are chose
     tab.click("Choose all {count / 2}")
     tab.type("Search", "run-3")
     tab.click("Choose /run-3")
-    expect chosen(tab)
+    expect choice_summary(tab)
       == if count == 4 { "3 folders chosen, 9 GB" } else { "31 folders chosen, 933 GB" }
   })
 }
@@ -219,9 +224,9 @@ test "a batch can be made by keyboard alone" {
     tab = joined("ann").open_tab("/questions")
     tab.press_in("Choose /run-5", "space")
     for key in ["enter", "tab", "enter"] { tab.press(key) }
-    expect preview(tab) == ["Will be yours to keep: 1 folder, 5 GB", "/run-5 5 GB"]
+    expect preview_texts(tab) == ["Will be yours to keep: 1 folder, 5 GB", "/run-5 5 GB"]
     for key in ["tab", "tab", "tab", "enter"] { tab.press(key) }
-    expect sizes(desk)[0] == 5_000 and tab.is_focused(css("#chosen"))
+    expect megabytes_by_status(desk)[0] == 5_000 and tab.is_focused(css("#chosen"))
   })
 }
 
@@ -233,15 +238,15 @@ test "5,001 folders are refused with the limit, and 5,000 are saved" {
     _ = listed(desk, "/largest", size: "9 TB")
     tab = joined("ann").open_tab("/questions")
     tab.click("Choose all 5,001")
-    act(tab, "Keep it")
+    begin_batch(tab, "Keep it")
     expect tab.screen().contains("A batch can have up to 5,000 folders, and you've chosen 5,001.")
     tab.click("Choose /largest")
-    act(tab, "Keep it")
-    expect preview(tab)[0] == "Will be yours to keep: 5,000 folders, 12.5 PB"
+    begin_batch(tab, "Keep it")
+    expect preview_texts(tab)[0] == "Will be yours to keep: 5,000 folders, 12.5 PB"
     tab.scroll_by(css("dialog ul"), 0.0, 1_000_000.0)
-    expect preview(tab).last() == "/run-1 1 GB"
+    expect preview_texts(tab).last() == "/run-1 1 GB"
     tab.click("Yes, keep 5,000 folders")
-    expect sizes(desk) == [12_502_500_000, 0, 9_000_000, 0]
+    expect megabytes_by_status(desk) == [12_502_500_000, 0, 9_000_000, 0]
   })
 }
 

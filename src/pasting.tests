@@ -3,7 +3,7 @@ import server/scenarios
 import ./account { joined, signed_in }
 import ./folders
 import ./helpers/requests { listed, reply }
-import ./helpers/screens { act, chosen, preview }
+import ./helpers/screens { begin_batch, choice_summary, preview_texts }
 import ./main { play }
 import ./pasting
 
@@ -22,8 +22,8 @@ test "staff paste what they've deleted, and a folder that was left out stays unt
     expect tab.texts(css("dialog li")) == ["/q", "/nowhere"]
     tab.click("Done")
 
-    act(tab, "Record as deleted")
-    expect preview(tab) == [
+    begin_batch(tab, "Record as deleted")
+    expect preview_texts(tab) == [
       "Will be recorded as deleted: 1 folder, 1 TB",
       "/p/a 1 TB",
       "Left out: 1 folder, 1 TB",
@@ -48,7 +48,7 @@ test "pasted paths are added to what's ticked" {
     tab.click("Paste paths")
     tab.paste("Paths", "/b\n/c\n")
     tab.click("Choose them")
-    expect chosen(tab) == "3 folders chosen, 3 TB" and tab.count(css("dialog")) == 0
+    expect choice_summary(tab) == "3 folders chosen, 3 TB" and tab.count(css("dialog")) == 0
   })
 }
 

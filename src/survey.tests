@@ -10,8 +10,8 @@ import ./batch
 import ./catalog
 import ./folders
 import ./helpers/requests {
-  checked_by, correct, delete, listed, preview_of, redirect, reply, seen_by, send_batch,
-  step_counts, take_back,
+  confirm_batch, correct, listed, previewed_batch, previewed_scan, record_as_deleted, redirect,
+  reply, seen_by, step_counts, take_back,
 }
 import ./helpers/values { details, person }
 import ./importing
@@ -134,7 +134,7 @@ fn send_step(client: TestClient, id: Str, attempt: Try) {
     :refer(who) => reply(client, id, :refer(person(who.name)))
     :ask(who) => redirect(client, id, who.name)
     :take_back => take_back(client, id)
-    :delete => delete(client, id)
+    :delete => record_as_deleted(client, id)
   }
 }
 
@@ -146,7 +146,7 @@ fn Survey.batch(edit self, chosen: [Place], by: Who?, attempt: Try, meanwhile: (
   holder = before.values().first()?.trail.holder else return
   who: Who = by else if attempt is :ask(_) | :delete { :desk } else { holder }
   ids = chosen.filter_map(place => before.get(place)?.id)
-  previewed = preview_of(@client(who), ids, batch_action(attempt))
+  previewed = previewed_batch(@client(who), ids, batch_action(attempt))
 
   seen = before.values().filter(it => who is :desk | :clerk or it.trail.on_trail.has(who))
   expect previewed.verdicts.map(it => it.version.id).sorted() == seen.map(it => it.id).sorted()
@@ -160,7 +160,7 @@ fn Survey.batch(edit self, chosen: [Place], by: Who?, attempt: Try, meanwhile: (
 
   @interrupt(meanwhile)
   is_saved = not before.is_empty() and before.all((place, was) => @folders.get(place) == was)
-  expect (send_batch(@client(who), previewed) succeeds) == is_saved
+  expect (confirm_batch(@client(who), previewed) succeeds) == is_saved
   if not is_saved { return }
   for place, was in before { @folders[place] = was.after(attempt) }
 }
@@ -257,14 +257,14 @@ fn Survey.rescan(edit self, lines: [ScanLine], meanwhile: (Place, Try?)?) {
     )
   }
 
-  (checked, (effects, changed)) = (checked_by(@client(:desk), sheet), @scan(lines, sizes))
+  (checked, (effects, changed)) = (previewed_scan(@client(:desk), sheet), @scan(lines, sizes))
   expect checked.preview.lines.map(line => line.effect) == effects
 
   before = copy @folders
   @interrupt(meanwhile)
   is_saved = @scan(lines, sizes).1 == changed
     and changed.all((place, _) => @folders.get(place) == before.get(place))
-  expect (@client(:desk).send(checked.call()) succeeds) == is_saved
+  expect (@client(:desk).send(checked.confirmation()) succeeds) == is_saved
   if not is_saved { return }
   for place, now in changed { @folders[place] = Listed { ..now, id: @id_of(place) } }
 }

@@ -4,7 +4,7 @@ import server/scenarios { TestClient, wait }
 import ./account { joined, signed_in }
 import ./folders
 import ./helpers/requests { correct, listed, redirect, seen_by }
-import ./helpers/screens { act }
+import ./helpers/screens { begin_batch }
 import ./helpers/values { details, person }
 import ./listing
 import ./main { play }
@@ -71,7 +71,7 @@ fn begin_keeping(tab: BrowserTab, id: Str, place: Place) -> Str {
     }
     :batch_from_cards | :batch_from_list => {
       tab.click("Choose /p/a")
-      act(tab, "Keep it")
+      begin_batch(tab, "Keep it")
       return "Yes, keep 1 folder"
     }
   }

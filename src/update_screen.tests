@@ -2,8 +2,8 @@
 import test_tabs { BrowserTab, css }
 import server/scenarios { wait }
 import ./account { joined, signed_in }
-import ./helpers/requests { correct, listed, reply, sizes }
-import ./helpers/screens { column, previewing }
+import ./helpers/requests { correct, listed, megabytes_by_status, reply }
+import ./helpers/screens { column_texts, open_import_preview }
 import ./helpers/surveys { four_folders, new_scan, update_and_listing }
 import ./helpers/values { details }
 import ./main { play }
@@ -20,20 +20,20 @@ test "a scan's preview has the old and new values, and the overview follows" wit
   play(() => {
     desk = signed_in("admin")
     _ = four_folders(desk)
-    tab = previewing(desk, new_scan, is_updating: true)
+    tab = open_import_preview(desk, new_scan, is_updating: true)
     expect summary(tab) == [
       "0 to list, 2 to update, 1 unchanged, 0 skipped",
       "Updated folders: from 3 TB to 2 TB in all.",
       "Update 2 folders",
     ]
-    expect column(tab, 2) == ["/p/a", "/p/b", "/p/c"]
-    expect column(tab, 4)
+    expect column_texts(tab, 2) == ["/p/a", "/p/b", "/p/c"]
+    expect column_texts(tab, 4)
       == ["Update the size from 1 TB to 1.5 TB", "Update the size from 2 TB to 500 GB", "Unchanged"]
 
     tab.click("Update 2 folders")
     expect tab.is_visible("Updated 2 folders.") and tab.is_visible("4 folders, 14 TB in all")
-    expect sizes(desk) == [500_000, 0, 9_500_000, 4_000_000]
-    expect summary(previewing(desk, new_scan, is_updating: true))
+    expect megabytes_by_status(desk) == [500_000, 0, 9_500_000, 4_000_000]
+    expect summary(open_import_preview(desk, new_scan, is_updating: true))
       == ["0 to list, 0 to update, 3 unchanged, 0 skipped", "There's nothing to confirm."]
   })
 }
@@ -85,7 +85,7 @@ test "skipped lines come first, and then a warning of each release that's undone
       /free,1.000001 TB,,2021-06-30
       /none,1 TB
       """
-    tab = previewing(desk, sheet, is_updating: true)
+    tab = open_import_preview(desk, sheet, is_updating: true)
     expect summary(tab) == [
       "1 to list, 2 to update, 1 unchanged, 1 skipped",
       "New folders: 8 TB in all.",
@@ -95,8 +95,8 @@ test "skipped lines come first, and then a warning of each release that's undone
     expect tab.texts(css(".alert")) == [
       "1 folder will no longer be released. Whoever let one go with its old details will be asked again.",
     ]
-    expect column(tab, 1) == ["6", "5", "4", "3", "2"]
-    expect column(tab, 4) == [
+    expect column_texts(tab, 1) == ["6", "5", "4", "3", "2"]
+    expect column_texts(tab, 4) == [
       "This folder isn't listed yet, so it needs an email address.",
       "Update the size from 1 TB to 1.000001 TB and the last-used date from none to Jun 30, 2021, and ask ann@example.com again",
       "Update the last-used date from none to Dec 1, 2026",
@@ -106,7 +106,7 @@ test "skipped lines come first, and then a warning of each release that's undone
 
     tab.click("List 1 folder, update 2 and ask 2 people")
     expect tab.is_visible("Listed 1 folder and updated 2.")
-    expect sizes(desk) == [0, 0, 11_000_001, 0]
+    expect megabytes_by_status(desk) == [0, 0, 11_000_001, 0]
   })
 }
 
@@ -114,18 +114,18 @@ test "a correction after the preview stops the import, until it's checked again"
   play(() => {
     desk = signed_in("admin")
     id = listed(desk, "/p/a")
-    tab = previewing(desk, update_and_listing, is_updating: true)
+    tab = open_import_preview(desk, update_and_listing, is_updating: true)
     correct(invited("di", :staff).0, id, details("5 TB"))
     wait(15s)
 
     confirm = "List 1 folder, update 1 and ask 1 person"
     tab.click(confirm)
     expect tab.is_visible("The list of folders has changed since this was checked. Check it again.")
-    expect sizes(desk) == [0, 0, 5_000_000, 0]
+    expect megabytes_by_status(desk) == [0, 0, 5_000_000, 0]
 
     tab.click("Check it")
-    expect column(tab, 4) == ["Update the size from 5 TB to 2 TB", "Ask bo@example.com"]
+    expect column_texts(tab, 4) == ["Update the size from 5 TB to 2 TB", "Ask bo@example.com"]
     tab.click(confirm)
-    expect sizes(desk) == [0, 0, 2_001_000, 0]
+    expect megabytes_by_status(desk) == [0, 0, 2_001_000, 0]
   })
 }

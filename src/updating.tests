@@ -6,8 +6,8 @@ import ./answers
 import ./folders
 import ./helpers/mail { last_mail_to, mails_to }
 import ./helpers/requests {
-  Checked, checked_by, correct, delete, details_of, listed, redirect, reply, seen_by, sizes,
-  step_counts,
+  PreviewedScan, correct, details_of, listed, megabytes_by_status, previewed_scan,
+  record_as_deleted, redirect, reply, seen_by, step_counts,
 }
 import ./helpers/surveys { four_folders, new_scan, update_and_listing }
 import ./helpers/values { details, person }
@@ -18,7 +18,7 @@ import ./people { invited }
 
 with scenarios
 
-fn Checked.said(self) -> List<Text> { @preview.lines.map(describe) }
+fn PreviewedScan.said(self) -> List<Text> { @preview.lines.map(describe) }
 
 fn describe(line: PreviewLine) -> Text {
   var said = line.problem else "{line.effect.name} {line.path}"
@@ -40,23 +40,23 @@ test "a scan updates the sizes, with no step and no mail, and then has nothing l
     ids = four_folders(desk)
     wait(1h)
 
-    (since, checked) = (checkpoint(), checked_by(desk, new_scan))
+    (since, checked) = (checkpoint(), previewed_scan(desk, new_scan))
     expect checked.said() == [
       "update /p/a: 1 TB on 2021-06-30 to 1.5 TB on 2021-06-30",
       "update /p/b: 2 TB to 500 GB",
       "unchanged /p/c",
     ]
-    expect sizes(desk) == [2_000_000, 0, 9_000_000, 4_000_000]
+    expect megabytes_by_status(desk) == [2_000_000, 0, 9_000_000, 4_000_000]
 
-    desk.send(checked.call())
+    desk.send(checked.confirmation())
     kill()
     start([])
     wait(1h)
-    expect sizes(desk) == [500_000, 0, 9_500_000, 4_000_000]
+    expect megabytes_by_status(desk) == [500_000, 0, 9_500_000, 4_000_000]
     expect details_of(desk, ids[0]) == details("1.5 TB", last_used: "2021-06-30")
     expect step_counts(desk, ids) == [1, 2, 2, 1]
     expect ["ann", "bo", "cy", "admin"].all(name => mails_to(name, since) == 0)
-    expect checked_by(desk, new_scan).said()
+    expect previewed_scan(desk, new_scan).said()
       == ["unchanged /p/a", "unchanged /p/b", "unchanged /p/c"]
   })
 }
@@ -69,10 +69,10 @@ test "without the box, a sheet needs addresses, and listed folders are skipped" 
       and e.message.contains("no “email”")
 
     text = new_scan.replace("size", "size,email").replace("B", "B,ann@example.com")
-    checked = Checked { text, preview: desk.send(Server.importing.preview(text)) }
+    checked = PreviewedScan { text, preview: desk.send(Server.importing.preview(text)) }
     expect checked.said() == ["a", "b", "c"].map(name => "/p/{name} is already listed.")
-    desk.send(checked.call())
-    expect sizes(desk) == [2_000_000, 0, 9_000_000, 4_000_000]
+    desk.send(checked.confirmation())
+    expect megabytes_by_status(desk) == [2_000_000, 0, 9_000_000, 4_000_000]
   })
 }
 
@@ -89,7 +89,7 @@ test "one sheet lists and updates, and an update ignores its line's address and 
       /p/a/sub,1 GB,bo@example.com,,
       /p/a,3 TB,ann@example.com,,
       """
-    checked = checked_by(desk, text)
+    checked = previewed_scan(desk, text)
     expect checked.said() == [
       "update /p/a: 1 TB to 1 TB on 2026-12-01",
       "list /p/new, asks bo@example.com",
@@ -98,8 +98,8 @@ test "one sheet lists and updates, and an update ignores its line's address and 
       "This folder is also on line 2.",
     ]
 
-    desk.send(checked.call())
-    expect sizes(desk) == [0, 0, 9_000_000, 0]
+    desk.send(checked.confirmation())
+    expect megabytes_by_status(desk) == [0, 0, 9_000_000, 0]
     expect details_of(desk, id) == details("1 TB", "Tides", "2026-12-01")
     expect desk.send(Server.folders.one(id)).standing == :waiting(person("ann"))
     expect joined("cy").send(Server.folders.one(id)) fails e and e.kind is :not_found
@@ -112,14 +112,14 @@ test "a line with a bad size or date is skipped, and a later line for its folder
     (desk, ann) = (signed_in("admin"), joined("ann"))
     ids = ["/p/a", "/p/b"].map(path => listed(desk, path))
     for id in ids { reply(ann, id, :keep) }
-    checked = checked_by(desk, "path,size,last_used\n/p/a,12,\n/p/b,2 TB,yesterday\n/p/a,0,")
+    checked = previewed_scan(desk, "path,size,last_used\n/p/a,12,\n/p/b,2 TB,yesterday\n/p/a,0,")
     expect checked.said() == [
       "Write the size with its unit, as in 820 GB or 1.5T. The most is 100 PB.",
       "Write the date as in 2021-06-30.",
       "update /p/a: 1 TB to 0 MB",
     ]
 
-    desk.send(checked.call())
+    desk.send(checked.confirmation())
     claimed = desk.send(Server.overview.get()).totals.claimed
     expect (claimed.megabytes, claimed.folders) == (1_000_000, 2)
   })
@@ -130,7 +130,7 @@ test "an unchanged line counts for its folder, and an update may name whoever im
     desk = signed_in("admin")
     for path in ["/p/a", "/p/b"] { _ = listed(desk, path) }
     text = "path,size,email\n/p/a,1000 GB,\n/p//a,2 TB,\n/p/b,2 TB,admin@example.com"
-    expect checked_by(desk, text).said()
+    expect previewed_scan(desk, text).said()
       == ["unchanged /p/a", "This folder is also on line 2.", "update /p/b: 1 TB to 2 TB"]
   })
 }
@@ -140,12 +140,12 @@ test "an update of a released folder asks whoever let it go again, and a deleted
     (desk, ann) = (signed_in("admin"), joined("ann"))
     ids = ["/grown", "/used", "/same", "/gone"].map(path => listed(desk, path, "ann", "1 GB"))
     for id in ids { reply(ann, id, :release) }
-    delete(desk, ids[3])
+    record_as_deleted(desk, ids[3])
     wait(1h)
 
     text =
       "path,size,last_used\n/grown,9 TB\n/used,1 GB,2027-02-01\n/same,1 GB\n/gone,0\n/gone,1 GB"
-    (since, checked) = (checkpoint(), checked_by(desk, text))
+    (since, checked) = (checkpoint(), previewed_scan(desk, text))
     expect checked.said() == [
       "ask_again /grown: 1 GB to 9 TB, asks ann@example.com",
       "ask_again /used: 1 GB to 1 GB on 2027-02-01, asks ann@example.com",
@@ -154,9 +154,10 @@ test "an update of a released folder asks whoever let it go again, and a deleted
       "unchanged /gone",
     ]
 
-    desk.send(checked.call())
-    expect sizes(desk) == [0, 2_000, 9_001_000, 0] and step_counts(desk, ids) == [3, 3, 2, 3]
-    expect delete(desk, ids[0]) fails e and e.message.contains("Only a released folder")
+    desk.send(checked.confirmation())
+    expect megabytes_by_status(desk) == [0, 2_000, 9_001_000, 0]
+      and step_counts(desk, ids) == [3, 3, 2, 3]
+    expect record_as_deleted(desk, ids[0]) fails e and e.message.contains("Only a released folder")
     wait(1m)
     expect mails_to("ann", since) == 1 and last_mail_to("ann", since).contains("/grown (9 TB)")
   })
@@ -168,7 +169,7 @@ test "nothing is saved if a folder to be updated has changed, or a new one has l
   play(() => {
     (desk, di) = (signed_in("admin"), invited("di", :staff).0)
     id = listed(desk, "/p/a")
-    checked = checked_by(desk, update_and_listing)
+    checked = previewed_scan(desk, update_and_listing)
     match each(Meanwhile.all) {
       :resized => correct(di, id, details("5 TB"))
       :matched => correct(di, id, details("2 TB"))
@@ -183,9 +184,9 @@ test "nothing is saved if a folder to be updated has changed, or a new one has l
       :crowded => _ = listed(di, "/p/new/runs")
     }
 
-    before = sizes(desk)
-    expect desk.send(checked.call()) fails e and e.message.ends_with("Check it again.")
-    expect sizes(desk) == before
+    before = megabytes_by_status(desk)
+    expect desk.send(checked.confirmation()) fails e and e.message.ends_with("Check it again.")
+    expect megabytes_by_status(desk) == before
   })
 }
 
@@ -193,14 +194,14 @@ test "an unchanged line stops an import only if it would now change its folder" 
   play(() => {
     desk = signed_in("admin")
     (same, _) = (listed(desk, "/p/same"), listed(desk, "/p/a"))
-    checked = checked_by(desk, "path,size\n/p/same,1 TB\n/p/a,2 TB")
+    checked = previewed_scan(desk, "path,size\n/p/same,1 TB\n/p/a,2 TB")
     correct(desk, same, details("5 TB"))
-    expect desk.send(checked.call()) fails e and e.message.ends_with("Check it again.")
+    expect desk.send(checked.confirmation()) fails e and e.message.ends_with("Check it again.")
 
     correct(desk, same, details("1 TB"))
     reply(joined("ann"), same, :release)
-    desk.send(checked.call())
-    expect sizes(desk) == [0, 1_000_000, 2_000_000, 0]
+    desk.send(checked.confirmation())
+    expect megabytes_by_status(desk) == [0, 1_000_000, 2_000_000, 0]
   })
 }
 
@@ -208,16 +209,16 @@ test "a preview can't confirm other updates, or be confirmed twice, or by a memb
   play(() => {
     (desk, ann) = (signed_in("admin"), joined("ann"))
     _ = listed(desk, "/p/a")
-    checked = checked_by(desk, update_and_listing)
-    other = Checked { ..checked, text: checked.text.replace("2 TB", "3 TB") }
-    expect desk.send(other.call()) fails e and e.message.ends_with("Check it again.")
-    expect checked_by(ann, checked.text) fails e and e.kind is :forbidden
-    expect ann.send(checked.call()) fails e and e.kind is :forbidden
-    expect sizes(desk) == [0, 0, 1_000_000, 0]
+    checked = previewed_scan(desk, update_and_listing)
+    other = PreviewedScan { ..checked, text: checked.text.replace("2 TB", "3 TB") }
+    expect desk.send(other.confirmation()) fails e and e.message.ends_with("Check it again.")
+    expect previewed_scan(ann, checked.text) fails e and e.kind is :forbidden
+    expect ann.send(checked.confirmation()) fails e and e.kind is :forbidden
+    expect megabytes_by_status(desk) == [0, 0, 1_000_000, 0]
 
-    desk.send(checked.call())
-    expect desk.send(checked.call()) fails e and e.message.ends_with("Check it again.")
-    expect sizes(desk) == [0, 0, 2_001_000, 0]
+    desk.send(checked.confirmation())
+    expect desk.send(checked.confirmation()) fails e and e.message.ends_with("Check it again.")
+    expect megabytes_by_status(desk) == [0, 0, 2_001_000, 0]
   })
 }
 
@@ -227,14 +228,14 @@ test "of two imports and a release that race for one folder, just one is saved" 
     id = listed(desk, "/p/a")
     clients = [copy desk, copy di, copy ann]
     sent = [
-      checked_by(desk, update_and_listing).call(),
-      checked_by(di, "path,size\n/p/a,4 TB").call(),
+      previewed_scan(desk, update_and_listing).confirmation(),
+      previewed_scan(di, "path,size\n/p/a,4 TB").confirmation(),
       Server.answers.give(seen_by(ann, id), :release, ""),
     ]
 
     are_saved = simulate(only: [], () => tasks.map_index(3, i => clients[i].send(sent[i]) succeeds))
     expect are_saved.count(it => it) == 1
-    expect sizes(desk) == match are_saved.find(true) {
+    expect megabytes_by_status(desk) == match are_saved.find(true) {
       some(0) => [0, 0, 2_001_000, 0]
       some(1) => [0, 0, 4_000_000, 0]
       else => [0, 1_000_000, 0, 0]
@@ -246,13 +247,13 @@ test "an import is saved whole or not at all, even if the server crashes or its 
   play(() => {
     desk = signed_in("admin")
     _ = listed(desk, "/p/a")
-    importing = checked_by(desk, update_and_listing).call()
+    importing = previewed_scan(desk, update_and_listing).confirmation()
     same_call = desk.with_header("idempotency-key", "first-scan")
     _ = simulate(() => same_call.post_call(importing))
-    expect sizes(desk)[2] is 1_000_000 | 2_001_000
+    expect megabytes_by_status(desk)[2] is 1_000_000 | 2_001_000
     same_call.send(importing)
     kill()
     start([])
-    expect sizes(desk)[2] == 2_001_000
+    expect megabytes_by_status(desk)[2] == 2_001_000
   })
 }

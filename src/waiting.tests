@@ -3,7 +3,7 @@ import server/scenarios { checkpoint, set_peer, wait }
 import ./account { joined, signed_in }
 import ./helpers/mail { mails_to }
 import ./helpers/requests { listed, reply, take_back }
-import ./helpers/screens { column }
+import ./helpers/screens { column_texts }
 import ./helpers/surveys { sample_survey }
 import ./helpers/values { person }
 import ./main { play }
@@ -16,9 +16,9 @@ test "staff see who is being asked, longest wait first, and can open just their 
     wait(2h)
     tab = sample.desk.open_tab("/waiting")
     expect tab.is_visible("Waiting on 2 people")
-    expect column(tab, 1) == ["cy cy@example.com", "ann ann@example.com"]
-    expect column(tab, 2) == ["2", "1"] and column(tab, 3) == ["48 GB", "64 GB"]
-    expect column(tab, 4) == ["2 days ago", "2 hours ago"]
+    expect column_texts(tab, 1) == ["cy cy@example.com", "ann ann@example.com"]
+    expect column_texts(tab, 2) == ["2", "1"] and column_texts(tab, 3) == ["48 GB", "64 GB"]
+    expect column_texts(tab, 4) == ["2 days ago", "2 hours ago"]
 
     tab.click("ann")
     expect tab.texts(css("tbody .path")) == ["/fresh"]
@@ -34,7 +34,7 @@ test "staff can remind someone once a day, and only if they have a question" {
     _ = listed(desk, "/ocean", "ann")
     wait(25h)
     tab = desk.open_tab("/waiting")
-    expect column(tab, 5) == ["1 day ago"]
+    expect column_texts(tab, 5) == ["1 day ago"]
     tab.click("Remind ann@example.com")
     wait(1m)
     tab.click("Remind ann@example.com")
@@ -52,7 +52,7 @@ test "a mail that the relay refuses is shown, and the folder goes on waiting" {
     set_peer("smtp", :status(550))
     _ = listed(desk, "/ocean", "ann")
     wait(5m)
-    expect column(desk.open_tab("/waiting"), 5) == ["Couldn't be sent"]
+    expect column_texts(desk.open_tab("/waiting"), 5) == ["Couldn't be sent"]
   })
 }
 

@@ -32,7 +32,7 @@ pub fn step_counts(reader: TestClient, ids: [Text]) -> List<Int> {
 }
 
 // The megabytes that are claimed, released, waiting and orphaned.
-pub fn sizes(desk: TestClient) -> List<Int> {
+pub fn megabytes_by_status(desk: TestClient) -> List<Int> {
   totals = desk.send(Server.overview.get()).totals
   [totals.claimed, totals.released, totals.waiting, totals.orphaned].map(it => it.megabytes)
 }
@@ -56,7 +56,7 @@ pub fn redirect(staff: TestClient, id: Str, lead: Str) {
   staff.send(Server.desk.ask(seen_by(staff, id), person(lead), ""))
 }
 
-pub fn delete(staff: TestClient, id: Str) {
+pub fn record_as_deleted(staff: TestClient, id: Str) {
   staff.send(Server.desk.record_deletion(seen_by(staff, id), ""))
 }
 
@@ -66,26 +66,28 @@ pub fn correct(staff: TestClient, id: Str, corrected: Details) {
 
 // ## Batches and imports
 
-pub data Batch { action: Action, verdicts: List<Verdict> }
+pub data PreviewedBatch { action: Action, verdicts: List<Verdict> }
 
-pub fn preview_of(client: TestClient, ids: List<Text>, action: Action) -> Batch {
-  Batch { action, verdicts: client.send(Server.batch.preview(ids, action)) }
+pub fn previewed_batch(client: TestClient, ids: List<Text>, action: Action) -> PreviewedBatch {
+  PreviewedBatch { action, verdicts: client.send(Server.batch.preview(ids, action)) }
 }
 
-pub fn Batch.call(self, note: Note = "") -> ExportCall<()> {
+pub fn PreviewedBatch.confirmation(self, note: Note = "") -> ExportCall<()> {
   Server.batch.confirm(Seen.of(@verdicts), @action, note)
 }
 
-pub fn send_batch(client: TestClient, previewed: Batch) { client.send(previewed.call()) }
-
-pub data Checked { text: Text, preview: Preview }
-
-// Previews a sheet with the box ticked.
-pub fn checked_by(staff: TestClient, text: Str) -> Checked {
-  Checked { text, preview: staff.send(Server.importing.preview(text, true)) }
+pub fn confirm_batch(client: TestClient, previewed: PreviewedBatch) {
+  client.send(previewed.confirmation())
 }
 
-pub fn Checked.call(self) -> ExportCall<()> {
+pub data PreviewedScan { text: Text, preview: Preview }
+
+// Previews a sheet with the box ticked.
+pub fn previewed_scan(staff: TestClient, text: Str) -> PreviewedScan {
+  PreviewedScan { text, preview: staff.send(Server.importing.preview(text, true)) }
+}
+
+pub fn PreviewedScan.confirmation(self) -> ExportCall<()> {
   ready = @preview.lines.filter(line => line.effect is :list).map(line => line.number)
   Server.importing.run(@text, Seen.of(ready), @preview.updates)
 }

@@ -2,11 +2,12 @@
 import server/scenarios { TestClient, wait }
 import ../account { joined, signed_in }
 import ../people { set_account_disabled }
-import ./requests { correct, delete, listed, reply, take_back }
+import ./requests { correct, record_as_deleted, listed, reply, take_back }
 import ./values { details, person }
 
 pub data Sample { desk: TestClient, ann: TestClient, bo: TestClient }
 
+// For the tests of totals and tables. No two sets of its folders have the same size.
 // | Folder   | Size   | Trail         | Status               |
 // | /kept    | 1 GB   | ann, bo       | claimed              |
 // | /gone    | 2 GB   | ann           | released and deleted |
@@ -26,7 +27,7 @@ pub fn sample_survey() -> Sample {
 
   gone = listed(desk, "/gone", "ann", "2 GB")
   reply(ann, gone, :release)
-  delete(desk, gone)
+  record_as_deleted(desk, gone)
   reply(bo, listed(desk, "/free", "bo", "4 GB"), :release)
 
   lost = listed(desk, "/lost", "ann", "8 GB")
@@ -38,7 +39,13 @@ pub fn sample_survey() -> Sample {
   Sample { desk, ann, bo }
 }
 
-// The folders of the ticket's fourth case. Bo's account is disabled.
+// Bo's account is disabled. Returns the ids in this order.
+// | Folder | Size  | Status         |
+// | /p/a   | 1 TB  | waiting on bo  |
+// | /p/b   | 2 TB  | claimed by bo  |
+// | /p/c   | 4 TB  | claimed by ann |
+// | /p/d   | 8 TB  | waiting on cy  |
+// | /p/e   | 16 TB | orphaned       |
 pub fn left_by_bo(desk: TestClient) -> List<Text> {
   (ann, bo) = (joined("ann"), joined("bo"))
   ids: List<Text> = [
@@ -65,11 +72,16 @@ pub fn released_by_ann(desk: TestClient, ann: TestClient) -> List<Text> {
     reply(ann, ids[1], :release)
   }
 
-  delete(desk, ids[2])
+  record_as_deleted(desk, ids[2])
   ids
 }
 
-// The folders of the ticket's first case.
+// Only /p/a has a last-used date, which is 2021-06-30. Returns the ids in this order.
+// | Folder | Size | Status         |
+// | /p/a   | 1 TB | waiting on ann |
+// | /p/b   | 2 TB | claimed by bo  |
+// | /p/c   | 4 TB | orphaned       |
+// | /p/d   | 8 TB | waiting on cy  |
 pub fn four_folders(desk: TestClient) -> List<Text> {
   ids: List<Text> = [
     listed(desk, "/p/a", "ann", "1 TB"),
@@ -85,6 +97,8 @@ pub fn four_folders(desk: TestClient) -> List<Text> {
   ids
 }
 
+// Of those four, this grows /p/a, shrinks /p/b, leaves /p/c as it is and doesn't have /p/d.
 pub const new_scan = "path,size\n/p/a/,1.5 TB\n/p/b,500 GB\n/p/c,4000 GB"
 
+// For a survey that has /p/a.
 pub const update_and_listing = "path,size,email\n/p/a,2 TB,\n/p/new,1 GB,bo@example.com"
