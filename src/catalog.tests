@@ -1,9 +1,9 @@
 import csv
 import test_tabs { css }
 import server/scenarios { becomes_true }
-import ./account { signed_in }
-import ./helpers/requests { listed, redirect }
-import ./helpers/screens { column_texts }
+import ./account { joined, signed_in }
+import ./helpers/requests { listed, redirect, reply }
+import ./helpers/screens { choice_summary, column_texts }
 import ./helpers/surveys { left_by_bo, sample_survey }
 import ./main { play }
 import ./people { set_account_disabled }
@@ -124,5 +124,27 @@ test "a filter finds the claimed folders whose keeper is disabled, for as long a
     expect column_texts(tab, 1) == ["/p/c"]
     set_account_disabled(desk, "ann", false)
     expect becomes_true(5s, () => tab.is_visible("0 folders, 0 MB in all"))
+  })
+}
+
+test "the table, the download and the choice agree on disabled keepers, by any order or status" {
+  play(() => {
+    (desk, bo) = (signed_in("admin"), joined("bo"))
+    reply(bo, listed(desk, "/p/a", "bo", "1 TB"), :keep)
+    reply(bo, listed(desk, "/p/b", "bo", "2 TB"), :keep)
+    reply(bo, listed(desk, "/p/d", "bo", "8 TB"), :release)
+    reply(joined("cy"), listed(desk, "/p/c", "cy", "4 TB"), :keep)
+    set_account_disabled(desk, "bo", true)
+
+    tab = desk.open_tab("/folders?sort=path")
+    tab.click("Keeper is disabled")
+    expect column_texts(tab, 1) == ["/p/a", "/p/b"]
+    tab.click("Download")
+    expect csv.rows(tab.downloads()[0].text(), ',')[1..].map(cells => cells[0]) == ["/p/a", "/p/b"]
+    tab.click("Choose all 2")
+    expect choice_summary(tab) == "2 folders chosen, 3 TB"
+
+    tab.visit("/folders?sort=path&filter=keeper:disabled,status:released")
+    expect tab.is_visible("0 folders, 0 MB in all")
   })
 }

@@ -44,6 +44,19 @@ test "a column that isn't read doesn't stop a folder from being listed" {
   })
 }
 
+test "headings below an empty line are named as they were typed, and the first path is read" {
+  play(() => {
+    text = "\npath;size;Owner;email;owner;PATH\n/p/a;1 TB;x;ann@example.com;y;/p/b"
+    tab = open_import_preview(signed_in("admin"), text, is_updating: false)
+    expect tab.texts(css("tbody tr > *")) == ["3", "/p/a", "1 TB", "Ask ann@example.com"]
+    expect warnings(tab) == [
+      "“Owner” (column 3) isn't read, since that heading isn't known.",
+      "“owner” (column 5) isn't read, since that heading isn't known.",
+      "“PATH” (column 6) isn't read, since an earlier column has that heading.",
+    ]
+  })
+}
+
 table Drawn    | heading: Str  | cell: Str {
   path         | "path"        | "/p/a"
   size         | "size"        | "1 TB"

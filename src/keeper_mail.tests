@@ -153,6 +153,62 @@ test "a refusal shows in a preview that's already open, and doesn't put it out o
   })
 }
 
+test "a folder names each keeper who couldn't be mailed, and only a deletion's preview warns"
+    with test_tabs {
+  play(() => {
+    (desk, bo, cy, di) = (signed_in("admin"), joined("bo"), joined("cy"), joined("di"))
+    (a, b) = (listed(desk, "/p/a", "bo", "1 TB"), listed(desk, "/p/b", "bo", "2 TB"))
+    for id in [copy a, copy b] { reply(bo, id, :keep) }
+    reply(di, listed(desk, "/p/c", "di", "4 TB"), :release)
+    wait(1h)
+
+    set_peer("smtp", :status(550))
+    set_account_disabled(desk, "bo", true)
+    confirm_batch(desk, previewed_batch(desk, [a, b], :ask(person("cy"))))
+    reply(cy, a, :keep)
+    set_account_disabled(desk, "cy", true)
+    redirect(desk, a, "di")
+    reply(di, a, :release)
+    wait(1h)
+
+    both = "{warning} cy (cy@example.com) couldn't be mailed"
+    tab = desk.open_tab("/folders/{a}")
+    expect tab.texts(css("main .alert")).map(it => it.cut_text(" on ").0).join(" ") == both
+
+    tab.visit("/folders")
+    tab.click("Choose all 3")
+    begin_batch(tab, "Record as deleted")
+    expect tab.screen().contains("said to keep 1 of these")
+    expect preview_texts(tab) == [
+      "Will be recorded as deleted: 2 folders, 5 TB",
+      "/p/a {both} 1 TB",
+      "/p/c 4 TB",
+      "Left out: 1 folder, 2 TB",
+      "/p/b Only a released folder can be recorded as deleted. 2 TB",
+    ]
+  })
+}
+
+test "a deletion can't be confirmed before its warnings have come" with test_tabs {
+  play(() => {
+    (desk, cy) = (signed_in("admin"), joined("cy"))
+    id = left_behind(desk, 1)[0]
+    set_peer("smtp", :status(550))
+    redirect(desk, id, "cy")
+    reply(cy, id, :release)
+    wait(1h)
+
+    tab = desk.open_tab("/folders")
+    tab.click("Choose /p/0")
+    tab.set_network(:late_request(5s), only: "/_calls/unmailed/keepers")
+    begin_batch(tab, "Record as deleted")
+    expect becomes_true(15s, () => tab.is_visible("Yes, record 1 folder"))
+    expect preview_texts(tab)[1..] == ["/p/0 {warning} 1 GB"]
+    tab.set_network(:ok)
+    wait(10s)  // A refresh may still be on its way.
+  })
+}
+
 test "a mail that an older build queued is traced to the folders that it names" {
   var db = State.empty()
   for id, path in Map.of(["/p/a (old)", "/p/a"], path => ("id of {path}", path)) {

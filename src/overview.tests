@@ -60,3 +60,20 @@ test "the overview shows the five largest orphans, and counts them all" {
     expect tab.is_visible("See all: 6 folders, 21 GB")
   })
 }
+
+test "the five largest are ready to delete, and the five latest answers are news, but no listing" {
+  play(() => {
+    (desk, ann) = (signed_in("admin"), joined("ann"))
+    ids = List.filled_by(6, i => listed(desk, "/p/{i + 1}", "ann", "{i + 1} GB"))
+    for number in [3, 6, 1, 5, 2, 4] {
+      reply(ann, ids[number - 1], :release)
+      wait(1m)
+    }
+
+    _ = listed(desk, "/p/new")
+    tab = desk.open_tab("/")
+    expect tab.texts(css("#to-delete .path")) == ["/p/6", "/p/5", "/p/4", "/p/3", "/p/2"]
+    expect tab.is_visible("See all: 6 folders, 21 GB")
+    expect tab.texts(css("#news .path")) == ["/p/4", "/p/2", "/p/5", "/p/1", "/p/6"]
+  })
+}

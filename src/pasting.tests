@@ -2,7 +2,7 @@ import test_tabs { css }
 import server/scenarios
 import ./account { joined, signed_in }
 import ./folders
-import ./helpers/requests { listed, reply }
+import ./helpers/requests { listed, record_as_deleted, reply }
 import ./helpers/screens { begin_batch, choice_summary, preview_texts }
 import ./main { play }
 import ./pasting
@@ -49,6 +49,28 @@ test "pasted paths are added to what's ticked" {
     tab.paste("Paths", "/b\n/c\n")
     tab.click("Choose them")
     expect choice_summary(tab) == "3 folders chosen, 3 TB" and tab.count(css("dialog")) == 0
+  })
+}
+
+test "a deleted folder that's hidden can still be pasted, and is left out of a deletion" {
+  play(() => {
+    desk = signed_in("admin")
+    id = listed(desk, "/p/a")
+    reply(joined("ann"), id, :release)
+    record_as_deleted(desk, id)
+    tab = desk.open_tab("/folders")
+    tab.click("Hide deleted")
+    expect tab.count(css("tbody .path")) == 0
+
+    tab.click("Paste paths")
+    tab.paste("Paths", "/p/a")
+    tab.click("Choose them")
+    expect choice_summary(tab) == "1 folder chosen, 1 TB"
+    begin_batch(tab, "Record as deleted")
+    expect preview_texts(tab)
+      == ["Left out: 1 folder, 1 TB", "/p/a This folder has been deleted. 1 TB"]
+    expect tab.is_visible("Every folder is left out, so there's nothing to confirm.")
+    expect tab.count(css("dialog .primary")) == 0
   })
 }
 

@@ -110,6 +110,33 @@ test "skipped lines come first, and then a warning of each release that's undone
   })
 }
 
+test "a sheet that lists and updates says which earlier line each repeat is on" with test_tabs {
+  play(() => {
+    desk = signed_in("admin")
+    _ = listed(desk, "/p/a")
+    sheet = """
+      path,size,email
+      /p/a/x,1 TB,bo@example.com
+      /p/a/y,1 TB,
+      /q,2 TB,bo@example.com
+      /q,3 TB,bo@example.com
+      /p/a,4 TB,
+      /p/a,5 TB,
+      """
+    tab = open_import_preview(desk, sheet, is_updating: true)
+    expect summary(tab)[0] == "1 to list, 1 to update, 0 unchanged, 4 skipped"
+    expect column_texts(tab, 1) == ["2", "3", "5", "7", "6", "4"]
+    expect column_texts(tab, 4) == [
+      "/p/a/x is inside /p/a, which is already listed.",
+      "This folder isn't listed yet, so it needs an email address.",
+      "This folder is also on line 4.",
+      "This folder is also on line 6.",
+      "Update the size from 1 TB to 4 TB",
+      "Ask bo@example.com",
+    ]
+  })
+}
+
 test "a correction after the preview stops the import, until it's checked again" with test_tabs {
   play(() => {
     desk = signed_in("admin")
