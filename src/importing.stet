@@ -35,8 +35,8 @@ pub data Change { before: Figures, after: Figures }
 pub PreviewLine is fields.Fields
 pub Change is fields.Fields
 
-// `updates` is the fingerprint of the updates, or none if listed folders aren't being updated.
-pub data Preview { lines: List<PreviewLine>, updates: Text?, unread: List<UnreadColumn> }
+// `fingerprint` stands for its updates.
+pub data Preview { lines: List<PreviewLine>, fingerprint: Text, unread: List<UnreadColumn> }
 
 type Outcome =
   | ready(NewFolder)
@@ -54,7 +54,7 @@ export query preview(staff: Staff, db: State, text: Text, is_updating: Bool = fa
   lines = plan(db, access.viewer_for(db, User.of_staff(staff)), text, is_updating)
   Preview {
     lines: lines.map(show),
-    updates: if is_updating { updating.fingerprint(updates_in(lines)) } else { none },
+    fingerprint: updating.fingerprint(updates_in(lines)),
     unread: sheet.unread_columns(text, is_updating),
   }
 }
@@ -88,22 +88,23 @@ fn show(line: Planned) -> PreviewLine {
 
 const out_of_date = "The list of folders has changed since this was checked. Check it again."
 
-// `ready` has the numbers of the lines that the preview said would be listed, and `updates` is the
-// preview's too.
+// `ready` has the numbers of the lines that the preview said would be listed. `is_updating` and
+// `fingerprint` are the preview's too.
 export mutation run(
   _: Staff,
   edit db: State,
   edit tx: Tx,
   text: Text,
   ready: Seen<List<Int>>,
-  updates: Text? = none,
+  is_updating: Bool = false,
+  fingerprint: Text = "",
 ) {
-  spec current = plan(old db, access.author(old db, old tx), text, is_updating: updates is not none)
+  spec current = plan(old db, access.author(old db, old tx), text, is_updating)
 
   // It's saved only if the sheet would still list the same lines, and make the same updates.
   claim if succeeds {
     ready.value == numbers_to_list(current)
-      and (updates is none or updates == updating.fingerprint(updates_in(current)))
+      and fingerprint == updating.fingerprint(updates_in(current))
   }
 
   // Then it does what each line of its preview says, and no other folder changes.
@@ -119,19 +120,17 @@ export mutation run(
   }
 
   // Without the box, no listed folder changes at all.
-  claim if succeeds and updates is none {
+  claim if succeeds and not is_updating {
     every id: Text {
       (old db).folder(id) is none or db.folder(id) == (old db).folder(id)
     }
   }
 
-  lines = plan(db, access.author(db, tx), text, is_updating: updates is not none)
+  lines = plan(db, access.author(db, tx), text, is_updating)
   ready.check_unchanged(numbers_to_list(lines), out_of_date)
 
   planned = updates_in(lines)
-  if updates is some(seen) {
-    Seen.of(seen).check_unchanged(updating.fingerprint(planned), out_of_date)
-  }
+  Seen.of(fingerprint).check_unchanged(updating.fingerprint(planned), out_of_date)
 
   updating.save_all(edit db, edit tx, planned)
   list_all(edit db, edit tx, lines)

@@ -48,8 +48,10 @@ fn Update.new_details(self) -> Details {
 }
 
 // The page sends this back in place of the updates, which wouldn't fit in a request beside the
-// largest sheet.
-pub fn fingerprint(updates: List<Update>) -> Text { codec.hex(sha256.sha256(json.encode(updates))) }
+// largest sheet. It's empty if there are none.
+pub fn fingerprint(updates: List<Update>) -> Text {
+  if updates.is_empty() { "" } else { codec.hex(sha256.sha256(json.encode(updates))) }
+}
 
 pub fn save_all(edit db: State, edit tx: Tx, updates: [Update]) {
   proved require updates.all_distinct(update => update.seen.id)

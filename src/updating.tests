@@ -1,4 +1,5 @@
 // An import that updates the folders that are already listed.
+import calls { Seen }
 import tasks
 import server/scenarios { checkpoint, kill, start, wait }
 import ./account { joined, signed_in }
@@ -69,9 +70,9 @@ test "without the box, a sheet needs addresses, and listed folders are skipped" 
       and e.message.contains("no “email”")
 
     text = new_scan.replace("size", "size,email").replace("B", "B,ann@example.com")
-    checked = PreviewedScan { text, preview: desk.send(Server.importing.preview(text)) }
-    expect checked.said() == ["a", "b", "c"].map(name => "/p/{name} is already listed.")
-    desk.send(checked.confirmation())
+    expect desk.send(Server.importing.preview(text)).lines.map(describe)
+      == ["a", "b", "c"].map(name => "/p/{name} is already listed.")
+    desk.send(Server.importing.run(text, Seen.of([])))
     expect megabytes_by_status(desk) == [2_000_000, 0, 9_000_000, 4_000_000]
   })
 }
@@ -219,6 +220,18 @@ test "a preview can't confirm other updates, or be confirmed twice, or by a memb
     desk.send(checked.confirmation())
     expect desk.send(checked.confirmation()) fails e and e.message.ends_with("Check it again.")
     expect megabytes_by_status(desk) == [0, 0, 2_001_000, 0]
+  })
+}
+
+test "a preview's updates are confirmed only with both the box and their fingerprint" {
+  play(() => {
+    desk = signed_in("admin")
+    _ = listed(desk, "/p/a")
+    checked = previewed_scan(desk, update_and_listing)
+    (is_updating, fingerprint) = each((true, Text("")), (false, copy checked.preview.fingerprint))
+    importing = Server.importing.run(checked.text, Seen.of([3]), is_updating, fingerprint)
+    expect desk.send(importing) fails e and e.message.ends_with("Check it again.")
+    expect megabytes_by_status(desk) == [0, 0, 1_000_000, 0]
   })
 }
 

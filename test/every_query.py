@@ -65,7 +65,7 @@ with Survey() as survey:
         assert "less than a day ago" in str(refusal), refusal
 
     act(bo, batch, "release", LONGEST_NOTE)
-    call("importing/run", text=scan(2), ready=[], updates=call("importing/preview", text=scan(2), is_updating=True)["updates"])
+    call("importing/run", text=scan(2), ready=[], is_updating=True, fingerprint=call("importing/preview", text=scan(2), is_updating=True)["fingerprint"])
     act(bo, batch, "keep", LONGEST_NOTE)
     [keeper] = [member for member in call("people/list") if member["name"] == "bo"]
     call("people/set_disabled", id=keeper["id"], is_disabled=True)

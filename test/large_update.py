@@ -40,7 +40,7 @@ def update_quickly():
     assert "up to 5,000 folders" in refusal("importing/preview", text=scan("3 GB", LINES + 1), is_updating=True)
     preview = in_two_seconds("importing/preview", text=scan("3 GB"), is_updating=True)
     assert [line["effect"] for line in preview["lines"]] == ["update"] * LINES
-    in_two_seconds("importing/run", text=scan("3 GB"), ready=[], updates=preview["updates"])
+    in_two_seconds("importing/run", text=scan("3 GB"), ready=[], is_updating=True, fingerprint=preview["fingerprint"])
 
 
 def update_widest():
@@ -60,7 +60,7 @@ def update_widest():
     assert " 413 " in refusal("importing/preview", text=text + "n" * 200, is_updating=True)
     preview = call("importing/preview", text=text, is_updating=True)
     assert [line["effect"] for line in preview["lines"]] == ["ask_again"] * LINES
-    call("importing/run", text=text, ready=[], updates=preview["updates"])
+    call("importing/run", text=text, ready=[], is_updating=True, fingerprint=preview["fingerprint"])
 
 
 def check_member_is_refused():
@@ -69,7 +69,7 @@ def check_member_is_refused():
     before, preview = totals(), call("importing/preview", text=scan("9 GB"), is_updating=True)
     sign_in("ann")
     assert " 403 " in refusal("importing/preview", text=scan("9 GB"), is_updating=True)
-    assert " 403 " in refusal("importing/run", text=scan("9 GB"), ready=[], updates=preview["updates"])
+    assert " 403 " in refusal("importing/run", text=scan("9 GB"), ready=[], is_updating=True, fingerprint=preview["fingerprint"])
     sign_in("admin")
     assert totals() == before
 

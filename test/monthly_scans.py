@@ -11,7 +11,7 @@ NAMES = ["ann", "bo", "cy", "di"]
 def scan(gigabytes):
     for part in parts(range(20_000)):
         text = "\n".join(["path,size", *(f"{path(n)},{gigabytes} GB" for n in part)])
-        call("importing/run", text=text, ready=[], updates=call("importing/preview", text=text, is_updating=True)["updates"])
+        call("importing/run", text=text, ready=[], is_updating=True, fingerprint=call("importing/preview", text=text, is_updating=True)["fingerprint"])
 
 
 def check_screens():

@@ -5,7 +5,7 @@ import uploads
 import extra/data_table
 import widgets/toasts
 import ../../share/space
-import ../../src/importing { Change, PreviewLine }
+import ../../src/importing { Change, Preview, PreviewLine }
 import ../../src/sheet { UnreadColumn }
 import ./layout { Shell }
 import ./parts { PathText }
@@ -17,27 +17,21 @@ const example = """
   /scratch/maize,820 GB,b.chen@example.edu
   """
 
-// A sheet, and what the server said of its lines.
-data Checked { text: Text, lines: List<PreviewLine>, updates: Text?, unread: List<UnreadColumn> }
-
-fn Checked.is_updating(self) -> Bool { @updates is not none }
+// What was sent to be checked, and what the server said of it.
+data Checked { text: Text, is_updating: Bool, preview: Preview }
 
 view ImportScreen() at "/import" in Shell {
   var text = ""
   var is_updating = false
   var checked: Checked? = none
 
-  live is_checked = @checked?.text == @text and @checked?.is_updating() == @is_updating
+  live is_checked = @checked?.text == @text and @checked?.is_updating == @is_updating
 
   fn check() {
-    sent = copy @text
-    preview = await Server.importing.preview(sent, @is_updating)
-    @checked = Checked {
-      text: sent,
-      lines: preview.lines,
-      updates: preview.updates,
-      unread: preview.unread,
-    }
+    // The form can be changed while the server is answering.
+    (sent, was_ticked) = (copy @text, @is_updating)
+    preview = await Server.importing.preview(sent, was_ticked)
+    @checked = Checked { text: sent, is_updating: was_ticked, preview }
   }
 
   action load(files: List<File>) {
@@ -94,35 +88,33 @@ view ImportScreen() at "/import" in Shell {
       </div>
     </form>
   </uploads.DropZone>
-  if @checked is some(checked) and @is_checked { <Preview checked={checked}/> }
+  if @checked is some(checked) and @is_checked { <CheckedSheet checked={checked}/> }
 }
 
-view Preview(checked: Checked) {
-  live ready = checked.lines.filter(line => line.effect is :list)
-  live changes = checked.lines.filter_map(line => line.change)
+view CheckedSheet(checked: Checked) {
+  live lines = checked.preview.lines
+  live ready = @lines.filter(line => line.effect is :list)
+  live changes = @lines.filter_map(line => line.change)
   live folders = folder_count(@ready.size)
   live new_size = space.rounded(@ready.sum(line => line.megabytes else 0))
-  live asked = Set.of(checked.lines.filter_map(line => line.email)).size
+  live asked = Set.of(@lines.filter_map(line => line.email)).size
   live decision = calls.deciding_on(@ready.map(line => line.number))
-  live skipped = checked.lines.count(line => line.effect is :skip)
-  live unchanged = checked.lines.count(line => line.effect is :unchanged)
-  live outcome: Text = if checked.is_updating() { "effect" } else { "problem" }
+  live skipped = @lines.count(line => line.effect is :skip)
+  live unchanged = @lines.count(line => line.effect is :unchanged)
+  live outcome: Text = if checked.is_updating { "effect" } else { "problem" }
   live columns = [
     data_table.column("number", "Line", width: 96),
     data_table.column("path", "Folder", cell_class: "wrap"),
     data_table.column("megabytes", "Size"),
     data_table.column(@outcome, "What will happen", cell_class: "wrap"),
   ]
-  live table = data_table.table(
-    checked.lines,
-    line => "{line.number}",
-    @columns,
-    default_sort: "{@outcome},number",
-  )
+  live table =
+    data_table.table(@lines, line => "{line.number}", @columns, default_sort: "{@outcome},number")
 
   fn run() {
     done = report(@ready.size, @changes.size)
-    await Server.importing.run(checked.text, @decision.seen, checked.updates)
+    Checked { text, is_updating, preview } = checked
+    await Server.importing.run(text, @decision.seen, is_updating, preview.fingerprint)
     toasts.show(done, kind: :success)
     router.push("/folders?sort=-moved_at")
   }
@@ -130,7 +122,7 @@ view Preview(checked: Checked) {
   <section>
     <header>
       <hgroup>
-        if checked.is_updating() {
+        if checked.is_updating {
           <h2>
             "{@ready.size.with_commas()} to list, {@changes.size.with_commas()} to update, {@unchanged.with_commas()} unchanged, {@skipped.with_commas()} skipped"
           </h2>
@@ -150,8 +142,9 @@ view Preview(checked: Checked) {
         </button>
       }
     </header>
-    if not checked.unread.is_empty() { <UnreadColumns columns={checked.unread}/> }
-    undone = checked.lines.count(line => line.effect is :ask_again)
+    unread = checked.preview.unread
+    if not unread.is_empty() { <UnreadColumns columns={unread}/> }
+    undone = @lines.count(line => line.effect is :ask_again)
     if undone > 0 {
       <p class="alert warning" role="status">
         "{folder_count(undone)} will no longer be released. Whoever let one go with its old details will be asked again."

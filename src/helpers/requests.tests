@@ -89,5 +89,5 @@ pub fn previewed_scan(staff: TestClient, text: Str) -> PreviewedScan {
 
 pub fn PreviewedScan.confirmation(self) -> ExportCall<()> {
   ready = @preview.lines.filter(line => line.effect is :list).map(line => line.number)
-  Server.importing.run(@text, Seen.of(ready), @preview.updates)
+  Server.importing.run(@text, Seen.of(ready), is_updating: true, @preview.fingerprint)
 }
