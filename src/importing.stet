@@ -9,7 +9,7 @@ import ./access { Viewer }
 import ./folder { Folder }
 import ./listing
 import ./listing { NewFolder }
-import ./sheet { Line, Scan, UnreadColumn }
+import ./sheet { Scan, UnreadColumn }
 import ./state { Overlap, State }
 import ./updating
 import ./updating { Figures, Update }
@@ -45,18 +45,15 @@ type Outcome =
   | refused(reason: Text)
 
 data Planned { number: Int, path: Text, outcome: Outcome }
+data Plan { lines: List<Planned>, unread: List<UnreadColumn> }
 
 export query preview(staff: Staff, db: State, text: Text, is_updating: Bool = false) -> Preview {
   // The claims on `run` are about this plan.
   spec current = plan(db, access.viewer_for(db, User.of_staff(staff)), text, is_updating)
-  claim if succeeds { result.lines == current.map(show) }
+  claim if succeeds { result.lines == current.lines.map(show) }
 
-  lines = plan(db, access.viewer_for(db, User.of_staff(staff)), text, is_updating)
-  Preview {
-    lines: lines.map(show),
-    fingerprint: updating.fingerprint(updates_in(lines)),
-    unread: sheet.unread_columns(text, is_updating),
-  }
+  Plan { lines, unread } = plan(db, access.viewer_for(db, User.of_staff(staff)), text, is_updating)
+  Preview { lines: lines.map(show), fingerprint: updating.fingerprint(updates_in(lines)), unread }
 }
 
 fn show(line: Planned) -> PreviewLine {
@@ -99,7 +96,7 @@ export mutation run(
   is_updating: Bool = false,
   fingerprint: Text = "",
 ) {
-  spec current = plan(old db, access.author(old db, old tx), text, is_updating)
+  spec current = plan(old db, access.author(old db, old tx), text, is_updating).lines
 
   // It's saved only if the sheet would still list the same lines, and make the same updates.
   claim if succeeds {
@@ -126,7 +123,7 @@ export mutation run(
     }
   }
 
-  lines = plan(db, access.author(db, tx), text, is_updating)
+  lines = plan(db, access.author(db, tx), text, is_updating).lines
   ready.check_unchanged(numbers_to_list(lines), out_of_date)
 
   planned = updates_in(lines)
@@ -224,20 +221,22 @@ fn updates_in(lines: [Planned]) -> List<Update> {
   lines.filter_map(line => if line.outcome is :update(update, _) { update } else { none })
 }
 
-fn plan(db: State, viewer: Viewer, text: Str, is_updating: Bool = false) -> List<Planned> {
+fn plan(db: State, viewer: Viewer, text: Str, is_updating: Bool = false) -> Plan {
   claim if succeeds {
-    (every update in updates_in(result) { is_updating and update.is_about(db) })
-      and updates_in(result).all_distinct(update => update.seen.id)
+    (every update in updates_in(result.lines) { is_updating and update.is_about(db) })
+      and updates_in(result.lines).all_distinct(update => update.seen.id)
   }
 
   claim if succeeds {
-    every line in result { line.outcome.names_releaser(db) }
+    every line in result.lines { line.outcome.names_releaser(db) }
   }
+
+  read = sheet.read(text, is_updating, path => db.folder_at(path.spelling) is not none)
 
   // The lines that are ready make a list of their own, with their numbers as ids. `counted` has the
   // line that counts for each listed folder, by the folder's id.
   var lines = List<Planned>(), earlier = State.empty(), counted = Map<Text, Int>()
-  for line in sheet.read(text, is_updating) {
+  for line in read.lines {
     invariant every update in updates_in(lines) {
       is_updating and update.is_about(db) and counted.has(update.seen.id)
     }
@@ -245,16 +244,19 @@ fn plan(db: State, viewer: Viewer, text: Str, is_updating: Bool = false) -> List
     invariant every done in lines { done.outcome.names_releaser(db) }
     invariant updates_in(lines).all_distinct(update => update.seen.id)
 
-    outcome: Outcome = if line.scan is some(scan) and db.folder_at(scan.path.spelling) is some(id) {
-      if counted.get(id) is some(number) {
-        :refused(describe(:same("{number}")))
-      } else {
-        judged = judge_update(db, viewer, id, scan)
-        if judged is not :refused(_) { counted[id] = line.number }
-        judged
+    outcome: Outcome = match line.content {
+      :refused(reason) => :refused(reason)
+      :new_folder(new) => judge_listing(db, viewer, earlier, new)
+      :scan(scan) => {
+        id = db.folder_at(scan.path.spelling) else panic("only a listed folder's line is a scan")
+        if counted.get(id) is some(number) {
+          :refused(describe(:same("{number}")))
+        } else {
+          judged = judge_update(db, viewer, id, scan)
+          if judged is not :refused(_) { counted[id] = line.number }
+          judged
+        }
       }
-    } else {
-      judge_listing(db, viewer, earlier, line)
     }
 
     if outcome is :ready(new) {
@@ -265,7 +267,7 @@ fn plan(db: State, viewer: Viewer, text: Str, is_updating: Bool = false) -> List
     lines.push(Planned { number: line.number, path: line.path, outcome })
   }
 
-  lines
+  Plan { lines, unread: read.unread }
 }
 
 spec fn Outcome.names_releaser(self, db: State) -> Bool {
@@ -290,19 +292,11 @@ fn judge_update(db: State, viewer: Viewer, id: Str, scan: Scan) -> Outcome {
 
 // Also refuses a line whose space is already counted, on the list or by an earlier line, and one
 // that names the viewer.
-fn judge_listing(db: State, viewer: Viewer, earlier: State, line: Line) -> Outcome {
-  match line.outcome {
-    :refused(reason) => :refused(reason)
-    :ready(new) => if listing.clash(db, viewer, new.path) is some(reason) {
-      :refused(reason)
-    } else if earlier.overlap(new.path) is some(overlap) {
-      :refused(describe(overlap))
-    } else if not access.may_name(viewer, new.last_user) {
-      :refused(listing.self_naming_refusal)
-    } else {
-      :ready(new)
-    }
-  }
+fn judge_listing(db: State, viewer: Viewer, earlier: State, new: NewFolder) -> Outcome {
+  if listing.clash(db, viewer, new.path) is some(reason) { return :refused(reason) }
+  if earlier.overlap(new.path) is some(overlap) { return :refused(describe(overlap)) }
+  if not access.may_name(viewer, new.last_user) { return :refused(listing.self_naming_refusal) }
+  :ready(new)
 }
 
 fn describe(overlap: Overlap) -> Text {

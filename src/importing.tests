@@ -103,7 +103,7 @@ test "a line that names whoever imports it is skipped, and a colleague can impor
 
 test "a line that names whoever imports it leaves its path free for a later line" {
   text = "path,size,email\n/a,1G,desk@example.com\n/a,1G,ann@example.com"
-  lines = plan(State.empty(), viewer_named("desk", true), text)
+  lines = plan(State.empty(), viewer_named("desk", true), text).lines
   expect lines.map(line => line.outcome is :ready(_)) == [false, true]
 }
 
@@ -195,7 +195,7 @@ test "a line is skipped just when it shares space with a listed folder or a good
   var counted: List<Parts> = [on_list]
   db.add_folder("1", new_folder(path_of(on_list)).asked_by(person("desk"), Moment.epoch()))
   text = "path,size,email\n" + on_sheet.map(parts => "{path_of(parts)},1G,a@b.org\n").join("")
-  lines = plan(db, viewer_named("desk", true), text)
+  lines = plan(db, viewer_named("desk", true), text).lines
   expect lines.size == on_sheet.size
   for i, parts in on_sheet {
     has_room = not counted.any(other => share_space(parts, other))

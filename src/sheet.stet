@@ -24,60 +24,61 @@ const known_columns: List<Text> = ["path", "size", "email", "name", "last_used",
 // Cells that are pasted or typed have quotes that strict CSV doesn't allow, as in `3.5" disks`.
 const leniency = csv.Leniency { quotes: :allow_stray, trim_around_quotes: true }
 
-pub type Outcome = ready(NewFolder) | refused(reason: Text)
+pub data Sheet { lines: List<Line>, unread: List<UnreadColumn> }
 
-// What a scan of the disks found. It's all of a line that can update a listed folder.
+// `path` is as it was typed, to help someone find the line.
+pub data Line { number: Int, path: Text, content: Content }
+
+pub type Content = new_folder(NewFolder) | scan(Scan) | refused(reason: Text)
+
+// What a scan of the disks found of a listed folder. The rest of its line is ignored.
 pub data Scan { path: FolderPath, size: Space, last_used: time.Date? }
-
-// `path` is as it was typed, to help someone find the line. When updating, a line has a `scan` if
-// those cells are right, even if it's refused as a new folder for one of its others.
-pub data Line { number: Int, path: Text, outcome: Outcome, scan: Scan? = none }
 
 // A column that isn't read, since its heading is unknown or an earlier column's. The first is 1.
 pub data UnreadColumn { key number: Int, heading: Text, is_repeat: Bool }
 
-// A sheet's first line that isn't empty, and where it is among the lines.
-type Headings { index: Int, separator: csv.Separator, typed: List<Text> }
+// A sheet's first line that isn't empty, and where it is among the lines. `columns` has the name
+// that each typed heading stands for.
+type Headings { index: Int, separator: csv.Separator, typed: List<Text>, columns: List<Text> }
 
 type BadCell { reason: Text }
 type Unreadable = open_quote | malformed(csv.ErrorKind)
 
+// When updating, a line whose path is listed is read as a scan, and any other as a new folder.
 // Each line is read by itself, so a stray quote such as a ditto mark can't take in the next one.
 // Fails if the sheet can't be read at all. A line that's wrong is only refused by itself.
-pub fn read(text: Str, is_updating: Bool = false) -> List<Line> {
+pub fn read(text: Str, is_updating: Bool, is_listed: fn(FolderPath) -> Bool) -> Sheet {
   claim if succeeds and not is_updating {
-    every line in result { line.scan is none }
+    every line in result.lines { line.content is not :scan(_) }
   }
 
   plain = with_plain_endings(text)
   typed_lines = plain.lines()
   headings = headings_in(plain, typed_lines, is_updating)
-  (separator, columns) = (headings.separator, headings.typed.map(column_name))
 
   var lines = List<Line>()
   for index in headings.index + 1..typed_lines.size {
     (typed, number) = (typed_lines[index], index + 1)
     if typed.is_empty() { continue }
-    lines.push(read_line(typed, number, separator, columns, is_updating) else continue)
+    lines.push(read_line(typed, number, headings, is_updating, is_listed) else continue)
     if lines.size > max_lines {
       fail calls.invalid("Import up to {max_lines.with_commas()} folders at a time.")
     }
   }
 
-  lines
+  Sheet { lines, unread: headings.unread() }
 }
 
 // Leaves out any column whose heading is blank.
-pub fn unread_columns(text: Str, is_updating: Bool) -> List<UnreadColumn> {
-  plain = with_plain_endings(text)
+fn Headings.unread(self) -> List<UnreadColumn> {
   var seen = Set<Text>(), unread = List<UnreadColumn>()
-  for position, heading in headings_in(plain, plain.lines(), is_updating).typed {
-    name = column_name(heading)
+  for position, name in @columns {
     is_repeat = seen.has(name)
     if known_columns.has(name) and not is_repeat {
       seen.add(name)
     } else if name != "" {
-      unread.push(UnreadColumn { number: position + 1, heading: unicode.trim(heading), is_repeat })
+      heading = unicode.trim(@typed[position])
+      unread.push(UnreadColumn { number: position + 1, heading, is_repeat })
     }
   }
 
@@ -123,32 +124,31 @@ fn headings_in(plain: Str, typed_lines: [Str], is_updating: Bool) -> Headings {
     fail calls.invalid("The first line has to name the columns, and it has no “{missing}”.")
   }
 
-  Headings { index, separator, typed: cells }
+  Headings { index, separator, typed: cells, columns }
 }
 
 // Returns none if its cells are all blank.
 fn read_line(
   typed: Str,
   number: Int,
-  separator: csv.Separator,
-  columns: [Text],
+  headings: Headings,
   is_updating: Bool,
+  is_listed: fn(FolderPath) -> Bool,
 ) -> Line? {
+  Headings { separator, columns, .. } = headings
   cells = cells_in(typed, separator) catch fault {
     reason: Text = match fault {
       :open_quote => "This line ends inside a quoted cell. A cell can't have a line break."
       :malformed(kind) => "This line can't be read: {kind.message()}."
     }
 
-    return Line { number, path: likely_path(typed, separator, columns), outcome: :refused(reason) }
+    return Line { number, path: likely_path(typed, separator, columns), content: :refused(reason) }
   }
 
   if cells.all(cell => cell.is_blank()) { return none }
   row = Row { columns, cells }
-  path = row.cell("path")
-  scan = row.scan() catch bad { return Line { number, path, outcome: :refused(bad.reason) } }
-  outcome = Outcome.ready(row.to_folder(scan, is_updating)) catch bad { :refused(bad.reason) }
-  Line { number, path, outcome, scan: if is_updating { scan } else { none } }
+  content = row.content(is_updating, is_listed) catch bad { :refused(bad.reason) }
+  Line { number, path: row.cell("path"), content }
 }
 
 fn cells_in(typed: Str, separator: csv.Separator) -> List<Text> {
@@ -198,6 +198,12 @@ type Row { columns: [Text], cells: [Text] }
 fn Row.cell(self, column: Str) -> Text {
   position = @columns.find(column) else return ""
   unicode.trim(@cells.get(position) else "")
+}
+
+fn Row.content(self, is_updating: Bool, is_listed: fn(FolderPath) -> Bool) -> Content {
+  scan = @scan()
+  if is_updating and is_listed(scan.path) { return :scan(scan) }
+  :new_folder(@to_folder(scan, is_updating))
 }
 
 fn Row.scan(self) -> Scan {

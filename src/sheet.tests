@@ -1,14 +1,25 @@
 import ./helpers/values { new_folder }
 
-fn outcome_of(line: Str) -> Outcome { copy read("path,size,email,last_used\n{line}")[0].outcome }
+// Reads a sheet with the box unticked.
+fn lines_in(text: Str) -> List<Line> { read(text, is_updating: false, _ => true).lines }
+
+// Reads a sheet of one line with the box ticked.
+fn scanned(text: Str, is_listed: Bool) -> Content {
+  [line] = read(text, is_updating: true, _ => is_listed).lines else never
+  copy line.content
+}
+
+fn content_of(line: Str) -> Content {
+  copy lines_in("path,size,email,last_used\n{line}")[0].content
+}
 
 test "columns are found by name, in any order, with commas or tabs" {
   text = """
     Email,Quota,Last used, PATH ,size,name,description
     Bo@example.com,9,2021-06-30,/ocean/,2 TB,Bo Chen,Tides
     """
-  [line] = read(text.replace(",", each(",", "\t"))) else never
-  :ready(new) = line.outcome else never
+  [line] = lines_in(text.replace(",", each(",", "\t"))) else never
+  :new_folder(new) = line.content else never
   expect line.number == 2 and "{new.path}" == "/ocean"
   expect new.details.size.megabytes == 2_000_000 and new.details.description == "Tides"
   expect new.details.last_used == time.Date.of(2021, 6, 30)
@@ -18,11 +29,12 @@ test "columns are found by name, in any order, with commas or tabs" {
 test "commas in the cells of a pasted sheet aren't taken for its separator" {
   cell = "\"Tides, waves, wind and rain, 2019, 2020\""
   text = "path\tdescription\tsize\temail\n/a\t{cell}\t1G\ta@b.org\n/b\t{cell}\t1G\ta@b.org"
-  expect read(text).map(line => line.outcome is :ready(_)) == [true, true]
+  expect lines_in(text).map(line => line.content is :new_folder(_)) == [true, true]
 }
 
 test "a line needs only a path, a size and an address" {
-  expect outcome_of("/ocean,1 TB,ann@example.com") == :ready(new_folder("/ocean", "ann", "1 TB"))
+  expect content_of("/ocean,1 TB,ann@example.com")
+    == :new_folder(new_folder("/ocean", "ann", "1 TB"))
 }
 
 test "a wrong line says what's wrong with it" {
@@ -40,26 +52,27 @@ test "a wrong line says what's wrong with it" {
     ("/ocean,1 TB,ann@example.com,6/30/21", "Write the date as in 2021-06-30."),
     ("/ocean,1,5 TB,ann@example.com,", "This line has more cells than there are columns."),
   )
-  expect outcome_of(line) == :refused(reason)
+  expect content_of(line) == :refused(reason)
 }
 
 test "a line is refused if its description or its name is too long, and not cut short" {
   (column, limit) = each(("description", 300), ("name", 100))
   text = "path,size,email,{column}\n/a,1G,a@b.org,{"é".repeat(limit)}"
-  expect read(text)[0].outcome is :ready(_)
-  expect read("{text}é")[0].outcome == :refused("The {column} is too long.")
+  expect lines_in(text)[0].content is :new_folder(_)
+  expect lines_in("{text}é")[0].content == :refused("The {column} is too long.")
 }
 
 test "blank lines are skipped, and the rest keep their numbers" {
-  expect read("path,size,email\r\n\r\n,,\r\n/a,1G,a@b.org\r\n").map(line => line.number) == [4]
+  expect lines_in("path,size,email\r\n\r\n,,\r\n/a,1G,a@b.org\r\n").map(line => line.number) == [4]
   text = "\npath,size,email\n\n/a,1G,a@b.org\n".replace("\n", each("\n", "\r", "\r\n", "\r\r\n"))
-  expect read(text).map(line => line.number) == [4]
+  expect lines_in(text).map(line => line.number) == [4]
 }
 
 test "a sheet is refused if it lacks a column or is too long" {
-  expect read(each("", "/ocean,1 TB,ann@example.com")) fails e and e.message.contains("no “path”")
-  expect read("path,size,email\n" + "x\n".repeat(5_000)).size == 5_000
-  expect read("path,size,email\n" + "x\n".repeat(5_001)) fails e
+  expect lines_in(each("", "/ocean,1 TB,ann@example.com")) fails e
+    and e.message.contains("no “path”")
+  expect lines_in("path,size,email\n" + "x\n".repeat(5_000)).size == 5_000
+  expect lines_in("path,size,email\n" + "x\n".repeat(5_001)) fails e
     and e.message == "Import up to 5,000 folders at a time."
 }
 
@@ -69,69 +82,70 @@ fn ocean(megabytes: Int, last_used: time.Date? = none) -> Scan {
 
 test "a column that isn't read is named as it was typed, without its quotes or a byte-order mark" {
   text = "\u{feff}Owner  ID;path;\"Size; GB\";size;;owner  id\n"
-  expect unread_columns(text, is_updating: true).map(it => (it.number, it.heading))
+  expect read(text, is_updating: true, _ => true).unread.map(it => (it.number, it.heading))
     == [(1, "Owner  ID"), (3, "Size; GB"), (6, "owner  id")]
 }
 
 test "a sheet that updates needs only a path and a size, with any separator" {
   text = "size,path\n2 TB,/ocean/".replace(",", each(",", "\t", ";", "|"))
-  [line] = read(text, is_updating: true) else never
-  expect line.scan == ocean(2_000_000)
-  expect line.outcome == :refused("This folder isn't listed yet, so it needs an email address.")
-  expect read(text) fails e and e.message.contains("no “email”")
-  expect read("path,email", is_updating: true) fails e and e.message.contains("no “size”")
+  expect scanned(text, is_listed: true) == :scan(ocean(2_000_000))
+  expect scanned(text, is_listed: false)
+    == :refused("This folder isn't listed yet, so it needs an email address.")
+  expect lines_in(text) fails e and e.message.contains("no “email”")
+  expect scanned("path,email", is_listed: true) fails e and e.message.contains("no “size”")
 }
 
 test "a line can update a folder whatever is wrong with its email, name or description" {
   rest = each(",,", "ann,,", "a@b.org,{"n".repeat(101)},", "a@b.org,,{"d".repeat(301)}")
   text = "path,size,last_used,email,name,description\n/ocean,1 GB,2021-06-30,{rest}"
-  [line] = read(text, is_updating: true) else never
-  expect line.scan == ocean(1_000, time.Date.of(2021, 6, 30)) and line.outcome is :refused(_)
-  expect read(text)[0].scan is none
+  expect scanned(text, is_listed: true) == :scan(ocean(1_000, time.Date.of(2021, 6, 30)))
+  expect scanned(text, is_listed: false) is :refused(_)
+  expect lines_in(text)[0].content is :refused(_)
 }
 
 test "a line can't update a folder if its size or date is bad, or its cells may have shifted" {
   typed = each("/ocean,12,", "/ocean,,2021-06-30", "/ocean,2 TB,yesterday", "/ocean,2 TB,,x")
-  [line] = read("path,size,last_used\n{typed}", is_updating: true) else never
-  expect line.scan is none and line.outcome is :refused(reason) and not reason.contains("email")
+  content = scanned("path,size,last_used\n{typed}", is_listed: each(true, false))
+  expect content is :refused(reason) and not reason.contains("email")
 }
 
 test "a quote inside a cell is kept, and doesn't stop the other lines" {
   (description, separator) = (each(`Disks of 3.5"`, `"Final" runs`), each(",", "\t"))
   text = "path,size,email,name,description\n/a,1G,a@b.org,,{description}\n/b,1G,a@b.org"
-  lines = read(text.replace(",", separator))
-  expect lines[0].outcome is :ready(new) and new.details.description == description
-  expect lines[1].outcome is :ready(_)
+  lines = lines_in(text.replace(",", separator))
+  expect lines[0].content is :new_folder(new) and new.details.description == description
+  expect lines[1].content is :new_folder(_)
 }
 
 test "a quoted cell may follow a space, and a line may end as an old Mac's does" {
-  [line] = read("path, size, email, name{each("\n", "\r")}/a, 1G, a@b.org, \"Lee, Ann\"") else never
-  expect line.outcome is :ready(new) and new.last_user.name == "Lee, Ann"
+  [line] =
+    lines_in("path, size, email, name{each("\n", "\r")}/a, 1G, a@b.org, \"Lee, Ann\"") else never
+  expect line.content is :new_folder(new) and new.last_user.name == "Lee, Ann"
 }
 
 test "a quoted cell after a blank one stays in its column" {
-  [line] = read("path\tsize\temail\tname\tdescription\n/a\t1G\ta@b.org\t\t\"Tides\"") else never
-  expect line.outcome is :ready(new) and new.details.description == "Tides"
+  [line] = lines_in("path\tsize\temail\tname\tdescription\n/a\t1G\ta@b.org\t\t\"Tides\"") else never
+  expect line.content is :new_folder(new) and new.details.description == "Tides"
 }
 
 test "two ditto marks don't hide the folder between them, or give its size and user to another" {
   text = "path,description,size,email\n/a,\",1G,ann@b.org\n/b,\",9T,bo@b.org"
-  expect read(text) == [
-    Line { number: 2, path: "/a", outcome: :refused(open_quote) },
-    Line { number: 3, path: "/b", outcome: :refused(open_quote) },
+  expect lines_in(text) == [
+    Line { number: 2, path: "/a", content: :refused(open_quote) },
+    Line { number: 3, path: "/b", content: :refused(open_quote) },
   ]
 }
 
 test "a line that ends inside a quoted cell is skipped, whatever else is wrong with it" {
   line = each(`"`, `"/ocean,1 TB`, `/ocean, "1 TB`, `"a""b" c,"open`, ",".repeat(300) + `"`)
-  expect outcome_of(line) == :refused(open_quote)
+  expect content_of(line) == :refused(open_quote)
 }
 
 test "a cell can't have a line break" {
-  lines = read(
+  lines = lines_in(
     "path,size,email,description\n/a,1G,a@b.org,\"Tides{each("\n", "\r")}waves\"\n/b,1G,a@b.org"
   )
-  expect lines.map(line => (line.number, line.outcome is :ready(_)))
+  expect lines.map(line => (line.number, line.content is :new_folder(_)))
     == [(2, false), (3, false), (4, true)]
 }
 
@@ -141,22 +155,22 @@ test "a line that can't be read is skipped with its reason, and the next is list
     (`/q/a,"a""b" c,1G,ann@uni.example,"d"`, text_after_quote),
     ("/q/a" + ",x".repeat(200), "This line can't be read: a row has too many cells."),
   )
-  lines = read("path,description,size,email\n{typed}\n/q/b,Runs,2 GB,bo@uni.example")
-  expect lines[0] == Line { number: 2, path: "/q/a", outcome: :refused(reason) }
-  expect lines.size == 2 and lines[1].outcome is :ready(new) and "{new.path}" == "/q/b"
+  lines = lines_in("path,description,size,email\n{typed}\n/q/b,Runs,2 GB,bo@uni.example")
+  expect lines[0] == Line { number: 2, path: "/q/a", content: :refused(reason) }
+  expect lines.size == 2 and lines[1].content is :new_folder(new) and "{new.path}" == "/q/b"
 }
 
 test "a sheet is refused, with the line's number, if its headings can't be read" {
-  expect read("\npath,size,email," + `"a""b" c` + "\n/a,1G,a@b.org") fails e
+  expect lines_in("\npath,size,email," + `"a""b" c` + "\n/a,1G,a@b.org") fails e
     and e.message == "Line 2 can't be read: there's text after a cell's closing quote."
-  expect read("path,size,email" + ",x".repeat(198) + "\n/a,1G,a@b.org") fails e
+  expect lines_in("path,size,email" + ",x".repeat(198) + "\n/a,1G,a@b.org") fails e
     and e.message == "Line 1 can't be read: a row has too many cells."
 }
 
 test "a quote in the headings doesn't hide the first folder" {
-  expect read("path,size,email,\"Notes\n/a,1G,a@b.org,\"\n/b,1G,a@b.org") fails e
+  expect lines_in("path,size,email,\"Notes\n/a,1G,a@b.org,\"\n/b,1G,a@b.org") fails e
     and e.message == "Line 1 can't be read: it ends inside a quoted cell."
-  expect read("\npath,size,email,\"Other\nnotes\"\n/a,1G,a@b.org") fails e
+  expect lines_in("\npath,size,email,\"Other\nnotes\"\n/a,1G,a@b.org") fails e
     and e.message == "Line 2 can't be read: it ends inside a quoted cell."
 }
 
@@ -190,7 +204,7 @@ fn headings(position: Int) -> List<Text> {
 }
 
 fn is_folder(line: Line, n: Int) -> Bool {
-  line.outcome is :ready(new)
+  line.content is :new_folder(new)
     and ("{new.path}", new.details.size.megabytes, "{new.last_user.email}")
       == ("/{n}", n, "user{n}@example.com")
 }
@@ -208,22 +222,22 @@ test "each line is read as its own folder or skipped for its own fault, whatever
   }
 
   if heading.meant is none {
-    expect read(text) fails e and e.message.starts_with("Line 1 can't be read")
+    expect lines_in(text) fails e and e.message.starts_with("Line 1 can't be read")
     return
   }
 
-  lines = read(text)
+  lines = lines_in(text)
   expect lines.map(line => line.number) == List.filled_by(rows.size, n => n + 2)
   for n, (remark, has_full_path) in rows {
-    outcome = lines[n].outcome
+    content = lines[n].content
     match remark.meant {
-      none if remark is :trailed => expect outcome == :refused(text_after_quote)
-      none => expect outcome == :refused(open_quote)
+      none if remark is :trailed => expect content == :refused(text_after_quote)
+      none => expect content == :refused(open_quote)
       some(meant) if has_full_path => {
         expect is_folder(lines[n], n)
-        expect outcome is :ready(new) and new.details.description == meant
+        expect content is :new_folder(new) and new.details.description == meant
       }
-      some(_) => expect outcome is :refused(reason) and reason.starts_with("The path has to")
+      some(_) => expect content is :refused(reason) and reason.starts_with("The path has to")
     }
   }
 }
@@ -241,16 +255,16 @@ test "a sheet that a spreadsheet saved is read whole, if no cell has a line brea
   out.write_row(headings(position))
   for n, description in written { out.write_row(cells_of_folder(n, description, position)) }
 
-  lines = read(out.take_text())
+  lines = lines_in(out.take_text())
   expect lines.size == written.size
   for n, line in lines {
     expect is_folder(line, n)
-    expect line.outcome is :ready(new) and new.details.description == written[n].trim()
+    expect line.content is :new_folder(new) and new.details.description == written[n].trim()
   }
 }
 
 test "any text is read or refused without a panic" (text: Text) {
-  _ = read("path,size,email\n{text}") catch _ { return }
+  _ = lines_in("path,size,email\n{text}") catch _ { return }
 }
 
 type Mark = quote | comma | return_key | line_feed | slash | byte_order
@@ -258,5 +272,5 @@ type Mark = quote | comma | return_key | line_feed | slash | byte_order
 // Random text seldom has a quoted cell.
 test "any run of quotes and line breaks is read or refused without a panic" (marks: List<Mark>) {
   body = marks.map(mark => ["\"", ",", "\r", "\n", "/", "\u{feff}"][Int(mark)]).join("")
-  _ = read("path,size,email\n{each(body, "\"{body.replace("\"", "")}\"")}") catch _ { return }
+  _ = lines_in("path,size,email\n{each(body, "\"{body.replace("\"", "")}\"")}") catch _ { return }
 }
