@@ -20,6 +20,7 @@ import ./shown { Version }
 import ./suggestions
 import ./waiting
 
+// This isn't in helpers/, since only this module can make a Viewer.
 pub fn viewer_named(name: Str, is_staff: Bool) -> Viewer {
   Viewer { person: person(name), is_staff }
 }

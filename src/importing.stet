@@ -5,14 +5,13 @@ import email { Email }
 import fields
 import server/backend { Staff, Tx, User }
 import ./access
-import ./access { Viewer }
 import ./folder { Folder }
+import ./import_plan { Plan, Planned, numbers_to_list, updates_in }
 import ./listing
-import ./listing { NewFolder }
-import ./sheet { Scan, UnreadColumn }
-import ./state { Overlap, State }
+import ./sheet { UnreadColumn }
+import ./state { State }
 import ./updating
-import ./updating { Figures, Update }
+import ./updating { Figures }
 
 // Those that need the most thought come first. `ask_again` is an update that undoes a release.
 pub type Effect = skip | ask_again | update | list | unchanged
@@ -38,21 +37,12 @@ pub Change is fields.Fields
 // `fingerprint` stands for its updates.
 pub data Preview { lines: List<PreviewLine>, fingerprint: Text, unread: List<UnreadColumn> }
 
-type Outcome =
-  | ready(NewFolder)
-  | update(Update, releaser: Email?)
-  | unchanged(Scan)
-  | refused(reason: Text)
-
-data Planned { number: Int, path: Text, outcome: Outcome }
-data Plan { lines: List<Planned>, unread: List<UnreadColumn> }
-
 export query preview(staff: Staff, db: State, text: Text, is_updating: Bool = false) -> Preview {
   // The claims on `run` are about this plan.
-  spec current = plan(db, access.viewer_for(db, User.of_staff(staff)), text, is_updating)
+  spec current = Plan(db, access.viewer_for(db, User.of_staff(staff)), text, is_updating)
   claim if succeeds { result.lines == current.lines.map(show) }
 
-  Plan { lines, unread } = plan(db, access.viewer_for(db, User.of_staff(staff)), text, is_updating)
+  Plan { lines, unread } = Plan(db, access.viewer_for(db, User.of_staff(staff)), text, is_updating)
   Preview { lines: lines.map(show), fingerprint: updating.fingerprint(updates_in(lines)), unread }
 }
 
@@ -96,7 +86,7 @@ export mutation run(
   is_updating: Bool = false,
   fingerprint: Text = "",
 ) {
-  spec current = plan(old db, access.author(old db, old tx), text, is_updating).lines
+  spec current = Plan(old db, access.author(old db, old tx), text, is_updating).lines
 
   // It's saved only if the sheet would still list the same lines, and make the same updates.
   claim if succeeds {
@@ -123,7 +113,7 @@ export mutation run(
     }
   }
 
-  lines = plan(db, access.author(db, tx), text, is_updating).lines
+  lines = Plan(db, access.author(db, tx), text, is_updating).lines
   ready.check_unchanged(numbers_to_list(lines), out_of_date)
 
   planned = updates_in(lines)
@@ -211,98 +201,4 @@ spec fn PreviewLine.tells_of(self, before: Folder?, after: Folder?) -> Bool {
 
 spec fn PreviewLine.shows_change(self, was: Folder, now: Folder) -> Bool {
   @change is some(change) and change.before.are_of(was) and change.after.are_of(now)
-}
-
-fn numbers_to_list(lines: [Planned]) -> List<Int> {
-  lines.filter(line => line.outcome is :ready(_)).map(line => line.number)
-}
-
-fn updates_in(lines: [Planned]) -> List<Update> {
-  lines.filter_map(line => if line.outcome is :update(update, _) { update } else { none })
-}
-
-fn plan(db: State, viewer: Viewer, text: Str, is_updating: Bool = false) -> Plan {
-  claim if succeeds {
-    (every update in updates_in(result.lines) { is_updating and update.is_about(db) })
-      and updates_in(result.lines).all_distinct(update => update.seen.id)
-  }
-
-  claim if succeeds {
-    every line in result.lines { line.outcome.names_releaser(db) }
-  }
-
-  read = sheet.read(text, is_updating, path => db.folder_at(path.spelling) is not none)
-
-  // The lines that are ready make a list of their own, with their numbers as ids. `counted` has the
-  // line that counts for each listed folder, by the folder's id.
-  var lines = List<Planned>(), earlier = State.empty(), counted = Map<Text, Int>()
-  for line in read.lines {
-    invariant every update in updates_in(lines) {
-      is_updating and update.is_about(db) and counted.has(update.seen.id)
-    }
-
-    invariant every done in lines { done.outcome.names_releaser(db) }
-    invariant updates_in(lines).all_distinct(update => update.seen.id)
-
-    outcome: Outcome = match line.content {
-      :refused(reason) => :refused(reason)
-      :new_folder(new) => judge_listing(db, viewer, earlier, new)
-      :scan(scan) => {
-        id = db.folder_at(scan.path.spelling) else panic("only a listed folder's line is a scan")
-        if counted.get(id) is some(number) {
-          :refused(describe(:same("{number}")))
-        } else {
-          judged = judge_update(db, viewer, id, scan)
-          if judged is not :refused(_) { counted[id] = line.number }
-          judged
-        }
-      }
-    }
-
-    if outcome is :ready(new) {
-      // allow(lost-edit): a plan saves nothing.
-      earlier.add_folder("{line.number}", new.asked_by(viewer.person, Moment.epoch()))
-    }
-
-    lines.push(Planned { number: line.number, path: line.path, outcome })
-  }
-
-  Plan { lines, unread: read.unread }
-}
-
-spec fn Outcome.names_releaser(self, db: State) -> Bool {
-  :update(update, releaser) = self else return true
-  match db.folder(update.seen.id)?.trail.standing() {
-    some(:released(by)) => releaser == by.email
-    else => releaser is none
-  }
-}
-
-// An update is a correction, so it's allowed on the same terms.
-fn judge_update(db: State, viewer: Viewer, id: Str, scan: Scan) -> Outcome {
-  saved = access.find(db, viewer, id)
-  update = Update(id, saved, scan)
-  if update.after == update.before() { return :unchanged(scan) }
-  if access.refusal(viewer, saved.trail, is_keeper_disabled: false, :correct) is some(reason) {
-    return :refused(reason)
-  }
-
-  :update(update, if saved.trail.standing() is :released(by) { by.email } else { none })
-}
-
-// Also refuses a line whose space is already counted, on the list or by an earlier line, and one
-// that names the viewer.
-fn judge_listing(db: State, viewer: Viewer, earlier: State, new: NewFolder) -> Outcome {
-  if listing.clash(db, viewer, new.path) is some(reason) { return :refused(reason) }
-  if earlier.overlap(new.path) is some(overlap) { return :refused(describe(overlap)) }
-  if not access.may_name(viewer, new.last_user) { return :refused(listing.self_naming_refusal) }
-  :ready(new)
-}
-
-fn describe(overlap: Overlap) -> Text {
-  match overlap {
-    :same(number) => "This folder is also on line {number}."
-    :inside(number) => "This is inside the folder on line {number}."
-    :contains(number) => "This contains the folder on line {number}."
-  }
 }

@@ -3,12 +3,11 @@ import test_tabs { css }
 import time
 import server/scenarios
 import ../share/space { Space }
-import ./access { viewer_named }
 import ./account { joined, signed_in }
 import ./folders
 import ./helpers/requests { listed }
 import ./helpers/screens { column_texts }
-import ./helpers/values { new_folder, person }
+import ./helpers/values { person }
 import ./main { play }
 import ./overview
 import ./people { invited }
@@ -101,12 +100,6 @@ test "a line that names whoever imports it is skipped, and a colleague can impor
   })
 }
 
-test "a line that names whoever imports it leaves its path free for a later line" {
-  text = "path,size,email\n/a,1G,desk@example.com\n/a,1G,ann@example.com"
-  lines = plan(State.empty(), viewer_named("desk", true), text).lines
-  expect lines.map(line => line.outcome is :ready(_)) == [false, true]
-}
-
 test "lines with ditto marks are skipped, and give no folder another's size or user"
     with test_tabs {
   play(() => {
@@ -175,31 +168,4 @@ test "of an import and a listing that overlap and race, just one is saved" {
     expect desk.send(Server.overview.get()).totals.waiting.megabytes
       == (if are_saved[0] { 3_000 } else { 4_000 })
   })
-}
-
-type Part = a | ab | b
-type Parts = List<Part> where 1 <= it.size <= 3
-
-fn path_of(parts: [Part]) -> Text { parts.map(part => "/{part.name}").join("") }
-
-fn share_space(one: [Part], other: [Part]) -> Bool {
-  depth = min(one.size, other.size)
-  one[..depth] == other[..depth]
-}
-
-test "a line is skipped just when it shares space with a listed folder or a good line" (
-  on_list: Parts,
-  on_sheet: List<Parts>,
-) {
-  var db = State.empty()
-  var counted: List<Parts> = [on_list]
-  db.add_folder("1", new_folder(path_of(on_list)).asked_by(person("desk"), Moment.epoch()))
-  text = "path,size,email\n" + on_sheet.map(parts => "{path_of(parts)},1G,a@b.org\n").join("")
-  lines = plan(db, viewer_named("desk", true), text).lines
-  expect lines.size == on_sheet.size
-  for i, parts in on_sheet {
-    has_room = not counted.any(other => share_space(parts, other))
-    expect (lines[i].outcome is :ready(_)) == has_room
-    if has_room { counted.push(parts) }
-  }
 }

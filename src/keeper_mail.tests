@@ -10,9 +10,10 @@ import ./helpers/requests {
   confirm_batch, listed, previewed_batch, redirect, reply, seen_by, step_counts,
 }
 import ./helpers/screens { begin_batch, preview_texts }
-import ./helpers/values { new_folder, person }
+import ./helpers/values { person }
 import ./main { play }
 import ./people { set_account_disabled }
+import ./state { state_with }
 
 with scenarios
 
@@ -210,11 +211,7 @@ test "a deletion can't be confirmed before its warnings have come" with test_tab
 }
 
 test "a mail that an older build queued is traced to the folders that it names" {
-  var db = State.empty()
-  for id, path in Map.of(["/p/a (old)", "/p/a"], path => ("id of {path}", path)) {
-    db.add_folder(id, new_folder(path).asked_by(person("admin"), Moment.epoch()))
-  }
-
+  db = state_with(["/p/a (old)", "/p/a"])
   queued = `{"keeper": "bo@example.com", "staff": "A", "lead": "B", "count": 1, "largest": ["/p/a (old) (1 TB)"]}`
   expect folders_of(db, json.decode<Overruling>(queued)) == ["id of /p/a (old)"]
 }

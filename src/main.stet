@@ -40,7 +40,7 @@ claim never uses access.recipient except [question_mail.open_questions]
 claim never uses state.State.save_folder except [steps.add, listing.set_details]
 claim never uses listing.set_details except [listing.correct, updating.save_all]
 claim never uses updating.save_all except [importing.run]
-claim never uses state.State.add_folder except [listing.list, importing.plan]
+claim never uses state.State.add_folder except [listing.list]
 
 claim never uses steps.add except [
   answers.give,

@@ -83,8 +83,6 @@ pub State is store.Tables
 // The help desk owns every folder's row, whoever turns out to own the folder.
 const help_desk = "help desk"
 
-pub fn State.empty() -> State { State {} }
-
 pub fn State.add_folder(edit self, id: Str, take folder: Folder) {
   @folders.insert(id, Private(help_desk, folder))
 }

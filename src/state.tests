@@ -4,6 +4,17 @@ import time
 import ./helpers/values { passed_along, person, step_by }
 import ./trail { Correction, Move, Trail }
 
+// The folder at /a has the id "id of /a". This isn't in helpers/, since only this module can make a
+// State.
+pub fn state_with(paths: [Text]) -> State {
+  var db = State {}
+  for path in paths {
+    db.add_folder("id of {path}", ocean(passed_along(["ann"]), path))
+  }
+
+  db
+}
+
 fn account_of(name: Str) -> Account { Account { name, email: person(name).email } }
 
 fn ocean(trail: Trail, path: Str = "/projects/ocean") -> Folder {
