@@ -10,8 +10,8 @@ import ./sheet { Line, Scan, Sheet, UnreadColumn }
 import ./state { State }
 import ./updating { Update }
 
-// The lines are in the sheet's order.
-pub data Plan { lines: List<Planned>, unread: List<UnreadColumn> }
+// The lines are in the sheet's order, and `updates` has the updates among them.
+pub data Plan { lines: List<Planned>, updates: List<Update>, unread: List<UnreadColumn> }
 
 pub data Planned { number: Int, path: Text, outcome: Outcome }
 
@@ -25,8 +25,15 @@ pub type Outcome =
 // listed folder, and a new one can't share space with that.
 pub fn Plan.new(db: State, viewer: Viewer, text: Str, is_updating: Bool) -> Plan {
   claim if succeeds {
-    (every update in updates_in(result.lines) { is_updating and update.is_about(db) })
-      and updates_in(result.lines).all_distinct(update => update.seen.id)
+    (every update in result.updates { is_updating and update.is_about(db) })
+      and result.updates.all_distinct(update => update.seen.id)
+  }
+
+  claim if succeeds {
+    every update: Update {
+      result.updates.has(update)
+        == any line in result.lines { line.outcome is :update(made, _) and made == update }
+    }
   }
 
   claim if succeeds {
@@ -36,18 +43,15 @@ pub fn Plan.new(db: State, viewer: Viewer, text: Str, is_updating: Bool) -> Plan
   Sheet { lines, unread } =
     sheet.read(text, is_updating, path => db.folder_at(path.spelling) is not none)
   var planned = plan_updates(db, viewer, lines)
+  updates = updates_in(planned)
   planned.append(plan_listings(db, viewer, lines))
   planned.append(refused_as_read(lines))
   planned.sort_by(line => line.number)
-  Plan { lines: planned, unread }
+  Plan { lines: planned, updates, unread }
 }
 
-pub fn numbers_to_list(lines: [Planned]) -> List<Int> {
-  lines.filter(line => line.outcome is :ready(_)).map(line => line.number)
-}
-
-pub fn updates_in(lines: [Planned]) -> List<Update> {
-  lines.filter_map(line => if line.outcome is :update(update, _) { update } else { none })
+pub fn Plan.numbers_to_list(self) -> List<Int> {
+  @lines.filter(line => line.outcome is :ready(_)).map(line => line.number)
 }
 
 fn Planned.new(line: Line, take outcome: Outcome) -> Planned {
@@ -114,8 +118,16 @@ fn plan_updates(db: State, viewer: Viewer, lines: [Line]) -> List<Planned> {
   planned
 }
 
+fn updates_in(lines: [Planned]) -> List<Update> {
+  lines.filter_map(line => if line.outcome is :update(update, _) { update } else { none })
+}
+
 // An update is a correction, so it's allowed on the same terms.
 fn judge_update(db: State, viewer: Viewer, earlier: EarlierLines, scan: Scan) -> Outcome {
+  claim if succeeds and result is :update(update, _) {
+    update.is_about(db) and update.seen.path == scan.path.spelling
+  }
+
   if earlier.repeat(scan.path) is some(reason) { return :refused(reason) }
 
   id = db.folder_at(scan.path.spelling) else panic("only a listed folder's line is a scan")

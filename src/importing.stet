@@ -6,7 +6,7 @@ import fields
 import server/backend { Staff, Tx, User }
 import ./access
 import ./folder { Folder }
-import ./import_plan { Plan, Planned, numbers_to_list, updates_in }
+import ./import_plan { Plan, Planned }
 import ./listing
 import ./sheet { UnreadColumn }
 import ./state { State }
@@ -42,8 +42,9 @@ export query preview(staff: Staff, db: State, text: Text, is_updating: Bool = fa
   spec current = Plan(db, access.viewer_for(db, User.of_staff(staff)), text, is_updating)
   claim if succeeds { result.lines == current.lines.map(show) }
 
-  Plan { lines, unread } = Plan(db, access.viewer_for(db, User.of_staff(staff)), text, is_updating)
-  Preview { lines: lines.map(show), fingerprint: updating.fingerprint(updates_in(lines)), unread }
+  Plan { lines, updates, unread } =
+    Plan(db, access.viewer_for(db, User.of_staff(staff)), text, is_updating)
+  Preview { lines: lines.map(show), fingerprint: updating.fingerprint(updates), unread }
 }
 
 fn show(line: Planned) -> PreviewLine {
@@ -86,16 +87,16 @@ export mutation run(
   is_updating: Bool = false,
   fingerprint: Text = "",
 ) {
-  spec current = Plan(old db, access.author(old db, old tx), text, is_updating).lines
+  spec current = Plan(old db, access.author(old db, old tx), text, is_updating)
 
   // It's saved only if the sheet would still list the same lines, and make the same updates.
   claim if succeeds {
-    ready.value == numbers_to_list(current)
-      and fingerprint == updating.fingerprint(updates_in(current))
+    ready.value == current.numbers_to_list()
+      and fingerprint == updating.fingerprint(current.updates)
   }
 
   // Then it does what each line of its preview says, and no other folder changes.
-  claim if succeeds { is_carried_out(current, old db, db) }
+  claim if succeeds { is_carried_out(current.lines, old db, db) }
 
   // No folder loses its place on the list, its path or its description.
   claim if succeeds {
@@ -113,27 +114,25 @@ export mutation run(
     }
   }
 
-  lines = Plan(db, access.author(db, tx), text, is_updating).lines
-  ready.check_unchanged(numbers_to_list(lines), out_of_date)
+  plan = Plan(db, access.author(db, tx), text, is_updating)
+  ready.check_unchanged(plan.numbers_to_list(), out_of_date)
+  Seen.of(fingerprint).check_unchanged(updating.fingerprint(plan.updates), out_of_date)
 
-  planned = updates_in(lines)
-  Seen.of(fingerprint).check_unchanged(updating.fingerprint(planned), out_of_date)
-
-  updating.save_all(edit db, edit tx, planned)
-  list_all(edit db, edit tx, lines)
+  updating.save_all(edit db, edit tx, plan.updates)
+  list_all(edit db, edit tx, plan.lines)
 
   // These tie what was saved to the preview's words for it.
-  prove every line in lines {
-    if line.outcome is :update(update, _) { planned.has(update) }
+  prove every line in plan.lines {
+    if line.outcome is :update(update, _) { plan.updates.has(update) }
   }
 
-  prove every line in lines {
+  prove every line in plan.lines {
     if line.outcome is :update(update, _) {
       show(line).tells_of((old db).folder(update.seen.id), db.folder(update.seen.id))
     }
   }
 
-  prove every line in lines {
+  prove every line in plan.lines {
     every id: Text {
       if line.outcome is :ready(new) and listing.is_listed_as(db, id, new) {
         show(line).tells_of(none, db.folder(id))
