@@ -31,7 +31,10 @@ pub fn author(db: State, tx: Tx) -> Viewer {
   Viewer { person: owner_of(db, tx.user_id), is_staff: tx.role >= Role.staff.rank() }
 }
 
+// For an export that takes `Staff`, and only reads the folders.
 pub fn staff_viewer(db: State, staff: Staff) -> Viewer {
+  claim result.person.email == db.accounts.get(staff.id)?.email and result.is_staff
+
   Viewer { person: owner_of(db, staff.id), is_staff: true }
 }
 
@@ -107,10 +110,6 @@ pub fn visible_folders(db: State, viewer: Viewer) -> List<Outline> {
 
   if not viewer.is_staff { return own_folders(db, viewer) }
   db.folders.all().keys().map(id => outline_of(db, viewer, id))
-}
-
-pub fn all_folders(db: State, staff: Staff) -> List<Outline> {
-  visible_folders(db, staff_viewer(db, staff))
 }
 
 pub fn outline_of(db: State, viewer: Viewer, id: Str) -> Outline {

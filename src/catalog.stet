@@ -17,19 +17,24 @@ import ./summary { Pick, Summary }
 // `megabytes` is the size of all the folders that match, on every page.
 pub data Found { page: ServerPage<Summary>, megabytes: Int }
 
-// This leaves the filter on disabled keepers to `search_left_behind`, since a query that takes the
-// State can't read who is disabled. Any other is run every two seconds, which this is too slow for.
+// The table takes two queries, and the page shows the second's answer whenever it has one.
+//
+// This one takes `db`, so an open screen has it run again only when something is saved. But such a
+// query can't read who is disabled, so it ignores the filter on disabled keepers.
 export query search(staff: Staff, db: State, query: Query) -> Found {
   viewer = access.staff_viewer(db, staff)
-  one_page(db, viewer, matching(db, viewer, access.visible_folders(db, viewer), query), query)
+  folders = access.visible_folders(db, viewer)
+  one_page(db, viewer, matching_without_keeper_filter(db, viewer, folders, query), query)
 }
 
-// Returns none unless the query has the filter on disabled keepers.
+// This one doesn't take `db`, so it can read who is disabled, but an open screen has it run every
+// two seconds. That's too often to go through every folder for nothing, so it returns none at once
+// unless the query has the filter on disabled keepers.
 export query search_left_behind(staff: Staff, query: Query) -> Found? {
   if not wants_left_behind(query) { return none }
   db = database.state()
   viewer = access.staff_viewer(db, staff)
-  one_page(db, viewer, all_matching(db, viewer, query), query)
+  one_page(db, viewer, matching_whole_query(db, viewer, query), query)
 }
 
 fn one_page(db: State, viewer: Viewer, found: [Outline], query: Query) -> Found {
@@ -44,7 +49,7 @@ fn one_page(db: State, viewer: Viewer, found: [Outline], query: Query) -> Found 
 // All that the query finds, on every page, for a batch.
 export query picks(staff: Staff, query: Query) -> List<Pick> {
   db = database.state()
-  all_matching(db, access.staff_viewer(db, staff), query).map(folder => Pick(folder))
+  matching_whole_query(db, access.staff_viewer(db, staff), query).map(folder => Pick(folder))
 }
 
 // The same, as CSV.
@@ -54,7 +59,7 @@ export query sheet(staff: Staff, query: Query) -> Text {
   var out = csv.Writer.for_people(',')
   out.write_row(["path", "megabytes", "status", "deleted", "person", "trail", "last_step"])
   var text = out.take_text()
-  for folder in all_matching(db, viewer, query) {
+  for folder in matching_whole_query(db, viewer, query) {
     out.write_row(access.look_at(db, viewer, folder.id, cells_after_path))
     text.add("{path_cell(folder.path)},{out.take_text()}")
   }
@@ -86,18 +91,23 @@ fn cells_after_path(saved: Folder) -> List<Text> {
 fn wants_left_behind(query: Query) -> Bool { query.filter_value("keeper") == "disabled" }
 
 // Returns the folders that the query asks for, in its order.
-fn all_matching(db: State, viewer: Viewer, query: Query) -> List<Outline> {
+fn matching_whole_query(db: State, viewer: Viewer, query: Query) -> List<Outline> {
   var folders = access.visible_folders(db, viewer)
   if wants_left_behind(query) {
     everyone = database.members()
     folders.retain(folder => leavers.is_keeper_disabled(everyone, folder.standing))
   }
 
-  matching(db, viewer, folders, query)
+  matching_without_keeper_filter(db, viewer, folders, query)
 }
 
-// The same, by all but the filter on disabled keepers.
-fn matching(db: State, viewer: Viewer, take folders: List<Outline>, query: Query) -> List<Outline> {
+// Returns those of these folders that pass the search and the other filters, in the query's order.
+fn matching_without_keeper_filter(
+  db: State,
+  viewer: Viewer,
+  take folders: List<Outline>,
+  query: Query,
+) -> List<Outline> {
   (words, statuses) = (query.search_words(), query.filter_values("status"))
   hides_deleted = query.filter_value("on_disk") != ""
   asked = Email.read(query.filter_value("asked"))

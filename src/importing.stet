@@ -3,7 +3,7 @@
 import calls { Seen }
 import email { Email }
 import fields
-import server/backend { Staff, Tx, User }
+import server/backend { Staff, Tx }
 import ./access
 import ./folder { Folder }
 import ./import_plan { Plan, Planned }
@@ -39,11 +39,10 @@ pub data Preview { lines: List<PreviewLine>, fingerprint: Text, unread: List<Unr
 
 export query preview(staff: Staff, db: State, text: Text, is_updating: Bool = false) -> Preview {
   // The claims on `run` are about this plan.
-  spec current = Plan(db, access.viewer_for(db, User.of_staff(staff)), text, is_updating)
+  spec current = Plan(db, access.staff_viewer(db, staff), text, is_updating)
   claim if succeeds { result.lines == current.lines.map(show) }
 
-  Plan { lines, updates, unread } =
-    Plan(db, access.viewer_for(db, User.of_staff(staff)), text, is_updating)
+  Plan { lines, updates, unread } = Plan(db, access.staff_viewer(db, staff), text, is_updating)
   Preview { lines: lines.map(show), fingerprint: updating.fingerprint(updates), unread }
 }
 

@@ -1,5 +1,5 @@
 // Staff choose folders by pasting their paths.
-import server/backend { Staff, User }
+import server/backend { Staff }
 import ./access
 import ./sheet
 import ./state { State }
@@ -9,7 +9,7 @@ import ./summary { Pick }
 pub data Pasted { found: List<Pick>, unlisted: List<Text> }
 
 export query look_up(staff: Staff, db: State, text: Text) -> Pasted {
-  viewer = access.viewer_for(db, User.of_staff(staff))
+  viewer = access.staff_viewer(db, staff)
   var ids = Set<Text>(), unlisted = List<Text>()
   for typed in sheet.distinct_lines(text) {
     if sheet.path_in(typed) is some(path) and db.folder_at(path.spelling) is some(id) {

@@ -21,7 +21,7 @@ pub Awaited is fields.Fields
 
 export query people(staff: Staff, db: State) -> List<Awaited> {
   var found = Map<Text, Awaited>()
-  for folder in access.all_folders(db, staff) {
+  for folder in access.visible_folders(db, access.staff_viewer(db, staff)) {
     :waiting(asked) = folder.standing else continue
     (address, since) = ("{asked.email}", folder.moved_at)
     delivery = db.mailings.get(address)?.delivery
@@ -36,7 +36,8 @@ export query people(staff: Staff, db: State) -> List<Awaited> {
 }
 
 export mutation remind(staff: Staff, edit db: State, edit tx: Tx, address: Email) {
-  if not access.all_folders(db, staff).any(folder => folder.standing.asked() == address) {
+  folders = access.visible_folders(db, access.staff_viewer(db, staff))
+  if not folders.any(folder => folder.standing.asked() == address) {
     fail calls.invalid("{address} has no questions left to answer.")
   }
 

@@ -13,6 +13,10 @@ import ./paste_dialog { PasteDialog }
 // This outlasts the screen, so that looking at one folder doesn't lose it.
 live choice = choosing()
 
+fn query_of(search: Str, filter: Str, sort: Str, page: Int, page_size: Int) -> Query {
+  Query { search, filter, sort, page, page_size }
+}
+
 view CatalogScreen(
   edit search: Text = "",
   edit filter: Text = "",
@@ -21,30 +25,13 @@ view CatalogScreen(
   edit page_size: Int = 25,
 ) at "/folders" in Shell {
   var is_pasting = false
-  live query = Query {
-    search: @search,
-    filter: @filter,
-    sort: @sort,
-    page: @page,
-    page_size: @page_size,
-  }
+  live query = query_of(@search, @filter, @sort, @page, @page_size)
 
-  live searched = await Server.catalog.search(Query {
-    search: @search,
-    filter: @filter,
-    sort: @sort,
-    page: @page,
-    page_size: @page_size,
-  })
-
-  live left_behind = await Server.catalog.search_left_behind(Query {
-    search: @search,
-    filter: @filter,
-    sort: @sort,
-    page: @page,
-    page_size: @page_size,
-  })
-
+  // These two can't use `@query`. They're fetched before the view is drawn, when it has only its
+  // parameters. src/catalog.stet says why there are two.
+  live searched = await Server.catalog.search(query_of(@search, @filter, @sort, @page, @page_size))
+  live left_behind =
+    await Server.catalog.search_left_behind(query_of(@search, @filter, @sort, @page, @page_size))
   live found = @left_behind else @searched
 
   live table = data_table.table(
