@@ -3,11 +3,13 @@ import email { Email }
 import server/backend { Tx }
 import server/jobs
 import ../share/person { Person }
-import ./letter { Overruling }
+import ./letter
 import ./mail_settings
 import ./outbox
 import ./outline { Outline }
-import ./state { RefusedMail, State, database }
+import ./overruling { Overruling }
+import ./state { State, database }
+import ./unmailed
 
 // A job holds all that its mail says, since that's about what was done and not how things stand.
 data Notices {}
@@ -41,21 +43,12 @@ pub fn run_queue() {
   Notices {}.run(
     database,
     :one_peer,
-    job => outbox.send(mailer, job.value.keeper, job.value.subject(), job.value.text(site_url)),
+    job => outbox.send(mailer, job.value.keeper, letter.to_overruled_keeper(job.value, site_url)),
     record,
     options,
   )
 }
 
 fn record(edit db: State, edit tx: Tx, notice: Overruling, is_accepted: Bool) {
-  if is_accepted { return }
-  for id in folders_of(db, notice) {
-    db.unmailed.put((id, notice.keeper), RefusedMail { name: notice.keeper_name, at: tx.now })
-  }
-}
-
-// A mail that an older build queued has only the paths that it names.
-fn folders_of(db: State, notice: Overruling) -> List<Text> {
-  if notice.folder_ids.is_empty() { return notice.paths().filter_map(path => db.folder_at(path)) }
-  notice.folder_ids
+  if not is_accepted { unmailed.record(edit db, notice, tx.now) }
 }

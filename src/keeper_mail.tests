@@ -1,4 +1,3 @@
-import json
 import test_tabs { css }
 import server/scenarios {
   PeerResponse, TestClient, becomes_true, checkpoint, kill, set_peer, start, wait,
@@ -13,7 +12,6 @@ import ./helpers/screens { begin_batch, preview_texts }
 import ./helpers/values { person }
 import ./main { play }
 import ./people { set_account_disabled }
-import ./state { state_with }
 
 with scenarios
 
@@ -208,10 +206,4 @@ test "a deletion can't be confirmed before its warnings have come" with test_tab
     tab.set_network(:ok)
     wait(10s)  // A refresh may still be on its way.
   })
-}
-
-test "a mail that an older build queued is traced to the folders that it names" {
-  db = state_with(["/p/a (old)", "/p/a"])
-  queued = `{"keeper": "bo@example.com", "staff": "A", "lead": "B", "count": 1, "largest": ["/p/a (old) (1 TB)"]}`
-  expect folders_of(db, json.decode<Overruling>(queued)) == ["id of /p/a (old)"]
 }

@@ -69,8 +69,8 @@ fn send(mailer: Mailer, site_url: Href, address: Str) -> Outcome {
   questions = open_questions(database.state(), address)
   if questions.is_empty() { return :not_needed }
 
-  (subject, text) = (letter.subject(questions), letter.text(questions, site_url))
-  if outbox.send(mailer, address, subject, text) { :accepted } else { :refused }
+  is_accepted = outbox.send(mailer, address, letter.to_person_asked(questions, site_url))
+  if is_accepted { :accepted } else { :refused }
 }
 
 fn record(edit db: State, edit tx: Tx, address: Text, outcome: Outcome) {

@@ -61,7 +61,7 @@ pub MailingIndexes is store.Indexes<Text, Mailing> {
   fn add_keys(edit self, _address: Text, mailing: Mailing) { @due.add(mailing.due) }
 }
 
-// The relay has refused the mail to an overruled keeper. An older build's mail has no name.
+// The relay has refused the mail to an overruled keeper.
 pub data RefusedMail { name: Text, at: Moment }
 
 pub type State {

@@ -34,6 +34,8 @@ table Verb.action(self) -> Action? {
 // A batch keeps the choice that it began with, whatever becomes of the list behind its dialog.
 data Batch { verb: Verb, chosen: List<Pick>, preview: Preview? = none }
 
+// A deletion's warnings come with its preview, so that it can't be confirmed before they're shown.
+// `DeletionGroups` then keeps them up to date.
 fn fetch_preview(chosen: [Pick], action: Action) -> Preview {
   ids = chosen.map(it => it.id)
   var preview = Preview { action, chosen, verdicts: await Server.batch.preview(ids, action) }

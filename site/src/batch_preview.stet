@@ -114,7 +114,8 @@ pub view PreviewGroups(preview: Preview) {
   }
 }
 
-// The relay may refuse a keeper's mail while the preview is open.
+// The relay may refuse a keeper's mail while the preview is open, so this follows the warnings. It
+// has none until its first reply, and meanwhile shows those that came with the preview.
 view DeletionGroups(preview: Preview) {
   live latest = Server.unmailed.keepers(preview.chosen.map(it => it.id))
 

@@ -2,10 +2,7 @@
 import locale
 import ../../src/unmailed { UnmailedKeeper }
 
-pub fn headline(keeper: UnmailedKeeper) -> Text {
-  if keeper.name == "" { return "{keeper.address} couldn't be mailed" }
-  "{keeper.name} ({keeper.address}) couldn't be mailed"
-}
+pub fn headline(keeper: UnmailedKeeper) -> Text { "{keeper.label} couldn't be mailed" }
 
 pub view UnmailedWarnings(keepers: [UnmailedKeeper]) {
   for keeper in keepers key keeper.address {
