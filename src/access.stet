@@ -5,6 +5,7 @@ import email { Email }
 import server/backend { Staff, Tx, User }
 import server/private_rows { Private }
 import ../share/person { Person }
+import ../share/refusals
 import ./folder { Folder }
 import ./leavers
 import ./mailbox
@@ -76,9 +77,7 @@ pub fn find(db: State, viewer: Viewer, id: Str) -> Folder {
   fail unknown_folder()
 }
 
-pub fn unknown_folder() -> calls.CallError {
-  calls.not_found("That folder isn't on the list, or you haven't been asked about it.")
-}
+pub fn unknown_folder() -> calls.CallError { calls.not_found(refusals.unknown_folder) }
 
 // For claims on the exports: whether this folder is listed, and is one that this account may read.
 pub spec fn is_readable(db: State, user_id: Str, rank: Int, id: Str) -> Bool {

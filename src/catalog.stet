@@ -49,7 +49,7 @@ fn one_page(db: State, viewer: Viewer, found: [Outline], query: Query) -> Found 
 // All that the query finds, on every page, for a batch.
 export query picks(staff: Staff, query: Query) -> List<Pick> {
   db = database.state()
-  matching_whole_query(db, access.staff_viewer(db, staff), query).map(folder => Pick(folder))
+  matching_whole_query(db, access.staff_viewer(db, staff), query).map(summary.pick_of)
 }
 
 // The same, as CSV.

@@ -195,6 +195,11 @@ test "ten questions are cards, and eleven are a list that says as much" {
       "Jun 30, 2021",
       "The help desk (Admin) asked ann · now",
     ]
+
+    // Only its path opens a question, though all of a row does on Your trails.
+    expect tab.count(css("a.row-link")) == 0
+    tab.visit("/trails")
+    expect tab.count(css("a.row-link")) == 11
   })
 }
 

@@ -3,7 +3,7 @@ import server/backend { Staff }
 import ./access
 import ./sheet
 import ./state { State }
-import ./summary { Pick }
+import ./summary { Pick, pick_of }
 
 // Each folder comes once. `unlisted` has each other line, as it was typed.
 pub data Pasted { found: List<Pick>, unlisted: List<Text> }
@@ -19,5 +19,5 @@ export query look_up(staff: Staff, db: State, text: Text) -> Pasted {
     }
   }
 
-  Pasted { found: ids.into_list().map(id => Pick(access.outline_of(db, viewer, id))), unlisted }
+  Pasted { found: ids.into_list().map(id => pick_of(access.outline_of(db, viewer, id))), unlisted }
 }

@@ -49,9 +49,10 @@ pub fn of_each(db: State, viewer: Viewer, folders: [Outline]) -> List<Summary> {
   folders.map(it => access.look_at(db, viewer, it.id, saved => Summary(it.id, saved)))
 }
 
-// A folder as one of those that someone has chosen for a batch.
+// A folder as one of those that someone has chosen for a batch. Each kind of row that can be
+// chosen has a `pick_of`. The page's lists have their own, since they can't call the server's code.
 pub data Pick { id: Text, path: Text, megabytes: Int }
 
-pub fn Pick.new(folder: Outline) -> Pick {
+pub fn pick_of(folder: Outline) -> Pick {
   Pick { id: folder.id, path: "{folder.path}", megabytes: folder.megabytes }
 }

@@ -11,64 +11,64 @@ import ../../src/shown { ShownFolder, Version }
 import ../../src/trail { Note, Standing }
 import ./forms { FormButtons, FormDialog, NoteField, PersonFields, ReleaseWarning }
 
-type Choice = keep | release | refer
+type Form = keep | release | refer
 
 // `on.toggle` says whether a dialog is open, at first and whenever that changes.
 pub view AnswerButtons(version: Version, standing: Standing, on.toggle: Bool) {
   live path = version.path
   live size = space.rounded(version.details.size.megabytes)
   live decision = calls.deciding_on(version)
-  var choice: Choice? = none
+  var open: Form? = none
 
   task report {
-    restart on @choice
+    restart on @open
 
-    on.toggle(@choice is not none)
+    on.toggle(@open is not none)
   }
 
   fn give(answer: Answer, is_dead_end: Bool, note: Note) {
     await Server.answers.give(@decision.seen, answer, note)
-    @choice = none
+    @open = none
     toasts.show(describe(answer, is_dead_end), kind: :success)
   }
 
   <div class="row answers" role="group" aria-label="Your answer about {@path}">
-    <button class="is-claimed" on.click={@choice = :keep}>
+    <button class="is-claimed" on.click={@open = :keep}>
       <Icon name={icons.bookmark}/>"Keep it"
     </button>
-    <button class="is-released" on.click={@choice = :release}>
+    <button class="is-released" on.click={@open = :release}>
       <Icon name={icons.check}/>"It can go"
     </button>
-    <button class="is-waiting" on.click={@choice = :refer}>
+    <button class="is-waiting" on.click={@open = :refer}>
       <Icon name={icons.corner_down_right}/>"Ask someone else"
     </button>
   </div>
-  match @choice {
+  match @open {
     some(:keep) => {
-      <FormDialog title="Keep this folder?" path={@path} on.close={@choice = none}>
+      <FormDialog title="Keep this folder?" path={@path} on.close={@open = none}>
         <form on.submit={await give(:keep, is_dead_end: false, form)}>
           <p>"You'll be recorded as the keeper of its {@size}."</p>
           <NoteField/>
-          <FormButtons submit="Yes, keep it" on.cancel={@choice = none}/>
+          <FormButtons submit="Yes, keep it" on.cancel={@open = none}/>
         </form>
       </FormDialog>
     }
     some(:release) => {
-      <FormDialog title="Let this folder go?" path={@path} on.close={@choice = none}>
+      <FormDialog title="Let this folder go?" path={@path} on.close={@open = none}>
         <form on.submit={await give(:release, is_dead_end: false, form)}>
           <ReleaseWarning size={@size}/>
           <NoteField/>
-          <FormButtons submit="Yes, it can go" on.cancel={@choice = none}/>
+          <FormButtons submit="Yes, it can go" on.cancel={@open = none}/>
         </form>
       </FormDialog>
     }
     some(:refer) => {
-      <FormDialog title="Who should we ask?" path={@path} on.close={@choice = none}>
+      <FormDialog title="Who should we ask?" path={@path} on.close={@open = none}>
         <ReferralForm
           id={version.id}
           standing={standing}
           on.refer={await give(:refer(value.colleague), value.is_dead_end, value.note)}
-          on.cancel={@choice = none}
+          on.cancel={@open = none}
         />
       </FormDialog>
     }

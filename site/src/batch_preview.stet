@@ -1,5 +1,6 @@
 // What a batch would do, in a group for each outcome.
 import locale
+import ../../share/refusals
 import ../../share/space
 import ../../src/batch { Action, Outcome, Verdict }
 import ../../src/summary { Pick }
@@ -66,8 +67,6 @@ data Line {
   warnings: List<Text> = [],
 }
 
-const unlisted = "That folder isn't on the list, or you haven't been asked about it."
-
 // The marked ones come first, then those with a warning, and then the largest.
 fn Preview.lines(self) -> List<Line> {
   var warnings = Map<Text, List<Text>>()
@@ -91,7 +90,7 @@ fn Preview.lines(self) -> List<Line> {
         warnings: if verdict.outcome is :deleted { warnings.get(id) else [] } else { [] },
       }
     } else {
-      Line { id, path, megabytes, outcome: :left_out(unlisted), is_changed }
+      Line { id, path, megabytes, outcome: :left_out(refusals.unknown_folder), is_changed }
     }
   })
 

@@ -5,7 +5,7 @@ import ../../share/space
 import ../../src/catalog
 import ./batch_actions { ChooseAllButton, WithChoiceBar }
 import ./choice { choosing }
-import ./folder_table { FolderCell }
+import ./folder_table { FolderCell, pick_of }
 import ./layout { Shell }
 import ./parts { ListingButtons }
 import ./paste_dialog { PasteDialog }
@@ -49,7 +49,7 @@ view CatalogScreen(
   task follow_rows {
     restart on @found.page.rows
 
-    @choice.refresh(@found.page.rows.map(folder_table.pick))
+    @choice.refresh(@found.page.rows.map(pick_of))
   }
 
   fn download() {

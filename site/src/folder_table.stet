@@ -19,21 +19,18 @@ pub fn columns() -> List<Column> {
   ]
 }
 
-pub fn pick(folder: Summary) -> Pick {
+pub fn pick_of(folder: Summary) -> Pick {
   Pick { id: folder.id, path: folder.path, megabytes: folder.megabytes }
 }
 
 pub view FolderCell(choice: choosing, folder: Summary, field: Text) {
   match field {
-    "path" => {
-      <div class="ticked">
-        <Tick choice={choice} folder={pick(folder)}/>
-        <div class="two-lines">
-          <a class="row-link" href="/folders/{folder.id}"><PathText path={folder.path}/></a>
-          if not folder.description.is_blank() { <small class="muted">{folder.description}</small> }
-        </div>
-      </div>
-    }
+    "path" => <PathCell
+      choice={choice}
+      folder={pick_of(folder)}
+      description={folder.description}
+      is_row_link={true}
+    />
     "megabytes" => "{space.rounded(folder.megabytes)}"
     "status" => {
       <StatusBadge status={folder.status}/>
@@ -42,6 +39,17 @@ pub view FolderCell(choice: choosing, folder: Summary, field: Text) {
     "names" => <TrailChain folder={folder}/>
     else => <RelativeTime at={folder.moved_at} is_past={true}/>
   }
+}
+
+// With `is_row_link`, a press anywhere on the row opens the folder.
+pub view PathCell(choice: choosing, folder: Pick, description: Str, is_row_link: Bool = false) {
+  <div class="ticked">
+    <Tick choice={choice} folder={folder}/>
+    <div class="two-lines">
+      <a class.row-link={is_row_link} href="/folders/{folder.id}"><PathText path={folder.path}/></a>
+      if not description.is_blank() { <small class="muted">{description}</small> }
+    </div>
+  </div>
 }
 
 // A trail on one line. Its last name has the status's color, and a dead end turns back.

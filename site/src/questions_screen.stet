@@ -13,6 +13,7 @@ import ../../src/summary { Pick }
 import ./answer_buttons { AnswerButtons }
 import ./batch_actions { ChooseAllButton, WithChoiceBar }
 import ./choice { Tick, choosing }
+import ./folder_table { PathCell }
 import ./layout { Shell }
 import ./parts { PathText }
 import ./timeline { Sentence }
@@ -37,7 +38,9 @@ fn Row.new(question: Question) -> Row {
   Row { id, path, description, megabytes: size.megabytes, last_used, asked_at: question.latest.at }
 }
 
-fn Row.pick(self) -> Pick { Pick { id: @id, path: @path, megabytes: @megabytes } }
+fn pick_of(row: Row) -> Pick {
+  Pick { id: row.id, path: row.path, megabytes: row.megabytes }
+}
 
 // This outlasts the screen, so that looking at one folder doesn't lose it.
 live choice = choosing()
@@ -68,7 +71,7 @@ view QuestionsScreen() at "/questions" in Shell {
   task follow_rows {
     restart on @rows
 
-    @choice.narrow_to(@rows.map(row => row.pick()))
+    @choice.narrow_to(@rows.map(pick_of))
   }
 
   <title>"Your questions"</title>
@@ -96,7 +99,7 @@ view QuestionsScreen() at "/questions" in Shell {
           <data_table.Search table={@table}/>
           <ChooseAllButton
             matches={@table.total else 0}
-            on.choose={@choice.add(@table.matching_rows().map(row => row.pick()))}
+            on.choose={@choice.add(@table.matching_rows().map(pick_of))}
           />
         </div>
       }
@@ -123,15 +126,7 @@ view QuestionsScreen() at "/questions" in Shell {
 
 view QuestionCell(row: Row, field: Text, step: ShownStep?) {
   match field {
-    "path" => {
-      <div class="ticked">
-        <Tick choice={@choice} folder={row.pick()}/>
-        <div class="two-lines">
-          <a href="/folders/{row.id}"><PathText path={row.path}/></a>
-          if not row.description.is_blank() { <small class="muted">{row.description}</small> }
-        </div>
-      </div>
-    }
+    "path" => <PathCell choice={@choice} folder={pick_of(row)} description={row.description}/>
     "megabytes" => "{space.rounded(row.megabytes)}"
     "last_used" => if row.last_used is some(day) { "{locale.date(day)}" }
     else => if step is some(latest) { <WhyYou step={latest}/> }
@@ -147,7 +142,7 @@ view QuestionCard(question: Question, on.toggle: Bool) {
     <div class="cover">
       <div class="about">
         <div class="ticked">
-          <Tick choice={@choice} folder={Row(question).pick()}/>
+          <Tick choice={@choice} folder={pick_of(Row(question))}/>
           <h2><a href="/folders/{@version.id}"><PathText path={@version.path}/></a></h2>
         </div>
         if not @details.description.is_blank() { <p>{@details.description}</p> }

@@ -3,7 +3,7 @@ import extra/data_table
 import ../../src/folders
 import ./batch_actions { ChooseAllButton, WithChoiceBar }
 import ./choice { choosing }
-import ./folder_table { FolderCell }
+import ./folder_table { FolderCell, pick_of }
 import ./layout { Shell }
 
 // This outlasts the screen, so that looking at one folder doesn't lose it.
@@ -17,7 +17,7 @@ view TrailsScreen() at "/trails" in Shell {
   task follow_rows {
     restart on @rows
 
-    @choice.narrow_to(@rows.map(folder_table.pick))
+    @choice.narrow_to(@rows.map(pick_of))
   }
 
   <title>"Your trails"</title>
@@ -32,7 +32,7 @@ view TrailsScreen() at "/trails" in Shell {
       <data_table.Toolbar table={@table}>
         <ChooseAllButton
           matches={@table.total else 0}
-          on.choose={@choice.add(@table.matching_rows().map(folder_table.pick))}
+          on.choose={@choice.add(@table.matching_rows().map(pick_of))}
         />
       </data_table.Toolbar>
     }
