@@ -1,13 +1,18 @@
-"""Starts the built server and calls it, for the scripts in this folder."""
+"""Calls the built server as the page would. survey.py starts it."""
 import json
 import os
-import subprocess
 import time
 import urllib.error
 import urllib.request
 import uuid
 
 URL = os.environ["URL"]
+
+
+class Refused(Exception):
+    def __init__(self, name, status, body):
+        super().__init__(f"{name}: {status} {body}")
+        self.status, self.body = status, body
 
 
 def new_browser():
@@ -23,34 +28,23 @@ def call(name, /, by=browser, **arguments):
     began = time.monotonic()
     try:
         body = by.open(request, timeout=30).read()
-    except urllib.error.HTTPError as refusal:
-        raise SystemExit(f"{name}: {refusal.code} {refusal.read()}")
+    except urllib.error.HTTPError as error:
+        raise Refused(name, error.code, error.read().decode()) from None
     print(f"{name}: {time.monotonic() - began:.2f} s")
     return json.loads(body) if body else None
 
 
-def in_two_seconds(name, **arguments):
+def refusal(name, /, **arguments):
+    """Makes a call that has to be refused, and returns the refusal."""
+    try:
+        call(name, **arguments)
+    except Refused as refused:
+        return refused
+    raise AssertionError(f"{name} wasn't refused")
+
+
+def in_two_seconds(name, /, **arguments):
     began = time.monotonic()
     result = call(name, **arguments)
     assert time.monotonic() - began < 2, f"{name} was too slow"
     return result
-
-
-def import_whole(headings, lines):
-    text = "\n".join([headings, *lines])
-    ready = [line["number"] for line in call("importing/preview", text=text)["lines"] if not line.get("problem")]
-    assert len(ready) == len(lines)
-    call("importing/run", text=text, ready=ready)
-
-
-def start(data, admin="admin@example.com", **more):
-    settings = {"DATA": data, "ADMIN_EMAIL": admin, "ADMIN_PASSWORD": "a-long-password"} | more
-    server = subprocess.Popen([os.environ["PROGRAM"]], env=os.environ | settings, stderr=subprocess.DEVNULL)
-    for _ in range(300):
-        try:
-            browser.open(f"{URL}/healthz", timeout=5)
-            return server
-        except OSError:
-            time.sleep(0.1)
-    server.kill()
-    raise SystemExit("the server didn't start")

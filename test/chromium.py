@@ -57,7 +57,7 @@ class Tab:
                 return value
             time.sleep(0.05)
         screen = self.send("Runtime.evaluate", expression="document.body.innerText")
-        raise SystemExit(f"nothing came of {function} with {arguments}: {reply}, on {screen}")
+        raise TimeoutError(f"nothing came of {function} with {arguments}: {reply}, on {screen}")
 
     def use_session_of(self, browser):
         """An open page would reload itself on finding another user, and undo the next visit."""

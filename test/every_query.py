@@ -3,8 +3,9 @@
 import pathlib
 import re
 
-from built_server import browser, call
-from survey import LONGEST_NOTE, Survey, act, list_for, path, query, question_ids
+from built_server import browser, call, refusal
+from survey import (LONGEST_NOTE, Survey, import_updates, let_short_scripts_finish, list_for, path, query, question_ids,
+                    run_batches, scan, totals)
 
 FOLDERS, REDIRECTS = 15_000, 8
 REQUEST_MEMORY = 256 << 20
@@ -18,10 +19,6 @@ def ask(name):
 def exported_queries():
     files = (pathlib.Path(__file__).parent.parent / "src").glob("*.stet")
     return {f"{file.stem}/{name}" for file in files for name in re.findall(r"^export query (\w+)", file.read_text(), re.M)}
-
-
-def scan(gigabytes):
-    return "\n".join(["path,size", *(f"{path(n)},{gigabytes} GB" for n in range(5_000))])
 
 
 def widest_calls(bo, batch):
@@ -41,16 +38,17 @@ def widest_calls(bo, batch):
     yield "catalog/search_left_behind", {"query": query(filter="keeper:disabled")}
     yield "batch/preview", {"by": bo, "chosen": batch, "action": "keep"}
     yield "unmailed/keepers", {"folder_ids": batch}
-    yield "importing/preview", {"text": scan(2), "is_updating": True}
+    yield "importing/preview", {"text": scan(range(5_000), 2), "is_updating": True}
     yield "pasting/look_up", {"text": "\n".join(map(path, range(FOLDERS)))}
 
 
+let_short_scripts_finish()
 with Survey() as survey:
     list_for("bo", range(FOLDERS))
     bo = survey.join("bo")
     ids = question_ids(bo)
     for name in ["ann", "bo"] * (REDIRECTS // 2):
-        act(browser, ids, ask(name), LONGEST_NOTE, size=1_000)
+        run_batches(browser, ids, ask(name), LONGEST_NOTE, size=1_000)
 
     batch, called = ids[:5_000], set()
     for name, arguments in widest_calls(bo, batch):
@@ -58,17 +56,13 @@ with Survey() as survey:
         called.add(name)
     assert called == exported_queries(), f"add {exported_queries() - called} to widest_calls"
 
-    try:
-        call("waiting/remind", address="bo@example.com")
-        raise AssertionError("Bo has just been mailed")
-    except SystemExit as refusal:
-        assert "less than a day ago" in str(refusal), refusal
+    assert "less than a day ago" in refusal("waiting/remind", address="bo@example.com").body
 
-    act(bo, batch, "release", LONGEST_NOTE)
-    call("importing/run", text=scan(2), ready=[], is_updating=True, fingerprint=call("importing/preview", text=scan(2), is_updating=True)["fingerprint"])
-    act(bo, batch, "keep", LONGEST_NOTE)
+    run_batches(bo, batch, "release", LONGEST_NOTE)
+    import_updates(scan(range(5_000), 2))
+    run_batches(bo, batch, "keep", LONGEST_NOTE)
     [keeper] = [member for member in call("people/list") if member["name"] == "bo"]
     call("people/set_disabled", id=keeper["id"], is_disabled=True)
-    act(browser, batch, ask("cy"), LONGEST_NOTE)
+    run_batches(browser, batch, ask("cy"), LONGEST_NOTE)
     assert "5,000 folders" in survey.relay.await_mail("bo@example.com", "that you kept")
-    assert call("overview/get")["totals"]["waiting"] == {"folders": FOLDERS, "megabytes": (FOLDERS + 5_000) * 1_000}
+    assert totals() == {"waiting": (FOLDERS, (FOLDERS + 5_000) * 1_000)}

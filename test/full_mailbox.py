@@ -1,8 +1,8 @@
 #!/usr/bin/env python3
 """One batch overrules Cy and Di, and the relay refuses only Cy's mail. A scene's relay can't tell them apart."""
-from built_server import browser, call, import_whole
+from built_server import browser, call
 from chromium import Tab
-from survey import Survey, act, person, question_ids
+from survey import Survey, import_whole, let_short_scripts_finish, person, question_ids, run_batches
 
 WARNING = "Cy (cy@example.com) couldn't be mailed"
 
@@ -12,18 +12,19 @@ def screen(tab, folder):
     return tab.text("main")
 
 
+let_short_scripts_finish()
 with Tab() as tab, Survey() as survey:
     import_whole("path,size,email", ["/p/d,2 TB,cy@example.com", "/p/e,1 TB,cy@example.com", "/p/f,3 TB,di@example.com"])
     bo, cy, di = map(survey.join, ["Bo", "Cy", "Di"])
     [d, e], [f] = question_ids(cy), question_ids(di)
-    act(cy, [d, e], "keep")
-    act(di, [f], "keep")
+    run_batches(cy, [d, e], "keep")
+    run_batches(di, [f], "keep")
     for member in call("people/list"):
         if member["name"] in ["Cy", "Di"]:
             call("people/set_disabled", id=member["id"], is_disabled=True)
 
     survey.relay.full_mailboxes.add("cy@example.com")
-    act(browser, [d, e, f], {"ask": person("Bo")})
+    run_batches(browser, [d, e, f], {"ask": person("Bo")})
     survey.relay.await_mail("di@example.com", "that you kept")
     tab.use_session_of(browser)
     tab.visit(f"/folders/{d}")
@@ -33,7 +34,7 @@ with Tab() as tab, Survey() as survey:
     assert WARNING in screen(tab, d) and WARNING in screen(tab, e) and "mailed" not in screen(tab, f)
     tab.use_session_of(bo)
     assert not any("mailed" in screen(tab, folder) for folder in [d, e, f])
-    act(bo, [d, e, f], "release")
+    run_batches(bo, [d, e, f], "release")
 
     tab.use_session_of(browser)
     tab.visit("/folders")

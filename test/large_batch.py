@@ -2,79 +2,44 @@
 """Runs the largest batches through the built server, among 20,000 folders, with crashes as they're saved."""
 import contextlib
 import http.client
-import shutil
-import tempfile
 import threading
 import time
 
-from built_server import call, import_whole, in_two_seconds, start
+from built_server import call, in_two_seconds, refusal
+from survey import Survey, list_twenty_thousand, question_ids, sign_in, totals
 
 LIMIT = 5_000
-PASSWORD = "a-long-password"
+UNTOUCHED = {"waiting": (20_000, 20_000_000)}
+SAVED = {"claimed": (5_000, 5_000_000), "waiting": (15_000, 15_000_000)}
 
 
-def list_survey():
-    """5,001 folders wait on Ann."""
-    for disk in range(4):
-        lines = []
-        for n in range(disk * LIMIT, (disk + 1) * LIMIT):
-            user = "ann" if n <= LIMIT else f"user{n % 700}"
-            lines.append(f"/projects/group-{n % 50}/run-{n},1 GB,{user}@example.com,{'data ' * 40}")
-        import_whole("path,size,email,description", lines)
-
-
-def start_as_ann(data):
-    """She's an admin too, since that's how to get an account with no mail."""
-    server = start(data, admin="ann@example.com")
-    call("account/sign_in", email="ann@example.com", password=PASSWORD)
-    return server
-
-
-def claimed():
-    return call("overview/get")["totals"]["claimed"]["folders"]
-
-
-def crash_while_saving(server, preview, delay):
-    crash = threading.Timer(delay, server.kill)
+def crash_while_saving(survey, ann, preview, delay):
+    crash = threading.Timer(delay, survey.kill)
     crash.start()
     with contextlib.suppress(OSError, http.client.HTTPException):
-        call("batch/confirm", seen=preview, action="keep", note="")
+        call("batch/confirm", by=ann, seen=preview, action="keep", note="")
     crash.join()
-    server.wait()
 
 
-with tempfile.TemporaryDirectory() as folder:
-    server = start(f"{folder}/listed")
-    try:
-        call("account/sign_in", email="admin@example.com", password=PASSWORD)
-        list_survey()
-        server.terminate()
-        server.wait()
+with Survey(has_relay=False) as listed:
+    list_twenty_thousand(for_ann=LIMIT + 1)
+    listed.restart(admin="ann@example.com")
+    ann = sign_in("ann@example.com")
+    listed.stop()
 
-        shutil.copytree(f"{folder}/listed", f"{folder}/saved")
-        server = start_as_ann(f"{folder}/saved")
-        chosen = [question["version"]["id"] for question in call("folders/my_questions")]
+    with Survey(has_relay=False, saved=listed.data):
+        chosen = question_ids(ann)
         assert len(chosen) == LIMIT + 1
-        try:
-            call("batch/preview", chosen=chosen, action="keep")
-            raise AssertionError("5,001 folders weren't refused")
-        except SystemExit as refusal:
-            assert "up to 5,000 folders" in str(refusal)
+        assert "up to 5,000 folders" in refusal("batch/preview", by=ann, chosen=chosen, action="keep").body
 
-        preview = in_two_seconds("batch/preview", chosen=chosen[1:], action="keep")
+        preview = in_two_seconds("batch/preview", by=ann, chosen=chosen[1:], action="keep")
         began = time.monotonic()
-        in_two_seconds("batch/confirm", seen=preview, action="keep", note="n" * 500)
+        in_two_seconds("batch/confirm", by=ann, seen=preview, action="keep", note="n" * 500)
         took = time.monotonic() - began
-        assert claimed() == LIMIT
+        assert totals() == SAVED
 
-        for share in [0.5, 0.8, 0.95]:
-            server.kill()
-            server.wait()
-            data = shutil.copytree(f"{folder}/listed", f"{folder}/crashed-{share}")
-            server = start_as_ann(data)
-            crash_while_saving(server, preview, took * share)
-            server = start_as_ann(data)
-            assert claimed() in (0, LIMIT)
-    finally:
-        server.kill()
-        server.wait()
+    for share in [0.5, 0.8, 0.95]:
+        with Survey(has_relay=False, saved=listed.data) as survey:
+            crash_while_saving(survey, ann, preview, took * share)
+            survey.restart()
+            assert totals() in (UNTOUCHED, SAVED)

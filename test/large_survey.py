@@ -1,8 +1,7 @@
 #!/usr/bin/env python3
 """Imports the longest and the widest sheets into the built server, with a crash in between, and acts on them."""
-import tempfile
-
-from built_server import call, import_whole, start
+from built_server import call
+from survey import Survey, import_whole, query, totals
 
 LINES = 5_000
 
@@ -62,46 +61,33 @@ def check_ditto_sheet():
 
 
 def check_totals():
-    expected = {"folders": 2 * LINES, "megabytes": 2 * sum(range(LINES + 1)) * 1_000}
-    assert call("overview/get")["totals"]["waiting"] == expected
+    assert totals() == {"waiting": (2 * LINES, 2 * sum(range(LINES + 1)) * 1_000)}
     assert len(call("waiting/people")) == 700
-    query = {"search": "user699@", "filter": "", "sort": "path", "page": 1, "page_size": 25}
-    assert call("catalog/search", query=query)["page"]["total"] == 14
-    assert len(call("catalog/sheet", query=query | {"search": ""}).splitlines()) == 2 * LINES + 1
+    assert call("catalog/search", query=query("user699@", sort="path"))["page"]["total"] == 14
+    assert len(call("catalog/sheet", query=query(sort="path")).splitlines()) == 2 * LINES + 1
 
 
 def check_long_searches():
     """A search that read its text once for each folder would run out of the 30 seconds that a call has."""
     for letters in ["字", "é", "z", "é "]:
         text = letters * (1_900_000 // len(letters.encode()))
-        query = {"search": text, "filter": "", "sort": "", "page": 1, "page_size": 25}
         found = 2 * LINES if letters == "é " else 0  # Every folder has the word "e" somewhere.
-        assert call("catalog/search", query=query)["page"]["total"] == found
-        assert len(call("catalog/sheet", query=query).splitlines()) == found + 1
+        assert call("catalog/search", query=query(text))["page"]["total"] == found
+        assert len(call("catalog/sheet", query=query(text)).splitlines()) == found + 1
         assert call("suggestions/people", typed=text) == []
 
 
-with tempfile.TemporaryDirectory() as folder:
-    server = start(f"{folder}/data")
-    try:
-        call("account/sign_in", email="admin@example.com", password="a-long-password")
-        import_sheet("projects")
-        import_sheet("scratch")
-        server.kill()
-        server.wait()
-        server = start(f"{folder}/data")
-        check_totals()
-        check_long_searches()
-        check_ditto_sheet()
-        import_wordy_sheet()
-        import_widest_sheet()
-        assert call("overview/get")["totals"]["waiting"]["folders"] == 4 * LINES
-        redirect_widest_batch()
-        check_longest_paste()
-        everything = {"search": "", "filter": "", "sort": "", "page": 1, "page_size": 25}
-        assert len(call("catalog/picks", query=everything)) == 5 * LINES
-        left_behind = everything | {"filter": "keeper:disabled"}
-        assert call("catalog/search_left_behind", query=left_behind)["page"]["total"] == 0
-    finally:
-        server.kill()
-        server.wait()
+with Survey(has_relay=False) as survey:
+    import_sheet("projects")
+    import_sheet("scratch")
+    survey.restart()
+    check_totals()
+    check_long_searches()
+    check_ditto_sheet()
+    import_wordy_sheet()
+    import_widest_sheet()
+    assert totals()["waiting"][0] == 4 * LINES
+    redirect_widest_batch()
+    check_longest_paste()
+    assert len(call("catalog/picks", query=query())) == 5 * LINES
+    assert call("catalog/search_left_behind", query=query(filter="keeper:disabled"))["page"]["total"] == 0

@@ -1,7 +1,8 @@
 #!/usr/bin/env python3
 """Ann gives 5,000 folders the longest trails that she can, and refers them to a colleague or to an admin."""
-from built_server import call, import_whole
-from survey import LONGEST_NOTE, Survey, act, list_for, person, query, question_ids
+from built_server import call
+from survey import (LONGEST_NOTE, Survey, import_whole, let_short_scripts_finish, list_for, person, query, question_ids,
+                    run_batches, totals)
 
 
 def flood(survey, victim):
@@ -9,9 +10,10 @@ def flood(survey, victim):
     ann = survey.join("ann")
     ids = question_ids(ann)
     for action in ["keep", "take_back"] * 5 + [{"refer": person(victim)}]:
-        act(ann, ids, action, LONGEST_NOTE, size=500)
+        run_batches(ann, ids, action, LONGEST_NOTE, size=500)
 
 
+let_short_scripts_finish()
 with Survey() as survey:
     bo = survey.join("bo")
     flood(survey, "bo")
@@ -23,8 +25,7 @@ with Survey() as survey:
     assert own["version"]["path"] == "/bo/own" and len(referred) == 5_000
     call("answers/give", by=bo, seen=own["version"], answer="keep", note="")
 
-    totals = call("overview/get")["totals"]
-    assert (totals["claimed"]["folders"], totals["waiting"]["folders"]) == (1, 5_000)
+    assert totals() == {"claimed": (1, 1_000_000), "waiting": (5_000, 5_000_000)}
     assert call("catalog/search", query=query())["page"]["total"] == 5_001
     assert [it["folders"] for it in call("waiting/people")] == [5_000]
 

@@ -48,4 +48,4 @@ class Relay(socketserver.ThreadingTCPServer):
                 if to == address and subject in message["subject"]:
                     return message.get_content()
             time.sleep(0.05)
-        raise SystemExit(f"{address} got no mail about {subject}")
+        raise TimeoutError(f"{address} got no mail about {subject}")

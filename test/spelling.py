@@ -3,9 +3,9 @@
 import csv
 import random
 
-from built_server import browser, call, import_whole
+from built_server import browser, call
 from chromium import Tab
-from survey import Survey, query
+from survey import Survey, import_whole, let_short_scripts_finish, query
 
 # Wherever the markup has the path, this gives what's drawn there.
 DRAWN = """(path, scope) => {
@@ -76,6 +76,7 @@ def check_staff_screens(tab, path, folder):
         misspelled.add("the download")
 
 
+let_short_scripts_finish()
 with Tab() as tab, Survey() as survey:
     for number, path in enumerate(draw_paths()):
         name = f"member{number}"

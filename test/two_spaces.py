@@ -1,8 +1,8 @@
 #!/usr/bin/env python3
 """Ann releases a folder whose path has two spaces, and Bo keeps its twin with one. Staff read and copy hers."""
-from built_server import browser, import_whole
+from built_server import browser
 from chromium import Tab
-from survey import Survey, act, question_ids
+from survey import Survey, import_whole, let_short_scripts_finish, question_ids, run_batches
 
 RELEASED, KEPT = "/projects/old  runs", "/projects/old runs"
 
@@ -17,12 +17,13 @@ def check(tab, selector):
     assert tab.text("#chosen strong") == "1 folder chosen, 1 TB"
 
 
+let_short_scripts_finish()
 with Tab() as tab, Survey() as survey:
     import_whole("path,size,email", [f"{RELEASED},1 TB,ann@example.com", f"{KEPT},2 TB,bo@example.com"])
     ann, bo = survey.join("ann"), survey.join("bo")
     [released] = question_ids(ann)
-    act(ann, [released], "release")
-    act(bo, question_ids(bo), "keep")
+    run_batches(ann, [released], "release")
+    run_batches(bo, question_ids(bo), "keep")
     tab.use_session_of(browser)
 
     tab.visit("/overview")
