@@ -87,12 +87,12 @@ test "a column is named just when it has a heading, and nothing in it would make
   headings = drawn.map(it => it.heading).join(separator)
   text = "{headings}\n{drawn.map(it => it.cell).join(separator)}"
 
-  read = sheet.read(text, is_updating, _ => false)
+  read = sheet.read(text, is_updating, _ => none)
   var ignored = List<(Int, Text)>()
   for at, changed in drawn {
     cells = List.filled_by(drawn.size, i => if i == at { "other" } else { drawn[i].cell })
     other = "{headings}\n{cells.join(separator)}"
-    if sheet.read(other, is_updating, _ => false).lines == read.lines
+    if sheet.read(other, is_updating, _ => none).lines == read.lines
         and not changed.heading.is_blank() {
       ignored.push((at + 1, changed.heading.trim()))
     }

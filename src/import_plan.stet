@@ -40,8 +40,7 @@ pub fn Plan.new(db: State, viewer: Viewer, text: Str, is_updating: Bool) -> Plan
     every line in result.lines { line.outcome.names_releaser(db) }
   }
 
-  Sheet { lines, unread } =
-    sheet.read(text, is_updating, path => db.folder_at(path.spelling) is not none)
+  Sheet { lines, unread } = sheet.read(text, is_updating, path => db.folder_at(path.spelling))
   var planned = plan_updates(db, viewer, lines)
   updates = updates_in(planned)
   planned.append(plan_listings(db, viewer, lines))
@@ -92,13 +91,19 @@ fn judge_listing(db: State, viewer: Viewer, earlier: EarlierLines, new: NewFolde
 // ## Updating
 
 fn plan_updates(db: State, viewer: Viewer, lines: [Line]) -> List<Planned> {
+  proved require every line in lines {
+    if line.content is :scan(id, scan) { db.folder(id)?.path == scan.path }
+  }
+
   claim if succeeds {
     (every update in updates_in(result) { update.is_about(db) })
       and updates_in(result).all_distinct(update => update.seen.id)
       and every line in result { line.outcome.names_releaser(db) }
   }
 
-  claim if succeeds and every line in lines { line.content is not :scan(_) } { result.is_empty() }
+  claim if succeeds and every line in lines { line.content is not :scan(_, _) } {
+    result.is_empty()
+  }
 
   var planned = List<Planned>(), earlier = EarlierLines()
   for line in lines {
@@ -109,8 +114,8 @@ fn plan_updates(db: State, viewer: Viewer, lines: [Line]) -> List<Planned> {
     invariant every done in planned { done.outcome.names_releaser(db) }
     invariant updates_in(planned).all_distinct(update => update.seen.id)
 
-    :scan(scan) = line.content else continue
-    outcome = judge_update(db, viewer, earlier, scan)
+    :scan(id, scan) = line.content else continue
+    outcome = judge_update(db, viewer, earlier, id, scan)
     if outcome is not :refused(_) { earlier.add(scan.path, line.number) }
     planned.push(Planned(line, outcome))
   }
@@ -123,14 +128,14 @@ fn updates_in(lines: [Planned]) -> List<Update> {
 }
 
 // An update is a correction, so it's allowed on the same terms.
-fn judge_update(db: State, viewer: Viewer, earlier: EarlierLines, scan: Scan) -> Outcome {
+fn judge_update(db: State, viewer: Viewer, earlier: EarlierLines, id: Str, scan: Scan) -> Outcome {
+  proved require db.folder(id)?.path == scan.path
   claim if succeeds and result is :update(update, _) {
     update.is_about(db) and update.seen.path == scan.path.spelling
   }
 
   if earlier.repeat(scan.path) is some(reason) { return :refused(reason) }
 
-  id = db.folder_at(scan.path.spelling) else panic("only a listed folder's line is a scan")
   saved = access.find(db, viewer, id)
   update = Update(id, saved, scan)
   if update.after == update.before() { return :unchanged(scan) }

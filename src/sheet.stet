@@ -29,7 +29,7 @@ pub data Sheet { lines: List<Line>, unread: List<UnreadColumn> }
 // `path` is as it was typed, to help someone find the line.
 pub data Line { number: Int, path: Text, content: Content }
 
-pub type Content = new_folder(NewFolder) | scan(Scan) | refused(reason: Text)
+pub type Content = new_folder(NewFolder) | scan(id: Text, Scan) | refused(reason: Text)
 
 // What a scan of the disks found of a listed folder. The rest of its line is ignored.
 pub data Scan { path: FolderPath, size: Space, last_used: time.Date? }
@@ -44,12 +44,14 @@ type Headings { index: Int, separator: csv.Separator, typed: List<Text>, columns
 type BadCell { reason: Text }
 type Unreadable = open_quote | malformed(csv.ErrorKind)
 
-// When updating, a line whose path is listed is read as a scan, and any other as a new folder.
+// When updating, a line is read as a scan if `listed_id` finds its folder, or else as a new one.
 // Each line is read by itself, so a stray quote such as a ditto mark can't take in the next one.
 // Fails if the sheet can't be read at all. A line that's wrong is only refused by itself.
-pub fn read(text: Str, is_updating: Bool, is_listed: fn(FolderPath) -> Bool) -> Sheet {
-  claim if succeeds and not is_updating {
-    every line in result.lines { line.content is not :scan(_) }
+pub fn read(text: Str, is_updating: Bool, listed_id: fn(FolderPath) -> Text?) -> Sheet {
+  claim if succeeds {
+    every line in result.lines {
+      if line.content is :scan(id, scan) { is_updating and listed_id(scan.path) == id }
+    }
   }
 
   plain = with_plain_endings(text)
@@ -60,7 +62,7 @@ pub fn read(text: Str, is_updating: Bool, is_listed: fn(FolderPath) -> Bool) -> 
   for index in headings.index + 1..typed_lines.size {
     (typed, number) = (typed_lines[index], index + 1)
     if typed.is_empty() { continue }
-    lines.push(read_line(typed, number, headings, is_updating, is_listed) else continue)
+    lines.push(read_line(typed, number, headings, is_updating, listed_id) else continue)
     if lines.size > max_lines {
       fail calls.invalid("Import up to {max_lines.with_commas()} folders at a time.")
     }
@@ -133,7 +135,7 @@ fn read_line(
   number: Int,
   headings: Headings,
   is_updating: Bool,
-  is_listed: fn(FolderPath) -> Bool,
+  listed_id: fn(FolderPath) -> Text?,
 ) -> Line? {
   Headings { separator, columns, .. } = headings
   cells = cells_in(typed, separator) catch fault {
@@ -147,7 +149,7 @@ fn read_line(
 
   if cells.all(cell => cell.is_blank()) { return none }
   row = Row { columns, cells }
-  content = row.content(is_updating, is_listed) catch bad { :refused(bad.reason) }
+  content = row.content(is_updating, listed_id) catch bad { :refused(bad.reason) }
   Line { number, path: row.cell("path"), content }
 }
 
@@ -200,9 +202,9 @@ fn Row.cell(self, column: Str) -> Text {
   unicode.trim(@cells.get(position) else "")
 }
 
-fn Row.content(self, is_updating: Bool, is_listed: fn(FolderPath) -> Bool) -> Content {
+fn Row.content(self, is_updating: Bool, listed_id: fn(FolderPath) -> Text?) -> Content {
   scan = @scan()
-  if is_updating and is_listed(scan.path) { return :scan(scan) }
+  if is_updating and listed_id(scan.path) is some(id) { return :scan(id, scan) }
   :new_folder(@to_folder(scan, is_updating))
 }
 

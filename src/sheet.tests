@@ -1,11 +1,11 @@
 import ./helpers/values { new_folder }
 
 // Reads a sheet with the box unticked.
-fn lines_in(text: Str) -> List<Line> { read(text, is_updating: false, _ => true).lines }
+fn lines_in(text: Str) -> List<Line> { read(text, is_updating: false, _ => "id").lines }
 
 // Reads a sheet of one line with the box ticked.
 fn scanned(text: Str, is_listed: Bool) -> Content {
-  [line] = read(text, is_updating: true, _ => is_listed).lines else never
+  [line] = read(text, is_updating: true, _ => if is_listed { "id" } else { none }).lines else never
   copy line.content
 }
 
@@ -82,13 +82,13 @@ fn ocean(megabytes: Int, last_used: time.Date? = none) -> Scan {
 
 test "a column that isn't read is named as it was typed, without its quotes or a byte-order mark" {
   text = "\u{feff}Owner  ID;path;\"Size; GB\";size;;owner  id\n"
-  expect read(text, is_updating: true, _ => true).unread.map(it => (it.number, it.heading))
+  expect read(text, is_updating: true, _ => "id").unread.map(it => (it.number, it.heading))
     == [(1, "Owner  ID"), (3, "Size; GB"), (6, "owner  id")]
 }
 
 test "a sheet that updates needs only a path and a size, with any separator" {
   text = "size,path\n2 TB,/ocean/".replace(",", each(",", "\t", ";", "|"))
-  expect scanned(text, is_listed: true) == :scan(ocean(2_000_000))
+  expect scanned(text, is_listed: true) == :scan("id", ocean(2_000_000))
   expect scanned(text, is_listed: false)
     == :refused("This folder isn't listed yet, so it needs an email address.")
   expect lines_in(text) fails e and e.message.contains("no “email”")
@@ -98,7 +98,7 @@ test "a sheet that updates needs only a path and a size, with any separator" {
 test "a line can update a folder whatever is wrong with its email, name or description" {
   rest = each(",,", "ann,,", "a@b.org,{"n".repeat(101)},", "a@b.org,,{"d".repeat(301)}")
   text = "path,size,last_used,email,name,description\n/ocean,1 GB,2021-06-30,{rest}"
-  expect scanned(text, is_listed: true) == :scan(ocean(1_000, time.Date.of(2021, 6, 30)))
+  expect scanned(text, is_listed: true) == :scan("id", ocean(1_000, time.Date.of(2021, 6, 30)))
   expect scanned(text, is_listed: false) is :refused(_)
   expect lines_in(text)[0].content is :refused(_)
 }
