@@ -50,6 +50,7 @@ pub fn EarlierLines.clash(self, path: FolderPath) -> Text? {
   "This contains the folder on line {inner.value}."
 }
 
+// So the entry that `clash` finds by a prefix is an earlier line's, and is inside the path.
 proof fn prefix_only_narrows(all: [sorted.Entry<Text, Int>], prefix: Str) {
   claim every entry in sorted.entries_with_prefix(all, prefix) {
     all.has(entry) and entry.key.starts_with(prefix)
