@@ -4,6 +4,7 @@ import email { Email }
 import ./access
 import ./access { Viewer }
 import ./earlier_lines { EarlierLines }
+import ./folder { Folder }
 import ./listing
 import ./listing { NewFolder }
 import ./sheet { Line, Scan, Sheet, UnreadColumn }
@@ -127,7 +128,6 @@ fn updates_in(lines: [Planned]) -> List<Update> {
   lines.filter_map(line => if line.outcome is :update(update, _) { update } else { none })
 }
 
-// An update is a correction, so it's allowed on the same terms.
 fn judge_update(db: State, viewer: Viewer, earlier: EarlierLines, id: Str, scan: Scan) -> Outcome {
   proved require db.folder(id)?.path == scan.path
   claim if succeeds and result is :update(update, _) {
@@ -135,8 +135,11 @@ fn judge_update(db: State, viewer: Viewer, earlier: EarlierLines, id: Str, scan:
   }
 
   if earlier.repeat(scan.path) is some(reason) { return :refused(reason) }
+  access.look_at(db, viewer, id, saved => compare(viewer, id, saved, scan))
+}
 
-  saved = access.find(db, viewer, id)
+// An update is a correction, so it's allowed on the same terms.
+fn compare(viewer: Viewer, id: Str, saved: Folder, scan: Scan) -> Outcome {
   update = Update(id, saved, scan)
   if update.after == update.before() { return :unchanged(scan) }
   if access.refusal(viewer, saved.trail, is_keeper_disabled: false, :correct) is some(reason) {
